@@ -1,0 +1,49 @@
+# Notes
+
+## Open questions
+The brief leaves these open. Each says what the app does for now.
+
+- **How late may a household cancel?** Until the day ends at the pool, for any guest who hasn't arrived. So a household can hold cheap places and give them back at no cost. An earlier deadline would stop that, but would also punish a change in the weather.
+- **Who gets a cheap place that's given back?** Nobody in particular. The next guest's price goes by how many guests the day has now, and those who are booked keep the price that they paid.
+- **Does a day that has filled further ask again if the price is the same?** No. It only asks if the party would cost more than the screen showed. If it would cost less, the household pays less.
+- **Do unused points carry over to the next season?** No.
+
+## Rules that must always hold
+
+### Who may see and do what
+- **A visitor** can only join, sign in or reset a password.
+- **Someone who has joined** sees nothing of the pool until a manager puts them in a household or gives them a role.
+- **A member of a household** sees how full each day is, and their own household's points and guests. They book, rename and cancel its guests. They never see another household's guests or points.
+- **A gate attendant** sees today's guests and whose guests they are, and ticks off arrivals. They see no other day's names, and nobody's points.
+- **A manager** sets the season, the daily limit, the steps and each allowance, closes days, and decides who is in which household and who has which role. They see every household's guests, can cancel them, and can work the gate. They can't spend another household's points.
+- An attendant or a manager can be in a household too, and is then one of its members.
+
+### Points
+- Nobody is charged more points than their screen showed.
+- The first guests on a day cost one point each, and each step costs more than the one before.
+- A party is counted guest by guest, each at the price of their own place in the day.
+- A party never costs more on a quieter day, and splitting it into several bookings saves nothing.
+- What a guest cost never changes, even if the steps do.
+- Canceling returns exactly what those guests cost, and only once.
+- No household spends more than its allowance, and an allowance is never cut below what's been spent.
+- Only a household's own members spend its points.
+
+### Days
+- Nobody is booked past the daily limit.
+- Nobody is booked for a day that has passed, is closed or is outside the season.
+- A guest who has arrived can't be canceled, and a guest who was canceled can't be ticked off.
+- Only an attendant or a manager ticks off a guest, or takes a tick back, and only on the guest's own day.
+
+## Other rules that a user would notice
+- "Today" is the date in the pool's time zone, which the manager sets with the season.
+- A party is booked whole or not at all, and every guest needs a name.
+- A household can't have the same name twice on one day, so two parents can't both book Grandma.
+- A guest can be renamed, or swapped for another, at the same price until they arrive or their day ends.
+- A guest who never came still costs their points. A manager can cancel them afterward, until the next season starts.
+- Lowering the daily limit cancels nobody. A day that's over the new limit is full.
+- Closing a day cancels and refunds every guest who hasn't arrived. Their households see why in the app, and get no mail. Reopening the day doesn't book them again.
+- The season's dates can't be changed so as to leave out a guest who is booked.
+- The next season can start once this one is over. Each household then has its whole allowance again.
+- No two households have the same name. One can be removed only if it has no members and has never booked.
+- Guests and points belong to the household, and stay there if the person who booked them leaves it.
+- A season is at most 366 days long. A day takes at most 1,000 guests and 5 steps, a guest costs at most 100 points, and an allowance is at most 100,000.
