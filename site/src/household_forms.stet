@@ -1,0 +1,28 @@
+// The dialogs in which a manager adds and edits households.
+import widgets/dialog
+import ../../src/households
+import ./layout { Field }
+
+pub view AddHouseholds(on.close) {
+  <dialog.Dialog aria-label="New households" on.close={on.close()}>
+    <form
+      on.submit={
+        await Server.households.add(form)
+        await on.close()
+      }
+    >
+      <h2>"New households"</h2>
+      <div>
+        <label>
+          "Names, one on each line"
+          <textarea name="names" rows="4" placeholder="Rivera, 12 Elm St" required></textarea>
+        </label>
+      </div>
+      <Field label="Points for each" name="allowance" type="number" min="0" value="40" required/>
+      <footer>
+        <button type="button" on.click={on.close()}>"Cancel"</button>
+        <button class="primary">"Add"</button>
+      </footer>
+    </form>
+  </dialog.Dialog>
+}

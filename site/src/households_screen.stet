@@ -1,0 +1,23 @@
+// The manager's list of households.
+import extra/data_table { DataTable }
+import ../../src/households
+import ./household_forms { AddHouseholds }
+import ./layout { Shell }
+
+view HouseholdsScreen() at "/households" in Shell {
+  live listed = await Server.households.list()
+  live columns = [
+    data_table.column("name", "Household"),
+    data_table.column("allowance", "Allowance"),
+  ]
+  live table = data_table.table(@listed, household => household.id, @columns, default_sort: "name")
+  var is_adding = false
+
+  <title>"Households"</title>
+  <header>
+    <hgroup><h1>"Households"</h1><p>"Each has its own guest points for the season."</p></hgroup>
+    <button class="primary" on.click={@is_adding = true}>"Add households"</button>
+  </header>
+  <DataTable table={@table} label="Households" empty="There are no households yet."/>
+  if @is_adding { <AddHouseholds on.close={@is_adding = false}/> }
+}
