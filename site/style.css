@@ -9,6 +9,8 @@
   --shallow: #d5f1fb;
   --water: #8fd8f2;
   --grout: #ffffff66;
+  --sun: #ffd25e;
+  --on-sun: #4a3400;
 }
 
 @media screen and (prefers-color-scheme: dark) {
@@ -47,3 +49,4 @@ h1 { font-size: 1.7rem }
 .sign-in-again::backdrop { background: var(--background) }
 fieldset[name=code] { display: contents }
 .short-form { max-width: 26rem }
+form.full-width { max-width: none }

@@ -2,10 +2,13 @@
 // says who may see what.
 part rules
 
+import time { Date }
+import tzdata
 import unicode
 import server/members
 import server/saved_state { Tx }
 import server/store
+import ../share/terms { Terms }
 import ./roles { Role }
 
 // A form shows the message that follows each `where`.
@@ -13,6 +16,17 @@ pub type Name = Text
   where not it.is_blank() and it.char_count() <= 100, "Enter a name of up to 100 characters."
 
 pub type Allowance = Int where 0 <= it <= 100_000, "Enter from 0 to 100,000 points."
+
+// Seasons are numbered from 1.
+pub data Season { number: Int, terms: Terms }
+
+// The date at the pool.
+pub fn Season.today(self, now: Moment) -> Date {
+  zone = tzdata.load(@terms.time_zone) else panic("a time zone is checked before it's saved")
+  zone.to_local(now).date
+}
+
+pub fn Season.is_over(self, now: Moment) -> Bool { @terms.closes < @today(now) }
 
 pub data Household { name: Name, allowance: Allowance }
 
@@ -25,6 +39,7 @@ pub HouseholdIndexes is store.Indexes<Text, Household> {
 }
 
 pub type State {
+  pub season: Season? = none,                          // the latest one
   pub names: store.Table<Text, Name> = store.Table(),  // by account id
   pub households: store.Table<Text, Household, store.InMemory, HouseholdIndexes> = store.Table(),
 }

@@ -25,7 +25,7 @@ pub view Layout(children: view()) {
 }
 
 // Goes around the screens that a visitor can see.
-pub view Entrance(children: view()) in Layout {
+pub view Entrance(children: view()) {
   <div class="entrance">
     <header>
       <a class="brand" href="/"><Icon name={icons.waves_ladder}/>"Guest Passes"</a>
@@ -48,6 +48,7 @@ pub view Shell(children: view()) in Layout {
         if @me.may_manage {
           <NavLink section="households"><Icon name={icons.house}/>"Households"</NavLink>
           <NavLink section="people"><Icon name={icons.users}/>"People"</NavLink>
+          <NavLink section="season"><Icon name={icons.sun}/>"Season"</NavLink>
         }
       </nav>
       <div class="row"><AccountMenu name={@me.name}/></div>

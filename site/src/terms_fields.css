@@ -1,0 +1,1 @@
+.step input { width: 5rem; flex: none }

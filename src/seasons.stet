@@ -1,0 +1,41 @@
+// The manager starts a season, and sets its dates, its daily limit and its steps.
+import calls { Edit }
+import tzdata
+import server/backend { Now, Staff, Tx }
+import ../share/terms { Terms }
+import ./access
+import ./state { Season, State }
+
+pub data Current { number: Int, terms: Terms, is_over: Bool }
+
+export query current(_manager: Staff, db: State, now: Now) -> Current? {
+  season = try db.season
+  Current { number: season.number, terms: season.terms, is_over: season.is_over(now) }
+}
+
+export query time_zones(_manager: Staff) -> List<Text> { tzdata.names() }
+
+export mutation start(_manager: Staff, edit db: State, edit tx: Tx, terms: Terms) {
+  if db.season is some(last) and not last.is_over(tx.now) {
+    fail calls.invalid("There's already a season. The next can start once that's over.")
+  }
+
+  check_time_zone(terms)
+  season = Season { number: (db.season?.number else 0) + 1, terms }
+  if season.is_over(tx.now) { fail calls.invalid("That last day has already passed.") }
+  db.season = season
+}
+
+export mutation change(_manager: Staff, edit db: State, edited: Edit<Terms>) -> Terms {
+  season = access.season(db)
+  terms = edited.over(season.terms)
+  check_time_zone(terms)
+  db.season = Season { number: season.number, terms }
+  terms
+}
+
+fn check_time_zone(terms: Terms) {
+  if tzdata.load(terms.time_zone) is none {
+    fail calls.invalid("Choose a time zone from the list, such as America/Chicago.")
+  }
+}

@@ -1,0 +1,103 @@
+import test_tabs { css }
+import time { Date }
+import server/scenarios { TestClient, wait }
+import ../share/pricing { small_pool }
+import ./account { signed_in }
+import ./main { play }
+
+with scenarios
+
+// A scene starts on Monday, March 1, 2027, just after 09:00 UTC, which is 03:00 at the pool.
+pub fn march(day: Int) -> Date { Date.of(2027, 3, day) else panic("March has no such day") }
+
+pub fn march_terms(last_day: Int = 14) -> Terms {
+  Terms {
+    opens: march(1),
+    closes: march(last_day),
+    time_zone: "America/Chicago",
+    pricing: small_pool(),
+  }
+}
+
+// Starts a season, and returns the manager.
+pub fn open_pool(last_day: Int = 14) -> TestClient {
+  manager = signed_in("admin")
+  manager.send(Server.seasons.start(march_terms(last_day)))
+  manager
+}
+
+pub fn change_terms(manager: TestClient, terms: Terms) {
+  _ = manager.send(Server.seasons.change(Edit.of(saved_terms(manager), terms)))
+}
+
+fn saved_terms(manager: TestClient) -> Terms {
+  manager.send(Server.seasons.current())?.terms else panic("there's no season")
+}
+
+test "a manager starts a season with steps of their own" with test_tabs {
+  play(() => {
+    manager = signed_in("admin")
+    tab = manager.open_tab("/season")
+    tab.type("First day", "2027-03-01")
+    tab.type("Last day", "2027-03-14")
+    tab.type("The pool's time zone", "chica")
+    tab.click("America/Chicago")
+    tab.type("Daily guest limit", "8")
+    tab.type("Guests before step 1", "3")
+    tab.click("Remove step 2")
+    tab.click("Add a step")
+    tab.type("Guests before step 2", "6")
+    tab.type("Points in step 2", "5")
+    expect tab.texts(css(".lanes span")) == ["Guests 1–3", "Guests 4–6", "Guests 7–8"]
+    expect tab.texts(css(".lanes strong")) == ["1 point", "2 points", "5 points"]
+    tab.click("Start the season")
+    expect saved_terms(manager) == march_terms()
+  })
+}
+
+test "terms that make no sense are explained, and aren't saved" with test_tabs {
+  play(() => {
+    manager = open_pool()
+    tab = manager.open_tab("/season")
+    mistakes = [
+      ("Last day", "2027-02-28", "The season can't end before it starts."),
+      ("Last day", "9999-12-31", "A season can last for up to a year."),
+      ("Daily guest limit", "6", "Each step has to come before the daily limit."),
+      ("Points in step 1", "1", "A step has to cost more than the first guests' 1 point."),
+      ("Points in step 2", "2", "Each step has to come later, and cost more"),
+      ("The pool's time zone", "Atlantis", "Choose a time zone from the list"),
+    ]
+
+    for (field, mistake, message) in mistakes {
+      right = tab.value(field)
+      tab.type(field, mistake)
+      tab.click("Save")
+      expect tab.has_text(css("form"), message)
+      tab.type(field, right)
+    }
+
+    expect saved_terms(manager) == march_terms()
+  })
+}
+
+test "a manager's old screen doesn't overwrite another's change" {
+  play(() => {
+    manager = open_pool()
+    change_terms(manager, march_terms(20))
+    stale = Server.seasons.change(Edit.of(march_terms(), march_terms(10)))
+    expect manager.send(stale) fails e and e.code == "changed_elsewhere"
+  })
+}
+
+test "the next season can't start until the last day has ended at the pool" {
+  play(() => {
+    manager = open_pool(last_day: 1)
+    starting = Server.seasons.start(Terms { ..march_terms(), opens: march(5) })
+    wait(20h)  // It's March 2 in UTC, but 23:00 on March 1 at the pool.
+    expect manager.send(starting) fails e and e.message.starts_with("There's already a season.")
+    wait(1h)
+    expect manager.send(Server.seasons.start(march_terms(1))) fails e
+      and e.message == "That last day has already passed."
+    manager.send(starting)
+  })
+}
