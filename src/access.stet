@@ -16,5 +16,9 @@ pub fn season(db: State) -> Season {
 // ## Households
 
 pub fn all_households(db: State, _manager: Staff) -> List<(Text, Household)> {
-  db.households.all().to_list()
+  db.households.all_by(it => it.name).to_list()
+}
+
+pub fn household(db: State, _manager: Staff, id: Str) -> Household {
+  db.households.get(id) else fail calls.not_found("There's no such household.")
 }

@@ -3,13 +3,14 @@
 //
 // Nothing here sets a password or an address, since whoever can do that can sign in as anyone, and
 // read what's private to them. People choose their own passwords, by a link that's mailed to them.
+import calls { Edit }
+import fields
 import server/backend { After, Staff, Tx }
 import server/members
 import server/password_reset
-import ./account
+import ./access
 import ./account { UserName }
 import ./account_mail
-import ./roles
 import ./roles { Role }
 import ./state { database, State }
 
@@ -25,43 +26,76 @@ pub fn add_first_manager() {
   )
 }
 
+pub data Standing { role: Role, household_id: Text? }
+
+// Someone is `waiting` if they've joined, and have neither a household nor a job at the pool.
+pub type Status = waiting | invited | active | disabled
+
 pub data Person {
   key id: Text,
   name: Text,
   email: Text,
-  role: Role,
-  is_invited: Bool,
-  is_disabled: Bool,
-  may_change: Bool,
+  standing: Standing,
+  household: Text,
+  status: Status,
+  is_me: Bool,
 }
 
+pub Person is fields.Fields
+
 export query list(staff: Staff) -> List<Person> {
-  database.members().list().items.map(member => Person {
+  db = database.state()
+  database.members().list().items.map(member => describe(db, staff, member))
+}
+
+fn describe(db: State, staff: Staff, member: members.Member) -> Person {
+  standing = standing_of(db, member)
+  Person {
     id: member.id,
-    name: account.name_of(database.state(), member.id),
+    name: account.name_of(db, member.id),
     email: member.name,
-    role: roles.with_rank(member.role),
-    is_invited: member.invited,
-    is_disabled: member.disabled,
-    may_change: member.id != staff.id,
-  })
+    standing,
+    household: if standing.household_id is some(id) {
+      access.household(db, staff, id).name
+    } else {
+      ""
+    },
+    status: status_of(member, standing),
+    is_me: member.id == staff.id,
+  }
+}
+
+fn standing_of(db: State, member: members.Member) -> Standing {
+  Standing { role: roles.with_rank(member.role), household_id: db.memberships.get(member.id) }
+}
+
+fn status_of(member: members.Member, standing: Standing) -> Status {
+  if member.disabled { return :disabled }
+  if member.invited { return :invited }
+  if standing.role is :member and standing.household_id is none { :waiting } else { :active }
 }
 
 // Adds a member, and mails them a link. Until they've used it, inviting them again sends a new one.
 // Checking the mail settings needs a port, which a transaction can't use. So this returns `After`,
 // and Invitation's `save` is the transaction.
-export mutation invite(_: Staff, name: UserName, email: Text, role: Role) -> After<Invitation, ()> {
+export mutation invite(
+  _: Staff,
+  name: UserName,
+  email: Text,
+  standing: Standing,
+) -> After<Invitation, ()> {
   account_mail.check_can_send()
-  After(Invitation { name, email, role })
+  After(Invitation { name, email, standing })
 }
 
-data Invitation { name: UserName, email: Text, role: Role }
+data Invitation { name: UserName, email: Text, standing: Standing }
 
 Invitation is backend.Change {
   fn save(self, staff: Staff, edit db: State, edit tx: Tx) {
     member = password_reset.invite(edit tx, @email, members.as_staff(staff), database)
-    members.set_role(edit tx, member.id, @role.rank(), members.as_staff(staff), database)
+    members.set_role(edit tx, member.id, @standing.role.rank(), members.as_staff(staff), database)
     db.names.put(member.id, @name)
+    set_household(edit db, staff, member.id, @standing.household_id)
   }
 }
 
@@ -69,10 +103,31 @@ Invitation is backend.Change {
 export mutation withdraw(staff: Staff, edit db: State, edit tx: Tx, id: Text) {
   members.withdraw_invitation(edit tx, id, members.as_staff(staff), database)
   db.names.remove(id)
+  db.memberships.remove(id)
 }
 
-export mutation set_role(staff: Staff, edit _db: State, edit tx: Tx, id: Text, role: Role) {
-  members.set_role(edit tx, id, role.rank(), members.as_staff(staff), database)
+export mutation set_standing(
+  staff: Staff,
+  edit db: State,
+  edit tx: Tx,
+  id: Text,
+  edited: Edit<Standing>,
+) -> Standing {
+  member = tx.members.get(id) else fail calls.not_found("That account has been removed.")
+  saved = standing_of(db, member)
+  standing = edited.over(saved)
+  if standing.role != saved.role {
+    members.set_role(edit tx, id, standing.role.rank(), members.as_staff(staff), database)
+  }
+
+  set_household(edit db, staff, id, standing.household_id)
+  standing
+}
+
+fn set_household(edit db: State, staff: Staff, account_id: Str, household_id: Text?) {
+  id = household_id else return db.memberships.remove(account_id)
+  _ = access.household(db, staff, id)
+  db.memberships.put(account_id, id)
 }
 
 // For someone who has left. They're signed out and can't sign in, and their rows stay.

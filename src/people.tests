@@ -1,20 +1,23 @@
-import test_tabs { open_tab }
+import test_tabs { css, open_tab }
 import server/scenarios { TestClient, anonymous, checkpoint }
-import ./account { mailed_code, signed_in }
+import ./account { join_by_form, mailed_code, signed_in }
 import ./main { play }
 import ./people
 import ./reset
 import ./roles { Role }
+import ./households
 
 // Returns someone whom the manager has invited, and their account's id.
-pub fn invited(name: Str, role: Role = :member) -> (TestClient, Text) {
+pub fn invited(name: Str, role: Role = :member, household_id: Text? = none) -> (TestClient, Text) {
   (admin, since) = (signed_in("admin"), checkpoint())
-  admin.send(Server.people.invite(name, "{name}@example.com", role))
+  admin.send(Server.people.invite(name, "{name}@example.com", Standing { role, household_id }))
   anonymous().send(Server.reset.set_password(mailed_code(name, since), "a-password"))
   (signed_in(name), id_of(admin, name))
 }
 
-fn id_of(staff: TestClient, name: Str) -> Text {
+pub const newcomer = Standing { role: :member, household_id: none }
+
+pub fn id_of(staff: TestClient, name: Str) -> Text {
   everyone = staff.send(Server.people.list())
   copy (everyone.first_where(it => it.email == "{name}@example.com") else panic("not listed")).id
 }
@@ -23,6 +26,7 @@ test "a manager invites another, demotes them, and disables them" with scenarios
   play(() => {
     (office, since) = (signed_in("admin").open_tab("/account"), checkpoint())
     office.click("People")
+    office.click("Invite someone")
     office.type("Their name", "ann")
     office.type("Their email", "ann@example.com")
     office.type("Their role", "manager")
@@ -31,9 +35,13 @@ test "a manager invites another, demotes them, and disables them" with scenarios
 
     ann = signed_in("ann")
     expect ann.send(Server.people.list()).size == 2
-    office.click("Make ann@example.com member")
+    office.click("Change ann@example.com")
+    office.click("Household and role")
+    office.type("Their role", "member")
+    office.click("Save")
     expect ann.send(Server.people.list()) fails e and e.kind is :forbidden
-    office.click("Disable ann@example.com")
+    office.click("Change ann@example.com")
+    office.click("Disable")
     expect ann.send(Server.people.list()) fails e and e.kind is :signed_out
   })
 }
@@ -41,11 +49,12 @@ test "a manager invites another, demotes them, and disables them" with scenarios
 test "an attendant can't list people, invite them, give a role or disable anyone" with scenarios {
   play(() => {
     ((gus, gus_id), (_, bo_id)) = (invited("gus", :attendant), invited("bo"))
-    inviting = Server.people.invite("cy", "cy@example.com", :member)
+    inviting = Server.people.invite("cy", "cy@example.com", newcomer)
+    promotion = Edit.of(newcomer, Standing { ..newcomer, role: :manager })
     expect gus.send(inviting) fails e and e.kind is :forbidden
     expect gus.send(Server.people.list()) fails e and e.kind is :forbidden
     for id in [gus_id, bo_id, id_of(signed_in("admin"), "admin")] {
-      expect gus.send(Server.people.set_role(id, :manager)) fails e and e.kind is :forbidden
+      expect gus.send(Server.people.set_standing(id, promotion)) fails e and e.kind is :forbidden
       expect gus.send(Server.people.set_disabled(id, true)) fails e and e.kind is :forbidden
     }
   })
@@ -57,5 +66,40 @@ test "a manager can disable another, even the first, but not themselves" with sc
     ann.send(Server.people.set_disabled(id_of(ann, "admin"), true))
     expect first.send(Server.people.list()) fails e and e.kind is :signed_out
     expect ann.send(Server.people.set_disabled(ann_id, true)) fails e and e.kind is :forbidden
+  })
+}
+
+test "a newcomer waits until the manager puts them in a household" with scenarios, test_tabs {
+  play(() => {
+    (manager, tab) = (signed_in("admin"), open_tab("/"))
+    manager.send(Server.households.add("Chen\nRivera", 20))
+    join_by_form(tab, "ann")
+    expect tab.has_text(css("main"), "Ask the pool manager to put you in your household.")
+
+    office = manager.open_tab("/people")
+    expect office.texts(css("tbody td"))[..5] == ["ann", "ann@example.com", "", "Member", "Waiting"]
+    office.click("Change ann@example.com")
+    office.click("Household and role")
+    office.type("Their household", "Rivera")
+    office.click("Save")
+    expect office.texts(css("tbody td"))[..5]
+      == ["ann", "ann@example.com", "Rivera", "Member", "Active"]
+  })
+}
+
+test "a manager can join a household that exists, but can't change their own role" with scenarios {
+  play(() => {
+    manager = signed_in("admin")
+    manager.send(Server.households.add("Chen", 20))
+    (id, saved) = (id_of(manager, "admin"), Standing { role: :manager, household_id: none })
+    expect manager.send(Server.people.set_standing(id, Edit.of(saved, newcomer))) fails e
+      and e.kind is :forbidden
+
+    nowhere = Edit.of(saved, Standing { ..saved, household_id: "nowhere" })
+    expect manager.send(Server.people.set_standing(id, nowhere)) fails e and e.kind is :not_found
+
+    chen = Standing { ..saved, household_id: manager.send(Server.households.list())[0].id }
+    _ = manager.send(Server.people.set_standing(id, Edit.of(saved, chen)))
+    expect manager.send(Server.people.list())[0].household == "Chen"
   })
 }

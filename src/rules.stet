@@ -9,7 +9,7 @@ pub State is saved_state.Stored {
 
   fn rules(before: State, after: State, edit tx: Tx) {
     // A new table won't compile until it's listed here, as a reminder to give it rules.
-    State { season: _, names, households: _ } = after
+    State { season: _, names, households: _, memberships: _ } = after
     is_manager = tx.role >= Role.manager.rank()
 
     only_own_name = names.all_changes(before.names, (id, _, _) => id == tx.user_id)
@@ -24,4 +24,5 @@ pub State is saved_state.Stored {
 fn is_run_as_before(before: State, after: State) -> Bool {
   after.season == before.season
     and after.households.all_changes(before.households, (_, _, _) => false)
+    and after.memberships.all_changes(before.memberships, (_, _, _) => false)
 }

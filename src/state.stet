@@ -38,10 +38,19 @@ pub HouseholdIndexes is store.Indexes<Text, Household> {
   }
 }
 
+pub data MembershipIndexes { household: store.Index<Text> }
+
+pub MembershipIndexes is store.Indexes<Text, Text> {
+  fn add_keys(edit self, _account_id: Text, household_id: Text) { @household.add(household_id) }
+}
+
 pub type State {
   pub season: Season? = none,                          // the latest one
   pub names: store.Table<Text, Name> = store.Table(),  // by account id
   pub households: store.Table<Text, Household, store.InMemory, HouseholdIndexes> = store.Table(),
+
+  // The id of each person's household, by account id.
+  pub memberships: store.Table<Text, Text, store.InMemory, MembershipIndexes> = store.Table(),
 }
 
 pub State is store.Tables

@@ -1,5 +1,6 @@
 // These tests break each rule on purpose. The mutations never do, so nothing else would notice if
 // one were weakened.
+import ./seasons { march_terms }
 
 fn sample_state() -> State {
   var sample = State {}
@@ -28,4 +29,7 @@ test "only a manager runs the pool" {
   expected = if role is :manager { "" } else { "only a manager runs the pool" }
   richer = Household { name: "Rivera", allowance: 99 }
   expect broken_rule("ann", role, db => db.households.put("rivera", richer)) == expected
+  expect broken_rule("ann", role, db => db.memberships.put("cy", "rivera")) == expected
+  expect broken_rule("ann", role, db => db.season = Season { number: 1, terms: march_terms(20) })
+    == expected
 }

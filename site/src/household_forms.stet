@@ -20,8 +20,8 @@ pub view AddHouseholds(on.close) {
       </div>
       <Field label="Points for each" name="allowance" type="number" min="0" value="40" required/>
       <footer>
-        <button type="button" on.click={on.close()}>"Cancel"</button>
         <button class="primary">"Add"</button>
+        <button type="button" on.click={on.close()}>"Cancel"</button>
       </footer>
     </form>
   </dialog.Dialog>

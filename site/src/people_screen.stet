@@ -1,73 +1,69 @@
-// The manager's list of accounts. For anyone else the query is refused, and they get the error
-// page.
+// The manager's list of accounts.
+import icons { Icon }
+import extra/data_table { DataTable }
+import widgets/menus
 import ../../src/people { Person }
-import ../../src/roles { Role }
-import ./layout { Field, Shell }
+import ./layout { Shell }
+import ./people_forms { InviteDialog, StandingDialog }
 
 view PeopleScreen() at "/people" in Shell {
   live everyone = await Server.people.list()
+  live columns = [
+    data_table.column("name", "Name"),
+    data_table.column("email", "Email"),
+    data_table.column("household", "Household"),
+    data_table.column("standing.role", "Role", filter: true),
+    data_table.column("status", "Status", filter: true),
+    data_table.actions_column("Actions"),
+  ]
+  live table =
+    data_table.table(@everyone, person => person.id, @columns, default_sort: "status,name")
+  var is_inviting = false
+  var editing_id: Text? = none
 
   <title>"People"</title>
-  <h1>"People"</h1>
-  <ul class="list">
-    for person in @everyone { <PersonRow person={person}/> }
-  </ul>
-  <h2>"Invite someone"</h2>
-  <form
-    class="card"
-    on.submit={
-      await Server.people.invite(form)
-      form.reset()
+  <header>
+    <hgroup>
+      <h1>"People"</h1><p>"Anyone can join, and then waits for you to put them in a household."</p>
+    </hgroup>
+    <button class="primary" on.click={@is_inviting = true}>"Invite someone"</button>
+  </header>
+  <DataTable table={@table} label="Accounts">
+    view cell(person, field) {
+      match field {
+        "status" => <span
+          class="badge"
+          class.warning={person.status is :waiting}
+          class.success={person.status is :active}
+        >
+          {@table.cell_text(person, field)}
+        </span>
+        "actions" => <PersonMenu person={person} on.edit={@editing_id = person.id}/>
+        else => "{@table.cell_text(person, field)}"
+      }
     }
-  >
-    <Field label="Their name" name="name" required autocomplete="off"/>
-    <Field label="Their email" name="email" type="email" required autocomplete="off"/>
-    <label>
-      "Their role"
-      <select name="role">
-        for role in Role.all key role {
-          <option value={role}>{role.name}</option>
-        }
-      </select>
-    </label>
-    <p class="muted">"A manager can demote or disable any other manager, including you."</p>
-    <button class="primary">"Invite"</button>
-  </form>
+  </DataTable>
+  if @is_inviting { <InviteDialog on.close={@is_inviting = false}/> }
+  if @everyone.first_where(it => it.id == @editing_id) is some(person) {
+    <StandingDialog person={person} on.close={@editing_id = none}/>
+  }
 }
 
-view PersonRow(person: Person) {
-  <li tabindex="-1">
-    <div>
-      "{person.name} ({person.email})"
-      <small>
-        {person.role.name}
-        if person.is_invited { ", invited" }
-      </small>
-    </div>
-    if person.may_change {
-      for role in Role.all.filter(it => it != person.role) key role {
-        <button
-          aria-label="Make {person.email} {role.name}"
-          on.click={await Server.people.set_role(person.id, role)}
-        >
-          "Make {role.name}"
-        </button>
-      }
-      verb = if person.is_disabled { "Enable" } else { "Disable" }
-      <button
-        aria-label="{verb} {person.email}"
-        on.click={await Server.people.set_disabled(person.id, not person.is_disabled)}
-      >
-        {verb}
-      </button>
-      if person.is_invited {
-        <button
-          aria-label="Delete {person.email}"
-          on.click={await Server.people.withdraw(person.id)}
-        >
-          "Delete"
-        </button>
-      }
+view PersonMenu(person: Person, on.edit) {
+  live is_disabled = person.status is :disabled
+
+  <menus.Menu class="ghost icon" aria-label="Change {person.email}">
+    view label() { <Icon name={icons.ellipsis}/> }
+    <menus.MenuItem on.click={on.edit()}>"Household and role"</menus.MenuItem>
+    if not person.is_me {
+      <menus.MenuItem on.click={await Server.people.set_disabled(person.id, not @is_disabled)}>
+        if @is_disabled { "Enable" } else { "Disable" }
+      </menus.MenuItem>
     }
-  </li>
+    if person.status is :invited {
+      <menus.MenuItem on.click={await Server.people.withdraw(person.id)}>
+        "Withdraw the invitation"
+      </menus.MenuItem>
+    }
+  </menus.Menu>
 }
