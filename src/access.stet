@@ -2,8 +2,9 @@
 // test the user themselves. Only a manager's request has a `Staff`.
 import calls
 import server/backend { Staff, User }
+import server/private_rows
 import ./roles { Role }
-import ./state { Household, Season, State }
+import ./state { Household, Name, Pass, Season, State }
 
 pub fn may_manage(user: User) -> Bool { user.role >= Role.manager.rank() }
 
@@ -15,10 +16,41 @@ pub fn season(db: State) -> Season {
 
 // ## Households
 
+// The right to see one household's guests and points. Only this module can make one.
+pub check HouseholdKey { pub readonly id: Text }
+
+pub fn own_household(db: State, user: User) -> HouseholdKey {
+  claim if succeeds { db.memberships.get(user.id) == result.id }
+
+  id = db.memberships.get(user.id)
+    else fail calls.forbidden("Ask the manager to put you in a household.")
+  HouseholdKey { id }
+}
+
 pub fn all_households(db: State, _manager: Staff) -> List<(Text, Household)> {
   db.households.all_by(it => it.name).to_list()
 }
 
 pub fn household(db: State, _manager: Staff, id: Str) -> Household {
   db.households.get(id) else fail calls.not_found("There's no such household.")
+}
+
+// ## Guests
+
+pub data NamedPass { id: Text, name: Name, pass: Pass }
+
+// The household's guests this season, in the order that they were booked.
+pub fn guests_of(db: State, key: HouseholdKey) -> List<NamedPass> {
+  claim before private_rows.read_as(owner) { owner == key.id }
+
+  current = db.season else return []
+  reader = private_rows.read_as(key.id)
+  rows = db.passes.all_with_key(it => it.account, (current.number, key.id)).to_list()
+  rows.map(((id, pass)) => with_name(db, reader, id, pass))
+}
+
+fn with_name(db: State, reader: private_rows.Reader, id: Str, pass: Pass) -> NamedPass {
+  stored = db.guest_names.get(id) else panic("a pass is saved with its guest's name")
+  guest = stored.read(reader) else panic("a name belongs to its pass's household")
+  NamedPass { id, name: guest.name, pass }
 }

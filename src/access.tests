@@ -2,14 +2,16 @@ import server/access_test { Customer }
 import server/scenarios { anonymous }
 import server/two_worlds
 import ./account { joined, signed_in }
+import ./households { resident }
 import ./main { play }
 import ./people { invited, newcomer }
+import ./seasons { open_pool }
 
 // This fails if a user can see or change what's another's, or use what's only for staff. It finds
 // each export by itself.
 test "each route keeps users apart" with scenarios {
   set_time_limit(5m)
-  access_test.run(play, set_up_users, [
+  access_test.run(play_in_season, set_up_users, [
     :shared("/_calls/account/join"),
     :shared("/_calls/reset/*"),
   ])
@@ -30,6 +32,13 @@ test "only a manager can tell what a member's email address is" with scenarios {
   })
 }
 
+fn play_in_season(scene: fn()) {
+  play(() => {
+    _ = open_pool()
+    scene()
+  })
+}
+
 // What an attendant may use comes after `except`, so a route that's added later is refused too.
 const not_for_attendants = """
   /_calls/* except /_calls/account/* /_calls/reset/* /_calls/session /_calls/sign_out
@@ -37,7 +46,8 @@ const not_for_attendants = """
 
 // This is called for each of two users, on one server.
 fn set_up_users(name: Str) -> Customer {
-  (user, signed_out, manager) = (joined(name), joined("old-{name}"), signed_in("admin"))
+  (user, signed_out, manager) =
+    (resident(name, "{name} house"), joined("old-{name}"), signed_in("admin"))
   expect signed_out.post("/_calls/sign_out", "").status() == 204
   (attendant, _) = invited("gate-{name}", :attendant)
   (leaver, leaver_id) = invited("left-{name}", :manager)

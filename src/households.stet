@@ -4,9 +4,9 @@ import fields
 import unicode
 import server/backend { Staff, Tx }
 import ./access
-import ./state { Allowance, Household, Name, State }
+import ./state { Points, Household, Name, State }
 
-pub data Listed { key id: Text, name: Name, allowance: Allowance }
+pub data Listed { key id: Text, name: Name, allowance: Points }
 
 pub Listed is fields.Fields
 
@@ -16,13 +16,7 @@ export query list(manager: Staff, db: State) -> List<Listed> {
 }
 
 // `names` has one household on each line, so that a whole neighborhood can be pasted in.
-export mutation add(
-  _manager: Staff,
-  edit db: State,
-  edit tx: Tx,
-  names: Text,
-  allowance: Allowance,
-) {
+export mutation add(_manager: Staff, edit db: State, edit tx: Tx, names: Text, allowance: Points) {
   if names.is_blank() {
     fail calls.invalid("Enter at least one name.", field: "names")
   }

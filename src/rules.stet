@@ -9,7 +9,17 @@ pub State is saved_state.Stored {
 
   fn rules(before: State, after: State, edit tx: Tx) {
     // A new table won't compile until it's listed here, as a reminder to give it rules.
-    State { season: _, names, households: _, memberships: _ } = after
+    State {
+      season: _,
+      names,
+      households: _,
+      memberships: _,
+      guest_names: _,
+      passes,
+      headcounts,
+      spent,
+    } = after
+
     is_manager = tx.role >= Role.manager.rank()
 
     only_own_name = names.all_changes(before.names, (id, _, _) => id == tx.user_id)
@@ -18,6 +28,65 @@ pub State is saved_state.Stored {
     kept_management =
       tx.keeps_rule("only a manager runs the pool", is_manager or is_run_as_before(before, after))
     proved require kept_management
+
+    own_id = before.memberships.get(tx.user_id)
+    is_own = passes.all_new_values(before.passes, pass => pass.household_id, id => own_id == id)
+    kept_own = tx.keeps_rule("only a household's members spend its points", is_own)
+    proved require kept_own
+
+    is_priced = passes.all_changes(before.passes, (_, old_pass, new_pass) => {
+      old_pass is not none or (new_pass is some(pass) and costs_its_place(before, after, pass))
+    })
+
+    kept_prices = tx.keeps_rule("a guest costs the price of their place", is_priced)
+    proved require kept_prices
+
+    is_open = passes.all_new_values(
+      before.passes,
+      pass => pass.date,
+      date => is_open_day(before, date, tx.now),
+    )
+    kept_open = tx.keeps_rule("guests are only booked for an open day", is_open)
+    proved require kept_open
+
+    is_within_limit = headcounts.all_changes(before.headcounts, (_, old_count, new_count) => {
+      (new_count else 0) <= max(old_count else 0, after.season?.terms.pricing.daily_limit else 0)
+    })
+
+    kept_limit = tx.keeps_rule("nobody is booked past the daily limit", is_within_limit)
+    proved require kept_limit
+
+    is_affordable = spent.all_changes(before.spent, (account, old_total, new_total) => {
+      (new_total else 0) <= max(old_total else 0, after.households.get(account.1)?.allowance else 0)
+    })
+
+    kept_allowance = tx.keeps_rule("no household spends more than its allowance", is_affordable)
+    proved require kept_allowance
+  }
+
+  // A release also tests these on the rows that it starts with.
+  fn invariants(before: State, after: State, edit checks: saved_state.Checks) {
+    points_add_up = after.passes.totals_match(
+      before.passes,
+      key: pass => (pass.season, pass.household_id),
+      amount: pass => pass.points,
+      totals: after.spent,
+      totals_before: before.spent,
+      total: total => total,
+    )
+    kept_points = checks.keeps_rule("a household has spent what its guests cost", points_add_up)
+    proved require kept_points
+
+    guests_add_up = after.passes.totals_match(
+      before.passes,
+      key: pass => pass.date.day_number(),
+      amount: _ => 1,
+      totals: after.headcounts,
+      totals_before: before.headcounts,
+      total: total => total,
+    )
+    kept_headcounts = checks.keeps_rule("a day's headcount is its number of guests", guests_add_up)
+    proved require kept_headcounts
   }
 }
 
@@ -25,4 +94,16 @@ fn is_run_as_before(before: State, after: State) -> Bool {
   after.season == before.season
     and after.households.all_changes(before.households, (_, _, _) => false)
     and after.memberships.all_changes(before.memberships, (_, _, _) => false)
+}
+
+fn costs_its_place(before: State, after: State, pass: Pass) -> Bool {
+  season = before.season else return false
+  before.headcount(pass.date) < pass.place <= after.headcount(pass.date)
+    and pass.points == season.terms.pricing.price_of(pass.place)
+    and pass.season == season.number
+}
+
+fn is_open_day(db: State, date: Date, now: Moment) -> Bool {
+  season = db.season else return false
+  season.terms.opens <= date <= season.terms.closes and season.today(now) <= date
 }

@@ -1,13 +1,16 @@
-// What the server saves. rules.stet has the rules that every change has to follow, and access.stet
-// says who may see what.
+// What the server saves. ledger.stet moves the points, rules.stet has the rules that every change
+// has to follow, and access.stet says who may see what.
+part ledger
 part rules
 
 import time { Date }
 import tzdata
 import unicode
 import server/members
+import server/private_rows { Private }
 import server/saved_state { Tx }
 import server/store
+import ../share/pricing { Headcount, Price, guest_by_guest }
 import ../share/terms { Terms }
 import ./roles { Role }
 
@@ -15,7 +18,7 @@ import ./roles { Role }
 pub type Name = Text
   where not it.is_blank() and it.char_count() <= 100, "Enter a name of up to 100 characters."
 
-pub type Allowance = Int where 0 <= it <= 100_000, "Enter from 0 to 100,000 points."
+pub type Points = Int where 0 <= it <= 100_000, "Enter from 0 to 100,000 points."
 
 // Seasons are numbered from 1.
 pub data Season { number: Int, terms: Terms }
@@ -28,7 +31,7 @@ pub fn Season.today(self, now: Moment) -> Date {
 
 pub fn Season.is_over(self, now: Moment) -> Bool { @terms.closes < @today(now) }
 
-pub data Household { name: Name, allowance: Allowance }
+pub data Household { name: Name, allowance: Points }
 
 pub data HouseholdIndexes { name: store.Index<Text> }
 
@@ -44,6 +47,32 @@ pub MembershipIndexes is store.Indexes<Text, Text> {
   fn add_keys(edit self, _account_id: Text, household_id: Text) { @household.add(household_id) }
 }
 
+// One guest's visit on one day. `place` was their number on that day when they were booked.
+pub data Pass {
+  household_id: Text,
+  season: Int,
+  date: Date,
+  place: Int,
+  points: Price,
+  booked_by: Text,
+}
+
+// A household has new points each season, so they're counted by the season's number and its id.
+pub type Account = (Int, Text)
+
+pub fn Pass.account(self) -> Account { (@season, @household_id) }
+
+pub data PassIndexes { account: store.Index<Account>, date: store.Index<Date> }
+
+pub PassIndexes is store.Indexes<Text, Pass> {
+  fn add_keys(edit self, _id: Text, pass: Pass) {
+    @account.add(pass.account())
+    @date.add(pass.date)
+  }
+}
+
+pub data Guest { name: Name }
+
 pub type State {
   pub season: Season? = none,                          // the latest one
   pub names: store.Table<Text, Name> = store.Table(),  // by account id
@@ -51,6 +80,13 @@ pub type State {
 
   // The id of each person's household, by account id.
   pub memberships: store.Table<Text, Text, store.InMemory, MembershipIndexes> = store.Table(),
+
+  // By pass id. Each is owned by its household, and only access.stet can look inside.
+  pub guest_names: store.Table<Text, Private<Guest>> = store.Table(),
+
+  pub readonly passes: store.Table<Text, Pass, store.InMemory, PassIndexes> = store.Table(),
+  pub readonly headcounts: store.Table<time.DayNumber, Headcount> = store.Table(),
+  pub readonly spent: store.Table<Account, Points> = store.Table(),
 }
 
 pub State is store.Tables

@@ -1,17 +1,32 @@
 // These tests break each rule on purpose. The mutations never do, so nothing else would notice if
 // one were weakened.
-import ./seasons { march_terms }
+import ./seasons { march, march_terms }
 
+// It's March 5. Ann is a Rivera and Bo is a Chen. The Riveras have seven guests on March 6, who
+// have cost 14 of their 15 points.
 fn sample_state() -> State {
-  var sample = State {}
-  sample.households.insert("rivera", Household { name: "Rivera", allowance: 10 })
+  var sample = State { season: Season { number: 1, terms: march_terms() } }
+  sample.households.insert("rivera", Household { name: "Rivera", allowance: 15 })
+  sample.households.insert("chen", Household { name: "Chen", allowance: 50 })
+  sample.memberships.insert("ann", "rivera")
+  sample.memberships.insert("bo", "chen")
+  for points in [1, 1, 1, 2, 2, 2, 5] { force_pass(edit sample, "rivera", 6, points) }
   sample
+}
+
+// Issues a pass with none of the checks that `book` makes. Its id is like "6/1", for the first
+// place on March 6.
+fn force_pass(edit db: State, household_id: Str, day: Int, points: Int) {
+  place = db.headcount(march(day)) + 1
+  pass = Pass { household_id, season: 1, date: march(day), place, points, booked_by: "" }
+  db.issue("{day}/{place}", pass, "A guest")
 }
 
 // Returns the name of the rule that this edit breaks, or "" if it's allowed.
 fn broken_rule(user_id: Str, role: Role = :member, make_edit: fn(edit State)) -> Text {
   before = sample_state()
-  var after = copy before, tx = saved_state.fake_tx(user_id, Moment.epoch(), role.rank())
+  var after = copy before
+  var tx = saved_state.fake_tx(user_id, march(5).start_of_day() + 18h, role.rank())
   make_edit(edit after)
   saved_state.run_rules(before, after, edit tx)
   tx.broken_rule.map(rule => "{rule.text()}") else ""
@@ -32,4 +47,53 @@ test "only a manager runs the pool" {
   expect broken_rule("ann", role, db => db.memberships.put("cy", "rivera")) == expected
   expect broken_rule("ann", role, db => db.season = Season { number: 1, terms: march_terms(20) })
     == expected
+}
+
+test "only a household's members spend its points" {
+  expect broken_rule("bo", db => force_pass(edit db, "chen", 7, 1)) == ""
+  expect broken_rule(each("ann", "mo"), :manager, db => force_pass(edit db, "chen", 7, 1))
+    == "only a household's members spend its points"
+}
+
+test "a guest costs the price of their place" {
+  rule = "a guest costs the price of their place"
+  expect broken_rule("bo", db => force_pass(edit db, "chen", 6, 5)) == ""
+  expect broken_rule("bo", db => force_pass(edit db, "chen", 6, each(2, 6))) == rule
+
+  jumper = Pass {
+    household_id: "chen",
+    season: 1,
+    date: march(6),
+    place: 1,
+    points: 1,
+    booked_by: "",
+  }
+
+  expect broken_rule("bo", db => db.issue("jumper", jumper, "A guest")) == rule
+}
+
+test "guests are only booked for an open day" {
+  expect broken_rule("bo", db => force_pass(edit db, "chen", each(5, 14), 1)) == ""
+  expect broken_rule("bo", db => force_pass(edit db, "chen", each(4, 15), 1))
+    == "guests are only booked for an open day"
+}
+
+test "nobody is booked past the daily limit" {
+  expect broken_rule("bo", db => {
+    for _ in 0..2 { force_pass(edit db, "chen", 6, 5) }
+  }) == "nobody is booked past the daily limit"
+}
+
+test "no household spends more than its allowance" {
+  expect broken_rule("ann", db => force_pass(edit db, "rivera", 7, 1)) == ""
+  expect broken_rule("ann", db => {
+    for _ in 0..2 { force_pass(edit db, "rivera", 7, 1) }
+  }) == "no household spends more than its allowance"
+}
+
+test "the totals follow the passes" {
+  expect broken_rule("ann", db => db.spent.put((1, "rivera"), 13))
+    == "a household has spent what its guests cost"
+  expect broken_rule("ann", db => db.headcounts.put(march(6).day_number(), 6))
+    == "a day's headcount is its number of guests"
 }

@@ -1,0 +1,91 @@
+// The only code that can change a pass, a day's headcount or what a household has spent.
+part of state
+
+pub fn State.headcount(self, date: Date) -> Headcount { @headcounts.get(date.day_number()) else 0 }
+
+pub fn State.spent_by(self, household_id: Str, season: Int) -> Points {
+  @spent.get((season, household_id)) else 0
+}
+
+// Books a party for the caller's household, and returns what it was charged.
+pub fn State.book(edit self, edit tx: Tx, date: Date, names: [Name], points_shown: Int) -> Int {
+  claim if succeeds {
+    result <= points_shown
+      and (old @season) is some(current)
+      and (old @memberships).get(old tx.user_id) is some(payer)
+      and @spent_by(payer, current.number) == (old self).spent_by(payer, current.number) + result
+      and @headcount(date) == (old self).headcount(date) + names.size
+      and result == guest_by_guest(current.terms.pricing, (old self).headcount(date), names.size)
+  }
+
+  household_id = @memberships.get(tx.user_id) else fail Refusal.no_household
+  season = copy (@season else fail Refusal.out_of_season)
+  cost = @check_party(season, household_id, tx.now, date, names.size, points_shown)
+
+  booked = @headcount(date)
+  spec account = (season.number, household_id)
+  for i, name in names {
+    invariant @headcount(date) == booked + i
+    invariant @spent_by(household_id, season.number)
+      == (old self).spent_by(household_id, season.number)
+        + guest_by_guest(season.terms.pricing, booked, i)
+    invariant @headcounts.differs_only_at(old @headcounts, date.day_number())
+    invariant @spent.differs_only_at(old @spent, account)
+
+    place = booked + i + 1
+    points = season.terms.pricing.price_of(place)
+    pass = Pass { household_id, season: season.number, date, place, points, booked_by: tx.user_id }
+    @issue(tx.new_id(), pass, name)
+  }
+
+  cost
+}
+
+pub type Refusal =
+  | no_household
+  | out_of_season
+  | day_has_passed
+  | too_many(places_left: Int)
+  | price_went_up(cost: Int)
+  | too_few_points(cost: Int, points_left: Int)
+
+// Returns what the party costs.
+fn State.check_party(
+  self,
+  season: Season,
+  household_id: Str,
+  now: Moment,
+  date: Date,
+  size: Size,
+  points_shown: Int,
+) -> Int {
+  // The rules would all hold if every party were refused, so this says exactly when one isn't.
+  claim succeeds
+    == (@households.get(household_id) is some(payer)
+      and season.terms.opens <= date <= season.terms.closes
+      and season.today(now) <= date
+      and @headcount(date) + size <= season.terms.pricing.daily_limit
+      and guest_by_guest(season.terms.pricing, @headcount(date), size)
+        <= min(points_shown, payer.allowance - @spent_by(household_id, season.number)))
+
+  household = @households.get(household_id) else fail Refusal.no_household
+  if date < season.today(now) { fail Refusal.day_has_passed }
+  if not season.terms.includes(date) { fail Refusal.out_of_season }
+
+  places_left = season.terms.pricing.daily_limit - @headcount(date)
+  if size > places_left { fail Refusal.too_many(max(0, places_left)) }
+
+  cost = season.terms.pricing.party_cost(@headcount(date), size)
+  if cost > points_shown { fail Refusal.price_went_up(cost) }
+
+  points_left = household.allowance - @spent_by(household_id, season.number)
+  if cost > points_left { fail Refusal.too_few_points(cost, points_left) }
+  cost
+}
+
+fn State.issue(edit self, id: Str, pass: Pass, name: Name) {
+  @passes.insert(id, pass)
+  @guest_names.insert(id, Private(pass.household_id, Guest { name }))
+  @headcounts.put(pass.date.day_number(), @headcount(pass.date) + 1)
+  @spent.put(pass.account(), @spent_by(pass.household_id, pass.season) + pass.points)
+}
