@@ -9,6 +9,7 @@
   --shallow: #d5f1fb;
   --water: #8fd8f2;
   --grout: #ffffff66;
+  --dear: #9a3412;
   --sun: #ffd25e;
   --on-sun: #4a3400;
 }
@@ -18,6 +19,7 @@
     --shallow: #123949;
     --water: #1b617e;
     --grout: #ffffff0d;
+    --dear: #ffc999;
   }
 }
 

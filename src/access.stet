@@ -6,12 +6,19 @@ import server/private_rows
 import ./roles { Role }
 import ./state { Household, Name, Pass, Season, State }
 
+pub fn may_book(db: State, user: User) -> Bool { db.memberships.has(user.id) }
 pub fn may_manage(user: User) -> Bool { user.role >= Role.manager.rank() }
 
 // ## The season
 
 pub fn season(db: State) -> Season {
   db.season else fail calls.invalid("The manager hasn't started a season yet.")
+}
+
+// For those who may see how full each day is.
+pub fn season_to_browse(db: State, user: User) -> Season? {
+  if not may_manage(user) { _ = own_household(db, user) }
+  db.season
 }
 
 // ## Households
@@ -25,6 +32,10 @@ pub fn own_household(db: State, user: User) -> HouseholdKey {
   id = db.memberships.get(user.id)
     else fail calls.forbidden("Ask the manager to put you in a household.")
   HouseholdKey { id }
+}
+
+pub fn household_of(db: State, key: HouseholdKey) -> Household {
+  db.households.get(key.id) else fail calls.not_found("There's no such household.")
 }
 
 pub fn all_households(db: State, _manager: Staff) -> List<(Text, Household)> {

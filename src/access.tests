@@ -14,6 +14,7 @@ test "each route keeps users apart" with scenarios {
   access_test.run(play_in_season, set_up_users, [
     :shared("/_calls/account/join"),
     :shared("/_calls/reset/*"),
+    :shared_reply("/_calls/calendar/season"),  // Every household sees how full each day is.
   ])
 }
 

@@ -11,10 +11,14 @@ pub type UserName = state.Name
 pub fn name_of(db: State, user_id: Str) -> Text { db.names.get(user_id) else "" }
 
 // The page draws its navigation from this.
-pub data Me { name: Text, may_manage: Bool }
+pub data Me { name: Text, may_book: Bool, may_manage: Bool }
 
 export query me(user: User, db: State) -> Me {
-  Me { name: name_of(db, user.id), may_manage: access.may_manage(user) }
+  Me {
+    name: name_of(db, user.id),
+    may_book: access.may_book(db, user),
+    may_manage: access.may_manage(user),
+  }
 }
 
 // The page calls this twice: the first call mails a code, and the second brings it. Without that, a

@@ -7,6 +7,10 @@ pub fn State.spent_by(self, household_id: Str, season: Int) -> Points {
   @spent.get((season, household_id)) else 0
 }
 
+pub fn State.spent_this_season(self, household_id: Str) -> Points {
+  if @season is some(season) { @spent_by(household_id, season.number) } else { 0 }
+}
+
 // Books a party for the caller's household, and returns what it was charged.
 pub fn State.book(edit self, edit tx: Tx, date: Date, names: [Name], points_shown: Int) -> Int {
   claim if succeeds {

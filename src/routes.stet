@@ -4,6 +4,8 @@ import server/http
 import ./account
 import ./account_mail
 import ./booking
+import ./calendar
+import ./guests
 import ./households
 import ./people
 import ./reset
@@ -20,6 +22,8 @@ pub fn config() -> http.Config {
 pub fn add(edit router: backend.Router) {
   account.add_routes(edit router)
   booking.add_routes(edit router)
+  calendar.add_routes(edit router)
+  guests.add_routes(edit router)
   households.add_routes(edit router)
   people.add_routes(edit router)
   reset.add_routes(edit router)

@@ -3,6 +3,7 @@ import calls { CallError }
 import site
 import ./layout { Entrance, Layout }
 import ./account_screen
+import ./book_screen
 import ./home_screen
 import ./households_screen
 import ./people_screen

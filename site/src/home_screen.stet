@@ -10,10 +10,14 @@ view Home() at "/" in Shell {
   task move_on {
     restart on @me
 
-    if @me.may_manage { router.replace("/households") }
+    if @me.may_manage {
+      router.replace("/households")
+    } else if @me.may_book {
+      router.replace("/book")
+    }
   }
 
-  if not @me.may_manage {
+  if not (@me.may_manage or @me.may_book) {
     <div class="empty">
       <Icon name={icons.life_buoy}/>
       <h1>"Welcome, {@me.name}"</h1>

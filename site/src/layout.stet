@@ -45,6 +45,9 @@ pub view Shell(children: view()) in Layout {
     <header>
       <a class="brand" href="/"><Icon name={icons.waves_ladder}/>"Guest Passes"</a>
       <nav>
+        if @me.may_book {
+          <NavLink section="book"><Icon name={icons.calendar_plus}/>"Book"</NavLink>
+        }
         if @me.may_manage {
           <NavLink section="households"><Icon name={icons.house}/>"Households"</NavLink>
           <NavLink section="people"><Icon name={icons.users}/>"People"</NavLink>

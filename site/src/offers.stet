@@ -1,0 +1,37 @@
+// What each day has to offer a party. The server works this out again when the party is booked.
+import time
+import ../../share/pricing { GuestCount }
+import ../../src/calendar { Calendar, Day }
+
+pub type Offer = costs(Int) | no_room(places_left: Int) | past
+
+pub fn for_party(season: Calendar, day: Day, party: GuestCount) -> Offer {
+  if day.date < season.today { return :past }
+
+  places_left = season.pricing.places_left(day.booked)
+  if party > places_left { return :no_room(places_left) }
+  :costs(season.pricing.party_cost(day.booked, party))
+}
+
+pub data Deal { day: Day, cost: Int }
+
+fn deals(season: Calendar, party: GuestCount) -> List<Deal> {
+  season.days.filter_map(day => {
+    :costs(cost) = for_party(season, day, party) else return none
+    some(Deal { day, cost })
+  })
+}
+
+// Of days that cost the same, this prefers the quietest, and then the earliest.
+pub fn best_in(
+  season: Calendar,
+  party: GuestCount,
+  month: time.YearMonth,
+  on_weekend: Bool,
+) -> Deal? {
+  deals(season, party)
+    .filter(
+      deal => deal.day.date.year_month() == month and (deal.day.date.weekday() >= 6) == on_weekend
+    )
+    .min_by(deal => (deal.cost, deal.day.booked, deal.day.date))
+}

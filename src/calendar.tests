@@ -1,0 +1,75 @@
+// In these scenes, a day's places cost 1, 1, 1, 2, 2, 2, 5 and 5.
+import test_tabs { css }
+import server/scenarios { becomes_true, wait }
+import ./account { joined }
+import ./booking { party }
+import ./households { resident }
+import ./main { play }
+import ./people { invited }
+import ./seasons { change_terms, march_terms, open_pool }
+
+with scenarios
+
+test "the calendar prices a party on each day, and draws how full it is" with test_tabs {
+  play(() => {
+    _ = open_pool(last_day: 7)
+    (ann, bo) = (resident("ann", "Rivera", allowance: 12), resident("bo", "Chen", allowance: 99))
+    _ = ann.send(party(1, "A"))
+    for (day, names) in [
+      (1, "B"), (3, "A B C D E F G H"), (4, "A B C D E F G"), (6, "A B C D E"), (7, "A B C"),
+    ] {
+      _ = bo.send(party(day, names))
+    }
+
+    tab = ann.open_tab("/")
+    expect tab.texts(css(".balance")) == ["11 of 12 points left"]
+    expect tab.texts(css(".tile strong")) == ["3", "2", "Full", "Only 1 left", "2", "7", "4"]
+    expect tab.texts(css(".deal span")) == ["Tuesday, March 2", "Sunday, March 7"]
+    expect tab.texts(css(".deal strong")) == ["2 points", "4 points"]
+    expect tab.texts(css(".today .own")) == ["1 yours"] and tab.count(css(".own")) == 1
+    expect tab.has_text(css(".today"), "2 of 8 booked")
+    expect tab.attribute(css(".today .water"), "style") == "height: 25%;"
+    expect tab.attribute(css(".today"), "style") == "grid-column-start: 2;"
+
+    tab.click("One more guest")
+    expect tab.texts(css(".tile strong")) == ["5", "3", "Full", "Only 1 left", "3", "12", "6"]
+    expect tab.has_text("Saturday, March 6: 12 points", "Too few points")
+  })
+}
+
+test "an open calendar follows other people's bookings, and the end of a day" with test_tabs {
+  play(() => {
+    _ = open_pool(last_day: 2)
+    (ann, bo) = (resident("ann", "Rivera"), resident("bo", "Chen"))
+    wait(20h + 55m)
+    tab = ann.open_tab("/book")
+    _ = bo.send(party(2, "A B C"))
+    expect becomes_true(5s, () => tab.texts(css(".tile strong")) == ["2", "4"])
+    wait(5m)
+    expect becomes_true(5s, () => tab.texts(css(".tile strong")) == ["4"])
+  })
+}
+
+test "each month of the season has a tab" with test_tabs {
+  play(() => {
+    tab = resident("ann", "Rivera").open_tab("/book")
+    expect tab.is_visible("The manager hasn't started the season yet.")
+
+    var terms = march_terms()
+    terms.closes = Date { year: 2027, month: 4, day: 2 }
+    change_terms(open_pool(), terms)
+    tab.reload()
+    expect tab.count(css(".tile")) == 31
+    tab.click("April")
+    expect tab.count(css(".tile")) == 2 and tab.texts(css(".deal span")) == ["Thursday, April 1"]
+  })
+}
+
+test "only households and managers see how full the days are" {
+  play(() => {
+    expect open_pool().send(Server.calendar.season()) is not none
+    for outsider in [joined("mal"), invited("gus", :attendant).0] {
+      expect outsider.send(Server.calendar.season()) fails e and e.kind is :forbidden
+    }
+  })
+}
