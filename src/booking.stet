@@ -7,6 +7,8 @@ import ../share/wording
 import ./access
 import ./state { Name, Refusal, State }
 
+pub type GuestName = Name
+
 // `points_shown` is the price on the person's screen. Returns what they were charged, which is less
 // if the day has emptied since.
 export mutation book(

@@ -1,12 +1,14 @@
-// These scenes call the server directly, as anyone could.
+// In these scenes, a day's places cost 1, 1, 1, 2, 2, 2, 5 and 5.
 import calls { ExportCall }
 import tasks
-import server/scenarios { TestClient, anonymous, wait }
+import test_tabs { BrowserTab, css, role }
+import server/scenarios { TestClient, anonymous, becomes_true, wait }
 import ./account { joined }
 import ./households { resident }
 import ./main { play }
 import ./people { invited }
 import ./seasons { march, open_pool }
+import ./guests
 
 with scenarios
 
@@ -16,10 +18,14 @@ pub fn party(day: Int, names: Str, shown: Int = 100) -> ExportCall<Int> {
   Server.booking.book(march(day), guests, shown)
 }
 
+pub fn points_left(member: TestClient) -> Int { member.send(Server.guests.ours()).points_left }
+
 pub fn refusal<T: Owned>(client: TestClient, call: ExportCall<T>) -> Text {
   _ = client.send(call) catch error { return error.message }
   "It wasn't refused."
 }
+
+// ## Calling the server directly, as anyone could
 
 test "a party is charged guest by guest, and never more than was shown" {
   play(() => {
@@ -110,5 +116,133 @@ test "a party is charged once, even if the server crashes or its disk fails" {
     expect same_call.send(party(6, "A B C D")) == 5
     expect refusal(ann, party(6, "E"))
       == "This party costs 2 points, and your household has 1 left."
+  })
+}
+
+// ## Through the page
+
+// Opens the sheet for March 6, which has to show this price, and names two guests.
+fn fill_in_saturday(member: TestClient, price: Int) -> BrowserTab {
+  tab = member.open_tab("/book")
+  tab.click("Saturday, March 6: {price} points")
+  tab.type("Guest 1", "Maya")
+  tab.type("Guest 2", "Theo")
+  tab
+}
+
+test "the sheet prices a party guest by guest, and books it" with test_tabs {
+  play(() => {
+    _ = open_pool()
+    (ann, bo) = (resident("ann", "Rivera"), resident("bo", "Chen"))
+    _ = bo.send(party(6, "A B"))
+    tab = fill_in_saturday(ann, 3)
+    tab.click(css("dialog [aria-label='One more guest']"))
+    expect tab.is_visible("2 booked, 6 places left")
+    expect tab.texts(css(".guest-fields .badge")) == ["1 point", "2 points", "2 points"]
+    expect tab.is_visible(role(:img, "2 of 3 taken, 1 for your party"))
+      and tab.is_visible(role(:img, "0 of 3 taken, 2 for your party"))
+    expect tab.has_text(css(".outcome"), "That leaves you 25 points.")
+
+    tab.click("Book 3 guests for 5 points")
+    expect tab.is_visible("Give guest 3 a name of up to 100 characters.")
+    tab.type("Guest 3", " Noor ")
+    tab.click("Book 3 guests for 5 points")
+    expect tab.is_visible("Booked 3 guests on Saturday, March 6 for 5 points.")
+    expect tab.texts(css(".balance")) == ["25 of 30 points left"]
+    expect ann.send(Server.guests.ours()).guests.map(it => "{it.name} {it.points}")
+      == ["Maya 1", "Theo 2", "Noor 2"]
+  })
+}
+
+test "a party that takes the day's last places closes the sheet too" with test_tabs {
+  play(() => {
+    _ = open_pool()
+    _ = resident("bo", "Chen").send(party(6, "A B C D E F"))
+    tab = fill_in_saturday(resident("ann", "Rivera"), 10)
+    tab.click("Book 2 guests for 10 points")
+    expect tab.is_visible("Booked 2 guests on Saturday, March 6 for 10 points.")
+    expect tab.count(css("dialog")) == 0
+  })
+}
+
+test "a price that rises while the sheet is open has to be accepted" with test_tabs {
+  play(() => {
+    _ = open_pool()
+    (ann, bo) = (resident("ann", "Rivera"), resident("bo", "Chen"))
+    tab = fill_in_saturday(ann, 2)
+    _ = bo.send(party(6, "A"))
+    expect becomes_true(5s, () => tab.is_visible("1 booked, 7 places left"))
+    expect tab.is_enabled("Book 2 guests for 2 points")
+
+    _ = bo.send(party(6, "B C"))
+    expect becomes_true(5s, () => tab.has_text(css("dialog"), "from 2 to 4 points"))
+    expect tab.is_disabled("Book 2 guests for 4 points")
+    tab.press_in("Guest 2", "enter")
+    expect points_left(ann) == 30
+
+    wait(1s)
+    tab.click("Accept new price")
+    tab.click("Book 2 guests for 4 points")
+    expect points_left(ann) == 26
+  })
+}
+
+test "a booking that's overtaken on its way asks again" with test_tabs {
+  play(() => {
+    _ = open_pool()
+    (ann, bo) = (resident("ann", "Rivera"), resident("bo", "Chen"))
+    tab = fill_in_saturday(ann, 2)
+    tab.set_network(:late_request(2s))
+    tab.click("Book 2 guests for 2 points")
+    _ = bo.send(party(6, "A B"))
+    expect becomes_true(
+      5s,
+      () => tab.is_visible("Nothing was booked, since this party now costs 3 points."),
+    )
+    expect points_left(ann) == 30 and tab.value("Guest 2") == "Theo"
+
+    wait(1s)
+    tab.click("Accept new price")
+    tab.click("Book 2 guests for 3 points")
+    expect points_left(ann) == 27
+  })
+}
+
+test "a party that can't afford a busy day is steered to a quiet one" with test_tabs {
+  play(() => {
+    _ = open_pool()
+    (ann, bo) = (resident("ann", "Rivera", allowance: 3), resident("bo", "Chen"))
+    for day in [4, 5, 6] { _ = bo.send(party(day, "A B C")) }
+    tab = fill_in_saturday(ann, 4)
+    expect tab.is_disabled("Book 2 guests for 4 points")
+    expect tab.is_visible("Your household has only 3 points left.")
+    expect tab.is_visible("Sunday, March 7 is quieter, and would cost 2 points.")
+    tab.click("Switch day")
+    expect not tab.is_visible("Switch day")
+    tab.click("Book 2 guests for 2 points")
+    expect tab.is_visible("Booked 2 guests on Sunday, March 7 for 2 points.")
+  })
+}
+
+test "a party is booked once, whatever the network does" with test_tabs {
+  play(() => {
+    _ = open_pool()
+    ann = resident("ann", "Rivera")
+    tab = fill_in_saturday(ann, 2)
+    tab.set_network(each(:lost_request(1), :lost_reply(1), :repeat(5s)))
+    tab.click("Book 2 guests for 2 points")
+    wait(45s)
+    expect points_left(ann) == 28 and tab.count(css("dialog")) == 0
+  })
+}
+
+test "an earlier guest is suggested" with test_tabs {
+  play(() => {
+    _ = open_pool()
+    ann = resident("ann", "Rivera")
+    for day in [2, 3] { _ = ann.send(party(day, "Maya Marcus Owen")) }
+    tab = fill_in_saturday(ann, 2)
+    tab.type("Guest 2", "ma")
+    expect tab.texts(css("[role=option]")) == ["Marcus"]
   })
 }

@@ -2,7 +2,7 @@
 .balance strong { font-size: 1.3rem }
 
 .planner { display: grid; grid-template-columns: minmax(0, 1fr); gap: 1rem 1.5rem; align-items: start }
-.planner h2 { font-size: 1rem }
+.planner h2 { margin: 0; font-size: 1rem }
 .party { display: flex; flex-wrap: wrap; align-items: center; justify-content: space-between; gap: 0.5rem }
 
 @media (min-width: 64rem) {

@@ -1,12 +1,13 @@
 // Where a household compares what its party would cost on each day.
 import icons { Icon }
 import locale
-import time { YearMonth }
+import time { Date, YearMonth }
 import ../../share/pricing { GuestCount }
 import ../../share/wording
 import ../../src/calendar { Calendar, Day }
 import ../../src/guests { Statement }
-import ./lanes { Lanes }
+import ./booking_sheet { BookingSheet }
+import ./lanes { Staircase }
 import ./layout { Shell }
 import ./month_grid { MonthGrid, Tile, month_to_show }
 import ./offers
@@ -15,6 +16,7 @@ import ./party_size { PartySize }
 view BookScreen(edit party: GuestCount = 2, edit month: YearMonth? = none) at "/book" in Shell {
   live current = await Server.calendar.season()
   live ours = await Server.guests.ours()
+  var picked: Date? = none
 
   <title>"Book guests"</title>
   <header>
@@ -35,17 +37,33 @@ view BookScreen(edit party: GuestCount = 2, edit month: YearMonth? = none) at "/
       <div class="calendar">
         <MonthGrid season={season} month={shown_month} on.month={@month = value}>
           view tile(day) {
-            <OfferTile season={season} day={day} party={@party} ours={@ours}/>
+            <OfferTile
+              season={season}
+              day={day}
+              party={@party}
+              ours={@ours}
+              on.pick={@picked = day.date}
+            />
           }
         </MonthGrid>
       </div>
       <aside class="stack">
-        <BestDays season={season} party={@party} month={shown_month}/>
+        <BestDays season={season} party={@party} month={shown_month} on.pick={@picked = value}/>
         <div class="card stack">
-          <h2>"What each guest costs"</h2><Lanes pricing={season.pricing}/>
+          <h2>"What each guest costs"</h2><Staircase pricing={season.pricing}/>
         </div>
       </aside>
     </div>
+    if season.days.first_where(day => day.date == @picked) is some(day) {
+      <BookingSheet
+        season={season}
+        day={day}
+        ours={@ours}
+        party={edit @party}
+        on.move={@picked = value}
+        on.close={@picked = none}
+      />
+    }
   } else {
     <div class="empty">
       <Icon name={icons.sun}/><p>"The manager hasn't started the season yet."</p>
@@ -53,9 +71,14 @@ view BookScreen(edit party: GuestCount = 2, edit month: YearMonth? = none) at "/
   }
 }
 
-view OfferTile(season: Calendar, day: Day, party: GuestCount, ours: Statement) {
+view OfferTile(season: Calendar, day: Day, party: GuestCount, ours: Statement, on.pick) {
   live name = wording.day(day.date)
-  live detail = "{day.booked} of {season.pricing.daily_limit} booked"
+  live detail = if day.booked == 0 {
+    "Wide open"
+  } else {
+    "{day.booked} of {season.pricing.daily_limit} booked"
+  }
+
   live own_count = ours.guests.count(guest => guest.date == day.date)
 
   match offers.for_party(season, day, party) {
@@ -64,13 +87,20 @@ view OfferTile(season: Calendar, day: Day, party: GuestCount, ours: Statement) {
       unit={if cost == 1 { "point" } else { "points" }}
       detail={if cost > ours.points_left { "Too few points" } else { @detail }}
       class.dearer={cost > party}
+      on.click={on.pick()}
       aria-label="{@name}: {wording.points(cost)}"
     >
       <OwnGuests count={@own_count}/>
     </Tile>
     :no_room(left) => {
       room = if left == 0 { "Full" } else { "Only {left} left" }
-      <Tile figure={room} detail={@detail} aria-label="{@name}: {room}" disabled={left == 0}>
+      <Tile
+        figure={room}
+        detail={@detail}
+        aria-label="{@name}: {room}"
+        disabled={left == 0}
+        on.click={on.pick()}
+      >
         <OwnGuests count={@own_count}/>
       </Tile>
     }
@@ -84,14 +114,14 @@ view OwnGuests(count: Int) {
   }
 }
 
-view BestDays(season: Calendar, party: GuestCount, month: YearMonth) {
+view BestDays(season: Calendar, party: GuestCount, month: YearMonth, on.pick: Date) {
   live best =
     [false, true].filter_map(on_weekend => offers.best_in(season, party, month, on_weekend))
 
   <div class="card stack best">
     <h2>"Best days in {locale.month_name(month.month)}"</h2>
     for deal in @best key deal.day.date {
-      <button class="deal">
+      <button class="deal" on.click={on.pick(deal.day.date)}>
         <span>{wording.day(deal.day.date)}</span>
         <strong>{wording.points(deal.cost)}</strong>
       </button>

@@ -20,14 +20,30 @@ fn Lane.size(self) -> Int { @last - @after }
 // How many of the day's first `count` guests are in this lane.
 fn Lane.share_of(self, count: Int) -> Int { (count - @after).clamp(0, @size()) }
 
-fn Lane.percent(self, count: Int) -> F64 { 100.0 * F64(count) / F64(@size()) }
+fn percent(count: Int, whole: Int) -> F64 { 100.0 * F64(count) / F64(whole) }
 
 fn Lane.title(self) -> Text {
   if @size() == 1 { "Guest {@last}" } else { "Guests {@after + 1}–{@last}" }
 }
 
+// Shows where in a day each price begins and ends.
+pub view Staircase(pricing: Pricing) {
+  <ol class="lanes">
+    for lane in lanes_of(pricing) {
+      <li>
+        <span>{lane.title()}</span>
+        <div class="lane">
+          <div style.width="{percent(lane.after, pricing.daily_limit)}%"></div>
+          <div class="taken" style.width="{percent(lane.size(), pricing.daily_limit)}%"></div>
+        </div>
+        <strong>{wording.points(lane.points)}</strong>
+      </li>
+    }
+  </ol>
+}
+
 // `party` is how many would join the `booked` guests.
-pub view Lanes(pricing: Pricing, booked: Int = 0, party: Int = 0) {
+pub view Lanes(pricing: Pricing, booked: Int, party: Int) {
   <ol class="lanes">
     for lane in lanes_of(pricing) {
       taken = lane.share_of(booked)
@@ -36,8 +52,8 @@ pub view Lanes(pricing: Pricing, booked: Int = 0, party: Int = 0) {
       <li>
         <span>{lane.title()}</span>
         <div class="lane" role="img" aria-label="{taken} of {lane.size()} taken{yours}">
-          <div class="taken" style.width="{lane.percent(taken)}%"></div>
-          <div class="joining" style.width="{lane.percent(joining)}%">
+          <div class="taken" style.width="{percent(taken, lane.size())}%"></div>
+          <div class="joining" style.width="{percent(joining, lane.size())}%">
             if joining > 0 { "{joining}" }
           </div>
         </div>

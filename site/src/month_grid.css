@@ -35,7 +35,7 @@ li:has(.tile:enabled:hover) { border-color: var(--primary); box-shadow: 0 0 0 1p
 .tile:disabled { opacity: 0.7 }
 strong { color: var(--figure, inherit); font-size: 1.45rem; line-height: 1.2 }
 strong.word { font-size: 0.95rem }
-small { color: inherit; font-size: 0.78rem }
+small { color: inherit; font-size: 0.78rem; opacity: 0.8 }
 
 @media (max-width: 48rem) {
   .week, .days { gap: 0.2rem }

@@ -35,3 +35,14 @@ pub fn best_in(
     )
     .min_by(deal => (deal.cost, deal.day.booked, deal.day.date))
 }
+
+// The cheapest day within a week, and of those the nearest, if it beats this one.
+pub fn cheaper_nearby(season: Calendar, day: Day, party: GuestCount) -> Deal? {
+  best = try deals(season, party)
+    .filter(deal => days_apart(deal.day, day) <= 7)
+    .min_by(deal => (deal.cost, days_apart(deal.day, day)))
+
+  if for_party(season, day, party) is :costs(cost) and cost <= best.cost { none } else { best }
+}
+
+fn days_apart(first: Day, second: Day) -> Int { time.days_between(first.date, second.date).abs() }

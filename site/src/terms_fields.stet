@@ -6,7 +6,7 @@ import widgets/combobox
 import ../../share/pricing { Pricing, max_steps }
 import ../../share/terms { Terms }
 import ../../src/seasons
-import ./lanes { Lanes }
+import ./lanes { Staircase }
 import ./layout { Field }
 
 pub view TermsFields(edit terms: Draft<Terms>) {
@@ -88,5 +88,5 @@ view PricingFields(edit pricing: Draft<Pricing>) {
       </button>
     </div>
   }
-  if @pricing.value() is some(valid) { <Lanes pricing={valid}/> }
+  if @pricing.value() is some(valid) { <Staircase pricing={valid}/> }
 }
