@@ -1,6 +1,7 @@
 // Who may see and do what. Queries and mutations get their rows from these functions, and don't
 // test the user themselves. Only a manager's request has a `Staff`.
 import calls
+import time { Date }
 import server/backend { Staff, User }
 import server/private_rows
 import ./roles { Role }
@@ -58,6 +59,37 @@ pub fn guests_of(db: State, key: HouseholdKey) -> List<NamedPass> {
   reader = private_rows.read_as(key.id)
   rows = db.passes.all_with_key(it => it.account, (current.number, key.id)).to_list()
   rows.map(((id, pass)) => with_name(db, reader, id, pass))
+}
+
+// Returns a guest whom the user may rename or cancel.
+pub fn guest_to_change(db: State, user: User, id: Str, now: Moment) -> NamedPass {
+  claim before private_rows.read_as(owner) {
+    may_manage(user) or db.memberships.get(user.id) == owner
+  }
+
+  missing = calls.not_found("That guest isn't on your list.")
+  pass = db.passes.get(id) else fail missing
+  if not may_manage(user) and db.memberships.get(user.id) != pass.household_id { fail missing }
+
+  current = season(db)
+  if pass.season != current.number { fail missing }
+
+  guest = with_name(db, private_rows.read_as(pass.household_id), id, pass)
+  if why_not_change(user, pass, current.today(now)) is some(reason) {
+    fail calls.invalid("{guest.name} {reason}.")
+  }
+
+  guest
+}
+
+// A household's list asks this too, so the page offers only what the server would allow.
+pub fn why_not_change(user: User, pass: Pass, today: Date) -> Str? {
+  match pass.status {
+    :expected if today <= pass.date or may_manage(user) => none
+    :expected => "was booked for a day that has passed"
+    :arrived(_) => "has already arrived"
+    else => "has already been canceled"
+  }
 }
 
 fn with_name(db: State, reader: private_rows.Reader, id: Str, pass: Pass) -> NamedPass {

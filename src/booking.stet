@@ -29,7 +29,8 @@ export mutation book(
 
 // Two people in a household may not know that the other has booked the same guest.
 pub fn check_names_are_new(db: State, household: access.HouseholdKey, date: Date, names: [Name]) {
-  booked = access.guests_of(db, household).filter(guest => guest.pass.date == date)
+  booked = access.guests_of(db, household)
+    .filter(guest => guest.pass.date == date and guest.pass.status.counts())
   var taken = Set.of(booked.map(guest => unicode.name_key(guest.name)))
   for name in names {
     key = unicode.name_key(name)

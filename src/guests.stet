@@ -1,35 +1,81 @@
 // A household's points, and the guests that they were spent on.
+import calls { Seen }
+import fields
 import time { Date }
-import server/backend { User }
+import server/backend { Now, Tx, User }
 import ./access { HouseholdKey, NamedPass }
 import ./account
 import ./state { Name, State }
 
-pub data Guest { key id: Text, name: Name, date: Date, points: Int, booked_by: Text }
+pub type Visit = expected | arrived | no_show | canceled
 
-pub data Statement { household: Text, allowance: Int, points_left: Int, guests: List<Guest> }
-
-export query ours(user: User, db: State) -> Statement {
-  statement(db, access.own_household(db, user))
+pub data Guest {
+  key id: Text,
+  name: Name,
+  date: Date,
+  points: Int,
+  visit: Visit,
+  note: Text,
+  may_change: Bool,
 }
 
-fn statement(db: State, key: HouseholdKey) -> Statement {
+pub Guest is fields.Fields
+
+// `today` is none until the first season starts.
+pub data Statement {
+  household: Text,
+  allowance: Int,
+  points_left: Int,
+  today: Date?,
+  guests: List<Guest>,
+}
+
+export query ours(user: User, db: State, now: Now) -> Statement {
+  statement(db, user, access.own_household(db, user), now)
+}
+
+fn statement(db: State, user: User, key: HouseholdKey, now: Moment) -> Statement {
   household = access.household_of(db, key)
+  today = db.season?.today(now)
   Statement {
     household: household.name,
     allowance: household.allowance,
     points_left: household.allowance - db.spent_this_season(key.id),
-    guests: access.guests_of(db, key).map(named => describe(db, named)),
+    today,
+    guests: access.guests_of(db, key)
+      .filter_map(named => some(describe(db, user, named, try today))),
   }
 }
 
-fn describe(db: State, named: NamedPass) -> Guest {
+fn describe(db: State, user: User, named: NamedPass, today: Date) -> Guest {
   NamedPass { id, name, pass } = named
-  Guest {
-    id,
-    name,
-    date: pass.date,
-    points: pass.points,
-    booked_by: account.name_of(db, pass.booked_by),
+  visit: Visit = match pass.status {
+    :expected => if pass.date < today { :no_show } else { :expected }
+    :arrived(_) => :arrived
+    :canceled(_) => :canceled
   }
+
+  note = match pass.status {
+    :canceled(by) => "Canceled by {account.name_of(db, by)}"
+    else => "Booked by {account.name_of(db, pass.booked_by)}"
+  }
+
+  may_change = access.why_not_change(user, pass, today) is none
+  Guest { id, name, date: pass.date, points: pass.points, visit, note, may_change }
+}
+
+// A guest as the person saw them when they chose to cancel.
+pub data Chosen { id: Text, name: Text }
+
+// Cancels all of these guests or none, and returns the points that they had cost.
+export mutation cancel(user: User, edit db: State, edit tx: Tx, seen: Seen<List<Chosen>>) -> Int {
+  var current = List<Chosen>(), refund = 0
+  for chosen in seen.value {
+    guest = access.guest_to_change(db, user, chosen.id, tx.now)
+    current.push(Chosen { id: guest.id, name: guest.name })
+    refund += db.refund(chosen.id, :canceled(user.id))
+  }
+
+  seen.check_unchanged(current)
+  refund
 }

@@ -93,3 +93,21 @@ fn State.issue(edit self, id: Str, pass: Pass, name: Name) {
   @headcounts.put(pass.date.day_number(), @headcount(pass.date) + 1)
   @spent.put(pass.account(), @spent_by(pass.household_id, pass.season) + pass.points)
 }
+
+// Gives up the place of a guest who is expected, and returns their points to their household.
+pub fn State.refund(edit self, id: Str, status: Status) -> Price {
+  proved require not status.counts()
+  claim (old @passes).get(id) is some(paid)
+    and paid.status is :expected
+    and result == paid.points
+    and @spent_by(paid.household_id, paid.season)
+      == (old self).spent_by(paid.household_id, paid.season) - paid.points
+
+  pass = @passes.get(id) else panic("the caller has just found this pass")
+  if pass.status is not :expected { panic("the caller has just seen that the guest is expected") }
+
+  @passes.put(id, Pass { ..pass, status })
+  @headcounts.put(pass.date.day_number(), @headcount(pass.date) - 1)
+  @spent.put(pass.account(), @spent_by(pass.household_id, pass.season) - pass.points)
+  pass.points
+}

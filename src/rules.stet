@@ -62,6 +62,32 @@ pub State is saved_state.Stored {
 
     kept_allowance = tx.keeps_rule("no household spends more than its allowance", is_affordable)
     proved require kept_allowance
+
+    only_status_changes = passes.all_changes(before.passes, (_, old_pass, new_pass) => {
+      was = old_pass else return new_pass?.status == :expected
+      new_pass is some(pass) and pass == Pass { ..was, status: pass.status }
+    })
+
+    kept_passes = tx.keeps_rule("what a guest cost never changes", only_status_changes)
+    proved require kept_passes
+
+    is_final = passes.all_old_rows(before.passes, pass => pass.status.counts())
+    kept_final = tx.keeps_rule("a canceled guest stays canceled", is_final)
+    proved require kept_final
+
+    may_cancel = passes.all_changes(before.passes, (_, old_pass, new_pass) => {
+      (some(was), some(pass)) = (old_pass, new_pass) else return true
+      is_host_in_time = own_id == was.household_id
+        and before.season is some(season)
+        and season.today(tx.now) <= was.date
+      pass.status.counts() or (was.status is :expected and (is_manager or is_host_in_time))
+    })
+
+    kept_canceling = tx.keeps_rule(
+      "only an expected guest is canceled, by a manager or by their household in time",
+      may_cancel,
+    )
+    proved require kept_canceling
   }
 
   // A release also tests these on the rows that it starts with.
@@ -69,7 +95,7 @@ pub State is saved_state.Stored {
     points_add_up = after.passes.totals_match(
       before.passes,
       key: pass => (pass.season, pass.household_id),
-      amount: pass => pass.points,
+      amount: pass => if pass.status.counts() { pass.points } else { 0 },
       totals: after.spent,
       totals_before: before.spent,
       total: total => total,
@@ -80,7 +106,7 @@ pub State is saved_state.Stored {
     guests_add_up = after.passes.totals_match(
       before.passes,
       key: pass => pass.date.day_number(),
-      amount: _ => 1,
+      amount: pass => if pass.status.counts() { 1 } else { 0 },
       totals: after.headcounts,
       totals_before: before.headcounts,
       total: total => total,

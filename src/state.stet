@@ -47,6 +47,12 @@ pub MembershipIndexes is store.Indexes<Text, Text> {
   fn add_keys(edit self, _account_id: Text, household_id: Text) { @household.add(household_id) }
 }
 
+// `by` is an account's id.
+pub type Status = expected | arrived(at: Moment) | canceled(by: Text)
+
+// Whether the guest takes up a place, and costs their points.
+pub fn Status.counts(self) -> Bool { self is :expected | :arrived(_) }
+
 // One guest's visit on one day. `place` was their number on that day when they were booked.
 pub data Pass {
   household_id: Text,
@@ -55,6 +61,7 @@ pub data Pass {
   place: Int,
   points: Price,
   booked_by: Text,
+  status: Status = :expected,
 }
 
 // A household has new points each season, so they're counted by the season's number and its id.

@@ -3,7 +3,7 @@
 import ./seasons { march, march_terms }
 
 // It's March 5. Ann is a Rivera and Bo is a Chen. The Riveras have seven guests on March 6, who
-// have cost 14 of their 15 points.
+// have cost 14 of their 15 points. The Chens had one yesterday, and have one today.
 fn sample_state() -> State {
   var sample = State { season: Season { number: 1, terms: march_terms() } }
   sample.households.insert("rivera", Household { name: "Rivera", allowance: 15 })
@@ -11,6 +11,7 @@ fn sample_state() -> State {
   sample.memberships.insert("ann", "rivera")
   sample.memberships.insert("bo", "chen")
   for points in [1, 1, 1, 2, 2, 2, 5] { force_pass(edit sample, "rivera", 6, points) }
+  for day in [4, 5] { force_pass(edit sample, "chen", day, 1) }
   sample
 }
 
@@ -96,4 +97,30 @@ test "the totals follow the passes" {
     == "a household has spent what its guests cost"
   expect broken_rule("ann", db => db.headcounts.put(march(6).day_number(), 6))
     == "a day's headcount is its number of guests"
+}
+
+test "what a guest cost never changes" {
+  expect broken_rule("ann", db => {
+    _ = db.passes.update("6/7", pass => { pass.points = 1 })
+    db.spent.put((1, "rivera"), 10)
+  }) == "what a guest cost never changes"
+}
+
+test "canceling returns no more and no less than the guest cost" {
+  expect broken_rule("ann", db => {
+    force_cancel(edit db, "6/7")
+    db.spent.put((1, "rivera"), each(8, 10))
+  }) == "a household has spent what its guests cost"
+}
+
+fn force_cancel(edit db: State, id: Str) { _ = db.refund(id, :canceled("")) }
+
+const canceling_rule =
+  "only an expected guest is canceled, by a manager or by their household in time"
+
+test "a guest is canceled by a manager, or by their household in time" {
+  expect broken_rule("bo", db => force_cancel(edit db, "5/1")) == ""
+  expect broken_rule("mo", :manager, db => force_cancel(edit db, "4/1")) == ""
+  expect broken_rule("bo", :attendant, db => force_cancel(edit db, each("4/1", "6/1")))
+    == canceling_rule
 }

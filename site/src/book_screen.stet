@@ -79,7 +79,8 @@ view OfferTile(season: Calendar, day: Day, party: GuestCount, ours: Statement, o
     "{day.booked} of {season.pricing.daily_limit} booked"
   }
 
-  live own_count = ours.guests.count(guest => guest.date == day.date)
+  live own_count =
+    ours.guests.count(guest => guest.date == day.date and guest.visit is not :canceled)
 
   match offers.for_party(season, day, party) {
     :costs(cost) => <Tile

@@ -129,7 +129,7 @@ view PartyForm(
           "Your household has only {wording.points(ours.points_left)} left."
         </span>
       } else {
-        "That leaves you {wording.points(ours.points_left - cost)}. Cancel by the end of the day to get them back."
+        "That leaves you {wording.points(ours.points_left - cost)}. Canceling costs nothing."
       }
     </p>
   </form>

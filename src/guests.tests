@@ -1,0 +1,97 @@
+// In these scenes, a day's places cost 1, 1, 1, 2, 2, 2, 5 and 5.
+import calls { ExportCall }
+import tasks
+import server/scenarios { TestClient, kill, start, wait }
+import ../share/pricing { Pricing }
+import ../share/terms { Terms }
+import ./account { joined }
+import ./booking { party, points_left, refusal }
+import ./households { resident }
+import ./main { play }
+import ./people { invited }
+import ./seasons { change_terms, march_terms, open_pool }
+
+with scenarios
+
+// The latest of the household's guests who has this name.
+pub fn find_guest(host: TestClient, name: Str) -> Chosen {
+  guest = host.send(Server.guests.ours()).guests.last_where(it => it.name == name)
+  Chosen { id: guest?.id else panic("there's no such guest"), name }
+}
+
+pub fn canceling(host: TestClient, names: Str) -> ExportCall<Int> {
+  Server.guests.cancel(Seen.of(names.words().list().map(name => find_guest(host, name))))
+}
+
+test "canceling returns what those guests cost, after new steps and a restart" {
+  play(() => {
+    (manager, ann) = (open_pool(), resident("ann", "Rivera"))
+    expect ann.send(party(6, "A B C D E F G")) == 14
+    change_terms(manager, Terms { ..march_terms(), pricing: Pricing { daily_limit: 2, steps: [] } })
+    kill()
+    start([])
+    expect ann.send(canceling(ann, "A")) == 1
+    expect ann.send(canceling(ann, "D G")) == 7
+    expect points_left(ann) == 24
+    expect refusal(ann, party(6, "H")) == "Saturday, March 6 is full."
+  })
+}
+
+test "a canceled place lowers the next guest's price, and nobody else's" {
+  play(() => {
+    _ = open_pool()
+    (ann, bo) = (resident("ann", "Rivera"), resident("bo", "Chen"))
+    _ = ann.send(party(6, "A B C"))
+    expect bo.send(party(6, "D")) == 2
+    _ = ann.send(canceling(ann, "A B"))
+    expect ann.send(party(6, "A", shown: 2)) == 1
+    expect points_left(bo) == 28
+  })
+}
+
+test "a guest who is listed twice isn't refunded twice" {
+  play(() => {
+    _ = open_pool()
+    ann = resident("ann", "Rivera")
+    _ = ann.send(party(6, "Al Bea"))
+    expect refusal(ann, canceling(ann, "Bea Al Al")) == "Al has already been canceled."
+    expect points_left(ann) == 28
+  })
+}
+
+test "three people cancel one guest at once, and the points come back once" {
+  play(() => {
+    simulate(only: [], () => {
+      people = [open_pool(), resident("ann", "Rivera"), resident("raul", "Rivera")]
+      _ = people[1].send(party(6, "Al Bea Cal"))
+      call = canceling(people[1], "Al")
+      replies = tasks.map_index(people.size, i => people[i].post_call(call))
+      expect replies.count(reply => reply.status() == 200) == 1
+      expect points_left(people[2]) == 28
+    })
+  })
+}
+
+test "once the day has passed, only a manager can cancel" {
+  play(() => {
+    (manager, ann) = (open_pool(), resident("ann", "Rivera"))
+    _ = ann.send(party(1, "Al Bea"))
+    wait(20h)
+    expect ann.send(canceling(ann, "Al")) == 1
+    wait(1h)
+    expect refusal(ann, canceling(ann, "Bea")) == "Bea was booked for a day that has passed."
+    expect manager.send(canceling(ann, "Bea")) == 1
+    expect points_left(ann) == 30
+  })
+}
+
+test "nobody else can cancel a household's guest, or tell that they exist" {
+  play(() => {
+    _ = open_pool()
+    ann = resident("ann", "Rivera")
+    _ = ann.send(party(1, "Al"))
+    for outsider in [resident("bo", "Chen"), joined("mal"), invited("gus", :attendant).0] {
+      expect outsider.send(canceling(ann, "Al")) fails e and e.kind is :not_found
+    }
+  })
+}
