@@ -1,11 +1,15 @@
 import server/access_test { Customer }
 import server/scenarios { anonymous }
 import server/two_worlds
+import ../share/pricing { Pricing }
+import ../share/terms { Terms }
 import ./account { joined, signed_in }
+import ./booking { party }
+import ./guests { canceling }
 import ./households { resident }
 import ./main { play }
 import ./people { invited, newcomer }
-import ./seasons { open_pool }
+import ./seasons { change_terms, march_terms, open_pool }
 
 // This fails if a user can see or change what's another's, or use what's only for staff. It finds
 // each export by itself.
@@ -33,9 +37,14 @@ test "only a manager can tell what a member's email address is" with scenarios {
   })
 }
 
+// The test repeats each booking many times, so its pool needs room for them all.
 fn play_in_season(scene: fn()) {
   play(() => {
-    _ = open_pool()
+    change_terms(open_pool(), Terms {
+      ..march_terms(),
+      pricing: Pricing { daily_limit: 1_000, steps: [] },
+    })
+
     scene()
   })
 }
@@ -48,10 +57,12 @@ const not_for_attendants = """
 // This is called for each of two users, on one server.
 fn set_up_users(name: Str) -> Customer {
   (user, signed_out, manager) =
-    (resident(name, "{name} house"), joined("old-{name}"), signed_in("admin"))
+    (resident(name, "{name} house", allowance: 1_000), joined("old-{name}"), signed_in("admin"))
   expect signed_out.post("/_calls/sign_out", "").status() == 204
   (attendant, _) = invited("gate-{name}", :attendant)
   (leaver, leaver_id) = invited("left-{name}", :manager)
+  _ = user.send(party(9, "{name}friend {name}cousin"))
+  _ = user.send(canceling(user, "{name}cousin"))
   Customer {
     people: [user],
     staff: [copy manager, copy attendant],

@@ -71,6 +71,8 @@ pub data Chosen { id: Text, name: Text }
 export mutation cancel(user: User, edit db: State, edit tx: Tx, seen: Seen<List<Chosen>>) -> Int {
   var current = List<Chosen>(), refund = 0
   for chosen in seen.value {
+    invariant db.has_only_refunded_since(old db)
+
     guest = access.guest_to_change(db, user, chosen.id, tx.now)
     current.push(Chosen { id: guest.id, name: guest.name })
     refund += db.refund(chosen.id, :canceled(user.id))

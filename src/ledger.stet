@@ -111,3 +111,13 @@ pub fn State.refund(edit self, id: Str, status: Status) -> Price {
   @spent.put(pass.account(), @spent_by(pass.household_id, pass.season) - pass.points)
   pass.points
 }
+
+// In a loop, this tells a proof that a guest who is still expected hasn't been touched.
+pub spec fn State.has_only_refunded_since(self, earlier: State) -> Bool {
+  every id: Text {
+    @passes.row(id) == earlier.passes.row(id)
+      or (earlier.passes.row(id) is not none
+        and @passes.row(id) is some(pass)
+        and not pass.status.counts())
+  }
+}
