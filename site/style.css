@@ -52,3 +52,10 @@ h1 { font-size: 1.7rem }
 fieldset[name=code] { display: contents }
 .short-form { max-width: 26rem }
 form.full-width { max-width: none }
+
+/* Cards of guests, each with a band of water for its heading. */
+.card-wall { display: grid; grid-template-columns: repeat(auto-fill, minmax(min(21rem, 100%), 1fr)); align-items: start; gap: 1rem }
+.card-wall > .card { padding: 0; overflow: hidden; overflow-wrap: anywhere }
+.card-wall header { display: flex; align-items: center; justify-content: space-between; gap: 0.5rem; margin: 0; padding: 0.7rem 1rem; background: var(--shallow) }
+.card-wall h3 { margin: 0 }
+.card-wall .list { margin: 0; padding: 0.25rem 1rem; border: 0 }

@@ -35,6 +35,18 @@ pub fn own_household(db: State, user: User) -> HouseholdKey {
   HouseholdKey { id }
 }
 
+pub fn household_key(db: State, user: User, id: Str) -> HouseholdKey {
+  claim if succeeds {
+    user.role >= Role.manager.rank() or db.memberships.get(user.id) == result.id
+  }
+
+  if not may_manage(user) and db.memberships.get(user.id) != id {
+    fail calls.not_found("There's no such household.")
+  }
+
+  HouseholdKey { id }
+}
+
 pub fn household_of(db: State, key: HouseholdKey) -> Household {
   db.households.get(key.id) else fail calls.not_found("There's no such household.")
 }

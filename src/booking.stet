@@ -23,14 +23,13 @@ export mutation book(
 
   household = access.own_household(db, user)
   if names.is_empty() { fail calls.invalid("Name at least one guest.") }
-  check_names_are_new(db, household, date, names)
+  check_names_are_new(access.guests_of(db, household), date, names)
   db.book(edit tx, date, names, points_shown) catch refusal { fail explain(refusal, date) }
 }
 
 // Two people in a household may not know that the other has booked the same guest.
-pub fn check_names_are_new(db: State, household: access.HouseholdKey, date: Date, names: [Name]) {
-  booked = access.guests_of(db, household)
-    .filter(guest => guest.pass.date == date and guest.pass.status.counts())
+pub fn check_names_are_new(others: [access.NamedPass], date: Date, names: [Name]) {
+  booked = others.filter(guest => guest.pass.date == date and guest.pass.status.counts())
   var taken = Set.of(booked.map(guest => unicode.name_key(guest.name)))
   for name in names {
     key = unicode.name_key(name)

@@ -1,10 +1,12 @@
 // A household's points, and the guests that they were spent on.
-import calls { Seen }
+import calls { Edit, Seen }
 import fields
 import time { Date }
 import server/backend { Now, Tx, User }
+import server/private_rows { Private }
 import ./access { HouseholdKey, NamedPass }
 import ./account
+import ./booking
 import ./state { Name, State }
 
 pub type Visit = expected | arrived | no_show | canceled
@@ -62,6 +64,23 @@ fn describe(db: State, user: User, named: NamedPass, today: Date) -> Guest {
 
   may_change = access.why_not_change(user, pass, today) is none
   Guest { id, name, date: pass.date, points: pass.points, visit, note, may_change }
+}
+
+// This mends a spelling, or gives the place to someone else at the same price.
+export mutation rename(
+  user: User,
+  edit db: State,
+  edit tx: Tx,
+  id: Text,
+  edited: Edit<Name>,
+) -> Name {
+  guest = access.guest_to_change(db, user, id, tx.now)
+  name = edited.over(guest.name)
+  key = access.household_key(db, user, guest.pass.household_id)
+  others = access.guests_of(db, key).filter(other => other.id != id)
+  booking.check_names_are_new(others, guest.pass.date, [name])
+  db.guest_names.put(id, Private(key.id, state.Guest { name }))
+  name
 }
 
 // A guest as the person saw them when they chose to cancel.

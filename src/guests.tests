@@ -1,6 +1,7 @@
 // In these scenes, a day's places cost 1, 1, 1, 2, 2, 2, 5 and 5.
 import calls { ExportCall }
 import tasks
+import test_tabs { css }
 import server/scenarios { TestClient, kill, start, wait }
 import ../share/pricing { Pricing }
 import ../share/terms { Terms }
@@ -21,6 +22,10 @@ pub fn find_guest(host: TestClient, name: Str) -> Chosen {
 
 pub fn canceling(host: TestClient, names: Str) -> ExportCall<Int> {
   Server.guests.cancel(Seen.of(names.words().list().map(name => find_guest(host, name))))
+}
+
+pub fn renaming(host: TestClient, name: Name, new_name: Name) -> ExportCall<Name> {
+  Server.guests.rename(find_guest(host, name).id, Edit.of(name, new_name))
 }
 
 test "canceling returns what those guests cost, after new steps and a restart" {
@@ -80,18 +85,81 @@ test "once the day has passed, only a manager can cancel" {
     expect ann.send(canceling(ann, "Al")) == 1
     wait(1h)
     expect refusal(ann, canceling(ann, "Bea")) == "Bea was booked for a day that has passed."
+    expect refusal(ann, renaming(ann, "Bea", "Cal")) == "Bea was booked for a day that has passed."
     expect manager.send(canceling(ann, "Bea")) == 1
     expect points_left(ann) == 30
   })
 }
 
-test "nobody else can cancel a household's guest, or tell that they exist" {
+test "nobody else can cancel or rename a household's guest, or tell that they exist" {
   play(() => {
     _ = open_pool()
     ann = resident("ann", "Rivera")
     _ = ann.send(party(1, "Al"))
     for outsider in [resident("bo", "Chen"), joined("mal"), invited("gus", :attendant).0] {
       expect outsider.send(canceling(ann, "Al")) fails e and e.kind is :not_found
+      expect outsider.send(renaming(ann, "Al", "Mal")) fails e and e.kind is :not_found
     }
+  })
+}
+
+test "an old screen can't cancel a guest who has been swapped for another" {
+  play(() => {
+    _ = open_pool()
+    ann = resident("ann", "Rivera")
+    _ = ann.send(party(6, "Al"))
+    stale = canceling(ann, "Al")
+    _ = ann.send(renaming(ann, "Al", "Grandma"))
+    expect ann.send(stale) fails e and e.code == "changed_elsewhere"
+    expect points_left(ann) == 29
+  })
+}
+
+// ## Through the page
+
+test "a household sees where its points went, and cancels a guest and then a party" with test_tabs {
+  play(() => {
+    _ = open_pool()
+    (ann, raul) = (resident("ann", "Rivera"), resident("raul", "Rivera"))
+    for (day, names) in [(6, "Al Bea Cal Dee"), (1, "Eve"), (2, "Flo Gil")] {
+      _ = raul.send(party(day, names))
+    }
+
+    wait(24h)
+    tab = ann.open_tab("/guests")
+    expect tab.texts(css(".stats dd")) == ["22", "7", "1", "30"]
+    expect tab.texts(css("h3")) == ["Today", "Saturday, March 6"]
+    expect tab.texts(css(".card hgroup p")) == ["2 guests for 2 points", "4 guests for 5 points"]
+    expect tab.texts(css(".card li > div")).last() == "Dee 2 points · Booked by raul"
+
+    tab.click("Cancel Dee")
+    expect tab.has_text(css("dialog"), "gets back 2 points for Dee.")
+    tab.click("Yes, cancel")
+    expect tab.is_visible("2 points returned.")
+    cells = tab.texts(css("tbody td"))
+    expect cells[..6] == ["Dee", "Mar 6, 2027", "Canceled", "Canceled by ann", "2 returned", ""]
+    expect cells[6..] == ["Eve", "Mar 1, 2027", "Didn't come", "Booked by raul", "1", ""]
+
+    tab.click("Cancel 2 guests")
+    tab.click("Keep")
+    tab.click("Cancel 3 guests")
+    tab.click("Yes, cancel")
+    expect tab.texts(css(".stats dd")) == ["27", "2", "1", "30"]
+  })
+}
+
+test "a guest is swapped at the same price, but not for one who is already coming" with test_tabs {
+  play(() => {
+    _ = open_pool()
+    ann = resident("ann", "Rivera")
+    _ = ann.send(party(6, "Al Bea Cal Dee"))
+    tab = ann.open_tab("/guests")
+    tab.click("Rename Al")
+    tab.type("Guest's name", "bea")
+    tab.click("Save")
+    expect tab.is_visible("bea would be on your list twice for Saturday, March 6.")
+    tab.type("Guest's name", "Grandma")
+    tab.click("Save")
+    expect tab.texts(css(".card li > div"))[0] == "Grandma 1 point · Booked by ann"
   })
 }

@@ -14,7 +14,7 @@ pub State is saved_state.Stored {
       names,
       households: _,
       memberships: _,
-      guest_names: _,
+      guest_names,
       passes,
       headcounts,
       spent,
@@ -33,6 +33,14 @@ pub State is saved_state.Stored {
     is_own = passes.all_new_values(before.passes, pass => pass.household_id, id => own_id == id)
     kept_own = tx.keeps_rule("only a household's members spend its points", is_own)
     proved require kept_own
+
+    only_own_guests = guest_names.all_changes(before.guest_names, (id, _, name) => {
+      name is some(stored)
+        and passes.get(id)?.household_id == stored.owner
+        and (is_manager or own_id == stored.owner)
+    })
+
+    tx.guard_rule("only a manager or their household names a guest", only_own_guests)
 
     is_priced = passes.all_changes(before.passes, (_, old_pass, new_pass) => {
       old_pass is not none or (new_pass is some(pass) and costs_its_place(before, after, pass))

@@ -124,3 +124,11 @@ test "a guest is canceled by a manager, or by their household in time" {
   expect broken_rule("bo", :attendant, db => force_cancel(edit db, each("4/1", "6/1")))
     == canceling_rule
 }
+
+test "only a manager or their household names a guest" {
+  rule = "only a manager or their household names a guest"
+  (renamed, given_away) =
+    (Private("rivera", Guest { name: "Al" }), Private("chen", Guest { name: "Al" }))
+  expect broken_rule("ann", db => db.guest_names.put("6/1", renamed)) == ""
+  expect broken_rule("bo", db => db.guest_names.put("6/1", each(renamed, given_away))) == rule
+}

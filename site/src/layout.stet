@@ -47,6 +47,7 @@ pub view Shell(children: view()) in Layout {
       <nav>
         if @me.may_book {
           <NavLink section="book"><Icon name={icons.calendar_plus}/>"Book"</NavLink>
+          <NavLink section="guests"><Icon name={icons.tickets}/>"Our guests"</NavLink>
         }
         if @me.may_manage {
           <NavLink section="households"><Icon name={icons.house}/>"Households"</NavLink>

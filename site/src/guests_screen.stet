@@ -1,0 +1,15 @@
+// A household's own guests and points.
+import ../../src/guests
+import ./layout { Shell }
+import ./statement { StatementView }
+
+view GuestsScreen() at "/guests" in Shell {
+  live ours = await Server.guests.ours()
+
+  <title>"Our guests"</title>
+  <header>
+    <hgroup><h1>"Our guests"</h1><p>{@ours.household}</p></hgroup>
+    <a class="button primary" href="/book">"Book guests"</a>
+  </header>
+  <StatementView statement={@ours}/>
+}
