@@ -8,6 +8,7 @@ import ./roles { Role }
 import ./state { Household, Name, Pass, Season, State }
 
 pub fn may_book(db: State, user: User) -> Bool { db.memberships.has(user.id) }
+pub fn may_work_gate(user: User) -> Bool { user.role >= Role.attendant.rank() }
 pub fn may_manage(user: User) -> Bool { user.role >= Role.manager.rank() }
 
 // ## The season
@@ -108,4 +109,45 @@ fn with_name(db: State, reader: private_rows.Reader, id: Str, pass: Pass) -> Nam
   stored = db.guest_names.get(id) else panic("a pass is saved with its guest's name")
   guest = stored.read(reader) else panic("a name belongs to its pass's household")
   NamedPass { id, name: guest.name, pass }
+}
+
+// ## The gate
+
+pub fn check_works_gate(user: User) {
+  if not may_work_gate(user) { fail calls.forbidden("Only the pool's staff work the gate.") }
+}
+
+// Everyone who is booked for a day, and hasn't been canceled.
+pub fn guests_on(db: State, user: User, date: Date, today: Date) -> List<NamedPass> {
+  claim before private_rows.read_as(_) {
+    user.role >= Role.manager.rank() or (user.role >= Role.attendant.rank() and date == today)
+  }
+
+  check_works_gate(user)
+  if date != today and not may_manage(user) {
+    fail calls.forbidden("Only a manager can see another day's guests.")
+  }
+
+  db.passes_on(date)
+    .map(((id, pass)) => with_name(db, private_rows.read_as(pass.household_id), id, pass))
+}
+
+// Whoever may see a guest may know whose guest they are.
+pub fn host_of(db: State, guest: NamedPass) -> Name {
+  db.households.get(guest.pass.household_id)?.name
+    else panic("a household that has booked is never removed")
+}
+
+// Returns a guest whom the user may tick off.
+pub fn guest_at_gate(db: State, user: User, id: Str, now: Moment) -> NamedPass {
+  claim before private_rows.read_as(_) { user.role >= Role.attendant.rank() }
+
+  check_works_gate(user)
+  missing = calls.not_found("That guest isn't on today's list.")
+  pass = db.passes.get(id) else fail missing
+  if pass.date != season(db).today(now) { fail missing }
+
+  guest = with_name(db, private_rows.read_as(pass.household_id), id, pass)
+  if not pass.status.counts() { fail calls.invalid("{guest.name} has been canceled.") }
+  guest
 }

@@ -5,6 +5,7 @@ import ../share/pricing { Pricing }
 import ../share/terms { Terms }
 import ./account { joined, signed_in }
 import ./booking { party }
+import ./gate { ticking }
 import ./guests { canceling }
 import ./households { resident }
 import ./main { play }
@@ -51,7 +52,7 @@ fn play_in_season(scene: fn()) {
 
 // What an attendant may use comes after `except`, so a route that's added later is refused too.
 const not_for_attendants = """
-  /_calls/* except /_calls/account/* /_calls/reset/* /_calls/session /_calls/sign_out
+  /_calls/* except /_calls/gate/* /_calls/account/* /_calls/reset/* /_calls/session /_calls/sign_out
   """
 
 // This is called for each of two users, on one server.
@@ -63,10 +64,12 @@ fn set_up_users(name: Str) -> Customer {
   (leaver, leaver_id) = invited("left-{name}", :manager)
   _ = user.send(party(9, "{name}friend {name}cousin"))
   _ = user.send(canceling(user, "{name}cousin"))
+  _ = user.send(party(1, "{name}neighbor"))
+  attendant.send(ticking(user, "{name}neighbor"))
   Customer {
     people: [user],
     staff: [copy manager, copy attendant],
-    staff_only: ["/_calls/people/*", "/_calls/households/*", "/_calls/seasons/*"],
+    staff_only: ["/_calls/gate/*", "/_calls/people/*", "/_calls/households/*", "/_calls/seasons/*"],
     refused: [(signed_out, "/_calls/account/me"), (attendant, not_for_attendants)],
     leavers: [(leaver, manager.new_call(Server.people.set_disabled(leaver_id, true)))],
   }

@@ -11,12 +11,13 @@ pub type UserName = state.Name
 pub fn name_of(db: State, user_id: Str) -> Text { db.names.get(user_id) else "" }
 
 // The page draws its navigation from this.
-pub data Me { name: Text, may_book: Bool, may_manage: Bool }
+pub data Me { name: Text, may_book: Bool, may_work_gate: Bool, may_manage: Bool }
 
 export query me(user: User, db: State) -> Me {
   Me {
     name: name_of(db, user.id),
     may_book: access.may_book(db, user),
+    may_work_gate: access.may_work_gate(user),
     may_manage: access.may_manage(user),
   }
 }

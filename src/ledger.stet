@@ -11,6 +11,13 @@ pub fn State.spent_this_season(self, household_id: Str) -> Points {
   if @season is some(season) { @spent_by(household_id, season.number) } else { 0 }
 }
 
+// The passes that take up a place on this day, by id.
+pub fn State.passes_on(self, date: Date) -> List<(Text, Pass)> {
+  @passes.all_with_key(it => it.date, date).to_list().filter(((_, pass)) => pass.status.counts())
+}
+
+// ## Booking
+
 // Books a party for the caller's household, and returns what it was charged.
 pub fn State.book(edit self, edit tx: Tx, date: Date, names: [Name], points_shown: Int) -> Int {
   claim if succeeds {
@@ -92,6 +99,15 @@ fn State.issue(edit self, id: Str, pass: Pass, name: Name) {
   @guest_names.insert(id, Private(pass.household_id, Guest { name }))
   @headcounts.put(pass.date.day_number(), @headcount(pass.date) + 1)
   @spent.put(pass.account(), @spent_by(pass.household_id, pass.season) + pass.points)
+}
+
+// ## Arriving and canceling
+
+pub fn State.set_arrived(edit self, id: Str, has_arrived: Bool, now: Moment) {
+  _ = @passes.update(id, pass => {
+    if has_arrived and pass.status is :expected { pass.status = :arrived(now) }
+    if not has_arrived and pass.status is :arrived(_) { pass.status = :expected }
+  })
 }
 
 // Gives up the place of a guest who is expected, and returns their points to their household.

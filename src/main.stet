@@ -18,7 +18,12 @@ import ./routes
 import ./state { database }
 
 // These are the only ways to a guest's name.
-claim never uses private_rows.read_as except [access.guests_of, access.guest_to_change]
+claim never uses private_rows.read_as except [
+  access.guests_of,
+  access.guest_to_change,
+  access.guests_on,
+  access.guest_at_gate,
+]
 
 fn main() {
   system.private_file_modes()  // so that this machine's other users can't read what it saves

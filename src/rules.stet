@@ -96,6 +96,15 @@ pub State is saved_state.Stored {
       may_cancel,
     )
     proved require kept_canceling
+
+    may_tick = passes.all_changes(before.passes, (_, old_pass, new_pass) => {
+      (some(was), some(pass)) = (old_pass, new_pass) else return true
+      if was.status is not :arrived(_) and pass.status is not :arrived(_) { return true }
+      tx.role >= Role.attendant.rank() and before.season?.today(tx.now) == pass.date
+    })
+
+    kept_ticks = tx.keeps_rule("only staff tick off a guest, on the guest's own day", may_tick)
+    proved require kept_ticks
   }
 
   // A release also tests these on the rows that it starts with.

@@ -3,7 +3,8 @@
 import ./seasons { march, march_terms }
 
 // It's March 5. Ann is a Rivera and Bo is a Chen. The Riveras have seven guests on March 6, who
-// have cost 14 of their 15 points. The Chens had one yesterday, and have one today.
+// have cost 14 of their 15 points. The Chens had one yesterday, and have two today, of whom the
+// second has arrived. They have canceled one on March 8.
 fn sample_state() -> State {
   var sample = State { season: Season { number: 1, terms: march_terms() } }
   sample.households.insert("rivera", Household { name: "Rivera", allowance: 15 })
@@ -11,7 +12,9 @@ fn sample_state() -> State {
   sample.memberships.insert("ann", "rivera")
   sample.memberships.insert("bo", "chen")
   for points in [1, 1, 1, 2, 2, 2, 5] { force_pass(edit sample, "rivera", 6, points) }
-  for day in [4, 5] { force_pass(edit sample, "chen", day, 1) }
+  for day in [4, 5, 5, 8] { force_pass(edit sample, "chen", day, 1) }
+  sample.set_arrived("5/2", true, Moment.epoch())
+  force_cancel(edit sample, "8/1")
   sample
 }
 
@@ -131,4 +134,27 @@ test "only a manager or their household names a guest" {
     (Private("rivera", Guest { name: "Al" }), Private("chen", Guest { name: "Al" }))
   expect broken_rule("ann", db => db.guest_names.put("6/1", renamed)) == ""
   expect broken_rule("bo", db => db.guest_names.put("6/1", each(renamed, given_away))) == rule
+}
+
+test "a guest who has arrived isn't canceled" {
+  expect broken_rule("mo", :manager, db => {
+    db.set_arrived("5/2", false, Moment.epoch())
+    force_cancel(edit db, "5/2")
+  }) == canceling_rule
+}
+
+test "a canceled guest stays canceled" {
+  expect broken_rule("bo", :manager, db => {
+    _ = db.passes.update("8/1", pass => { pass.status = :expected })
+    db.headcounts.put(march(8).day_number(), 1)
+    db.spent.put((1, "chen"), 4)
+  }) == "a canceled guest stays canceled"
+}
+
+test "only staff tick off a guest, on the guest's own day" {
+  (rule, now) = ("only staff tick off a guest, on the guest's own day", Moment.epoch())
+  expect broken_rule("gus", :attendant, db => db.set_arrived("5/1", true, now)) == ""
+  expect broken_rule("gus", :attendant, db => db.set_arrived(each("4/1", "6/1"), true, now)) == rule
+  expect broken_rule("bo", db => db.set_arrived("5/1", true, now)) == rule
+  expect broken_rule("bo", db => db.set_arrived("5/2", false, now)) == rule
 }

@@ -4,6 +4,7 @@ import site
 import ./layout { Entrance, Layout }
 import ./account_screen
 import ./book_screen
+import ./gate_screen
 import ./guests_screen
 import ./home_screen
 import ./households_screen

@@ -1,5 +1,4 @@
 // Where a household compares what its party would cost on each day.
-import icons { Icon }
 import locale
 import time { Date, YearMonth }
 import ../../share/pricing { GuestCount }
@@ -8,7 +7,7 @@ import ../../src/calendar { Calendar, Day }
 import ../../src/guests { Statement }
 import ./booking_sheet { BookingSheet }
 import ./lanes { Staircase }
-import ./layout { Shell }
+import ./layout { NoSeason, Shell }
 import ./month_grid { MonthGrid, Tile, month_to_show }
 import ./offers
 import ./party_size { PartySize }
@@ -65,9 +64,7 @@ view BookScreen(edit party: GuestCount = 2, edit month: YearMonth? = none) at "/
       />
     }
   } else {
-    <div class="empty">
-      <Icon name={icons.sun}/><p>"The manager hasn't started the season yet."</p>
-    </div>
+    <NoSeason/>
   }
 }
 

@@ -4,20 +4,22 @@ import router
 import ../../src/account
 import ./layout { Shell }
 
+fn first_section(me: account.Me) -> Str? {
+  if me.may_manage { return "households" }
+  if me.may_work_gate { return "gate" }
+  if me.may_book { "book" } else { none }
+}
+
 view Home() at "/" in Shell {
   live me = await Server.account.me()
 
   task move_on {
     restart on @me
 
-    if @me.may_manage {
-      router.replace("/households")
-    } else if @me.may_book {
-      router.replace("/book")
-    }
+    if first_section(@me) is some(section) { router.replace("/{section}") }
   }
 
-  if not (@me.may_manage or @me.may_book) {
+  if first_section(@me) is none {
     <div class="empty">
       <Icon name={icons.life_buoy}/>
       <h1>"Welcome, {@me.name}"</h1>

@@ -49,6 +49,9 @@ pub view Shell(children: view()) in Layout {
           <NavLink section="book"><Icon name={icons.calendar_plus}/>"Book"</NavLink>
           <NavLink section="guests"><Icon name={icons.tickets}/>"Our guests"</NavLink>
         }
+        if @me.may_work_gate {
+          <NavLink section="gate"><Icon name={icons.clipboard_check}/>"Gate"</NavLink>
+        }
         if @me.may_manage {
           <NavLink section="households"><Icon name={icons.house}/>"Households"</NavLink>
           <NavLink section="people"><Icon name={icons.users}/>"People"</NavLink>
@@ -75,6 +78,12 @@ view AccountMenu(name: Str) {
     <menus.MenuLink href="/account">"Change your password"</menus.MenuLink>
     <menus.MenuItem on.click={Server.sign_out("/")}>"Sign out"</menus.MenuItem>
   </menus.Menu>
+}
+
+pub view NoSeason() {
+  <div class="empty">
+    <Icon name={icons.sun}/><p>"The manager hasn't started the season yet."</p>
+  </div>
 }
 
 // An input and its label. If what's typed is refused, Stet puts the reason after the label, inside

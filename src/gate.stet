@@ -1,0 +1,39 @@
+// The day's names, and who has arrived.
+import calls { Seen }
+import time { Date }
+import server/backend { Now, Tx, User }
+import ./access
+import ./state { State }
+
+pub data Entry { key id: Text, name: Text, household: Text, arrived_at: Moment? }
+pub data Roster { date: Date, today: Date, time_zone: Text, entries: List<Entry> }
+
+// With no date, this is today's. It's none until the first season starts.
+export query roster(user: User, db: State, now: Now, asked: Date?) -> Roster? {
+  access.check_works_gate(user)
+  season = try db.season
+  today = season.today(now)
+  date = asked else today
+  entries = access.guests_on(db, user, date, today).map(guest => Entry {
+    id: guest.id,
+    name: guest.name,
+    household: access.host_of(db, guest),
+    arrived_at: if guest.pass.status is :arrived(at) { some(at) } else { none },
+  })
+
+  Roster { date, today, time_zone: season.terms.time_zone, entries }
+}
+
+// Two attendants may tick off the same guest, and then the first one's time stands.
+export mutation set_arrived(
+  user: User,
+  edit db: State,
+  edit tx: Tx,
+  id: Text,
+  name: Seen<Text>,
+  has_arrived: Bool,
+) {
+  guest = access.guest_at_gate(db, user, id, tx.now)
+  name.check_unchanged(guest.name, message: "That guest's place has been given to {guest.name}.")
+  db.set_arrived(id, has_arrived, tx.now)
+}

@@ -1,0 +1,127 @@
+import calls { ExportCall }
+import tasks
+import test_tabs { css }
+import server/scenarios { TestClient, becomes_true, wait }
+import ./account { joined }
+import ./booking { party, points_left, refusal }
+import ./guests { canceling, find_guest, renaming }
+import ./households { resident }
+import ./main { play }
+import ./people { invited }
+import ./seasons { march, open_pool }
+
+with scenarios
+
+pub fn ticking(host: TestClient, name: Text, has_arrived: Bool = true) -> ExportCall<()> {
+  Server.gate.set_arrived(find_guest(host, name).id, Seen.of(name), has_arrived)
+}
+
+// Returns Ann, who has booked Al and Bea for today and Cal for tomorrow, and the attendant.
+fn host_and_attendant() -> (TestClient, TestClient) {
+  _ = open_pool()
+  ann = resident("ann", "Rivera")
+  _ = ann.send(party(1, "Al Bea"))
+  _ = ann.send(party(2, "Cal"))
+  (ann, invited("gus", :attendant).0)
+}
+
+test "the attendant sees today's guests, finds one, and ticks them off" with test_tabs {
+  play(() => {
+    ((ann, gus), bo) = (host_and_attendant(), resident("bo", "Chen"))
+    _ = bo.send(party(1, "Zoë Eve"))
+    _ = bo.send(canceling(bo, "Eve"))
+    tab = gus.open_tab("/")
+    expect tab.texts(css("h3")) == ["Chen", "Rivera"]
+    expect tab.texts(css(".name")) == ["Zoë", "Al", "Bea"]
+
+    tab.click("Bea")
+    expect tab.texts(css(".stats dd")) == ["3", "1", "2"]
+    expect tab.texts(css(".tally")) == ["0 of 1 in", "1 of 2 in"]
+    expect tab.has_text(css(".badge"), "3:00")
+    expect ann.open_tab("/guests").texts(css(".card .badge")) == ["Arrived"]
+
+    tab.type("Find a guest or a household", "zoe")
+    expect tab.texts(css(".name")) == ["Zoë"]
+    tab.type("Find a guest or a household", "riv")
+    expect tab.texts(css(".name")) == ["Al", "Bea"]
+    tab.click("Bea")
+    expect tab.texts(css(".stats dd")) == ["3", "0", "3"]
+  })
+}
+
+test "the gate's list follows new bookings, and turns over at midnight" with test_tabs {
+  play(() => {
+    (ann, gus) = host_and_attendant()
+    wait(20h + 58m)
+    tab = gus.open_tab("/gate")
+    _ = ann.send(party(1, "Dee"))
+    expect becomes_true(5s, () => tab.texts(css(".name")) == ["Al", "Bea", "Dee"])
+    wait(2m)
+    expect becomes_true(5s, () => tab.texts(css(".name")) == ["Cal"])
+  })
+}
+
+test "a tick shows at once, and goes back if it can't be saved" with test_tabs {
+  play(() => {
+    tab = host_and_attendant().1.open_tab("/gate")
+    tab.set_network(:offline)
+    tab.click("Al")
+    expect tab.is_checked("Al")
+    wait(1m)
+    expect not tab.is_checked("Al") and tab.has_text(css("body"), "The server can't be reached")
+  })
+}
+
+test "the gate refuses a guest who was canceled or swapped, or has another day" {
+  play(() => {
+    (ann, gus) = host_and_attendant()
+    stale = ticking(ann, "Bea")
+    _ = ann.send(canceling(ann, "Al"))
+    _ = ann.send(renaming(ann, "Bea", "Dee"))
+    expect refusal(gus, ticking(ann, "Al")) == "Al has been canceled."
+    expect refusal(gus, stale) == "That guest's place has been given to Dee."
+    expect refusal(gus, ticking(ann, "Cal")) == "That guest isn't on today's list."
+  })
+}
+
+test "a guest who has arrived can't be canceled or renamed, and keeps their first time" {
+  play(() => {
+    (ann, gus) = host_and_attendant()
+    gus.send(ticking(ann, "Al"))
+    first = gus.send(Server.gate.roster(none))
+    wait(1h)
+    gus.send(ticking(ann, "Al"))
+    expect gus.send(Server.gate.roster(none)) == first
+    expect refusal(ann, canceling(ann, "Bea Al")) == "Al has already arrived."
+    expect refusal(ann, renaming(ann, "Al", "Dee")) == "Al has already arrived."
+    expect points_left(ann) == 27
+  })
+}
+
+test "if a tick and a cancellation race, just one of them is saved" {
+  play(() => {
+    simulate(only: [], () => {
+      (ann, gus) = host_and_attendant()
+      (tick, cancellation) = (ticking(ann, "Al"), canceling(ann, "Al"))
+      replies = tasks.map_index(2, i => if i == 0 {
+        gus.post_call(tick)
+      } else {
+        ann.post_call(cancellation)
+      })
+
+      expect replies.count(reply => reply.status() == 200) == 1
+      expect points_left(ann) == if replies[0].status() == 200 { 27 } else { 28 }
+    })
+  })
+}
+
+test "only staff work the gate, and an attendant sees only today" {
+  play(() => {
+    (ann, gus) = host_and_attendant()
+    expect gus.send(Server.gate.roster(march(2))) fails e and e.kind is :forbidden
+    for outsider in [copy ann, joined("mal")] {
+      expect outsider.send(Server.gate.roster(none)) fails e and e.kind is :forbidden
+      expect outsider.send(ticking(ann, "Al")) fails e and e.kind is :forbidden
+    }
+  })
+}
