@@ -63,9 +63,9 @@ fn set_up_users(name: Str) -> Customer {
   (attendant, _) = invited("gate-{name}", :attendant)
   (leaver, leaver_id) = invited("left-{name}", :manager)
   _ = user.send(party(9, "{name}friend {name}cousin"))
-  _ = user.send(canceling(user, "{name}cousin"))
   _ = user.send(party(1, "{name}neighbor"))
   attendant.send(ticking(user, "{name}neighbor"))
+  _ = user.send(canceling(user, "{name}cousin"))
   Customer {
     people: [user],
     staff: [copy manager, copy attendant],

@@ -61,6 +61,19 @@ test "the gate's list follows new bookings, and turns over at midnight" with tes
   })
 }
 
+test "a tick is stopped once if the name has just changed under it" with test_tabs {
+  play(() => {
+    (ann, gus) = host_and_attendant()
+    tab = gus.open_tab("/gate")
+    _ = ann.send(renaming(ann, "Al", "Dee"))
+    wait(5s)
+    tab.click("Dee")
+    expect not tab.is_checked("Dee") and tab.has_text(css("body"), "has changed since")
+    tab.click("Dee")
+    expect tab.texts(css(".tally")) == ["1 of 2 in"]
+  })
+}
+
 test "a tick shows at once, and goes back if it can't be saved" with test_tabs {
   play(() => {
     tab = host_and_attendant().1.open_tab("/gate")

@@ -42,6 +42,9 @@ pub fn State.book(edit self, edit tx: Tx, date: Date, names: [Name], points_show
         + guest_by_guest(season.terms.pricing, booked, i)
     invariant @headcounts.differs_only_at(old @headcounts, date.day_number())
     invariant @spent.differs_only_at(old @spent, account)
+    invariant every id: Text {
+      if (old @passes).row(id) is some(earlier) { @passes.row(id) == earlier }
+    }
 
     place = booked + i + 1
     points = season.terms.pricing.price_of(place)

@@ -91,6 +91,8 @@ fn ask_to_cancel(party: List<Guest>) {
     is_destructive: true,
   ) {
     chosen = party.map(guest => Chosen { id: guest.id, name: guest.name })
+
+    // allow(unchecked-edit): the person has just read these names in the question.
     returned = await Server.guests.cancel(calls.Seen.of(chosen))
     toasts.show("{wording.points(returned)} returned.", kind: :success)
   }

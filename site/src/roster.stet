@@ -1,5 +1,5 @@
 // One day's guests, by household.
-import calls { Seen }
+import calls
 import icons { Icon }
 import locale
 import text_search
@@ -65,6 +65,8 @@ pub view RosterView(roster: Roster) {
 }
 
 view EntryRow(entry: Entry, is_today: Bool, time_zone: Str) {
+  live decision = calls.deciding_on(entry.name)
+
   // A tick shows at once, so a queue needn't wait for the network. It goes back if it's refused.
   live has_arrived =
     Server.gate.set_arrived.pending_for(entry.id)?.has_arrived else (entry.arrived_at is not none)
@@ -76,7 +78,7 @@ view EntryRow(entry: Entry, is_today: Bool, time_zone: Str) {
         aria-label={entry.name}
         checked={@has_arrived}
         disabled={not is_today}
-        on.change={Server.gate.set_arrived(entry.id, Seen.of(entry.name), checked)}
+        on.change={Server.gate.set_arrived(entry.id, @decision.seen, checked)}
       />
       <span class="name" class.muted={@has_arrived}>{entry.name}</span>
       if entry.arrived_at is some(at) {
