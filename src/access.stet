@@ -70,7 +70,7 @@ pub fn guests_of(db: State, key: HouseholdKey) -> List<NamedPass> {
 
   current = db.season else return []
   reader = private_rows.read_as(key.id)
-  rows = db.passes.all_with_key(it => it.account, (current.number, key.id)).to_list()
+  rows = db.passes.all_with_key(it => it.account, (key.id, current.number)).to_list()
   rows.map(((id, pass)) => with_name(db, reader, id, pass))
 }
 

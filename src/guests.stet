@@ -36,6 +36,10 @@ export query ours(user: User, db: State, now: Now) -> Statement {
   statement(db, user, access.own_household(db, user), now)
 }
 
+export query of_household(user: User, db: State, now: Now, id: Text) -> Statement {
+  statement(db, user, access.household_key(db, user, id), now)
+}
+
 fn statement(db: State, user: User, key: HouseholdKey, now: Moment) -> Statement {
   household = access.household_of(db, key)
   today = db.season?.today(now)

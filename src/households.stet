@@ -1,18 +1,49 @@
 // The manager's list of households and their allowances.
-import calls
+import calls { Edit, Seen }
 import fields
 import unicode
 import server/backend { Staff, Tx }
+import ../share/wording
 import ./access
+import ./account
 import ./state { Points, Household, Name, State }
 
-pub data Listed { key id: Text, name: Name, allowance: Points }
+pub data Details { name: Name, allowance: Points }
+
+pub data Listed {
+  key id: Text,
+  details: Details,
+  members: List<Text>,
+  spent: Int,
+  points_left: Int,
+  may_remove: Bool,
+}
 
 pub Listed is fields.Fields
 
 export query list(manager: Staff, db: State) -> List<Listed> {
-  access.all_households(db, manager)
-    .map(((id, household)) => Listed { id, name: household.name, allowance: household.allowance })
+  access.all_households(db, manager).map(((id, household)) => describe(db, id, household))
+}
+
+export query one(manager: Staff, db: State, id: Text) -> Listed {
+  describe(db, id, access.household(db, manager, id))
+}
+
+fn describe(db: State, id: Str, household: Household) -> Listed {
+  member_ids = db.memberships.all_with_key(it => it.household, id).keys()
+  spent = db.spent_this_season(id)
+  Listed {
+    id,
+    details: Details(household),
+    members: member_ids.map(member_id => account.name_of(db, member_id)),
+    spent,
+    points_left: household.allowance - spent,
+    may_remove: db.is_unused(id),
+  }
+}
+
+fn Details.new(household: Household) -> Details {
+  Details { name: household.name, allowance: household.allowance }
 }
 
 // `names` has one household on each line, so that a whole neighborhood can be pasted in.
@@ -31,6 +62,30 @@ export mutation add(_manager: Staff, edit db: State, edit tx: Tx, names: Text, a
     check_name_is_free(db, id, household)
     db.households.insert(id, household)
   }
+}
+
+export mutation change(manager: Staff, edit db: State, id: Text, edited: Edit<Details>) -> Details {
+  details = edited.over(Details(access.household(db, manager, id)))
+  spent = db.spent_this_season(id)
+  if details.allowance < spent {
+    fail calls.invalid(
+      "They've already spent {wording.points(spent)}, so their allowance can't be less."
+    )
+  }
+
+  household = Household { name: details.name, allowance: details.allowance }
+  check_name_is_free(db, id, household)
+  db.households.put(id, household)
+  details
+}
+
+export mutation remove(manager: Staff, edit db: State, id: Text, seen: Seen<Details>) {
+  seen.check_unchanged(Details(access.household(db, manager, id)))
+  if not db.is_unused(id) {
+    fail calls.invalid("A household can't be removed while it has members, or once it has booked.")
+  }
+
+  db.households.remove(id)
 }
 
 fn check_name_is_free(db: State, id: Str, household: Household) {

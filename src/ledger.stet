@@ -4,7 +4,7 @@ part of state
 pub fn State.headcount(self, date: Date) -> Headcount { @headcounts.get(date.day_number()) else 0 }
 
 pub fn State.spent_by(self, household_id: Str, season: Int) -> Points {
-  @spent.get((season, household_id)) else 0
+  @spent.get((household_id, season)) else 0
 }
 
 pub fn State.spent_this_season(self, household_id: Str) -> Points {
@@ -34,7 +34,7 @@ pub fn State.book(edit self, edit tx: Tx, date: Date, names: [Name], points_show
   cost = @check_party(season, household_id, tx.now, date, names.size, points_shown)
 
   booked = @headcount(date)
-  spec account = (season.number, household_id)
+  spec account = (household_id, season.number)
   for i, name in names {
     invariant @headcount(date) == booked + i
     invariant @spent_by(household_id, season.number)

@@ -9,16 +9,8 @@ pub State is saved_state.Stored {
 
   fn rules(before: State, after: State, edit tx: Tx) {
     // A new table won't compile until it's listed here, as a reminder to give it rules.
-    State {
-      season: _,
-      names,
-      households: _,
-      memberships: _,
-      guest_names,
-      passes,
-      headcounts,
-      spent,
-    } = after
+    State { season: _, names, households, memberships: _, guest_names, passes, headcounts, spent } =
+      after
 
     is_manager = tx.role >= Role.manager.rank()
 
@@ -65,11 +57,21 @@ pub State is saved_state.Stored {
     proved require kept_limit
 
     is_affordable = spent.all_changes(before.spent, (account, old_total, new_total) => {
-      (new_total else 0) <= max(old_total else 0, after.households.get(account.1)?.allowance else 0)
+      (new_total else 0) <= max(old_total else 0, after.households.get(account.0)?.allowance else 0)
     })
 
     kept_allowance = tx.keeps_rule("no household spends more than its allowance", is_affordable)
     proved require kept_allowance
+
+    covers_spending = households.all_changes(
+      before.households,
+      (id, old_household, new_household) => {
+        household = new_household else return after.is_unused(id)
+        household.allowance >= min(old_household?.allowance else 0, after.spent_this_season(id))
+      },
+    )
+    kept_cover = tx.keeps_rule("an allowance that's in use isn't taken away", covers_spending)
+    proved require kept_cover
 
     only_status_changes = passes.all_changes(before.passes, (_, old_pass, new_pass) => {
       was = old_pass else return new_pass?.status == :expected
@@ -111,7 +113,7 @@ pub State is saved_state.Stored {
   fn invariants(before: State, after: State, edit checks: saved_state.Checks) {
     points_add_up = after.passes.totals_match(
       before.passes,
-      key: pass => (pass.season, pass.household_id),
+      key: pass => (pass.household_id, pass.season),
       amount: pass => if pass.status.counts() { pass.points } else { 0 },
       totals: after.spent,
       totals_before: before.spent,

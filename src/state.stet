@@ -64,10 +64,10 @@ pub data Pass {
   status: Status = :expected,
 }
 
-// A household has new points each season, so they're counted by the season's number and its id.
-pub type Account = (Int, Text)
+// A household has new points each season, so they're counted by its id and the season's number.
+pub type Account = (Text, Int)
 
-pub fn Pass.account(self) -> Account { (@season, @household_id) }
+pub fn Pass.account(self) -> Account { (@household_id, @season) }
 
 pub data PassIndexes { account: store.Index<Account>, date: store.Index<Date> }
 
@@ -97,6 +97,12 @@ pub type State {
 }
 
 pub State is store.Tables
+
+// Whether a household has no members, and has never booked.
+pub fn State.is_unused(self, household_id: Str) -> Bool {
+  @memberships.count_by(it => it.household, household_id) == 0
+    and @spent.count_under(household_id) == 0
+}
 
 pub const database = saved_state.Database<State>.new()
 

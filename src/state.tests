@@ -96,7 +96,7 @@ test "no household spends more than its allowance" {
 }
 
 test "the totals follow the passes" {
-  expect broken_rule("ann", db => db.spent.put((1, "rivera"), 13))
+  expect broken_rule("ann", db => db.spent.put(("rivera", 1), 13))
     == "a household has spent what its guests cost"
   expect broken_rule("ann", db => db.headcounts.put(march(6).day_number(), 6))
     == "a day's headcount is its number of guests"
@@ -105,14 +105,14 @@ test "the totals follow the passes" {
 test "what a guest cost never changes" {
   expect broken_rule("ann", db => {
     _ = db.passes.update("6/7", pass => { pass.points = 1 })
-    db.spent.put((1, "rivera"), 10)
+    db.spent.put(("rivera", 1), 10)
   }) == "what a guest cost never changes"
 }
 
 test "canceling returns no more and no less than the guest cost" {
   expect broken_rule("ann", db => {
     force_cancel(edit db, "6/7")
-    db.spent.put((1, "rivera"), each(8, 10))
+    db.spent.put(("rivera", 1), each(8, 10))
   }) == "a household has spent what its guests cost"
 }
 
@@ -147,7 +147,7 @@ test "a canceled guest stays canceled" {
   expect broken_rule("bo", :manager, db => {
     _ = db.passes.update("8/1", pass => { pass.status = :expected })
     db.headcounts.put(march(8).day_number(), 1)
-    db.spent.put((1, "chen"), 4)
+    db.spent.put(("chen", 1), 4)
   }) == "a canceled guest stays canceled"
 }
 
@@ -157,4 +157,15 @@ test "only staff tick off a guest, on the guest's own day" {
   expect broken_rule("gus", :attendant, db => db.set_arrived(each("4/1", "6/1"), true, now)) == rule
   expect broken_rule("bo", db => db.set_arrived("5/1", true, now)) == rule
   expect broken_rule("bo", db => db.set_arrived("5/2", false, now)) == rule
+}
+
+test "an allowance that's in use isn't taken away" {
+  rule = "an allowance that's in use isn't taken away"
+  allowance = each(13, 14)
+  expect broken_rule("mo", :manager, db => db.households.put("rivera", Household {
+    name: "Rivera",
+    allowance,
+  })) == if allowance == 14 { "" } else { rule }
+
+  expect broken_rule("mo", :manager, db => db.households.remove("rivera")) == rule
 }

@@ -7,6 +7,7 @@ import ./book_screen
 import ./gate_screen
 import ./guests_screen
 import ./home_screen
+import ./household_screen
 import ./households_screen
 import ./people_screen
 import ./reset_screens

@@ -67,7 +67,9 @@ view StandingFields(edit standing: Draft<Standing>, is_role_fixed: Bool = false)
     "Their household"
     <select value={edit @standing.household_id}>
       <option value="">"None"</option>
-      for household in @listed else [] { <option value={household.id}>{household.name}</option> }
+      for household in @listed else [] {
+        <option value={household.id}>{household.details.name}</option>
+      }
     </select>
   </label>
   <label>
