@@ -1,7 +1,7 @@
 // In these scenes, a day's places cost 1, 1, 1, 2, 2, 2, 5 and 5.
 import test_tabs { css }
 import server/scenarios { becomes_true, wait }
-import ./account { joined }
+import ./account { joined, signed_in }
 import ./booking { party }
 import ./households { resident }
 import ./main { play }
@@ -71,5 +71,29 @@ test "only households and managers see how full the days are" {
     for outsider in [joined("mal"), invited("gus", :attendant).0] {
       expect outsider.send(Server.calendar.season()) fails e and e.kind is :forbidden
     }
+  })
+}
+
+test "the manager sees each day's numbers, and then its names" with test_tabs {
+  play(() => {
+    (manager, ann) = (open_pool(last_day: 9), resident("ann", "Rivera", allowance: 99))
+    for (day, names) in [(1, "A"), (2, "A B"), (8, "Al Bea Cal Dee"), (9, "A B C D E F G H")] {
+      _ = ann.send(party(day, names))
+    }
+
+    wait(24h)
+    tab = manager.open_tab("/")
+    expect tab.texts(css(".stats dd")) == ["2", "6", "15", "1"] and tab.count(css(".alert")) == 0
+    expect tab.texts(css(".tile strong")) == ["1", "2", "0", "0", "0", "0", "0", "4", "8"]
+    tab.click("Monday, March 8: 4 guests")
+    expect tab.texts(css(".name")) == ["Al", "Bea", "Cal", "Dee"] and tab.is_disabled("Al")
+  })
+}
+
+test "a new pool tells its manager what to do first" with test_tabs {
+  play(() => {
+    _ = joined("ann")
+    expect signed_in("admin").open_tab("/").texts(css(".alert a"))
+      == ["start a season", "add the households", "1 person is waiting for a household."]
   })
 }

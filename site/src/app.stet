@@ -4,6 +4,8 @@ import site
 import ./layout { Entrance, Layout }
 import ./account_screen
 import ./book_screen
+import ./day_screen
+import ./days_screen
 import ./gate_screen
 import ./guests_screen
 import ./home_screen

@@ -5,7 +5,7 @@ import ../../src/account
 import ./layout { Shell }
 
 fn first_section(me: account.Me) -> Str? {
-  if me.may_manage { return "households" }
+  if me.may_manage { return "days" }
   if me.may_work_gate { return "gate" }
   if me.may_book { "book" } else { none }
 }

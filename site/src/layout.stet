@@ -53,6 +53,7 @@ pub view Shell(children: view()) in Layout {
           <NavLink section="gate"><Icon name={icons.clipboard_check}/>"Gate"</NavLink>
         }
         if @me.may_manage {
+          <NavLink section="days"><Icon name={icons.calendar_days}/>"Days"</NavLink>
           <NavLink section="households"><Icon name={icons.house}/>"Households"</NavLink>
           <NavLink section="people"><Icon name={icons.users}/>"People"</NavLink>
           <NavLink section="season"><Icon name={icons.sun}/>"Season"</NavLink>
