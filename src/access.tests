@@ -69,7 +69,10 @@ fn set_up_users(name: Str) -> Customer {
   Customer {
     people: [user],
     staff: [copy manager, copy attendant],
-    staff_only: ["/_calls/gate/*", "/_calls/people/*", "/_calls/households/*", "/_calls/seasons/*"],
+    staff_only: [
+      "/_calls/closures/*", "/_calls/gate/*", "/_calls/people/*", "/_calls/households/*",
+      "/_calls/seasons/*",
+    ],
     refused: [(signed_out, "/_calls/account/me"), (attendant, not_for_attendants)],
     leavers: [(leaver, manager.new_call(Server.people.set_disabled(leaver_id, true)))],
   }

@@ -47,6 +47,7 @@ fn explain(refusal: Refusal, date: Date) -> CallError {
     :no_household => "You aren't in a household."
     :out_of_season => "{day} is outside the season."
     :day_has_passed => "{day} has already passed."
+    :closed(reason) => "{day} is closed to guests: {reason}"
     :too_many(0) => "{day} is full."
     :too_many(left) => "{day} has only {wording.places(left)} left."
     :price_went_up(cost) => "Nothing was booked, since this party now costs {wording.points(cost)}."

@@ -5,7 +5,7 @@ import ../share/pricing { Headcount, Pricing }
 import ./access
 import ./state { State }
 
-pub data Day { key date: Date, booked: Headcount }
+pub data Day { key date: Date, booked: Headcount, closed_for: Text? }
 pub data Calendar { today: Date, pricing: Pricing, days: List<Day> }
 
 // It's none until the first season starts.
@@ -15,6 +15,10 @@ export query season(user: User, db: State, now: Now) -> Calendar? {
   Calendar {
     today: current.today(now),
     pricing: current.terms.pricing,
-    days: dates.map(date => Day { date, booked: db.headcount(date) }),
+    days: dates.map(date => Day {
+      date,
+      booked: db.headcount(date),
+      closed_for: db.closures.get(date),
+    }),
   }
 }

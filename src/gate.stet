@@ -6,7 +6,14 @@ import ./access
 import ./state { State }
 
 pub data Entry { key id: Text, name: Text, household: Text, arrived_at: Moment? }
-pub data Roster { date: Date, today: Date, time_zone: Text, entries: List<Entry> }
+
+pub data Roster {
+  date: Date,
+  today: Date,
+  time_zone: Text,
+  closed_for: Text?,
+  entries: List<Entry>,
+}
 
 // With no date, this is today's. It's none until the first season starts.
 export query roster(user: User, db: State, now: Now, asked: Date?) -> Roster? {
@@ -21,7 +28,13 @@ export query roster(user: User, db: State, now: Now, asked: Date?) -> Roster? {
     arrived_at: if guest.pass.status is :arrived(at) { some(at) } else { none },
   })
 
-  Roster { date, today, time_zone: season.terms.time_zone, entries }
+  Roster {
+    date,
+    today,
+    time_zone: season.terms.time_zone,
+    closed_for: db.closures.get(date),
+    entries,
+  }
 }
 
 // Two attendants may tick off the same guest, and then the first one's time stands.

@@ -9,7 +9,7 @@ import ./account
 import ./booking
 import ./state { Name, State }
 
-pub type Visit = expected | arrived | no_show | canceled
+pub type Visit = expected | arrived | no_show | canceled | turned_away
 
 pub data Guest {
   key id: Text,
@@ -59,10 +59,12 @@ fn describe(db: State, user: User, named: NamedPass, today: Date) -> Guest {
     :expected => if pass.date < today { :no_show } else { :expected }
     :arrived(_) => :arrived
     :canceled(_) => :canceled
+    :turned_away(_) => :turned_away
   }
 
   note = match pass.status {
     :canceled(by) => "Canceled by {account.name_of(db, by)}"
+    :turned_away(reason) => Text(reason)
     else => "Booked by {account.name_of(db, pass.booked_by)}"
   }
 

@@ -59,6 +59,7 @@ pub type Refusal =
   | no_household
   | out_of_season
   | day_has_passed
+  | closed(reason: Reason)
   | too_many(places_left: Int)
   | price_went_up(cost: Int)
   | too_few_points(cost: Int, points_left: Int)
@@ -78,6 +79,7 @@ fn State.check_party(
     == (@households.get(household_id) is some(payer)
       and season.terms.opens <= date <= season.terms.closes
       and season.today(now) <= date
+      and not @closures.has(date)
       and @headcount(date) + size <= season.terms.pricing.daily_limit
       and guest_by_guest(season.terms.pricing, @headcount(date), size)
         <= min(points_shown, payer.allowance - @spent_by(household_id, season.number)))
@@ -85,6 +87,7 @@ fn State.check_party(
   household = @households.get(household_id) else fail Refusal.no_household
   if date < season.today(now) { fail Refusal.day_has_passed }
   if not season.terms.includes(date) { fail Refusal.out_of_season }
+  if @closures.get(date) is some(reason) { fail Refusal.closed(reason) }
 
   places_left = season.terms.pricing.daily_limit - @headcount(date)
   if size > places_left { fail Refusal.too_many(max(0, places_left)) }

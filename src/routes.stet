@@ -5,6 +5,7 @@ import ./account
 import ./account_mail
 import ./booking
 import ./calendar
+import ./closures
 import ./gate
 import ./guests
 import ./households
@@ -24,6 +25,7 @@ pub fn add(edit router: backend.Router) {
   account.add_routes(edit router)
   booking.add_routes(edit router)
   calendar.add_routes(edit router)
+  closures.add_routes(edit router)
   gate.add_routes(edit router)
   guests.add_routes(edit router)
   households.add_routes(edit router)

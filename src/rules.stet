@@ -9,8 +9,17 @@ pub State is saved_state.Stored {
 
   fn rules(before: State, after: State, edit tx: Tx) {
     // A new table won't compile until it's listed here, as a reminder to give it rules.
-    State { season: _, names, households, memberships: _, guest_names, passes, headcounts, spent } =
-      after
+    State {
+      season: _,
+      closures: _,
+      names,
+      households,
+      memberships: _,
+      guest_names,
+      passes,
+      headcounts,
+      spent,
+    } = after
 
     is_manager = tx.role >= Role.manager.rank()
 
@@ -137,6 +146,7 @@ pub State is saved_state.Stored {
 
 fn is_run_as_before(before: State, after: State) -> Bool {
   after.season == before.season
+    and after.closures.all_changes(before.closures, (_, _, _) => false)
     and after.households.all_changes(before.households, (_, _, _) => false)
     and after.memberships.all_changes(before.memberships, (_, _, _) => false)
 }
@@ -150,5 +160,7 @@ fn costs_its_place(before: State, after: State, pass: Pass) -> Bool {
 
 fn is_open_day(db: State, date: Date, now: Moment) -> Bool {
   season = db.season else return false
-  season.terms.opens <= date <= season.terms.closes and season.today(now) <= date
+  season.terms.opens <= date <= season.terms.closes
+    and season.today(now) <= date
+    and not db.closures.has(date)
 }

@@ -18,6 +18,9 @@ import ./roles { Role }
 pub type Name = Text
   where not it.is_blank() and it.char_count() <= 100, "Enter a name of up to 100 characters."
 
+pub type Reason = Text
+  where not it.is_blank() and it.char_count() <= 60, "Give a reason of up to 60 characters."
+
 pub type Points = Int where 0 <= it <= 100_000, "Enter from 0 to 100,000 points."
 
 // Seasons are numbered from 1.
@@ -47,8 +50,8 @@ pub MembershipIndexes is store.Indexes<Text, Text> {
   fn add_keys(edit self, _account_id: Text, household_id: Text) { @household.add(household_id) }
 }
 
-// `by` is an account's id.
-pub type Status = expected | arrived(at: Moment) | canceled(by: Text)
+// `by` is an account's id. A guest is `turned_away` when their day is closed.
+pub type Status = expected | arrived(at: Moment) | canceled(by: Text) | turned_away(reason: Reason)
 
 // Whether the guest takes up a place, and costs their points.
 pub fn Status.counts(self) -> Bool { self is :expected | :arrived(_) }
@@ -81,7 +84,8 @@ pub PassIndexes is store.Indexes<Text, Pass> {
 pub data Guest { name: Name }
 
 pub type State {
-  pub season: Season? = none,                          // the latest one
+  pub season: Season? = none,  // the latest one
+  pub closures: store.Table<Date, Reason> = store.Table(),
   pub names: store.Table<Text, Name> = store.Table(),  // by account id
   pub households: store.Table<Text, Household, store.InMemory, HouseholdIndexes> = store.Table(),
 

@@ -9,6 +9,7 @@ fn sample_state() -> State {
   var sample = State { season: Season { number: 1, terms: march_terms() } }
   sample.households.insert("rivera", Household { name: "Rivera", allowance: 15 })
   sample.households.insert("chen", Household { name: "Chen", allowance: 50 })
+  sample.closures.insert(march(9), "Swim meet")
   sample.memberships.insert("ann", "rivera")
   sample.memberships.insert("bo", "chen")
   for points in [1, 1, 1, 2, 2, 2, 5] { force_pass(edit sample, "rivera", 6, points) }
@@ -48,6 +49,7 @@ test "only a manager runs the pool" {
   expected = if role is :manager { "" } else { "only a manager runs the pool" }
   richer = Household { name: "Rivera", allowance: 99 }
   expect broken_rule("ann", role, db => db.households.put("rivera", richer)) == expected
+  expect broken_rule("ann", role, db => db.closures.remove(march(9))) == expected
   expect broken_rule("ann", role, db => db.memberships.put("cy", "rivera")) == expected
   expect broken_rule("ann", role, db => db.season = Season { number: 1, terms: march_terms(20) })
     == expected
@@ -78,7 +80,7 @@ test "a guest costs the price of their place" {
 
 test "guests are only booked for an open day" {
   expect broken_rule("bo", db => force_pass(edit db, "chen", each(5, 14), 1)) == ""
-  expect broken_rule("bo", db => force_pass(edit db, "chen", each(4, 15), 1))
+  expect broken_rule("bo", db => force_pass(edit db, "chen", each(4, 9, 15), 1))
     == "guests are only booked for an open day"
 }
 

@@ -6,6 +6,7 @@ import ../../share/wording
 import ../../src/calendar { Calendar, Day }
 import ../../src/guests { Statement }
 import ./booking_sheet { BookingSheet }
+import ./closing { ClosureNotices }
 import ./lanes { Staircase }
 import ./layout { NoSeason, Shell }
 import ./month_grid { MonthGrid, Tile, month_to_show }
@@ -26,6 +27,7 @@ view BookScreen(edit party: GuestCount = 2, edit month: YearMonth? = none) at "/
       <strong>"{@ours.points_left}"</strong>" of {wording.points(@ours.allowance)} left"
     </p>
   </header>
+  <ClosureNotices statement={@ours}/>
   if @current is some(season) {
     shown_month = month_to_show(season, @month)
     <div class="planner">
@@ -76,8 +78,9 @@ view OfferTile(season: Calendar, day: Day, party: GuestCount, ours: Statement, o
     "{day.booked} of {season.pricing.daily_limit} booked"
   }
 
-  live own_count =
-    ours.guests.count(guest => guest.date == day.date and guest.visit is not :canceled)
+  live own_count = ours.guests.count(
+    guest => guest.date == day.date and guest.visit is not :canceled | :turned_away
+  )
 
   match offers.for_party(season, day, party) {
     :costs(cost) => <Tile
@@ -102,6 +105,12 @@ view OfferTile(season: Calendar, day: Day, party: GuestCount, ours: Statement, o
         <OwnGuests count={@own_count}/>
       </Tile>
     }
+    :closed(reason) => <Tile
+      figure="Closed"
+      detail={reason}
+      aria-label="{@name}: closed"
+      on.click={on.pick()}
+    />
     :past => <OwnGuests count={@own_count}/>
   }
 }

@@ -64,6 +64,7 @@ pub view BookingSheet(
         :no_room(_) => <p class="alert warning" role="alert">
           "There isn't room for {wording.guests(@party)} on this day."
         </p>
+        :closed(reason) => <p class="alert" role="alert">"Closed to guests: {reason}"</p>
         :past => <p class="alert" role="alert">"This day has passed."</p>
       }
     </div>

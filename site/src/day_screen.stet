@@ -2,11 +2,13 @@
 import time { Date }
 import ../../share/wording
 import ../../src/gate
+import ./closing { CloseDayDialog, ReopenButton }
 import ./layout { NoSeason, Shell }
 import ./roster { RosterView }
 
 view DayScreen(date: Date) at "/days/{date}" in Shell {
   live listed = await Server.gate.roster(date)
+  var is_closing = false
 
   <title>{wording.day(date)}</title>
   if @listed is some(roster) {
@@ -14,7 +16,17 @@ view DayScreen(date: Date) at "/days/{date}" in Shell {
       <hgroup>
         <h1>{wording.day(date)}</h1><p><a href="/days?month={date.year_month()}">"All days"</a></p>
       </hgroup>
+      if date >= roster.today {
+        if roster.closed_for is some(reason) {
+          <ReopenButton date={date} reason={reason}/>
+        } else {
+          <button on.click={@is_closing = true}>"Close to guests"</button>
+        }
+      }
     </header>
+    if @is_closing {
+      <CloseDayDialog roster={roster} on.close={@is_closing = false}/>
+    }
     <RosterView roster={roster}/>
   } else {
     <NoSeason/>

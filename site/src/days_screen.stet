@@ -37,9 +37,11 @@ view DaysScreen(edit month: YearMonth? = none) at "/days" in Shell {
     <Totals season={season}/>
     <MonthGrid season={season} month={month_to_show(season, @month)} on.month={@month = value}>
       view tile(day) {
+        is_open = day.closed_for is none
         <Tile
-          figure="{day.booked}"
-          unit="of {season.pricing.daily_limit}"
+          figure={if is_open { "{day.booked}" } else { "Closed" }}
+          unit={if is_open { "of {season.pricing.daily_limit}" } else { "" }}
+          detail={day.closed_for else ""}
           aria-label="{wording.day(day.date)}: {wording.guests(day.booked)}"
           on.click={router.push("/days/{day.date}")}
         />

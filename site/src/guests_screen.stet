@@ -1,5 +1,6 @@
 // A household's own guests and points.
 import ../../src/guests
+import ./closing { ClosureNotices }
 import ./layout { Shell }
 import ./statement { StatementView }
 
@@ -11,5 +12,6 @@ view GuestsScreen() at "/guests" in Shell {
     <hgroup><h1>"Our guests"</h1><p>{@ours.household}</p></hgroup>
     <a class="button primary" href="/book">"Book guests"</a>
   </header>
+  <ClosureNotices statement={@ours}/>
   <StatementView statement={@ours}/>
 }

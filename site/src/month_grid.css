@@ -4,7 +4,8 @@
 
 li { position: relative; height: 5.5rem; margin: 0; overflow: hidden; border: 1px solid var(--water); border-radius: var(--radius) }
 li:has(.tile:enabled:hover) { border-color: var(--primary); box-shadow: 0 0 0 1px var(--primary) }
-.past { --water: var(--border); --shallow: var(--muted); color: var(--muted-foreground) }
+.closed { background: repeating-linear-gradient(135deg, var(--secondary) 0 6px, transparent 0 12px) }
+.past, .closed { --water: var(--border); --shallow: var(--muted); color: var(--muted-foreground) }
 
 /* The mask cuts a row of ripples into the surface. */
 .water {
@@ -35,7 +36,7 @@ li:has(.tile:enabled:hover) { border-color: var(--primary); box-shadow: 0 0 0 1p
 .tile:disabled { opacity: 0.7 }
 strong { color: var(--figure, inherit); font-size: 1.45rem; line-height: 1.2 }
 strong.word { font-size: 0.95rem }
-small { color: inherit; font-size: 0.78rem; opacity: 0.8 }
+small { max-width: 92%; overflow: hidden; text-overflow: ellipsis; white-space: nowrap; color: inherit; font-size: 0.78rem; opacity: 0.8 }
 
 @media (max-width: 48rem) {
   .week, .days { gap: 0.2rem }

@@ -40,6 +40,7 @@ pub view MonthGrid(season: Calendar, month: YearMonth, on.month: YearMonth, tile
           <li
             style.grid-column-start="{column}"
             class.past={day.date < season.today}
+            class.closed={day.closed_for is not none}
             class.today={day.date == season.today}
           >
             <div

@@ -3,10 +3,11 @@ import time
 import ../../share/pricing { GuestCount }
 import ../../src/calendar { Calendar, Day }
 
-pub type Offer = costs(Int) | no_room(places_left: Int) | past
+pub type Offer = costs(Int) | no_room(places_left: Int) | closed(reason: Text) | past
 
 pub fn for_party(season: Calendar, day: Day, party: GuestCount) -> Offer {
   if day.date < season.today { return :past }
+  if day.closed_for is some(reason) { return :closed(reason) }
 
   places_left = season.pricing.places_left(day.booked)
   if party > places_left { return :no_room(places_left) }

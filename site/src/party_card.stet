@@ -114,5 +114,6 @@ pub view VisitBadge(visit: Visit) {
     :arrived => <span class="badge success">"Arrived"</span>
     :no_show => <span class="badge warning">"Didn't come"</span>
     :canceled => <span class="badge">"Canceled"</span>
+    :turned_away => <span class="badge">"Day closed"</span>
   }
 }

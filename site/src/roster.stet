@@ -22,6 +22,7 @@ pub view RosterView(roster: Roster) {
   live found = roster.entries.filter(entry => matches(entry, @search))
   live arrived = count_arrived(roster.entries)
 
+  if roster.closed_for is some(reason) { <p class="alert warning">"Closed to guests: {reason}"</p> }
   <dl class="stats">
     <div><dt>"Booked"</dt><dd>"{roster.entries.size}"</dd></div>
     <div><dt>"Arrived"</dt><dd>"{@arrived}"</dd></div>

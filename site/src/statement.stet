@@ -59,7 +59,9 @@ view History(earlier: List<Guest>) {
       match field {
         "date" => "{locale.date(guest.date)}"
         "visit" => <VisitBadge visit={guest.visit}/>
-        "points" if guest.visit is :canceled => <span class="muted">"{guest.points} returned"</span>
+        "points" if guest.visit is :canceled | :turned_away => <span class="muted">
+          "{guest.points} returned"
+        </span>
         "actions" => if guest.may_change { <CancelButton party={[guest]}/> }
         else => "{@table.cell_text(guest, field)}"
       }

@@ -1,0 +1,54 @@
+import test_tabs { css }
+import server/scenarios { wait }
+import ./booking { party, points_left, refusal }
+import ./gate { ticking }
+import ./guests { canceling }
+import ./households { resident }
+import ./main { play }
+import ./seasons { march, open_pool }
+
+with scenarios
+
+test "closing a day refunds those who haven't arrived, and tells their households" with test_tabs {
+  play(() => {
+    (manager, ann, bo) = (open_pool(last_day: 2), resident("ann", "Rivera"), resident("bo", "Chen"))
+    _ = ann.send(party(1, "Al Bea Cal"))
+    _ = bo.send(party(1, "Dee Eve"))
+    _ = bo.send(party(2, "Flo"))
+    _ = ann.send(canceling(ann, "Cal"))
+    manager.send(ticking(ann, "Al"))
+
+    office = manager.open_tab("/days/2027-03-01")
+    office.click("Close to guests")
+    expect office.has_text(css("dialog"), "This cancels 3 guests")
+    office.type("Reason", "Thunderstorm")
+    office.click("Close the day")
+    expect office.is_visible("Closed to guests: Thunderstorm")
+      and office.texts(css(".name")) == ["Al"]
+    expect points_left(ann) == 29 and points_left(bo) == 29
+    expect refusal(bo, party(1, "Dee")) == "Monday, March 1 is closed to guests: Thunderstorm"
+
+    tab = bo.open_tab("/book")
+    expect tab.texts(css(".tile strong")) == ["Closed", "2"]
+      and tab.texts(css(".own")) == ["1 yours"]
+    expect tab.has_text(css(".alert"), "canceled your guests on Monday, March 1 (Thunderstorm).")
+
+    office.click("Reopen")
+    expect bo.send(party(1, "Dee")) == 1 and points_left(bo) == 28
+  })
+}
+
+test "a day isn't closed if it has passed, or has guests that the manager hasn't seen" {
+  play(() => {
+    (manager, ann) = (open_pool(), resident("ann", "Rivera"))
+    _ = ann.send(party(1, "Al"))
+    expect manager.send(Server.closures.close(march(1), Seen.of(0), "Rain")) fails e
+      and e.code == "changed_elsewhere"
+
+    closing = Server.closures.close(march(1), Seen.of(1), "Rain")
+    expect ann.send(closing) fails e and e.kind is :forbidden
+    wait(24h)
+    expect refusal(manager, closing) == "That day has already passed."
+    expect points_left(ann) == 29
+  })
+}
