@@ -3,6 +3,7 @@ import calls { Edit }
 import tzdata
 import server/backend { Now, Staff, Tx }
 import ../share/terms { Terms }
+import ../share/wording
 import ./access
 import ./state { Season, State }
 
@@ -30,8 +31,20 @@ export mutation change(_manager: Staff, edit db: State, edited: Edit<Terms>) -> 
   season = access.season(db)
   terms = edited.over(season.terms)
   check_time_zone(terms)
+  check_nobody_is_left_out(db, season, terms)
   db.season = Season { number: season.number, terms }
   terms
+}
+
+fn check_nobody_is_left_out(db: State, season: Season, terms: Terms) {
+  for date in season.terms.opens.through(season.terms.closes) {
+    if terms.includes(date) { continue }
+    if db.passes_on(date).any(((_, pass)) => pass.season == season.number) {
+      fail calls.invalid(
+        "This season has guests on {wording.day(date)}, so it has to include that day."
+      )
+    }
+  }
 }
 
 fn check_time_zone(terms: Terms) {

@@ -3,6 +3,9 @@ import time { Date }
 import server/scenarios { TestClient, wait }
 import ../share/pricing { small_pool }
 import ./account { signed_in }
+import ./booking { party, points_left, refusal }
+import ./guests { canceling }
+import ./households { resident }
 import ./main { play }
 
 with scenarios
@@ -99,5 +102,37 @@ test "the next season can't start until the last day has ended at the pool" {
     expect manager.send(Server.seasons.start(march_terms(1))) fails e
       and e.message == "That last day has already passed."
     manager.send(starting)
+  })
+}
+
+test "a season can't be cut so as to leave out a guest" {
+  play(() => {
+    (manager, ann) = (open_pool(), resident("ann", "Rivera"))
+    _ = ann.send(party(10, "Al"))
+    cutting = Server.seasons.change(Edit.of(march_terms(), march_terms(9)))
+    expect refusal(manager, cutting)
+      == "This season has guests on Wednesday, March 10, so it has to include that day."
+    _ = ann.send(canceling(ann, "Al"))
+    _ = manager.send(cutting)
+  })
+}
+
+test "the next season keeps the steps, and gives each household its whole allowance"
+    with test_tabs {
+  play(() => {
+    (manager, ann) = (open_pool(last_day: 1), resident("ann", "Rivera"))
+    _ = ann.send(party(1, "Al Bea"))
+    late_refund = canceling(ann, "Al")
+    wait(24h)
+    tab = manager.open_tab("/season")
+    tab.click("Set up the next season")
+    tab.type("First day", "2027-03-05")
+    tab.type("Last day", "2027-03-14")
+    tab.click("Start the season")
+    expect saved_terms(manager) == Terms { ..march_terms(), opens: march(5) }
+
+    expect points_left(ann) == 30 and ann.send(Server.guests.ours()).guests.is_empty()
+    expect manager.send(late_refund) fails e and e.kind is :not_found
+    expect ann.send(party(5, "Al")) == 1 and points_left(ann) == 29
   })
 }
