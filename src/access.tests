@@ -7,7 +7,7 @@ import ./account { joined, signed_in }
 import ./booking { party }
 import ./gate { ticking }
 import ./guests { canceling }
-import ./households { resident }
+import ./households { find_id, resident }
 import ./main { play }
 import ./people { invited, newcomer }
 import ./seasons { change_terms, march_terms, open_pool }
@@ -23,8 +23,8 @@ test "each route keeps users apart" with scenarios {
   ])
 }
 
-// This plays a scene twice, changing only a secret, and fails if any route then sends an outsider
-// something different.
+// Each of these plays a scene twice, changing only a secret, and fails if any route then sends an
+// outsider something different.
 test "only a manager can tell what a member's email address is" with scenarios {
   set_time_limit(5m)
   two_worlds.run(play, worlds => {
@@ -35,6 +35,30 @@ test "only a manager can tell what a member's email address is" with scenarios {
       () => admin.post_call(Server.people.invite("Ann", "ann@example.com", newcomer)),
       () => admin.post_call(Server.people.invite("Ann", "amy@example.com", newcomer)),
     )
+  })
+}
+
+test "other households and the attendant can't tell who is coming on a later day" with scenarios {
+  set_time_limit(5m)
+  two_worlds.run(play_in_season, worlds => {
+    (ann, bo, (gus, _)) =
+      (resident("ann", "Rivera"), resident("bo", "Chen"), invited("gus", :attendant))
+    _ = worlds.secretly_either(
+      owner: ann,
+      outsiders: [copy bo, gus, anonymous()],
+      () => ann.post_call(party(6, "Maya")),
+      () => ann.post_call(party(6, "Theo")),
+    )
+
+    _ = bo.post_call(party(6, "Maya"))
+  })
+}
+
+test "someone who is waiting for a household can't tell that anyone has booked" with scenarios {
+  set_time_limit(5m)
+  two_worlds.run(play_in_season, worlds => {
+    (ann, mal) = (resident("ann", "Rivera"), joined("mal"))
+    _ = worlds.secretly(owner: ann, outsiders: [mal], () => ann.post_call(party(1, "Maya")))
   })
 }
 
@@ -61,7 +85,7 @@ fn set_up_users(name: Str) -> Customer {
     (resident(name, "{name} house", allowance: 1_000), joined("old-{name}"), signed_in("admin"))
   expect signed_out.post("/_calls/sign_out", "").status() == 204
   (attendant, _) = invited("gate-{name}", :attendant)
-  (leaver, leaver_id) = invited("left-{name}", :manager)
+  (leaver, leaver_id) = invited("left-{name}", :manager, household_id: find_id("{name} house"))
   _ = user.send(party(9, "{name}friend {name}cousin"))
   _ = user.send(party(1, "{name}neighbor"))
   attendant.send(ticking(user, "{name}neighbor"))
