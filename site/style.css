@@ -24,7 +24,17 @@
 }
 
 h1 { font-size: 1.7rem }
-.brand { color: var(--primary-text) }
+.brand { color: var(--primary-text); white-space: nowrap }
+.shell > header nav:not(:has(a)) { display: none }
+.flow > .alert { max-width: none }
+.flow > section { padding-top: 0; border-top: 0 }
+.stats { gap: 0.75rem }
+.stats > div { padding: 0.75rem 1rem; border: 0; border-radius: var(--radius); background: var(--selected) }
+
+/* A manager's seven links only fit across a tablet without their icons. */
+@media (48rem < width < 70rem) {
+  .shell > header nav svg, .shell > header .wide-only { display: none }
+}
 
 /* A visitor's screens sit on the tiles of a pool. */
 .entrance {
@@ -43,6 +53,7 @@ h1 { font-size: 1.7rem }
 .entrance .brand { display: flex; align-items: center; gap: 0.6rem; font-size: 2rem; font-weight: 700; text-decoration: none }
 .entrance .brand svg { width: 2.25rem; height: 2.25rem }
 .entrance h1 { font-size: 1.3rem }
+.entrance button { width: 100% }
 
 .signed-out { visibility: hidden }
 .sign-in-again { width: 26rem; border: 0; background: none; box-shadow: none }
@@ -56,6 +67,7 @@ form.full-width { max-width: none }
 /* Cards of guests, each with a band of water for its heading. */
 .card-wall { display: grid; grid-template-columns: repeat(auto-fill, minmax(min(21rem, 100%), 1fr)); align-items: start; gap: 1rem }
 .card-wall > .card { padding: 0; overflow: hidden; overflow-wrap: anywhere }
-.card-wall header { display: flex; align-items: center; justify-content: space-between; gap: 0.5rem; margin: 0; padding: 0.7rem 1rem; background: var(--shallow) }
+.card-wall header { display: flex; flex-wrap: nowrap; align-items: center; justify-content: space-between; gap: 0.5rem; margin: 0; padding: 0.7rem 1rem; background: var(--shallow) }
+.card-wall header button { flex: none }
 .card-wall h3 { margin: 0 }
 .card-wall .list { margin: 0; padding: 0.25rem 1rem; border: 0 }

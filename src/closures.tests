@@ -1,5 +1,5 @@
 import test_tabs { css }
-import server/scenarios { wait }
+import server/scenarios { becomes_true, wait }
 import ./booking { party, points_left, refusal }
 import ./gate { ticking }
 import ./guests { canceling }
@@ -35,6 +35,7 @@ test "closing a day refunds those who haven't arrived, and tells their household
 
     office.click("Reopen")
     expect bo.send(party(1, "Dee")) == 1 and points_left(bo) == 28
+    expect becomes_true(5s, () => tab.count(css(".alert")) == 0)
   })
 }
 

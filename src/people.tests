@@ -77,13 +77,14 @@ test "a newcomer waits until the manager puts them in a household" with scenario
     expect tab.has_text(css("main"), "Ask the pool manager to put you in your household.")
 
     office = manager.open_tab("/people")
-    expect office.texts(css("tbody td"))[..5] == ["ann", "ann@example.com", "", "Member", "Waiting"]
-    office.click("Change ann@example.com")
-    office.click("Household and role")
+    expect office.texts(css("tbody td"))[..5]
+      == ["ann", "ann@example.com", "Choose a household", "Member", "Waiting"]
+    office.click("Choose a household for ann@example.com")
     office.type("Their household", "Rivera")
     office.click("Save")
     expect office.texts(css("tbody td"))[..5]
       == ["ann", "ann@example.com", "Rivera", "Member", "Active"]
+    expect scenarios.becomes_true(5s, () => tab.address() == "/book")
   })
 }
 

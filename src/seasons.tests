@@ -46,11 +46,11 @@ test "a manager starts a season with steps of their own" with test_tabs {
     tab.type("The pool's time zone", "chica")
     tab.click("America/Chicago")
     tab.type("Daily guest limit", "8")
-    tab.type("Guests before step 1", "3")
+    tab.type("After guest, step 1", "3")
     tab.click("Remove step 2")
     tab.click("Add a step")
-    tab.type("Guests before step 2", "6")
-    tab.type("Points in step 2", "5")
+    tab.type("After guest, step 2", "6")
+    tab.type("Points each, step 2", "5")
     expect tab.texts(css(".lanes span")) == ["Guests 1–3", "Guests 4–6", "Guests 7–8"]
     expect tab.texts(css(".lanes strong")) == ["1 point", "2 points", "5 points"]
     tab.click("Start the season")
@@ -66,8 +66,8 @@ test "terms that make no sense are explained, and aren't saved" with test_tabs {
       ("Last day", "2027-02-28", "The season can't end before it starts."),
       ("Last day", "9999-12-31", "A season can last for up to a year."),
       ("Daily guest limit", "6", "Each step has to come before the daily limit."),
-      ("Points in step 1", "1", "A step has to cost more than the first guests' 1 point."),
-      ("Points in step 2", "2", "Each step has to come later, and cost more"),
+      ("Points each, step 1", "1", "A step has to cost more than the first guests' 1 point."),
+      ("Points each, step 2", "2", "Each step has to come later, and cost more"),
       ("The pool's time zone", "Atlantis", "Choose a time zone from the list"),
     ]
 
@@ -124,6 +124,7 @@ test "the next season keeps the steps, and gives each household its whole allowa
     _ = ann.send(party(1, "Al Bea"))
     late_refund = canceling(ann, "Al")
     wait(24h)
+    expect ann.open_tab("/book").has_text(css(".alert"), "This season is over.")
     tab = manager.open_tab("/season")
     tab.click("Set up the next season")
     tab.type("First day", "2027-03-05")

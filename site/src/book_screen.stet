@@ -30,6 +30,9 @@ view BookScreen(edit party: GuestCount = 2, edit month: YearMonth? = none) at "/
   <ClosureNotices statement={@ours}/>
   if @current is some(season) {
     shown_month = month_to_show(season, @month)
+    if season.days.all(day => day.date < season.today) {
+      <p class="alert">"This season is over. See you at the next one!"</p>
+    }
     <div class="planner">
       <div class="card party">
         <h2>"How many guests?"</h2>

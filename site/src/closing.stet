@@ -5,7 +5,7 @@ import widgets/dialog
 import ../../share/wording
 import ../../src/closures
 import ../../src/gate { Roster }
-import ../../src/guests { Statement }
+import ../../src/guests { Guest, Statement }
 import ./layout { Field }
 
 pub view CloseDayDialog(roster: Roster, on.close) {
@@ -40,12 +40,16 @@ pub view ReopenButton(date: Date, reason: Text) {
   <button on.click={await Server.closures.reopen(date, @decision.seen)}>"Reopen"</button>
 }
 
-// Each notice stays until its day has passed.
-pub view ClosureNotices(statement: Statement) {
-  live affected = statement.guests.filter(guest => {
-    guest.visit is :turned_away and statement.today is some(today) and today <= guest.date
-  })
+// A notice stays until its day has passed, or has reopened and been booked again.
+fn needs_notice(guest: Guest, statement: Statement) -> Bool {
+  today = statement.today else return false
+  guest.visit is :turned_away
+    and today <= guest.date
+    and not statement.guests.any(other => other.date == guest.date and other.visit is :expected)
+}
 
+pub view ClosureNotices(statement: Statement) {
+  live affected = statement.guests.filter(guest => needs_notice(guest, statement))
   live notes = Map.of(@affected, guest => (guest.date, guest.note))
 
   for date in @notes.keys().sorted() key date {

@@ -11,7 +11,7 @@ view PeopleScreen() at "/people" in Shell {
   live columns = [
     data_table.column("name", "Name"),
     data_table.column("email", "Email"),
-    data_table.column("household", "Household"),
+    data_table.column("household", "Household", cell_class: "wrap"),
     data_table.column("standing.role", "Role", filter: true),
     data_table.column("status", "Status", filter: true),
     data_table.actions_column("Actions"),
@@ -31,6 +31,13 @@ view PeopleScreen() at "/people" in Shell {
   <DataTable table={@table} label="Accounts">
     view cell(person, field) {
       match field {
+        "household" if person.status is :waiting => <button
+          class="small"
+          aria-label="Choose a household for {person.email}"
+          on.click={@editing_id = person.id}
+        >
+          "Choose a household"
+        </button>
         "status" => <span
           class="badge"
           class.warning={person.status is :waiting}

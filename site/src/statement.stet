@@ -17,7 +17,7 @@ pub view StatementView(statement: Statement) {
 
   <dl class="stats">
     <div><dt>"Points left"</dt><dd>"{statement.points_left}"</dd></div>
-    <div><dt>"Points booked ahead"</dt><dd>"{@booked_ahead}"</dd></div>
+    <div><dt>"Points booked"</dt><dd>"{@booked_ahead}"</dd></div>
     <div>
       <dt>"Points used"</dt><dd>"{statement.allowance - statement.points_left - @booked_ahead}"</dd>
     </div>

@@ -1,1 +1,2 @@
-.step input { width: 5rem; flex: none }
+.step { display: grid; grid-template-columns: 1fr 1fr auto; gap: 0.75rem }
+.step button { margin-top: 1.75rem }

@@ -55,25 +55,24 @@ view PricingFields(edit pricing: Draft<Pricing>) {
     required
   />
   for i, _ in @pricing.steps key i {
-    <div class="step row">
-      "After"
-      <input
+    <div class="step">
+      <Field
+        label="After guest"
         type="number"
-        aria-label="Guests before step {i + 1}"
+        aria-label="After guest, step {i + 1}"
         value={edit @pricing.steps[i].after}
         required
       />
-      "guests, each costs"
-      <input
+      <Field
+        label="Points each"
         type="number"
-        aria-label="Points in step {i + 1}"
+        aria-label="Points each, step {i + 1}"
         value={edit @pricing.steps[i].points}
         required
       />
-      "points"
       <button
         type="button"
-        class="ghost icon end"
+        class="ghost icon"
         aria-label="Remove step {i + 1}"
         on.click={_ = @pricing.steps.remove(i)}
       >
