@@ -77,7 +77,7 @@ pub fn guests_of(db: State, key: HouseholdKey) -> List<NamedPass> {
 // Returns a guest whom the user may rename or cancel.
 pub fn guest_to_change(db: State, user: User, id: Str, now: Moment) -> NamedPass {
   claim before private_rows.read_as(owner) {
-    may_manage(user) or db.memberships.get(user.id) == owner
+    user.role >= Role.manager.rank() or db.memberships.get(user.id) == owner
   }
 
   missing = calls.not_found("That guest isn't on your list.")

@@ -1,6 +1,7 @@
 // What the server saves. ledger.stet moves the points, rules.stet has the rules that every change
 // has to follow, and access.stet says who may see what.
 part ledger
+part rule_checks
 part rules
 
 import time { Date }
@@ -96,6 +97,8 @@ pub type State {
   pub guest_names: store.Table<Text, Private<Guest>> = store.Table(),
 
   pub readonly passes: store.Table<Text, Pass, store.InMemory, PassIndexes> = store.Table(),
+
+  // These two total the passes that count, as the invariants in rules.stet say.
   pub readonly headcounts: store.Table<time.DayNumber, Headcount> = store.Table(),
   pub readonly spent: store.Table<Account, Points> = store.Table(),
 }

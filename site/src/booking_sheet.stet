@@ -71,8 +71,8 @@ pub view BookingSheet(
   </dialog.Sheet>
 }
 
-// The cost follows other people's bookings, and could rise just before a press. So the form keeps
-// the day as it was when the person last had no cause to object, and asks before it charges more.
+// The cost follows other people's bookings, and could rise just before a press. So the form
+// remembers the steps and the headcount behind the last price, and asks before it goes above that.
 view PartyForm(
   season: Calendar,
   day: Day,

@@ -1,0 +1,115 @@
+// What each rule in rules.stet means. These compare the State before a change with the one after.
+// They are `inline` so that a proof can follow each row through a mutation's loop.
+part of state
+
+// ## Who may change what
+
+fn is_manager(tx: Tx) -> Bool { tx.role >= Role.manager.rank() }
+
+fn is_member(db: State, tx: Tx, household_id: Str) -> Bool {
+  db.memberships.get(tx.user_id) == household_id
+}
+
+inline fn may_run_pool(before: State, after: State, tx: Tx) -> Bool {
+  if is_manager(tx) { return true }
+  after.season == before.season
+    and after.closures.all_changes(before.closures, (_, _, _) => false)
+    and after.households.all_changes(before.households, (_, _, _) => false)
+    and after.memberships.all_changes(before.memberships, (_, _, _) => false)
+}
+
+inline fn may_name_people(before: State, after: State, tx: Tx) -> Bool {
+  is_manager(tx) or after.names.all_changes(before.names, (id, _, _) => id == tx.user_id)
+}
+
+inline fn may_name_guests(before: State, after: State, tx: Tx) -> Bool {
+  after.guest_names.all_changes(before.guest_names, (id, _, name) => {
+    name is some(stored)
+      and after.passes.get(id)?.household_id == stored.owner
+      and (is_manager(tx) or is_member(before, tx, stored.owner))
+  })
+}
+
+inline fn may_spend(before: State, after: State, tx: Tx) -> Bool {
+  after.passes.all_new_values(before.passes, it => it.household_id, id => is_member(before, tx, id))
+}
+
+// A guest who is expected can be canceled by a manager, or by their household until the day ends.
+inline fn may_cancel(before: State, after: State, tx: Tx) -> Bool {
+  after.passes.all_changes(before.passes, (_, old_pass, new_pass) => {
+    (some(was), some(pass)) = (old_pass, new_pass) else return true
+    if pass.status.counts() { return true }
+
+    is_in_time = before.season is some(season) and season.today(tx.now) <= was.date
+    was.status is :expected
+      and (is_manager(tx) or (is_member(before, tx, was.household_id) and is_in_time))
+  })
+}
+
+inline fn may_tick(before: State, after: State, tx: Tx) -> Bool {
+  after.passes.all_changes(before.passes, (_, old_pass, new_pass) => {
+    (some(was), some(pass)) = (old_pass, new_pass) else return true
+    if was.status is not :arrived(_) and pass.status is not :arrived(_) { return true }
+    tx.role >= Role.attendant.rank() and before.season?.today(tx.now) == pass.date
+  })
+}
+
+// ## Days
+
+inline fn days_are_open(before: State, after: State, now: Moment) -> Bool {
+  after.passes.all_new_values(before.passes, it => it.date, date => is_open(before, date, now))
+}
+
+fn is_open(db: State, date: Date, now: Moment) -> Bool {
+  season = db.season else return false
+  season.terms.opens <= date <= season.terms.closes
+    and season.today(now) <= date
+    and not db.closures.has(date)
+}
+
+// The limit may be lowered below a day's headcount, so only one that goes up is limited.
+inline fn days_have_room(before: State, after: State) -> Bool {
+  after.headcounts.all_changes(before.headcounts, (_, old_count, new_count) => {
+    (new_count else 0) <= max(old_count else 0, after.season?.terms.pricing.daily_limit else 0)
+  })
+}
+
+// ## Points
+
+inline fn prices_are_right(before: State, after: State) -> Bool {
+  after.passes.all_changes(before.passes, (_, old_pass, new_pass) => {
+    old_pass is not none or (new_pass is some(pass) and costs_its_place(before, after, pass))
+  })
+}
+
+fn costs_its_place(before: State, after: State, pass: Pass) -> Bool {
+  season = before.season else return false
+  before.headcount(pass.date) < pass.place <= after.headcount(pass.date)
+    and pass.points == season.terms.pricing.price_of(pass.place)
+    and pass.season == season.number
+}
+
+// A pass starts out as expected, is never removed, and only changes its status.
+inline fn passes_are_fixed(before: State, after: State) -> Bool {
+  after.passes.all_changes(before.passes, (_, old_pass, new_pass) => {
+    was = old_pass else return new_pass?.status == :expected
+    new_pass is some(pass) and pass == Pass { ..was, status: pass.status }
+  })
+}
+
+inline fn refunds_are_final(before: State, after: State) -> Bool {
+  after.passes.all_old_rows(before.passes, pass => pass.status.counts())
+}
+
+inline fn spending_is_covered(before: State, after: State) -> Bool {
+  after.spent.all_changes(before.spent, (account, old_total, new_total) => {
+    (new_total else 0) <= max(old_total else 0, after.households.get(account.0)?.allowance else 0)
+  })
+}
+
+inline fn cuts_are_safe(before: State, after: State) -> Bool {
+  after.households.all_changes(before.households, (id, old_household, new_household) => {
+    household = new_household else return after.is_unused(id)
+    household.allowance >= min(old_household?.allowance else 0, after.spent_this_season(id))
+  })
+}
