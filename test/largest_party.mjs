@@ -1,0 +1,71 @@
+#!/usr/bin/env node
+// Runs the largest input through the built server: a year's season, 2,000 households, and a party of
+// 1,000 guests with the longest names. The party is booked and canceled, and then its day is closed.
+import assert from "node:assert/strict";
+import { spawn } from "node:child_process";
+import { setTimeout as sleep } from "node:timers/promises";
+
+const { PROGRAM, URL: site } = process.env;
+const manager = { email: "manager@example.com", password: "a-long-password" };
+let cookie = "";
+
+async function call(name, args = {}) {
+  const reply = await fetch(new URL(`/_calls/${name}`, site), {
+    method: "POST",
+    headers: { "content-type": "application/json", origin: new URL(site).origin, cookie },
+    body: JSON.stringify(args),
+    signal: AbortSignal.timeout(30_000),
+  });
+  const body = await reply.text();
+  assert.equal(reply.status, 200, `${name}: ${body}`);
+  cookie = reply.headers.getSetCookie().map((line) => line.split(";")[0]).join("; ") || cookie;
+  return JSON.parse(body);
+}
+
+async function waitForServer() {
+  for (let attempt = 0; attempt < 300; attempt++) {
+    if (await fetch(new URL("/healthz", site)).then((reply) => reply.ok, () => false)) return;
+    await sleep(100);
+  }
+  assert.fail("The server didn't start.");
+}
+
+const daysFromNow = (count) => new Date(Date.now() + count * 86_400_000).toISOString().slice(0, 10);
+
+async function openPool() {
+  await call("account/sign_in", manager);
+  const pricing = { daily_limit: 1000, steps: [{ after: 1, points: 100 }] };
+  const terms = { opens: daysFromNow(0), closes: daysFromNow(365), time_zone: "America/Chicago", pricing };
+  await call("seasons/start", { terms });
+
+  const names = Array.from({ length: 2000 }, (_, i) => `Household ${i}`).join("\n");
+  await call("households/add", { names, allowance: 100_000 });
+  const [household] = await call("households/list");
+  const [me] = await call("people/list");
+  const edited = { was: me.standing, now: { ...me.standing, household_id: household.id } };
+  await call("people/set_standing", { id: me.id, edited });
+}
+
+async function fillAndEmptyDay(date) {
+  const cost = 1 + 999 * 100;
+  const names = Array.from({ length: 1000 }, (_, i) => `${i} `.padEnd(100, "泳"));
+  assert.equal(await call("booking/book", { date, names, points_shown: cost }), cost);
+
+  const { entries } = await call("gate/roster", { asked: date });
+  assert.equal(await call("guests/cancel", { seen: entries.map(({ id, name }) => ({ id, name })) }), cost);
+
+  await call("booking/book", { date, names, points_shown: cost });
+  await call("closures/close", { date, seen_count: 1000, reason: "Storm" });
+  assert.equal((await call("guests/ours")).points_left, 100_000);
+  assert.equal((await call("calendar/season")).days.length, 366);
+}
+
+const env = { ...process.env, ADMIN_EMAIL: manager.email, ADMIN_PASSWORD: manager.password };
+const server = spawn(PROGRAM, { env, stdio: "inherit" });
+try {
+  await waitForServer();
+  await openPool();
+  await fillAndEmptyDay(daysFromNow(7));
+} finally {
+  server.kill();
+}
