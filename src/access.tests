@@ -1,3 +1,4 @@
+import calls { Edit }
 import server/access_test { Customer }
 import server/scenarios { anonymous }
 import server/two_worlds
@@ -9,7 +10,7 @@ import ./gate { ticking }
 import ./guests { canceling }
 import ./households { find_id, resident }
 import ./main { play }
-import ./people { invited, newcomer }
+import ./people { Standing, invited, newcomer }
 import ./seasons { change_terms, march_terms, open_pool }
 
 // This fails if a user can see or change what's another's, or use what's only for staff. It finds
@@ -27,7 +28,7 @@ test "each route keeps users apart" with scenarios {
 // outsider something different.
 test "only a manager can tell what a member's email address is" with scenarios {
   set_time_limit(5m)
-  two_worlds.run(play, worlds => {
+  two_worlds.run(play_in_season, worlds => {
     (admin, (bo, _)) = (signed_in("admin"), invited("bo"))
     _ = worlds.secretly_either(
       owner: admin,
@@ -84,8 +85,11 @@ fn set_up_users(name: Str) -> Customer {
   (user, signed_out, manager) =
     (resident(name, "{name} house", allowance: 1_000), joined("old-{name}"), signed_in("admin"))
   expect signed_out.post("/_calls/sign_out", "").status() == 204
+  home = Standing { role: :member, household_id: find_id("{name} house") }
   (attendant, _) = invited("gate-{name}", :attendant)
-  (leaver, leaver_id) = invited("left-{name}", :manager, household_id: find_id("{name} house"))
+  (leaver, leaver_id) = invited("left-{name}", :manager, household_id: home.household_id)
+  (mover, mover_id) = invited("moved-{name}", household_id: home.household_id)
+  moving_out = Server.people.set_standing(mover_id, Edit.of(home, newcomer))
   _ = user.send(party(9, "{name}friend {name}cousin"))
   _ = user.send(party(1, "{name}neighbor"))
   attendant.send(ticking(user, "{name}neighbor"))
@@ -98,6 +102,9 @@ fn set_up_users(name: Str) -> Customer {
       "/_calls/seasons/*",
     ],
     refused: [(signed_out, "/_calls/account/me"), (attendant, not_for_attendants)],
-    leavers: [(leaver, manager.new_call(Server.people.set_disabled(leaver_id, true)))],
+    leavers: [
+      (mover, manager.new_call(moving_out)),
+      (leaver, manager.new_call(Server.people.set_disabled(leaver_id, true))),
+    ],
   }
 }

@@ -8,7 +8,7 @@ import ./households { resident }
 import ./main { play }
 import ./people { invited }
 import ./seasons { march, open_pool }
-import ./guests
+import ./guests { canceling }
 
 with scenarios
 
@@ -141,6 +141,9 @@ test "the sheet prices a party guest by guest, and books it" with test_tabs {
     expect tab.texts(css(".guest-fields .badge")) == ["1 point", "2 points", "2 points"]
     expect tab.is_visible(role(:img, "2 of 3 taken, 1 for your party"))
       and tab.is_visible(role(:img, "0 of 3 taken, 2 for your party"))
+    expect tab.attribute(css("dialog li:nth-child(2) .joining"), "style")
+        ?.starts_with("width: 66.6")
+      == true
     expect tab.has_text(css(".outcome"), "That leaves you 25 points.")
 
     tab.click("Book 3 guests for 5 points")
@@ -184,6 +187,19 @@ test "a price that rises while the sheet is open has to be accepted" with test_t
     tab.click("Accept new price")
     tab.click("Book 2 guests for 4 points")
     expect points_left(ann) == 26
+  })
+}
+
+test "a price that falls needs no answer, but asks again if it goes back up" with test_tabs {
+  play(() => {
+    _ = open_pool()
+    (ann, bo) = (resident("ann", "Rivera"), resident("bo", "Chen"))
+    _ = bo.send(party(6, "A B C"))
+    tab = fill_in_saturday(ann, 4)
+    _ = bo.send(canceling(bo, "B C"))
+    expect becomes_true(5s, () => tab.is_enabled("Book 2 guests for 2 points"))
+    _ = bo.send(party(6, "B"))
+    expect becomes_true(5s, () => tab.has_text(css("dialog"), "from 2 to 3 points"))
   })
 }
 

@@ -31,9 +31,39 @@ test "the calendar prices a party on each day, and draws how full it is" with te
     expect tab.attribute(css(".today .water"), "style") == "height: 25%;"
     expect tab.attribute(css(".today"), "style") == "grid-column-start: 2;"
 
+    expect tab.texts(css(".dearer strong")) == ["3", "7", "4"]
+    expect tab.attribute(css(".lanes li:last-child .lane > :first-child"), "style") == "width: 75%;"
+    expect tab.attribute(css(".lanes li:last-child .taken"), "style") == "width: 25%;"
+
     tab.click("One more guest")
     expect tab.texts(css(".tile strong")) == ["5", "3", "Full", "Only 1 left", "3", "12", "6"]
     expect tab.has_text("Saturday, March 6: 12 points", "Too few points")
+  })
+}
+
+test "of days that cost the same, the quietest weekday and weekend day are best" with test_tabs {
+  play(() => {
+    _ = open_pool(last_day: 7)
+    ann = resident("ann", "Rivera")
+    for day in [1, 2, 7] { _ = ann.send(party(day, "A")) }
+    expect ann.open_tab("/book").texts(css(".deal span"))
+      == ["Wednesday, March 3", "Saturday, March 6"]
+  })
+}
+
+test "a party that doesn't fit is offered another day, if there's one within a week"
+    with test_tabs {
+  play(() => {
+    _ = open_pool(last_day: 9)
+    ann = resident("ann", "Rivera", allowance: 99)
+    for day in 1..=8 { _ = ann.send(party(day, "A")) }
+    tab = ann.open_tab("/book?party=8")
+    tab.click("Monday, March 1: Only 7 left")
+    expect tab.is_visible("There isn't room for 8 guests on this day.")
+      and not tab.is_visible("Switch day")
+    tab.click("Close")
+    tab.click("Tuesday, March 2: Only 7 left")
+    expect tab.is_visible("Tuesday, March 9 is quieter, and would cost 19 points.")
   })
 }
 

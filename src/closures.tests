@@ -36,6 +36,22 @@ test "closing a day refunds those who haven't arrived, and tells their household
     office.click("Reopen")
     expect bo.send(party(1, "Dee")) == 1 and points_left(bo) == 28
     expect becomes_true(5s, () => tab.count(css(".alert")) == 0)
+
+    // Ann hasn't booked again, so her notice stays until the day is over.
+    expect ann.open_tab("/guests").count(css(".alert")) == 1
+  })
+}
+
+test "a closed day's notice goes once the day has passed" with test_tabs {
+  play(() => {
+    (manager, ann) = (open_pool(), resident("ann", "Rivera"))
+    _ = ann.send(party(1, "Al"))
+    manager.send(Server.closures.close(march(1), Seen.of(1), "Rain"))
+    wait(24h)
+    tab = ann.open_tab("/guests")
+    expect tab.count(css(".alert")) == 0
+    expect tab.texts(css("tbody td"))
+      == ["Al", "Mar 1, 2027", "Day closed", "Rain", "1 returned", ""]
   })
 }
 

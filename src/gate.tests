@@ -38,7 +38,6 @@ test "the attendant sees today's guests, finds one, and ticks them off" with tes
     expect tab.texts(css(".stats dd")) == ["3", "1", "2"]
     expect tab.texts(css(".tally")) == ["0 of 1 in", "1 of 2 in"]
     expect tab.has_text(css(".badge"), "3:00")
-    expect ann.open_tab("/guests").texts(css(".card .badge")) == ["Arrived"]
 
     tab.type("Find a guest or a household", "zoe")
     expect tab.texts(css(".name")) == ["Zoë"]
@@ -46,6 +45,17 @@ test "the attendant sees today's guests, finds one, and ticks them off" with tes
     expect tab.texts(css(".name")) == ["Al", "Bea"]
     tab.click("Bea")
     expect tab.texts(css(".stats dd")) == ["3", "0", "3"]
+  })
+}
+
+test "a household sees that a guest has arrived, and their points are used" with test_tabs {
+  play(() => {
+    (ann, gus) = host_and_attendant()
+    gus.send(ticking(ann, "Al"))
+    tab = ann.open_tab("/guests")
+    expect tab.texts(css(".card .badge")) == ["Arrived"]
+    expect tab.texts(css(".stats dd")) == ["27", "2", "1", "30"]
+    expect not tab.is_visible("Cancel Al") and not tab.is_visible("Cancel 2 guests")
   })
 }
 
