@@ -15,7 +15,7 @@ The brief leaves these open. Each says what the app does for now.
 - **Someone who has joined** sees nothing of the pool until a manager puts them in a household or gives them a role.
 - **A member of a household** sees how full each day is, and their own household's points and guests. They book, rename and cancel its guests. They never see another household's guests or points.
 - **A gate attendant** sees today's guests and whose guests they are, and ticks off arrivals. They see no other day's names, and nobody's points.
-- **A manager** sets the season, the daily limit, the steps and each allowance, closes days, and decides who is in which household and who has which role. They see every household's guests, can cancel them, and can work the gate. They can't spend another household's points.
+- **A manager** sets the season, the daily limit, the steps and each allowance, closes days, and decides who is in which household and who has which role. They see every household's guests, can cancel them, and can work the gate. They can't book for a household that they aren't in, though they can put themselves in any.
 - An attendant or a manager can be in a household too, and is then one of its members.
 
 ### Points
@@ -40,6 +40,7 @@ The brief leaves these open. Each says what the app does for now.
 - A household can't have the same name twice on one day, so two parents can't both book Grandma.
 - A guest can be renamed, or swapped for another, at the same price until they arrive or their day ends.
 - A guest who never came still costs their points. A manager can cancel them afterward, until the next season starts.
+- Booking suggests a cheaper day if there's one within a week. The "best days" are the month's cheapest weekday and weekend day, and of equals the quietest.
 - Lowering the daily limit cancels nobody. A day that's over the new limit is full.
 - Closing a day cancels and refunds every guest who hasn't arrived. Their households see why in the app, and get no mail. Reopening the day doesn't book them again.
 - The season's dates can't be changed so as to leave out a guest who is booked.
