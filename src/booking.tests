@@ -95,16 +95,16 @@ test "only someone in a household can book" {
 fn winners(call: ExportCall<Int>) -> Int {
   _ = open_pool()
   rivals = ["ann", "bo", "cy"].map(name => resident(name, name))
-  replies = tasks.map_index(rivals.size, i => rivals[i].post_call(call))
+  replies = simulate(only: [], () => tasks.map_index(rivals.size, i => rivals[i].post_call(call)))
   replies.count(reply => reply.status() == 200)
 }
 
 test "of three households that race for the cheap places, one gets them" {
-  play(() => simulate(only: [], () => { expect winners(party(6, "A B C", shown: 3)) == 1 }))
+  play(() => { expect winners(party(6, "A B C", shown: 3)) == 1 })
 }
 
 test "of three parties that race to fill a day, only those that fit get in" {
-  play(() => simulate(only: [], () => { expect winners(party(6, "A B C")) == 2 }))
+  play(() => { expect winners(party(6, "A B C")) == 2 })
 }
 
 test "a party is charged once, even if the server crashes or its disk fails" {

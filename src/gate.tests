@@ -123,18 +123,18 @@ test "a guest who has arrived can't be canceled or renamed, and keeps their firs
 
 test "if a tick and a cancellation race, just one of them is saved" {
   play(() => {
-    simulate(only: [], () => {
-      (ann, gus) = host_and_attendant()
-      (tick, cancellation) = (ticking(ann, "Al"), canceling(ann, "Al"))
-      replies = tasks.map_index(2, i => if i == 0 {
+    (ann, gus) = host_and_attendant()
+    (tick, cancellation) = (ticking(ann, "Al"), canceling(ann, "Al"))
+    replies = simulate(only: [], () => {
+      tasks.map_index(2, i => if i == 0 {
         gus.post_call(tick)
       } else {
         ann.post_call(cancellation)
       })
-
-      expect replies.count(reply => reply.status() == 200) == 1
-      expect points_left(ann) == if replies[0].status() == 200 { 27 } else { 28 }
     })
+
+    expect replies.count(reply => reply.status() == 200) == 1
+    expect points_left(ann) == if replies[0].status() == 200 { 27 } else { 28 }
   })
 }
 

@@ -66,14 +66,12 @@ test "a guest who is listed twice isn't refunded twice" {
 
 test "three people cancel one guest at once, and the points come back once" {
   play(() => {
-    simulate(only: [], () => {
-      people = [open_pool(), resident("ann", "Rivera"), resident("raul", "Rivera")]
-      _ = people[1].send(party(6, "Al Bea Cal"))
-      call = canceling(people[1], "Al")
-      replies = tasks.map_index(people.size, i => people[i].post_call(call))
-      expect replies.count(reply => reply.status() == 200) == 1
-      expect points_left(people[2]) == 28
-    })
+    people = [open_pool(), resident("ann", "Rivera"), resident("raul", "Rivera")]
+    _ = people[1].send(party(6, "Al Bea Cal"))
+    call = canceling(people[1], "Al")
+    replies = simulate(only: [], () => tasks.map_index(people.size, i => people[i].post_call(call)))
+    expect replies.count(reply => reply.status() == 200) == 1
+    expect points_left(people[2]) == 28
   })
 }
 

@@ -5,7 +5,7 @@ import ./booking { party, points_left, refusal }
 import ./main { play }
 import ./people { Standing, id_of, invited, newcomer }
 import ./seasons { open_pool }
-import ./guests
+import ./guests { canceling }
 
 // Returns someone who lives in this household, which is added if it's new.
 pub fn resident(name: Str, household: Str, allowance: Points = 30) -> scenarios.TestClient {
@@ -83,9 +83,11 @@ test "guests stay with a household when the person who booked them leaves" with 
     expect refusal(manager, removing).starts_with("A household can't be removed")
 
     _ = ann.send(party(6, "Al"))
+    late_cancel = canceling(ann, "Al")
     leaving = Edit.of(Standing { ..newcomer, household_id: id }, newcomer)
     _ = manager.send(Server.people.set_standing(id_of(manager, "ann"), leaving))
     expect ann.send(Server.guests.of_household(id)) fails e and e.kind is :not_found
+    expect ann.send(late_cancel) fails e and e.kind is :not_found
     expect refusal(manager, removing).starts_with("A household can't be removed")
     expect points_left(resident("raul", "Rivera")) == 29
   })
