@@ -36,6 +36,7 @@ The brief leaves these open. Each says what the app does for now.
 
 ## Other rules that a user would notice
 - "Today" is the date in the pool's time zone, which the manager sets with the season.
+- An open booking sheet remembers the last price that was accepted, even while its day is full, closed or out of season, and asks before it goes above that.
 - A party is booked whole or not at all, and every guest needs a name.
 - A household can't have the same name twice on one day, so two parents can't both book Grandma.
 - A guest can be renamed, or swapped for another, at the same price until they arrive or their day ends.

@@ -1,14 +1,17 @@
 // In these scenes, a day's places cost 1, 1, 1, 2, 2, 2, 5 and 5.
-import calls { ExportCall }
+import calls { ExportCall, Seen }
 import tasks
 import test_tabs { BrowserTab, css, role }
 import server/scenarios { TestClient, anonymous, becomes_true, wait }
+import ../share/pricing { Pricing, Step }
+import ../share/terms { Terms }
 import ./account { joined }
 import ./households { resident }
 import ./main { play }
 import ./people { invited }
-import ./seasons { march, open_pool }
+import ./seasons { change_terms, march, march_terms, open_pool }
 import ./guests { canceling }
+import ./closures
 
 with scenarios
 
@@ -200,6 +203,75 @@ test "a price that falls needs no answer, but asks again if it goes back up" wit
     expect becomes_true(5s, () => tab.is_enabled("Book 2 guests for 2 points"))
     _ = bo.send(party(6, "B"))
     expect becomes_true(5s, () => tab.has_text(css("dialog"), "from 2 to 3 points"))
+  })
+}
+
+// Ann's sheet has to ask about this rise, and book nothing until she has accepted it.
+fn expect_to_be_asked(ann: TestClient, tab: BrowserTab, shown: Int, cost: Int) {
+  expect becomes_true(5s, () => tab.is_visible("Book 2 guests for {cost} points"))
+  wait(1s)
+  tab.press_in("Guest 2", "enter")
+  expect points_left(ann) == 30
+  expect tab.has_text(css("dialog"), "from {shown} to {cost} points")
+
+  tab.click("Accept new price")
+  tab.click("Book 2 guests for {cost} points")
+  expect points_left(ann) == 30 - cost
+}
+
+// The first guest costs 1 point, and the others 9.
+fn steep_terms() -> Terms {
+  Terms {
+    ..march_terms(),
+    pricing: Pricing { daily_limit: 8, steps: [Step { after: 1, points: 9 }] },
+  }
+}
+
+test "a price that rose while the party didn't fit has to be accepted" with test_tabs {
+  play(() => {
+    _ = open_pool()
+    (ann, bo) = (resident("ann", "Rivera"), resident("bo", "Chen"))
+    tab = fill_in_saturday(ann, 2)
+    _ = bo.send(party(6, "A B C D E F G"))
+    expect becomes_true(5s, () => tab.is_visible("There isn't room for 2 guests on this day."))
+    _ = bo.send(canceling(bo, "G"))
+    expect_to_be_asked(ann, tab, shown: 2, cost: 10)
+  })
+}
+
+test "a price that rose while the day was closed has to be accepted" with test_tabs {
+  play(() => {
+    (manager, ann) = (open_pool(), resident("ann", "Rivera"))
+    _ = resident("bo", "Chen").send(party(6, "A B C"))
+    tab = fill_in_saturday(ann, 4)
+    manager.send(Server.closures.close(march(6), Seen.of(3), "Rain"))
+    expect becomes_true(5s, () => tab.is_visible("Closed to guests: Rain"))
+    change_terms(manager, steep_terms())
+    manager.send(Server.closures.reopen(march(6), Seen.of("Rain")))
+    expect_to_be_asked(ann, tab, shown: 4, cost: 10)
+  })
+}
+
+test "a price that rose while the day was out of season has to be accepted" with test_tabs {
+  play(() => {
+    (manager, ann) = (open_pool(), resident("ann", "Rivera"))
+    tab = fill_in_saturday(ann, 2)
+    change_terms(manager, march_terms(last_day: 5))
+    expect becomes_true(5s, () => tab.count(css("dialog")) == 0)
+    change_terms(manager, steep_terms())
+    expect_to_be_asked(ann, tab, shown: 2, cost: 10)
+  })
+}
+
+test "a party that shrinks to fit a day that has filled is asked too" with test_tabs {
+  play(() => {
+    _ = open_pool()
+    tab = fill_in_saturday(resident("ann", "Rivera"), 2)
+    _ = resident("bo", "Chen").send(party(6, "A B C D E F G"))
+    expect becomes_true(5s, () => tab.is_visible("There isn't room for 2 guests on this day."))
+    tab.click(css("dialog [aria-label='One fewer guest']"))
+    expect tab.has_text(css("dialog"), "from 1 to 5 points")
+    expect tab.is_disabled("Book 1 guest for 5 points")
   })
 }
 

@@ -1,6 +1,6 @@
 // Where a household compares what its party would cost on each day.
 import locale
-import time { Date, YearMonth }
+import time { YearMonth }
 import ../../share/pricing { GuestCount }
 import ../../share/wording
 import ../../src/calendar { Calendar, Day }
@@ -10,13 +10,16 @@ import ./closing { ClosureNotices }
 import ./lanes { Staircase }
 import ./layout { NoSeason, Shell }
 import ./month_grid { MonthGrid, Tile, month_to_show }
-import ./offers
+import ./offers { Quote }
 import ./party_size { PartySize }
 
 view BookScreen(edit party: GuestCount = 2, edit month: YearMonth? = none) at "/book" in Shell {
   live current = await Server.calendar.season()
   live ours = await Server.guests.ours()
-  var picked: Date? = none
+
+  // The day that's being booked, at the prices that the person has accepted. It's kept here since
+  // the sheet's form comes and goes, as the day fills, closes or leaves the season.
+  var picked: Quote? = none
 
   <title>"Book guests"</title>
   <header>
@@ -46,25 +49,26 @@ view BookScreen(edit party: GuestCount = 2, edit month: YearMonth? = none) at "/
               day={day}
               party={@party}
               ours={@ours}
-              on.pick={@picked = day.date}
+              on.pick={@picked = Quote(season, day)}
             />
           }
         </MonthGrid>
       </div>
       <aside class="stack">
-        <BestDays season={season} party={@party} month={shown_month} on.pick={@picked = value}/>
+        <BestDays season={season} party={@party} month={shown_month} on.pick={@picked = Quote(season, value)}/>
         <div class="card stack">
           <h2>"What each guest costs"</h2><Staircase pricing={season.pricing}/>
         </div>
       </aside>
     </div>
-    if season.days.first_where(day => day.date == @picked) is some(day) {
+    if @picked is some(quote) and season.days.first_where(it => it.date == quote.date) is some(day) {
       <BookingSheet
         season={season}
         day={day}
         ours={@ours}
         party={edit @party}
-        on.move={@picked = value}
+        accepted={quote}
+        on.accept={@picked = value}
         on.close={@picked = none}
       />
     }
@@ -124,14 +128,14 @@ view OwnGuests(count: Int) {
   }
 }
 
-view BestDays(season: Calendar, party: GuestCount, month: YearMonth, on.pick: Date) {
+view BestDays(season: Calendar, party: GuestCount, month: YearMonth, on.pick: Day) {
   live best =
     [false, true].filter_map(on_weekend => offers.best_in(season, party, month, on_weekend))
 
   <div class="card stack best">
     <h2>"Best days in {locale.month_name(month.month)}"</h2>
     for deal in @best key deal.day.date {
-      <button class="deal" on.click={on.pick(deal.day.date)}>
+      <button class="deal" on.click={on.pick(deal.day)}>
         <span>{wording.day(deal.day.date)}</span>
         <strong>{wording.points(deal.cost)}</strong>
       </button>

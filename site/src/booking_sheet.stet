@@ -1,7 +1,6 @@
 // The sheet in which a household names its guests for one day, and books them.
 import calls
 import icons { Icon }
-import time { Date }
 import widgets/dialog
 import widgets/toasts
 import ../../share/pricing { GuestCount }
@@ -11,7 +10,7 @@ import ../../src/calendar { Calendar, Day }
 import ../../src/guests { Statement }
 import ./guest_fields { GuestFields }
 import ./lanes { Lanes }
-import ./offers
+import ./offers { Quote }
 import ./party_size { PartySize }
 
 // By position in the party. These outlast the sheet, so trying another day takes no retyping.
@@ -22,7 +21,8 @@ pub view BookingSheet(
   day: Day,
   ours: Statement,
   edit party: GuestCount,
-  on.move: Date,
+  accepted: Quote,
+  on.accept: Quote,
   on.close,
 ) {
   live places_left = season.pricing.places_left(day.booked)
@@ -44,7 +44,7 @@ pub view BookingSheet(
           <p>
             "{wording.day(deal.day.date)} is quieter, and would cost {wording.points(deal.cost)}."
           </p>
-          <button class="small" on.click={on.move(deal.day.date)}>"Switch day"</button>
+          <button class="small" on.click={on.accept(Quote(season, deal.day))}>"Switch day"</button>
         </div>
       }
       <div class="row party-row">
@@ -59,6 +59,8 @@ pub view BookingSheet(
           ours={ours}
           party={@party}
           cost={cost}
+          accepted={accepted}
+          on.accept={on.accept(value)}
           on.booked={on.close()}
         />
         :no_room(_) => <p class="alert warning" role="alert">
@@ -71,25 +73,26 @@ pub view BookingSheet(
   </dialog.Sheet>
 }
 
-// The cost follows other people's bookings, and could rise just before a press. So the form
-// remembers the steps and the headcount behind the last price, and asks before it goes above that.
+// The cost follows other people's bookings, and could rise just before a press. So the form asks
+// before it goes above the price that was accepted.
 view PartyForm(
   season: Calendar,
   day: Day,
   ours: Statement,
   party: GuestCount,
   cost: Int,
+  accepted: Quote,
+  on.accept: Quote,
   on.booked,
 ) {
-  live latest = (season.pricing, day.booked)
-  var accepted = @latest
-  live accepted_cost = @accepted.0.party_cost(@accepted.1, party)
+  live latest = Quote(season, day)
+  live accepted_cost = accepted.cost(party)
   live has_risen = cost > @accepted_cost
 
   task accept_harmless_changes {
     restart on @latest, @has_risen
 
-    if not @has_risen { @accepted = @latest }
+    if not @has_risen { on.accept(@latest) }
   }
 
   action book() {
@@ -116,7 +119,7 @@ view PartyForm(
         <p>
           "The price has gone up while you were looking, from {@accepted_cost} to {wording.points(cost)}."
         </p>
-        <button type="button" class="small" on.click={@accepted = @latest}>
+        <button type="button" class="small" on.click={on.accept(@latest)}>
           "Accept new price"
         </button>
       </div>

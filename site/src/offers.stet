@@ -1,6 +1,6 @@
 // What each day has to offer a party. The server works this out again when the party is booked.
 import time
-import ../../share/pricing { GuestCount }
+import ../../share/pricing { GuestCount, Headcount, Pricing }
 import ../../src/calendar { Calendar, Day }
 
 pub type Offer = costs(Int) | no_room(places_left: Int) | closed(reason: Text) | past
@@ -13,6 +13,15 @@ pub fn for_party(season: Calendar, day: Day, party: GuestCount) -> Offer {
   if party > places_left { return :no_room(places_left) }
   :costs(season.pricing.party_cost(day.booked, party))
 }
+
+// A day's steps and headcount as the person saw them, which give the price of any party.
+pub data Quote { date: time.Date, pricing: Pricing, booked: Headcount }
+
+pub fn Quote.new(season: Calendar, day: Day) -> Quote {
+  Quote { date: day.date, pricing: season.pricing, booked: day.booked }
+}
+
+pub fn Quote.cost(self, party: GuestCount) -> Int { @pricing.party_cost(@booked, party) }
 
 pub data Deal { day: Day, cost: Int }
 
