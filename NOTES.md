@@ -6,6 +6,7 @@ The brief leaves these open. Each says what the app does for now.
 - **How late may a household cancel?** Until the day ends at the pool, for any guest who hasn't arrived. So a household can hold cheap places and give them back at no cost. An earlier deadline would stop that, but would also punish a change in the weather.
 - **Who gets a cheap place that's given back?** Nobody in particular. The next guest's price goes by how many guests the day has now, and those who are booked keep the price that they paid.
 - **Does a day that has filled further ask again if the price is the same?** No. It only asks if the party would cost more than the screen showed. If it would cost less, the household pays less.
+- **What if a tick turns out to be a mistake after the day was closed?** Taking it back is refused. A manager reopens the day, the tick is taken back, and closing the day again refunds the guest. Refunding at once would be quicker, but a stray tap by an attendant would then cancel a guest for good.
 - **Do unused points carry over to the next season?** No.
 
 ## Rules that must always hold
@@ -31,6 +32,7 @@ The brief leaves these open. Each says what the app does for now.
 ### Days
 - Nobody is booked past the daily limit.
 - Nobody is booked for a day that has passed, is closed or is outside the season.
+- Nobody is expected on a closed day: each of its guests has arrived or been refunded.
 - A guest who has arrived can't be canceled, and a guest who was canceled can't be ticked off.
 - Only an attendant or a manager ticks off a guest, or takes a tick back, and only on the guest's own day.
 

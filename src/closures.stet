@@ -18,17 +18,14 @@ export mutation close(
   if date < access.season(db).today(tx.now) { fail calls.invalid("That day has already passed.") }
   if db.closures.has(date) { fail calls.invalid("That day is already closed.") }
 
-  var count = 0
-  for (id, _) in db.passes_on(date) {
-    invariant db.has_only_refunded_since(old db)
+  expected = db.expected_on(date)
+  seen_count.check_unchanged(expected.size)
+  for done, id in expected {
+    invariant db.has_changed_just(old db, expected[..done], :turned_away(reason))
 
-    if db.passes.get(id)?.status == :expected {
-      _ = db.refund(id, :turned_away(reason))
-      count += 1
-    }
+    _ = db.refund(id, :turned_away(reason))
   }
 
-  seen_count.check_unchanged(count)
   db.closures.put(date, reason)
 }
 

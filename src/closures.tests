@@ -1,3 +1,4 @@
+import tasks
 import test_tabs { css }
 import server/scenarios { becomes_true, wait }
 import ./booking { party, points_left, refusal }
@@ -5,6 +6,7 @@ import ./gate { ticking }
 import ./guests { canceling }
 import ./households { resident }
 import ./main { play }
+import ./people { invited }
 import ./seasons { march, open_pool }
 
 with scenarios
@@ -67,5 +69,44 @@ test "a day isn't closed if it has passed, or has guests that the manager hasn't
     wait(24h)
     expect refusal(manager, closing) == "That day has already passed."
     expect points_left(ann) == 29
+  })
+}
+
+test "a tick isn't taken back on a closed day, until that's reopened" with test_tabs {
+  play(() => {
+    (manager, ann, (gus, _)) = (open_pool(), resident("ann", "Rivera"), invited("gus", :attendant))
+    _ = ann.send(party(1, "Al"))
+    gus.send(ticking(ann, "Al"))
+    manager.send(Server.closures.close(march(1), Seen.of(0), "Rain"))
+    tab = gus.open_tab("/gate")
+    tab.click("Al")
+    expect tab.is_checked("Al") and tab.has_text(css("body"), "A manager has to reopen it")
+    expect ann.send(Server.guests.ours()).guests[0].visit is :arrived
+
+    manager.send(Server.closures.reopen(march(1), Seen.of("Rain")))
+    tab.click("Al")
+    manager.send(Server.closures.close(march(1), Seen.of(1), "Rain"))
+    expect points_left(ann) == 30
+  })
+}
+
+test "if closing a day races a booking or a tick that's taken back, just one of them is saved" {
+  is_booking = each(true, false)
+  play(() => {
+    (manager, ann) = (open_pool(), resident("ann", "Rivera"))
+    _ = ann.send(party(1, "Al"))
+    manager.send(ticking(ann, "Al"))
+    unticking = ticking(ann, "Al", has_arrived: false)
+    replies = simulate(only: [], () => tasks.map_index(2, i => {
+      if i == 0 {
+        return manager.post_call(Server.closures.close(march(1), Seen.of(0), "Rain"))
+      }
+
+      if is_booking { ann.post_call(party(1, "Bea")) } else { manager.post_call(unticking) }
+    }))
+
+    expect replies.count(reply => reply.status() == 200) == 1
+    expected = ann.send(Server.guests.ours()).guests.count(guest => guest.visit is :expected)
+    expect expected == if replies[0].status() == 200 { 0 } else { 1 }
   })
 }

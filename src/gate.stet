@@ -48,5 +48,9 @@ export mutation set_arrived(
 ) {
   guest = access.guest_at_gate(db, user, id, tx.now)
   name.check_unchanged(guest.name, message: "That guest's place has been given to {guest.name}.")
+  if not has_arrived and db.closures.has(guest.pass.date) {
+    fail calls.invalid("Today is closed. A manager has to reopen it before a tick is taken back.")
+  }
+
   db.set_arrived(id, has_arrived, tx.now)
 }

@@ -16,6 +16,21 @@ pub fn State.passes_on(self, date: Date) -> List<(Text, Pass)> {
   @passes.all_with_key(it => it.date, date).to_list().filter(((_, pass)) => pass.status.counts())
 }
 
+// The ids of the guests who have yet to arrive on this day, each of them once.
+pub fn State.expected_on(self, date: Date) -> List<Text> {
+  claim every id: Text {
+    result.has(id)
+      == (@passes.row(id) is some(pass) and pass.date == date and pass.status is :expected)
+  }
+
+  claim every later in 0..result.size { not result[..later].has(result[later]) }
+
+  @passes
+    .all_with_key(it => it.date, date)
+    .keys()
+    .filter(id => @passes.get(id)?.status == :expected)
+}
+
 // ## Booking
 
 // Books a party for the caller's household, and returns what it was charged.
@@ -141,5 +156,17 @@ pub spec fn State.has_only_refunded_since(self, earlier: State) -> Bool {
       or (earlier.passes.row(id) is not none
         and @passes.row(id) is some(pass)
         and not pass.status.counts())
+  }
+}
+
+// Whether these guests have been given this status, and every other pass is as it was.
+pub spec fn State.has_changed_just(self, earlier: State, ids: [Text], status: Status) -> Bool {
+  every id: Text {
+    @passes.row(id)
+      == if ids.has(id) and earlier.passes.row(id) is some(was) {
+        some(Pass { ..was, status })
+      } else {
+        earlier.passes.row(id)
+      }
   }
 }

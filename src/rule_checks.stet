@@ -67,6 +67,18 @@ fn is_open(db: State, date: Date, now: Moment) -> Bool {
     and not db.closures.has(date)
 }
 
+// This can be broken from either side, by changing a guest or by closing a day. It isn't one of the
+// invariants, since earlier releases could save such a guest, and the server then wouldn't start.
+inline fn closed_days_are_clear(before: State, after: State) -> Bool {
+  after.passes.all_changes(before.passes, (_, _, new_pass) => {
+    pass = new_pass else return true
+    pass.status is not :expected or not after.closures.has(pass.date)
+  })
+    and after.closures.all_changes(before.closures, (date, _, reason) => {
+      reason is none or after.expected_on(date).is_empty()
+    })
+}
+
 // The limit may be lowered below a day's headcount, so only one that goes up is limited.
 inline fn days_have_room(before: State, after: State) -> Bool {
   after.headcounts.all_changes(before.headcounts, (_, old_count, new_count) => {

@@ -44,6 +44,10 @@ pub State is saved_state.Stored {
       tx.keeps_rule("guests are only booked for an open day", days_are_open(before, after, tx.now))
     proved require kept_open
 
+    kept_closed =
+      tx.keeps_rule("nobody is expected on a closed day", closed_days_are_clear(before, after))
+    proved require kept_closed
+
     kept_limit =
       tx.keeps_rule("nobody is booked past the daily limit", days_have_room(before, after))
     proved require kept_limit

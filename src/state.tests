@@ -28,8 +28,12 @@ fn force_pass(edit db: State, household_id: Str, day: Int, points: Int) {
 }
 
 // Returns the name of the rule that this edit breaks, or "" if it's allowed.
-fn broken_rule(user_id: Str, role: Role = :member, make_edit: fn(edit State)) -> Text {
-  before = sample_state()
+fn broken_rule(
+  user_id: Str,
+  role: Role = :member,
+  before: State = sample_state(),
+  make_edit: fn(edit State),
+) -> Text {
   var after = copy before
   var tx = saved_state.fake_tx(user_id, march(5).start_of_day() + 18h, role.rank())
   make_edit(edit after)
@@ -82,6 +86,35 @@ test "guests are only booked for an open day" {
   expect broken_rule("bo", db => force_pass(edit db, "chen", each(5, 14), 1)) == ""
   expect broken_rule("bo", db => force_pass(edit db, "chen", each(4, 9, 15), 1))
     == "guests are only booked for an open day"
+}
+
+test "nobody is expected on a closed day" {
+  rule = "nobody is expected on a closed day"
+  expect broken_rule("mo", :manager, db => db.closures.put(march(each(7, 8)), "Rain")) == ""
+  expect broken_rule("mo", :manager, db => db.closures.put(march(each(5, 6)), "Rain")) == rule
+  expect broken_rule("mo", :manager, close_today) == ""
+
+  var closed = sample_state()
+  close_today(edit closed)
+  expect broken_rule(
+    "gus",
+    :attendant,
+    before: closed,
+    db => db.set_arrived("5/2", false, Moment.epoch()),
+  ) == rule
+}
+
+// This leaves the guest who has arrived.
+fn close_today(edit db: State) {
+  _ = db.refund("5/1", :turned_away("Rain"))
+  db.closures.put(march(5), "Rain")
+}
+
+test "a guest whom an earlier release left on a closed day can still be refunded" {
+  var stranded = sample_state()
+  stranded.closures.put(march(5), "Rain")
+  expect broken_rule("bo", before: stranded, db => force_cancel(edit db, "5/1")) == ""
+  expect broken_rule("mo", :manager, before: stranded, db => db.closures.remove(march(5))) == ""
 }
 
 test "nobody is booked past the daily limit" {

@@ -55,13 +55,19 @@ view BookScreen(edit party: GuestCount = 2, edit month: YearMonth? = none) at "/
         </MonthGrid>
       </div>
       <aside class="stack">
-        <BestDays season={season} party={@party} month={shown_month} on.pick={@picked = Quote(season, value)}/>
+        <BestDays
+          season={season}
+          party={@party}
+          month={shown_month}
+          on.pick={@picked = Quote(season, value)}
+        />
         <div class="card stack">
           <h2>"What each guest costs"</h2><Staircase pricing={season.pricing}/>
         </div>
       </aside>
     </div>
-    if @picked is some(quote) and season.days.first_where(it => it.date == quote.date) is some(day) {
+    if @picked is some(quote)
+        and season.days.first_where(it => it.date == quote.date) is some(day) {
       <BookingSheet
         season={season}
         day={day}
