@@ -15,6 +15,18 @@ export mutation close(
   seen_count: Seen<Int>,
   reason: Reason,
 ) {
+  claim succeeds
+    == ((old db).season is some(season)
+      and season.today(old tx.now) <= date
+      and not (old db).closures.has(date)
+      and seen_count.value == (old db).expected_on(date).size)
+
+  claim if succeeds {
+    db.has_changed_just(old db, (old db).expected_on(date), :turned_away(reason))
+      and db.closures.row(date) == reason
+      and db.closures.differs_only_at((old db).closures, date)
+  }
+
   if date < access.season(db).today(tx.now) { fail calls.invalid("That day has already passed.") }
   if db.closures.has(date) { fail calls.invalid("That day is already closed.") }
 
@@ -30,6 +42,13 @@ export mutation close(
 }
 
 export mutation reopen(_manager: Staff, edit db: State, date: Date, seen_reason: Seen<Text>) {
+  claim fails == ((old db).closures.row(date) is some(saved) and saved != seen_reason.value)
+  claim if succeeds {
+    not db.closures.has(date) and db.closures.differs_only_at((old db).closures, date)
+  }
+
+  claim identical(db.passes, (old db).passes)
+
   reason = db.closures.get(date) else return
   seen_reason.check_unchanged(reason)
   db.closures.remove(date)

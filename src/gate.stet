@@ -3,7 +3,8 @@ import calls { Seen }
 import time { Date }
 import server/backend { Now, Tx, User }
 import ./access
-import ./state { State }
+import ./roles { Role }
+import ./state { State, Status }
 
 pub data Entry { key id: Text, name: Text, household: Text, arrived_at: Moment? }
 
@@ -46,6 +47,21 @@ export mutation set_arrived(
   name: Seen<Text>,
   has_arrived: Bool,
 ) {
+  claim succeeds
+    == (user.role >= Role.attendant.rank()
+      and (old db).passes.row(id) is some(pass)
+      and pass.status is :expected | :arrived(_)
+      and (old db).season?.today(old tx.now) == pass.date
+      and (old db).guest_name(id) is some(saved)
+      and saved == name.value
+      and (has_arrived or not (old db).closures.has(pass.date)))
+
+  claim if succeeds {
+    (old db).passes.row(id) is some(pass)
+      and db.has_changed_just(old db, [id], after_tick(pass.status, has_arrived, old tx.now))
+      and identical(db.spent, (old db).spent)
+  }
+
   guest = access.guest_at_gate(db, user, id, tx.now)
   name.check_unchanged(guest.name, message: "That guest's place has been given to {guest.name}.")
   if not has_arrived and db.closures.has(guest.pass.date) {
@@ -53,4 +69,9 @@ export mutation set_arrived(
   }
 
   db.set_arrived(id, has_arrived, tx.now)
+}
+
+spec fn after_tick(status: Status, has_arrived: Bool, now: Moment) -> Status {
+  if not has_arrived { return :expected }
+  if status is :arrived(first) { :arrived(first) } else { :arrived(now) }
 }

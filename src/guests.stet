@@ -7,6 +7,7 @@ import server/private_rows { Private }
 import ./access { HouseholdKey, NamedPass }
 import ./account
 import ./booking
+import ./roles { Role }
 import ./state { Name, State }
 
 pub type Visit = expected | arrived | no_show | canceled | turned_away
@@ -72,6 +73,15 @@ fn describe(db: State, user: User, named: NamedPass, today: Date) -> Guest {
   Guest { id, name, date: pass.date, points: pass.points, visit, note, may_change }
 }
 
+// Who may rename or cancel a guest, as NOTES.md puts it.
+spec fn is_theirs_to_change(db: State, user: User, id: Text, now: Moment) -> Bool {
+  (some(pass), some(season)) = (db.passes.row(id), db.season) else return false
+  is_host = db.memberships.row(user.id) == pass.household_id
+  pass.status is :expected
+    and pass.season == season.number
+    and (user.role >= Role.manager.rank() or (is_host and season.today(now) <= pass.date))
+}
+
 // This mends a spelling, or gives the place to someone else at the same price.
 export mutation rename(
   user: User,
@@ -94,9 +104,26 @@ pub data Chosen { id: Text, name: Text }
 
 // Cancels all of these guests or none, and returns the points that they had cost.
 export mutation cancel(user: User, edit db: State, edit tx: Tx, seen: Seen<List<Chosen>>) -> Int {
+  spec ids = seen.value.map(it => it.id)
+  claim succeeds
+    == (ids.all_distinct(id => id)
+      and every it in seen.value { may_cancel(old db, user, it, old tx.now) })
+
+  claim if succeeds {
+    db.has_changed_just(old db, ids, :canceled(user.id))
+      and result == ids.sum(id => (old db).passes.row(id)?.points else 0)
+  }
+
   var current = List<Chosen>(), refund = 0
-  for chosen in seen.value {
-    invariant db.has_only_refunded_since(old db)
+  for done, chosen in seen.value {
+    invariant db.has_changed_just(old db, ids[..done], :canceled(user.id))
+    invariant ids[..done].all_distinct(id => id)
+    invariant current.size == done
+    invariant every i in 0..done {
+      current[i].id == ids[i] and may_cancel(old db, user, current[i], old tx.now)
+    }
+
+    invariant refund == ids[..done].sum(id => (old db).passes.row(id)?.points else 0)
 
     guest = access.guest_to_change(db, user, chosen.id, tx.now)
     current.push(Chosen { id: guest.id, name: guest.name })
@@ -105,4 +132,10 @@ export mutation cancel(user: User, edit db: State, edit tx: Tx, seen: Seen<List<
 
   seen.check_unchanged(current)
   refund
+}
+
+spec fn may_cancel(db: State, user: User, chosen: Chosen, now: Moment) -> Bool {
+  is_theirs_to_change(db, user, chosen.id, now)
+    and db.guest_name(chosen.id) is some(name)
+    and name == chosen.name
 }

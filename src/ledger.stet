@@ -23,7 +23,7 @@ pub fn State.expected_on(self, date: Date) -> List<Text> {
       == (@passes.row(id) is some(pass) and pass.date == date and pass.status is :expected)
   }
 
-  claim every later in 0..result.size { not result[..later].has(result[later]) }
+  claim result.all_distinct(id => id)
 
   @passes
     .all_with_key(it => it.date, date)
@@ -149,24 +149,13 @@ pub fn State.refund(edit self, id: Str, status: Status) -> Price {
   pass.points
 }
 
-// In a loop, this tells a proof that a guest who is still expected hasn't been touched.
-pub spec fn State.has_only_refunded_since(self, earlier: State) -> Bool {
-  every id: Text {
-    @passes.row(id) == earlier.passes.row(id)
-      or (earlier.passes.row(id) is not none
-        and @passes.row(id) is some(pass)
-        and not pass.status.counts())
-  }
-}
-
-// Whether these guests have been given this status, and every other pass is as it was.
+// Whether these guests have been given this status, and nothing else about any guest has changed.
 pub spec fn State.has_changed_just(self, earlier: State, ids: [Text], status: Status) -> Bool {
-  every id: Text {
-    @passes.row(id)
-      == if ids.has(id) and earlier.passes.row(id) is some(was) {
-        some(Pass { ..was, status })
-      } else {
-        earlier.passes.row(id)
-      }
+  identical(@guest_names, earlier.guest_names) and every id: Text {
+    if ids.has(id) {
+      earlier.passes.row(id) is some(was) and @passes.row(id) == Pass { ..was, status }
+    } else {
+      @passes.row(id) == earlier.passes.row(id)
+    }
   }
 }

@@ -105,6 +105,12 @@ pub type State {
 
 pub State is store.Tables
 
+// For claims. Code has to get a name from access.stet.
+pub spec fn State.guest_name(self, id: Text) -> Name? {
+  stored = try @guest_names.row(id)
+  stored.read(private_rows.read_as(stored.owner))?.name
+}
+
 // Whether a household has no members, and has never booked.
 pub fn State.is_unused(self, household_id: Str) -> Bool {
   @memberships.count_by(it => it.household, household_id) == 0
