@@ -67,11 +67,25 @@ pub data NamedPass { id: Text, name: Name, pass: Pass }
 // The household's guests this season, in the order that they were booked.
 pub fn guests_of(db: State, key: HouseholdKey) -> List<NamedPass> {
   claim before private_rows.read_as(owner) { owner == key.id }
+  claim every guest in result { is_saved(db, guest) and is_hosted(db, guest.pass, key.id) }
+  claim every id: Text {
+    if db.passes.row(id) is some(pass) and is_hosted(db, pass, key.id) {
+      any guest in result { guest.id == id }
+    }
+  }
 
   current = db.season else return []
   reader = private_rows.read_as(key.id)
   rows = db.passes.all_with_key(it => it.account, (key.id, current.number)).to_list()
   rows.map(((id, pass)) => with_name(db, reader, id, pass))
+}
+
+spec fn is_saved(db: State, guest: NamedPass) -> Bool {
+  db.passes.row(guest.id) == guest.pass and db.guest_name(guest.id) == guest.name
+}
+
+spec fn is_hosted(db: State, pass: Pass, household_id: Text) -> Bool {
+  pass.household_id == household_id and db.season?.number == pass.season
 }
 
 // Returns a guest whom the user may rename or cancel.

@@ -3,6 +3,7 @@ import calls { CallError }
 import time { Date }
 import unicode
 import server/backend { Tx, User }
+import ../share/pricing { guest_by_guest }
 import ../share/wording
 import ./access
 import ./state { Name, Refusal, State }
@@ -19,7 +20,12 @@ export mutation book(
   names: List<Name>,
   points_shown: Int,
 ) -> Int {
+  require user.id == tx.user_id  // The server supplies both.
   claim if succeeds { result <= points_shown }
+
+  // The rules would all hold if every party were refused, so this says exactly when one isn't.
+  claim succeeds == is_good_party(old db, user.id, old tx.now, date, names, points_shown)
+  claim if succeeds { has_booked(old db, db, user.id, date, names, result) }
 
   household = access.own_household(db, user)
   if names.is_empty() { fail calls.invalid("Name at least one guest.") }
@@ -27,11 +33,85 @@ export mutation book(
   db.book(edit tx, date, names, points_shown) catch refusal { fail explain(refusal, date) }
 }
 
+// This and has_booked are opaque, or the proofs of the rules stop looking inside `book`.
+spec fn is_good_party(
+  db: State,
+  user_id: Text,
+  now: Moment,
+  date: Date,
+  names: [Name],
+  points_shown: Int,
+) -> Bool {
+  opaque
+
+  db.memberships.row(user_id) is some(payer)
+    and db.season is some(season)
+    and names.size > 0
+    and are_new(db, payer, season.number, date, names)
+    and db.can_take(season, payer, now, date, names.size, points_shown)
+}
+
+spec fn has_booked(
+  before: State,
+  after: State,
+  user_id: Text,
+  date: Date,
+  names: [Name],
+  cost: Int,
+) -> Bool {
+  opaque
+
+  before.memberships.row(user_id) is some(payer)
+    and before.season is some(season)
+    and after.headcount(date) == before.headcount(date) + names.size
+    and cost == guest_by_guest(season.terms.pricing, before.headcount(date), names.size)
+    and after.spent_by(payer, season.number) == before.spent_by(payer, season.number) + cost
+    and after.has_just_added(before, date, names)
+}
+
+// No name comes twice in the party, or is already on the household's list for that day.
+spec fn are_new(db: State, household_id: Text, season: Int, date: Date, names: [Name]) -> Bool {
+  names.all_distinct(name => unicode.name_key(name)) and every id: Text {
+    if db.passes.row(id) is some(pass)
+        and pass.household_id == household_id
+        and pass.season == season
+        and pass.date == date
+        and pass.status is :expected | :arrived(_)
+        and db.guest_name(id) is some(listed) {
+      is_absent(listed, names)
+    }
+  }
+}
+
+spec fn is_absent(name: Name, names: [Name]) -> Bool {
+  every other in names { unicode.name_key(other) != unicode.name_key(name) }
+}
+
 // Two people in a household may not know that the other has booked the same guest.
 pub fn check_names_are_new(others: [access.NamedPass], date: Date, names: [Name]) {
+  claim succeeds
+    == (names.all_distinct(name => unicode.name_key(name)) and every other in others {
+      if other.pass.date == date and other.pass.status.counts() { is_absent(other.name, names) }
+    })
+
   booked = others.filter(guest => guest.pass.date == date and guest.pass.status.counts())
   var taken = Set.of(booked.map(guest => unicode.name_key(guest.name)))
-  for name in names {
+  spec listed = taken
+  prove every other in others {
+    if other.pass.date == date and other.pass.status.counts() {
+      listed.has(unicode.name_key(other.name))
+    }
+  }
+
+  for done, name in names {
+    invariant every it: Text {
+      taken.has(it)
+        == (listed.has(it) or any earlier in names[..done] { unicode.name_key(earlier) == it })
+    }
+
+    invariant every earlier in names[..done] { not listed.has(unicode.name_key(earlier)) }
+    invariant names[..done].all_distinct(it => unicode.name_key(it))
+
     key = unicode.name_key(name)
     if taken.has(key) {
       fail calls.invalid("{name} would be on your list twice for {wording.day(date)}.")

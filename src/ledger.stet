@@ -44,6 +44,12 @@ pub fn State.book(edit self, edit tx: Tx, date: Date, names: [Name], points_show
       and result == guest_by_guest(current.terms.pricing, (old self).headcount(date), names.size)
   }
 
+  claim if succeeds { @has_just_added(old self, date, names) }
+  claim succeeds
+    == ((old @memberships).get(old tx.user_id) is some(payer)
+      and (old @season) is some(current)
+      and (old self).can_take(current, payer, old tx.now, date, names.size, points_shown))
+
   household_id = @memberships.get(tx.user_id) else fail Refusal.no_household
   season = copy (@season else fail Refusal.out_of_season)
   cost = @check_party(season, household_id, tx.now, date, names.size, points_shown)
@@ -57,9 +63,7 @@ pub fn State.book(edit self, edit tx: Tx, date: Date, names: [Name], points_show
         + guest_by_guest(season.terms.pricing, booked, i)
     invariant @headcounts.differs_only_at(old @headcounts, date.day_number())
     invariant @spent.differs_only_at(old @spent, account)
-    invariant every id: Text {
-      if (old @passes).row(id) is some(earlier) { @passes.row(id) == earlier }
-    }
+    invariant @has_just_added(old self, date, names[..i])
 
     place = booked + i + 1
     points = season.terms.pricing.price_of(place)
@@ -68,6 +72,28 @@ pub fn State.book(edit self, edit tx: Tx, date: Date, names: [Name], points_show
   }
 
   cost
+}
+
+// No earlier guest has changed. The new ones have the day's next places, in the order of `names`.
+pub spec fn State.has_just_added(self, earlier: State, date: Date, names: [Name]) -> Bool {
+  no_place_is_shared = every one: Text {
+    every other: Text {
+      if one != other and earlier.passes.row(one) is none and earlier.passes.row(other) is none {
+        @passes.row(one) is none or @passes.row(one)?.place != @passes.row(other)?.place
+      }
+    }
+  }
+
+  no_place_is_shared and every id: Text {
+    if earlier.passes.row(id) is none and @passes.row(id) is some(pass) {
+      pass.date == date
+        and earlier.headcount(date) < pass.place <= earlier.headcount(date) + names.size
+        and @guest_name(id) == names[pass.place - earlier.headcount(date) - 1]
+    } else {
+      @passes.row(id) == earlier.passes.row(id)
+        and @guest_names.row(id) == earlier.guest_names.row(id)
+    }
+  }
 }
 
 pub type Refusal =
@@ -79,6 +105,25 @@ pub type Refusal =
   | price_went_up(cost: Int)
   | too_few_points(cost: Int, points_left: Int)
 
+// The day is open, the party fits, and it costs no more than was shown or is left.
+pub spec fn State.can_take(
+  self,
+  season: Season,
+  household_id: Str,
+  now: Moment,
+  date: Date,
+  size: Size,
+  points_shown: Int,
+) -> Bool {
+  @households.get(household_id) is some(payer)
+    and season.terms.opens <= date <= season.terms.closes
+    and season.today(now) <= date
+    and not @closures.has(date)
+    and @headcount(date) + size <= season.terms.pricing.daily_limit
+    and guest_by_guest(season.terms.pricing, @headcount(date), size)
+      <= min(points_shown, payer.allowance - @spent_by(household_id, season.number))
+}
+
 // Returns what the party costs.
 fn State.check_party(
   self,
@@ -89,15 +134,7 @@ fn State.check_party(
   size: Size,
   points_shown: Int,
 ) -> Int {
-  // The rules would all hold if every party were refused, so this says exactly when one isn't.
-  claim succeeds
-    == (@households.get(household_id) is some(payer)
-      and season.terms.opens <= date <= season.terms.closes
-      and season.today(now) <= date
-      and not @closures.has(date)
-      and @headcount(date) + size <= season.terms.pricing.daily_limit
-      and guest_by_guest(season.terms.pricing, @headcount(date), size)
-        <= min(points_shown, payer.allowance - @spent_by(household_id, season.number)))
+  claim succeeds == @can_take(season, household_id, now, date, size, points_shown)
 
   household = @households.get(household_id) else fail Refusal.no_household
   if date < season.today(now) { fail Refusal.day_has_passed }
