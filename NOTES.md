@@ -36,6 +36,10 @@ The brief leaves these open. Each says what the app does for now.
 - A guest who has arrived can't be canceled, and a guest who was canceled can't be ticked off.
 - Only an attendant or a manager ticks off a guest, or takes a tick back, and only on the guest's own day.
 
+### Seasons
+- The season's dates include every guest who is booked in it, so they can't be changed to leave one out.
+- The next season only starts once this one is over. Each household then has its whole allowance again.
+
 ## Other rules that a user would notice
 - "Today" is the date in the pool's time zone, which the manager sets with the season.
 - An open booking sheet remembers the last price that was accepted, even while its day is full, closed or out of season, and asks before it goes above that.
@@ -46,8 +50,6 @@ The brief leaves these open. Each says what the app does for now.
 - Booking suggests a cheaper day if there's one within a week. The "best days" are the month's cheapest weekday and weekend day, and of equals the quietest.
 - Lowering the daily limit cancels nobody. A day that's over the new limit is full.
 - Closing a day cancels and refunds every guest who hasn't arrived. Their households see why in the app, and get no mail. Reopening the day doesn't book them again.
-- The season's dates can't be changed so as to leave out a guest who is booked.
-- The next season can start once this one is over. Each household then has its whole allowance again.
 - No two households have the same name. One can be removed only if it has no members and has never booked.
 - Guests and points belong to the household, and stay there if the person who booked them leaves it.
 - A season is at most 366 days long. A day takes at most 1,000 guests and 5 steps, a guest costs at most 100 points, and an allowance is at most 100,000.

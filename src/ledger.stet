@@ -31,6 +31,32 @@ pub fn State.expected_on(self, date: Date) -> List<Text> {
     .filter(id => @passes.get(id)?.status == :expected)
 }
 
+// A day of `season` that has guests, but that these terms don't include.
+pub fn State.day_left_out(self, season: Season, terms: Terms) -> Date? {
+  claim (result is none) == every id: Text {
+    if @passes.row(id) is some(pass)
+        and pass.season == season.number
+        and pass.status.counts()
+        and season.terms.opens <= pass.date <= season.terms.closes {
+      terms.opens <= pass.date <= terms.closes
+    }
+  }
+
+  season.terms.opens.through(season.terms.closes)
+    .first_where(date => not terms.includes(date) and @has_guests(season.number, date))
+}
+
+fn State.has_guests(self, season: Int, date: Date) -> Bool {
+  claim result == any id: Text {
+    @passes.row(id) is some(pass)
+      and pass.date == date
+      and pass.season == season
+      and pass.status.counts()
+  }
+
+  @passes_on(date).any(((_, it)) => it.season == season)
+}
+
 // ## Booking
 
 // Books a party for the caller's household, and returns what it was charged.

@@ -86,6 +86,48 @@ inline fn days_have_room(before: State, after: State) -> Bool {
   })
 }
 
+// ## Seasons
+
+// A new number gives each household its whole allowance again.
+fn seasons_take_turns(before: State, after: State, now: Moment) -> Bool {
+  was = before.season else return true
+  season = after.season else return false
+  season.number == was.number or (season.number > was.number and was.terms.closes < was.today(now))
+}
+
+spec fn State.has_all_guests_in_season(self) -> Bool {
+  every id: Text {
+    if @passes.row(id) is some(pass) { is_in_season(self, pass) }
+  }
+}
+
+pub proof fn new_pool_has_all_guests_in_season() { claim State {}.has_all_guests_in_season() }
+
+// Only the latest season's dates are saved.
+fn is_in_season(db: State, pass: Pass) -> Bool {
+  season = db.season else return false
+  if pass.season != season.number { return pass.season < season.number }
+  not pass.status.counts() or season.terms.opens <= pass.date <= season.terms.closes
+}
+
+// A proof starts from any rows at all, so this lets off a guest who was already out of season.
+inline fn guests_are_in_season(before: State, after: State) -> Bool {
+  after.passes.all_changes(before.passes, (_, old_pass, new_pass) => {
+    if new_pass is some(pass) {
+      is_in_season(after, pass) or (old_pass is some(was) and not is_in_season(before, was))
+    } else {
+      true
+    }
+  })
+}
+
+fn season_drops_nobody(before: State, after: State) -> Bool {
+  was = before.season else return true
+  season = after.season else return false
+  if season.number != was.number { return season.number > was.number }
+  season == was or after.day_left_out(was, season.terms) is none
+}
+
 // ## Points
 
 inline fn prices_are_right(before: State, after: State) -> Bool {

@@ -52,6 +52,12 @@ pub State is saved_state.Stored {
       tx.keeps_rule("nobody is booked past the daily limit", days_have_room(before, after))
     proved require kept_limit
 
+    kept_order = tx.keeps_rule(
+      "the next season only starts once this one is over",
+      seasons_take_turns(before, after, tx.now),
+    )
+    proved require kept_order
+
     kept_prices =
       tx.keeps_rule("a guest costs the price of their place", prices_are_right(before, after))
     proved require kept_prices
@@ -102,5 +108,24 @@ pub State is saved_state.Stored {
     )
     kept_headcounts = checks.keeps_rule("a day's headcount is its number of guests", guests_add_up)
     proved require kept_headcounts
+
+    kept_dates = checks.keeps_rule(
+      "the season includes every guest who is booked",
+      guests_are_in_season(before, after) and season_drops_nobody(before, after),
+    )
+    proved require kept_dates
+
+    prove if checks.have_passed() {
+      every id: Text {
+        if after.passes.row(id) is some(pass) and before.passes.row(id) is none {
+          is_in_season(after, pass)
+        }
+      }
+    }
+
+    // That rule reads only what has changed. This shows that it's enough for all of the guests.
+    proved require if before.has_all_guests_in_season() and checks.have_passed() {
+      after.has_all_guests_in_season()
+    }
   }
 }

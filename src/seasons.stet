@@ -37,13 +37,10 @@ export mutation change(_manager: Staff, edit db: State, edited: Edit<Terms>) -> 
 }
 
 fn check_nobody_is_left_out(db: State, season: Season, terms: Terms) {
-  for date in season.terms.opens.through(season.terms.closes) {
-    if terms.includes(date) { continue }
-    if db.passes_on(date).any(((_, pass)) => pass.season == season.number) {
-      fail calls.invalid(
-        "This season has guests on {wording.day(date)}, so it has to include that day."
-      )
-    }
+  if db.day_left_out(season, terms) is some(date) {
+    fail calls.invalid(
+      "This season has guests on {wording.day(date)}, so it has to include that day."
+    )
   }
 }
 

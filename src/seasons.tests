@@ -109,7 +109,8 @@ test "a season can't be cut so as to leave out a guest" {
   play(() => {
     (manager, ann) = (open_pool(), resident("ann", "Rivera"))
     _ = ann.send(party(10, "Al"))
-    cutting = Server.seasons.change(Edit.of(march_terms(), march_terms(9)))
+    shorter = each(march_terms(9), Terms { ..march_terms(), opens: march(11) })
+    cutting = Server.seasons.change(Edit.of(march_terms(), shorter))
     expect refusal(manager, cutting)
       == "This season has guests on Wednesday, March 10, so it has to include that day."
     _ = ann.send(canceling(ann, "Al"))

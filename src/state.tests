@@ -204,3 +204,29 @@ test "an allowance that's in use isn't taken away" {
 
   expect broken_rule("mo", :manager, db => db.households.remove("rivera")) == rule
 }
+
+fn force_season(edit db: State, number: Int, opens: Int, closes: Int) {
+  db.season = Season { number, terms: Terms { ..march_terms(closes), opens: march(opens) } }
+}
+
+test "the season includes every guest who is booked" {
+  rule = "the season includes every guest who is booked"
+  expect broken_rule("mo", :manager, db => force_season(edit db, 1, 4, 6)) == ""
+  expect broken_rule("mo", :manager, db => force_season(edit db, 1, 5, 6)) == rule
+  expect broken_rule("mo", :manager, db => force_season(edit db, 1, 4, 5)) == rule
+  expect broken_rule("bo", :manager, db => {
+    force_pass(edit db, "chen", 7, 1)
+    force_season(edit db, 1, 4, 6)
+  }) == rule
+}
+
+test "the next season only starts once this one is over" {
+  rule = "the next season only starts once this one is over"
+  last_day = each(4, 5)
+  var ending = State {}
+  force_season(edit ending, 2, 1, last_day)
+  expect broken_rule("mo", :manager, before: ending, db => force_season(edit db, 3, 8, 9))
+    == if last_day == 4 { "" } else { rule }
+  expect broken_rule("mo", :manager, before: ending, db => force_season(edit db, 1, 8, 9)) == rule
+  expect broken_rule("mo", :manager, before: ending, db => db.season = none) == rule
+}
