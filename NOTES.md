@@ -34,6 +34,7 @@ The brief leaves these open. Each says what the app does for now.
 - Nobody is booked for a day that has passed, is closed or is outside the season.
 - Nobody is expected on a closed day: each of its guests has arrived or been refunded.
 - A guest who has arrived can't be canceled, and a guest who was canceled can't be ticked off.
+- A guest who has arrived or was canceled keeps their name.
 - Only an attendant or a manager ticks off a guest, or takes a tick back, and only on the guest's own day.
 
 ### Seasons
@@ -45,7 +46,7 @@ The brief leaves these open. Each says what the app does for now.
 - An open booking sheet remembers the last price that was accepted, even while its day is full, closed or out of season, and asks before it goes above that.
 - A party is booked whole or not at all, and every guest needs a name.
 - A household can't have the same name twice on one day, so two parents can't both book Grandma.
-- A guest can be renamed, or swapped for another, at the same price until they arrive or their day ends.
+- A household can rename a guest, or swap them for another, at the same price until they arrive or their day ends. A manager can also rename one who never came.
 - A guest who never came still costs their points. A manager can cancel them afterward, until the next season starts.
 - Booking suggests a cheaper day if there's one within a week. The "best days" are the month's cheapest weekday and weekend day, and of equals the quietest.
 - Lowering the daily limit cancels nobody. A day that's over the new limit is full.

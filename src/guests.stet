@@ -90,6 +90,13 @@ export mutation rename(
   id: Text,
   edited: Edit<Name>,
 ) -> Name {
+  claim if succeeds {
+    is_theirs_to_change(old db, user, id, old tx.now)
+      and db.guest_name(id) == result
+      and db.guest_names.differs_only_at((old db).guest_names, id)
+      and identical(db.passes, (old db).passes)
+  }
+
   guest = access.guest_to_change(db, user, id, tx.now)
   name = edited.over(guest.name)
   key = access.household_key(db, user, guest.pass.household_id)

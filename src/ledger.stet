@@ -113,6 +113,7 @@ pub spec fn State.has_just_added(self, earlier: State, date: Date, names: [Name]
   no_place_is_shared and every id: Text {
     if earlier.passes.row(id) is none and @passes.row(id) is some(pass) {
       pass.date == date
+        and @guest_names.row(id)?.owner == pass.household_id
         and earlier.headcount(date) < pass.place <= earlier.headcount(date) + names.size
         and @guest_name(id) == names[pass.place - earlier.headcount(date) - 1]
     } else {

@@ -54,6 +54,24 @@ inline fn may_tick(before: State, after: State, tx: Tx) -> Bool {
   })
 }
 
+// ## Names
+
+// The guest has to be expected at both ends, so one change can't both rename them and tick them
+// off.
+inline fn names_are_settled(before: State, after: State) -> Bool {
+  after.guest_names.all_changes(before.guest_names, (id, _, _) => {
+    was = before.passes.get(id) else return true
+    was.status is :expected and after.passes.get(id)?.status == :expected
+  })
+}
+
+// may_name_guests stops a name from being removed.
+inline fn guests_have_names(before: State, after: State) -> Bool {
+  after.passes.all_changes(before.passes, (id, old_pass, new_pass) => {
+    old_pass is not none or after.guest_names.get(id)?.owner == new_pass?.household_id
+  })
+}
+
 // ## Days
 
 inline fn days_are_open(before: State, after: State, now: Moment) -> Bool {

@@ -78,11 +78,19 @@ pub State is saved_state.Stored {
       tx.keeps_rule("an allowance that's in use isn't taken away", cuts_are_safe(before, after))
     proved require kept_cover
 
-    tx.guard_rule("only a manager names someone else", may_name_people(before, after, tx))
-    tx.guard_rule(
+    kept_naming = tx.keeps_rule(
       "only a manager or their household names a guest",
       may_name_guests(before, after, tx),
     )
+    proved require kept_naming
+
+    kept_names = tx.keeps_rule(
+      "a guest who has arrived or was canceled keeps their name",
+      names_are_settled(before, after),
+    )
+    proved require kept_names
+
+    tx.guard_rule("only a manager names someone else", may_name_people(before, after, tx))
   }
 
   // A release also tests these on the rows that it starts with.
@@ -108,6 +116,9 @@ pub State is saved_state.Stored {
     )
     kept_headcounts = checks.keeps_rule("a day's headcount is its number of guests", guests_add_up)
     proved require kept_headcounts
+
+    kept_named = checks.keeps_rule("every guest has a name", guests_have_names(before, after))
+    proved require kept_named
 
     kept_dates = checks.keeps_rule(
       "the season includes every guest who is booked",

@@ -171,6 +171,29 @@ test "only a manager or their household names a guest" {
   expect broken_rule("bo", db => db.guest_names.put("6/1", each(renamed, given_away))) == rule
 }
 
+test "a guest who has arrived or was canceled keeps their name" {
+  rule = "a guest who has arrived or was canceled keeps their name"
+  renamed = Private("chen", Guest { name: "Al" })
+  expect broken_rule("mo", :manager, db => db.guest_names.put("5/1", renamed)) == ""
+  expect broken_rule("mo", :manager, db => db.guest_names.put(each("5/2", "8/1"), renamed)) == rule
+  for (id, has_arrived) in [("5/1", true), ("5/2", false)] {
+    expect broken_rule("mo", :manager, db => {
+      db.guest_names.put(id, renamed)
+      db.set_arrived(id, has_arrived, Moment.epoch())
+    }) == rule
+  }
+}
+
+test "every guest has a name" {
+  expect broken_rule("bo", db => {
+    force_pass(edit db, "chen", 7, 1)
+    db.guest_names.remove("7/1")
+  }) == "every guest has a name"
+
+  expect broken_rule("mo", :manager, db => db.guest_names.remove("5/1"))
+    == "only a manager or their household names a guest"
+}
+
 test "a guest who has arrived isn't canceled" {
   expect broken_rule("mo", :manager, db => {
     db.set_arrived("5/2", false, Moment.epoch())
