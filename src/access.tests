@@ -55,6 +55,23 @@ test "other households and the attendant can't tell who is coming on a later day
   })
 }
 
+test "other households and the attendant can't tell what a household has spent" with scenarios {
+  set_time_limit(5m)
+  two_worlds.run(play_in_season, worlds => {
+    (ann, cy) = (resident("ann", "Rivera"), resident("cy", "Okafor"))
+    (bo, (gus, _)) = (resident("bo", "Chen"), invited("gus", :attendant))
+    _ = worlds.secretly_either(
+      owner: signed_in("admin"),
+      outsiders: [copy bo, gus],
+      () => ann.post_call(party(6, "Maya")),
+      () => cy.post_call(party(6, "Maya")),
+    )
+
+    _ = ann.post_call(party(1, "Al"))  // This puts the Riveras on the attendant's list.
+    _ = bo.post_call(party(6, "Maya"))
+  })
+}
+
 test "someone who is waiting for a household can't tell that anyone has booked" with scenarios {
   set_time_limit(5m)
   two_worlds.run(play_in_season, worlds => {

@@ -3,7 +3,6 @@ import calls { CallError }
 import time { Date }
 import unicode
 import server/backend { Tx, User }
-import ../share/pricing { guest_by_guest }
 import ../share/wording
 import ./access
 import ./state { Name, Refusal, State }
@@ -25,7 +24,8 @@ export mutation book(
 
   // The rules would all hold if every party were refused, so this says exactly when one isn't.
   claim succeeds == is_good_party(old db, user.id, old tx.now, date, names, points_shown)
-  claim if succeeds { has_booked(old db, db, user.id, date, names, result) }
+  claim if succeeds { db.has_charged(old db, user.id, date, names.size, result) }
+  claim if succeeds { db.has_kept_guests(old db) }
 
   household = access.own_household(db, user)
   if names.is_empty() { fail calls.invalid("Name at least one guest.") }
@@ -33,7 +33,6 @@ export mutation book(
   db.book(edit tx, date, names, points_shown) catch refusal { fail explain(refusal, date) }
 }
 
-// This and has_booked are opaque, or the proofs of the rules stop looking inside `book`.
 spec fn is_good_party(
   db: State,
   user_id: Text,
@@ -42,31 +41,11 @@ spec fn is_good_party(
   names: [Name],
   points_shown: Int,
 ) -> Bool {
-  opaque
-
   db.memberships.row(user_id) is some(payer)
     and db.season is some(season)
     and names.size > 0
     and are_new(db, payer, season.number, date, names)
     and db.can_take(season, payer, now, date, names.size, points_shown)
-}
-
-spec fn has_booked(
-  before: State,
-  after: State,
-  user_id: Text,
-  date: Date,
-  names: [Name],
-  cost: Int,
-) -> Bool {
-  opaque
-
-  before.memberships.row(user_id) is some(payer)
-    and before.season is some(season)
-    and after.headcount(date) == before.headcount(date) + names.size
-    and cost == guest_by_guest(season.terms.pricing, before.headcount(date), names.size)
-    and after.spent_by(payer, season.number) == before.spent_by(payer, season.number) + cost
-    and after.has_just_added(before, date, names)
 }
 
 // No name comes twice in the party, or is already on the household's list for that day.

@@ -49,8 +49,11 @@ fn statement(db: State, user: User, key: HouseholdKey, now: Moment) -> Statement
     allowance: household.allowance,
     points_left: household.allowance - db.spent_this_season(key.id),
     today,
-    guests: access.guests_of(db, key)
-      .filter_map(named => some(describe(db, user, named, try today))),
+    guests: if today is some(date) {
+      access.guests_of(db, key).map(named => describe(db, user, named, date))
+    } else {
+      []
+    },
   }
 }
 

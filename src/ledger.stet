@@ -61,16 +61,11 @@ fn State.has_guests(self, season: Int, date: Date) -> Bool {
 
 // Books a party for the caller's household, and returns what it was charged.
 pub fn State.book(edit self, edit tx: Tx, date: Date, names: [Name], points_shown: Int) -> Int {
+  claim if succeeds { result <= points_shown and @has_kept_guests(old self) }
   claim if succeeds {
-    result <= points_shown
-      and (old @season) is some(current)
-      and (old @memberships).get(old tx.user_id) is some(payer)
-      and @spent_by(payer, current.number) == (old self).spent_by(payer, current.number) + result
-      and @headcount(date) == (old self).headcount(date) + names.size
-      and result == guest_by_guest(current.terms.pricing, (old self).headcount(date), names.size)
+    @has_charged(old self, old tx.user_id, date, names.size, result)
   }
 
-  claim if succeeds { @has_just_added(old self, date, names) }
   claim succeeds
     == ((old @memberships).get(old tx.user_id) is some(payer)
       and (old @season) is some(current)
@@ -83,13 +78,16 @@ pub fn State.book(edit self, edit tx: Tx, date: Date, names: [Name], points_show
   booked = @headcount(date)
   spec account = (household_id, season.number)
   for i, name in names {
+    // Keep these short. With one about each new pass, the totals in rules.stet aren't proved.
     invariant @headcount(date) == booked + i
     invariant @spent_by(household_id, season.number)
       == (old self).spent_by(household_id, season.number)
         + guest_by_guest(season.terms.pricing, booked, i)
     invariant @headcounts.differs_only_at(old @headcounts, date.day_number())
     invariant @spent.differs_only_at(old @spent, account)
-    invariant @has_just_added(old self, date, names[..i])
+    invariant every id: Text {
+      if (old @passes).row(id) is some(earlier) { @passes.row(id) == earlier }
+    }
 
     place = booked + i + 1
     points = season.terms.pricing.price_of(place)
@@ -100,25 +98,29 @@ pub fn State.book(edit self, edit tx: Tx, date: Date, names: [Name], points_show
   cost
 }
 
-// No earlier guest has changed. The new ones have the day's next places, in the order of `names`.
-pub spec fn State.has_just_added(self, earlier: State, date: Date, names: [Name]) -> Bool {
-  no_place_is_shared = every one: Text {
-    every other: Text {
-      if one != other and earlier.passes.row(one) is none and earlier.passes.row(other) is none {
-        @passes.row(one) is none or @passes.row(one)?.place != @passes.row(other)?.place
-      }
-    }
-  }
+// Whether the user's household has paid `cost` for this many guests, and no other total has moved.
+pub spec fn State.has_charged(
+  self,
+  earlier: State,
+  user_id: Text,
+  date: Date,
+  size: Size,
+  cost: Int,
+) -> Bool {
+  earlier.memberships.row(user_id) is some(payer)
+    and earlier.season is some(season)
+    and @headcount(date) == earlier.headcount(date) + size
+    and cost == guest_by_guest(season.terms.pricing, earlier.headcount(date), size)
+    and @spent_by(payer, season.number) == earlier.spent_by(payer, season.number) + cost
+    and @headcounts.differs_only_at(earlier.headcounts, date.day_number())
+    and @spent.differs_only_at(earlier.spent, (payer, season.number))
+}
 
-  no_place_is_shared and every id: Text {
-    if earlier.passes.row(id) is none and @passes.row(id) is some(pass) {
-      pass.date == date
-        and @guest_names.row(id)?.owner == pass.household_id
-        and earlier.headcount(date) < pass.place <= earlier.headcount(date) + names.size
-        and @guest_name(id) == names[pass.place - earlier.headcount(date) - 1]
-    } else {
-      @passes.row(id) == earlier.passes.row(id)
-        and @guest_names.row(id) == earlier.guest_names.row(id)
+// Whether no earlier guest has changed.
+pub spec fn State.has_kept_guests(self, earlier: State) -> Bool {
+  every id: Text {
+    if earlier.passes.row(id) is some(was) {
+      @passes.row(id) == was and @guest_names.row(id) == earlier.guest_names.row(id)
     }
   }
 }

@@ -1,0 +1,108 @@
+// Proves that no query tells a user another household's allowance, or the name of a guest whom they
+// may not see. Nothing calls this code. Add a function for each new query that isn't just for
+// managers.
+import time { Date }
+import server/backend { Now, User }
+import server/private_rows { Private }
+import ./account
+import ./calendar
+import ./gate
+import ./guests
+import ./roles { Role }
+import ./state { Guest, Household, Name, Points, State }
+
+pub type Hidden = name(pass_id: Text, name: Name) | allowance(household_id: Text, points: Points)
+
+type Outcome<T, E> = replied(T) | refused(E)
+
+inline fn outcome<T, E>(ask: fn() -> T fails E) -> Outcome<T, E> {
+  :replied(ask() catch refusal { return :refused(refusal) })
+}
+
+// This doesn't call access.stet, or a mistake there would change the rule along with the code.
+fn is_insider(db: State, user: User, household_id: Str) -> Bool {
+  user.role >= Role.manager.rank() or db.memberships.get(user.id) == household_id
+}
+
+// Saves the secret, unless it's one that the user may see.
+inline fn change_unseen(edit db: State, user: User, now: Now, secret: Hidden) {
+  match secret {
+    :name(id, name) => {
+      pass = db.passes.get(id) else return
+      is_at_gate = user.role >= Role.attendant.rank() and db.season?.today(now) == pass.date
+      if is_at_gate or is_insider(db, user, pass.household_id) { return }
+      db.guest_names.put(id, Private(pass.household_id, Guest { name }))
+    }
+    :allowance(id, allowance) => {
+      household = db.households.get(id) else return
+      if is_insider(db, user, id) { return }
+      db.households.put(id, Household { ..household, allowance })
+    }
+  }
+}
+
+pub fn me_keeps_secrets(edit db: State, user: User, now: Now, secret: Hidden) -> ProofOnly<Bool>
+    fails nothing {
+  claim result
+
+  before = outcome(() => account.me(user, db))
+  change_unseen(edit db, user, now, secret)
+  after = outcome(() => account.me(user, db))
+  proof_only(identical(before, after))
+}
+
+pub fn calendar_keeps_secrets(
+  edit db: State,
+  user: User,
+  now: Now,
+  secret: Hidden,
+) -> ProofOnly<Bool> fails nothing {
+  claim result
+
+  before = outcome(() => calendar.season(user, db, now))
+  change_unseen(edit db, user, now, secret)
+  after = outcome(() => calendar.season(user, db, now))
+  proof_only(identical(before, after))
+}
+
+pub fn roster_keeps_secrets(
+  edit db: State,
+  user: User,
+  now: Now,
+  secret: Hidden,
+  date: Date?,
+) -> ProofOnly<Bool> fails nothing {
+  claim result
+
+  before = outcome(() => gate.roster(user, db, now, date))
+  change_unseen(edit db, user, now, secret)
+  after = outcome(() => gate.roster(user, db, now, date))
+  proof_only(identical(before, after))
+}
+
+pub fn ours_keeps_secrets(edit db: State, user: User, now: Now, secret: Hidden) -> ProofOnly<Bool>
+    fails nothing {
+  claim result
+
+  before = outcome(() => guests.ours(user, db, now))
+  change_unseen(edit db, user, now, secret)
+  after = outcome(() => guests.ours(user, db, now))
+  proof_only(identical(before, after))
+}
+
+pub fn of_household_keeps_secrets(
+  edit db: State,
+  user: User,
+  now: Now,
+  secret: Hidden,
+  id: Text,
+) -> ProofOnly<Bool> fails nothing {
+  claim result
+
+  if user.role >= Role.manager.rank() { return proof_only(true) }  // Nothing is hidden from them.
+
+  before = outcome(() => guests.of_household(user, db, now, id))
+  change_unseen(edit db, user, now, secret)
+  after = outcome(() => guests.of_household(user, db, now, id))
+  proof_only(identical(before, after))
+}
