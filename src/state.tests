@@ -253,3 +253,18 @@ test "the next season only starts once this one is over" {
   expect broken_rule("mo", :manager, before: ending, db => force_season(edit db, 1, 8, 9)) == rule
   expect broken_rule("mo", :manager, before: ending, db => db.season = none) == rule
 }
+
+fn today_in(time_zone: Text, moment: Str) -> Text {
+  season = Season { number: 1, terms: Terms { ..march_terms(), time_zone } }
+  "{season.today(time.parse(moment) else panic("that isn't a moment"))}"
+}
+
+// The proofs about days all rest on this. Chicago's clocks go forward on March 14.
+test today_in {
+  "America/Chicago", "2027-03-14T05:59:59Z"    => "2027-03-13"
+  "America/Chicago", "2027-03-14T06:00:00Z"    => "2027-03-14"
+  "America/Chicago", "2027-03-15T04:59:59Z"    => "2027-03-14"
+  "America/Chicago", "2027-03-15T05:00:00Z"    => "2027-03-15"
+  "America/Chicago", "2100-07-01T05:00:00Z"    => "2100-07-01"
+  "Pacific/Kiritimati", "2027-12-31T10:00:00Z" => "2028-01-01"
+}

@@ -1,0 +1,201 @@
+// Plays generated steps on the server and on a plain list of guests, which is written from NOTES.md
+// and shares no code with the server. Unlike a proof, this notices a call that panics, and a guest
+// who is saved or listed wrongly.
+import calls { Edit, ExportCall, Seen }
+import server/scenarios { TestClient, wait }
+import ./guests { Chosen, Visit }
+import ./households { resident }
+import ./main { play }
+import ./seasons { march, open_pool }
+import ./state { Name }
+
+with scenarios
+
+const prices = [1, 1, 1, 2, 2, 2, 5, 5]
+const allowance = 12
+const first_names: List<Name> = ["Al", "Bea", "Cal", "Dee", "Eve", "Flo"]
+
+// There are few of each, so that steps often meet.
+type Host = Int where 0 <= it <= 1
+type DayOfMarch = Int where 1 <= it <= 2
+type NameIndex = Int where 0 <= it <= 5
+type PartySize = Int where 1 <= it <= 4
+
+// A u8 picks one of the guests so far.
+type Step =
+  | book(Host, DayOfMarch, NameIndex, PartySize, is_price_stale: Bool)
+  | cancel(Host, u8, u8?)
+  | rename(Host, u8, NameIndex)
+  | tick(u8, has_arrived: Bool)
+  | close(DayOfMarch)
+  | reopen(DayOfMarch)
+  | sleep
+
+type Steps = List<Step> where it.size <= 30
+
+data Row { id: Text = "", host: Int, day: Int, name: Name, points: Int, visit: Visit = :expected }
+
+fn Row.has_place(self) -> Bool { @visit is :expected | :arrived | :no_show }
+
+type Pool {
+  manager: TestClient,
+  hosts: List<TestClient>,
+  today: Int = 1,
+  closed: Set<Int> = Set(),
+  rows: List<Row> = [],
+}
+
+fn Pool.left(self, host: Int) -> Int {
+  allowance - @rows.filter(row => row.host == host and row.has_place()).sum(row => row.points)
+}
+
+fn Pool.on(self, day: Int) -> List<Row> { @rows.filter(row => row.day == day and row.has_place()) }
+
+// Returns none if the call is refused. Any other failure, such as a panic, fails the test.
+fn attempt<T: Owned>(client: TestClient, call: ExportCall<T>) -> T? {
+  some(client.send(call) catch refusal {
+    expect refusal.kind is :invalid | :not_found
+    return none
+  })
+}
+
+fn Pool.book(edit self, host: Host, day: Int, names: List<Name>, is_price_stale: Bool) {
+  others = @on(day)
+  fits = others.size + names.size <= prices.size
+  cost = if fits { prices[others.size..others.size + names.size].sum() } else { 100 }
+  is_repeat = others.any(row => row.host == host and names.has(row.name))
+  is_open = day >= @today and not @closed.has(day)
+  is_allowed = is_open and fits and cost <= @left(host) and not is_repeat and not is_price_stale
+
+  shown = if is_price_stale { cost - 1 } else { cost }
+  charged = attempt(@hosts[host], Server.booking.book(march(day), names, shown))
+  expect charged == if is_allowed { some(cost) } else { none }
+  if not is_allowed { return }
+
+  saved = @hosts[host].send(Server.guests.ours()).guests
+  for i, name in names {
+    id = saved[saved.size - names.size + i].id
+    @rows.push(Row { id, host, day, name, points: prices[others.size + i] })
+  }
+}
+
+fn Pool.cancel(edit self, host: Host, picked: [Int]) {
+  is_allowed = Set.of(picked).size == picked.size
+    and picked.all(i => @rows[i].host == host and @rows[i].visit is :expected)
+
+  chosen = picked.map(i => Chosen { id: @rows[i].id, name: @rows[i].name })
+  returned = attempt(@hosts[host], Server.guests.cancel(Seen.of(chosen)))
+  expect returned == if is_allowed { some(picked.sum(i => @rows[i].points)) } else { none }
+  if not is_allowed { return }
+  for i in picked { @rows[i].visit = :canceled }
+}
+
+fn Pool.rename(edit self, host: Host, i: Int, name: Name) {
+  row = copy @rows[i]
+  is_repeat = @on(row.day).any(it => it.host == host and it.name == name and it.id != row.id)
+  is_allowed = row.host == host and row.visit is :expected and not is_repeat
+  saved = attempt(@hosts[host], Server.guests.rename(row.id, Edit.of(row.name, name)))
+  expect (saved is not none) == is_allowed
+  if is_allowed { @rows[i].name = name }
+}
+
+fn Pool.tick(edit self, i: Int, has_arrived: Bool) {
+  row = copy @rows[i]
+  is_allowed = row.day == @today and row.has_place() and (has_arrived or not @closed.has(row.day))
+  saved = attempt(@manager, Server.gate.set_arrived(row.id, Seen.of(Text(row.name)), has_arrived))
+  expect (saved is not none) == is_allowed
+  if is_allowed {
+    @rows[i].visit = if has_arrived { :arrived } else { :expected }
+  }
+}
+
+fn Pool.close(edit self, day: Int) {
+  is_allowed = day >= @today and not @closed.has(day)
+  count = @on(day).count(row => row.visit is :expected)
+  saved = attempt(@manager, Server.closures.close(march(day), Seen.of(count), "Rain"))
+  expect (saved is not none) == is_allowed
+  if not is_allowed { return }
+
+  @closed.add(day)
+  for edit row in @rows {
+    if row.day == day and row.visit is :expected { row.visit = :turned_away }
+  }
+}
+
+fn Pool.take_step(edit self, step: Step) {
+  count = @rows.size
+  match step {
+    :book(host, day, first, size, is_price_stale) => {
+      names = List.filled_by(size, i => first_names[(first + i) % first_names.size])
+      @book(host, day, names, is_price_stale)
+    }
+    :cancel(host, one, none) => @cancel(host, [one % count])
+    :cancel(host, one, some(other)) => @cancel(host, [one % count, other % count])
+    :rename(host, pick, name) => @rename(host, pick % count, first_names[name])
+    :tick(pick, has_arrived) => @tick(pick % count, has_arrived)
+    :close(day) => @close(day)
+    :reopen(day) => {
+      @manager.send(Server.closures.reopen(march(day), Seen.of("Rain")))
+      _ = @closed.swap_remove(day)
+    }
+    :sleep => {
+      wait(24h)
+      @today += 1
+      for edit row in @rows {
+        if row.day < @today and row.visit is :expected { row.visit = :no_show }
+      }
+    }
+  }
+}
+
+fn Pool.expect_same_lists(self) {
+  for host, member in @hosts {
+    ours = member.send(Server.guests.ours())
+    expect ours.points_left == @left(host)
+    expect @rows.filter(row => row.host == host) == ours.guests.map(it => {
+      Row { id: it.id, host, day: it.date.day, name: it.name, points: it.points, visit: it.visit }
+    })
+  }
+
+  season = @manager.send(Server.calendar.season()) else panic("the season has started")
+  for day in 1..=2 {
+    expect season.days[day - 1].booked == @on(day).size
+    expect (season.days[day - 1].closed_for is not none) == @closed.has(day)
+    roster = @manager.send(Server.gate.roster(march(day))) else panic("the season has started")
+    expect roster.entries.map(it => "{it.name} {it.household} {it.arrived_at is not none}")
+      == @on(day).map(row => "{row.name} House {row.host} {row.visit is :arrived}")
+  }
+}
+
+// Each run begins with guests of both households, one of whom has arrived.
+const opening: List<Step> = [
+  :book(0, 1, 0, 2, false), :book(1, 1, 0, 2, false), :book(0, 2, 0, 1, false), :tick(0, true),
+]
+
+fn compare(steps: List<Step>) {
+  play(() => {
+    var pool = Pool {
+      manager: open_pool(),
+      hosts: [resident("ann", "House 0", allowance), resident("bo", "House 1", allowance)],
+    }
+
+    for step in opening + steps {
+      pool.take_step(step)
+      pool.expect_same_lists()
+    }
+  })
+}
+
+test "the server agrees with a plain list of guests" (steps: Steps) {
+  set_time_limit(5m)
+  compare(steps)
+}
+
+test "it agrees on a day that fills, closes and reopens" {
+  compare([
+    :book(1, 1, 2, 4, false), :book(1, 1, 2, 3, false), :book(0, 1, 2, 2, false),
+    :book(0, 1, 2, 1, false), :cancel(1, 2, 7), :rename(1, 3, 0), :close(1), :tick(0, false),
+    :tick(0, true), :reopen(1), :tick(0, false), :book(0, 1, 1, 4, false), :sleep, :cancel(0, 4, 0),
+    :tick(4, true),
+  ])
+}
