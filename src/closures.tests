@@ -57,6 +57,18 @@ test "a closed day's notice goes once the day has passed" with test_tabs {
   })
 }
 
+test "a closed day's notice doesn't come back when a rebooked guest arrives" with test_tabs {
+  play(() => {
+    (manager, ann) = (open_pool(), resident("ann", "Rivera"))
+    _ = ann.send(party(1, "Al"))
+    manager.send(Server.closures.close(march(1), Seen.of(1), "Rain"))
+    manager.send(Server.closures.reopen(march(1), Seen.of("Rain")))
+    _ = ann.send(party(1, "Al"))
+    manager.send(ticking(ann, "Al"))
+    expect ann.open_tab("/guests").texts(css(".alert")) == []
+  })
+}
+
 test "a day isn't closed if it has passed, or has guests that the manager hasn't seen" {
   play(() => {
     (manager, ann) = (open_pool(), resident("ann", "Rivera"))
