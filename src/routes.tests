@@ -2,6 +2,7 @@
 // and shares no code with the server. Unlike a proof, this notices a call that panics, and a guest
 // who is saved or listed wrongly.
 import calls { Edit, ExportCall, Seen }
+import test_tabs { css }
 import server/scenarios { TestClient, wait }
 import ./guests { Chosen, Visit }
 import ./households { resident }
@@ -43,6 +44,7 @@ type Pool {
   today: Int = 1,
   closed: Set<Int> = Set(),
   rows: List<Row> = [],
+  notices: Set<(Int, Int)> = Set(),  // by host and day
 }
 
 fn Pool.left(self, host: Int) -> Int {
@@ -72,6 +74,7 @@ fn Pool.book(edit self, host: Host, day: Int, names: List<Name>, is_price_stale:
   expect charged == if is_allowed { some(cost) } else { none }
   if not is_allowed { return }
 
+  _ = @notices.swap_remove((host, day))
   saved = @hosts[host].send(Server.guests.ours()).guests
   for i, name in names {
     id = saved[saved.size - names.size + i].id
@@ -118,7 +121,10 @@ fn Pool.close(edit self, day: Int) {
 
   @closed.add(day)
   for edit row in @rows {
-    if row.day == day and row.visit is :expected { row.visit = :turned_away }
+    if row.day == day and row.visit is :expected {
+      row.visit = :turned_away
+      @notices.add((row.host, day))
+    }
   }
 }
 
@@ -172,13 +178,16 @@ const opening: List<Step> = [
   :book(0, 1, 0, 2, false), :book(1, 1, 0, 2, false), :book(0, 2, 0, 1, false), :tick(0, true),
 ]
 
+fn Pool.new() -> Pool {
+  Pool {
+    manager: open_pool(),
+    hosts: [resident("ann", "House 0", allowance), resident("bo", "House 1", allowance)],
+  }
+}
+
 fn compare(steps: List<Step>) {
   play(() => {
-    var pool = Pool {
-      manager: open_pool(),
-      hosts: [resident("ann", "House 0", allowance), resident("bo", "House 1", allowance)],
-    }
-
+    var pool = Pool()
     for step in opening + steps {
       pool.take_step(step)
       pool.expect_same_lists()
@@ -198,4 +207,37 @@ test "it agrees on a day that fills, closes and reopens" {
     :tick(0, true), :reopen(1), :tick(0, false), :book(0, 1, 1, 4, false), :sleep, :cancel(0, 4, 0),
     :tick(4, true),
   ])
+}
+
+// ## The notices about closed days
+
+fn Pool.expect_same_notices(self) {
+  for host, member in @hosts {
+    tab = member.open_tab("/guests")
+    for day in 1..=2 {
+      expect tab.texts(css(".alert")).any(notice => notice.contains("March {day} (Rain)"))
+        == (day >= @today and @notices.has((host, day)))
+    }
+
+    tab.close()
+  }
+}
+
+// Today closes and reopens. One household's first guest was in by then, and the other's last.
+const storm: List<Step> = [:tick(3, true), :close(1), :reopen(1)]
+
+type FewSteps = List<Step> where it.size <= 8
+
+test "a household is told of a closing until it books that day again" (host: Host, steps: FewSteps)
+    with test_tabs {
+  set_time_limit(5m)
+  play(() => {
+    var pool = Pool()
+    for step in opening + storm { pool.take_step(step) }
+    pool.book(host, 1, ["Eve"], false)
+    for step in steps {
+      pool.take_step(step)
+      pool.expect_same_notices()
+    }
+  })
 }
