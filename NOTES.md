@@ -50,7 +50,7 @@ The brief leaves these open. Each says what the app does for now.
 - A guest who never came still costs their points. A manager can cancel them afterward, until the next season starts.
 - Booking suggests a cheaper day if there's one within a week. The "best days" are the month's cheapest weekday and weekend day, and of equals the quietest.
 - Lowering the daily limit cancels nobody. A day that's over the new limit is full.
-- Closing a day cancels and refunds every guest who hasn't arrived. Their households see why in the app, and get no mail. Reopening the day doesn't book them again.
+- Closing a day cancels and refunds every guest who hasn't arrived. Their households see why in the app, until the day has passed or they book it again, and get no mail. Reopening the day doesn't book them again.
 - No two households have the same name. One can be removed only if it has no members and has never booked.
 - Guests and points belong to the household, and stay there if the person who booked them leaves it.
 - A season is at most 366 days long. A day takes at most 1,000 guests and 5 steps, a guest costs at most 100 points, and an allowance is at most 100,000.

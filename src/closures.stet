@@ -36,6 +36,8 @@ export mutation close(
     invariant db.has_changed_just(old db, expected[..done], :turned_away(reason))
 
     _ = db.refund(id, :turned_away(reason))
+    pass = db.passes.get(id) else panic("a pass is never removed")
+    db.last_closings.put((pass.household_id, date), tx.new_id())
   }
 
   db.closures.put(date, reason)

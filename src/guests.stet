@@ -20,6 +20,7 @@ pub data Guest {
   visit: Visit,
   note: Text,
   may_change: Bool,
+  is_booked_since_closing: Bool,
 }
 
 pub Guest is fields.Fields
@@ -73,7 +74,24 @@ fn describe(db: State, user: User, named: NamedPass, today: Date) -> Guest {
   }
 
   may_change = access.why_not_change(user, pass, today) is none
-  Guest { id, name, date: pass.date, points: pass.points, visit, note, may_change }
+  Guest {
+    id,
+    name,
+    date: pass.date,
+    points: pass.points,
+    visit,
+    note,
+    may_change,
+    is_booked_since_closing: is_booked_since_closing(db, named),
+  }
+}
+
+fn is_booked_since_closing(db: State, guest: NamedPass) -> Bool {
+  // Earlier releases saved no id, and then all that's known is that a closing leaves nobody
+  // expected.
+  closing_id = db.last_closings.get((guest.pass.household_id, guest.pass.date))
+    else return guest.pass.status is :expected
+  guest.id > closing_id
 }
 
 // Who may rename or cancel a guest, as NOTES.md puts it.

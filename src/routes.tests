@@ -236,8 +236,11 @@ test "a household is told of a closing until it books that day again" (host: Hos
     for step in opening + storm { pool.take_step(step) }
     pool.book(host, 1, ["Eve"], false)
     for step in steps {
+      before = (copy pool.rows, copy pool.closed, pool.today)
       pool.take_step(step)
-      pool.expect_same_notices()
+
+      // Opening the pages is slow, and many steps are refused.
+      if (pool.rows, pool.closed, pool.today) != before { pool.expect_same_notices() }
     }
   })
 }

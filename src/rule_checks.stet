@@ -14,6 +14,7 @@ inline fn may_run_pool(before: State, after: State, tx: Tx) -> Bool {
   if is_manager(tx) { return true }
   after.season == before.season
     and after.closures.all_changes(before.closures, (_, _, _) => false)
+    and after.last_closings.all_changes(before.last_closings, (_, _, _) => false)
     and after.households.all_changes(before.households, (_, _, _) => false)
     and after.memberships.all_changes(before.memberships, (_, _, _) => false)
 }

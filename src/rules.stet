@@ -12,6 +12,7 @@ pub State is saved_state.Stored {
     State {
       season: _,
       closures: _,
+      last_closings: _,
       names: _,
       households: _,
       memberships: _,

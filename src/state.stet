@@ -90,6 +90,10 @@ pub type State {
   pub names: store.Table<Text, Name> = store.Table(),  // by account id
   pub households: store.Table<Text, Household, store.InMemory, HouseholdIndexes> = store.Table(),
 
+  // By household id and day: an id that was made when its guests were last turned away. The passes
+  // that it has booked since sort after that.
+  pub last_closings: store.Table<(Text, Date), Text> = store.Table(),
+
   // The id of each person's household, by account id.
   pub memberships: store.Table<Text, Text, store.InMemory, MembershipIndexes> = store.Table(),
 

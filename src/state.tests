@@ -54,6 +54,7 @@ test "only a manager runs the pool" {
   richer = Household { name: "Rivera", allowance: 99 }
   expect broken_rule("ann", role, db => db.households.put("rivera", richer)) == expected
   expect broken_rule("ann", role, db => db.closures.remove(march(9))) == expected
+  expect broken_rule("ann", role, db => db.last_closings.put(("chen", march(9)), "")) == expected
   expect broken_rule("ann", role, db => db.memberships.put("cy", "rivera")) == expected
   expect broken_rule("ann", role, db => db.season = Season { number: 1, terms: march_terms(20) })
     == expected

@@ -45,7 +45,9 @@ fn needs_notice(guest: Guest, statement: Statement) -> Bool {
   today = statement.today else return false
   guest.visit is :turned_away
     and today <= guest.date
-    and not statement.guests.any(other => other.date == guest.date and other.visit is :expected)
+    and not statement.guests.any(
+      other => other.date == guest.date and other.is_booked_since_closing
+    )
 }
 
 pub view ClosureNotices(statement: Statement) {
