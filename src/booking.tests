@@ -84,6 +84,16 @@ test "a household can't book nobody, or the same guest twice in a day" {
   })
 }
 
+test "a guest isn't booked twice because a phone curls the apostrophe" {
+  play(() => {
+    _ = open_pool()
+    (ann, raul) = (resident("ann", "Rivera"), resident("raul", "Rivera"))
+    _ = ann.send(party(6, "D'Arcy"))
+    expect refusal(raul, party(6, "D’Arcy"))
+      == "D’Arcy would be on your list twice for Saturday, March 6."
+  })
+}
+
 test "only someone in a household can book" {
   play(() => {
     for outsider in [open_pool(), joined("mal"), invited("gus", :attendant).0] {
