@@ -4,8 +4,9 @@
 import calls { Edit, ExportCall, Seen }
 import test_tabs { css }
 import server/scenarios { TestClient, wait }
-import ./guests { Chosen, Visit }
-import ./households { resident }
+import ./booking { refusal }
+import ./guests { Chosen, Visit, renaming }
+import ./households { Details, find_id, resident }
 import ./main { play }
 import ./seasons { march, open_pool }
 import ./state { Name }
@@ -242,5 +243,44 @@ test "a household is told of a closing until it books that day again" (host: Hos
       // Opening the pages is slow, and many steps are refused.
       if (pool.rows, pool.closed, pool.today) != before { pool.expect_same_notices() }
     }
+  })
+}
+
+// ## Names that read the same
+
+// The ways in which a keyboard or a contact list may give one name.
+const gaps: [Str] = [" ", "  ", "\t", "\u{a0}", "\u{3000}", " \u{200b} "]
+const apostrophes: [Str] = ["'", "’", "‘", "ʼ"]
+const edges: [Str] = ["", " ", "\u{200e}", "\u{202c} ", "\u{feff}"]
+const zoes: [Str] = ["Zoë", "ZOË", "Zoe\u{308}", "Zo\u{ad}ë"]
+
+data Spelling { start: u8, zoe: u8, gap: u8, apostrophe: u8, end: u8 }
+
+fn pick(choices: [Str], number: u8) -> Text { choices[number % choices.size] }
+
+fn Spelling.name(self) -> Name {
+  first = "{pick(edges, @start)}{pick(zoes, @zoe)}"
+  last = "O{pick(apostrophes, @apostrophe)}Neil{pick(edges, @end)}"
+  "{first}{pick(gaps, @gap)}{last}"
+}
+
+// The proofs about repeated names use the code's own idea of when two are the same.
+test "no route takes a name twice, however it's typed" (first: Spelling, second: Spelling) {
+  set_time_limit(5m)
+  play(() => {
+    (manager, ann) = (open_pool(), resident("ann", "Rivera"))
+    (taken, again) = (first.name(), second.name())
+    expect ann.send(Server.booking.book(march(6), [copy taken, "Zoe O'Neil", "Zoë ONeil"], 3)) == 3
+    expect refusal(ann, Server.booking.book(march(6), [copy again], 9)).contains("twice")
+    expect refusal(ann, Server.booking.book(march(7), [copy taken, copy again], 9))
+      .contains("twice")
+    expect refusal(ann, renaming(ann, "Zoë ONeil", again)).contains("twice")
+
+    manager.send(Server.households.add(taken, 30))
+    id = find_id("Rivera") else panic("Ann lives there")
+    edited =
+      Edit.of(Details { name: "Rivera", allowance: 30 }, Details { name: again, allowance: 30 })
+    expect refusal(manager, Server.households.add(again, 30)).contains("both be called")
+    expect refusal(manager, Server.households.change(id, edited)).contains("both be called")
   })
 }
