@@ -46,6 +46,7 @@ The brief leaves these open. Each says what the app does for now.
 - An open booking sheet remembers the last price that was accepted, even while its day is full, closed or out of season, and asks before it goes above that.
 - A party is booked whole or not at all, and every guest needs a name.
 - A household can't have the same name twice on one day, so two parents can't both book Grandma.
+- Two names are the same if they differ only in capitals, spacing, invisible characters or the shape of an apostrophe. Accents count.
 - A household can rename a guest, or swap them for another, at the same price until they arrive or their day ends. A manager can also rename one who never came.
 - A guest who never came still costs their points. A manager can cancel them afterward, until the next season starts.
 - Booking suggests a cheaper day if there's one within a week. The "best days" are the month's cheapest weekday and weekend day, and of equals the quietest.

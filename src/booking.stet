@@ -1,10 +1,10 @@
 // A household books a party.
 import calls { CallError }
 import time { Date }
-import unicode
 import server/backend { Tx, User }
 import ../share/wording
 import ./access
+import ./spelling { name_key }
 import ./state { Name, Refusal, State }
 
 pub type GuestName = Name
@@ -50,7 +50,7 @@ spec fn is_good_party(
 
 // No name comes twice in the party, or is already on the household's list for that day.
 spec fn are_new(db: State, household_id: Text, season: Int, date: Date, names: [Name]) -> Bool {
-  names.all_distinct(name => unicode.name_key(name)) and every id: Text {
+  names.all_distinct(name => name_key(name)) and every id: Text {
     if db.passes.row(id) is some(pass)
         and pass.household_id == household_id
         and pass.season == season
@@ -63,35 +63,32 @@ spec fn are_new(db: State, household_id: Text, season: Int, date: Date, names: [
 }
 
 spec fn is_absent(name: Name, names: [Name]) -> Bool {
-  every other in names { unicode.name_key(other) != unicode.name_key(name) }
+  every other in names { name_key(other) != name_key(name) }
 }
 
 // Two people in a household may not know that the other has booked the same guest.
 pub fn check_names_are_new(others: [access.NamedPass], date: Date, names: [Name]) {
   claim succeeds
-    == (names.all_distinct(name => unicode.name_key(name)) and every other in others {
+    == (names.all_distinct(name => name_key(name)) and every other in others {
       if other.pass.date == date and other.pass.status.counts() { is_absent(other.name, names) }
     })
 
   booked = others.filter(guest => guest.pass.date == date and guest.pass.status.counts())
-  var taken = Set.of(booked.map(guest => unicode.name_key(guest.name)))
+  var taken = Set.of(booked.map(guest => name_key(guest.name)))
   spec listed = taken
   prove every other in others {
-    if other.pass.date == date and other.pass.status.counts() {
-      listed.has(unicode.name_key(other.name))
-    }
+    if other.pass.date == date and other.pass.status.counts() { listed.has(name_key(other.name)) }
   }
 
   for done, name in names {
     invariant every it: Text {
-      taken.has(it)
-        == (listed.has(it) or any earlier in names[..done] { unicode.name_key(earlier) == it })
+      taken.has(it) == (listed.has(it) or any earlier in names[..done] { name_key(earlier) == it })
     }
 
-    invariant every earlier in names[..done] { not listed.has(unicode.name_key(earlier)) }
-    invariant names[..done].all_distinct(it => unicode.name_key(it))
+    invariant every earlier in names[..done] { not listed.has(name_key(earlier)) }
+    invariant names[..done].all_distinct(it => name_key(it))
 
-    key = unicode.name_key(name)
+    key = name_key(name)
     if taken.has(key) {
       fail calls.invalid("{name} would be on your list twice for {wording.day(date)}.")
     }

@@ -6,6 +6,7 @@ import server/backend { Staff, Tx }
 import ../share/wording
 import ./access
 import ./account
+import ./spelling { name_key }
 import ./state { Points, Household, Name, State }
 
 pub data Details { name: Name, allowance: Points }
@@ -89,7 +90,9 @@ export mutation remove(manager: Staff, edit db: State, id: Text, seen: Seen<Deta
 }
 
 fn check_name_is_free(db: State, id: Str, household: Household) {
-  if db.households.has_conflict(id, household) {
+  key = name_key(household.name)
+  if db.households.get(id) is some(saved) and name_key(saved.name) == key { return }
+  if db.households.count_by(it => it.name, key) > 0 {
     fail calls.invalid("Two households can't both be called {household.name}.")
   }
 }

@@ -73,6 +73,14 @@ inline fn guests_have_names(before: State, after: State) -> Bool {
   })
 }
 
+fn household_names_differ(before: State, after: State) -> Bool {
+  after.households.all_new_values(
+    before.households,
+    household => name_key(household.name),
+    key => after.households.count_by(it => it.name, key) == 1,
+  )
+}
+
 // ## Days
 
 inline fn days_are_open(before: State, after: State, now: Moment) -> Bool {

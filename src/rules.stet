@@ -92,6 +92,7 @@ pub State is saved_state.Stored {
     proved require kept_names
 
     tx.guard_rule("only a manager names someone else", may_name_people(before, after, tx))
+    tx.guard_rule("no two households have the same name", household_names_differ(before, after))
   }
 
   // A release also tests these on the rows that it starts with.

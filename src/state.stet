@@ -6,7 +6,6 @@ part rules
 
 import time { Date }
 import tzdata
-import unicode
 import server/members
 import server/private_rows { Private }
 import server/saved_state { Tx }
@@ -14,6 +13,7 @@ import server/store
 import ../share/pricing { Headcount, Price, guest_by_guest }
 import ../share/terms { Terms }
 import ./roles { Role }
+import ./spelling { name_key }
 
 // A form shows the message that follows each `where`.
 pub type Name = Text
@@ -41,7 +41,8 @@ pub data HouseholdIndexes { name: store.Index<Text> }
 
 pub HouseholdIndexes is store.Indexes<Text, Household> {
   fn add_keys(edit self, _id: Text, household: Household) {
-    @name.add_unique(unicode.name_key(household.name))
+    // A rule keeps new names apart. Earlier releases could save two that have the same key.
+    @name.add(name_key(household.name))
   }
 }
 

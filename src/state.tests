@@ -60,6 +60,16 @@ test "only a manager runs the pool" {
     == expected
 }
 
+test "no two households have the same name, though an earlier release's pair can be changed" {
+  twin = Household { name: "CHEN", allowance: 5 }
+  expect broken_rule("mo", :manager, db => db.households.put("twin", twin))
+    == "no two households have the same name"
+
+  var older = sample_state()
+  older.households.put("twin", Household { ..twin, allowance: 9 })
+  expect broken_rule("mo", :manager, before: older, db => db.households.put("twin", twin)) == ""
+}
+
 test "only a household's members spend its points" {
   expect broken_rule("bo", db => force_pass(edit db, "chen", 7, 1)) == ""
   expect broken_rule(each("ann", "mo"), :manager, db => force_pass(edit db, "chen", 7, 1))
