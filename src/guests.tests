@@ -7,10 +7,11 @@ import ../share/pricing { Pricing }
 import ../share/terms { Terms }
 import ./account { joined }
 import ./booking { party, points_left, refusal }
+import ./gate
 import ./households { resident }
 import ./main { play }
 import ./people { invited }
-import ./seasons { change_terms, march_terms, open_pool }
+import ./seasons { change_terms, march, march_terms, open_pool }
 
 with scenarios
 
@@ -61,6 +62,28 @@ test "a guest who is listed twice isn't refunded twice" {
     _ = ann.send(party(6, "Al Bea"))
     expect refusal(ann, canceling(ann, "Bea Al Al")) == "Al has already been canceled."
     expect points_left(ann) == 28
+  })
+}
+
+test "a household can change its mind many times, but not without end" {
+  set_time_limit(2m)
+  play(() => {
+    (manager, ann) = (open_pool(), resident("ann", "Rivera", allowance: 100))
+    change_terms(manager, Terms {
+      ..march_terms(),
+      pricing: Pricing { daily_limit: 100, steps: [] },
+    })
+
+    everyone = party(6, List.filled_by(100, i => "Guest{i}").join(" "))
+    for _ in 0..20 {
+      _ = ann.send(everyone)
+      roster = manager.send(Server.gate.roster(march(6))) else panic("the season has started")
+      chosen = roster.entries.map(it => Chosen { id: it.id, name: it.name })
+      expect ann.send(Server.guests.cancel(Seen.of(chosen))) == 100
+    }
+
+    expect refusal(ann, party(6, "Al")).starts_with("Your household has canceled too many guests")
+    expect resident("bo", "Chen").send(party(6, "Al")) == 1
   })
 }
 
