@@ -188,6 +188,18 @@ inline fn spending_is_covered(before: State, after: State) -> Bool {
   })
 }
 
+// A canceled guest costs no points, but still takes up memory.
+inline fn lists_are_bounded(before: State, after: State) -> Bool {
+  after.passes.all_new_values(
+    before.passes,
+    pass => (pass.household_id, pass.season),
+    account => {
+      allowance = after.households.get(account.0)?.allowance else 0
+      after.passes.count_by(it => it.account, account) <= 1_000 + 10 * allowance
+    },
+  )
+}
+
 inline fn cuts_are_safe(before: State, after: State) -> Bool {
   after.households.all_changes(before.households, (id, old_household, new_household) => {
     household = new_household else return after.is_unused(id)

@@ -75,6 +75,10 @@ pub State is saved_state.Stored {
     )
     proved require kept_allowance
 
+    kept_size =
+      tx.keeps_rule("a household's list can't grow without end", lists_are_bounded(before, after))
+    proved require kept_size
+
     kept_cover =
       tx.keeps_rule("an allowance that's in use isn't taken away", cuts_are_safe(before, after))
     proved require kept_cover

@@ -141,6 +141,19 @@ test "no household spends more than its allowance" {
   }) == "no household spends more than its allowance"
 }
 
+test "a household's list can't grow without end" {
+  canceled = each(1_142, 1_143)  // The Riveras have 7 more, and 15 points allow 1,150.
+  var fickle = sample_state()
+  pass = fickle.passes.get("8/1") else panic("the Chens have canceled this guest")
+  for i in 0..canceled {
+    fickle.passes.insert("{i}", Pass { ..pass, household_id: "rivera" })
+  }
+
+  expect broken_rule("ann", before: fickle, db => force_cancel(edit db, "6/1")) == ""
+  expect broken_rule("ann", before: fickle, db => force_pass(edit db, "rivera", 7, 1))
+    == if canceled == 1_142 { "" } else { "a household's list can't grow without end" }
+}
+
 test "the totals follow the passes" {
   expect broken_rule("ann", db => db.spent.put(("rivera", 1), 13))
     == "a household has spent what its guests cost"
