@@ -4,6 +4,7 @@
 The brief leaves these open. Each says what the app does for now.
 
 - **How late may a household cancel?** Until the day ends at the pool, for any guest who hasn't arrived. So a household can hold cheap places and give them back at no cost. An earlier deadline would stop that, but would also punish a change in the weather.
+- **How often may a household change its mind?** It can book and cancel its whole allowance over ten times (see Points), and a manager can give it more points. With no limit, one member could fill the server with canceled guests.
 - **Who gets a cheap place that's given back?** Nobody in particular. The next guest's price goes by how many guests the day has now, and those who are booked keep the price that they paid.
 - **Does a day that has filled further ask again if the price is the same?** No. It only asks if the party would cost more than the screen showed. If it would cost less, the household pays less.
 - **What if a tick turns out to be a mistake after the day was closed?** Taking it back is refused. A manager reopens the day, the tick is taken back, and closing the day again refunds the guest. Refunding at once would be quicker, but a stray tap by an attendant would then cancel a guest for good.
@@ -28,6 +29,7 @@ The brief leaves these open. Each says what the app does for now.
 - Canceling returns exactly what those guests cost, and only once.
 - No household spends more than its allowance, and an allowance is never cut below what's been spent.
 - Only a household's own members spend its points.
+- A household books at most 1,000 guests in a season, plus ten for each point of its allowance, counting those who were canceled.
 
 ### Days
 - Nobody is booked past the daily limit.

@@ -109,5 +109,7 @@ fn explain(refusal: Refusal, date: Date) -> CallError {
     :price_went_up(cost) => "Nothing was booked, since this party now costs {wording.points(cost)}."
     :too_few_points(cost, left) =>
       "This party costs {wording.points(cost)}, and your household has {left} left."
+    :too_many_canceled =>
+      "Your household has canceled too many guests this season. Ask the manager for more points."
   })
 }

@@ -133,8 +133,16 @@ pub type Refusal =
   | too_many(places_left: Int)
   | price_went_up(cost: Int)
   | too_few_points(cost: Int, points_left: Int)
+  | too_many_canceled
 
-// The day is open, the party fits, and it costs no more than was shown or is left.
+// How many more guests a household may book this season. Canceled ones count too, since they stay
+// on its list. The limit lets it book and cancel its whole allowance more than ten times.
+fn State.bookings_left(self, account: Account, allowance: Points) -> Int {
+  1_000 + 10 * allowance - @passes.count_by(it => it.account, account)
+}
+
+// The day is open, the party fits it and the household's list, and it costs no more than was shown
+// or is left.
 pub spec fn State.can_take(
   self,
   season: Season,
@@ -151,6 +159,7 @@ pub spec fn State.can_take(
     and @headcount(date) + size <= season.terms.pricing.daily_limit
     and guest_by_guest(season.terms.pricing, @headcount(date), size)
       <= min(points_shown, payer.allowance - @spent_by(household_id, season.number))
+    and size <= @bookings_left((household_id, season.number), payer.allowance)
 }
 
 // Returns what the party costs.
@@ -178,6 +187,10 @@ fn State.check_party(
 
   points_left = household.allowance - @spent_by(household_id, season.number)
   if cost > points_left { fail Refusal.too_few_points(cost, points_left) }
+  if size > @bookings_left((household_id, season.number), household.allowance) {
+    fail Refusal.too_many_canceled
+  }
+
   cost
 }
 

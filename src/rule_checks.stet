@@ -189,7 +189,7 @@ inline fn spending_is_covered(before: State, after: State) -> Bool {
 }
 
 // A canceled guest costs no points, but still takes up memory.
-inline fn lists_are_bounded(before: State, after: State) -> Bool {
+fn lists_are_bounded(before: State, after: State) -> Bool {
   after.passes.all_new_values(
     before.passes,
     pass => (pass.household_id, pass.season),

@@ -75,10 +75,6 @@ pub State is saved_state.Stored {
     )
     proved require kept_allowance
 
-    kept_size =
-      tx.keeps_rule("a household's list can't grow without end", lists_are_bounded(before, after))
-    proved require kept_size
-
     kept_cover =
       tx.keeps_rule("an allowance that's in use isn't taken away", cuts_are_safe(before, after))
     proved require kept_cover
@@ -97,6 +93,7 @@ pub State is saved_state.Stored {
 
     tx.guard_rule("only a manager names someone else", may_name_people(before, after, tx))
     tx.guard_rule("no two households have the same name", household_names_differ(before, after))
+    tx.guard_rule("a household's list can't grow without end", lists_are_bounded(before, after))
   }
 
   // A release also tests these on the rows that it starts with.

@@ -1,6 +1,7 @@
 #!/usr/bin/env node
 // Runs the largest input through the built server: a year's season, 2,000 households, and a party of
-// 1,000 guests with the longest names. The party is booked and canceled, and then its day is closed.
+// 1,000 guests with the longest names. The party is booked and canceled ten times, and then its day
+// is closed.
 import assert from "node:assert/strict";
 import { spawn } from "node:child_process";
 import { setTimeout as sleep } from "node:timers/promises";
@@ -49,10 +50,11 @@ async function openPool() {
 async function fillAndEmptyDay(date) {
   const cost = 1 + 999 * 100;
   const names = Array.from({ length: 1000 }, (_, i) => `${i} `.padEnd(100, "泳"));
-  assert.equal(await call("booking/book", { date, names, points_shown: cost }), cost);
-
-  const { entries } = await call("gate/roster", { asked: date });
-  assert.equal(await call("guests/cancel", { seen: entries.map(({ id, name }) => ({ id, name })) }), cost);
+  for (let round = 0; round < 10; round++) {
+    assert.equal(await call("booking/book", { date, names, points_shown: cost }), cost);
+    const { entries } = await call("gate/roster", { asked: date });
+    assert.equal(await call("guests/cancel", { seen: entries.map(({ id, name }) => ({ id, name })) }), cost);
+  }
 
   await call("booking/book", { date, names, points_shown: cost });
   await call("closures/close", { date, seen_count: 1000, reason: "Storm" });
