@@ -118,6 +118,23 @@ test "a season can't be cut so as to leave out a guest" {
   })
 }
 
+test "a season can't start on, or grow to include, a day that had the last one's guests" {
+  play(() => {
+    (manager, ann) = (open_pool(last_day: 2), resident("ann", "Rivera"))
+    _ = ann.send(party(1, "Al"))
+    wait(48h)
+    reason = "An earlier season had guests on Monday, March 1, so this one can't include that day."
+    expect refusal(manager, Server.seasons.start(march_terms())) == reason
+
+    next = Terms { ..march_terms(), opens: march(2) }
+    manager.send(Server.seasons.start(next))
+    expect refusal(manager, Server.seasons.change(Edit.of(next, march_terms()))) == reason
+
+    _ = ann.send(party(6, "Al"))
+    change_terms(manager, Terms { ..next, closes: march(20) })
+  })
+}
+
 test "the next season keeps the steps, and gives each household its whole allowance"
     with test_tabs {
   play(() => {
