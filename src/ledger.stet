@@ -46,6 +46,12 @@ pub fn State.day_left_out(self, season: Season, terms: Terms) -> Date? {
     .first_where(date => not terms.includes(date) and @has_guests(season.number, date))
 }
 
+// A day of these terms that already has guests, and isn't one of those that the season `had`.
+pub fn State.day_taken_over(self, terms: Terms, had: Terms?) -> Date? {
+  terms.opens.through(terms.closes)
+    .first_where(date => @headcount(date) > 0 and had?.includes(date) != true)
+}
+
 fn State.has_guests(self, season: Int, date: Date) -> Bool {
   claim result == any id: Text {
     @passes.row(id) is some(pass)

@@ -122,6 +122,12 @@ fn seasons_take_turns(before: State, after: State, now: Moment) -> Bool {
   season.number == was.number or (season.number > was.number and was.terms.closes < was.today(now))
 }
 
+fn new_days_are_empty(before: State, after: State) -> Bool {
+  (some(was), some(season)) = (before.season, after.season) else return true
+  had = if season.number == was.number { some(was.terms) } else { none }
+  season == was or after.day_taken_over(season.terms, had) is none
+}
+
 spec fn State.has_all_guests_in_season(self) -> Bool {
   every id: Text {
     if @passes.row(id) is some(pass) { is_in_season(self, pass) }

@@ -59,6 +59,12 @@ pub State is saved_state.Stored {
     )
     proved require kept_order
 
+    kept_apart = tx.keeps_rule(
+      "a season doesn't take in an earlier one's guests",
+      new_days_are_empty(before, after),
+    )
+    proved require kept_apart
+
     kept_prices =
       tx.keeps_rule("a guest costs the price of their place", prices_are_right(before, after))
     proved require kept_prices

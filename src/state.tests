@@ -278,6 +278,18 @@ test "the next season only starts once this one is over" {
   expect broken_rule("mo", :manager, before: ending, db => db.season = none) == rule
 }
 
+test "a season doesn't take in an earlier one's guests" {
+  var ended = State {}
+  force_pass(edit ended, "chen", 2, 1)
+  opens = each(2, 3)
+  expected = if opens == 3 { "" } else { "a season doesn't take in an earlier one's guests" }
+  for (number, opened) in [(1, 1), (2, 4)] {
+    force_season(edit ended, number, opened, 4)
+    expect broken_rule("mo", :manager, before: ended, db => force_season(edit db, 2, opens, 9))
+      == expected
+  }
+}
+
 fn today_in(time_zone: Text, moment: Str) -> Text {
   season = Season { number: 1, terms: Terms { ..march_terms(), time_zone } }
   "{season.today(time.parse(moment) else panic("that isn't a moment"))}"
