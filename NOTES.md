@@ -41,6 +41,7 @@ The brief leaves these open. Each says what the app does for now.
 
 ### Seasons
 - The season's dates include every guest who is booked in it, so they can't be changed to leave one out.
+- A season can't take in a day that had an earlier season's guests.
 - The next season only starts once this one is over. Each household then has its whole allowance again.
 
 ## Other rules that a user would notice

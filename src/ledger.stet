@@ -48,6 +48,12 @@ pub fn State.day_left_out(self, season: Season, terms: Terms) -> Date? {
 
 // A day of these terms that already has guests, and isn't one of those that the season `had`.
 pub fn State.day_taken_over(self, terms: Terms, had: Terms?) -> Date? {
+  claim (result is none) == every date: Date {
+    if terms.opens <= date <= terms.closes and @headcount(date) > 0 {
+      had is some(earlier) and earlier.opens <= date <= earlier.closes
+    }
+  }
+
   terms.opens.through(terms.closes)
     .first_where(date => @headcount(date) > 0 and had?.includes(date) != true)
 }

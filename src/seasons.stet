@@ -24,6 +24,7 @@ export mutation start(_manager: Staff, edit db: State, edit tx: Tx, terms: Terms
   check_time_zone(terms)
   season = Season { number: (db.season?.number else 0) + 1, terms }
   if season.is_over(tx.now) { fail calls.invalid("That last day has already passed.") }
+  check_new_days_are_empty(db, terms, none)
   db.season = season
 }
 
@@ -32,6 +33,7 @@ export mutation change(_manager: Staff, edit db: State, edited: Edit<Terms>) -> 
   terms = edited.over(season.terms)
   check_time_zone(terms)
   check_nobody_is_left_out(db, season, terms)
+  check_new_days_are_empty(db, terms, season.terms)
   db.season = Season { number: season.number, terms }
   terms
 }
@@ -40,6 +42,14 @@ fn check_nobody_is_left_out(db: State, season: Season, terms: Terms) {
   if db.day_left_out(season, terms) is some(date) {
     fail calls.invalid(
       "This season has guests on {wording.day(date)}, so it has to include that day."
+    )
+  }
+}
+
+fn check_new_days_are_empty(db: State, terms: Terms, had: Terms?) {
+  if db.day_taken_over(terms, had) is some(date) {
+    fail calls.invalid(
+      "An earlier season had guests on {wording.day(date)}, so this one can't include that day."
     )
   }
 }
