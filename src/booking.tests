@@ -334,6 +334,23 @@ test "a party is booked once, whatever the network does" with test_tabs {
   })
 }
 
+test "a slow booking doesn't wipe out the names for the next" with test_tabs {
+  play(() => {
+    _ = open_pool()
+    tab = fill_in_saturday(resident("ann", "Rivera"), 2)
+    tab.set_network(:lost_reply(3))
+    tab.click("Book 2 guests for 2 points")
+    tab.click("Close")
+    tab.click("Sunday, March 7: 2 points")
+    tab.type("Guest 1", "Noor")
+    expect becomes_true(
+      30s,
+      () => tab.is_visible("Booked 2 guests on Saturday, March 6 for 2 points."),
+    )
+    expect tab.count(css("dialog")) == 1 and tab.value("Guest 1") == "Noor"
+  })
+}
+
 test "an earlier guest is suggested" with test_tabs {
   play(() => {
     _ = open_pool()
