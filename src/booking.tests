@@ -351,6 +351,34 @@ test "a slow booking doesn't wipe out the names for the next" with test_tabs {
   })
 }
 
+// The other dialogs can't be left while they're saving.
+const detours: List<List<Text>> = [
+  [],
+  ["Switch day"],
+  ["Close", "Saturday, March 6: 4 points"],
+  ["Close", "Sunday, March 7: 2 points"],
+]
+
+test "a slow booking clears the sheet only if it still has the names that were sent"
+    with test_tabs {
+  (detour, has_typed) = (each(detours), each(true, false))
+  play(() => {
+    _ = open_pool()
+    _ = resident("bo", "Chen").send(party(6, "A B C"))
+    tab = fill_in_saturday(resident("ann", "Rivera"), 4)
+    tab.set_network(:lost_request(3))
+    tab.click("Book 2 guests for 4 points")
+    for button in detour { tab.click(button) }
+    if has_typed { tab.type("Guest 2", "Noor") }
+    expect becomes_true(30s, () => tab.has_text(css("body"), "Booked 2 guests on Saturday"))
+    expect (tab.count(css("dialog")) == 1) == has_typed
+
+    if not has_typed { tab.click("Monday, March 8: 2 points") }
+    expect "{tab.value("Guest 1")},{tab.value("Guest 2")}"
+      == if has_typed { "Maya,Noor" } else { "," }
+  })
+}
+
 test "an earlier guest is suggested" with test_tabs {
   play(() => {
     _ = open_pool()
