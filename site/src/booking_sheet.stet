@@ -98,12 +98,15 @@ view PartyForm(
   action book() {
     skip if running
 
-    (date, names) = (day.date, checked_names(party))
+    (date, names, typed) = (day.date, checked_names(party), copy @typed_names)
     charged = await Server.booking.book(date, names, min(cost, @accepted_cost))
     toasts.show(
       "Booked {wording.guests(names.size)} on {wording.day(date)} for {wording.points(charged)}.",
       kind: :success,
     )
+
+    // If the reply was slow, they may have begun on another party.
+    if @typed_names != typed { return }
     @typed_names.clear()
     await on.booked()
   }
