@@ -1,12 +1,14 @@
 // In these scenes, a day's places cost 1, 1, 1, 2, 2, 2, 5 and 5.
+import calls { Seen }
 import test_tabs { css }
 import server/scenarios { becomes_true, wait }
 import ./account { joined, signed_in }
 import ./booking { party }
+import ./closures
 import ./households { resident }
 import ./main { play }
 import ./people { invited }
-import ./seasons { change_terms, march_terms, open_pool }
+import ./seasons { change_terms, march, march_terms, open_pool }
 
 with scenarios
 
@@ -64,6 +66,17 @@ test "a party that doesn't fit is offered another day, if there's one within a w
     tab.click("Close")
     tab.click("Tuesday, March 2: Only 7 left")
     expect tab.is_visible("Tuesday, March 9 is quieter, and would cost 19 points.")
+  })
+}
+
+test "a closed day doesn't call a busier one quieter" with test_tabs {
+  play(() => {
+    (manager, ann) = (open_pool(last_day: 2), resident("ann", "Rivera"))
+    manager.send(Server.closures.close(march(1), Seen.of(0), "Rain"))
+    _ = ann.send(party(2, "A B C D E F"))
+    tab = ann.open_tab("/book")
+    tab.click("Monday, March 1: closed")
+    expect tab.texts(css(".tip p")) == ["Tuesday, March 2 has room, and would cost 10 points."]
   })
 }
 
