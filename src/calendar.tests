@@ -80,6 +80,25 @@ test "a closed day doesn't call a busier one quieter" with test_tabs {
   })
 }
 
+test "a suggested day is called quieter exactly if it has fewer guests" with test_tabs {
+  (here, there, is_closed) = (each(3, 7), each(1, 3, 6), each(true, false))
+  play(() => {
+    (manager, ann) = (open_pool(last_day: 2), resident("ann", "Rivera"))
+    for (day, size) in [(1, here), (2, there)] {
+      _ = ann.send(party(day, List.filled_by(size, i => "Guest{i}").join(" ")))
+    }
+
+    if is_closed {
+      manager.send(Server.closures.close(march(1), Seen.of(here), "Rain"))
+    }
+
+    tab = ann.open_tab("/book")
+    tab.click(css(".today .tile"))
+    expect tab.has_text(css("dialog"), "is quieter") == (not is_closed and there < here)
+    expect tab.is_visible("Switch day") == (is_closed or there < here)
+  })
+}
+
 test "an open calendar follows other people's bookings, and the end of a day" with test_tabs {
   play(() => {
     _ = open_pool(last_day: 2)
