@@ -40,10 +40,9 @@ pub view BookingSheet(
       </div>
       <Lanes pricing={season.pricing} booked={day.booked} party={@party}/>
       if offers.cheaper_nearby(season, day, @party) is some(deal) {
+        merit = if deal.day.booked < day.booked { "is quieter" } else { "has room" }
         <div class="alert success tip">
-          <p>
-            "{wording.day(deal.day.date)} is quieter, and would cost {wording.points(deal.cost)}."
-          </p>
+          <p>"{wording.day(deal.day.date)} {merit}, and would cost {wording.points(deal.cost)}."</p>
           <button class="small" on.click={on.accept(Quote(season, deal.day))}>"Switch day"</button>
         </div>
       }
