@@ -7,7 +7,7 @@ import ../share/terms { Terms }
 import ./account { joined, signed_in }
 import ./booking { party }
 import ./gate { ticking }
-import ./guests { canceling }
+import ./guests { canceling, renaming }
 import ./households { find_id, resident }
 import ./main { play }
 import ./people { Standing, invited, newcomer }
@@ -22,6 +22,48 @@ test "each route keeps users apart" with scenarios {
     :shared("/_calls/reset/*"),
     :shared_reply("/_calls/calendar/season"),  // Every household sees how full each day is.
   ])
+}
+
+// That test finds no id that worked for a leaver, so this one tries each route that takes one.
+test "a household's ids stop working for someone who moves, is demoted or is disabled"
+    with scenarios {
+  how = each("moves out", "moves next door", "is demoted", "is disabled")
+  play_in_season(() => {
+    (manager, ann, _) = (signed_in("admin"), resident("ann", "Rivera"), resident("bo", "Chen"))
+    rivera = find_id("Rivera") else panic("Ann lives there")
+    was = if how == "is demoted" {
+      Standing { ..newcomer, role: :manager }
+    } else {
+      Standing { ..newcomer, household_id: rivera }
+    }
+
+    (leaver, id) = invited("lee", was.role, household_id: was.household_id)
+    _ = ann.send(party(1, "Al Bea"))
+    expect leaver.send(Server.guests.of_household(rivera)).guests.size == 2
+    expect leaver.send(canceling(ann, "Al")) == 1
+    expect leaver.send(renaming(ann, "Bea", "Cal")) == "Cal"
+
+    next = Standing {
+      ..newcomer,
+      household_id: if how == "moves next door" { find_id("Chen") } else { none },
+    }
+
+    if how == "is disabled" {
+      manager.send(Server.people.set_disabled(id, true))
+    } else {
+      _ = manager.send(Server.people.set_standing(id, Edit.of(was, next)))
+    }
+
+    replies = [
+      leaver.post_call(Server.guests.of_household(rivera)),
+      leaver.post_call(canceling(ann, "Cal")),
+      leaver.post_call(renaming(ann, "Cal", "Dee")),
+      leaver.post_call(ticking(ann, "Cal")),
+    ]
+
+    expect replies.map(reply => "{reply.status()}").join(" ")
+      == if how == "is disabled" { "401 401 401 401" } else { "404 404 404 403" }
+  })
 }
 
 // Each of these plays a scene twice, changing only a secret, and fails if any route then sends an
