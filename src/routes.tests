@@ -1,6 +1,6 @@
 // Plays generated steps on the server and on a plain list of guests, which is written from NOTES.md
 // and shares no code with the server. Unlike a proof, this notices a call that panics, and a guest
-// who is saved or listed wrongly.
+// who is saved or listed wrongly. The last test is of another rule that spans several routes.
 import calls { Edit, ExportCall, Seen }
 import test_tabs { css }
 import server/scenarios { TestClient, wait }
