@@ -3,15 +3,7 @@
 ## Open questions
 The brief leaves these open. Each says what the app does for now.
 
-- **How late may a household cancel?** Until the day ends at the pool, for any guest who hasn't arrived. So a household can hold cheap places and give them back at no cost. An earlier deadline would stop that, but would also punish a change in the weather.
-- **How often may a household change its mind?** It can book and cancel its whole allowance over ten times (see Points), and a manager can give it more points. With no limit, one member could fill the server with canceled guests.
-- **Who gets a cheap place that's given back?** Nobody in particular. The next guest's price goes by how many guests the day has now, and those who are booked keep the price that they paid.
-- **Does a day that has filled further ask again if the price is the same?** No. It only asks if the party would cost more than the screen showed. If it would cost less, the household pays less.
-- **What if a tick turns out to be a mistake after the day was closed?** Taking it back is refused. A manager reopens the day, the tick is taken back, and closing the day again refunds the guest. Refunding at once would be quicker, but a stray tap by an attendant would then cancel a guest for good.
-- **Should a guest whom an earlier release left on a closed day be refunded automatically?** They aren't. Their household can cancel them until the day ends, and a manager afterward.
 - **May staff take back a tick of their own household's guest?** Yes, and nothing on any screen shows that a guest was once ticked off. So an attendant can let their guests in, untick them and cancel them for a full refund. Forbidding it would stop a lone attendant from mending a stray tap.
-- **Do unused points carry over to the next season?** No. The allowance does, including points that a manager added just for this one.
-- **May a manager end a season early?** Yes, by moving its last day into the past, if no guest is left out. They can then start the next, which renews every allowance and can't be undone.
 - **Should inviting someone again keep their household and role?** It doesn't. It saves what the form says, which starts as no household and Member, and it's the only way to send a new invitation. A Resend button would keep them.
 
 ## Rules that must always hold
@@ -50,16 +42,23 @@ The brief leaves these open. Each says what the app does for now.
 
 ## Other rules that a user would notice
 - "Today" is the date in the pool's time zone, which the manager sets with the season.
+- A day that has filled further only asks again if the party would cost more than the screen showed. If it would cost less, the household pays less.
 - An open booking sheet remembers the last price that was accepted, even while its day is full, closed or out of season, and asks before it goes above that.
 - Names that are typed in the booking sheet follow it from day to day, but don't survive a reload.
 - A party is booked whole or not at all, and every guest needs a name.
 - A household can't have the same name twice on one day, so two parents can't both book Grandma.
 - Two names are the same if they differ only in capitals, spacing, invisible characters or the shape of an apostrophe. Accents count.
 - A household can rename a guest, or swap them for another, at the same price until they arrive or their day ends. The server also lets a manager rename one who never came, though the page has no button for it.
+- A household can cancel a guest who hasn't arrived, at no cost, until their day ends at the pool.
+- A cheap place that's given back goes to nobody in particular. The next guest's price goes by how many guests the day has now.
 - A guest who never came still costs their points. A manager can cancel them afterward, until the next season starts.
 - Booking suggests a cheaper day if there's one within a week. The "best days" are the month's cheapest weekday and weekend day, and of equals the quietest.
 - Lowering the daily limit cancels nobody. A day that's over the new limit is full.
 - Closing a day cancels and refunds every guest who hasn't arrived. Their households see why in the app, until the day has passed or they book it again, and get no mail. Reopening the day doesn't book them again.
+- A tick can't be taken back on a closed day. A manager reopens the day, the tick is taken back, and closing the day again refunds the guest.
+- A guest whom an earlier release left on a closed day isn't refunded automatically. Their household can cancel them until the day ends, and a manager afterward.
+- Unused points don't carry over to the next season. The allowance does, including any points that a manager added.
+- A manager can end a season early by moving its last day into the past, if no guest is left out. Starting the next renews every allowance, and can't be undone.
 - No two households have the same name. One can be removed only if it has no members and has never booked.
 - Guests and points belong to the household, and stay there if the person who booked them leaves it.
 - A season is at most 366 days long. A day takes at most 1,000 guests and 5 steps, a guest costs at most 100 points, and an allowance is at most 100,000.
