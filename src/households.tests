@@ -54,6 +54,7 @@ test "a manager forgives a guest who didn't come, and changes an allowance"
     expect tab.texts(css(".stats dd")) == ["27", "0", "3", "30"] and not tab.is_visible("Remove")
 
     tab.click("Edit household")
+    expect tab.has_text(css("dialog"), "This allowance stands from season to season")
     tab.type("Points for the season", "2")
     tab.click("Save")
     expect tab.is_visible("They've already spent 3 points, so their allowance can't be less.")

@@ -43,6 +43,7 @@ pub view EditHousehold(household: households.Listed, on.close) {
       <h2>"Household"</h2>
       <Field label="Name" value={edit @draft.name} required/>
       <Field label="Points for the season" type="number" value={edit @draft.allowance} required/>
+      <p class="muted">"This allowance stands from season to season, until you change it."</p>
       <footer>
         <button class="primary">"Save"</button>
         <button type="button" on.click={on.close()}>"Cancel"</button>
