@@ -1,13 +1,13 @@
 import calls { ExportCall }
 import tasks
 import test_tabs { css }
-import server/scenarios { TestClient, becomes_true, wait }
+import server/scenarios { TestClient, becomes_true, kill, start, wait }
 import ./account { joined }
 import ./booking { party, points_left, refusal }
 import ./guests { canceling, find_guest, renaming }
-import ./households { resident }
+import ./households { find_id, resident }
 import ./main { play }
-import ./people { invited }
+import ./people { id_of, invited }
 import ./seasons { march, open_pool }
 
 with scenarios
@@ -146,5 +146,63 @@ test "only staff work the gate, and an attendant sees only today" {
       expect outsider.send(Server.gate.roster(none)) fails e and e.kind is :forbidden
       expect outsider.send(ticking(ann, "Al")) fails e and e.kind is :forbidden
     }
+  })
+}
+
+// ## Ticks that are taken back
+
+// Returns the manager, Ann, who is an attendant and a Rivera, and Bo, who is a Chen. It's then
+// 10:00 at the pool.
+fn manager_ann_and_bo() -> (TestClient, TestClient, TestClient) {
+  (manager, bo) = (open_pool(last_day: 31), resident("bo", "Chen"))
+  manager.send(Server.households.add("Rivera", 30))
+  (ann, _) = invited("ann", :attendant, household_id: find_id("Rivera"))
+  wait(7h)
+  (manager, ann, bo)
+}
+
+fn tick_and_take_back(staff: TestClient, host: TestClient, name: Text) {
+  for has_arrived in [true, false] { staff.send(ticking(host, name, has_arrived)) }
+}
+
+// The lines on the manager's page for March 1.
+fn lines_shown(manager: TestClient) -> List<Text> {
+  tab = manager.open_tab("/days/2027-03-01")
+  cells = tab.texts(css("tbody td"))
+  expect tab.is_visible("Monday, March 1")
+  expect tab.has_text(css("main"), "Ticks taken back") == (cells.size > 0)
+  tab.close()
+  List.filled_by(cells.size / 5, i => cells[5 * i..5 * i + 5].join(", ").replace("\u{202f}", " "))
+}
+
+// Whether the manager's page for a household marks this guest.
+fn is_marked(manager: TestClient, household: Str, name: Str) -> Bool {
+  tab = manager.open_tab("/households/{find_id(household) else panic("there's no such household")}")
+  rows = tab.texts(css("tbody tr, .card li")).filter(row => row.starts_with(name))
+  tab.close()
+  expect rows.size == 1
+  rows[0].contains("Tick taken back")
+}
+
+test "the manager sees that an attendant unticked and canceled her own guest" with test_tabs {
+  play(() => {
+    (manager, ann, _) = manager_ann_and_bo()
+    expect ann.send(party(1, "Maya Theo")) == 2
+    ann.send(ticking(ann, "Maya"))
+    wait(6h)
+    ann.send(ticking(ann, "Maya", false))
+    expect ann.send(canceling(ann, "Maya")) == 1 and points_left(ann) == 29
+    gate = ann.open_tab("/gate")
+    expect gate.texts(css(".name")) == ["Theo"]
+    gate.close()
+    expect lines_shown(manager) == ["Maya, Rivera, ann, 4:00 PM, Canceled"]
+    expect is_marked(manager, "Rivera", "Maya") and not is_marked(manager, "Rivera", "Theo")
+
+    manager.send(Server.people.set_disabled(id_of(manager, "ann"), true))
+    wait(12h)
+    kill()
+    start([])
+    expect lines_shown(manager) == ["Maya, Rivera, ann, 4:00 PM, Canceled"]
+    expect is_marked(manager, "Rivera", "Maya") and not is_marked(manager, "Rivera", "Theo")
   })
 }
