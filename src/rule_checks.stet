@@ -55,6 +55,26 @@ inline fn may_tick(before: State, after: State, tx: Tx) -> Bool {
   })
 }
 
+// ## Ticks that are taken back
+
+inline fn unticks_are_recorded(before: State, after: State, tx: Tx) -> Bool {
+  after.passes.all_changes(before.passes, (id, old_pass, new_pass) => {
+    not loses_tick(old_pass, new_pass) or after.ticks_taken_back.get((id, tx.user_id)) == tx.now
+  })
+}
+
+// So a record only changes when the same person takes the same guest's tick back again.
+inline fn untick_records_are_true(before: State, after: State, tx: Tx) -> Bool {
+  after.ticks_taken_back.all_changes(before.ticks_taken_back, (key, _, at) => {
+    (id, by) = key
+    by == tx.user_id and at == tx.now and loses_tick(before.passes.get(id), after.passes.get(id))
+  })
+}
+
+fn loses_tick(old_pass: Pass?, new_pass: Pass?) -> Bool {
+  old_pass?.status is some(:arrived(_)) and new_pass?.status is not some(:arrived(_))
+}
+
 // ## Names
 
 // The guest has to be expected at both ends, so one change can't both rename them and tick them

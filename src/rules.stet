@@ -18,6 +18,7 @@ pub State is saved_state.Stored {
       memberships: _,
       guest_names: _,
       passes: _,
+      ticks_taken_back: _,
       headcounts: _,
       spent: _,
     } = after
@@ -96,6 +97,16 @@ pub State is saved_state.Stored {
       names_are_settled(before, after),
     )
     proved require kept_names
+
+    kept_trace =
+      tx.keeps_rule("a tick that's taken back is recorded", unticks_are_recorded(before, after, tx))
+    proved require kept_trace
+
+    kept_record = tx.keeps_rule(
+      "a record of a tick taken back is never erased or made up",
+      untick_records_are_true(before, after, tx),
+    )
+    proved require kept_record
 
     tx.guard_rule("only a manager names someone else", may_name_people(before, after, tx))
     tx.guard_rule("no two households have the same name", household_names_differ(before, after))
