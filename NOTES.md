@@ -3,7 +3,6 @@
 ## Open questions
 The brief leaves these open. Each says what the app does for now.
 
-- **May staff take back a tick of their own household's guest?** Yes, and nothing on any screen shows that a guest was once ticked off. So an attendant can let their guests in, untick them and cancel them for a full refund. Forbidding it would stop a lone attendant from mending a stray tap.
 - **Should inviting someone again keep their household and role?** It doesn't. It saves what the form says, which starts as no household and Member, and it's the only way to send a new invitation. A Resend button would keep them.
 
 ## Rules that must always hold
@@ -33,7 +32,8 @@ The brief leaves these open. Each says what the app does for now.
 - Nobody is expected on a closed day: each of its guests has arrived or been refunded.
 - A guest who has arrived can't be canceled, and a guest who was canceled can't be ticked off.
 - A guest who has arrived or was canceled keeps their name.
-- Only an attendant or a manager ticks off a guest, or takes a tick back, and only on the guest's own day.
+- Only an attendant or a manager ticks off a guest, or takes a tick back, and only on the guest's own day. That includes their own household's guests.
+- Whenever a tick is taken back, a manager can see who did it, and nothing that anyone does erases that. Only managers see it.
 
 ### Seasons
 - The season's dates include every guest who is booked in it, so they can't be changed to leave one out.

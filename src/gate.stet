@@ -68,7 +68,7 @@ export mutation set_arrived(
     fail calls.invalid("Today is closed. A manager has to reopen it before a tick is taken back.")
   }
 
-  db.set_arrived(id, has_arrived, tx.now)
+  db.set_arrived(id, has_arrived, tx.user_id, tx.now)
 }
 
 spec fn after_tick(status: Status, has_arrived: Bool, now: Moment) -> Status {

@@ -215,7 +215,12 @@ fn State.issue(edit self, id: Str, pass: Pass, name: Name) {
 
 // ## Arriving and canceling
 
-pub fn State.set_arrived(edit self, id: Str, has_arrived: Bool, now: Moment) {
+// `by` is the account of whoever gives the tick, or takes it back.
+pub fn State.set_arrived(edit self, id: Str, has_arrived: Bool, by: Str, now: Moment) {
+  if not has_arrived and @passes.get(id)?.status is some(:arrived(_)) {
+    @ticks_taken_back.put((id, by), now)
+  }
+
   _ = @passes.update(id, pass => {
     if has_arrived and pass.status is :expected { pass.status = :arrived(now) }
     if not has_arrived and pass.status is :arrived(_) { pass.status = :expected }

@@ -14,7 +14,7 @@ fn sample_state() -> State {
   sample.memberships.insert("bo", "chen")
   for points in [1, 1, 1, 2, 2, 2, 5] { force_pass(edit sample, "rivera", 6, points) }
   for day in [4, 5, 5, 8] { force_pass(edit sample, "chen", day, 1) }
-  sample.set_arrived("5/2", true, Moment.epoch())
+  sample.set_arrived("5/2", true, "gus", Moment.epoch())
   force_cancel(edit sample, "8/1")
   sample
 }
@@ -27,6 +27,8 @@ fn force_pass(edit db: State, household_id: Str, day: Int, points: Int) {
   db.issue("{day}/{place}", pass, "A guest")
 }
 
+fn noon() -> Moment { march(5).start_of_day() + 18h }
+
 // Returns the name of the rule that this edit breaks, or "" if it's allowed.
 fn broken_rule(
   user_id: Str,
@@ -35,7 +37,7 @@ fn broken_rule(
   make_edit: fn(edit State),
 ) -> Text {
   var after = copy before
-  var tx = saved_state.fake_tx(user_id, march(5).start_of_day() + 18h, role.rank())
+  var tx = saved_state.fake_tx(user_id, noon(), role.rank())
   make_edit(edit after)
   saved_state.run_rules(before, after, edit tx)
   tx.broken_rule.map(rule => "{rule.text()}") else ""
@@ -111,7 +113,7 @@ test "nobody is expected on a closed day" {
     "gus",
     :attendant,
     before: closed,
-    db => db.set_arrived("5/2", false, Moment.epoch()),
+    db => db.set_arrived("5/2", false, "gus", noon()),
   ) == rule
 }
 
@@ -203,7 +205,7 @@ test "a guest who has arrived or was canceled keeps their name" {
   for (id, has_arrived) in [("5/1", true), ("5/2", false)] {
     expect broken_rule("mo", :manager, db => {
       db.guest_names.put(id, renamed)
-      db.set_arrived(id, has_arrived, Moment.epoch())
+      db.set_arrived(id, has_arrived, "mo", noon())
     }) == rule
   }
 }
@@ -220,7 +222,7 @@ test "every guest has a name" {
 
 test "a guest who has arrived isn't canceled" {
   expect broken_rule("mo", :manager, db => {
-    db.set_arrived("5/2", false, Moment.epoch())
+    db.set_arrived("5/2", false, "mo", noon())
     force_cancel(edit db, "5/2")
   }) == canceling_rule
 }
@@ -234,11 +236,37 @@ test "a canceled guest stays canceled" {
 }
 
 test "only staff tick off a guest, on the guest's own day" {
-  (rule, now) = ("only staff tick off a guest, on the guest's own day", Moment.epoch())
-  expect broken_rule("gus", :attendant, db => db.set_arrived("5/1", true, now)) == ""
-  expect broken_rule("gus", :attendant, db => db.set_arrived(each("4/1", "6/1"), true, now)) == rule
-  expect broken_rule("bo", db => db.set_arrived("5/1", true, now)) == rule
-  expect broken_rule("bo", db => db.set_arrived("5/2", false, now)) == rule
+  (rule, now) = ("only staff tick off a guest, on the guest's own day", noon())
+  expect broken_rule("gus", :attendant, db => db.set_arrived("5/1", true, "gus", now)) == ""
+  expect broken_rule("gus", :attendant, db => db.set_arrived(each("4/1", "6/1"), true, "gus", now))
+    == rule
+  expect broken_rule("bo", db => db.set_arrived("5/1", true, "bo", now)) == rule
+  expect broken_rule("bo", db => db.set_arrived("5/2", false, "bo", now)) == rule
+}
+
+test "a tick that's taken back is recorded, with who did it and when" {
+  rule = "a tick that's taken back is recorded"
+  (by, at) = (each("gus", "mo"), each(noon(), noon() - 1h))
+  expect broken_rule("gus", :attendant, db => db.set_arrived("5/2", false, by, at))
+    == if by == "gus" and at == noon() { "" } else { rule }
+
+  expect broken_rule("gus", :attendant, db => {
+    _ = db.passes.update("5/2", pass => { pass.status = :expected })
+  }) == rule
+}
+
+test "a record of a tick taken back is never erased or made up" {
+  rule = "a record of a tick taken back is never erased or made up"
+  user_id = each("gus", "mo")
+  key: (Text, Text) = ("5/1", "gus")
+  var marked = sample_state()
+  marked.ticks_taken_back.put(key, noon() - 1h)
+  expect broken_rule(user_id, :manager, before: marked, db => db.ticks_taken_back.remove(key))
+    == rule
+  for before in [marked, sample_state()] {
+    expect broken_rule(user_id, :manager, before, db => db.ticks_taken_back.put(key, noon()))
+      == rule
+  }
 }
 
 test "an allowance that's in use isn't taken away" {
