@@ -55,6 +55,8 @@ The brief leaves these open. Each says what the app does for now.
 - Booking suggests a cheaper day if there's one within a week. The "best days" are the month's cheapest weekday and weekend day, and of equals the quietest.
 - Lowering the daily limit cancels nobody. A day that's over the new limit is full.
 - Closing a day cancels and refunds every guest who hasn't arrived. Their households see why in the app, until the day has passed or they book it again, and get no mail. Reopening the day doesn't book them again.
+- The manager's page for a day lists its ticks taken back, if there are any. It has a line for each guest and each person who did it, latest first, with when they last did and the guest's name and fate as they are now. A day that's no longer on the calendar keeps its page, at an address such as /days/2027-03-01.
+- A manager sees those guests marked on their household's list for the season. Unticking a guest who has no tick records nothing.
 - A tick can't be taken back on a closed day. A manager reopens the day, the tick is taken back, and closing the day again refunds the guest.
 - A guest whom an earlier release left on a closed day isn't refunded automatically. Their household can cancel them until the day ends, and a manager afterward.
 - Unused points don't carry over to the next season. The allowance does, including any points that a manager added.

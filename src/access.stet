@@ -165,3 +165,26 @@ pub fn guest_at_gate(db: State, user: User, id: Str, now: Moment) -> NamedPass {
   if not pass.status.counts() { fail calls.invalid("{guest.name} has been canceled.") }
   guest
 }
+
+// ## Ticks that were taken back
+
+// `by` is an account's id, and `at` is when they last took this guest's tick back.
+pub data Untick { guest: NamedPass, by: Text, at: Moment }
+
+// This includes guests who were canceled since, and those of earlier seasons.
+pub fn unticks_on(db: State, _manager: Staff, date: Date) -> List<Untick> {
+  var unticks = List<Untick>()
+  for (id, pass) in db.passes.all_with_key(it => it.date, date).to_list() {
+    for ((_, by), at) in db.ticks_taken_back.all().under(id).to_list() {
+      guest = with_name(db, private_rows.read_as(pass.household_id), id, pass)
+      unticks.push(Untick { guest, by, at })
+    }
+  }
+
+  unticks
+}
+
+// Whether this guest's tick was ever taken back, and the user may know it.
+pub fn sees_untick(db: State, user: User, guest: NamedPass) -> Bool {
+  may_manage(user) and db.ticks_taken_back.count_under(guest.id) > 0
+}

@@ -151,14 +151,17 @@ fn set_up_users(name: Str) -> Customer {
   moving_out = Server.people.set_standing(mover_id, Edit.of(home, newcomer))
   _ = user.send(party(9, "{name}friend {name}cousin"))
   _ = user.send(party(1, "{name}neighbor"))
-  attendant.send(ticking(user, "{name}neighbor"))
+  for has_arrived in [true, false, true] {
+    attendant.send(ticking(user, "{name}neighbor", has_arrived))
+  }
+
   _ = user.send(canceling(user, "{name}cousin"))
   Customer {
     people: [user],
     staff: [copy manager, copy attendant],
     staff_only: [
       "/_calls/closures/*", "/_calls/gate/*", "/_calls/people/*", "/_calls/households/*",
-      "/_calls/seasons/*",
+      "/_calls/seasons/*", "/_calls/guests/ticks_taken_back",
     ],
     refused: [(signed_out, "/_calls/account/me"), (attendant, not_for_attendants)],
     leavers: [

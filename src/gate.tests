@@ -2,13 +2,15 @@ import calls { ExportCall }
 import tasks
 import test_tabs { css }
 import server/scenarios { TestClient, becomes_true, kill, start, wait }
+import ../share/terms { Terms }
 import ./account { joined }
 import ./booking { party, points_left, refusal }
+import ./closures
 import ./guests { canceling, find_guest, renaming }
 import ./households { find_id, resident }
 import ./main { play }
 import ./people { id_of, invited }
-import ./seasons { march, open_pool }
+import ./seasons { change_terms, march, march_terms, open_pool }
 
 with scenarios
 
@@ -204,5 +206,72 @@ test "the manager sees that an attendant unticked and canceled her own guest" wi
     start([])
     expect lines_shown(manager) == ["Maya, Rivera, ann, 4:00 PM, Canceled"]
     expect is_marked(manager, "Rivera", "Maya") and not is_marked(manager, "Rivera", "Theo")
+  })
+}
+
+test "each person who took a tick back has one line, which only managers see" with test_tabs {
+  play(() => {
+    (manager, ann, bo) = manager_ann_and_bo()
+    _ = bo.send(party(1, "Zoe"))
+    for staff in [copy ann, copy ann, copy manager] {
+      tick_and_take_back(staff, bo, "Zoe")
+      wait(5m)
+    }
+
+    ann.send(ticking(bo, "Zoe"))
+    expect lines_shown(manager)
+      == ["Zoe, Chen, Pool manager, 10:10 AM, Arrived", "Zoe, Chen, ann, 10:05 AM, Arrived"]
+    expect is_marked(manager, "Chen", "Zoe")
+
+    for (outsider, address) in [(ann, "/gate"), (bo, "/guests")] {
+      expect outsider.send(Server.guests.ticks_taken_back(march(1))) fails e
+        and e.kind is :forbidden
+      tab = outsider.open_tab(address)
+      expect tab.screen().contains("Zoe") and not tab.screen().contains("taken back")
+      tab.visit("/days/2027-03-01")
+      expect not tab.received_text().contains("Pool manager")
+    }
+  })
+}
+
+test "taking back a tick that isn't there, or being refused, adds no line" with test_tabs {
+  play(() => {
+    (manager, ann, bo) = manager_ann_and_bo()
+    _ = bo.send(party(1, "Zoe Eli"))
+    ann.send(ticking(bo, "Eli", false))
+    ann.send(ticking(bo, "Zoe"))
+    manager.send(Server.closures.close(march(1), Seen.of(1), "Rain"))
+    expect refusal(ann, ticking(bo, "Zoe", false)).starts_with("Today is closed.")
+    expect lines_shown(manager).is_empty()
+  })
+}
+
+test "a line follows its guest through a new name and a closing, and outlasts the season"
+    with test_tabs {
+  play(() => {
+    (manager, ann, bo) = manager_ann_and_bo()
+    _ = bo.send(party(1, "Zoe"))
+    tick_and_take_back(ann, bo, "Zoe")
+    _ = bo.send(renaming(bo, "Zoe", "Noor"))
+    expect lines_shown(manager) == ["Noor, Chen, ann, 10:00 AM, Expected"]
+
+    manager.send(Server.closures.close(march(1), Seen.of(1), "Rain"))
+    expect manager.post_call(Server.people.withdraw(id_of(manager, "ann"))).status() == 409
+    wait(24h)
+    change_terms(manager, march_terms(last_day: 1))
+    manager.send(Server.seasons.start(Terms { ..march_terms(), opens: march(2) }))
+    expect lines_shown(manager) == ["Noor, Chen, ann, 10:00 AM, Day closed"]
+  })
+}
+
+test "if two people take a tick back at once, just one of them has a line" {
+  play(() => {
+    (manager, ann, bo) = manager_ann_and_bo()
+    _ = bo.send(party(1, "Zoe"))
+    ann.send(ticking(bo, "Zoe"))
+    (staff, call) = ([copy manager, ann], ticking(bo, "Zoe", false))
+    replies = simulate(only: [], () => tasks.map_index(2, i => staff[i].post_call(call)))
+    expect replies.all(reply => reply.status() == 200)
+    expect manager.send(Server.guests.ticks_taken_back(march(1))).size == 1
   })
 }

@@ -2,13 +2,13 @@
 import calls { Edit, Seen }
 import fields
 import time { Date }
-import server/backend { Now, Tx, User }
+import server/backend { Now, Staff, Tx, User }
 import server/private_rows { Private }
 import ./access { HouseholdKey, NamedPass }
 import ./account
 import ./booking
 import ./roles { Role }
-import ./state { Name, State }
+import ./state { Name, Pass, State }
 
 pub type Visit = expected | arrived | no_show | canceled | turned_away
 
@@ -21,6 +21,7 @@ pub data Guest {
   note: Text,
   may_change: Bool,
   is_booked_since_closing: Bool,
+  shows_tick_taken_back: Bool,  // only ever to a manager
 }
 
 pub Guest is fields.Fields
@@ -60,13 +61,6 @@ fn statement(db: State, user: User, key: HouseholdKey, now: Moment) -> Statement
 
 fn describe(db: State, user: User, named: NamedPass, today: Date) -> Guest {
   NamedPass { id, name, pass } = named
-  visit: Visit = match pass.status {
-    :expected => if pass.date < today { :no_show } else { :expected }
-    :arrived(_) => :arrived
-    :canceled(_) => :canceled
-    :turned_away(_) => :turned_away
-  }
-
   note = match pass.status {
     :canceled(by) => "Canceled by {account.name_of(db, by)}"
     :turned_away(reason) => Text(reason)
@@ -79,10 +73,20 @@ fn describe(db: State, user: User, named: NamedPass, today: Date) -> Guest {
     name,
     date: pass.date,
     points: pass.points,
-    visit,
+    visit: visit_of(pass, today),
     note,
     may_change,
     is_booked_since_closing: is_booked_since_closing(db, named),
+    shows_tick_taken_back: access.sees_untick(db, user, named),
+  }
+}
+
+fn visit_of(pass: Pass, today: Date) -> Visit {
+  match pass.status {
+    :expected => if pass.date < today { :no_show } else { :expected }
+    :arrived(_) => :arrived
+    :canceled(_) => :canceled
+    :turned_away(_) => :turned_away
   }
 }
 
@@ -92,6 +96,37 @@ fn is_booked_since_closing(db: State, guest: NamedPass) -> Bool {
   closing_id = db.last_closings.get((guest.pass.household_id, guest.pass.date))
     else return guest.pass.status is :expected
   guest.id > closing_id
+}
+
+// There's one for each guest and each person who took their tick back. `at` is when they last did.
+pub data TickTakenBack {
+  key id: Text,
+  name: Text,
+  household: Text,
+  by: Text,
+  at: Moment,
+  visit: Visit,
+}
+
+pub TickTakenBack is fields.Fields
+
+// The latest comes first.
+export query ticks_taken_back(
+  manager: Staff,
+  db: State,
+  now: Now,
+  date: Date,
+) -> List<TickTakenBack> {
+  today = db.season?.today(now) else return []
+  latest_first = access.unticks_on(db, manager, date).sorted_by(untick => untick.at).reversed()
+  latest_first.map(untick => TickTakenBack {
+    id: "{untick.guest.id}/{untick.by}",
+    name: untick.guest.name,
+    household: access.host_of(db, untick.guest),
+    by: account.name_of(db, untick.by),
+    at: untick.at,
+    visit: visit_of(untick.guest.pass, today),
+  })
 }
 
 // Who may rename or cancel a guest, as NOTES.md puts it.

@@ -24,6 +24,7 @@ claim never uses private_rows.read_as except [
   access.guest_to_change,
   access.guests_on,
   access.guest_at_gate,
+  access.unticks_on,
 ]
 
 fn main() {

@@ -2,12 +2,15 @@
 import time { Date }
 import ../../share/wording
 import ../../src/gate
+import ../../src/guests
 import ./closing { CloseDayDialog, ReopenButton }
 import ./layout { NoSeason, Shell }
 import ./roster { RosterView }
+import ./ticks_taken_back { TicksTakenBack }
 
 view DayScreen(date: Date) at "/days/{date}" in Shell {
   live listed = await Server.gate.roster(date)
+  live taken_back = await Server.guests.ticks_taken_back(date)
   var is_closing = false
 
   <title>{wording.day(date)}</title>
@@ -28,6 +31,9 @@ view DayScreen(date: Date) at "/days/{date}" in Shell {
       <CloseDayDialog roster={roster} on.close={@is_closing = false}/>
     }
     <RosterView roster={roster}/>
+    if not @taken_back.is_empty() {
+      <TicksTakenBack lines={@taken_back} time_zone={roster.time_zone}/>
+    }
   } else {
     <NoSeason/>
   }

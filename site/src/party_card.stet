@@ -35,7 +35,9 @@ view GuestRow(guest: Guest) {
     if @is_renaming {
       <RenameForm guest={guest} on.close={@is_renaming = false}/>
     } else {
-      <div>{guest.name}" "<small>"{wording.points(guest.points)} · {guest.note}"</small></div>
+      <div>
+        <MarkedName guest={guest}/>" "<small>"{wording.points(guest.points)} · {guest.note}"</small>
+      </div>
       if guest.may_change {
         <span class="row actions">
           <button
@@ -106,6 +108,13 @@ pub view CancelButton(party: List<Guest>) {
   >
     if party.size == 1 { "Cancel" } else { "Cancel all {party.size}" }
   </button>
+}
+
+pub view MarkedName(guest: Guest) {
+  <span>
+    {guest.name}
+    if guest.shows_tick_taken_back { " "<span class="badge warning">"Tick taken back"</span> }
+  </span>
 }
 
 pub view VisitBadge(visit: Visit) {

@@ -3,7 +3,7 @@ import icons { Icon }
 import locale
 import extra/data_table { DataTable }
 import ../../src/guests { Guest, Statement }
-import ./party_card { CancelButton, PartyCard, VisitBadge }
+import ./party_card { CancelButton, MarkedName, PartyCard, VisitBadge }
 
 fn is_upcoming(guest: Guest, statement: Statement) -> Bool {
   guest.visit is :expected or (guest.visit is :arrived and guest.date == statement.today)
@@ -45,7 +45,7 @@ pub view StatementView(statement: Statement) {
 
 view History(earlier: List<Guest>) {
   live columns = [
-    data_table.column("name", "Guest"),
+    data_table.column("name", "Guest", cell_class: "wrap"),
     data_table.column("date", "Day"),
     data_table.column("visit", "Visit"),
     data_table.column("note", "Note"),
@@ -57,6 +57,7 @@ view History(earlier: List<Guest>) {
   <DataTable table={@table} label="Past and canceled guests">
     view cell(guest, field) {
       match field {
+        "name" => <MarkedName guest={guest}/>
         "date" => "{locale.date(guest.date)}"
         "visit" => <VisitBadge visit={guest.visit}/>
         "points" if guest.visit is :canceled | :turned_away => <span class="muted">
