@@ -8,6 +8,7 @@ import ./booking { refusal }
 import ./guests { Chosen, Visit, renaming }
 import ./households { Details, find_id, resident }
 import ./main { play }
+import ./people { invited }
 import ./seasons { march, open_pool }
 import ./state { Name }
 
@@ -23,12 +24,18 @@ type DayOfMarch = Int where 1 <= it <= 2
 type NameIndex = Int where 0 <= it <= 5
 type PartySize = Int where 1 <= it <= 4
 
+table Gatekeeper | shown_as: Str {
+  manager        | "Pool manager"
+  attendant      | "gus"
+}
+
 // A u8 picks one of the guests so far.
 type Step =
   | book(Host, DayOfMarch, NameIndex, PartySize, is_price_stale: Bool)
   | cancel(Host, u8, u8?)
   | rename(Host, u8, NameIndex)
   | tick(u8, has_arrived: Bool)
+  | stray_tap(u8, Gatekeeper)
   | close(DayOfMarch)
   | reopen(DayOfMarch)
   | sleep
@@ -41,11 +48,13 @@ fn Row.has_place(self) -> Bool { @visit is :expected | :arrived | :no_show }
 
 type Pool {
   manager: TestClient,
+  attendant: TestClient,
   hosts: List<TestClient>,
   today: Int = 1,
   closed: Set<Int> = Set(),
   rows: List<Row> = [],
-  notices: Set<(Int, Int)> = Set(),  // by host and day
+  notices: Set<(Int, Int)> = Set(),          // by host and day
+  taken_back: List<(Int, Gatekeeper)> = [],  // by row, with the latest first
 }
 
 fn Pool.left(self, host: Int) -> Int {
@@ -103,13 +112,18 @@ fn Pool.rename(edit self, host: Host, i: Int, name: Name) {
   if is_allowed { @rows[i].name = name }
 }
 
-fn Pool.tick(edit self, i: Int, has_arrived: Bool) {
+fn Pool.tick(edit self, i: Int, has_arrived: Bool, by: Gatekeeper) {
   row = copy @rows[i]
   is_allowed = row.day == @today and row.has_place() and (has_arrived or not @closed.has(row.day))
-  saved = attempt(@manager, Server.gate.set_arrived(row.id, Seen.of(Text(row.name)), has_arrived))
+  staff = if by is :manager { @manager } else { @attendant }
+  saved = attempt(staff, Server.gate.set_arrived(row.id, Seen.of(Text(row.name)), has_arrived))
   expect (saved is not none) == is_allowed
-  if is_allowed {
-    @rows[i].visit = if has_arrived { :arrived } else { :expected }
+  if not is_allowed { return }
+
+  @rows[i].visit = if has_arrived { :arrived } else { :expected }
+  if row.visit is :arrived and not has_arrived {
+    @taken_back.retain(line => line != (i, by))
+    @taken_back.insert(0, (i, by))
   }
 }
 
@@ -139,7 +153,10 @@ fn Pool.take_step(edit self, step: Step) {
     :cancel(host, one, none) => @cancel(host, [one % count])
     :cancel(host, one, some(other)) => @cancel(host, [one % count, other % count])
     :rename(host, pick, name) => @rename(host, pick % count, first_names[name])
-    :tick(pick, has_arrived) => @tick(pick % count, has_arrived)
+    :tick(pick, has_arrived) => @tick(pick % count, has_arrived, :manager)
+    :stray_tap(pick, by) => {
+      for has_arrived in [true, false] { @tick(pick % count, has_arrived, by) }
+    }
     :close(day) => @close(day)
     :reopen(day) => {
       @manager.send(Server.closures.reopen(march(day), Seen.of("Rain")))
@@ -162,6 +179,8 @@ fn Pool.expect_same_lists(self) {
     expect @rows.filter(row => row.host == host) == ours.guests.map(it => {
       Row { id: it.id, host, day: it.date.day, name: it.name, points: it.points, visit: it.visit }
     })
+
+    expect not ours.guests.any(it => it.shows_tick_taken_back)
   }
 
   season = @manager.send(Server.calendar.season()) else panic("the season has started")
@@ -171,6 +190,12 @@ fn Pool.expect_same_lists(self) {
     roster = @manager.send(Server.gate.roster(march(day))) else panic("the season has started")
     expect roster.entries.map(it => "{it.name} {it.household} {it.arrived_at is not none}")
       == @on(day).map(row => "{row.name} House {row.host} {row.visit is :arrived}")
+
+    lines = @manager.send(Server.guests.ticks_taken_back(march(day)))
+    expect lines.map(it => "{it.name} {it.household} {it.by} {it.visit.name}")
+      == @taken_back.filter(((i, _)) => @rows[i].day == day).map(((i, by)) => {
+        "{@rows[i].name} House {@rows[i].host} {by.shown_as} {@rows[i].visit.name}"
+      })
   }
 }
 
@@ -182,6 +207,7 @@ const opening: List<Step> = [
 fn Pool.new() -> Pool {
   Pool {
     manager: open_pool(),
+    attendant: invited("gus", :attendant).0,
     hosts: [resident("ann", "House 0", allowance), resident("bo", "House 1", allowance)],
   }
 }
@@ -207,6 +233,14 @@ test "it agrees on a day that fills, closes and reopens" {
     :book(0, 1, 2, 1, false), :cancel(1, 2, 7), :rename(1, 3, 0), :close(1), :tick(0, false),
     :tick(0, true), :reopen(1), :tick(0, false), :book(0, 1, 1, 4, false), :sleep, :cancel(0, 4, 0),
     :tick(4, true),
+  ])
+}
+
+test "it agrees on ticks that are taken back, whatever becomes of the guests" {
+  compare([
+    :stray_tap(0, :attendant), :stray_tap(1, :manager), :stray_tap(0, :manager),
+    :stray_tap(0, :attendant), :stray_tap(2, :attendant), :stray_tap(4, :attendant),
+    :cancel(0, 1, none), :rename(0, 0, 5), :tick(2, true), :sleep,
   ])
 }
 
