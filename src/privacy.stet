@@ -1,9 +1,10 @@
-// Proves that no query tells a user another household's allowance, or the name of a guest whom they
-// may not see. Nothing calls this code. Add a function for each new query that isn't just for
-// managers.
+// Proves that no query tells a user another household's allowance, the name of a guest whom they
+// may not see, or of a tick that was taken back. Nothing calls this code. Add a function for each
+// new query that isn't just for managers, and put it in the last one too.
 import time { Date }
 import server/backend { Now, User }
 import server/private_rows { Private }
+import server/store
 import ./account
 import ./calendar
 import ./gate
@@ -105,4 +106,38 @@ pub fn of_household_keeps_secrets(
   change_unseen(edit db, user, now, secret)
   after = outcome(() => guests.of_household(user, db, now, id))
   proof_only(identical(before, after))
+}
+
+// Anyone but a manager gets the same replies, whichever ticks have been taken back.
+pub fn queries_hide_ticks_taken_back(
+  edit db: State,
+  user: User,
+  now: Now,
+  take others: store.Table<(Text, Text), Moment>,
+  date: Date?,
+  id: Text,
+) -> ProofOnly<Bool> fails nothing {
+  claim result
+
+  if user.role >= Role.manager.rank() { return proof_only(true) }
+
+  me = outcome(() => account.me(user, db))
+  season = outcome(() => calendar.season(user, db, now))
+  roster = outcome(() => gate.roster(user, db, now, date))
+  ours = outcome(() => guests.ours(user, db, now))
+  of_household = outcome(() => guests.of_household(user, db, now, id))
+
+  db.ticks_taken_back = others
+  me_after = outcome(() => account.me(user, db))
+  season_after = outcome(() => calendar.season(user, db, now))
+  roster_after = outcome(() => gate.roster(user, db, now, date))
+  ours_after = outcome(() => guests.ours(user, db, now))
+  of_household_after = outcome(() => guests.of_household(user, db, now, id))
+  proof_only(
+    identical(me, me_after)
+      and identical(season, season_after)
+      and identical(roster, roster_after)
+      and identical(ours, ours_after)
+      and identical(of_household, of_household_after)
+  )
 }

@@ -104,7 +104,7 @@ pub type State {
   pub readonly passes: store.Table<Text, Pass, store.InMemory, PassIndexes> = store.Table(),
 
   // By pass id and account id: when that person last took back that guest's tick.
-  pub readonly ticks_taken_back: store.Table<(Text, Text), Moment> = store.Table(),
+  pub ticks_taken_back: store.Table<(Text, Text), Moment> = store.Table(),
 
   // These two total the passes that count, as the invariants in rules.stet say.
   pub readonly headcounts: store.Table<time.DayNumber, Headcount> = store.Table(),
