@@ -5,7 +5,7 @@ import ./main { play }
 import ./people
 import ./reset
 import ./roles { Role }
-import ./households
+import ./households { find_id }
 
 // Returns someone whom the manager has invited, and their account's id.
 pub fn invited(name: Str, role: Role = :member, household_id: Text? = none) -> (TestClient, Text) {
@@ -102,5 +102,35 @@ test "a manager can join a household that exists, but can't change their own rol
     chen = Standing { ..saved, household_id: manager.send(Server.households.list())[0].id }
     _ = manager.send(Server.people.set_standing(id, Edit.of(saved, chen)))
     expect manager.send(Server.people.list())[0].household == "Chen"
+  })
+}
+
+// ## Second invitations
+
+// Invites Gus to the Chen household, and returns the manager.
+fn invite_gus(role: Role = :attendant) -> TestClient {
+  (manager, since) = (signed_in("admin"), checkpoint())
+  manager.send(Server.households.add("Chen", 30))
+  standing = Standing { role, household_id: find_id("Chen") }
+  manager.send(Server.people.invite("Gus", "gus@example.com", standing))
+  _ = mailed_code("gus", since)
+  manager
+}
+
+fn gus_as_listed(manager: TestClient) -> Text {
+  everyone = manager.send(Server.people.list())
+  gus = everyone.first_where(it => it.email == "gus@example.com") else return "not listed"
+  "{gus.name}, {gus.household}, {gus.standing.role.name}, {gus.status.name}"
+}
+
+test "inviting someone a second time leaves their household and role" with scenarios, test_tabs {
+  play(() => {
+    manager = invite_gus()
+    office = manager.open_tab("/people")
+    office.click("Invite someone")
+    office.type("Their name", "Gus")
+    office.type("Their email", "GUS@example.com")
+    office.click("Invite")
+    expect gus_as_listed(manager) == "Gus, Chen, attendant, invited"
   })
 }
