@@ -134,3 +134,31 @@ test "inviting someone a second time leaves their household and role" with scena
     expect gus_as_listed(manager) == "Gus, Chen, attendant, invited"
   })
 }
+
+test "an invitation changes nobody who is already listed, and sends them no mail" with scenarios {
+  set_time_limit(2m)
+  (role, status) = (each(Role.all), each(Status.invited, Status.active, Status.disabled))
+  play(() => {
+    before = checkpoint()
+    manager = invite_gus(role)
+    if status is :active {
+      anonymous().send(Server.reset.set_password(mailed_code("gus", before), "a-password"))
+    }
+
+    if status is :disabled {
+      manager.send(Server.people.set_disabled(id_of(manager, "gus"), true))
+    }
+
+    (everyone, since) = (manager.send(Server.people.list()), checkpoint())
+    for email in ["gus@example.com", "Gus@EXAMPLE.com", " gus@example.com "] {
+      for offered in Role.all {
+        inviting = Server.people.invite("Angus", email, Standing { ..newcomer, role: offered })
+        expect 400 <= manager.post_call(inviting).status() < 500
+        expect manager.send(Server.people.list()) == everyone
+      }
+    }
+
+    scenarios.wait(1m)
+    expect since.outgoing_calls("MAIL").is_empty()
+  })
+}
