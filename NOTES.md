@@ -1,9 +1,7 @@
 # Notes
 
 ## Open questions
-The brief leaves these open. Each says what the app does for now.
-
-- **Should inviting someone again keep their household and role?** It doesn't. It saves what the form says, which starts as no household and Member, and it's the only way to send a new invitation. A Resend button would keep them.
+There are none.
 
 ## Rules that must always hold
 
@@ -14,6 +12,7 @@ The brief leaves these open. Each says what the app does for now.
 - **A gate attendant** sees today's guests and whose guests they are, and ticks off arrivals. They see no other day's names, and nobody's points.
 - **A manager** sets the season, the daily limit, the steps and each allowance, closes days, and decides who is in which household and who has which role. They see every household's guests, can cancel them, and can work the gate. They can't book for a household that they aren't in, though they can put themselves in any.
 - An attendant or a manager can be in a household too, and is then one of its members.
+- Sending an invitation again never changes anyone's name, household or role.
 
 ### Points
 - Nobody is charged more points than their screen showed.
@@ -62,5 +61,6 @@ The brief leaves these open. Each says what the app does for now.
 - Unused points don't carry over to the next season. The allowance does, including any points that a manager added.
 - A manager can end a season early by moving its last day into the past, if no guest is left out. Starting the next renews every allowance, and can't be undone.
 - No two households have the same name. One can be removed only if it has no members and has never booked.
+- An address that's already invited can't be invited again, whatever its capitals. A manager chooses "Send the invitation again", which mails a new link and ends the old one. That's refused once the person has accepted or the invitation is withdrawn, and while they're disabled.
 - Guests and points belong to the household, and stay there if the person who booked them leaves it.
 - A season is at most 366 days long. A day takes at most 1,000 guests and 5 steps, a guest costs at most 100 points, and an allowance is at most 100,000.

@@ -75,7 +75,7 @@ fn status_of(member: members.Member, standing: Standing) -> Status {
   if standing.role is :member and standing.household_id is none { :waiting } else { :active }
 }
 
-// Adds a member, and mails them a link. Until they've used it, inviting them again sends a new one.
+// Adds a member, and mails them a link.
 // Checking the mail settings needs a port, which a transaction can't use. So this returns `After`,
 // and Invitation's `save` is the transaction.
 export mutation invite(
@@ -92,10 +92,44 @@ data Invitation { name: UserName, email: Text, standing: Standing }
 
 Invitation is backend.Change {
   fn save(self, staff: Staff, edit db: State, edit tx: Tx) {
+    if tx.members.by_name(@email) is some(earlier) and earlier.invited {
+      step = if earlier.disabled { "Enable them, and choose" } else { "Choose" }
+      fail calls.invalid(
+        "That address is already invited. {step} “Send the invitation again” in their row's menu.",
+        field: "email",
+      )
+    }
+
     member = password_reset.invite(edit tx, @email, members.as_staff(staff), database)
     members.set_role(edit tx, member.id, @standing.role.rank(), members.as_staff(staff), database)
     db.names.put(member.id, @name)
     set_household(edit db, staff, member.id, @standing.household_id)
+  }
+}
+
+// Mails a new link to someone who hasn't accepted, which ends their old one.
+export mutation invite_again(_: Staff, id: Text) -> After<Reminder, ()> {
+  account_mail.check_can_send()
+  After(Reminder { id })
+}
+
+data Reminder { id: Text }
+
+Reminder is backend.Change {
+  fn save(self, _: Staff, edit db: State, edit tx: Tx) {
+    claim identical(db, old db)
+    claim members.set_role never called
+
+    member = tx.members.get(@id) else fail calls.not_found("That invitation has been withdrawn.")
+    if not member.invited {
+      fail calls.invalid("They've already accepted their invitation.")
+    }
+
+    if member.disabled {
+      fail calls.invalid("They're disabled, so enable them first.")
+    }
+
+    password_reset.queue_code(edit tx, @id, database)
   }
 }
 

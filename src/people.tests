@@ -1,6 +1,8 @@
+import tasks
 import test_tabs { css, open_tab }
 import server/scenarios { TestClient, anonymous, checkpoint }
 import ./account { join_by_form, mailed_code, signed_in }
+import ./booking { refusal }
 import ./main { play }
 import ./people
 import ./reset
@@ -132,6 +134,68 @@ test "inviting someone a second time leaves their household and role" with scena
     office.type("Their email", "GUS@example.com")
     office.click("Invite")
     expect gus_as_listed(manager) == "Gus, Chen, attendant, invited"
+    expect office.has_text(css("dialog"), "already invited. Choose “Send the invitation again”")
+  })
+}
+
+test "sending an invitation again mails a new link, and changes nothing else"
+    with scenarios, test_tabs {
+  (role, age) = (each(Role.all), each(0s, 192h))  // A link lasts a week.
+  play(() => {
+    start = checkpoint()
+    manager = invite_gus(role)
+    old_code = mailed_code("gus", start)
+    scenarios.wait(age)
+
+    (office, since) = (signed_in("admin").open_tab("/people"), checkpoint())
+    office.click("Change gus@example.com")
+    office.click("Send the invitation again")
+    expect office.is_visible("A new link is on its way to gus@example.com.")
+    code = mailed_code("gus", since)
+    expect since.outgoing_calls("MAIL") is [mail] and mail.contains("being invited")
+    expect anonymous().send(Server.reset.set_password(old_code, "a-password")) fails _
+    anonymous().send(Server.reset.set_password(code, "a-password"))
+    expect gus_as_listed(manager) == "Gus, Chen, {role.name}, active"
+    expect refusal(manager, Server.people.invite_again(id_of(manager, "gus")))
+      == "They've already accepted their invitation."
+  })
+}
+
+test "only a manager sends an invitation again, and only while it stands" with scenarios {
+  play(() => {
+    (manager, outsiders) = (invite_gus(), [invited("ann", :attendant).0, invited("bo").0])
+    (id, since) = (id_of(manager, "gus"), checkpoint())
+    again = Server.people.invite_again(id)
+    for outsider in outsiders { expect outsider.send(again) fails e and e.kind is :forbidden }
+
+    manager.send(Server.people.set_disabled(id, true))
+    expect refusal(manager, again) == "They're disabled, so enable them first."
+    expect refusal(manager, Server.people.invite("Gus", "gus@example.com", newcomer))
+      .contains("Enable them")
+
+    manager.send(Server.people.set_disabled(id, false))
+    manager.send(Server.people.withdraw(id))
+    expect refusal(manager, again) == "That invitation has been withdrawn."
+    scenarios.wait(1m)
+    expect since.outgoing_calls("MAIL").is_empty()
+
+    _ = invited("gus")
+    expect gus_as_listed(manager) == "gus, , member, waiting"
+  })
+}
+
+test "of two invitations that race for one address, just one is saved" with scenarios {
+  play(() => {
+    (manager, offered) = (signed_in("admin"), [Role.member, Role.attendant])
+    invitations = offered.map(role => Server.people.invite("Gus", "gus@example.com", Standing {
+      ..newcomer,
+      role,
+    }))
+
+    replies = simulate(only: [], () => tasks.map_index(2, i => manager.post_call(invitations[i])))
+    expect replies.count(reply => reply.status() == 200) == 1
+    winner = if replies[0].status() == 200 { "member" } else { "attendant" }
+    expect gus_as_listed(manager) == "Gus, , {winner}, invited"
   })
 }
 

@@ -2,6 +2,7 @@
 import icons { Icon }
 import extra/data_table { DataTable }
 import widgets/menus
+import widgets/toasts
 import ../../src/people { Person }
 import ./layout { Shell }
 import ./people_forms { InviteDialog, StandingDialog }
@@ -68,6 +69,14 @@ view PersonMenu(person: Person, on.edit) {
       </menus.MenuItem>
     }
     if person.status is :invited {
+      <menus.MenuItem
+        on.click={
+          await Server.people.invite_again(person.id)
+          toasts.show("A new link is on its way to {person.email}.", kind: :success)
+        }
+      >
+        "Send the invitation again"
+      </menus.MenuItem>
       <menus.MenuItem on.click={await Server.people.withdraw(person.id)}>
         "Withdraw the invitation"
       </menus.MenuItem>
