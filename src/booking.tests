@@ -94,6 +94,25 @@ test "a guest isn't booked twice because a phone curls the apostrophe" {
   })
 }
 
+test "a party with a name that can't be read is refused whole, and any script is welcome" {
+  play(() => {
+    _ = open_pool()
+    bo = resident("bo", "Chen")
+    for blank in ["\u{2800}", "\u{3164}", "\u{200b}\u{ad} \u{2060}"] {
+      expect refusal(bo, Server.booking.book(march(1), ["Zoe", blank], 9))
+        == "Guest 2's name needs a letter or a digit that can be seen."
+    }
+
+    for broken in ["A\nB", "A\u{0}B"] {
+      expect refusal(bo, Server.booking.book(march(1), ["Zoe", broken], 9))
+        == "Guest 2's name can't hold a line break or another control character."
+    }
+
+    expect points_left(bo) == 30
+    expect bo.send(party(1, "李 D’Arcy علی\u{200c}رضا")) == 3
+  })
+}
+
 test "only someone in a household can book" {
   play(() => {
     for outsider in [open_pool(), joined("mal"), invited("gus", :attendant).0] {
