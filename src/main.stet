@@ -18,13 +18,14 @@ import ./privacy
 import ./routes
 import ./state { database }
 
-// These are the only ways to a guest's name.
+// These are the only ways to a guest's name. The rules only test it, and can't show it to anyone.
 claim never uses private_rows.read_as except [
   access.guests_of,
   access.guest_to_change,
   access.guests_on,
   access.guest_at_gate,
   access.unticks_on,
+  state.State.rules,
 ]
 
 fn main() {

@@ -98,6 +98,9 @@ pub State is saved_state.Stored {
     )
     proved require kept_names
 
+    kept_readable = tx.keeps_rule("a new name can be read", new_names_are_readable(before, after))
+    proved require kept_readable
+
     kept_trace =
       tx.keeps_rule("a tick that's taken back is recorded", unticks_are_recorded(before, after, tx))
     proved require kept_trace

@@ -13,7 +13,7 @@ import server/store
 import ../share/pricing { Headcount, Price, guest_by_guest }
 import ../share/terms { Terms }
 import ./roles { Role }
-import ./spelling { name_key }
+import ./spelling { is_readable, name_key }
 
 // A form shows the message that follows each `where`.
 pub type Name = Text
