@@ -45,6 +45,8 @@ There are none.
 - An open booking sheet remembers the last price that was accepted, even while its day is full, closed or out of season, and asks before it goes above that.
 - Names that are typed in the booking sheet follow it from day to day, but don't survive a reload.
 - A party is booked whole or not at all, and every guest needs a name.
+- A guest's or a household's new name needs one visible letter or decimal digit, of any script. It may hold no line break, including U+2028 and U+2029, and no other control character but a tab. Otherwise the whole request is refused, with the reason.
+- A name that's already saved needn't meet that rule until it's changed, and stops nothing else from being done for that guest or household.
 - A household can't have the same name twice on one day, so two parents can't both book Grandma.
 - Two names are the same if they differ only in capitals, spacing, invisible characters or the shape of an apostrophe. Accents count.
 - A household can rename a guest, or swap them for another, at the same price until they arrive or their day ends. The server also lets a manager rename one who never came, though the page has no button for it.

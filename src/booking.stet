@@ -4,7 +4,7 @@ import time { Date }
 import server/backend { Tx, User }
 import ../share/wording
 import ./access
-import ./spelling { name_key }
+import ./spelling { check_readable, is_readable, name_key }
 import ./state { Name, Refusal, State }
 
 pub type GuestName = Name
@@ -29,6 +29,7 @@ export mutation book(
 
   household = access.own_household(db, user)
   if names.is_empty() { fail calls.invalid("Name at least one guest.") }
+  for i, name in names { check_readable(name, "Guest {i + 1}'s name") }
   check_names_are_new(access.guests_of(db, household), date, names)
   db.book(edit tx, date, names, points_shown) catch refusal { fail explain(refusal, date) }
 }
@@ -44,6 +45,7 @@ spec fn is_good_party(
   db.memberships.row(user_id) is some(payer)
     and db.season is some(season)
     and names.size > 0
+    and names.all(name => is_readable(name))
     and are_new(db, payer, season.number, date, names)
     and db.can_take(season, payer, now, date, names.size, points_shown)
 }

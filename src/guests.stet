@@ -8,6 +8,7 @@ import ./access { HouseholdKey, NamedPass }
 import ./account
 import ./booking
 import ./roles { Role }
+import ./spelling { check_readable, is_readable }
 import ./state { Name, Pass, State }
 
 pub type Visit = expected | arrived | no_show | canceled | turned_away
@@ -149,12 +150,14 @@ export mutation rename(
   claim if succeeds {
     is_theirs_to_change(old db, user, id, old tx.now)
       and db.guest_name(id) == result
+      and (is_readable(result) or (old db).guest_name(id) == result)
       and db.guest_names.differs_only_at((old db).guest_names, id)
       and identical(db.passes, (old db).passes)
   }
 
   guest = access.guest_to_change(db, user, id, tx.now)
   name = edited.over(guest.name)
+  if name != guest.name { check_readable(name, "A guest's name") }
   key = access.household_key(db, user, guest.pass.household_id)
   others = access.guests_of(db, key).filter(other => other.id != id)
   booking.check_names_are_new(others, guest.pass.date, [name])

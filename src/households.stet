@@ -6,7 +6,7 @@ import server/backend { Staff, Tx }
 import ../share/wording
 import ./access
 import ./account
-import ./spelling { name_key }
+import ./spelling { check_readable, name_key }
 import ./state { Points, Household, Name, State }
 
 pub data Details { name: Name, allowance: Points }
@@ -53,10 +53,11 @@ export mutation add(_manager: Staff, edit db: State, edit tx: Tx, names: Text, a
     fail calls.invalid("Enter at least one name.", field: "names")
   }
 
-  for line in names.lines() {
+  for i, line in names.lines() {
     if line.is_blank() { continue }
     name = Name.of(unicode.trim(line))
       else fail calls.invalid("Keep each name to 100 characters.", field: "names")
+    check_readable(name, "The name on line {i + 1}")
 
     id = tx.new_id()
     household = Household { name, allowance }
@@ -66,7 +67,10 @@ export mutation add(_manager: Staff, edit db: State, edit tx: Tx, names: Text, a
 }
 
 export mutation change(manager: Staff, edit db: State, id: Text, edited: Edit<Details>) -> Details {
-  details = edited.over(Details(access.household(db, manager, id)))
+  saved = access.household(db, manager, id)
+  details = edited.over(Details(saved))
+  if details.name != saved.name { check_readable(details.name, "A household's name") }
+
   spent = db.spent_this_season(id)
   if details.allowance < spent {
     fail calls.invalid(

@@ -1,10 +1,10 @@
 // Plays generated steps on the server and on a plain list of guests, which is written from NOTES.md
 // and shares no code with the server. Unlike a proof, this notices a call that panics, and a guest
-// who is saved or listed wrongly. The last test is of another rule that spans several routes.
+// who is saved or listed wrongly. The last tests are of other rules that span several routes.
 import calls { Edit, ExportCall, Seen }
 import test_tabs { css }
 import server/scenarios { TestClient, wait }
-import ./booking { refusal }
+import ./booking { party, refusal }
 import ./guests { Chosen, Visit, renaming }
 import ./households { Details, find_id, resident }
 import ./main { play }
@@ -316,5 +316,27 @@ test "no route takes a name twice, however it's typed" (first: Spelling, second:
       Edit.of(Details { name: "Rivera", allowance: 30 }, Details { name: again, allowance: 30 })
     expect refusal(manager, Server.households.add(again, 30)).contains("both be called")
     expect refusal(manager, Server.households.change(id, edited)).contains("both be called")
+  })
+}
+
+// ## Names that can't be read
+
+test "no guest is renamed to a name that can't be read, and no household gets one" {
+  play(() => {
+    (manager, bo) = (open_pool(), resident("bo", "Chen"))
+    _ = bo.send(party(1, "Zoe"))
+    chen = copy manager.send(Server.households.list())[0]
+    for (name, why) in [("\u{2800}", "be seen"), ("\u{3164}", "be seen"), ("A\nB", "line break")] {
+      edited = Edit.of(chen.details, Details { name, allowance: 30 })
+      expect refusal(bo, renaming(bo, "Zoe", name)).contains(why)
+      expect refusal(manager, Server.households.change(chen.id, edited)).contains(why)
+    }
+
+    for name in ["\u{2800}", "A\u{0}B", "A\rB"] {
+      expect refusal(manager, Server.households.add("Okafor\n\n{name}", 30))
+        .starts_with("The name on line 3")
+    }
+
+    expect manager.send(Server.households.list()) == [chen]
   })
 }

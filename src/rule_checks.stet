@@ -93,13 +93,16 @@ inline fn guests_have_names(before: State, after: State) -> Bool {
   })
 }
 
-inline fn new_names_are_readable(before: State, after: State) -> Bool {
+inline fn household_names_are_readable(before: State, after: State) -> Bool {
   after.households.all_new_values(before.households, it => it.name, name => is_readable(name))
-    and after.guest_names.all_new_values(
-      before.guest_names,
-      stored => stored.read(private_rows.read_as(stored.owner))?.name,
-      found => found is some(name) and is_readable(name),
-    )
+}
+
+fn guest_names_are_readable(before: State, after: State) -> Bool {
+  after.guest_names.all_new_values(
+    before.guest_names,
+    stored => stored.read(private_rows.read_as(stored.owner))?.name,
+    found => found is some(name) and is_readable(name),
+  )
 }
 
 fn household_names_differ(before: State, after: State) -> Bool {

@@ -98,7 +98,10 @@ pub State is saved_state.Stored {
     )
     proved require kept_names
 
-    kept_readable = tx.keeps_rule("a new name can be read", new_names_are_readable(before, after))
+    kept_readable = tx.keeps_rule(
+      "a household's new name can be read",
+      household_names_are_readable(before, after),
+    )
     proved require kept_readable
 
     kept_trace =
@@ -112,6 +115,7 @@ pub State is saved_state.Stored {
     proved require kept_record
 
     tx.guard_rule("only a manager names someone else", may_name_people(before, after, tx))
+    tx.guard_rule("a guest's new name can be read", guest_names_are_readable(before, after))
     tx.guard_rule("no two households have the same name", household_names_differ(before, after))
     tx.guard_rule("a household's list can't grow without end", lists_are_bounded(before, after))
   }

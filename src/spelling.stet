@@ -1,4 +1,5 @@
 // What a new name needs, and when two names count as the same, for guests and for households.
+import calls
 import unicode
 
 // Names have the same key if they differ only in case, spacing, invisible characters or the shape
@@ -15,6 +16,19 @@ pub fn name_key(name: Str) -> Text {
 
 // This isn't part of the type Name, since earlier releases saved names that it would refuse.
 pub fn is_readable(name: Str) -> Bool { has_letter_or_digit(name) and not has_control(name) }
+
+// `subject` begins the refusal, which can't quote a name that nobody can see.
+pub fn check_readable(name: Str, subject: Str) {
+  claim succeeds == is_readable(name)
+
+  if has_control(name) {
+    fail calls.invalid("{subject} can't hold a line break or another control character.")
+  }
+
+  if not has_letter_or_digit(name) {
+    fail calls.invalid("{subject} needs a letter or a digit that can be seen.")
+  }
+}
 
 // A few letters are drawn as nothing: the Hangul fillers, which are ignorable, and two hieroglyphs.
 fn has_letter_or_digit(name: Str) -> Bool {

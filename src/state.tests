@@ -210,6 +210,20 @@ test "a guest who has arrived or was canceled keeps their name" {
   }
 }
 
+test "a new name can be read, and a saved one needn't be" {
+  name: Name = each("\u{2800}", "A\nB")
+  (guest, household) = (Private("chen", Guest { name }), Household { name, allowance: 50 })
+  expect broken_rule("bo", db => db.guest_names.put("5/1", guest))
+    == "a guest's new name can be read"
+  expect broken_rule("mo", :manager, db => db.households.put(each("chen", "new"), household))
+    == "a household's new name can be read"
+
+  var older = sample_state()
+  older.households.put("chen", Household { name, allowance: 40 })
+  expect broken_rule("mo", :manager, before: older, db => db.households.put("chen", household))
+    == ""
+}
+
 test "every guest has a name" {
   expect broken_rule("bo", db => {
     force_pass(edit db, "chen", 7, 1)
