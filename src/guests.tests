@@ -5,10 +5,10 @@ import test_tabs { css }
 import server/scenarios { TestClient, kill, start, wait }
 import ../share/pricing { Pricing }
 import ../share/terms { Terms }
-import ./account { joined }
+import ./account { joined, signed_in }
 import ./booking { party, points_left, refusal }
 import ./gate
-import ./households { resident }
+import ./households { find_id, resident }
 import ./main { play }
 import ./people { invited }
 import ./seasons { change_terms, march, march_terms, open_pool }
@@ -133,6 +133,53 @@ test "an old screen can't cancel a guest who has been swapped for another" {
     _ = ann.send(renaming(ann, "Al", "Grandma"))
     expect ann.send(stale) fails e and e.code == "changed_elsewhere"
     expect points_left(ann) == 29
+  })
+}
+
+// ## Names that an earlier release took
+
+// A scene saved these before names had to be readable. Bo is a Chen, and has a guest today who is
+// named U+2800 and cost 1 point. One other household is named U+3164, and one has a line break.
+const older_log: [u8] = embed "../test/older_data/state.0"
+const older_spare_log: [u8] = embed "../test/older_data/state.1"
+const older_repeats: [u8] = embed "../test/older_data/state.repeats"
+
+fn play_on_older_data(scene: fn()) {
+  files: [(Str, [u8])] = [
+    ("data/state.0", older_log),
+    ("data/state.1", older_spare_log),
+    ("data/state.repeats", older_repeats),
+  ]
+
+  play(files: files, scene)
+}
+
+test "a guest who was saved with a blank name can be ticked off, renamed or canceled" {
+  new_name: Name = each("\u{2800}", "Noor")
+  play_on_older_data(() => {
+    (manager, bo) = (signed_in("admin"), signed_in("bo"))
+    expect bo.send(party(1, "Zoe")) == 1
+    manager.send(gate.ticking(bo, "\u{2800}"))
+    expect bo.send(Server.guests.ours()).guests[0].visit is :arrived
+    manager.send(gate.ticking(bo, "\u{2800}", false))
+    expect bo.send(renaming(bo, "\u{2800}", new_name)) == new_name
+    expect bo.send(canceling(bo, new_name)) == 1 and points_left(bo) == 29
+  })
+}
+
+test "a household that was saved with such a name keeps it when its allowance changes"
+    with test_tabs {
+  play_on_older_data(() => {
+    manager = signed_in("admin")
+    for name in ["\u{3164}", "Rivera\nElm St"] {
+      id = find_id(name) else panic("the older data has this household")
+      tab = manager.open_tab("/households/{id}")
+      tab.click("Edit household")
+      tab.type("Points for the season", "45")
+      tab.click("Save")
+      saved = manager.send(Server.households.one(id)).details
+      expect saved.name == name and saved.allowance == 45
+    }
   })
 }
 
