@@ -1,6 +1,6 @@
 // In these scenes, a day's places cost 1, 1, 1, 2, 2, 2, 5 and 5.
 import calls { Seen }
-import test_tabs { css }
+import test_tabs { BoundingBox, BrowserTab, css }
 import server/scenarios { becomes_true, wait }
 import ./account { joined, signed_in }
 import ./booking { party }
@@ -157,5 +157,40 @@ test "a new pool tells its manager what to do first" with test_tabs {
     _ = joined("ann")
     expect signed_in("admin").open_tab("/").texts(css(".alert a"))
       == ["start a season", "add the households", "1 person is waiting for a household."]
+  })
+}
+
+// ## Layout
+
+fn is_inside(inner: BoundingBox, outer: BoundingBox) -> Bool {
+  outer.x <= inner.x
+    and inner.x + inner.width <= outer.x + outer.width
+    and outer.y <= inner.y
+    and inner.y + inner.height <= outer.y + outer.height
+}
+
+// Each text is whole, stays inside its day, and is clear of the water.
+fn expect_legible_days(tab: BrowserTab, width: Int) {
+  tab.resize(width, 900)
+  texts = css(".days :is(.date, .own, strong, small):not(:empty)")
+  expect not tab.overflows_horizontally(texts) and not tab.overflows_horizontally(css("html"))
+
+  (days, waters) = (tab.bounding_boxes(css(".days li")), tab.bounding_boxes(css(".days .water")))
+  for text in tab.bounding_boxes(texts) {
+    expect days.any(day => is_inside(text, day))
+    expect not waters.any(water => water.overlaps(text))
+  }
+}
+
+test "no day's text is cut short, or has the water's edge through it" with test_tabs {
+  set_time_limit(2m)
+  play(() => {
+    _ = open_pool(last_day: 31)
+    (ann, bo) = (resident("ann", "Rivera"), resident("bo", "Chen"))
+    _ = bo.send(party(17, "A B"))
+    _ = bo.send(party(20, "A B C D E"))
+    tab = ann.open_tab("/book")
+    expect tab.texts(css(".tile strong"))[15..20] == ["2", "3", "2", "2", "7"]
+    for width in [320, 390, 1280] { expect_legible_days(tab, width) }
   })
 }
