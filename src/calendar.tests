@@ -2,6 +2,8 @@
 import calls { Seen }
 import test_tabs { BoundingBox, BrowserTab, css }
 import server/scenarios { becomes_true, wait }
+import ../share/pricing { Step }
+import ../share/terms { Terms }
 import ./account { joined, signed_in }
 import ./booking { party }
 import ./closures
@@ -169,14 +171,16 @@ fn is_inside(inner: BoundingBox, outer: BoundingBox) -> Bool {
     and inner.y + inner.height <= outer.y + outer.height
 }
 
-// Each text is whole, stays inside its day, and is clear of the water.
+// Each text is whole, stays inside its day, and is clear of the water and the other texts.
 fn expect_legible_days(tab: BrowserTab, width: Int) {
   tab.resize(width, 900)
   texts = css(".days :is(.date, .own, strong, small):not(:empty)")
   expect not tab.overflows_horizontally(texts) and not tab.overflows_horizontally(css("html"))
 
   (days, waters) = (tab.bounding_boxes(css(".days li")), tab.bounding_boxes(css(".days .water")))
-  for text in tab.bounding_boxes(texts) {
+  boxes = tab.bounding_boxes(texts)
+  for text in boxes {
+    expect boxes.count(other => other.overlaps(text)) == 1
     expect days.any(day => is_inside(text, day))
     expect not waters.any(water => water.overlaps(text))
   }
@@ -192,5 +196,33 @@ test "no day's text is cut short, or has the water's edge through it" with test_
     tab = ann.open_tab("/book")
     expect tab.texts(css(".tile strong"))[15..20] == ["2", "3", "2", "2", "7"]
     for width in [320, 390, 1280] { expect_legible_days(tab, width) }
+  })
+}
+
+// The widths are the narrowest of each layout.
+test "every kind of day is legible on both calendars, with the largest figures" with test_tabs {
+  set_time_limit(5m)
+  play(() => {
+    manager = open_pool()
+    pricing = Pricing { daily_limit: 1_000, steps: [Step { after: 1, points: 100 }] }
+    change_terms(manager, Terms { ..march_terms(), pricing })
+    (ann, bo) = (resident("ann", "Rivera", 100_000), resident("bo", "Chen", 100_000))
+    for (is_ours, day, size) in [(true, 1, 1), (true, 3, 1), (false, 4, 500), (true, 10, 1_000)] {
+      host = if is_ours { ann } else { bo }
+      _ = host.send(party(day, List.filled_by(size, i => "Guest{i}").join(" "), shown: 100_000))
+    }
+
+    manager.send(
+      Server.closures.close(march(5), Seen.of(0), "Thunderstorms, and then the championships")
+    )
+    manager.send(Server.closures.close(march(14), Seen.of(0), "W".repeat(60)))
+    wait(24h)
+
+    addresses = ["/book?party=1", "/book?party=10", "/book?party=100", "/book?party=1000", "/days"]
+    for address in addresses {
+      tab = (if address == "/days" { manager } else { ann }).open_tab(address)
+      for width in [320, 769, 1024, 1280] { expect_legible_days(tab, width) }
+      tab.close()
+    }
   })
 }
