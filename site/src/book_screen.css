@@ -15,10 +15,10 @@
 .dearer { --figure: var(--dear) }
 
 .own {
-  position: absolute;
-  top: 0.45rem;
-  right: 0.4rem;
-  padding: 0 0.4rem;
+  order: 1;
+  place-self: center;
+  margin-top: 0.2rem;
+  padding: 0 min(0.3rem, 12cqi);
   border-radius: 1rem;
   background: var(--sun);
   color: var(--on-sun);
@@ -27,6 +27,7 @@
   line-height: 1.15rem;
 }
 
-@media (max-width: 48rem) {
-  .own { top: 0.12rem; right: 0.12rem }
+/* A day that's this wide has room for it beside the date. */
+@container (min-width: 6.75rem) {
+  .own { position: absolute; top: 0.45rem; right: 0.25rem; place-self: auto }
 }

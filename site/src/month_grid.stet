@@ -43,10 +43,12 @@ pub view MonthGrid(season: Calendar, month: YearMonth, on.month: YearMonth, tile
             class.closed={day.closed_for is not none}
             class.today={day.date == season.today}
           >
-            <div
-              class="water"
-              style.height="{min(100, 100 * day.booked / season.pricing.daily_limit)}%"
-            ></div>
+            <div class="basin">
+              <div
+                class="water"
+                style.height="{min(100, 100 * day.booked / season.pricing.daily_limit)}%"
+              ></div>
+            </div>
             <span class="date" aria-hidden="true">"{day.date.day}"</span>
             tile(day)
           </li>
@@ -60,9 +62,11 @@ pub view MonthGrid(season: Calendar, month: YearMonth, on.month: YearMonth, tile
 pub view Tile(figure: Str, unit: Str = "", detail: Str = "", children: view(), ...button) {
   <button class="plain tile" ...>
     children()
-    <span>
-      <strong class.word={unit.is_empty()}>{figure}</strong>" "<small class="unit">{unit}</small>
+    <span class="figure">
+      <strong class.long={unit.is_empty() or figure.size > 3}>{figure}</strong>
+      " "
+      <small class="unit">{unit}</small>
     </span>
-    <small class="wide-only">{detail}</small>
+    <small class="detail wide-only">{detail}</small>
   </button>
 }
