@@ -129,6 +129,26 @@ test "each month of the season has a tab" with test_tabs {
   })
 }
 
+test "a season that spans two years gives each tab its year" with test_tabs {
+  play(() => {
+    (manager, ann) = (open_pool(), resident("ann", "Rivera"))
+    closes = Date { year: 2028, month: 3, day: 10 }
+    change_terms(manager, Terms { ..march_terms(), opens: march(15), closes })
+    for tab in [ann.open_tab("/book"), manager.open_tab("/days")] {
+      tab.resize(320, 900)
+      labels = tab.texts(css("[role=tab]"))
+      expect labels.size == 13 and labels[0] == "March 2027" and labels[12] == "March 2028"
+      expect not tab.overflows_horizontally(css("html"))
+
+      tab.scroll_by(css("[role=tablist]"), 2_000.0, 0.0)
+      last = tab.bounding_box("March 2028")
+      expect 0.0 <= last.x and last.x + last.width <= 320.0
+      tab.click("March 2028")
+      expect tab.count(css(".tile")) == 10
+    }
+  })
+}
+
 test "only households and managers see how full the days are" {
   play(() => {
     expect open_pool().send(Server.calendar.season()) is not none
