@@ -149,6 +149,26 @@ test "a season that spans two years gives each tab its year" with test_tabs {
   })
 }
 
+// These end the season on March 1, December 31, January 1 and February 29.
+test "the tabs name every month in order, with years exactly if the season has two" with test_tabs {
+  days_later = each(0, 305, 306, 365)
+  play(() => {
+    (manager, ann) = (open_pool(), resident("ann", "Rivera"))
+    closes = march(1).plus_days(days_later) else panic("that's a real date")
+    change_terms(manager, Terms { ..march_terms(), closes })
+
+    firsts = march(1).through(closes).filter(date => date.day == 1)
+    expected = firsts.map(date => {
+      year: Text = if closes.year == 2027 { "" } else { " {date.year}" }
+      "{time.month_names[date.month - 1]}{year}"
+    })
+
+    for tab in [ann.open_tab("/book"), manager.open_tab("/days")] {
+      expect tab.texts(css("[role=tab]")) == expected
+    }
+  })
+}
+
 test "only households and managers see how full the days are" {
   play(() => {
     expect open_pool().send(Server.calendar.season()) is not none
