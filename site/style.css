@@ -31,6 +31,9 @@ h1 { font-size: 1.7rem }
 .stats { gap: 0.75rem }
 .stats > div { padding: 0.75rem 1rem; border: 0; border-radius: var(--radius); background: var(--selected) }
 
+/* In a row that scrolled, the month that's shown could be out of sight. */
+[role=tablist] { flex-wrap: wrap; row-gap: 0 }
+
 /* A manager's seven links only fit across a tablet without their icons. */
 @media (48rem < width < 70rem) {
   .shell > header nav svg, .shell > header .wide-only { display: none }

@@ -140,7 +140,6 @@ test "a season that spans two years gives each tab its year" with test_tabs {
       expect labels.size == 13 and labels[0] == "March 2027" and labels[12] == "March 2028"
       expect not tab.overflows_horizontally(css("html"))
 
-      tab.scroll_by(css("[role=tablist]"), 2_000.0, 0.0)
       last = tab.bounding_box("March 2028")
       expect 0.0 <= last.x and last.x + last.width <= 320.0
       tab.click("March 2028")

@@ -17,6 +17,7 @@ pub fn month_to_show(season: Calendar, asked: YearMonth?) -> YearMonth {
 
 pub view MonthGrid(season: Calendar, month: YearMonth, on.month: YearMonth, tile: view(Day)) {
   live first_weekday = locale.first_weekday()
+  live spans_years = season.days.first()?.date.year != season.days.last()?.date.year
 
   <div class="stack">
     <tabs.Tabs
@@ -26,7 +27,10 @@ pub view MonthGrid(season: Calendar, month: YearMonth, on.month: YearMonth, tile
       selected={month}
       on.select={on.month(value)}
     >
-      view label(choice) { {locale.month_name(choice.month)} }
+      view label(choice) {
+        {locale.month_name(choice.month)}
+        if @spans_years { " {choice.year}" }
+      }
     </tabs.Tabs>
     <tabs.Panel id="months">
       <div class="week" aria-hidden="true">
