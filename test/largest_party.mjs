@@ -1,7 +1,7 @@
 #!/usr/bin/env node
 // Runs the largest input through the built server: a year's season, 2,000 households, and a party of
 // 1,000 guests with the longest names. The party is booked and canceled ten times, and then its day
-// is closed.
+// is closed. Last, it comes today, and each guest's tick is taken back.
 import assert from "node:assert/strict";
 import { spawn } from "node:child_process";
 import { setTimeout as sleep } from "node:timers/promises";
@@ -31,25 +31,30 @@ async function waitForServer() {
   assert.fail("The server didn't start.");
 }
 
-const daysFromNow = (count) => new Date(Date.now() + count * 86_400_000).toISOString().slice(0, 10);
+const start = new Date();
+const daysFromNow = (count) => new Date(start.getTime() + count * 86_400_000).toISOString().slice(0, 10);
+
+// It's daytime at the pool, so its date is UTC's and can't change while this runs.
+const time_zone = start.getUTCHours() < 12 ? "Asia/Dhaka" : "America/Chicago";
 
 async function openPool() {
   await call("account/sign_in", manager);
   const pricing = { daily_limit: 1000, steps: [{ after: 1, points: 100 }] };
-  const terms = { opens: daysFromNow(0), closes: daysFromNow(365), time_zone: "America/Chicago", pricing };
+  const terms = { opens: daysFromNow(0), closes: daysFromNow(365), time_zone, pricing };
   await call("seasons/start", { terms });
 
-  const names = Array.from({ length: 2000 }, (_, i) => `Household ${i}`).join("\n");
-  await call("households/add", { names, allowance: 100_000 });
+  const households = Array.from({ length: 2000 }, (_, i) => `Household ${i}`).join("\n");
+  await call("households/add", { names: households, allowance: 100_000 });
   const [household] = await call("households/list");
   const [me] = await call("people/list");
   const edited = { was: me.standing, now: { ...me.standing, household_id: household.id } };
   await call("people/set_standing", { id: me.id, edited });
 }
 
+const cost = 1 + 999 * 100;
+const names = Array.from({ length: 1000 }, (_, i) => `${i} `.padEnd(100, "泳"));
+
 async function fillAndEmptyDay(date) {
-  const cost = 1 + 999 * 100;
-  const names = Array.from({ length: 1000 }, (_, i) => `${i} `.padEnd(100, "泳"));
   for (let round = 0; round < 10; round++) {
     assert.equal(await call("booking/book", { date, names, points_shown: cost }), cost);
     const { entries } = await call("gate/roster", { asked: date });
@@ -62,12 +67,24 @@ async function fillAndEmptyDay(date) {
   assert.equal((await call("calendar/season")).days.length, 366);
 }
 
+async function takeEveryTickBack(date) {
+  await call("booking/book", { date, names, points_shown: cost });
+  for (const { id, name } of (await call("gate/roster", { asked: date })).entries) {
+    for (const has_arrived of [true, false]) await call("gate/set_arrived", { id, name, has_arrived });
+  }
+
+  const lines = await call("guests/ticks_taken_back", { date });
+  assert.deepEqual(lines.map((line) => line.name).sort(), [...names].sort());
+  assert.equal((await call("guests/ours")).guests.filter((guest) => guest.shows_tick_taken_back).length, 1000);
+}
+
 const env = { ...process.env, ADMIN_EMAIL: manager.email, ADMIN_PASSWORD: manager.password };
 const server = spawn(PROGRAM, { env, stdio: "inherit" });
 try {
   await waitForServer();
   await openPool();
   await fillAndEmptyDay(daysFromNow(7));
+  await takeEveryTickBack(daysFromNow(0));
 } finally {
   server.kill();
 }
