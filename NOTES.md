@@ -1,7 +1,7 @@
 # Notes
 
 ## Open questions
-There are none.
+- **Should a tick taken back show the email address of whoever did it?** It shows just their name. People's own names needn't be unique or visible, so two attendants who are both called Ann would look alike.
 
 ## Rules that must always hold
 
