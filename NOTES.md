@@ -1,29 +1,29 @@
 # Notes
 
 ## Open questions
-- **Should a tick taken back show the email address of whoever did it?** It shows just their name. People's own names needn't be unique or visible, so two attendants who are both called Ann would look alike.
+- **Should a party still get in if its household's allowance was cut after it joined, so that the limit on bookings is now below its count?** It does. Its guests were counted when it joined, and a cut cancels no guest who was counted before it. This takes a household that has booked over 1,000 guests.
 
 ## Rules that must always hold
 
 ### Who may see and do what
 - **A visitor** can only join, sign in or reset a password.
 - **Someone who has joined** sees nothing of the pool until a manager puts them in a household or gives them a role.
-- **A member of a household** sees how full each day is, and their own household's points and guests. They book, rename and cancel its guests. They never see another household's guests or points.
-- **A gate attendant** sees today's guests and whose guests they are, and ticks off arrivals. They see no other day's names, and nobody's points.
-- **A manager** sets the season, the daily limit, the steps and each allowance, closes days, and decides who is in which household and who has which role. They see every household's guests, can cancel them, and can work the gate. They can't book for a household that they aren't in, though they can put themselves in any.
+- **A member of a household** sees how full each day is and how many parties wait for it, and their own household's points, guests and waiting parties. They book, rename and cancel its guests, and put its parties on a waiting list or take them off. They never see another household's guests, points or waiting parties, or who is waiting.
+- **A gate attendant** sees today's guests and whose guests they are, and ticks off arrivals. They see no other day's names, no waiting party, and nobody's points.
+- **A manager** sets the season, the daily limit, the steps and each allowance, closes days, and decides who is in which household and who has which role. They see every household's guests and waiting parties, can cancel them or take them off the list, and can work the gate. They can't book or join a list for a household that they aren't in, though they can put themselves in any.
 - An attendant or a manager can be in a household too, and is then one of its members.
 - Sending an invitation again never changes anyone's name, household or role.
 
 ### Points
-- Nobody is charged more points than their screen showed.
+- Nobody is charged more points than their screen showed. For a waiting party, that's its ceiling.
 - The first guests on a day cost one point each, and each step costs more than the one before.
 - A party is counted guest by guest, each at the price of their own place in the day.
 - A party never costs more on a quieter day, and splitting it into several bookings saves nothing.
 - What a guest cost never changes, even if the steps do.
 - Canceling returns exactly what those guests cost, and only once.
-- No household spends more than its allowance, and an allowance is never cut below what's been spent.
-- Only a household's own members spend its points.
-- A household books at most 1,000 guests in a season, plus ten for each point of its allowance, counting those who were canceled.
+- What a household has spent and set aside never exceeds its allowance, and an allowance is never cut below that.
+- Only a household's own members spend its points. Joining a waiting list is their consent, and the one way that someone else's action books for them.
+- A household books at most 1,000 guests in a season, plus ten for each point of its allowance, counting those who were canceled and those who are waiting. A waiting guest is counted on joining, and not again on getting in.
 
 ### Days
 - Nobody is booked past the daily limit.
@@ -32,7 +32,17 @@
 - A guest who has arrived can't be canceled, and a guest who was canceled can't be ticked off.
 - A guest who has arrived or was canceled keeps their name.
 - Only an attendant or a manager ticks off a guest, or takes a tick back, and only on the guest's own day. That includes their own household's guests.
-- Whenever a tick is taken back, a manager can see who did it, and nothing that anyone does erases that. Only managers see it.
+- Whenever a tick is taken back, a manager can see who did it, by name and email address, and nothing that anyone does erases that. Only managers see it.
+
+### Waiting lists
+- A party only joins the list of an open day that it doesn't fit, and is no larger than the daily limit. A household has at most one party waiting for a day.
+- Its ceiling is at least one point a guest, and is set aside from the points left until the wait ends.
+- Waiting guests take no place, raise no price and aren't on the gate's list.
+- No party is left waiting while it could be booked, and none gets in ahead of an earlier one that could have. It could be booked if it fits whole, and its places' present prices come to no more than its ceiling.
+- Parties get in as part of the change that cancels guests, or changes the limit or the steps. Guests who are canceled together all leave first.
+- A waiting party is booked whole, at most once, and never for more than the ceiling that its own household gave.
+- A day's list ends at noon that day by the pool's clock, or when the day is closed or left out of the season. That books nobody, and an ended wait never resumes.
+- Mail that can't be sent never delays or undoes anything else.
 
 ### Seasons
 - The season's dates include every guest who is booked in it, so they can't be changed to leave one out.
@@ -47,11 +57,18 @@
 - A party is booked whole or not at all, and every guest needs a name.
 - A guest's or a household's new name needs one visible letter or decimal digit, of any script. It may hold no line break, including U+2028 and U+2029, and no other control character but a tab. Otherwise the whole request is refused, with the reason.
 - A name that's already saved needn't meet that rule until it's changed, and stops nothing else from being done for that guest or household.
-- A household can't have the same name twice on one day, so two parents can't both book Grandma.
+- A household can't have the same name twice on one day, so two parents can't both book Grandma. That includes its waiting guests.
 - Two names are the same if they differ only in capitals, spacing, invisible characters or the shape of an apostrophe. Accents count.
 - A household can rename a guest, or swap them for another, at the same price until they arrive or their day ends. The server also lets a manager rename one who never came, though the page has no button for it.
 - A household can cancel a guest who hasn't arrived, at no cost, until their day ends at the pool.
-- A cheap place that's given back goes to nobody in particular. The next guest's price goes by how many guests the day has now.
+- A place that's given back goes to the waiting list first, and to anyone if no party there can take it. The next guest's price goes by how many guests the day has now.
+- The sheet suggests a ceiling of what the day's last places would cost the party. A ceiling that's typed is for that day and that size of party.
+- If a day fills while its sheet is open, the sheet asks before it lets the party join the list. If places open, it asks before it books for more than the ceiling that it showed.
+- A waiting party that's passed over keeps its turn, even if the daily limit is lowered below its size. It can't be changed, except by leaving and joining at the back.
+- Taking a party off the list after it has been booked is refused, with the reason, and cancels nobody.
+- Guests who get in are ordinary guests, noted as booked from the waiting list. Each member who can sign in then gets one mail, with the day, the names, the cost and how to cancel. It's tried until that day has passed, and is dropped for someone who has since left the household or been disabled.
+- A household sees why a wait ended until its day has passed, even if it joins again, and gets no mail. It sees nothing if one of its own members took the party off, even one who is a manager.
+- A new time zone moves noon for the parties that are still waiting.
 - A guest who never came still costs their points. A manager can cancel them afterward, until the next season starts.
 - Booking suggests a cheaper day if there's one within a week. The "best days" are the month's cheapest weekday and weekend day, and of equals the quietest.
 - No word on a day of the calendar is cut short, from 320 pixels up. The water stays below the text, and a week grows to fit a closed day's reason, which a phone shows only once the day is opened.
@@ -64,7 +81,7 @@
 - A guest whom an earlier release left on a closed day isn't refunded automatically. Their household can cancel them until the day ends, and a manager afterward.
 - Unused points don't carry over to the next season. The allowance does, including any points that a manager added.
 - A manager can end a season early by moving its last day into the past, if no guest is left out. Starting the next renews every allowance, and can't be undone.
-- No two households have the same name. One can be removed only if it has no members and has never booked.
+- No two households have the same name. One can be removed only if it has no members, has never booked and isn't waiting.
 - An address that's already invited can't be invited again, whatever its capitals. A manager chooses "Send the invitation again", which mails a new link and ends the old one. That's refused once the person has accepted or the invitation is withdrawn, and while they're disabled.
-- Guests and points belong to the household, and stay there if the person who booked them leaves it.
+- Guests, waiting parties and points belong to the household, and stay there if the person who booked them leaves it.
 - A season is at most 366 days long. A day takes at most 1,000 guests and 5 steps, a guest costs at most 100 points, and an allowance is at most 100,000.
