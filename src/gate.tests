@@ -174,7 +174,7 @@ fn lines_shown(manager: TestClient) -> List<Text> {
   expect tab.is_visible("Monday, March 1")
   expect tab.has_text(css("main"), "Ticks taken back") == (cells.size > 0)
   tab.close()
-  List.filled_by(cells.size / 5, i => cells[5 * i..5 * i + 5].join(", ").replace("\u{202f}", " "))
+  List.filled_by(cells.size / 6, i => cells[6 * i..6 * i + 6].join(", ").replace("\u{202f}", " "))
 }
 
 // Whether the manager's page for a household marks this guest.
@@ -197,14 +197,14 @@ test "the manager sees that an attendant unticked and canceled her own guest" wi
     gate = ann.open_tab("/gate")
     expect gate.texts(css(".name")) == ["Theo"]
     gate.close()
-    expect lines_shown(manager) == ["Maya, Rivera, ann, 4:00 PM, Canceled"]
+    expect lines_shown(manager) == ["Maya, Rivera, ann, ann@example.com, 4:00 PM, Canceled"]
     expect is_marked(manager, "Rivera", "Maya") and not is_marked(manager, "Rivera", "Theo")
 
     manager.send(Server.people.set_disabled(id_of(manager, "ann"), true))
     wait(12h)
     kill()
     start([])
-    expect lines_shown(manager) == ["Maya, Rivera, ann, 4:00 PM, Canceled"]
+    expect lines_shown(manager) == ["Maya, Rivera, ann, ann@example.com, 4:00 PM, Canceled"]
     expect is_marked(manager, "Rivera", "Maya") and not is_marked(manager, "Rivera", "Theo")
   })
 }
@@ -219,8 +219,10 @@ test "each person who took a tick back has one line, which only managers see" wi
     }
 
     ann.send(ticking(bo, "Zoe"))
-    expect lines_shown(manager)
-      == ["Zoe, Chen, Pool manager, 10:10 AM, Arrived", "Zoe, Chen, ann, 10:05 AM, Arrived"]
+    expect lines_shown(manager) == [
+      "Zoe, Chen, Pool manager, admin@example.com, 10:10 AM, Arrived",
+      "Zoe, Chen, ann, ann@example.com, 10:05 AM, Arrived",
+    ]
     expect is_marked(manager, "Chen", "Zoe")
 
     for (outsider, address) in [(ann, "/gate"), (bo, "/guests")] {
@@ -230,6 +232,7 @@ test "each person who took a tick back has one line, which only managers see" wi
       expect tab.screen().contains("Zoe") and not tab.screen().contains("taken back")
       tab.visit("/days/2027-03-01")
       expect not tab.received_text().contains("Pool manager")
+      expect not tab.received_text().contains("admin@example.com")
     }
   })
 }
@@ -253,14 +256,14 @@ test "a line follows its guest through a new name and a closing, and outlasts th
     _ = bo.send(party(1, "Zoe"))
     tick_and_take_back(ann, bo, "Zoe")
     _ = bo.send(renaming(bo, "Zoe", "Noor"))
-    expect lines_shown(manager) == ["Noor, Chen, ann, 10:00 AM, Expected"]
+    expect lines_shown(manager) == ["Noor, Chen, ann, ann@example.com, 10:00 AM, Expected"]
 
     manager.send(Server.closures.close(march(1), Seen.of(1), "Rain"))
     expect manager.post_call(Server.people.withdraw(id_of(manager, "ann"))).status() == 409
     wait(24h)
     change_terms(manager, march_terms(last_day: 1))
     manager.send(Server.seasons.start(Terms { ..march_terms(), opens: march(2) }))
-    expect lines_shown(manager) == ["Noor, Chen, ann, 10:00 AM, Day closed"]
+    expect lines_shown(manager) == ["Noor, Chen, ann, ann@example.com, 10:00 AM, Day closed"]
   })
 }
 

@@ -9,7 +9,7 @@ import ./account
 import ./booking
 import ./roles { Role }
 import ./spelling { check_readable, is_readable }
-import ./state { Name, Pass, State }
+import ./state { database, Name, Pass, State }
 
 pub type Visit = expected | arrived | no_show | canceled | turned_away
 
@@ -105,6 +105,7 @@ pub data TickTakenBack {
   name: Text,
   household: Text,
   by: Text,
+  by_email: Text,  // since two people may have the same name
   at: Moment,
   visit: Visit,
 }
@@ -112,12 +113,8 @@ pub data TickTakenBack {
 pub TickTakenBack is fields.Fields
 
 // The latest comes first.
-export query ticks_taken_back(
-  manager: Staff,
-  db: State,
-  now: Now,
-  date: Date,
-) -> List<TickTakenBack> {
+export query ticks_taken_back(manager: Staff, now: Now, date: Date) -> List<TickTakenBack> {
+  (db, accounts) = (database.state(), database.members())
   today = db.season?.today(now) else return []
   latest_first = access.unticks_on(db, manager, date).sorted_by(untick => untick.at).reversed()
   latest_first.map(untick => TickTakenBack {
@@ -125,6 +122,7 @@ export query ticks_taken_back(
     name: untick.guest.name,
     household: access.host_of(db, untick.guest),
     by: account.name_of(db, untick.by),
+    by_email: accounts.get(untick.by)?.name else panic("only an invitation's account is removed"),
     at: untick.at,
     visit: visit_of(untick.guest.pass, today),
   })

@@ -25,8 +25,8 @@ type NameIndex = Int where 0 <= it <= 5
 type PartySize = Int where 1 <= it <= 4
 
 table Gatekeeper | shown_as: Str {
-  manager        | "Pool manager"
-  attendant      | "gus"
+  manager        | "Pool manager admin@example.com"
+  attendant      | "gus gus@example.com"
 }
 
 // A u8 picks one of the guests so far.
@@ -192,7 +192,7 @@ fn Pool.expect_same_lists(self) {
       == @on(day).map(row => "{row.name} House {row.host} {row.visit is :arrived}")
 
     lines = @manager.send(Server.guests.ticks_taken_back(march(day)))
-    expect lines.map(it => "{it.name} {it.household} {it.by} {it.visit.name}")
+    expect lines.map(it => "{it.name} {it.household} {it.by} {it.by_email} {it.visit.name}")
       == @taken_back.filter(((i, _)) => @rows[i].day == day).map(((i, by)) => {
         "{@rows[i].name} House {@rows[i].host} {by.shown_as} {@rows[i].visit.name}"
       })

@@ -9,6 +9,7 @@ pub view TicksTakenBack(lines: List<TickTakenBack>, time_zone: Str) {
     data_table.column("name", "Guest", cell_class: "wrap"),
     data_table.column("household", "Household", cell_class: "wrap"),
     data_table.column("by", "Taken back by", cell_class: "wrap"),
+    data_table.column("by_email", "Their email", cell_class: "wrap"),
     data_table.column("at", "When", searchable: false),
     data_table.column("visit", "Visit"),
   ]
