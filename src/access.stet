@@ -5,7 +5,7 @@ import time { Date }
 import server/backend { Staff, User }
 import server/private_rows
 import ./roles { Role }
-import ./state { Household, Name, Pass, Season, State }
+import ./state { Household, Name, Pass, Season, State, Wait }
 
 pub fn may_book(db: State, user: User) -> Bool { db.memberships.has(user.id) }
 pub fn may_work_gate(user: User) -> Bool { user.role >= Role.attendant.rank() }
@@ -123,6 +123,36 @@ fn with_name(db: State, reader: private_rows.Reader, id: Str, pass: Pass) -> Nam
   stored = db.guest_names.get(id) else panic("a pass is saved with its guest's name")
   guest = stored.read(reader) else panic("a name belongs to its pass's household")
   NamedPass { id, name: guest.name, pass }
+}
+
+// ## Waiting lists
+
+// The names in one of the household's parties that is waiting, or was booked from the list.
+pub fn names_in(db: State, key: HouseholdKey, wait_id: Str) -> List<Name> {
+  claim before private_rows.read_as(owner) { owner == key.id }
+
+  reader = private_rows.read_as(key.id)
+  party = db.waiting_names.get(wait_id) else panic("a wait has its names until it ends")
+  party.map(stored => stored.read(reader)?.name else panic("a name belongs to its household"))
+}
+
+// The household's guests who wait for this day.
+pub fn waiting_guests(db: State, key: HouseholdKey, date: Date, now: Moment) -> List<Name> {
+  db.waits_of(key.id, now)
+    .filter(((_, wait)) => wait.date == date)
+    .flat_map(((id, _)) => names_in(db, key, id))
+}
+
+// Returns a wait that the user may end, whatever its status.
+pub fn wait_to_end(db: State, user: User, id: Str) -> Wait {
+  missing = calls.not_found("That party isn't on the waiting list.")
+  wait = db.waits.get(id) else fail missing
+  if not may_manage(user) and not is_own_wait(db, user, wait) { fail missing }
+  wait
+}
+
+pub fn is_own_wait(db: State, user: User, wait: Wait) -> Bool {
+  db.memberships.get(user.id) == wait.household_id
 }
 
 // ## The gate

@@ -27,11 +27,22 @@ export mutation book(
   claim if succeeds { db.has_charged(old db, user.id, date, names.size, result) }
   claim if succeeds { db.has_kept_guests(old db) }
 
-  household = access.own_household(db, user)
+  check_names(db, access.own_household(db, user), tx.now, date, names)
+  db.book(edit tx, date, names, points_shown) catch refusal { fail explain(refusal, date) }
+}
+
+// For a party that's being booked, or is joining a waiting list.
+pub fn check_names(
+  db: State,
+  household: access.HouseholdKey,
+  now: Moment,
+  date: Date,
+  names: [Name],
+) {
   if names.is_empty() { fail calls.invalid("Name at least one guest.") }
   for i, name in names { check_readable(name, "Guest {i + 1}'s name") }
   check_names_are_new(access.guests_of(db, household), date, names)
-  db.book(edit tx, date, names, points_shown) catch refusal { fail explain(refusal, date) }
+  check_none_is_waiting(access.waiting_guests(db, household, date, now), date, names)
 }
 
 spec fn is_good_party(
@@ -99,7 +110,14 @@ pub fn check_names_are_new(others: [access.NamedPass], date: Date, names: [Name]
   }
 }
 
-fn explain(refusal: Refusal, date: Date) -> CallError {
+pub fn check_none_is_waiting(waiting: [Name], date: Date, names: [Name]) {
+  taken = Set.of(waiting.map(name => name_key(name)))
+  if names.first_where(name => taken.has(name_key(name))) is some(name) {
+    fail calls.invalid("{name} is already on your waiting list for {wording.day(date)}.")
+  }
+}
+
+pub fn explain(refusal: Refusal, date: Date) -> CallError {
   day = wording.day(date)
   calls.invalid(match refusal {
     :no_household => "You aren't in a household."
@@ -109,9 +127,15 @@ fn explain(refusal: Refusal, date: Date) -> CallError {
     :too_many(0) => "{day} is full."
     :too_many(left) => "{day} has only {wording.places(left)} left."
     :price_went_up(cost) => "Nothing was booked, since this party now costs {wording.points(cost)}."
-    :too_few_points(cost, left) =>
-      "This party costs {wording.points(cost)}, and your household has {left} left."
+    :too_few_points(cost, left, set_aside) => "This party costs {wording.points(cost)}, and your household has {left} left{wording.with_set_aside(set_aside)}."
     :too_many_canceled =>
       "Your household has canceled too many guests this season. Ask the manager for more points."
+    :list_has_ended => "The waiting list for {day} ended at noon."
+    :fits_now => "{day} has room for this party now, so book it as usual."
+    :over_daily_limit(limit) => "A day takes only {wording.guests(limit)}, so this party can't fit."
+    :already_waiting => "Your household already has a party waiting for {day}."
+    :ceiling_too_low(least) =>
+      "Each guest costs at least 1 point, so the ceiling has to be at least {least}."
+    :ceiling_too_high(left, set_aside) => "The ceiling can't be above the {wording.points(left)} that your household has left{wording.with_set_aside(set_aside)}."
   })
 }

@@ -17,8 +17,11 @@ with scenarios
 
 // A party whose guests are named by the words of `names`.
 pub fn party(day: Int, names: Str, shown: Int = 100) -> ExportCall<Int> {
-  guests = names.words().list().map(word => Name.of(word) else panic("that isn't a name"))
-  Server.booking.book(march(day), guests, shown)
+  Server.booking.book(march(day), named(names), shown)
+}
+
+pub fn named(names: Str) -> List<Name> {
+  names.words().list().map(word => Name.of(word) else panic("that isn't a name"))
 }
 
 pub fn points_left(member: TestClient) -> Int { member.send(Server.guests.ours()).points_left }

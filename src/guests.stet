@@ -32,6 +32,7 @@ pub data Statement {
   household: Text,
   allowance: Int,
   points_left: Int,
+  set_aside: Int,
   today: Date?,
   guests: List<Guest>,
 }
@@ -50,7 +51,8 @@ fn statement(db: State, user: User, key: HouseholdKey, now: Moment) -> Statement
   Statement {
     household: household.name,
     allowance: household.allowance,
-    points_left: household.allowance - db.spent_this_season(key.id),
+    points_left: db.points_left(key.id, household.allowance, now),
+    set_aside: db.set_aside_by(key.id, now),
     today,
     guests: if today is some(date) {
       access.guests_of(db, key).map(named => describe(db, user, named, date))
@@ -159,6 +161,8 @@ export mutation rename(
   key = access.household_key(db, user, guest.pass.household_id)
   others = access.guests_of(db, key).filter(other => other.id != id)
   booking.check_names_are_new(others, guest.pass.date, [name])
+  waiting = access.waiting_guests(db, key, guest.pass.date, tx.now)
+  booking.check_none_is_waiting(waiting, guest.pass.date, [name])
   db.guest_names.put(id, Private(key.id, state.Guest { name }))
   name
 }

@@ -2,7 +2,7 @@
 import calls { Edit, Seen }
 import fields
 import unicode
-import server/backend { Staff, Tx }
+import server/backend { Now, Staff, Tx }
 import ../share/wording
 import ./access
 import ./account
@@ -16,30 +16,31 @@ pub data Listed {
   details: Details,
   members: List<Text>,
   spent: Int,
+  set_aside: Int,
   points_left: Int,
   may_remove: Bool,
 }
 
 pub Listed is fields.Fields
 
-export query list(manager: Staff, db: State) -> List<Listed> {
-  access.all_households(db, manager).map(((id, household)) => describe(db, id, household))
+export query list(manager: Staff, db: State, now: Now) -> List<Listed> {
+  access.all_households(db, manager).map(((id, household)) => describe(db, id, household, now))
 }
 
-export query one(manager: Staff, db: State, id: Text) -> Listed {
-  describe(db, id, access.household(db, manager, id))
+export query one(manager: Staff, db: State, now: Now, id: Text) -> Listed {
+  describe(db, id, access.household(db, manager, id), now)
 }
 
-fn describe(db: State, id: Str, household: Household) -> Listed {
+fn describe(db: State, id: Str, household: Household, now: Moment) -> Listed {
   member_ids = db.memberships.all_with_key(it => it.household, id).keys()
-  spent = db.spent_this_season(id)
   Listed {
     id,
     details: Details(household),
     members: member_ids.map(member_id => account.name_of(db, member_id)),
-    spent,
-    points_left: household.allowance - spent,
-    may_remove: db.is_unused(id),
+    spent: db.spent_this_season(id),
+    set_aside: db.set_aside_by(id, now),
+    points_left: db.points_left(id, household.allowance, now),
+    may_remove: db.is_unused(id) and db.waits_of(id, now).is_empty(),
   }
 }
 
@@ -66,15 +67,22 @@ export mutation add(_manager: Staff, edit db: State, edit tx: Tx, names: Text, a
   }
 }
 
-export mutation change(manager: Staff, edit db: State, id: Text, edited: Edit<Details>) -> Details {
+export mutation change(
+  manager: Staff,
+  edit db: State,
+  edit tx: Tx,
+  id: Text,
+  edited: Edit<Details>,
+) -> Details {
   saved = access.household(db, manager, id)
   details = edited.over(Details(saved))
   if details.name != saved.name { check_readable(details.name, "A household's name") }
 
-  spent = db.spent_this_season(id)
-  if details.allowance < spent {
+  db.end_overdue_waits(id, tx.now)
+  (spent, set_aside) = (db.spent_this_season(id), db.set_aside_by(id, tx.now))
+  if details.allowance < spent + set_aside {
     fail calls.invalid(
-      "They've already spent {wording.points(spent)}, so their allowance can't be less."
+      "They've already spent {wording.points(spent)}{wording.with_set_aside(set_aside)}, so their allowance can't be less."
     )
   }
 
@@ -84,12 +92,17 @@ export mutation change(manager: Staff, edit db: State, id: Text, edited: Edit<De
   details
 }
 
-export mutation remove(manager: Staff, edit db: State, id: Text, seen: Seen<Details>) {
+export mutation remove(manager: Staff, edit db: State, edit tx: Tx, id: Text, seen: Seen<Details>) {
   seen.check_unchanged(Details(access.household(db, manager, id)))
   if not db.is_unused(id) {
     fail calls.invalid("A household can't be removed while it has members, or once it has booked.")
   }
 
+  if not db.waits_of(id, tx.now).is_empty() {
+    fail calls.invalid("A household can't be removed while it's on a waiting list.")
+  }
+
+  db.forget_waits(id, tx.now)
   db.households.remove(id)
 }
 

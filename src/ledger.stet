@@ -11,6 +11,11 @@ pub fn State.spent_this_season(self, household_id: Str) -> Points {
   if @season is some(season) { @spent_by(household_id, season.number) } else { 0 }
 }
 
+// What a household has neither spent nor set aside.
+pub fn State.points_left(self, household_id: Str, allowance: Points, now: Moment) -> Int {
+  allowance - @spent_this_season(household_id) - @set_aside_by(household_id, now)
+}
+
 // The passes that take up a place on this day, by id.
 pub fn State.passes_on(self, date: Date) -> List<(Text, Pass)> {
   @passes.all_with_key(it => it.date, date).to_list().filter(((_, pass)) => pass.status.counts())
@@ -86,6 +91,7 @@ pub fn State.book(edit self, edit tx: Tx, date: Date, names: [Name], points_show
   household_id = @memberships.get(tx.user_id) else fail Refusal.no_household
   season = copy (@season else fail Refusal.out_of_season)
   cost = @check_party(season, household_id, tx.now, date, names.size, points_shown)
+  @end_overdue_waits(household_id, tx.now)
 
   booked = @headcount(date)
   spec account = (household_id, season.number)
@@ -104,7 +110,7 @@ pub fn State.book(edit self, edit tx: Tx, date: Date, names: [Name], points_show
     place = booked + i + 1
     points = season.terms.pricing.price_of(place)
     pass = Pass { household_id, season: season.number, date, place, points, booked_by: tx.user_id }
-    @issue(tx.new_id(), pass, name)
+    @issue(tx.new_id(), pass, Private(household_id, Guest { name }))
   }
 
   cost
@@ -144,13 +150,21 @@ pub type Refusal =
   | closed(reason: Reason)
   | too_many(places_left: Int)
   | price_went_up(cost: Int)
-  | too_few_points(cost: Int, points_left: Int)
+  | too_few_points(cost: Int, points_left: Int, set_aside: Int)
   | too_many_canceled
+  | list_has_ended
+  | fits_now
+  | over_daily_limit(limit: Int)
+  | already_waiting
+  | ceiling_too_low(least: Int)
+  | ceiling_too_high(points_left: Int, set_aside: Int)
 
 // How many more guests a household may book this season. Canceled ones count too, since they stay
-// on its list. The limit lets it book and cancel its whole allowance more than ten times.
-fn State.bookings_left(self, account: Account, allowance: Points) -> Int {
-  1_000 + 10 * allowance - @passes.count_by(it => it.account, account)
+// on its list, and so do those who wait. The limit lets it book and cancel its whole allowance more
+// than ten times.
+fn State.bookings_left(self, account: Account, allowance: Points, now: Moment) -> Int {
+  waiting = @waits_of(account.0, now).sum(((_, wait)) => Int(wait.size))
+  1_000 + 10 * allowance - @passes.count_by(it => it.account, account) - waiting
 }
 
 // The day is open, the party fits it and the household's list, and it costs no more than was shown
@@ -169,9 +183,11 @@ pub spec fn State.can_take(
     and season.today(now) <= date
     and not @closures.has(date)
     and @headcount(date) + size <= season.terms.pricing.daily_limit
-    and guest_by_guest(season.terms.pricing, @headcount(date), size)
-      <= min(points_shown, payer.allowance - @spent_by(household_id, season.number))
-    and size <= @bookings_left((household_id, season.number), payer.allowance)
+    and guest_by_guest(season.terms.pricing, @headcount(date), size) <= min(
+      points_shown,
+      payer.allowance - @spent_by(household_id, season.number) - @set_aside_by(household_id, now),
+    )
+    and size <= @bookings_left((household_id, season.number), payer.allowance, now)
 }
 
 // Returns what the party costs.
@@ -187,9 +203,7 @@ fn State.check_party(
   claim succeeds == @can_take(season, household_id, now, date, size, points_shown)
 
   household = @households.get(household_id) else fail Refusal.no_household
-  if date < season.today(now) { fail Refusal.day_has_passed }
-  if not season.terms.includes(date) { fail Refusal.out_of_season }
-  if @closures.get(date) is some(reason) { fail Refusal.closed(reason) }
+  @check_day_is_open(season, now, date)
 
   places_left = season.terms.pricing.daily_limit - @headcount(date)
   if size > places_left { fail Refusal.too_many(max(0, places_left)) }
@@ -197,18 +211,25 @@ fn State.check_party(
   cost = season.terms.pricing.party_cost(@headcount(date), size)
   if cost > points_shown { fail Refusal.price_went_up(cost) }
 
-  points_left = household.allowance - @spent_by(household_id, season.number)
-  if cost > points_left { fail Refusal.too_few_points(cost, points_left) }
-  if size > @bookings_left((household_id, season.number), household.allowance) {
+  set_aside = @set_aside_by(household_id, now)
+  points_left = household.allowance - @spent_by(household_id, season.number) - set_aside
+  if cost > points_left { fail Refusal.too_few_points(cost, points_left, set_aside) }
+  if size > @bookings_left((household_id, season.number), household.allowance, now) {
     fail Refusal.too_many_canceled
   }
 
   cost
 }
 
-fn State.issue(edit self, id: Str, pass: Pass, name: Name) {
+fn State.check_day_is_open(self, season: Season, now: Moment, date: Date) {
+  if date < season.today(now) { fail Refusal.day_has_passed }
+  if not season.terms.includes(date) { fail Refusal.out_of_season }
+  if @closures.get(date) is some(reason) { fail Refusal.closed(reason) }
+}
+
+fn State.issue(edit self, id: Str, pass: Pass, name: Private<Guest>) {
   @passes.insert(id, pass)
-  @guest_names.insert(id, Private(pass.household_id, Guest { name }))
+  @guest_names.insert(id, name)
   @headcounts.put(pass.date.day_number(), @headcount(pass.date) + 1)
   @spent.put(pass.account(), @spent_by(pass.household_id, pass.season) + pass.points)
 }

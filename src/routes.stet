@@ -1,6 +1,7 @@
 // The server's routes.
 import server/backend
 import server/http
+import server/jobs
 import ./account
 import ./account_mail
 import ./booking
@@ -13,6 +14,7 @@ import ./people
 import ./reset
 import ./seasons
 import ./state { database }
+import ./waiting
 
 pub fn config() -> http.Config {
   http.Config {
@@ -32,9 +34,13 @@ pub fn add(edit router: backend.Router) {
   people.add_routes(edit router)
   reset.add_routes(edit router)
   seasons.add_routes(edit router)
+  waiting.add_routes(edit router)
   backend.add_sign_out(edit router, database)
   router.background(() => account_mail.send_codes(database))
   router.background(() => account_mail.send_links(database))
+  router.background(
+    () => jobs.when_due(database, db => db.waits.times(it => it.ends), waiting.end_at_noon)
+  )
 }
 
 // Says who sent each request.

@@ -21,6 +21,9 @@ pub State is saved_state.Stored {
       ticks_taken_back: _,
       headcounts: _,
       spent: _,
+      waits: _,
+      waiting_names: _,
+      ceilings: _,
     } = after
 
     kept_management = tx.keeps_rule("only a manager runs the pool", may_run_pool(before, after, tx))

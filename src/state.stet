@@ -1,16 +1,18 @@
-// What the server saves. ledger.stet moves the points, rules.stet has the rules that every change
-// has to follow, and access.stet says who may see what.
+// What the server saves. ledger.stet and waits.stet move the points, rules.stet has the rules that
+// every change has to follow, and access.stet says who may see what.
 part ledger
 part rule_checks
 part rules
+part waits
 
 import time { Date }
 import tzdata
+import zone { LocalTime, Zone }
 import server/members
 import server/private_rows { Private }
 import server/saved_state { Tx }
 import server/store
-import ../share/pricing { Headcount, Price, guest_by_guest }
+import ../share/pricing { GuestCount, Headcount, Price, guest_by_guest }
 import ../share/terms { Terms }
 import ./roles { Role }
 import ./spelling { is_readable, name_key }
@@ -27,10 +29,19 @@ pub type Points = Int where 0 <= it <= 100_000, "Enter from 0 to 100,000 points.
 // Seasons are numbered from 1.
 pub data Season { number: Int, terms: Terms }
 
+fn Season.zone(self) -> Zone {
+  tzdata.load(@terms.time_zone) else panic("a time zone is checked before it's saved")
+}
+
 // The date at the pool.
-pub fn Season.today(self, now: Moment) -> Date {
-  zone = tzdata.load(@terms.time_zone) else panic("a time zone is checked before it's saved")
-  zone.to_local(now).date
+pub fn Season.today(self, now: Moment) -> Date { @zone().to_local(now).date }
+
+// When this day's waiting list ends.
+pub fn Season.noon(self, date: Date) -> Moment {
+  midday = time.TimeOfDay { hour: 12, minute: 0, second: 0, ms: 0 }
+  match @zone().to_moment(LocalTime { date, time: midday }) {
+    :unique(moment) | :ambiguous(moment, _) | :skipped(moment, _) => moment
+  }
 }
 
 pub fn Season.is_over(self, now: Moment) -> Bool { @terms.closes < @today(now) }
@@ -85,6 +96,44 @@ pub PassIndexes is store.Indexes<Text, Pass> {
 
 pub data Guest { name: Name }
 
+// Why a party wasn't booked. One that its own household takes off the list is simply removed.
+pub type Ending = taken_off | noon | day_closed(reason: Reason) | out_of_season
+
+pub type WaitStatus = waiting | booked(cost: Int) | ended(Ending)
+
+// One party's wait for one day. `ends_at` is that day's noon, and `joined_by` is an account's id.
+pub data Wait {
+  household_id: Text,
+  date: Date,
+  size: GuestCount,
+  ceiling: Points,
+  joined_by: Text,
+  ends_at: Moment,
+  status: WaitStatus = :waiting,
+}
+
+// A job saves each wait's ending at noon. That may run late, so nothing relies on it.
+pub fn Wait.is_waiting(self, now: Moment) -> Bool { @status is :waiting and now < @ends_at }
+
+// All but `household` have just the waits whose status is :waiting.
+pub data WaitIndexes {
+  household: store.Index<Text>,
+  holder: store.Index<Text>,
+  date: store.Index<Date>,
+  ends: store.Due,
+}
+
+pub WaitIndexes is store.Indexes<Text, Wait> {
+  fn add_keys(edit self, _id: Text, wait: Wait) {
+    @household.add(wait.household_id)
+    if wait.status is not :waiting { return }
+
+    @holder.add(wait.household_id)
+    @date.add(wait.date)
+    @ends.add(wait.ends_at)
+  }
+}
+
 pub type State {
   pub season: Season? = none,  // the latest one
   pub closures: store.Table<Date, Reason> = store.Table(),
@@ -109,6 +158,15 @@ pub type State {
   // These two total the passes that count, as the invariants in rules.stet say.
   pub readonly headcounts: store.Table<time.DayNumber, Headcount> = store.Table(),
   pub readonly spent: store.Table<Account, Points> = store.Table(),
+
+  // By an id that sorts in order of joining.
+  pub readonly waits: store.Table<Text, Wait, store.InMemory, WaitIndexes> = store.Table(),
+
+  // By wait id. Each name is sealed by itself, so that it can be moved to `guest_names` unread.
+  pub waiting_names: store.Table<Text, List<Private<Guest>>> = store.Table(),
+
+  // By household id: the total of the ceilings of its waits whose status is :waiting.
+  pub readonly ceilings: store.Table<Text, Points> = store.Table(),
 }
 
 pub State is store.Tables
@@ -117,6 +175,13 @@ pub State is store.Tables
 pub spec fn State.guest_name(self, id: Text) -> Name? {
   stored = try @guest_names.row(id)
   stored.read(private_rows.read_as(stored.owner))?.name
+}
+
+// For claims, as above.
+pub spec fn State.is_waiting_name(self, id: Text, name: Name) -> Bool {
+  @waiting_names.row(id) is some(party) and any stored in party {
+    stored.read(private_rows.read_as(stored.owner))?.name == name
+  }
 }
 
 // Whether a household has no members, and has never booked.

@@ -24,7 +24,7 @@ fn sample_state() -> State {
 fn force_pass(edit db: State, household_id: Str, day: Int, points: Int) {
   place = db.headcount(march(day)) + 1
   pass = Pass { household_id, season: 1, date: march(day), place, points, booked_by: "" }
-  db.issue("{day}/{place}", pass, "A guest")
+  db.issue("{day}/{place}", pass, Private(household_id, Guest { name: "A guest" }))
 }
 
 fn noon() -> Moment { march(5).start_of_day() + 18h }
@@ -92,7 +92,9 @@ test "a guest costs the price of their place" {
     booked_by: "",
   }
 
-  expect broken_rule("bo", db => db.issue("jumper", jumper, "A guest")) == rule
+  expect broken_rule("bo", db => db.issue("jumper", jumper, Private("chen", Guest {
+    name: "A guest",
+  }))) == rule
 }
 
 test "guests are only booked for an open day" {

@@ -1,0 +1,227 @@
+// In these scenes, a day's places cost 1, 1, 1, 2, 2, 2, 5 and 5, and Bo has filled March 6.
+import calls { Edit, ExportCall, Seen }
+import tasks
+import server/scenarios { TestClient, move_clock, stored_rows, wait }
+import ../share/pricing { Pricing }
+import ../share/terms { Terms }
+import ./account { joined }
+import ./booking { named, party, refusal }
+import ./guests { canceling, renaming }
+import ./households { Details, find_id, resident }
+import ./main { play }
+import ./people { Standing, id_of, invited, newcomer }
+import ./seasons { change_terms, march, march_terms, open_pool }
+import ./closures
+import ./gate
+
+with scenarios
+
+// Returns the manager, Ann, who is a Rivera, and Bo, who is a Chen and has 11 points left.
+pub fn full_saturday() -> (TestClient, TestClient, TestClient) {
+  (manager, ann, bo) = (open_pool(last_day: 31), resident("ann", "Rivera"), resident("bo", "Chen"))
+  _ = bo.send(party(6, "A B C D E F G H"))
+  (manager, ann, bo)
+}
+
+pub fn joining(names: Str, ceiling: Int, day: Int = 6) -> ExportCall<Text> {
+  Server.waiting.join(march(day), named(names), ceiling)
+}
+
+// What the member's household has left, and what it has set aside.
+pub fn points(member: TestClient) -> (Int, Int) {
+  ours = member.send(Server.guests.ours())
+  (ours.points_left, ours.set_aside)
+}
+
+fn rivera_id() -> Text { find_id("Rivera") else panic("Ann lives there") }
+
+fn allowing(manager: TestClient, allowance: state.Points) -> ExportCall<Details> {
+  saved = manager.send(Server.households.one(rivera_id())).details
+  Server.households.change(rivera_id(), Edit.of(saved, Details { ..saved, allowance }))
+}
+
+// ## Joining and leaving
+
+test "a ceiling is set aside, so nothing else spends it and no cut takes it" {
+  play(() => {
+    ((manager, ann, _), al) = (full_saturday(), resident("al", "Rivera"))
+    id = ann.send(joining("A B C D E F G H", 19))
+    expect points(ann) == (11, 19)
+    expect al.send(party(9, "A B C D E F")) == 9
+    expect refusal(al, party(10, "A B C"))
+      == "This party costs 3 points, and your household has 2 left, with 19 set aside."
+    expect refusal(manager, allowing(manager, 27))
+      == "They've already spent 9 points, with 19 set aside, so their allowance can't be less."
+    _ = manager.send(allowing(manager, 28))
+    al.send(Server.waiting.leave(id))
+    expect points(ann) == (19, 0)
+    expect stored_rows("waits").is_empty() and stored_rows("waiting_names").is_empty()
+  })
+}
+
+test "joining is refused, with the reason" {
+  play(() => {
+    (manager, ann, bo) = full_saturday()
+    manager.send(Server.closures.close(march(7), Seen.of(0), "Rain"))
+    for (call, reason) in [
+      (
+        joining("A B", 10, day: 9),
+        "Tuesday, March 9 has room for this party now, so book it as usual.",
+      ),
+      (joining("A B C D E F G H I", 30), "A day takes only 8 guests, so this party can't fit."),
+      (
+        joining("A B", 1),
+        "Each guest costs at least 1 point, so the ceiling has to be at least 2.",
+      ),
+      (
+        joining("A B", 31),
+        "The ceiling can't be above the 30 points that your household has left.",
+      ),
+      (joining("\u{2800}", 5), "Guest 1's name needs a letter or a digit that can be seen."),
+      (joining("", 5), "Name at least one guest."),
+      (joining("Al AL", 10), "AL would be on your list twice for Saturday, March 6."),
+      (joining("A", 5, day: 7), "Sunday, March 7 is closed to guests: Rain"),
+    ] {
+      expect refusal(ann, call) == reason
+    }
+
+    expect refusal(bo, joining("a", 5)) == "a would be on your list twice for Saturday, March 6."
+    for outsider in [manager, joined("mal"), invited("gus", :attendant).0] {
+      expect outsider.send(joining("Al", 5)) fails e and e.kind is :forbidden
+    }
+
+    expect points(ann) == (30, 0)
+    _ = ann.send(joining("A B", each(2, 30)))
+  })
+}
+
+test "a household waits once for a day, and doesn't book a waiting name" {
+  play(() => {
+    ((_, ann, bo), al) = (full_saturday(), resident("al", "Rivera"))
+    _ = ann.send(joining("Maya Theo", 10))
+    expect refusal(al, joining("Noor", 5))
+      == "Your household already has a party waiting for Saturday, March 6."
+    _ = bo.send(canceling(bo, "H"))
+    expect refusal(al, party(6, "maya"))
+      == "maya is already on your waiting list for Saturday, March 6."
+    expect al.send(party(6, "Noor")) == 5
+    expect refusal(al, renaming(al, "Noor", "Theo"))
+      == "Theo is already on your waiting list for Saturday, March 6."
+    expect points(ann) == (15, 10)
+    expect al.send(party(7, "Maya")) == 1 and bo.send(renaming(bo, "A", "Maya")) == "Maya"
+  })
+}
+
+test "waiting guests count toward the limit on bookings" {
+  set_time_limit(2m)
+  play(() => {
+    (manager, ann, bo) = (open_pool(), resident("ann", "Rivera", 100), resident("bo", "Chen", 100))
+    change_terms(manager, Terms {
+      ..march_terms(),
+      pricing: Pricing { daily_limit: 99, steps: [] },
+    })
+
+    crowd = List.filled_by(99, i => "Guest{i}")
+    for _ in 0..20 {
+      _ = ann.send(party(7, crowd.join(" ")))
+      roster = manager.send(Server.gate.roster(march(7))) else panic("the season has started")
+      chosen = roster.entries.map(it => guests.Chosen { id: it.id, name: it.name })
+      _ = ann.send(Server.guests.cancel(Seen.of(chosen)))
+    }
+
+    // Ann has booked 1,980 of her 2,000.
+    _ = bo.send(party(6, crowd.join(" ")))
+    too_many = "Your household has canceled too many guests"
+    expect refusal(ann, joining(crowd[..21].join(" "), 21)).starts_with(too_many)
+    id = ann.send(joining(crowd[..20].join(" "), 20))
+    expect refusal(ann, party(7, "Al")).starts_with(too_many)
+    ann.send(Server.waiting.leave(id))
+    expect ann.send(party(7, "Al")) == 1
+  })
+}
+
+test "if two members join at once, just one party waits" {
+  play(() => {
+    members = [full_saturday().1, resident("al", "Rivera")]
+    replies = simulate(
+      only: [],
+      () => tasks.map_index(2, i => members[i].post_call(joining("Guest{i}", 5))),
+    )
+    expect replies.count(reply => reply.status() == 200) == 1 and points(members[0]) == (25, 5)
+  })
+}
+
+test "only its household or a manager takes a party off the list, or can tell that it's there" {
+  play(() => {
+    (manager, ann, bo) = full_saturday()
+    leaving = Server.waiting.leave(ann.send(joining("Maya", 5)))
+    for outsider in [bo, joined("mal"), invited("gus", :attendant).0] {
+      expect outsider.send(leaving) fails e and e.kind is :not_found
+    }
+
+    manager.send(leaving)
+    expect refusal(ann, leaving) == "That party's wait has already ended."
+    expect points(ann) == (30, 0)
+  })
+}
+
+test "a household can't be removed while it waits" {
+  play(() => {
+    (manager, ann, _) = full_saturday()
+    id = ann.send(joining("Maya", 5))
+    moving_out = Edit.of(Standing { ..newcomer, household_id: rivera_id() }, newcomer)
+    _ = manager.send(Server.people.set_standing(id_of(manager, "ann"), moving_out))
+    removing =
+      Server.households.remove(rivera_id(), Seen.of(Details { name: "Rivera", allowance: 30 }))
+    expect refusal(manager, removing)
+      == "A household can't be removed while it's on a waiting list."
+    expect not manager.send(Server.households.one(rivera_id())).may_remove
+
+    manager.send(Server.waiting.leave(id))
+    expect stored_rows("waits").size == 1
+    manager.send(removing)
+    expect stored_rows("waits").is_empty() and stored_rows("ceilings").is_empty()
+  })
+}
+
+// ## Ending
+
+// Scenes start just after 03:00 on March 1 at the pool.
+pub const until_saturday_noon = 129h
+
+test "a list ends at noon, and doesn't resume if the clock is set back" {
+  play(() => {
+    (_, ann, _) = full_saturday()
+    _ = ann.send(joining("Maya", 5))
+    wait(until_saturday_noon - 1m)
+    expect points(ann) == (25, 5)
+    wait(1m)
+    expect points(ann) == (30, 0)
+    expect refusal(ann, joining("Maya", 5))
+      == "The waiting list for Saturday, March 6 ended at noon."
+
+    move_clock(-1h)
+    expect points(ann) == (30, 0)
+  })
+}
+
+test "a ceiling can be spent from noon, even if the job hasn't run yet" {
+  play(() => {
+    (manager, ann, bo) = full_saturday()
+    _ = bo.send(party(7, "A"))
+    _ = ann.send(joining("Maya", 30))
+    (cutting, use) = (allowing(manager, 0), each("book", "join", "cut"))
+    move_clock(until_saturday_noon)
+    expect points(ann) == (30, 0)
+    match use {
+      "book" => {
+        expect ann.send(party(7, "Maya")) == 1 and points(ann) == (29, 0)
+      }
+      "join" => {
+        _ = ann.send(joining("A B C D E F G H", 30, day: 7))
+        expect points(ann) == (0, 30)
+      }
+      else => { expect manager.send(cutting).allowance == 0 }
+    }
+  })
+}
