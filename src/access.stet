@@ -48,6 +48,8 @@ pub fn household_key(db: State, user: User, id: Str) -> HouseholdKey {
   HouseholdKey { id }
 }
 
+pub fn key_for_manager(_manager: Staff, id: Str) -> HouseholdKey { HouseholdKey { id } }
+
 pub fn household_of(db: State, key: HouseholdKey) -> Household {
   db.households.get(key.id) else fail calls.not_found("There's no such household.")
 }
@@ -141,6 +143,11 @@ pub fn waiting_guests(db: State, key: HouseholdKey, date: Date, now: Moment) -> 
   db.waits_of(key.id, now)
     .filter(((_, wait)) => wait.date == date)
     .flat_map(((id, _)) => names_in(db, key, id))
+}
+
+// All of the household's waits that are saved, by id, in order of joining.
+pub fn waits_of(db: State, key: HouseholdKey) -> List<(Text, Wait)> {
+  db.waits.all_with_key(it => it.household, key.id).to_list()
 }
 
 // Returns a wait that the user may end, whatever its status.

@@ -161,7 +161,7 @@ fn set_up_users(name: Str) -> Customer {
     staff: [copy manager, copy attendant],
     staff_only: [
       "/_calls/closures/*", "/_calls/gate/*", "/_calls/people/*", "/_calls/households/*",
-      "/_calls/seasons/*", "/_calls/guests/ticks_taken_back",
+      "/_calls/seasons/*", "/_calls/guests/ticks_taken_back", "/_calls/waiting/on_day",
     ],
     refused: [(signed_out, "/_calls/account/me"), (attendant, not_for_attendants)],
     leavers: [

@@ -5,8 +5,8 @@ import server/backend { Staff, Tx }
 import ./access
 import ./state { Reason, State }
 
-// Cancels and refunds the guests who haven't arrived. `seen_count` is how many the manager was told
-// that would be.
+// Cancels and refunds the guests who haven't arrived, and ends the day's waiting list. `seen_count`
+// is how many guests the manager was told that would be.
 export mutation close(
   _manager: Staff,
   edit db: State,
@@ -40,6 +40,7 @@ export mutation close(
     db.last_closings.put((pass.household_id, date), tx.new_id())
   }
 
+  db.end_list(date, tx.now, :day_closed(reason))
   db.closures.put(date, reason)
 }
 

@@ -10,6 +10,7 @@ import ./booking
 import ./roles { Role }
 import ./spelling { check_readable, is_readable }
 import ./state { database, Name, Pass, State }
+import ./waiting { EndedWait, WaitingParty }
 
 pub type Visit = expected | arrived | no_show | canceled | turned_away
 
@@ -35,6 +36,8 @@ pub data Statement {
   set_aside: Int,
   today: Date?,
   guests: List<Guest>,
+  waiting: List<WaitingParty>,
+  ended_waits: List<EndedWait>,
 }
 
 export query ours(user: User, db: State, now: Now) -> Statement {
@@ -59,6 +62,8 @@ fn statement(db: State, user: User, key: HouseholdKey, now: Moment) -> Statement
     } else {
       []
     },
+    waiting: waiting.parties_of(db, key, now),
+    ended_waits: waiting.ended_waits_of(db, key, now),
   }
 }
 
@@ -161,8 +166,8 @@ export mutation rename(
   key = access.household_key(db, user, guest.pass.household_id)
   others = access.guests_of(db, key).filter(other => other.id != id)
   booking.check_names_are_new(others, guest.pass.date, [name])
-  waiting = access.waiting_guests(db, key, guest.pass.date, tx.now)
-  booking.check_none_is_waiting(waiting, guest.pass.date, [name])
+  in_line = access.waiting_guests(db, key, guest.pass.date, tx.now)
+  booking.check_none_is_waiting(in_line, guest.pass.date, [name])
   db.guest_names.put(id, Private(key.id, state.Guest { name }))
   name
 }

@@ -28,13 +28,14 @@ export mutation start(_manager: Staff, edit db: State, edit tx: Tx, terms: Terms
   db.season = season
 }
 
-export mutation change(_manager: Staff, edit db: State, edited: Edit<Terms>) -> Terms {
+export mutation change(_manager: Staff, edit db: State, edit tx: Tx, edited: Edit<Terms>) -> Terms {
   season = access.season(db)
   terms = edited.over(season.terms)
   check_time_zone(terms)
   check_nobody_is_left_out(db, season, terms)
   check_new_days_are_empty(db, terms, season.terms)
   db.season = Season { number: season.number, terms }
+  for date in season.terms.opens.through(season.terms.closes) { db.follow_terms(edit tx, date) }
   terms
 }
 

@@ -1,10 +1,76 @@
 // A party that doesn't fit a day waits for places.
 import calls
 import time { Date }
-import server/backend { Tx, User }
-import ./access
+import server/backend { Now, Staff, Tx, User }
+import ./access { HouseholdKey }
 import ./booking
-import ./state { Name, State }
+import ./state { Ending, Name, State, Wait }
+
+// It's `turn` of the `out_of` parties that wait for its day.
+pub data WaitingParty {
+  key id: Text,
+  date: Date,
+  household: Text,
+  names: List<Name>,
+  ceiling: Int,
+  turn: Int,
+  out_of: Int,
+}
+
+pub data EndedWait { key id: Text, date: Date, size: Int, why: Text }
+
+// In order of joining.
+export query on_day(manager: Staff, db: State, now: Now, date: Date) -> List<WaitingParty> {
+  line = db.waits_on(date, now)
+  List.filled_by(line.size, i => {
+    (id, wait) = line[i]
+    describe(db, access.key_for_manager(manager, wait.household_id), id, wait, i + 1, line.size)
+  })
+}
+
+pub fn parties_of(db: State, key: HouseholdKey, now: Moment) -> List<WaitingParty> {
+  db.waits_of(key.id, now).map(((id, wait)) => {
+    line = db.waits_on(wait.date, now)
+    describe(db, key, id, wait, line.count(((other, _)) => other <= id), line.size)
+  })
+}
+
+fn describe(
+  db: State,
+  key: HouseholdKey,
+  id: Str,
+  wait: Wait,
+  turn: Int,
+  out_of: Int,
+) -> WaitingParty {
+  WaitingParty {
+    id,
+    date: wait.date,
+    household: access.household_of(db, key).name,
+    names: access.names_in(db, key, id),
+    ceiling: wait.ceiling,
+    turn,
+    out_of,
+  }
+}
+
+// The household is told of each until its day has passed.
+pub fn ended_waits_of(db: State, key: HouseholdKey, now: Moment) -> List<EndedWait> {
+  today = db.season?.today(now) else return []
+  access.waits_of(db, key).filter_map(((id, wait)) => {
+    if wait.date < today { return none }
+    some(EndedWait { id, date: wait.date, size: wait.size, why: explain(try wait.ending(now)) })
+  })
+}
+
+fn explain(ending: Ending) -> Text {
+  match ending {
+    :taken_off => "a manager took it off the list"
+    :noon => "the list ended at noon"
+    :day_closed(reason) => "the day was closed ({reason})"
+    :out_of_season => "the day was left out of the season"
+  }
+}
 
 // `ceiling` is the most that the household will pay for the party. Returns the wait's id.
 export mutation join(
@@ -22,7 +88,10 @@ export mutation join(
 // A wait's party and ceiling never change, so its id says all that the person saw.
 export mutation leave(user: User, edit db: State, edit tx: Tx, id: Text) {
   wait = access.wait_to_end(db, user, id)
-  if not wait.is_waiting(tx.now) { fail calls.invalid("That party's wait has already ended.") }
+  if wait.ending(tx.now) is some(ending) {
+    fail calls.invalid("That party is no longer waiting, since {explain(ending)}.")
+  }
+
   if access.is_own_wait(db, user, wait) { db.leave_list(id) } else { db.end_wait(id, :taken_off) }
 }
 

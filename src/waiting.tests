@@ -1,7 +1,7 @@
 // In these scenes, a day's places cost 1, 1, 1, 2, 2, 2, 5 and 5, and Bo has filled March 6.
 import calls { Edit, ExportCall, Seen }
 import tasks
-import server/scenarios { TestClient, move_clock, stored_rows, wait }
+import server/scenarios { TestClient, kill, move_clock, start, stored_rows, wait }
 import ../share/pricing { Pricing }
 import ../share/terms { Terms }
 import ./account { joined }
@@ -33,6 +33,14 @@ pub fn points(member: TestClient) -> (Int, Int) {
   (ours.points_left, ours.set_aside)
 }
 
+fn turns(member: TestClient) -> List<Text> {
+  member.send(Server.guests.ours()).waiting.map(it => "{it.turn} of {it.out_of}")
+}
+
+fn endings(member: TestClient) -> List<Text> {
+  member.send(Server.guests.ours()).ended_waits.map(it => it.why)
+}
+
 fn rivera_id() -> Text { find_id("Rivera") else panic("Ann lives there") }
 
 fn allowing(manager: TestClient, allowance: state.Points) -> ExportCall<Details> {
@@ -54,7 +62,7 @@ test "a ceiling is set aside, so nothing else spends it and no cut takes it" {
       == "They've already spent 9 points, with 19 set aside, so their allowance can't be less."
     _ = manager.send(allowing(manager, 28))
     al.send(Server.waiting.leave(id))
-    expect points(ann) == (19, 0)
+    expect points(ann) == (19, 0) and endings(ann).is_empty()
     expect stored_rows("waits").is_empty() and stored_rows("waiting_names").is_empty()
   })
 }
@@ -140,6 +148,27 @@ test "waiting guests count toward the limit on bookings" {
   })
 }
 
+test "parties keep their order through a restart, and one that joins again goes to the back" {
+  play(() => {
+    ((manager, ann, bo), cy) = (full_saturday(), resident("cy", "Okafor"))
+    id = ann.send(joining("Maya Theo", 10))
+    _ = cy.send(joining("Noor", 5))
+    kill()
+    start([])
+    expect turns(ann) == ["1 of 2"] and turns(cy) == ["2 of 2"] and turns(bo).is_empty()
+    listing = Server.waiting.on_day(march(6))
+    expect manager.send(listing)
+        .map(it => "{it.turn} {it.household} {it.names.join(" ")} {it.ceiling}")
+      == ["1 Rivera Maya Theo 10", "2 Okafor Noor 5"]
+    expect ann.send(listing) fails e and e.kind is :forbidden
+    expect manager.send(Server.gate.roster(march(6)))?.entries.size == 8
+
+    ann.send(Server.waiting.leave(id))
+    _ = ann.send(joining("Maya", 5))
+    expect turns(ann) == ["2 of 2"] and turns(cy) == ["1 of 2"]
+  })
+}
+
 test "if two members join at once, just one party waits" {
   play(() => {
     members = [full_saturday().1, resident("al", "Rivera")]
@@ -160,8 +189,9 @@ test "only its household or a manager takes a party off the list, or can tell th
     }
 
     manager.send(leaving)
-    expect refusal(ann, leaving) == "That party's wait has already ended."
-    expect points(ann) == (30, 0)
+    expect refusal(ann, leaving)
+      == "That party is no longer waiting, since a manager took it off the list."
+    expect points(ann) == (30, 0) and endings(ann) == ["a manager took it off the list"]
   })
 }
 
@@ -196,12 +226,16 @@ test "a list ends at noon, and doesn't resume if the clock is set back" {
     wait(until_saturday_noon - 1m)
     expect points(ann) == (25, 5)
     wait(1m)
-    expect points(ann) == (30, 0)
+    expect points(ann) == (30, 0) and endings(ann) == ["the list ended at noon"]
     expect refusal(ann, joining("Maya", 5))
       == "The waiting list for Saturday, March 6 ended at noon."
 
     move_clock(-1h)
-    expect points(ann) == (30, 0)
+    expect points(ann) == (30, 0) and turns(ann).is_empty()
+    wait(12h + 59m)
+    expect endings(ann).size == 1
+    wait(1m)
+    expect endings(ann).is_empty()
   })
 }
 
@@ -223,5 +257,51 @@ test "a ceiling can be spent from noon, even if the job hasn't run yet" {
       }
       else => { expect manager.send(cutting).allowance == 0 }
     }
+  })
+}
+
+test "closing a day ends its list, and reopening it books nobody" {
+  play(() => {
+    (manager, ann, bo) = full_saturday()
+    _ = ann.send(joining("Maya", 5))
+    wait(24h)
+    manager.send(Server.closures.close(march(6), Seen.of(8), "Rain"))
+    expect points(ann) == (30, 0) and points(bo) == (30, 0)
+    manager.send(Server.closures.reopen(march(6), Seen.of("Rain")))
+    expect points(ann) == (30, 0) and endings(ann) == ["the day was closed (Rain)"]
+    expect turns(ann).is_empty() and ann.send(Server.guests.ours()).guests.is_empty()
+  })
+}
+
+test "leaving a day out of the season ends its list for good, and books nobody" {
+  play(() => {
+    (manager, ann, bo) = full_saturday()
+    _ = ann.send(joining("A B C D E F G H", 8))
+    _ = bo.send(canceling(bo, "A B C D E F G H"))
+    cheap = Terms { ..march_terms(31), pricing: Pricing { daily_limit: 8, steps: [] } }
+    change_terms(
+      manager,
+      each(Terms { ..cheap, closes: march(5) }, Terms { ..cheap, opens: march(7) }),
+    )
+    change_terms(manager, cheap)
+    expect points(ann) == (30, 0) and endings(ann) == ["the day was left out of the season"]
+  })
+}
+
+test "a new time zone moves noon, but resumes no wait" {
+  zone = each("America/New_York", "America/Denver")
+  is_past_noon = each(false, true)
+  play(() => {
+    (manager, ann, _) = full_saturday()
+    _ = ann.send(joining("Maya", 5))
+    moving = Edit.of(march_terms(31), Terms { ..march_terms(31), time_zone: zone })
+    move_clock(until_saturday_noon - if is_past_noon { 0m } else { 30m })
+    _ = manager.send(Server.seasons.change(moving))
+    for _ in 0..2 {
+      expect (points(ann) == (25, 5)) == (zone == "America/Denver" and not is_past_noon)
+      wait(45m)
+    }
+
+    expect points(ann) == (30, 0) and endings(ann) == ["the list ended at noon"]
   })
 }

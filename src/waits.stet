@@ -27,6 +27,15 @@ pub fn State.set_aside_by(self, household_id: Str, now: Moment) -> Int {
     - @overdue_waits(household_id, now).sum(((_, wait)) => Int(wait.ceiling))
 }
 
+// Why a wait ended with no booking, if it has.
+pub fn Wait.ending(self, now: Moment) -> Ending? {
+  match @status {
+    :ended(ending) => ending
+    :waiting if @ends_at <= now => :noon
+    else => none
+  }
+}
+
 // ## Joining
 
 // Puts a party of the caller's household at the back of a day's list, and returns the wait's id.
@@ -97,6 +106,21 @@ fn State.settle(edit self, id: Str, status: WaitStatus) {
 pub fn State.end_wait(edit self, id: Str, ending: Ending) {
   @settle(id, :ended(ending))
   @waiting_names.remove(id)
+}
+
+pub fn State.end_list(edit self, date: Date, now: Moment, ending: Ending) {
+  for (id, _) in @waits_on(date, now) { @end_wait(id, ending) }
+}
+
+// Brings a day's list into line with the season's new terms, which may have another time zone. A
+// wait that has passed its old noon stays ended.
+pub fn State.follow_terms(edit self, edit tx: Tx, date: Date) {
+  season = copy (@season else return)
+  if not season.terms.includes(date) { return @end_list(date, tx.now, :out_of_season) }
+
+  for (id, _) in @waits_on(date, tx.now) {
+    _ = @waits.update(id, wait => { wait.ends_at = season.noon(date) })
+  }
 }
 
 // This keeps nothing, or joining and leaving could fill the server's memory.
