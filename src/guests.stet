@@ -72,6 +72,7 @@ fn describe(db: State, user: User, named: NamedPass, today: Date) -> Guest {
   note = match pass.status {
     :canceled(by) => "Canceled by {account.name_of(db, by)}"
     :turned_away(reason) => Text(reason)
+    _ if pass.wait_id is not none => "Booked from the waiting list"
     else => "Booked by {account.name_of(db, pass.booked_by)}"
   }
 
@@ -175,7 +176,8 @@ export mutation rename(
 // A guest as the person saw them when they chose to cancel.
 pub data Chosen { id: Text, name: Text }
 
-// Cancels all of these guests or none, and returns the points that they had cost.
+// Cancels all of these guests or none, and returns the points that they had cost. Waiting parties
+// then get the places, of which the caller is told nothing.
 export mutation cancel(user: User, edit db: State, edit tx: Tx, seen: Seen<List<Chosen>>) -> Int {
   spec ids = seen.value.map(it => it.id)
   claim succeeds
@@ -187,7 +189,7 @@ export mutation cancel(user: User, edit db: State, edit tx: Tx, seen: Seen<List<
       and result == ids.sum(id => (old db).passes.row(id)?.points else 0)
   }
 
-  var current = List<Chosen>(), refund = 0
+  var current = List<Chosen>(), refund = 0, days = Set<Date>()
   for done, chosen in seen.value {
     invariant db.has_changed_just(old db, ids[..done], :canceled(user.id))
     invariant ids[..done].all_distinct(id => id)
@@ -200,10 +202,12 @@ export mutation cancel(user: User, edit db: State, edit tx: Tx, seen: Seen<List<
 
     guest = access.guest_to_change(db, user, chosen.id, tx.now)
     current.push(Chosen { id: guest.id, name: guest.name })
+    days.add(guest.pass.date)
     refund += db.refund(chosen.id, :canceled(user.id))
   }
 
   seen.check_unchanged(current)
+  for date in days { db.admit_waiting(edit tx, date) }
   refund
 }
 

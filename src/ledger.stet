@@ -227,6 +227,32 @@ fn State.check_day_is_open(self, season: Season, now: Moment, date: Date) {
   if @closures.get(date) is some(reason) { fail Refusal.closed(reason) }
 }
 
+// Gives a party the day's next places, at their present prices.
+fn State.book_wait(edit self, edit tx: Tx, season: Season, wait_id: Text, wait: Wait) {
+  Wait { household_id, date, joined_by, .. } = wait
+  names = @waiting_names.get(wait_id) else panic("a wait has its names until it ends")
+  if names.size != wait.size { panic("a wait has a name for each guest") }
+
+  booked = @headcount(date)
+  for i, name in names {
+    if name.owner != household_id { panic("a name belongs to its wait's household") }
+
+    place = booked + i + 1
+    points = season.terms.pricing.price_of(place)
+    pass = Pass {
+      household_id,
+      season: season.number,
+      date,
+      place,
+      points,
+      booked_by: joined_by,
+      wait_id,
+    }
+
+    @issue(tx.new_id(), pass, name)
+  }
+}
+
 fn State.issue(edit self, id: Str, pass: Pass, name: Private<Guest>) {
   @passes.insert(id, pass)
   @guest_names.insert(id, name)

@@ -26,13 +26,25 @@ inline fn may_name_people(before: State, after: State, tx: Tx) -> Bool {
 inline fn may_name_guests(before: State, after: State, tx: Tx) -> Bool {
   after.guest_names.all_changes(before.guest_names, (id, _, name) => {
     name is some(stored)
-      and after.passes.get(id)?.household_id == stored.owner
-      and (is_manager(tx) or is_member(before, tx, stored.owner))
+      and after.passes.get(id) is some(pass)
+      and pass.household_id == stored.owner
+      and (is_manager(tx)
+        or is_member(before, tx, stored.owner)
+        or (pass.wait_id is not none and not before.passes.has(id)))
   })
 }
 
+// Only its members can put a party on a waiting list, which is their consent.
 inline fn may_spend(before: State, after: State, tx: Tx) -> Bool {
-  after.passes.all_new_values(before.passes, it => it.household_id, id => is_member(before, tx, id))
+  after.passes.all_changes(before.passes, (_, old_pass, new_pass) => {
+    pass = new_pass else return true
+    if old_pass?.household_id == pass.household_id { return true }
+    wait_id = pass.wait_id else return is_member(before, tx, pass.household_id)
+    before.waits.get(wait_id) is some(wait)
+      and wait.is_waiting(tx.now)
+      and wait.household_id == pass.household_id
+      and wait.date == pass.date
+  })
 }
 
 // A guest who is expected can be canceled by a manager, or by their household until the day ends.
@@ -115,8 +127,17 @@ fn household_names_differ(before: State, after: State) -> Bool {
 
 // ## Days
 
+// A waiting party gets in at the end of a change, so it goes by any terms that the change has set.
 inline fn days_are_open(before: State, after: State, now: Moment) -> Bool {
-  after.passes.all_new_values(before.passes, it => it.date, date => is_open(before, date, now))
+  after.passes.all_new_values(
+    before.passes,
+    it => (it.date, it.wait_id is not none),
+    ((date, has_waited)) => if has_waited {
+      is_open(after, date, now)
+    } else {
+      is_open(before, date, now)
+    },
+  )
 }
 
 fn is_open(db: State, date: Date, now: Moment) -> Bool {
@@ -202,8 +223,11 @@ inline fn prices_are_right(before: State, after: State) -> Bool {
 }
 
 fn costs_its_place(before: State, after: State, pass: Pass) -> Bool {
-  season = before.season else return false
-  before.headcount(pass.date) < pass.place <= after.headcount(pass.date)
+  // A waiting party may take places that the same change freed.
+  has_waited = pass.wait_id is not none
+  taken = if has_waited { 0 } else { before.headcount(pass.date) }
+  season = (if has_waited { after } else { before }).season else return false
+  taken < pass.place <= after.headcount(pass.date)
     and pass.points == season.terms.pricing.price_of(pass.place)
     and pass.season == season.number
 }
@@ -220,27 +244,53 @@ inline fn refunds_are_final(before: State, after: State) -> Bool {
   after.passes.all_old_rows(before.passes, pass => pass.status.counts())
 }
 
+// Points that were set aside may be spent. Otherwise the two only rise within the allowance.
 inline fn spending_is_covered(before: State, after: State) -> Bool {
-  after.spent.all_changes(before.spent, (account, old_total, new_total) => {
-    (new_total else 0) <= max(old_total else 0, after.households.get(account.0)?.allowance else 0)
-  })
+  after.spent.all_changes(before.spent, (account, _, _) => is_covered(before, after, account))
+    and after.ceilings.all_changes(before.ceilings, (id, _, _) => {
+      is_covered(before, after, (id, after.season?.number else 0))
+    })
 }
 
-// A canceled guest costs no points, but still takes up memory.
+fn is_covered(before: State, after: State, account: Account) -> Bool {
+  allowance = after.households.get(account.0)?.allowance else 0
+  committed(after, account) <= max(committed(before, account), allowance)
+}
+
+fn committed(db: State, account: Account) -> Int {
+  (db.spent.get(account) else 0) + (db.ceilings.get(account.0) else 0)
+}
+
+// A canceled guest costs no points, but still takes up memory. A waiting guest is counted on
+// joining, and not again, so a later cut in their allowance can't block the change that books them.
 fn lists_are_bounded(before: State, after: State) -> Bool {
   after.passes.all_new_values(
     before.passes,
     pass => (pass.household_id, pass.season),
-    account => {
-      allowance = after.households.get(account.0)?.allowance else 0
-      after.passes.count_by(it => it.account, account) <= 1_000 + 10 * allowance
-    },
+    account => is_bounded(before, after, account),
   )
+    and after.waits.all_new_values(
+      before.waits,
+      wait => wait.household_id,
+      id => is_bounded(before, after, (id, after.season?.number else 0)),
+    )
+}
+
+fn is_bounded(before: State, after: State, account: Account) -> Bool {
+  allowance = after.households.get(account.0)?.allowance else 0
+  count = guests_listed(after, account)
+  count <= 1_000 + 10 * allowance or count <= guests_listed(before, account)
+}
+
+fn guests_listed(db: State, account: Account) -> Int {
+  db.passes.count_by(it => it.account, account)
+    + db.waits.all_with_key(it => it.holder, account.0).values().sum(wait => Int(wait.size))
 }
 
 inline fn cuts_are_safe(before: State, after: State) -> Bool {
   after.households.all_changes(before.households, (id, old_household, new_household) => {
-    household = new_household else return after.is_unused(id)
-    household.allowance >= min(old_household?.allowance else 0, after.spent_this_season(id))
+    household = new_household else return after.is_unused(id) and after.ceilings_of(id) == 0
+    in_use = after.spent_this_season(id) + after.ceilings_of(id)
+    household.allowance >= min(old_household?.allowance else 0, in_use)
   })
 }

@@ -80,7 +80,7 @@ pub State is saved_state.Stored {
     proved require kept_final
 
     kept_allowance = tx.keeps_rule(
-      "no household spends more than its allowance",
+      "no household spends and sets aside more than its allowance",
       spending_is_covered(before, after),
     )
     proved require kept_allowance

@@ -12,7 +12,7 @@ import server/members
 import server/private_rows { Private }
 import server/saved_state { Tx }
 import server/store
-import ../share/pricing { GuestCount, Headcount, Price, guest_by_guest }
+import ../share/pricing { GuestCount, Headcount, Price, Pricing, guest_by_guest }
 import ../share/terms { Terms }
 import ./roles { Role }
 import ./spelling { is_readable, name_key }
@@ -78,6 +78,7 @@ pub data Pass {
   points: Price,
   booked_by: Text,
   status: Status = :expected,
+  wait_id: Text? = none,  // if they were booked from the waiting list
 }
 
 // A household has new points each season, so they're counted by its id and the season's number.

@@ -138,11 +138,11 @@ test "nobody is booked past the daily limit" {
   }) == "nobody is booked past the daily limit"
 }
 
-test "no household spends more than its allowance" {
+test "no household spends and sets aside more than its allowance" {
   expect broken_rule("ann", db => force_pass(edit db, "rivera", 7, 1)) == ""
   expect broken_rule("ann", db => {
     for _ in 0..2 { force_pass(edit db, "rivera", 7, 1) }
-  }) == "no household spends more than its allowance"
+  }) == "no household spends and sets aside more than its allowance"
 }
 
 test "a household's list can't grow without end" {

@@ -88,6 +88,12 @@ export mutation join(
 // A wait's party and ceiling never change, so its id says all that the person saw.
 export mutation leave(user: User, edit db: State, edit tx: Tx, id: Text) {
   wait = access.wait_to_end(db, user, id)
+  if wait.status is :booked(_) {
+    fail calls.invalid(
+      "That party has just been booked, so nothing was canceled. Its guests are under “Coming up”."
+    )
+  }
+
   if wait.ending(tx.now) is some(ending) {
     fail calls.invalid("That party is no longer waiting, since {explain(ending)}.")
   }

@@ -2,7 +2,7 @@
 import calls { Edit, ExportCall, Seen }
 import tasks
 import server/scenarios { TestClient, kill, move_clock, start, stored_rows, wait }
-import ../share/pricing { Pricing }
+import ../share/pricing { Pricing, Step }
 import ../share/terms { Terms }
 import ./account { joined }
 import ./booking { named, party, refusal }
@@ -145,6 +145,11 @@ test "waiting guests count toward the limit on bookings" {
     expect refusal(ann, party(7, "Al")).starts_with(too_many)
     ann.send(Server.waiting.leave(id))
     expect ann.send(party(7, "Al")) == 1
+
+    // A cut lowers the limit, but these guests have been counted.
+    _ = ann.send(joining("Maya", 1))
+    _ = manager.send(allowing(manager, 2))
+    expect bo.send(canceling(bo, "Guest0")) == 1 and booked(ann) == ["Al 1", "Maya 1"]
   })
 }
 
@@ -211,6 +216,122 @@ test "a household can't be removed while it waits" {
     expect stored_rows("waits").size == 1
     manager.send(removing)
     expect stored_rows("waits").is_empty() and stored_rows("ceilings").is_empty()
+  })
+}
+
+// ## Getting in
+
+// The guests who have a place, each with what they cost.
+pub fn booked(member: TestClient) -> List<Text> {
+  member.send(Server.guests.ours()).guests
+    .filter(it => it.visit is :expected)
+    .map(it => "{it.name} {it.points}")
+}
+
+test "a party is passed over until it fits, and guests who are canceled together all leave first" {
+  play(() => {
+    (_, ann, bo) = full_saturday()
+    (cy, dee) = (resident("cy", "Okafor"), resident("dee", "Diaz"))
+    stale = Server.waiting.leave(ann.send(joining("Maya Theo Noor", 12)))
+    _ = cy.send(joining("Kit", 5))
+    _ = dee.send(joining("Lou", 5))
+    _ = bo.send(canceling(bo, "H"))
+    expect booked(cy) == ["Kit 5"] and turns(ann) == ["1 of 2"] and turns(dee) == ["2 of 2"]
+
+    expect bo.send(canceling(bo, "E F G")) == 9
+    expect booked(ann) == ["Maya 2", "Theo 5", "Noor 5"] and turns(dee) == ["1 of 1"]
+    expect points(bo) == (25, 0) and points(ann) == (18, 0)
+    expect refusal(ann, stale)
+      .starts_with("That party has just been booked, so nothing was canceled.")
+    expect booked(ann).size == 3 and endings(ann).is_empty()
+  })
+}
+
+test "places that cost more than a party's ceiling are open to anyone" {
+  play(() => {
+    ((_, ann, bo), cy) = (full_saturday(), resident("cy", "Okafor"))
+    _ = ann.send(joining("Maya Theo", 4))
+    _ = bo.send(canceling(bo, "G H"))
+    expect turns(ann) == ["1 of 1"] and cy.send(party(6, "Kit")) == 5
+    _ = bo.send(canceling(bo, "A B C D E F"))
+    expect booked(ann) == ["Maya 1", "Theo 1"] and points(ann) == (28, 0)
+    expect booked(cy) == ["Kit 5"]
+  })
+}
+
+fn ten_places(last_step: pricing.Price) -> Terms {
+  steps: List<Step> = [Step { after: 3, points: 2 }, Step { after: 6, points: last_step }]
+  Terms { ..march_terms(31), pricing: Pricing { daily_limit: 10, steps } }
+}
+
+test "a new limit and new steps are judged together" {
+  play(() => {
+    ((manager, ann, _), cy) = (full_saturday(), resident("cy", "Okafor"))
+    _ = ann.send(joining("Maya Theo", 10))
+    _ = cy.send(joining("Kit", 5))
+    change_terms(manager, ten_places(last_step: 6))
+    expect booked(ann).is_empty() and booked(cy).is_empty()
+    change_terms(manager, ten_places(last_step: 5))
+    expect booked(ann) == ["Maya 5", "Theo 5"] and turns(cy) == ["1 of 1"]
+  })
+}
+
+test "one change serves each day that it touches, even for the household that cancels" {
+  is_canceling = each(true, false)
+  play(() => {
+    ((manager, ann, bo), cy) = (full_saturday(), resident("cy", "Okafor"))
+    _ = cy.send(party(7, "A B C D E F"))
+    _ = bo.send(party(7, "Y"))
+    _ = ann.send(joining("Maya Theo", 10, day: 7))
+    _ = bo.send(joining("Zoe", 5))
+    if is_canceling {
+      expect manager.send(canceling(bo, "Y H")) == 10
+    } else {
+      change_terms(manager, ten_places(last_step: 5))
+    }
+
+    expect booked(ann) == ["Maya 5", "Theo 5"] and booked(bo).last() == "Zoe 5"
+  })
+}
+
+test "a party gets in until noon, and not from then on" {
+  (is_noon, has_job_run) = (each(false, true), each(false, true))
+  play(() => {
+    (_, ann, bo) = full_saturday()
+    _ = ann.send(joining("Maya", 5))
+    (call, time) = (canceling(bo, "H"), until_saturday_noon - if is_noon { 0m } else { 1m })
+    if has_job_run { wait(time) } else { move_clock(time) }
+    _ = bo.send(call)
+    expect booked(ann).size == if is_noon { 0 } else { 1 }
+    expect points(ann) == if is_noon { (30, 0) } else { (25, 0) }
+  })
+}
+
+test "if a cancellation races a party's leaving and a booking, the place goes to just one" {
+  play(() => {
+    ((_, ann, bo), cy) = (full_saturday(), resident("cy", "Okafor"))
+    (leaving, freeing) = (Server.waiting.leave(ann.send(joining("Maya", 5))), canceling(bo, "H"))
+    replies = simulate(only: [], () => tasks.map_index(3, i => match i {
+      0 => ann.post_call(leaving)
+      1 => bo.post_call(freeing)
+      else => cy.post_call(party(6, "Kit"))
+    }))
+
+    has_left = replies[0].status() == 200
+    expect replies[1].status() == 200 and (has_left or replies[2].status() == 400)
+    expect points(ann) == if has_left { (30, 0) } else { (25, 0) }
+    expect booked(ann).is_empty() == has_left
+  })
+}
+
+test "a party gets in once, even if the server crashes or its disk fails" {
+  play(() => {
+    (_, ann, bo) = full_saturday()
+    _ = ann.send(joining("Maya", 5))
+    (same_call, freeing) = (bo.with_header("idempotency-key", "freeing"), canceling(bo, "G H"))
+    _ = simulate(() => same_call.post_call(freeing))
+    expect same_call.send(freeing) == 10
+    expect booked(ann) == ["Maya 5"] and points(ann) == (25, 0)
   })
 }
 

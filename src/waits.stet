@@ -92,6 +92,31 @@ fn State.check_wait(
   }
 }
 
+// ## Getting in
+
+// What the party would cost on a day that has `booked` guests, if it fits and is within its
+// ceiling.
+fn Wait.cost_after(self, booked: Headcount, pricing: Pricing) -> Int? {
+  if @size > pricing.places_left(booked) { return none }
+  cost = pricing.party_cost(booked, @size)
+  if cost <= @ceiling { cost } else { none }
+}
+
+// Books each party that can be, in order. Call it once a change has freed places or changed their
+// prices. One round is enough, since a booking never makes room or lowers a price.
+pub fn State.admit_waiting(edit self, edit tx: Tx, date: Date) {
+  season = copy (@season else return)
+  line = @waits_on(date, tx.now)
+  if line.is_empty() { return }
+  @check_day_is_open(season, tx.now, date) catch _ { return }
+
+  for (id, wait) in line {
+    cost = wait.cost_after(@headcount(date), season.terms.pricing) else continue
+    @settle(id, :booked(cost))
+    @book_wait(edit tx, season, id, wait)
+  }
+}
+
 // ## Ending
 
 // Gives a wait its last status, and returns its ceiling to its household.
@@ -121,6 +146,8 @@ pub fn State.follow_terms(edit self, edit tx: Tx, date: Date) {
   for (id, _) in @waits_on(date, tx.now) {
     _ = @waits.update(id, wait => { wait.ends_at = season.noon(date) })
   }
+
+  @admit_waiting(edit tx, date)
 }
 
 // This keeps nothing, or joining and leaving could fill the server's memory.
