@@ -66,7 +66,7 @@
 - If a day fills while its sheet is open, the sheet asks before it lets the party join the list. If places open, it asks before it books for more than the ceiling that it showed.
 - A waiting party that's passed over keeps its turn, even if the daily limit is lowered below its size. It can't be changed, except by leaving and joining at the back.
 - Taking a party off the list after it has been booked is refused, with the reason, and cancels nobody.
-- Guests who get in are ordinary guests, noted as booked from the waiting list. Each member who can sign in then gets one mail, with the day, the names, the cost and how to cancel. It's tried until that day has passed, and is dropped for someone who has since left the household or been disabled.
+- Guests who get in are ordinary guests, noted as booked from the waiting list. Each member who can sign in then gets one mail, with the day, the names, the cost and how to cancel. It's tried until that day has passed, and is dropped for someone who has since left the household or been disabled. If the relay takes a mail and doesn't confirm it, it's sent again with the same id.
 - A household sees why a wait ended until its day has passed, even if it joins again, and gets no mail. It sees nothing if one of its own members took the party off, even one who is a manager.
 - A new time zone moves noon for the parties that are still waiting.
 - A guest who never came still costs their points. A manager can cancel them afterward, until the next season starts.

@@ -150,6 +150,14 @@ pub fn waits_of(db: State, key: HouseholdKey) -> List<(Text, Wait)> {
   db.waits.all_with_key(it => it.household, key.id).to_list()
 }
 
+// It's none if the person has left the party's household since their mail was queued.
+pub fn party_to_mail(db: State, account_id: Str, wait_id: Str) -> (Wait, List<Name>)? {
+  wait = try db.waits.get(wait_id)
+  if db.memberships.get(account_id) != wait.household_id { return none }
+  names = names_in(db, HouseholdKey { id: wait.household_id }, wait_id)
+  (wait, names)
+}
+
 // Returns a wait that the user may end, whatever its status.
 pub fn wait_to_end(db: State, user: User, id: Str) -> Wait {
   missing = calls.not_found("That party isn't on the waiting list.")

@@ -15,6 +15,7 @@ import ./reset
 import ./seasons
 import ./state { database }
 import ./waiting
+import ./waiting_mail
 
 pub fn config() -> http.Config {
   http.Config {
@@ -38,6 +39,7 @@ pub fn add(edit router: backend.Router) {
   backend.add_sign_out(edit router, database)
   router.background(() => account_mail.send_codes(database))
   router.background(() => account_mail.send_links(database))
+  router.background(() => waiting_mail.send_all())
   router.background(
     () => jobs.when_due(database, db => db.waits.times(it => it.ends), waiting.end_at_noon)
   )

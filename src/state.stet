@@ -16,6 +16,7 @@ import ../share/pricing { GuestCount, Headcount, Price, Pricing, guest_by_guest 
 import ../share/terms { Terms }
 import ./roles { Role }
 import ./spelling { is_readable, name_key }
+import ./waiting_mail
 
 // A form shows the message that follows each `where`.
 pub type Name = Text

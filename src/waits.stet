@@ -114,6 +114,7 @@ pub fn State.admit_waiting(edit self, edit tx: Tx, date: Date) {
     cost = wait.cost_after(@headcount(date), season.terms.pricing) else continue
     @settle(id, :booked(cost))
     @book_wait(edit tx, season, id, wait)
+    waiting_mail.queue(self, edit tx, id, wait.household_id)
   }
 }
 
