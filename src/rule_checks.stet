@@ -44,6 +44,7 @@ inline fn may_spend(before: State, after: State, tx: Tx) -> Bool {
       and wait.is_waiting(tx.now)
       and wait.household_id == pass.household_id
       and wait.date == pass.date
+      and after.waits.get(wait_id)?.status is some(:booked(_))
   })
 }
 

@@ -117,6 +117,42 @@ pub State is saved_state.Stored {
     )
     proved require kept_record
 
+    kept_joining =
+      tx.keeps_rule("only its members put a household on a list", may_join(before, after, tx))
+    proved require kept_joining
+
+    kept_waits = tx.keeps_rule(
+      "a wait keeps its party and its ceiling, and never resumes",
+      waits_are_fixed(before, after, tx.now),
+    )
+    proved require kept_waits
+
+    kept_ceilings = tx.keeps_rule(
+      "a party is booked before noon, and within its ceiling",
+      ceilings_are_kept(before, after, tx.now),
+    )
+    proved require kept_ceilings
+
+    kept_ending = tx.keeps_rule(
+      "only a manager or its household ends a wait before noon",
+      may_end_waits(before, after, tx),
+    )
+    proved require kept_ending
+
+    tx.guard_rule("a waiting party keeps its names", waiting_names_are_fixed(before, after))
+    tx.guard_rule(
+      "a party gets in whole, at the cost it's told",
+      parties_get_in_whole(before, after),
+    )
+    tx.guard_rule(
+      "no party gets in ahead of one that could have",
+      parties_take_turns(before, after, tx.now),
+    )
+    tx.guard_rule(
+      "a party only waits for an open day, and while it can't be booked",
+      nobody_waits_in_vain(before, after, tx.now),
+    )
+
     tx.guard_rule("only a manager names someone else", may_name_people(before, after, tx))
     tx.guard_rule("a guest's new name can be read", guest_names_are_readable(before, after))
     tx.guard_rule("no two households have the same name", household_names_differ(before, after))
@@ -146,6 +182,18 @@ pub State is saved_state.Stored {
     )
     kept_headcounts = checks.keeps_rule("a day's headcount is its number of guests", guests_add_up)
     proved require kept_headcounts
+
+    ceilings_add_up = after.waits.totals_match(
+      before.waits,
+      key: wait => wait.household_id,
+      amount: wait => if wait.status is :waiting { wait.ceiling } else { 0 },
+      totals: after.ceilings,
+      totals_before: before.ceilings,
+      total: total => total,
+    )
+    kept_aside =
+      checks.keeps_rule("a household has set aside its parties' ceilings", ceilings_add_up)
+    proved require kept_aside
 
     kept_named = checks.keeps_rule("every guest has a name", guests_have_names(before, after))
     proved require kept_named

@@ -3,6 +3,7 @@
 part ledger
 part rule_checks
 part rules
+part wait_checks
 part waits
 
 import time { Date }

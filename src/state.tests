@@ -154,8 +154,10 @@ test "a household's list can't grow without end" {
   }
 
   expect broken_rule("ann", before: fickle, db => force_cancel(edit db, "6/1")) == ""
-  expect broken_rule("ann", before: fickle, db => force_pass(edit db, "rivera", 7, 1))
-    == if canceled == 1_142 { "" } else { "a household's list can't grow without end" }
+  expected = if canceled == 1_142 { "" } else { "a household's list can't grow without end" }
+  expect broken_rule("ann", before: fickle, db => force_pass(edit db, "rivera", 7, 1)) == expected
+  expect broken_rule("ann", before: fickle, db => force_wait(edit db, "w1", "rivera", 1, 1))
+    == expected
 }
 
 test "the totals follow the passes" {
@@ -334,6 +336,167 @@ test "a season doesn't take in an earlier one's guests" {
   }
 }
 
+// ## Waiting lists
+
+// March 6 is full. The Chens wait there as "w1" with one guest at 5, and the Diazes as "w2" with
+// one at 6. Dee is a Diaz, and they have 10 points.
+fn waiting_state() -> State {
+  var sample = sample_state()
+  sample.households.insert("diaz", Household { name: "Diaz", allowance: 10 })
+  sample.memberships.insert("dee", "diaz")
+  force_pass(edit sample, "chen", 6, 5)
+  force_wait(edit sample, "w1", "chen", 1, 5)
+  force_wait(edit sample, "w2", "diaz", 1, 6)
+  sample
+}
+
+fn force_wait(edit db: State, id: Str, household_id: Str, size: Int, ceiling: Int, day: Int = 6) {
+  ends_at = noon() + 24h * (day - 5)
+  db.waits.insert(id, Wait {
+    household_id,
+    date: march(day),
+    size,
+    ceiling,
+    joined_by: "",
+    ends_at,
+  })
+
+  db.waiting_names.insert(id, List.filled(size, Private(household_id, Guest { name: "Maya" })))
+  db.ceilings.put(household_id, db.ceilings_of(household_id) + ceiling)
+}
+
+// Books a party of one into the day's last place.
+fn force_in(edit db: State, wait_id: Text, cost: Int = 5, name: Name = "Maya") {
+  household_id = db.waits.get(wait_id)?.household_id else panic("there's no such wait")
+  pass = Pass {
+    household_id,
+    season: 1,
+    date: march(6),
+    place: 8,
+    points: 5,
+    booked_by: "",
+    wait_id,
+  }
+
+  if db.waits.get(wait_id)?.status == :waiting { db.settle(wait_id, :booked(cost)) }
+  db.issue("admitted", pass, Private(household_id, Guest { name }))
+}
+
+// As `broken_rule`, where Ann first cancels a guest on March 6.
+fn broken_by_canceling(before: State = waiting_state(), serve: fn(edit State)) -> Text {
+  broken_rule("ann", before: before, db => {
+    force_cancel(edit db, "6/1")
+    serve(edit db)
+  })
+}
+
+const vain_rule = "a party only waits for an open day, and while it can't be booked"
+
+test "no party is left waiting while it could be booked, or gets in ahead of one that could have" {
+  expect broken_by_canceling(db => force_in(edit db, "w1")) == ""
+  expect broken_by_canceling(_ => {}) == vain_rule
+  expect broken_by_canceling(db => force_in(edit db, "w2"))
+    == "no party gets in ahead of one that could have"
+  expect broken_rule(
+    "dee",
+    before: waiting_state(),
+    db => force_wait(edit db, "w3", "diaz", 1, 1, day: 7),
+  ) == vain_rule
+
+  roomier = Terms { ..march_terms(), pricing: Pricing { daily_limit: 9, steps: [] } }
+  expect broken_rule("mo", :manager, before: waiting_state(), db => {
+    db.season = Season { number: 1, terms: roomier }
+  }) == vain_rule
+}
+
+test "no party waits for a day that's closed or out of season" {
+  var before = sample_state()
+  force_wait(edit before, "w1", "chen", 8, 8, day: 7)
+  expect broken_rule("mo", :manager, before, db => db.closures.put(march(7), "Rain")) == vain_rule
+  expect broken_rule("mo", :manager, before, db => force_season(edit db, 1, 1, 6)) == vain_rule
+}
+
+test "a party is booked whole, under its own names, and within its ceiling" {
+  rule = "a party gets in whole, at the cost it's told"
+  expect broken_by_canceling(db => force_in(edit db, "w1", cost: 4)) == rule
+  expect broken_by_canceling(db => force_in(edit db, "w1", name: "Mal")) == rule
+  expect broken_by_canceling(db => db.settle("w1", :booked(0))) == rule
+
+  var before = waiting_state()
+  force_wait(edit before, "pair", "chen", 2, 4)
+  expect broken_by_canceling(before: before, db => force_in(edit db, "pair", cost: 4)) == rule
+  expect broken_by_canceling(before: before, db => force_in(edit db, "pair"))
+    == "a party is booked before noon, and within its ceiling"
+}
+
+test "a wait that's over books nobody, and never resumes" {
+  var before = waiting_state()
+  match each("booked", "ended", "overdue") {
+    "booked" => before.settle("w1", :booked(5))
+    "ended" => before.end_wait("w1", :taken_off)
+    else => {
+      _ = before.waits.update("w1", wait => { wait.ends_at = noon() })
+    }
+  }
+
+  expect broken_by_canceling(before: before, db => force_in(edit db, "w1"))
+    == "only a household's members spend its points"
+  expect broken_rule("mo", :manager, before, db => {
+    _ = db.waits.update("w1", wait => {
+      wait = Wait { ..wait, ends_at: noon() + 1h, status: :waiting }
+    })
+
+    db.ceilings.put("chen", 5)
+  }) == "a wait keeps its party and its ceiling, and never resumes"
+}
+
+test "a wait keeps its ceiling and its names" {
+  before = waiting_state()
+  expect broken_rule("bo", :manager, before, db => {
+    _ = db.waits.update("w1", wait => { wait.ceiling = 9 })
+    db.ceilings.put("chen", 9)
+  }) == "a wait keeps its party and its ceiling, and never resumes"
+
+  rule = "a waiting party keeps its names"
+  expect broken_rule("bo", :manager, before, db => db.waiting_names.put("w1", [])) == rule
+  expect broken_rule("bo", :manager, before, db => db.waiting_names.remove("w1")) == rule
+}
+
+test "only its members put a household on a list, and they or a manager take it off" {
+  (before, rule) = (waiting_state(), "only a manager or its household ends a wait before noon")
+  for user_id in ["ann", "mo"] {
+    expect broken_rule(user_id, :manager, before, db => force_wait(edit db, "w3", "rivera", 1, 1))
+      == if user_id == "ann" { "" } else { "only its members put a household on a list" }
+  }
+
+  expect broken_rule("bo", before: before, db => db.leave_list("w1")) == ""
+  expect broken_rule("mo", :manager, before, db => db.end_wait("w1", :taken_off)) == ""
+  expect broken_rule("dee", :attendant, before, db => db.leave_list("w1")) == rule
+  expect broken_rule("dee", :attendant, before, db => db.end_wait("w1", :noon)) == rule
+}
+
+test "what's set aside is within the allowance, and is the total of the ceilings" {
+  (before, rule) = (waiting_state(), "no household spends and sets aside more than its allowance")
+  points = each(4, 5)
+  expect broken_rule("dee", before: before, db => force_wait(edit db, "w3", "diaz", 1, points))
+    == if points == 4 { "" } else { rule }
+  expect broken_rule("dee", before: before, db => {
+    for price in [1, 1, 1, 2][..points - 1] { force_pass(edit db, "diaz", 7, price) }
+  }) == if points == 4 { "" } else { rule }
+
+  expect broken_rule("mo", :manager, before, db => {
+    db.households.put("diaz", Household { name: "Diaz", allowance: points + 1 })
+  }) == if points == 5 { "" } else { "an allowance that's in use isn't taken away" }
+
+  expect broken_rule("mo", :manager, before, db => {
+    db.memberships.remove("dee")
+    db.households.remove("diaz")
+  }) == "an allowance that's in use isn't taken away"
+
+  expect broken_rule("dee", before: before, db => db.ceilings.put("diaz", 5))
+    == "a household has set aside its parties' ceilings"
+}
+
 fn today_in(time_zone: Text, moment: Str) -> Text {
   season = Season { number: 1, terms: Terms { ..march_terms(), time_zone } }
   "{season.today(time.parse(moment) else panic("that isn't a moment"))}"
@@ -347,4 +510,14 @@ test today_in {
   "America/Chicago", "2027-03-15T05:00:00Z"    => "2027-03-15"
   "America/Chicago", "2100-07-01T05:00:00Z"    => "2100-07-01"
   "Pacific/Kiritimati", "2027-12-31T10:00:00Z" => "2028-01-01"
+}
+
+fn noon_in(time_zone: Text, day: Int) -> Text {
+  "{Season { number: 1, terms: Terms { ..march_terms(), time_zone } }.noon(march(day))}"
+}
+
+test noon_in {
+  "America/Chicago", 13   => "2027-03-13T18:00:00.000Z"
+  "America/Chicago", 14   => "2027-03-14T17:00:00.000Z"
+  "Pacific/Kiritimati", 6 => "2027-03-05T22:00:00.000Z"
 }
