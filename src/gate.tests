@@ -56,7 +56,7 @@ test "a household sees that a guest has arrived, and their points are used" with
     gus.send(ticking(ann, "Al"))
     tab = ann.open_tab("/guests")
     expect tab.texts(css(".card .badge")) == ["Arrived"]
-    expect tab.texts(css(".stats dd")) == ["27", "2", "1", "30"]
+    expect tab.texts(css(".stats dd")) == ["27", "0", "2", "1", "30"]
     expect not tab.is_visible("Cancel Al") and not tab.is_visible("Cancel 2 guests")
   })
 }

@@ -195,7 +195,7 @@ test "a household sees where its points went, and cancels a guest and then a par
 
     wait(24h)
     tab = ann.open_tab("/guests")
-    expect tab.texts(css(".stats dd")) == ["22", "7", "1", "30"]
+    expect tab.texts(css(".stats dd")) == ["22", "0", "7", "1", "30"]
     expect tab.texts(css("h3")) == ["Today", "Saturday, March 6"]
     expect tab.texts(css(".card hgroup p")) == ["2 guests for 2 points", "4 guests for 5 points"]
     expect tab.texts(css(".card li > div")).last() == "Dee 2 points · Booked by raul"
@@ -212,7 +212,7 @@ test "a household sees where its points went, and cancels a guest and then a par
     tab.click("Keep")
     tab.click("Cancel 3 guests")
     tab.click("Yes, cancel")
-    expect tab.texts(css(".stats dd")) == ["27", "2", "1", "30"]
+    expect tab.texts(css(".stats dd")) == ["27", "0", "2", "1", "30"]
   })
 }
 

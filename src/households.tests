@@ -36,7 +36,7 @@ test "a manager pastes in several households, and a repeated name adds none"
     tab.type("Names, one on each line", "Rivera\n\n Chen ")
     tab.click("Add")
     expect tab.texts(css("tbody td"))
-      == ["Chen", "", "25", "0", "25", "Rivera", "", "25", "0", "25"]
+      == ["Chen", "", "25", "0", "0", "25", "Rivera", "", "25", "0", "0", "25"]
   })
 }
 
@@ -47,11 +47,12 @@ test "a manager forgives a guest who didn't come, and changes an allowance"
     _ = ann.send(party(1, "Al Bea Cal Dee"))
     scenarios.wait(24h)
     tab = manager.open_tab("/households")
-    expect tab.texts(css("tbody td")) == ["Rivera", "ann, raul", "30", "5", "25"]
+    expect tab.texts(css("tbody td")) == ["Rivera", "ann, raul", "30", "5", "0", "25"]
     tab.click("Rivera")
     tab.click("Cancel Dee")
     tab.click("Yes, cancel")
-    expect tab.texts(css(".stats dd")) == ["27", "0", "3", "30"] and not tab.is_visible("Remove")
+    expect tab.texts(css(".stats dd")) == ["27", "0", "0", "3", "30"]
+      and not tab.is_visible("Remove")
 
     tab.click("Edit household")
     expect tab.has_text(css("dialog"), "This allowance stands from season to season")

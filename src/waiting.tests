@@ -1,7 +1,8 @@
 // In these scenes, a day's places cost 1, 1, 1, 2, 2, 2, 5 and 5, and Bo has filled March 6.
 import calls { Edit, ExportCall, Seen }
 import tasks
-import server/scenarios { TestClient, kill, move_clock, start, stored_rows, wait }
+import test_tabs { css }
+import server/scenarios { TestClient, becomes_true, kill, move_clock, start, stored_rows, wait }
 import ../share/pricing { Pricing, Step }
 import ../share/terms { Terms }
 import ./account { joined }
@@ -424,5 +425,75 @@ test "a new time zone moves noon, but resumes no wait" {
     }
 
     expect points(ann) == (30, 0) and endings(ann) == ["the list ended at noon"]
+  })
+}
+
+// ## Through the page
+
+test "a household sees its waiting parties and what's set aside, and takes one off" with test_tabs {
+  play(() => {
+    ((_, ann, bo), cy) = (full_saturday(), resident("cy", "Okafor"))
+    _ = bo.send(party(4, "A"))
+    _ = ann.send(party(9, "Al Bea"))
+    _ = cy.send(joining("Kit", 5))
+    _ = ann.send(joining("Maya Theo", 10))
+    _ = ann.send(joining("A B C D E F G H", 9, day: 4))
+    tab = ann.open_tab("/book")
+    expect tab.texts(css(".balance")) == ["9 of 30 points left, with 19 set aside"]
+    tab.click("Wednesday, March 10: 2 points")
+    expect tab.has_text(css(".outcome"), "That leaves you 7 points, with 19 set aside.")
+
+    tab.visit("/guests")
+    expect tab.texts(css(".stats dd")) == ["9", "19", "2", "0", "30"]
+    expect tab.texts(css(".waiting-list h3")) == ["Thursday, March 4", "Saturday, March 6"]
+    expect tab.texts(css(".waiting-list p"))
+      == ["1st of 1 · Ceiling of 9 points", "2nd of 2 · Ceiling of 10 points"]
+    expect tab.texts(css(".waiting-list li"))[8..] == ["Maya", "Theo"]
+
+    tab.click("Take off the list: Saturday, March 6")
+    tab.click("Yes, take off")
+    expect tab.texts(css(".stats dd")) == ["19", "9", "2", "0", "30"]
+    expect tab.count(css(".waiting-list .card")) == 1 and tab.count(css("main .alert")) == 0
+  })
+}
+
+test "a party that gets in while it's being taken off stays booked, and says so" with test_tabs {
+  play(() => {
+    (_, ann, bo) = full_saturday()
+    _ = ann.send(joining("Maya", 5))
+    tab = ann.open_tab("/guests")
+    tab.click("Take off the list: Saturday, March 6")
+    _ = bo.send(canceling(bo, "H"))
+    expect becomes_true(5s, () => tab.count(css(".waiting-list")) == 0)
+    tab.click("Yes, take off")
+    expect tab.has_text(css("body"), "That party has just been booked, so nothing was canceled.")
+    expect tab.texts(css(".card li > div")) == ["Maya 5 points · Booked from the waiting list"]
+  })
+}
+
+test "the manager sees a day's list in order, and its households see why it ends" with test_tabs {
+  play(() => {
+    ((manager, ann, _), cy) = (full_saturday(), resident("cy", "Okafor"))
+    _ = ann.send(joining("Maya Theo", 10))
+    _ = cy.send(joining("Kit", 5))
+    office = manager.open_tab("/households")
+    expect office.texts(css("tbody td"))[12..] == ["Rivera", "ann", "30", "0", "10", "20"]
+    office.visit("/days/2027-03-06")
+    expect office.texts(css(".waiting-list :is(h3, p, li)")) == [
+      "Rivera", "1st of 2 · Ceiling of 10 points", "Maya", "Theo",
+      "Okafor", "2nd of 2 · Ceiling of 5 points", "Kit",
+    ]
+
+    office.click("Take off the list: Okafor")
+    office.click("Yes, take off")
+    office.click("Close to guests")
+    expect office.has_text(css("dialog"), "It ends the wait of 1 party for good.")
+    office.type("Reason", "Rain")
+    office.click("Close the day")
+    expect office.count(css(".waiting-list")) == 0
+    expect cy.open_tab("/guests").texts(css(".alert")) == [
+      "Your party of 1 didn't get in on Saturday, March 6, since a manager took it off the list. Its points are no longer set aside.",
+    ]
+    expect ann.open_tab("/book").has_text(css(".alert"), "since the day was closed (Rain).")
   })
 }

@@ -12,6 +12,7 @@ import ./layout { NoSeason, Shell }
 import ./month_grid { MonthGrid, Tile, month_to_show }
 import ./offers { Quote }
 import ./party_size { PartySize }
+import ./waiting_parties { WaitNotices }
 
 view BookScreen(edit party: GuestCount = 2, edit month: YearMonth? = none) at "/book" in Shell {
   live current = await Server.calendar.season()
@@ -27,10 +28,12 @@ view BookScreen(edit party: GuestCount = 2, edit month: YearMonth? = none) at "/
       <h1>"Pick a pool day"</h1><p>"The higher the water, the more each guest costs."</p>
     </hgroup>
     <p class="balance">
-      <strong>"{@ours.points_left}"</strong>" of {wording.points(@ours.allowance)} left"
+      <strong>"{@ours.points_left}"</strong>
+      " of {wording.points(@ours.allowance)} left{wording.with_set_aside(@ours.set_aside)}"
     </p>
   </header>
   <ClosureNotices statement={@ours}/>
+  <WaitNotices statement={@ours}/>
   if @current is some(season) {
     shown_month = month_to_show(season, @month)
     if season.days.all(day => day.date < season.today) {

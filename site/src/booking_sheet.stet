@@ -87,6 +87,7 @@ view PartyForm(
   live latest = Quote(season, day)
   live accepted_cost = accepted.cost(party)
   live has_risen = cost > @accepted_cost
+  live aside = wording.with_set_aside(ours.set_aside)
 
   task accept_harmless_changes {
     restart on @latest, @has_risen
@@ -132,10 +133,10 @@ view PartyForm(
     <p class="muted outcome">
       if cost > ours.points_left {
         <span class="danger">
-          "Your household has only {wording.points(ours.points_left)} left."
+          "Your household has only {wording.points(ours.points_left)} left{@aside}."
         </span>
       } else {
-        "That leaves you {wording.points(ours.points_left - cost)}. Canceling costs nothing."
+        "That leaves you {wording.points(ours.points_left - cost)}{@aside}. Canceling costs nothing."
       }
     </p>
   </form>

@@ -8,7 +8,7 @@ import ../../src/gate { Roster }
 import ../../src/guests { Guest, Statement }
 import ./layout { Field }
 
-pub view CloseDayDialog(roster: Roster, on.close) {
+pub view CloseDayDialog(roster: Roster, waiting: Int, on.close) {
   live expected = roster.entries.count(entry => entry.arrived_at is none)
   live decision = calls.deciding_on(@expected)
 
@@ -24,6 +24,9 @@ pub view CloseDayDialog(roster: Roster, on.close) {
         <p>
           "This cancels {wording.guests(@expected)} and returns their points. Their households will see why in the app, but won't get an email."
         </p>
+      }
+      if waiting > 0 {
+        <p>"It ends the wait of {wording.parties(waiting)} for good."</p>
       }
       <Field label="Reason" name="reason" placeholder="Swim meet" required/>
       <footer>

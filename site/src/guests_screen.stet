@@ -3,6 +3,7 @@ import ../../src/guests
 import ./closing { ClosureNotices }
 import ./layout { Shell }
 import ./statement { StatementView }
+import ./waiting_parties { WaitNotices }
 
 view GuestsScreen() at "/guests" in Shell {
   live ours = await Server.guests.ours()
@@ -13,5 +14,6 @@ view GuestsScreen() at "/guests" in Shell {
     <a class="button primary" href="/book">"Book guests"</a>
   </header>
   <ClosureNotices statement={@ours}/>
+  <WaitNotices statement={@ours}/>
   <StatementView statement={@ours}/>
 }

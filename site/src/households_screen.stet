@@ -11,6 +11,7 @@ view HouseholdsScreen() at "/households" in Shell {
     data_table.column("members", "Members", sortable: false, cell_class: "wrap"),
     data_table.column("details.allowance", "Allowance"),
     data_table.column("spent", "Spent"),
+    data_table.column("set_aside", "Set aside"),
     data_table.column("points_left", "Left"),
   ]
   live table =

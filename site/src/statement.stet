@@ -4,6 +4,7 @@ import locale
 import extra/data_table { DataTable }
 import ../../src/guests { Guest, Statement }
 import ./party_card { CancelButton, MarkedName, PartyCard, VisitBadge }
+import ./waiting_parties { WaitingParties }
 
 fn is_upcoming(guest: Guest, statement: Statement) -> Bool {
   guest.visit is :expected or (guest.visit is :arrived and guest.date == statement.today)
@@ -14,13 +15,13 @@ pub view StatementView(statement: Statement) {
   live dates = Map.of(@upcoming, guest => (guest.date, ())).keys().sorted()
   live earlier = statement.guests.filter(guest => not is_upcoming(guest, statement))
   live booked_ahead = @upcoming.filter(guest => guest.visit is :expected).sum(guest => guest.points)
+  live spent = statement.allowance - statement.points_left - statement.set_aside
 
   <dl class="stats">
     <div><dt>"Points left"</dt><dd>"{statement.points_left}"</dd></div>
+    <div><dt>"Set aside"</dt><dd>"{statement.set_aside}"</dd></div>
     <div><dt>"Points booked"</dt><dd>"{@booked_ahead}"</dd></div>
-    <div>
-      <dt>"Points used"</dt><dd>"{statement.allowance - statement.points_left - @booked_ahead}"</dd>
-    </div>
+    <div><dt>"Points used"</dt><dd>"{@spent - @booked_ahead}"</dd></div>
     <div><dt>"Season's allowance"</dt><dd>"{statement.allowance}"</dd></div>
   </dl>
   <section>
@@ -38,6 +39,7 @@ pub view StatementView(statement: Statement) {
       }
     </div>
   </section>
+  <WaitingParties parties={statement.waiting.sorted_by(party => party.date)}/>
   if not @earlier.is_empty() {
     <section><h2>"Past and canceled"</h2><History earlier={@earlier}/></section>
   }

@@ -44,7 +44,7 @@ view PricingFields(edit pricing: Draft<Pricing>) {
   <hgroup>
     <h2>"Limit and steps"</h2>
     <p>
-      "The first guests on a day cost 1 point each. Those who are already booked keep their price."
+      "The first guests on a day cost 1 point each. Those who are already booked keep their price. Saving books any waiting party that can then get in."
     </p>
   </hgroup>
   <Field
