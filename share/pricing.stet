@@ -67,6 +67,9 @@ pub fn Pricing.party_cost(self, booked: Headcount, size: Headcount) -> Int {
   cost
 }
 
+// How many guests a day has when it has just this many places left.
+pub fn Pricing.before_last(self, size: Headcount) -> Headcount { max(0, @daily_limit - size) }
+
 // What a party costs, as the brief puts it.
 pub spec fn guest_by_guest(pricing: Pricing, booked: Headcount, size: Headcount) -> Int {
   claim size <= result <= 100 * size

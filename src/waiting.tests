@@ -1,7 +1,7 @@
 // In these scenes, a day's places cost 1, 1, 1, 2, 2, 2, 5 and 5, and Bo has filled March 6.
 import calls { Edit, ExportCall, Seen }
 import tasks
-import test_tabs { css }
+import test_tabs { BrowserTab, css }
 import server/scenarios { TestClient, becomes_true, kill, move_clock, start, stored_rows, wait }
 import ../share/pricing { Pricing, Step }
 import ../share/terms { Terms }
@@ -495,5 +495,124 @@ test "the manager sees a day's list in order, and its households see why it ends
       "Your party of 1 didn't get in on Saturday, March 6, since a manager took it off the list. Its points are no longer set aside.",
     ]
     expect ann.open_tab("/book").has_text(css(".alert"), "since the day was closed (Rain).")
+  })
+}
+
+// Opens the sheet for March 6, which the calendar has to label so, and names two guests.
+fn open_saturday(member: TestClient, label: Str = "Full") -> BrowserTab {
+  tab = member.open_tab("/book")
+  tab.click("Saturday, March 6: {label}")
+  tab.type("Guest 1", "Maya")
+  tab.type("Guest 2", "Theo")
+  tab
+}
+
+test "the sheet suggests what the last places cost, and joins the list" with test_tabs {
+  play(() => {
+    (_, ann, _) = full_saturday()
+    tab = open_saturday(ann)
+    tab.click(css("dialog [aria-label='One more guest']"))
+    expect tab.value("Ceiling") == "12"
+    tab.click(css("dialog [aria-label='One fewer guest']"))
+    expect tab.value("Ceiling") == "10"
+    expect tab.is_visible("The day's last 2 places would cost 10 points.")
+    expect tab.has_text(css(".outcome"), "That leaves you 20 points, with 10 set aside.")
+
+    tab.set_network(each(:ok, :lost_reply(1)))
+    tab.click("Join the waiting list")
+    expect becomes_true(30s, () => tab.count(css("dialog")) == 0)
+    expect tab.is_visible(
+      "You're on the waiting list for Saturday, March 6, with 10 points set aside."
+    )
+    expect tab.texts(css(".balance")) == ["20 of 30 points left, with 10 set aside"]
+    expect ann.send(Server.guests.ours()).waiting.map(it => it.names.join(" ")) == ["Maya Theo"]
+
+    tab.click(css(".days li:nth-child(6) .tile"))
+    expect tab.has_text(css("dialog"), "party of 2 is 1st of 1 on the waiting list.")
+    expect not tab.is_visible("Join the waiting list")
+  })
+}
+
+test "a ceiling can be lowered, and one that won't do is explained" with test_tabs {
+  play(() => {
+    (_, ann, _) = full_saturday()
+    tab = open_saturday(ann)
+    tab.type("Ceiling", "31")
+    expect tab.is_disabled("Join the waiting list")
+    expect tab.is_visible("Your household has only 30 points left.")
+    for (typed, reason) in [
+      ("", "a whole number"),
+      ("1", "has to be at least 2"),
+      ("4", "4 points set aside"),
+    ] {
+      tab.type("Ceiling", typed)
+      tab.click("Join the waiting list")
+      expect tab.has_text(css("body"), reason)
+    }
+
+    expect points(ann) == (26, 4)
+  })
+}
+
+test "a day that fills under an open sheet asks before it takes a ceiling" with test_tabs {
+  play(() => {
+    (_, ann, bo) = (open_pool(), resident("ann", "Rivera"), resident("bo", "Chen"))
+    tab = open_saturday(ann, "2 points")
+    _ = bo.send(party(6, "A B C D E F G H"))
+    expect becomes_true(5s, () => tab.is_visible("The day has filled while you were looking."))
+    wait(1s)
+    tab.press_in("Guest 2", "enter")
+    expect points(ann) == (30, 0)
+    tab.click("Wait for places")
+    tab.click("Join the waiting list")
+    expect points(ann) == (20, 10)
+  })
+}
+
+test "places that open under the sheet aren't booked above its ceiling unasked" with test_tabs {
+  play(() => {
+    (_, ann, bo) = full_saturday()
+    tab = open_saturday(ann)
+    tab.type("Ceiling", "4")
+    _ = bo.send(canceling(bo, "G H"))
+    expect becomes_true(
+      5s,
+      () => tab.has_text(css("dialog"), "they cost 10 points, which is above"),
+    )
+    wait(1s)
+    tab.press_in("Guest 2", "enter")
+    expect points(ann) == (30, 0)
+    tab.click("Accept new price")
+    tab.click("Book 2 guests for 10 points")
+    expect points(ann) == (20, 0)
+  })
+}
+
+test "new steps don't raise the ceiling that an open sheet shows" with test_tabs {
+  play(() => {
+    (manager, ann, _) = full_saturday()
+    tab = open_saturday(ann)
+    pricing = Pricing { daily_limit: 8, steps: [Step { after: 1, points: 9 }] }
+    change_terms(manager, Terms { ..march_terms(31), pricing })
+    expect becomes_true(5s, () => tab.is_visible("The day's last 2 places would cost 18 points."))
+    tab.click("Join the waiting list")
+    expect points(ann) == (20, 10)
+  })
+}
+
+test "no list is offered from noon, or to a party that could never fit" with test_tabs {
+  play(() => {
+    (_, ann, _) = full_saturday()
+    wait(until_saturday_noon - 1m)
+    tab = open_saturday(ann)
+    tab.type(css("dialog [aria-label='Guests in your party']"), "9")
+    expect tab.is_visible("A day takes only 8 guests.")
+    tab.type(css("dialog [aria-label='Guests in your party']"), "8")
+    expect tab.is_visible("Join the waiting list")
+    wait(1m)
+    expect becomes_true(5s, () => tab.is_visible("Its waiting list ended at noon."))
+    expect not tab.is_visible("Join the waiting list")
+    tab.click("Close")
+    expect tab.is_disabled("Saturday, March 6: Full")
   })
 }

@@ -115,7 +115,7 @@ view OfferTile(season: Calendar, day: Day, party: GuestCount, ours: Statement, o
         figure={room}
         detail={@detail}
         aria-label="{@name}: {room}"
-        disabled={left == 0}
+        disabled={left == 0 and offers.why_not_wait(season, day, party) is not none}
         on.click={on.pick()}
       >
         <OwnGuests count={@own_count}/>

@@ -1,6 +1,7 @@
 // What each day has to offer a party. The server works this out again when the party is booked.
 import time
 import ../../share/pricing { GuestCount, Headcount, Pricing }
+import ../../share/wording
 import ../../src/calendar { Calendar, Day }
 
 pub type Offer = costs(Int) | no_room(places_left: Int) | closed(reason: Text) | past
@@ -14,6 +15,14 @@ pub fn for_party(season: Calendar, day: Day, party: GuestCount) -> Offer {
   :costs(season.pricing.party_cost(day.booked, party))
 }
 
+// For a party that doesn't fit an open day. It's none if they can join its waiting list.
+pub fn why_not_wait(season: Calendar, day: Day, party: GuestCount) -> Text? {
+  limit = season.pricing.daily_limit
+  if party > limit { return "A day takes only {wording.guests(limit)}." }
+  if day.date == season.today and season.is_past_noon { return "Its waiting list ended at noon." }
+  none
+}
+
 // A day's steps and headcount as the person saw them, which give the price of any party.
 pub data Quote { date: time.Date, pricing: Pricing, booked: Headcount }
 
@@ -22,6 +31,12 @@ pub fn Quote.new(season: Calendar, day: Day) -> Quote {
 }
 
 pub fn Quote.cost(self, party: GuestCount) -> Int { @pricing.party_cost(@booked, party) }
+
+pub fn Quote.has_room(self, party: GuestCount) -> Bool { party <= @pricing.places_left(@booked) }
+
+pub fn last_places_cost(pricing: Pricing, party: GuestCount) -> Int {
+  pricing.party_cost(pricing.before_last(party), party)
+}
 
 pub data Deal { day: Day, cost: Int }
 

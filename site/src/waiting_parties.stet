@@ -15,7 +15,9 @@ pub view WaitingParties(parties: List<WaitingParty>, is_one_day: Bool = false) {
   // gets in while they decide is told so.
   var leaving: WaitingParty? = none
 
-  if @leaving is some(party) { <TakeOffDialog party={party} on.close={@leaving = none}/> }
+  if @leaving is some(party) {
+    <TakeOffDialog party={party} on.close={@leaving = none}/>
+  }
   if not parties.is_empty() {
     <section class="waiting-list">
       <h2>"Waiting list"</h2>
