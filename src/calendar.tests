@@ -7,10 +7,12 @@ import ../share/terms { Terms }
 import ./account { joined, signed_in }
 import ./booking { party }
 import ./closures
+import ./guests
 import ./households { resident }
 import ./main { play }
 import ./people { invited }
 import ./seasons { change_terms, march, march_terms, open_pool }
+import ./waiting { full_saturday, joining }
 
 with scenarios
 
@@ -193,6 +195,27 @@ test "the manager sees each day's numbers, and then its names" with test_tabs {
   })
 }
 
+test "the calendar offers a full day's list, counts its parties and marks your own" with test_tabs {
+  play(() => {
+    ((manager, ann, bo), cy) = (full_saturday(), resident("cy", "Okafor"))
+    _ = ann.send(joining("Maya Theo", 4))
+    _ = cy.send(joining("Kit Lou", 4))
+    (waiter, other) = (cy.open_tab("/book"), bo.open_tab("/book"))
+    expect waiter.texts(css(".waiting, .join")) == ["2 waiting", "Yours 2nd"]
+    expect waiter.is_enabled("Saturday, March 6: Full, 2 parties waiting, yours 2nd")
+    expect other.texts(css(".waiting, .join")) == ["2 waiting", "Join waiting list"]
+    expect manager.open_tab("/days")
+      .has_text("Saturday, March 6: 8 guests, 2 parties waiting", "2 waiting")
+
+    _ = bo.send(guests.canceling(bo, "G H"))
+    expect becomes_true(
+      5s,
+      () => other.is_visible("Saturday, March 6: 10 points, 2 parties waiting"),
+    )
+    expect other.texts(css(".waiting, .join")) == ["2 waiting"]
+  })
+}
+
 test "a new pool tells its manager what to do first" with test_tabs {
   play(() => {
     _ = joined("ann")
@@ -235,6 +258,23 @@ test "no day's text is cut short, or has the water's edge through it" with test_
     tab = ann.open_tab("/book")
     expect tab.texts(css(".tile strong"))[15..20] == ["2", "3", "2", "2", "7"]
     for width in [320, 390, 1280] { expect_legible_days(tab, width) }
+  })
+}
+
+test "a day's waiting parties are legible, on a phone too" with test_tabs {
+  set_time_limit(2m)
+  play(() => {
+    ((manager, ann, bo), cy) = (full_saturday(), resident("cy", "Okafor"))
+    _ = ann.send(joining("Maya Theo", 10))
+    _ = bo.send(joining("Zoe", 5))
+    _ = cy.send(party(9, "A B C D E F G"))
+    _ = cy.send(joining("Kit Lou", 10, day: 9))
+    for tab in [bo.open_tab("/book"), manager.open_tab("/days")] {
+      for width in [320, 390, 769, 1024, 1280] {
+        expect_legible_days(tab, width)
+        expect tab.bounding_boxes(css(".waiting")).count(box => box.height >= 12.0) >= 2
+      }
+    }
   })
 }
 

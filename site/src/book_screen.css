@@ -26,6 +26,7 @@
   font-weight: 600;
   line-height: 1.15rem;
 }
+.join { order: 3; margin-top: 0.2rem; color: var(--primary-text); font-size: 0.72rem; line-height: 1.15; text-decoration: underline }
 
 /* A day that's this wide has room for it beside the date. */
 @container (min-width: 6.75rem) {

@@ -9,7 +9,7 @@ import ./booking_sheet { BookingSheet }
 import ./closing { ClosureNotices }
 import ./lanes { Staircase }
 import ./layout { NoSeason, Shell }
-import ./month_grid { MonthGrid, Tile, month_to_show }
+import ./month_grid { MonthGrid, Tile, WaitingCount, month_to_show, waiting_label }
 import ./offers { Quote }
 import ./party_size { PartySize }
 import ./waiting_parties { WaitNotices }
@@ -98,6 +98,9 @@ view OfferTile(season: Calendar, day: Day, party: GuestCount, ours: Statement, o
     guest => guest.date == day.date and guest.visit is not :canceled | :turned_away
   )
 
+  live own_turn = ours.waiting.first_where(it => it.date == day.date)?.turn
+  live waiting = waiting_label(day.waiting, @own_turn)
+
   match offers.for_party(season, day, party) {
     :costs(cost) => <Tile
       figure="{cost}"
@@ -105,20 +108,26 @@ view OfferTile(season: Calendar, day: Day, party: GuestCount, ours: Statement, o
       detail={if cost > ours.points_left { "Too few points" } else { @detail }}
       class.dearer={cost > party}
       on.click={on.pick()}
-      aria-label="{@name}: {wording.points(cost)}"
+      aria-label="{@name}: {wording.points(cost)}{@waiting}"
     >
       <OwnGuests count={@own_count}/>
+      <WaitingCount count={day.waiting} own_turn={@own_turn}/>
     </Tile>
     :no_room(left) => {
       room = if left == 0 { "Full" } else { "Only {left} left" }
+      has_list = offers.why_not_wait(season, day, party) is none
       <Tile
         figure={room}
         detail={@detail}
-        aria-label="{@name}: {room}"
-        disabled={left == 0 and offers.why_not_wait(season, day, party) is not none}
+        aria-label="{@name}: {room}{@waiting}"
+        disabled={left == 0 and not has_list}
         on.click={on.pick()}
       >
         <OwnGuests count={@own_count}/>
+        <WaitingCount count={day.waiting} own_turn={@own_turn}/>
+        if has_list and @own_turn is none {
+          <small class="join">"Join "<span class="wide-only">"waiting "</span>"list"</small>
+        }
       </Tile>
     }
     :closed(reason) => <Tile

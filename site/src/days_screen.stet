@@ -6,7 +6,7 @@ import ../../src/calendar { Calendar }
 import ../../src/households
 import ../../src/people
 import ./layout { Shell }
-import ./month_grid { MonthGrid, Tile, month_to_show }
+import ./month_grid { MonthGrid, Tile, WaitingCount, month_to_show, waiting_label }
 
 view DaysScreen(edit month: YearMonth? = none) at "/days" in Shell {
   live current = await Server.calendar.season()
@@ -42,9 +42,11 @@ view DaysScreen(edit month: YearMonth? = none) at "/days" in Shell {
           figure={if is_open { "{day.booked}" } else { "Closed" }}
           unit={if is_open { "of {season.pricing.daily_limit}" } else { "" }}
           detail={day.closed_for else ""}
-          aria-label="{wording.day(day.date)}: {wording.guests(day.booked)}"
+          aria-label="{wording.day(day.date)}: {wording.guests(day.booked)}{waiting_label(day.waiting)}"
           on.click={router.push("/days/{day.date}")}
-        />
+        >
+          <WaitingCount count={day.waiting}/>
+        </Tile>
       }
     </MonthGrid>
   }

@@ -2,6 +2,7 @@
 import locale
 import time { YearMonth }
 import widgets/tabs
+import ../../share/wording
 import ../../src/calendar { Calendar, Day }
 
 fn months_of(season: Calendar) -> List<YearMonth> {
@@ -60,6 +61,23 @@ pub view MonthGrid(season: Calendar, month: YearMonth, on.month: YearMonth, tile
       </ol>
     </tabs.Panel>
   </div>
+}
+
+// How many parties wait for a day. `own_turn` is the reader's, if they have one.
+pub view WaitingCount(count: Int, own_turn: Int? = none) {
+  if count > 0 {
+    <small class="waiting">"{count} wait"<span class="wide-only">"ing"</span></small>
+  }
+  if own_turn is some(turn) {
+    <small class="waiting turn">"Yours {wording.ordinal(turn)}"</small>
+  }
+}
+
+// The same in words, to end a day's label.
+pub fn waiting_label(count: Int, own_turn: Int? = none) -> Text {
+  if count == 0 { return "" }
+  own: Text = if own_turn is some(turn) { ", yours {wording.ordinal(turn)}" } else { "" }
+  ", {wording.parties(count)} waiting{own}"
 }
 
 // What's written on a day: a figure with its unit, and a line of detail.
