@@ -4,18 +4,19 @@
 import calls { Edit, ExportCall, Seen }
 import test_tabs { css }
 import server/scenarios { TestClient, wait }
+import ../share/pricing { Pricing }
+import ../share/terms { Terms }
 import ./booking { party, refusal }
 import ./guests { Chosen, Visit, renaming }
 import ./households { Details, find_id, resident }
 import ./main { play }
 import ./people { invited }
-import ./seasons { march, open_pool }
+import ./seasons { change_terms, march, march_terms, open_pool }
 import ./state { Name }
+import ./waiting
 
 with scenarios
 
-const prices = [1, 1, 1, 2, 2, 2, 5, 5]
-const allowance = 12
 const first_names: List<Name> = ["Al", "Bea", "Cal", "Dee", "Eve", "Flo"]
 
 // There are few of each, so that steps often meet.
@@ -23,6 +24,9 @@ type Host = Int where 0 <= it <= 1
 type DayOfMarch = Int where 1 <= it <= 2
 type NameIndex = Int where 0 <= it <= 5
 type PartySize = Int where 1 <= it <= 4
+type Ceiling = Int where 1 <= it <= 14
+type Limit = Int where 7 <= it <= 10
+type TopPrice = Int where 3 <= it <= 6
 
 table Gatekeeper | shown_as: Str {
   manager        | "Pool manager admin@example.com"
@@ -39,6 +43,10 @@ type Step =
   | close(DayOfMarch)
   | reopen(DayOfMarch)
   | sleep
+  | join(Host, DayOfMarch, NameIndex, PartySize, Ceiling)
+  | leave(Host?, u8)
+  | reprice(Limit, TopPrice)
+  | nap
 
 type Steps = List<Step> where it.size <= 30
 
@@ -46,11 +54,18 @@ data Row { id: Text = "", host: Int, day: Int, name: Name, points: Int, visit: V
 
 fn Row.has_place(self) -> Bool { @visit is :expected | :arrived | :no_show }
 
+data Waiter { id: Text, host: Int, day: Int, names: List<Name>, ceiling: Int }
+
 type Pool {
   manager: TestClient,
   attendant: TestClient,
   hosts: List<TestClient>,
+  allowance: Int,
+  prices: List<Int> = [1, 1, 1, 2, 2, 2, 5, 5],
   today: Int = 1,
+  is_afternoon: Bool = false,
+  line: List<Waiter> = [],
+  ended: List<Waiter> = [],  // other than by their own households
   closed: Set<Int> = Set(),
   rows: List<Row> = [],
   notices: Set<(Int, Int)> = Set(),          // by host and day
@@ -58,7 +73,22 @@ type Pool {
 }
 
 fn Pool.left(self, host: Int) -> Int {
-  allowance - @rows.filter(row => row.host == host and row.has_place()).sum(row => row.points)
+  spent = @rows.filter(row => row.host == host and row.has_place()).sum(row => row.points)
+  @allowance - spent - @set_aside(host)
+}
+
+fn Pool.set_aside(self, host: Int) -> Int {
+  @line.filter(it => it.host == host).sum(it => it.ceiling)
+}
+
+fn Pool.is_waiting(self, host: Int, day: Int, name: Name) -> Bool {
+  @line.any(it => it.host == host and it.day == day and it.names.has(name))
+}
+
+// It's none if the party doesn't fit.
+fn Pool.cost(self, day: Int, size: Int) -> Int? {
+  taken = @on(day).size
+  if taken + size <= @prices.size { @prices[taken..taken + size].sum() } else { none }
 }
 
 fn Pool.on(self, day: Int) -> List<Row> { @rows.filter(row => row.day == day and row.has_place()) }
@@ -71,28 +101,80 @@ fn attempt<T: Owned>(client: TestClient, call: ExportCall<T>) -> T? {
   })
 }
 
-fn Pool.book(edit self, host: Host, day: Int, names: List<Name>, is_price_stale: Bool) {
-  others = @on(day)
-  fits = others.size + names.size <= prices.size
-  cost = if fits { prices[others.size..others.size + names.size].sum() } else { 100 }
-  is_repeat = others.any(row => row.host == host and names.has(row.name))
+fn Pool.book(edit self, host: Int, day: Int, names: List<Name>, is_price_stale: Bool) {
+  fits = @cost(day, names.size) is not none
+  cost = @cost(day, names.size) else 100
+  is_repeat = @is_repeat(host, day, names)
   is_open = day >= @today and not @closed.has(day)
   is_allowed = is_open and fits and cost <= @left(host) and not is_repeat and not is_price_stale
 
   shown = if is_price_stale { cost - 1 } else { cost }
   charged = attempt(@hosts[host], Server.booking.book(march(day), names, shown))
   expect charged == if is_allowed { some(cost) } else { none }
-  if not is_allowed { return }
+  if is_allowed { @add_rows(host, day, names) }
+}
 
+fn Pool.is_repeat(self, host: Int, day: Int, names: [Name]) -> Bool {
+  @on(day).any(row => row.host == host and names.has(row.name))
+    or names.any(name => @is_waiting(host, day, name))
+}
+
+// Only the ids come from the server.
+fn Pool.add_rows(edit self, host: Int, day: Int, names: [Name]) {
   _ = @notices.swap_remove((host, day))
-  saved = @hosts[host].send(Server.guests.ours()).guests
-  for i, name in names {
-    id = saved[saved.size - names.size + i].id
-    @rows.push(Row { id, host, day, name, points: prices[others.size + i] })
+  saved = @hosts[host].send(Server.guests.ours()).guests.filter(it => it.date.day == day)
+  for name in names {
+    id = saved[@rows.count(row => row.host == host and row.day == day)].id
+    points = @prices[@on(day).size]
+    @rows.push(Row { id, host, day, name, points })
   }
 }
 
-fn Pool.cancel(edit self, host: Host, picked: [Int]) {
+fn Pool.join(edit self, host: Int, day: Int, names: List<Name>, ceiling: Int) {
+  is_allowed = (day > @today or (day == @today and not @is_afternoon))
+    and not @closed.has(day)
+    and @cost(day, names.size) is none
+    and names.size <= ceiling <= @left(host)
+    and not @line.any(it => it.host == host and it.day == day)
+    and not @is_repeat(host, day, names)
+
+  saved = attempt(@hosts[host], Server.waiting.join(march(day), names, ceiling))
+  expect (saved is not none) == is_allowed
+  if saved is some(id) { @line.push(Waiter { id, host, day, names, ceiling }) }
+}
+
+// With no host, the manager does it.
+fn Pool.leave(edit self, host: Int?, i: Int) {
+  client = if host is some(member) { @hosts[member] } else { @manager }
+  is_allowed = host is none or host == @line[i].host
+  expect (attempt(client, Server.waiting.leave(@line[i].id)) is not none) == is_allowed
+  if not is_allowed { return }
+
+  waiter = @line.remove(i)
+  if host is none { @ended.push(waiter) }
+}
+
+fn Pool.end_list(edit self, day: Int) {
+  @ended.append(@line.filter(it => it.day == day))
+  @line.retain(it => it.day != day)
+}
+
+// Unlike the server, this starts again from the front each time, and runs after every step.
+fn Pool.let_in(edit self) {
+  loop {
+    i = @line.find_where(it => (@cost(it.day, it.names.size) else 1_000) <= it.ceiling) else return
+    waiter = @line.remove(i)
+    @add_rows(waiter.host, waiter.day, waiter.names)
+  }
+}
+
+fn Pool.reprice(edit self, limit: Limit, top: TopPrice) {
+  steps = [pricing.Step { after: 3, points: 2 }, pricing.Step { after: 6, points: top }]
+  change_terms(@manager, Terms { ..march_terms(), pricing: Pricing { daily_limit: limit, steps } })
+  @prices = List.filled_by(limit, i => if i < 3 { 1 } else if i < 6 { 2 } else { Int(top) })
+}
+
+fn Pool.cancel(edit self, host: Int, picked: [Int]) {
   is_allowed = Set.of(picked).size == picked.size
     and picked.all(i => @rows[i].host == host and @rows[i].visit is :expected)
 
@@ -106,6 +188,7 @@ fn Pool.cancel(edit self, host: Host, picked: [Int]) {
 fn Pool.rename(edit self, host: Host, i: Int, name: Name) {
   row = copy @rows[i]
   is_repeat = @on(row.day).any(it => it.host == host and it.name == name and it.id != row.id)
+    or @is_waiting(host, row.day, name)
   is_allowed = row.host == host and row.visit is :expected and not is_repeat
   saved = attempt(@hosts[host], Server.guests.rename(row.id, Edit.of(row.name, name)))
   expect (saved is not none) == is_allowed
@@ -135,6 +218,7 @@ fn Pool.close(edit self, day: Int) {
   if not is_allowed { return }
 
   @closed.add(day)
+  @end_list(day)
   for edit row in @rows {
     if row.day == day and row.visit is :expected {
       row.visit = :turned_away
@@ -143,13 +227,15 @@ fn Pool.close(edit self, day: Int) {
   }
 }
 
+fn names_from(first: NameIndex, size: PartySize) -> List<Name> {
+  List.filled_by(size, i => first_names[(first + i) % first_names.size])
+}
+
 fn Pool.take_step(edit self, step: Step) {
   count = @rows.size
   match step {
-    :book(host, day, first, size, is_price_stale) => {
-      names = List.filled_by(size, i => first_names[(first + i) % first_names.size])
-      @book(host, day, names, is_price_stale)
-    }
+    :book(host, day, first, size, is_price_stale) =>
+      @book(host, day, names_from(first, size), is_price_stale)
     :cancel(host, one, none) => @cancel(host, [one % count])
     :cancel(host, one, some(other)) => @cancel(host, [one % count, other % count])
     :rename(host, pick, name) => @rename(host, pick % count, first_names[name])
@@ -163,22 +249,51 @@ fn Pool.take_step(edit self, step: Step) {
       _ = @closed.swap_remove(day)
     }
     :sleep => {
-      wait(24h)
+      wait(if @is_afternoon { 15h } else { 24h })
+      @end_list(@today)
       @today += 1
+      @is_afternoon = false
       for edit row in @rows {
         if row.day < @today and row.visit is :expected { row.visit = :no_show }
       }
     }
+    :join(host, day, first, size, ceiling) => @join(host, day, names_from(first, size), ceiling)
+    :leave(host, pick) => if not @line.is_empty() { @leave(host, pick % @line.size) }
+    :reprice(limit, top) => @reprice(limit, top)
+    :nap => {
+      if not @is_afternoon { wait(9h) }
+      @is_afternoon = true
+      @end_list(@today)
+    }
   }
+
+  @let_in()
+}
+
+fn describe(it: waiting.WaitingParty) -> Text {
+  "{it.household} {it.date.day} {it.names.join(" ")} {it.ceiling} {it.turn}/{it.out_of}"
+}
+
+fn Pool.describe(self, it: Waiter) -> Text {
+  ids = @line.filter(other => other.day == it.day).map(other => other.id)
+  turn = 1 + (ids.find(it.id) else panic("it's in the line"))
+  "House {it.host} {it.day} {it.names.join(" ")} {it.ceiling} {turn}/{ids.size}"
 }
 
 fn Pool.expect_same_lists(self) {
   for host, member in @hosts {
     ours = member.send(Server.guests.ours())
-    expect ours.points_left == @left(host)
-    expect @rows.filter(row => row.host == host) == ours.guests.map(it => {
-      Row { id: it.id, host, day: it.date.day, name: it.name, points: it.points, visit: it.visit }
-    })
+    expect ours.points_left == @left(host) and ours.set_aside == @set_aside(host)
+    expect ours.waiting.map(describe)
+      == @line.filter(it => it.host == host).map(it => @describe(it))
+    expect ours.ended_waits.map(it => it.id)
+      == @ended.filter(it => it.host == host and it.day >= @today).map(it => it.id).sorted()
+
+    // One change may book on both days, in either order.
+    expect @rows.filter(row => row.host == host).sorted_by(row => row.day)
+      == ours.guests.sorted_by(it => it.date).map(it => {
+        Row { id: it.id, host, day: it.date.day, name: it.name, points: it.points, visit: it.visit }
+      })
 
     expect not ours.guests.any(it => it.shows_tick_taken_back)
   }
@@ -187,6 +302,10 @@ fn Pool.expect_same_lists(self) {
   for day in 1..=2 {
     expect season.days[day - 1].booked == @on(day).size
     expect (season.days[day - 1].closed_for is not none) == @closed.has(day)
+    line = @line.filter(it => it.day == day).map(it => @describe(it))
+    expect season.days[day - 1].waiting == line.size
+    expect @manager.send(Server.waiting.on_day(march(day))).map(describe) == line
+
     roster = @manager.send(Server.gate.roster(march(day))) else panic("the season has started")
     expect roster.entries.map(it => "{it.name} {it.household} {it.arrived_at is not none}")
       == @on(day).map(row => "{row.name} House {row.host} {row.visit is :arrived}")
@@ -204,11 +323,12 @@ const opening: List<Step> = [
   :book(0, 1, 0, 2, false), :book(1, 1, 0, 2, false), :book(0, 2, 0, 1, false), :tick(0, true),
 ]
 
-fn Pool.new() -> Pool {
+fn Pool.new(host_count: Int = 2, allowance: state.Points = 12) -> Pool {
   Pool {
     manager: open_pool(),
     attendant: invited("gus", :attendant).0,
-    hosts: [resident("ann", "House 0", allowance), resident("bo", "House 1", allowance)],
+    hosts: List.filled_by(host_count, i => resident("host{i}", "House {i}", allowance)),
+    allowance,
   }
 }
 
@@ -242,6 +362,72 @@ test "it agrees on ticks that are taken back, whatever becomes of the guests" {
     :stray_tap(0, :attendant), :stray_tap(2, :attendant), :stray_tap(4, :attendant),
     :cancel(0, 1, none), :rename(0, 0, 5), :tick(2, true), :sleep,
   ])
+}
+
+// ## Busy waiting lists
+
+// Few of those steps fill a day. These begin with both days full, and mostly free places or wait.
+type Neighbor = Int where 0 <= it <= 3
+
+type BusyStep =
+  | free(u8, PartySize)
+  | wait(Neighbor, DayOfMarch, NameIndex, PartySize, Ceiling)
+  | other(Step)
+
+type BusySteps = List<BusyStep> where it.size <= 20
+
+// Cancels several of one household's guests together, who may be on different days.
+fn Pool.free(edit self, pick: u8, count: PartySize) {
+  expected = List.filled_by(@rows.size, i => i).filter(i => @rows[i].visit is :expected)
+  if expected.is_empty() { return }
+  rest = expected[pick % expected.size..]
+  host = @rows[rest[0]].host
+  own = rest.filter(i => @rows[i].host == host)
+  @cancel(host, own[..min(count, own.size)])
+  @let_in()
+}
+
+fn compare_when_busy(first: List<(PartySize, Ceiling)>, steps: List<BusyStep>) {
+  play(() => {
+    var pool = Pool(host_count: 4, allowance: 45)
+    for name in ["Gil", "Hal", "Ida", "Jo", "Kit", "Lou", "Max", "Ned"] {
+      for day in 1..=2 { pool.book(0, day, [name], false) }
+    }
+
+    for i, (size, ceiling) in first {
+      pool.join(i % 3 + 1, i / 3 + 1, names_from(0, size), ceiling)
+    }
+
+    for step in steps {
+      match step {
+        :free(pick, count) => pool.free(pick, count)
+        :wait(host, day, name, size, ceiling) =>
+          pool.join(host, day, names_from(name, size), ceiling)
+        :other(plain) => pool.take_step(plain)
+      }
+
+      pool.expect_same_lists()
+    }
+  })
+}
+
+test "it agrees when days are full and parties wait" (
+  first: [(PartySize, Ceiling); 6],
+  steps: BusySteps,
+) {
+  set_time_limit(5m)
+  compare_when_busy(first, steps)
+}
+
+test "it agrees on parties that are passed over, get in together, or run out of time" {
+  compare_when_busy(
+    [(3, 12), (1, 5), (1, 2), (2, 4), (4, 14), (1, 5)],
+    [
+      :free(0, 2), :free(0, 4), :other(:reprice(10, 3)), :wait(2, 1, 3, 3, 9), :other(:nap),
+      :free(0, 4), :other(:reprice(7, 6)), :free(0, 4), :other(:leave(none, 0)), :other(:close(2)),
+      :other(:sleep),
+    ],
+  )
 }
 
 // ## The notices about closed days
