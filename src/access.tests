@@ -1,6 +1,6 @@
 import calls { Edit }
 import server/access_test { Customer }
-import server/scenarios { anonymous }
+import server/scenarios { TestClient, anonymous }
 import server/two_worlds
 import ../share/pricing { Pricing }
 import ../share/terms { Terms }
@@ -12,12 +12,13 @@ import ./households { find_id, resident }
 import ./main { play }
 import ./people { Standing, invited, newcomer }
 import ./seasons { change_terms, march_terms, open_pool }
+import ./waiting { full_saturday, joining }
 
 // This fails if a user can see or change what's another's, or use what's only for staff. It finds
 // each export by itself.
 test "each route keeps users apart" with scenarios {
   set_time_limit(5m)
-  access_test.run(play_in_season, set_up_users, [
+  access_test.run(play_with_full_day, set_up_users, [
     :shared("/_calls/account/join"),
     :shared("/_calls/reset/*"),
     :shared_reply("/_calls/calendar/season"),  // Every household sees how full each day is.
@@ -28,7 +29,7 @@ test "each route keeps users apart" with scenarios {
 test "a household's ids stop working for someone who moves, is demoted or is disabled"
     with scenarios {
   how = each("moves out", "moves next door", "is demoted", "is disabled")
-  play_in_season(() => {
+  play_with_full_day(() => {
     (manager, ann, _) = (signed_in("admin"), resident("ann", "Rivera"), resident("bo", "Chen"))
     rivera = find_id("Rivera") else panic("Ann lives there")
     was = if how == "is demoted" {
@@ -43,6 +44,11 @@ test "a household's ids stop working for someone who moves, is demoted or is dis
     expect leaver.send(canceling(ann, "Al")) == 1
     expect leaver.send(renaming(ann, "Bea", "Cal")) == "Cal"
 
+    expect leaver.post_call(Server.waiting.leave(ann.send(joining("Eve", 5, day: full_day))))
+        .status()
+      == 200
+    wait_id = ann.send(joining("Eve", 5, day: full_day))
+
     next = Standing {
       ..newcomer,
       household_id: if how == "moves next door" { find_id("Chen") } else { none },
@@ -55,6 +61,7 @@ test "a household's ids stop working for someone who moves, is demoted or is dis
     }
 
     replies = [
+      leaver.post_call(Server.waiting.leave(wait_id)),
       leaver.post_call(Server.guests.of_household(rivera)),
       leaver.post_call(canceling(ann, "Cal")),
       leaver.post_call(renaming(ann, "Cal", "Dee")),
@@ -62,7 +69,7 @@ test "a household's ids stop working for someone who moves, is demoted or is dis
     ]
 
     expect replies.map(reply => "{reply.status()}").join(" ")
-      == if how == "is disabled" { "401 401 401 401" } else { "404 404 404 403" }
+      == if how == "is disabled" { "401 401 401 401 401" } else { "404 404 404 404 403" }
   })
 }
 
@@ -94,6 +101,7 @@ test "other households and the attendant can't tell who is coming on a later day
     )
 
     _ = bo.post_call(party(6, "Maya"))
+    wait_for_a_while(bo)
   })
 }
 
@@ -111,7 +119,31 @@ test "other households and the attendant can't tell what a household has spent" 
 
     _ = ann.post_call(party(1, "Al"))  // This puts the Riveras on the attendant's list.
     _ = bo.post_call(party(6, "Maya"))
+    wait_for_a_while(bo)
   })
+}
+
+test "other households and the attendant can't tell who waits, with whom or for how much"
+    with scenarios {
+  set_time_limit(5m)
+  two_worlds.run(
+    scene => play(scene),
+    worlds => {
+      ((manager, ann, bo), (gus, _)) = (full_saturday(), invited("gus", :attendant))
+      (cy, dee) = (resident("cy", "Okafor"), resident("dee", "Diaz"))
+      _ = worlds.secretly_either(
+        owner: manager,
+        outsiders: [copy bo, copy cy, gus],
+        () => ann.post_call(joining("Maya Theo", 10)),
+        () => dee.post_call(joining("Noor Owen", 13)),
+      )
+
+      _ = cy.post_call(joining("Maya", 5))
+      _ = bo.post_call(joining("Theo", 5))
+      _ = bo.post_call(renaming(bo, "A", "Maya"))
+      _ = bo.post_call(canceling(bo, "G H"))
+    },
+  )
 }
 
 test "someone who is waiting for a household can't tell that anyone has booked" with scenarios {
@@ -119,17 +151,37 @@ test "someone who is waiting for a household can't tell that anyone has booked" 
   two_worlds.run(play_in_season, worlds => {
     (ann, mal) = (resident("ann", "Rivera"), joined("mal"))
     _ = worlds.secretly(owner: ann, outsiders: [mal], () => ann.post_call(party(1, "Maya")))
+    wait_for_a_while(ann)
   })
 }
 
 // The test repeats each booking many times, so its pool needs room for them all.
 fn play_in_season(scene: fn()) {
   play(() => {
-    change_terms(open_pool(), Terms {
-      ..march_terms(),
-      pricing: Pricing { daily_limit: 1_000, steps: [] },
-    })
+    change_terms(open_pool(), with_limit(1_000))
+    scene()
+  })
+}
 
+// No day fills at that limit, and two_worlds needs to see someone join a list.
+fn wait_for_a_while(member: TestClient) {
+  manager = signed_in("admin")
+  _ = member.send(party(full_day, "Al"))
+  change_terms(manager, with_limit(1))
+  _ = member.post_call(joining("Maya", 5, day: full_day))
+  change_terms(manager, with_limit(1_000))
+}
+
+fn with_limit(daily_limit: pricing.GuestCount) -> Terms {
+  Terms { ..march_terms(), pricing: Pricing { daily_limit, steps: [] } }
+}
+
+const full_day = 13
+
+fn play_with_full_day(scene: fn()) {
+  play_in_season(() => {
+    crowd = List.filled_by(1_000, i => "Guest{i}").join(" ")
+    _ = resident("crowd", "Crowd", allowance: 1_000).send(party(full_day, crowd, shown: 1_000))
     scene()
   })
 }
@@ -156,6 +208,8 @@ fn set_up_users(name: Str) -> Customer {
   }
 
   _ = user.send(canceling(user, "{name}cousin"))
+  user.send(Server.waiting.leave(user.send(joining("{name}aunt", 5, day: full_day))))
+  _ = user.send(joining("{name}uncle", 5, day: full_day))
   Customer {
     people: [user],
     staff: [copy manager, copy attendant],
