@@ -1,7 +1,8 @@
 #!/usr/bin/env node
 // Runs the largest input through the built server: a year's season, 2,000 households, and a party of
 // 1,000 guests with the longest names. The party is booked and canceled ten times, and then its day
-// is closed. Last, it comes today, and each guest's tick is taken back.
+// is closed. It comes today, and each guest's tick is taken back. Last, every household waits for one
+// day, and one cancellation lets in 1,000 parties, and then the largest party.
 import assert from "node:assert/strict";
 import { spawn } from "node:child_process";
 import { setTimeout as sleep } from "node:timers/promises";
@@ -46,6 +47,10 @@ async function openPool() {
   const households = Array.from({ length: 2000 }, (_, i) => `Household ${i}`).join("\n");
   await call("households/add", { names: households, allowance: 100_000 });
   const [household] = await call("households/list");
+  await moveInto(household);
+}
+
+async function moveInto(household) {
   const [me] = await call("people/list");
   const edited = { was: me.standing, now: { ...me.standing, household_id: household.id } };
   await call("people/set_standing", { id: me.id, edited });
@@ -78,6 +83,41 @@ async function takeEveryTickBack(date) {
   assert.equal((await call("guests/ours")).guests.filter((guest) => guest.shows_tick_taken_back).length, 1000);
 }
 
+async function cancelEveryone(date) {
+  const { entries } = await call("gate/roster", { asked: date });
+  await call("guests/cancel", { seen: entries.map(({ id, name }) => ({ id, name })) });
+}
+
+async function waitForFullDay(date) {
+  const [, host, largest, ...others] = await call("households/list");
+  await moveInto(host);
+  await call("booking/book", { date, names, points_shown: cost });
+  for (const [i, household] of others.entries()) {
+    if (i === 1000) {
+      await moveInto(largest);
+      await call("waiting/join", { date, names, ceiling: cost });
+    }
+    await moveInto(household);
+    await call("waiting/join", { date, names: [names[i % 1000]], ceiling: 100 });
+  }
+
+  assert.equal((await call("waiting/on_day", { date })).length, 1998);
+  await cancelEveryone(date);
+  assert.deepEqual((await call("gate/roster", { asked: date })).entries.map((entry) => entry.name), names);
+
+  await moveInto(largest);
+  const [party] = (await call("guests/ours")).waiting;
+  assert.deepEqual([party.turn, party.out_of], [1, 998]);
+  await cancelEveryone(date);
+  assert.equal((await call("guests/ours")).points_left, 100_000 - cost);
+
+  const { terms } = await call("seasons/current");
+  await call("seasons/change", { edited: { was: terms, now: { ...terms, time_zone: "UTC" } } });
+  assert.equal((await call("calendar/season")).days.find((day) => day.date === date).waiting, 997);
+  await call("closures/close", { date, seen_count: 1000, reason: "Storm" });
+  assert.deepEqual(await call("waiting/on_day", { date }), []);
+}
+
 const env = { ...process.env, ADMIN_EMAIL: manager.email, ADMIN_PASSWORD: manager.password };
 const server = spawn(PROGRAM, { env, stdio: "inherit" });
 try {
@@ -85,6 +125,7 @@ try {
   await openPool();
   await fillAndEmptyDay(daysFromNow(7));
   await takeEveryTickBack(daysFromNow(0));
+  await waitForFullDay(daysFromNow(8));
 } finally {
   server.kill();
 }
