@@ -132,6 +132,7 @@ fn with_name(db: State, reader: private_rows.Reader, id: Str, pass: Pass) -> Nam
 // The names in one of the household's parties that is waiting, or was booked from the list.
 pub fn names_in(db: State, key: HouseholdKey, wait_id: Str) -> List<Name> {
   claim before private_rows.read_as(owner) { owner == key.id }
+  claim every name: Name { result.has(name) == db.is_waiting_name(wait_id, name) }
 
   reader = private_rows.read_as(key.id)
   party = db.waiting_names.get(wait_id) else panic("a wait has its names until it ends")
@@ -140,9 +141,21 @@ pub fn names_in(db: State, key: HouseholdKey, wait_id: Str) -> List<Name> {
 
 // The household's guests who wait for this day.
 pub fn waiting_guests(db: State, key: HouseholdKey, date: Date, now: Moment) -> List<Name> {
-  db.waits_of(key.id, now)
-    .filter(((_, wait)) => wait.date == date)
-    .flat_map(((id, _)) => names_in(db, key, id))
+  claim every name: Name {
+    result.has(name) == db.has_waiting_guest(key.id, date, now, name)
+  }
+
+  ids = db.waits_for(key.id, date, now)
+  var names = List<Name>()
+  for done, id in ids {
+    invariant every name: Name {
+      names.has(name) == any earlier in ids[..done] { db.is_waiting_name(earlier, name) }
+    }
+
+    names.append(names_in(db, key, id))
+  }
+
+  names
 }
 
 // All of the household's waits that are saved, by id, in order of joining.

@@ -168,6 +168,7 @@ fn wait_for_a_while(member: TestClient) {
   manager = signed_in("admin")
   _ = member.send(party(full_day, "Al"))
   change_terms(manager, with_limit(1))
+  member.send(Server.waiting.leave(member.send(joining("Maya", 5, day: full_day))))
   _ = member.post_call(joining("Maya", 5, day: full_day))
   change_terms(manager, with_limit(1_000))
 }

@@ -39,6 +39,10 @@ pub fn check_names(
   date: Date,
   names: [Name],
 ) {
+  claim if db.season is some(season) {
+    succeeds == are_good_names(db, household.id, season.number, now, date, names)
+  }
+
   if names.is_empty() { fail calls.invalid("Name at least one guest.") }
   for i, name in names { check_readable(name, "Guest {i + 1}'s name") }
   check_names_are_new(access.guests_of(db, household), date, names)
@@ -55,10 +59,22 @@ spec fn is_good_party(
 ) -> Bool {
   db.memberships.row(user_id) is some(payer)
     and db.season is some(season)
-    and names.size > 0
-    and names.all(name => is_readable(name))
-    and are_new(db, payer, season.number, date, names)
+    and are_good_names(db, payer, season.number, now, date, names)
     and db.can_take(season, payer, now, date, names.size, points_shown)
+}
+
+pub spec fn are_good_names(
+  db: State,
+  household_id: Text,
+  season: Int,
+  now: Moment,
+  date: Date,
+  names: [Name],
+) -> Bool {
+  names.size > 0
+    and names.all(name => is_readable(name))
+    and are_new(db, household_id, season, date, names)
+    and arent_waiting(db, household_id, now, date, names)
 }
 
 // No name comes twice in the party, or is already on the household's list for that day.
@@ -72,6 +88,19 @@ spec fn are_new(db: State, household_id: Text, season: Int, date: Date, names: [
         and db.guest_name(id) is some(listed) {
       is_absent(listed, names)
     }
+  }
+}
+
+// No name is in the household's party that waits for that day.
+spec fn arent_waiting(
+  db: State,
+  household_id: Text,
+  now: Moment,
+  date: Date,
+  names: [Name],
+) -> Bool {
+  every name: Name {
+    if db.has_waiting_guest(household_id, date, now, name) { is_absent(name, names) }
   }
 }
 
@@ -111,6 +140,8 @@ pub fn check_names_are_new(others: [access.NamedPass], date: Date, names: [Name]
 }
 
 pub fn check_none_is_waiting(waiting: [Name], date: Date, names: [Name]) {
+  claim succeeds == every name in waiting { is_absent(name, names) }
+
   taken = Set.of(waiting.map(name => name_key(name)))
   if names.first_where(name => taken.has(name_key(name))) is some(name) {
     fail calls.invalid("{name} is already on your waiting list for {wording.day(date)}.")

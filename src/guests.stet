@@ -62,7 +62,7 @@ fn statement(db: State, user: User, key: HouseholdKey, now: Moment) -> Statement
     } else {
       []
     },
-    waiting: waiting.parties_of(db, key, now),
+    waiting: waiting.parties_of(db, key, household.name, now),
     ended_waits: waiting.ended_waits_of(db, key, now),
   }
 }
@@ -185,14 +185,15 @@ export mutation cancel(user: User, edit db: State, edit tx: Tx, seen: Seen<List<
       and every it in seen.value { may_cancel(old db, user, it, old tx.now) })
 
   claim if succeeds {
-    db.has_changed_just(old db, ids, :canceled(user.id))
+    has_canceled_just(db, old db, ids, user.id)
       and result == ids.sum(id => (old db).passes.row(id)?.points else 0)
   }
 
-  var current = List<Chosen>(), refund = 0, days = Set<Date>()
+  var current = List<Chosen>(), refund = 0, days = List<Date>()
   for done, chosen in seen.value {
     invariant db.has_changed_just(old db, ids[..done], :canceled(user.id))
     invariant ids[..done].all_distinct(id => id)
+    invariant every it: state.Account { db.spent_by(it.0, it.1) <= (old db).spent_by(it.0, it.1) }
     invariant current.size == done
     invariant every i in 0..done {
       current[i].id == ids[i] and may_cancel(old db, user, current[i], old tx.now)
@@ -202,13 +203,25 @@ export mutation cancel(user: User, edit db: State, edit tx: Tx, seen: Seen<List<
 
     guest = access.guest_to_change(db, user, chosen.id, tx.now)
     current.push(Chosen { id: guest.id, name: guest.name })
-    days.add(guest.pass.date)
+    if not days.has(guest.pass.date) { days.push(guest.pass.date) }
     refund += db.refund(chosen.id, :canceled(user.id))
   }
 
   seen.check_unchanged(current)
-  for date in days { db.admit_waiting(edit tx, date) }
+  db.admit_waiting(edit tx, days)
   refund
+}
+
+// Whether no other guest has changed, and each new one is from a waiting list.
+spec fn has_canceled_just(db: State, earlier: State, ids: [Text], by: Text) -> Bool {
+  every id: Text {
+    if earlier.passes.row(id) is some(was) {
+      db.passes.row(id) == if ids.has(id) { Pass { ..was, status: :canceled(by) } } else { was }
+        and db.guest_names.row(id) == earlier.guest_names.row(id)
+    } else {
+      if db.passes.row(id) is some(pass) { pass.wait_id is not none }
+    }
+  }
 }
 
 spec fn may_cancel(db: State, user: User, chosen: Chosen, now: Moment) -> Bool {

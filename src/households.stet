@@ -40,7 +40,7 @@ fn describe(db: State, id: Str, household: Household, now: Moment) -> Listed {
     spent: db.spent_this_season(id),
     set_aside: db.set_aside_by(id, now),
     points_left: db.points_left(id, household.allowance, now),
-    may_remove: db.is_unused(id) and db.waits_of(id, now).is_empty(),
+    may_remove: db.is_unused(id) and db.set_aside_by(id, now) == 0,
   }
 }
 
@@ -78,7 +78,6 @@ export mutation change(
   details = edited.over(Details(saved))
   if details.name != saved.name { check_readable(details.name, "A household's name") }
 
-  db.end_overdue_waits(id, tx.now)
   (spent, set_aside) = (db.spent_this_season(id), db.set_aside_by(id, tx.now))
   if details.allowance < spent + set_aside {
     fail calls.invalid(
@@ -88,6 +87,7 @@ export mutation change(
 
   household = Household { name: details.name, allowance: details.allowance }
   check_name_is_free(db, id, household)
+  db.end_overdue_waits(id, tx.now)
   db.households.put(id, household)
   details
 }
@@ -98,7 +98,7 @@ export mutation remove(manager: Staff, edit db: State, edit tx: Tx, id: Text, se
     fail calls.invalid("A household can't be removed while it has members, or once it has booked.")
   }
 
-  if not db.waits_of(id, tx.now).is_empty() {
+  if db.set_aside_by(id, tx.now) > 0 {
     fail calls.invalid("A household can't be removed while it's on a waiting list.")
   }
 

@@ -234,7 +234,17 @@ fn State.book_wait(edit self, edit tx: Tx, season: Season, wait_id: Text, wait: 
   if names.size != wait.size { panic("a wait has a name for each guest") }
 
   booked = @headcount(date)
+  spec account = (household_id, season.number)
   for i, name in names {
+    invariant @headcount(date) == booked + i
+    invariant @spent_by(household_id, season.number)
+      == (old self).spent_by(household_id, season.number)
+        + guest_by_guest(season.terms.pricing, booked, i)
+    invariant @headcounts.differs_only_at(old @headcounts, date.day_number())
+    invariant @spent.differs_only_at(old @spent, account)
+    invariant @has_only_added_waiting_guests(old self)
+    invariant @has_priced_new_guests(old self, season)
+
     if name.owner != household_id { panic("a name belongs to its wait's household") }
 
     place = booked + i + 1

@@ -247,9 +247,12 @@ inline fn refunds_are_final(before: State, after: State) -> Bool {
 
 // Points that were set aside may be spent. Otherwise the two only rise within the allowance.
 inline fn spending_is_covered(before: State, after: State) -> Bool {
-  after.spent.all_changes(before.spent, (account, _, _) => is_covered(before, after, account))
-    and after.ceilings.all_changes(before.ceilings, (id, _, _) => {
-      is_covered(before, after, (id, after.season?.number else 0))
+  after.spent.all_changes(before.spent, (account, old_total, new_total) => {
+    (new_total else 0) <= (old_total else 0) or is_covered(before, after, account)
+  })
+    and after.ceilings.all_changes(before.ceilings, (id, old_total, new_total) => {
+      (new_total else 0) <= (old_total else 0)
+        or is_covered(before, after, (id, after.season?.number else 0))
     })
 }
 

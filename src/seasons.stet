@@ -32,10 +32,16 @@ export mutation change(_manager: Staff, edit db: State, edit tx: Tx, edited: Edi
   season = access.season(db)
   terms = edited.over(season.terms)
   check_time_zone(terms)
+
+  changed = Season { number: season.number, terms }
+  days = season.terms.opens.through(season.terms.closes)
+  db.season = changed
+  db.admit_waiting(edit tx, days)
+  db.follow_season(changed, days, tx.now)
+
+  // These come last so as to cover the guests who have just got in. A refusal saves nothing.
   check_nobody_is_left_out(db, season, terms)
   check_new_days_are_empty(db, terms, season.terms)
-  db.season = Season { number: season.number, terms }
-  for date in season.terms.opens.through(season.terms.closes) { db.follow_terms(edit tx, date) }
   terms
 }
 

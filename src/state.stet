@@ -187,6 +187,23 @@ pub spec fn State.is_waiting_name(self, id: Text, name: Name) -> Bool {
   }
 }
 
+// Whether one of the household's guests who wait for this day has this name.
+pub spec fn State.has_waiting_guest(
+  self,
+  household_id: Text,
+  date: Date,
+  now: Moment,
+  name: Name,
+) -> Bool {
+  any id: Text {
+    @waits.row(id) is some(wait)
+      and wait.household_id == household_id
+      and wait.date == date
+      and wait.is_waiting(now)
+      and @is_waiting_name(id, name)
+  }
+}
+
 // Whether a household has no members, and has never booked.
 pub fn State.is_unused(self, household_id: Str) -> Bool {
   @memberships.count_by(it => it.household, household_id) == 0

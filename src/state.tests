@@ -365,9 +365,11 @@ fn force_wait(edit db: State, id: Str, household_id: Str, size: Int, ceiling: In
   db.ceilings.put(household_id, db.ceilings_of(household_id) + ceiling)
 }
 
+fn saved_wait(db: State, id: Str) -> Wait { db.waits.get(id) else panic("there's no such wait") }
+
 // Books a party of one into the day's last place.
 fn force_in(edit db: State, wait_id: Text, cost: Int = 5, name: Name = "Maya") {
-  household_id = db.waits.get(wait_id)?.household_id else panic("there's no such wait")
+  household_id = saved_wait(db, wait_id).household_id
   pass = Pass {
     household_id,
     season: 1,
@@ -379,6 +381,7 @@ fn force_in(edit db: State, wait_id: Text, cost: Int = 5, name: Name = "Maya") {
   }
 
   if db.waits.get(wait_id)?.status == :waiting { db.settle(wait_id, :booked(cost)) }
+
   db.issue("admitted", pass, Private(household_id, Guest { name }))
 }
 

@@ -24,20 +24,22 @@ export query on_day(manager: Staff, db: State, now: Now, date: Date) -> List<Wai
   line = db.waits_on(date, now)
   List.filled_by(line.size, i => {
     (id, wait) = line[i]
-    describe(db, access.key_for_manager(manager, wait.household_id), id, wait, i + 1, line.size)
+    key = access.key_for_manager(manager, wait.household_id)
+    describe(db, key, access.household_of(db, key).name, id, wait, i + 1, line.size)
   })
 }
 
-pub fn parties_of(db: State, key: HouseholdKey, now: Moment) -> List<WaitingParty> {
+pub fn parties_of(db: State, key: HouseholdKey, household: Str, now: Moment) -> List<WaitingParty> {
   db.waits_of(key.id, now).map(((id, wait)) => {
     line = db.waits_on(wait.date, now)
-    describe(db, key, id, wait, line.count(((other, _)) => other <= id), line.size)
+    describe(db, key, household, id, wait, line.count(((other, _)) => other <= id), line.size)
   })
 }
 
 fn describe(
   db: State,
   key: HouseholdKey,
+  household: Str,
   id: Str,
   wait: Wait,
   turn: Int,
@@ -46,7 +48,7 @@ fn describe(
   WaitingParty {
     id,
     date: wait.date,
-    household: access.household_of(db, key).name,
+    household,
     names: access.names_in(db, key, id),
     ceiling: wait.ceiling,
     turn,

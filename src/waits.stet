@@ -11,6 +11,22 @@ pub fn State.waits_of(self, household_id: Str, now: Moment) -> List<(Text, Wait)
   @holds_of(household_id).filter(((_, wait)) => now < wait.ends_at)
 }
 
+// The ids of the household's parties that wait for this day, of which there's one at most.
+pub fn State.waits_for(self, household_id: Text, date: Date, now: Moment) -> List<Text> {
+  claim every id: Text {
+    result.has(id)
+      == (@waits.row(id) is some(wait)
+        and wait.household_id == household_id
+        and wait.date == date
+        and wait.is_waiting(now))
+  }
+
+  @waits
+    .all_with_key(it => it.holder, household_id)
+    .keys()
+    .filter(id => @waits.get(id) is some(wait) and wait.date == date and wait.is_waiting(now))
+}
+
 // Those whose noon has come, though that hasn't been saved yet.
 fn State.overdue_waits(self, household_id: Str, now: Moment) -> List<(Text, Wait)> {
   @holds_of(household_id).filter(((_, wait)) => wait.ends_at <= now)
@@ -43,9 +59,10 @@ pub fn State.join_list(edit self, edit tx: Tx, date: Date, names: [Name], ceilin
   household_id = @memberships.get(tx.user_id) else fail Refusal.no_household
   season = copy (@season else fail Refusal.out_of_season)
   @check_wait(season, household_id, tx.now, date, names.size, ceiling)
-  @end_overdue_waits(household_id, tx.now)
 
   id = tx.new_id()
+  if @waits.has(id) { panic("the id is new") }
+  @end_overdue_waits(household_id, tx.now)
   @waits.insert(id, Wait {
     household_id,
     date,
@@ -76,9 +93,7 @@ fn State.check_wait(
   if @headcount(date) + size <= limit { fail Refusal.fits_now }
   if size > limit { fail Refusal.over_daily_limit(limit) }
   if season.noon(date) <= now { fail Refusal.list_has_ended }
-  if @waits_of(household_id, now).any(((_, wait)) => wait.date == date) {
-    fail Refusal.already_waiting
-  }
+  if not @waits_for(household_id, date, now).is_empty() { fail Refusal.already_waiting }
 
   if ceiling < size { fail Refusal.ceiling_too_low(size) }
 
@@ -97,24 +112,88 @@ fn State.check_wait(
 // What the party would cost on a day that has `booked` guests, if it fits and is within its
 // ceiling.
 fn Wait.cost_after(self, booked: Headcount, pricing: Pricing) -> Int? {
+  claim if result is some(cost) { cost == guest_by_guest(pricing, booked, @size) }
+  claim (result is not none) == @can_follow(booked, pricing)
+
   if @size > pricing.places_left(booked) { return none }
   cost = pricing.party_cost(booked, @size)
   if cost <= @ceiling { cost } else { none }
 }
 
-// Books each party that can be, in order. Call it once a change has freed places or changed their
-// prices. One round is enough, since a booking never makes room or lowers a price.
-pub fn State.admit_waiting(edit self, edit tx: Tx, date: Date) {
-  season = copy (@season else return)
-  line = @waits_on(date, tx.now)
-  if line.is_empty() { return }
-  @check_day_is_open(season, tx.now, date) catch _ { return }
+// Whether the party could be booked on a day that has `booked` guests, as NOTES.md puts it.
+spec fn Wait.can_follow(self, booked: Headcount, pricing: Pricing) -> Bool {
+  booked + @size <= pricing.daily_limit and guest_by_guest(pricing, booked, @size) <= @ceiling
+}
 
-  for (id, wait) in line {
-    cost = wait.cost_after(@headcount(date), season.terms.pricing) else continue
+// Books each party on these days that can be, in order. Call it once a change has freed places or
+// changed their prices. One round is enough, since a booking never makes room or lowers a price.
+pub fn State.admit_waiting(edit self, edit tx: Tx, days: [Date]) {
+  season = copy (@season else return)
+  for id in @ids_on(days) {
+    invariant @has_only_added_waiting_guests(old self)
+    invariant @has_only_spent_ceilings(old self, season.number)
+    invariant @has_only_booked_waits(old self, old tx.now)
+    invariant @has_priced_new_guests(old self, season)
+
+    wait = @waits.get(id) else panic("that id is from the table")
+    if not wait.is_waiting(tx.now) { continue }
+    cost = wait.cost_after(@headcount(wait.date), season.terms.pricing) else continue
+    if not @is_list_open(season, tx.now, wait.date) { continue }
+
     @settle(id, :booked(cost))
     @book_wait(edit tx, season, id, wait)
     waiting_mail.queue(self, edit tx, id, wait.household_id)
+  }
+}
+
+// Each day's waits in order of joining, including any that are overdue.
+fn State.ids_on(self, days: [Date]) -> List<Text> {
+  days.flat_map(date => @waits.all_with_key(it => it.date, date).keys())
+}
+
+// The same change may have left the day out of the season, or moved its noon into the past.
+fn State.is_list_open(self, season: Season, now: Moment, date: Date) -> Bool {
+  @check_day_is_open(season, now, date) catch _ { return false }
+  now < season.noon(date)
+}
+
+// Whether no earlier guest has changed, and each new one is from a waiting list.
+pub spec fn State.has_only_added_waiting_guests(self, earlier: State) -> Bool {
+  @has_kept_guests(earlier) and every id: Text {
+    if earlier.passes.row(id) is none and @passes.row(id) is some(pass) { pass.wait_id is not none }
+  }
+}
+
+// Whether each wait that has changed was waiting, and is booked.
+spec fn State.has_only_booked_waits(self, earlier: State, now: Moment) -> Bool {
+  every id: Text {
+    @waits.row(id) == earlier.waits.row(id)
+      or (earlier.waits.row(id) is some(was)
+        and was.is_waiting(now)
+        and @waits.row(id) is some(wait)
+        and wait.status is :booked(_))
+  }
+}
+
+spec fn State.has_priced_new_guests(self, earlier: State, season: Season) -> Bool {
+  every id: Text {
+    if earlier.passes.row(id) is none and @passes.row(id) is some(pass) {
+      0 < pass.place <= @headcount(pass.date)
+        and pass.points == season.terms.pricing.price_of(pass.place)
+        and pass.season == season.number
+    }
+  }
+}
+
+// Whether all that any household has spent since is from points that it had set aside.
+spec fn State.has_only_spent_ceilings(self, earlier: State, season: Int) -> Bool {
+  every account: Account {
+    @ceilings_of(account.0) <= earlier.ceilings_of(account.0)
+      and if account.1 == season {
+        committed(self, account) <= committed(earlier, account)
+      } else {
+        @spent.row(account) == earlier.spent.row(account)
+      }
   }
 }
 
@@ -138,17 +217,21 @@ pub fn State.end_list(edit self, date: Date, now: Moment, ending: Ending) {
   for (id, _) in @waits_on(date, now) { @end_wait(id, ending) }
 }
 
-// Brings a day's list into line with the season's new terms, which may have another time zone. A
-// wait that has passed its old noon stays ended.
-pub fn State.follow_terms(edit self, edit tx: Tx, date: Date) {
-  season = copy (@season else return)
-  if not season.terms.includes(date) { return @end_list(date, tx.now, :out_of_season) }
+// Brings these days' lists into line with a season's new dates and time zone. A wait that has
+// passed its old noon stays ended.
+pub fn State.follow_season(edit self, season: Season, days: [Date], now: Moment) {
+  for id in @ids_on(days) {
+    invariant every it: Text { @ceilings_of(it) <= (old self).ceilings_of(it) }
 
-  for (id, _) in @waits_on(date, tx.now) {
-    _ = @waits.update(id, wait => { wait.ends_at = season.noon(date) })
+    wait = @waits.get(id) else panic("that id is from the table")
+    if not wait.is_waiting(now) { continue }
+
+    if season.terms.includes(wait.date) {
+      @waits.put(id, Wait { ..wait, ends_at: season.noon(wait.date) })
+    } else {
+      @end_wait(id, :out_of_season)
+    }
   }
-
-  @admit_waiting(edit tx, date)
 }
 
 // This keeps nothing, or joining and leaving could fill the server's memory.
@@ -158,8 +241,14 @@ pub fn State.leave_list(edit self, id: Str) {
 }
 
 // Call this before relying on the points that those waits had set aside.
-pub fn State.end_overdue_waits(edit self, household_id: Str, now: Moment) {
-  for (id, _) in @overdue_waits(household_id, now) { @end_wait(id, :noon) }
+pub fn State.end_overdue_waits(edit self, household_id: Text, now: Moment) {
+  set_aside = @set_aside_by(household_id, now)
+  for id in @waits.all_with_key(it => it.holder, household_id).keys() {
+    wait = @waits.get(id) else panic("that id is from the table")
+    if wait.ends_at <= now { @end_wait(id, :noon) }
+  }
+
+  if @ceilings_of(household_id) != set_aside { panic("those are the waits that were overdue") }
 }
 
 // For a household that's being removed, and isn't waiting.
