@@ -3,9 +3,9 @@
 import calls
 import time { Date }
 import server/backend { Staff, User }
-import server/private_rows
+import server/private_rows { Private }
 import ./roles { Role }
-import ./state { Household, Name, Pass, Season, State, Wait }
+import ./state { Guest, Household, Name, Pass, Season, State, Wait }
 
 pub fn may_book(db: State, user: User) -> Bool { db.memberships.has(user.id) }
 pub fn may_work_gate(user: User) -> Bool { user.role >= Role.attendant.rank() }
@@ -131,11 +131,18 @@ fn with_name(db: State, reader: private_rows.Reader, id: Str, pass: Pass) -> Nam
 
 // The names in one of the household's parties that is waiting, or was booked from the list.
 pub fn names_in(db: State, key: HouseholdKey, wait_id: Str) -> List<Name> {
+  unseal(key, db.waiting_names.get(wait_id) else panic("a wait has its names until it ends"))
+}
+
+pub fn unseal(key: HouseholdKey, party: [Private<Guest>]) -> List<Name> {
   claim before private_rows.read_as(owner) { owner == key.id }
-  claim every name: Name { result.has(name) == db.is_waiting_name(wait_id, name) }
+  claim every name: Name {
+    result.has(name) == any stored in party {
+      stored.read(private_rows.read_as(stored.owner))?.name == name
+    }
+  }
 
   reader = private_rows.read_as(key.id)
-  party = db.waiting_names.get(wait_id) else panic("a wait has its names until it ends")
   party.map(stored => stored.read(reader)?.name else panic("a name belongs to its household"))
 }
 

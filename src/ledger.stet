@@ -244,6 +244,11 @@ fn State.book_wait(edit self, edit tx: Tx, season: Season, wait_id: Text, wait: 
     invariant @spent.differs_only_at(old @spent, account)
     invariant @has_only_added_waiting_guests(old self)
     invariant @has_priced_new_guests(old self, season)
+    invariant every id: Text {
+      if (old @passes).row(id) is none and @passes.row(id) is some(pass) {
+        pass.wait_id == wait_id and pass.date == date and pass.place > booked
+      }
+    }
 
     if name.owner != household_id { panic("a name belongs to its wait's household") }
 

@@ -25,7 +25,7 @@ claim never uses private_rows.read_as except [
   access.guests_on,
   access.guest_at_gate,
   access.unticks_on,
-  access.names_in,
+  access.unseal,
   state.State.rules,
 ]
 

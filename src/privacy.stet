@@ -1,6 +1,6 @@
 // Proves that no query tells a user another household's allowance, the name of a guest whom they
-// may not see, or of a tick that was taken back. Nothing calls this code. Add a function for each
-// new query that isn't just for managers, and put it in the last one too.
+// may not see, booked or waiting, or of a tick that was taken back. Nothing calls this code. Add a
+// function for each new query that isn't just for managers, and put it in the last ones too.
 import time { Date }
 import server/backend { Now, User }
 import server/private_rows { Private }
@@ -115,7 +115,6 @@ pub fn queries_hide_ticks_taken_back(
   now: Now,
   take others: store.Table<(Text, Text), Moment>,
   date: Date?,
-  id: Text,
 ) -> ProofOnly<Bool> fails nothing {
   claim result
 
@@ -124,20 +123,93 @@ pub fn queries_hide_ticks_taken_back(
   me = outcome(() => account.me(user, db))
   season = outcome(() => calendar.season(user, db, now))
   roster = outcome(() => gate.roster(user, db, now, date))
-  ours = outcome(() => guests.ours(user, db, now))
-  of_household = outcome(() => guests.of_household(user, db, now, id))
 
   db.ticks_taken_back = others
   me_after = outcome(() => account.me(user, db))
   season_after = outcome(() => calendar.season(user, db, now))
   roster_after = outcome(() => gate.roster(user, db, now, date))
+  proof_only(
+    identical(me, me_after) and identical(season, season_after) and identical(roster, roster_after)
+  )
+}
+
+// The same goes for the other two queries.
+pub fn statements_hide_ticks_taken_back(
+  edit db: State,
+  user: User,
+  now: Now,
+  take others: store.Table<(Text, Text), Moment>,
+  id: Text,
+) -> ProofOnly<Bool> fails nothing {
+  claim result
+
+  if user.role >= Role.manager.rank() { return proof_only(true) }
+
+  ours = outcome(() => guests.ours(user, db, now))
+  of_household = outcome(() => guests.of_household(user, db, now, id))
+
+  db.ticks_taken_back = others
   ours_after = outcome(() => guests.ours(user, db, now))
   of_household_after = outcome(() => guests.of_household(user, db, now, id))
+  proof_only(identical(ours, ours_after) and identical(of_household, of_household_after))
+}
+
+// These three give the same replies, whoever is on the waiting lists.
+pub fn queries_hide_waiting_names(
+  edit db: State,
+  user: User,
+  now: Now,
+  take others: store.Table<Text, List<Private<Guest>>>,
+  date: Date?,
+) -> ProofOnly<Bool> fails nothing {
+  claim result
+
+  me = outcome(() => account.me(user, db))
+  season = outcome(() => calendar.season(user, db, now))
+  roster = outcome(() => gate.roster(user, db, now, date))
+
+  db.waiting_names = others
+  me_after = outcome(() => account.me(user, db))
+  season_after = outcome(() => calendar.season(user, db, now))
+  roster_after = outcome(() => gate.roster(user, db, now, date))
   proof_only(
-    identical(me, me_after)
-      and identical(season, season_after)
-      and identical(roster, roster_after)
-      and identical(ours, ours_after)
-      and identical(of_household, of_household_after)
+    identical(me, me_after) and identical(season, season_after) and identical(roster, roster_after)
   )
+}
+
+pub fn ours_hides_waiting_names(
+  edit db: State,
+  user: User,
+  now: Now,
+  wait_id: Text,
+  take party: List<Private<Guest>>,
+) -> ProofOnly<Bool> fails nothing {
+  claim result
+
+  wait = db.waits.get(wait_id) else return proof_only(true)
+  if is_insider(db, user, wait.household_id) { return proof_only(true) }
+
+  before = outcome(() => guests.ours(user, db, now))
+  db.waiting_names.put(wait_id, party)
+  after = outcome(() => guests.ours(user, db, now))
+  proof_only(identical(before, after))
+}
+
+pub fn of_household_hides_waiting_names(
+  edit db: State,
+  user: User,
+  now: Now,
+  wait_id: Text,
+  take party: List<Private<Guest>>,
+  id: Text,
+) -> ProofOnly<Bool> fails nothing {
+  claim result
+
+  wait = db.waits.get(wait_id) else return proof_only(true)
+  if is_insider(db, user, wait.household_id) { return proof_only(true) }
+
+  before = outcome(() => guests.of_household(user, db, now, id))
+  db.waiting_names.put(wait_id, party)
+  after = outcome(() => guests.of_household(user, db, now, id))
+  proof_only(identical(before, after))
 }

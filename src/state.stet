@@ -4,6 +4,7 @@ part ledger
 part rule_checks
 part rules
 part wait_checks
+part wait_claims
 part waits
 
 import time { Date }

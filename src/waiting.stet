@@ -4,6 +4,7 @@ import time { Date }
 import server/backend { Now, Staff, Tx, User }
 import ./access { HouseholdKey }
 import ./booking
+import ./roles { Role }
 import ./state { Ending, Name, State, Wait }
 
 // It's `turn` of the `out_of` parties that wait for its day.
@@ -83,17 +84,46 @@ export mutation join(
   names: List<Name>,
   ceiling: Int,
 ) -> Text {
+  require user.id == tx.user_id  // The server supplies both.
+  claim succeeds
+    == ((old db).memberships.row(user.id) is some(payer)
+      and (old db).season is some(season)
+      and booking.are_good_names(old db, payer, season.number, old tx.now, date, names)
+      and (old db).can_wait(season, payer, old tx.now, date, names.size, ceiling))
+
+  claim if succeeds {
+    db.waits.row(result) is some(wait)
+      and (old db).memberships.row(user.id) == wait.household_id
+      and wait.date == date
+      and wait.size == names.size
+      and wait.ceiling == ceiling
+      and wait.ends_at == (old db).season?.noon(date)
+  }
+
+  claim identical(db.passes, (old db).passes) and identical(db.spent, (old db).spent)
+
   booking.check_names(db, access.own_household(db, user), tx.now, date, names)
   db.join_list(edit tx, date, names, ceiling) catch refusal { fail booking.explain(refusal, date) }
 }
 
 // A wait's party and ceiling never change, so its id says all that the person saw.
 export mutation leave(user: User, edit db: State, edit tx: Tx, id: Text) {
+  claim succeeds
+    == ((old db).waits.row(id) is some(saved)
+      and saved.is_waiting(old tx.now)
+      and (user.role >= Role.manager.rank()
+        or (old db).memberships.row(user.id) == saved.household_id))
+
+  claim if succeeds {
+    db.waits.row(id)?.status is none | some(:ended(_))
+      and db.waits.differs_only_at((old db).waits, id)
+  }
+
+  claim identical(db.passes, (old db).passes) and identical(db.spent, (old db).spent)
+
   wait = access.wait_to_end(db, user, id)
   if wait.status is :booked(_) {
-    fail calls.invalid(
-      "That party has just been booked, so nothing was canceled. Its guests are under “Coming up”."
-    )
+    fail calls.invalid("That party has just been booked, so nothing was canceled.")
   }
 
   if wait.ending(tx.now) is some(ending) {

@@ -8,6 +8,8 @@ pub fn State.waits_on(self, date: Date, now: Moment) -> List<(Text, Wait)> {
 
 // The household's parties that are waiting, by id.
 pub fn State.waits_of(self, household_id: Str, now: Moment) -> List<(Text, Wait)> {
+  claim every it in result { @waits.row(it.0)?.household_id == household_id }
+
   @holds_of(household_id).filter(((_, wait)) => now < wait.ends_at)
 }
 
@@ -77,6 +79,30 @@ pub fn State.join_list(edit self, edit tx: Tx, date: Date, names: [Name], ceilin
   id
 }
 
+// The day's list is open, the party doesn't fit but could, it's the household's only one, and the
+// household can afford its ceiling.
+pub spec fn State.can_wait(
+  self,
+  season: Season,
+  household_id: Text,
+  now: Moment,
+  date: Date,
+  size: Size,
+  ceiling: Int,
+) -> Bool {
+  @households.get(household_id) is some(payer)
+    and season.terms.opens <= date <= season.terms.closes
+    and season.today(now) <= date
+    and now < season.noon(date)
+    and not @closures.has(date)
+    and size <= season.terms.pricing.daily_limit < @headcount(date) + size
+    and @waits_for(household_id, date, now).is_empty()
+    and size <= ceiling
+    and ceiling
+      <= payer.allowance - @spent_by(household_id, season.number) - @set_aside_by(household_id, now)
+    and size <= @bookings_left((household_id, season.number), payer.allowance, now)
+}
+
 fn State.check_wait(
   self,
   season: Season,
@@ -120,16 +146,31 @@ fn Wait.cost_after(self, booked: Headcount, pricing: Pricing) -> Int? {
   if cost <= @ceiling { cost } else { none }
 }
 
-// Whether the party could be booked on a day that has `booked` guests, as NOTES.md puts it.
-spec fn Wait.can_follow(self, booked: Headcount, pricing: Pricing) -> Bool {
-  booked + @size <= pricing.daily_limit and guest_by_guest(pricing, booked, @size) <= @ceiling
-}
-
 // Books each party on these days that can be, in order. Call it once a change has freed places or
 // changed their prices. One round is enough, since a booking never makes room or lowers a price.
 pub fn State.admit_waiting(edit self, edit tx: Tx, days: [Date]) {
+  spec line = (old self).ids_on(days)
+  claim every id: Text {
+    if @season is some(current) and @waits.row(id) is some(wait) and days.has(wait.date) {
+      @is_beyond_reach(id, current, old tx.now)
+    }
+  }
+
+  claim every i in 0..line.size {
+    if @season is some(current) {
+      @is_not_overtaken(old self, line[i], line[..i], current, old tx.now)
+    }
+  }
+
   season = copy (@season else return)
-  for id in @ids_on(days) {
+  ids = @ids_on(days)
+  for done, id in ids {
+    invariant every i in 0..done { @is_beyond_reach(ids[i], season, old tx.now) }
+    invariant @has_admitted_only(old self, ids[..done])
+    invariant every i in 0..done {
+      @is_not_overtaken(old self, ids[i], ids[..i], season, old tx.now)
+    }
+
     invariant @has_only_added_waiting_guests(old self)
     invariant @has_only_spent_ceilings(old self, season.number)
     invariant @has_only_booked_waits(old self, old tx.now)
@@ -137,64 +178,43 @@ pub fn State.admit_waiting(edit self, edit tx: Tx, days: [Date]) {
 
     wait = @waits.get(id) else panic("that id is from the table")
     if not wait.is_waiting(tx.now) { continue }
+    proof fuller_day_is_no_better(wait, season.terms.pricing, @headcount(wait.date))
     cost = wait.cost_after(@headcount(wait.date), season.terms.pricing) else continue
     if not @is_list_open(season, tx.now, wait.date) { continue }
 
+    spec earlier = self
     @settle(id, :booked(cost))
     @book_wait(edit tx, season, id, wait)
+    prove every date: Date { @headcount(date) >= earlier.headcount(date) }
+    prove every it: Text {
+      @passes.row(it) == earlier.passes.row(it) or @passes.row(it)?.wait_id == id
+    }
+
     waiting_mail.queue(self, edit tx, id, wait.household_id)
   }
 }
 
 // Each day's waits in order of joining, including any that are overdue.
 fn State.ids_on(self, days: [Date]) -> List<Text> {
+  claim every id: Text {
+    if @waits.row(id) is some(wait) and wait.status is :waiting and days.has(wait.date) {
+      result.has(id)
+    }
+  }
+
   days.flat_map(date => @waits.all_with_key(it => it.date, date).keys())
 }
 
 // The same change may have left the day out of the season, or moved its noon into the past.
 fn State.is_list_open(self, season: Season, now: Moment, date: Date) -> Bool {
+  claim result
+    == (season.terms.opens <= date <= season.terms.closes
+      and season.today(now) <= date
+      and now < season.noon(date)
+      and not @closures.has(date))
+
   @check_day_is_open(season, now, date) catch _ { return false }
   now < season.noon(date)
-}
-
-// Whether no earlier guest has changed, and each new one is from a waiting list.
-pub spec fn State.has_only_added_waiting_guests(self, earlier: State) -> Bool {
-  @has_kept_guests(earlier) and every id: Text {
-    if earlier.passes.row(id) is none and @passes.row(id) is some(pass) { pass.wait_id is not none }
-  }
-}
-
-// Whether each wait that has changed was waiting, and is booked.
-spec fn State.has_only_booked_waits(self, earlier: State, now: Moment) -> Bool {
-  every id: Text {
-    @waits.row(id) == earlier.waits.row(id)
-      or (earlier.waits.row(id) is some(was)
-        and was.is_waiting(now)
-        and @waits.row(id) is some(wait)
-        and wait.status is :booked(_))
-  }
-}
-
-spec fn State.has_priced_new_guests(self, earlier: State, season: Season) -> Bool {
-  every id: Text {
-    if earlier.passes.row(id) is none and @passes.row(id) is some(pass) {
-      0 < pass.place <= @headcount(pass.date)
-        and pass.points == season.terms.pricing.price_of(pass.place)
-        and pass.season == season.number
-    }
-  }
-}
-
-// Whether all that any household has spent since is from points that it had set aside.
-spec fn State.has_only_spent_ceilings(self, earlier: State, season: Int) -> Bool {
-  every account: Account {
-    @ceilings_of(account.0) <= earlier.ceilings_of(account.0)
-      and if account.1 == season {
-        committed(self, account) <= committed(earlier, account)
-      } else {
-        @spent.row(account) == earlier.spent.row(account)
-      }
-  }
 }
 
 // ## Ending
