@@ -551,6 +551,11 @@ test "a ceiling can be lowered, and one that won't do is explained" with test_ta
     }
 
     expect points(ann) == (26, 4)
+
+    ann.send(Server.waiting.leave(ann.send(Server.guests.ours()).waiting[0].id))
+    tab.click(css(".days li:nth-child(6) .tile"))
+    expect becomes_true(5s, () => tab.is_visible("Join the waiting list"))
+    expect tab.value("Ceiling") == "10"
   })
 }
 

@@ -214,6 +214,7 @@ view WaitForm(
 
     if @typed_names != typed { return }
     @typed_names.clear()
+    @typed_ceilings.clear()
     await on.joined()
   }
 
