@@ -71,6 +71,7 @@
 - A new time zone moves noon for the parties that are still waiting.
 - A guest who never came still costs their points. A manager can cancel them afterward, until the next season starts.
 - Booking suggests a cheaper day if there's one within a week. The "best days" are the month's cheapest weekday and weekend day, and of equals the quietest.
+- A day of the calendar says how many parties wait, as "2 wait" on a phone, and gives your own party's turn. A full day can be opened while its list can be joined.
 - No word on a day of the calendar is cut short, from 320 pixels up. The water stays below the text, and a week grows to fit a closed day's reason, which a phone shows only once the day is opened.
 - If a season spans two years, every month's tab has its year. Tabs that don't fit one row wrap onto more.
 - Lowering the daily limit cancels nobody. A day that's over the new limit is full.
