@@ -44,7 +44,7 @@ strong { color: var(--figure, inherit); font-size: 1.45rem; line-height: 1.2 }
 strong.long { font-size: 0.95rem }
 small { color: inherit; font-size: 0.78rem; opacity: 0.8 }
 .detail { max-width: 96%; font-size: min(0.78rem, 13.5cqi); line-height: 1.25; overflow-wrap: anywhere }
-.waiting { order: 2; margin-top: 0.2rem; font-size: 0.72rem; font-weight: 600; line-height: 1.15; opacity: 1 }
+.waiting { order: 2; max-width: 100%; overflow-wrap: anywhere; margin-top: 0.2rem; font-size: 0.72rem; font-weight: 600; line-height: 1.15; opacity: 1 }
 .turn { padding: 0.1rem min(0.4rem, 3cqi); border-radius: 0.4rem; background: var(--primary); color: var(--primary-foreground) }
 
 @media (max-width: 48rem) {
