@@ -1,16 +1,16 @@
 # Notes
 
 ## Open questions
-- **Should a party still get in if its household's allowance was cut after it joined, so that the limit on bookings is now below its count?** It does. Its guests were counted when it joined, and a cut cancels no guest who was counted before it. This takes a household that has booked over 1,000 guests.
+- **Should a manager be able to move the guests of a household that they aren't in?** They can't, and are told why. The ticket lets anyone who can cancel guests move them, but a move books and pays, and the rule that only a household's own members spend its points has to hold. A manager can still cancel those guests, or put themselves in the household and then move them.
 
 ## Rules that must always hold
 
 ### Who may see and do what
 - **A visitor** can only join, sign in or reset a password.
 - **Someone who has joined** sees nothing of the pool until a manager puts them in a household or gives them a role.
-- **A member of a household** sees how full each day is and how many parties wait for it, and their own household's points, guests and waiting parties. They book, rename and cancel its guests, and put its parties on a waiting list or take them off. They never see another household's guests, points or waiting parties, or who is waiting.
+- **A member of a household** sees how full each day is and how many parties wait for it, and their own household's points, guests and waiting parties. They book, rename, move and cancel its guests, and put its parties on a waiting list or take them off. They never see another household's guests, points or waiting parties, or who is waiting.
 - **A gate attendant** sees today's guests and whose guests they are, and ticks off arrivals. They see no other day's names, no waiting party, and nobody's points.
-- **A manager** sets the season, the daily limit, the steps and each allowance, closes days, and decides who is in which household and who has which role. They see every household's guests and waiting parties, can cancel them or take them off the list, and can work the gate. They can't book or join a list for a household that they aren't in, though they can put themselves in any.
+- **A manager** sets the season, the daily limit, the steps and each allowance, closes days, and decides who is in which household and who has which role. They see every household's guests and waiting parties, can cancel them or take them off the list, and can work the gate. They can't book, move guests or join a list for a household that they aren't in, though they can put themselves in any.
 - An attendant or a manager can be in a household too, and is then one of its members.
 - Sending an invitation again never changes anyone's name, household or role.
 
@@ -23,7 +23,7 @@
 - Canceling returns exactly what those guests cost, and only once.
 - What a household has spent and set aside never exceeds its allowance, and an allowance is never cut below that.
 - Only a household's own members spend its points. Joining a waiting list is their consent, and the one way that someone else's action books for them.
-- A household books at most 1,000 guests in a season, plus ten for each point of its allowance, counting those who were canceled and those who are waiting. A waiting guest is counted on joining, and not again on getting in.
+- A household books at most 1,000 guests in a season, plus ten for each point of its allowance, counting those who were canceled and those who are waiting. A waiting guest is counted on joining, and not again on getting in, so their party still gets in after an allowance cut has put its household over the limit. A guest who is moved counts again.
 
 ### Days
 - Nobody is booked past the daily limit.
@@ -34,12 +34,18 @@
 - Only an attendant or a manager ticks off a guest, or takes a tick back, and only on the guest's own day. That includes their own household's guests.
 - Whenever a tick is taken back, a manager can see who did it, by name and email address, and nothing that anyone does erases that. Only managers see it.
 
+### Moves
+- A move cancels some of one day's guests and books the same names on another day, whole or not at all. After a refusal, every guest still has their place, at the price that was paid.
+- A move returns exactly what those guests cost, once, and never charges more than the screen showed.
+- The new day's places go to the guests in the order that they were booked, at its present prices. The points that come back count toward that, and those that are set aside don't.
+- Nobody is moved, even by a manager, once their day has passed, or they have arrived, or have been canceled or renamed since they were shown.
+
 ### Waiting lists
 - A party only joins the list of an open day that it doesn't fit, and is no larger than the daily limit. A household has at most one party waiting for a day.
 - Its ceiling is at least one point a guest, and is set aside from the points left until the wait ends.
 - Waiting guests take no place, raise no price and aren't on the gate's list.
 - No party is left waiting while it could be booked, and none gets in ahead of an earlier one that could have. It could be booked if it fits whole, and its places' present prices come to no more than its ceiling.
-- Parties get in as part of the change that cancels guests, or changes the limit or the steps. Guests who are canceled together all leave first.
+- Parties get in as part of the change that cancels or moves guests, or changes the limit or the steps. Guests who are canceled together all leave first.
 - A waiting party is booked whole, at most once, and never for more than the ceiling that its own household gave.
 - A day's list ends at noon that day by the pool's clock, or when the day is closed or left out of the season. That books nobody, and an ended wait never resumes.
 - Mail that can't be sent never delays or undoes anything else.
@@ -56,11 +62,15 @@
 - Names that are typed in the booking sheet follow it from day to day, but don't survive a reload.
 - A party is booked whole or not at all, and every guest needs a name.
 - A guest's or a household's new name needs one visible letter or decimal digit, of any script. It may hold no line break, including U+2028 and U+2029, and no other control character but a tab. Otherwise the whole request is refused, with the reason.
-- A name that's already saved needn't meet that rule until it's changed, and stops nothing else from being done for that guest or household.
+- A name that's already saved needn't meet that rule until it's changed, and stops nothing else from being done for that guest or household. A guest who is moved keeps it.
 - A household can't have the same name twice on one day, so two parents can't both book Grandma. That includes its waiting guests.
 - Two names are the same if they differ only in capitals, spacing, invisible characters or the shape of an apostrophe. Accents count.
 - A household can rename a guest, or swap them for another, at the same price until they arrive or their day ends. The server also lets a manager rename one who never came, though the page has no button for it.
 - A household can cancel a guest who hasn't arrived, at no cost, until their day ends at the pool.
+- A move is refused for a day on which the household has one of those names, booked or waiting. The calendar gives no price for such a day. A party that doesn't fit isn't put on the waiting list.
+- Moved guests are noted as canceled and booked by whoever moved them, even if they had got in from the waiting list. Nobody is mailed about a move.
+- An open move sheet keeps the guests as they were shown. If one who is chosen arrives, or is canceled or renamed, it says so, and moves nobody until they're left out or the list is updated. It asks about a higher price as the booking sheet does.
+- A move is paid for before waiting parties take the old places. If the household's own party then gets in below its ceiling, more points are left than the sheet showed.
 - A place that's given back goes to the waiting list first, and to anyone if no party there can take it. The next guest's price goes by how many guests the day has now.
 - The sheet suggests a ceiling of what the day's last places would cost the party. A ceiling that's typed is for that day and that size of party.
 - If a day fills while its sheet is open, the sheet asks before it lets the party join the list. If places open, it asks before it books for more than the ceiling that it showed.
