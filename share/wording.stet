@@ -27,6 +27,10 @@ pub fn with_set_aside(count: Int) -> Text {
   if count == 0 { "" } else { ", with {count} set aside" }
 }
 
+pub fn too_few_to_move(cost: Int, returned: Int, left: Int, set_aside: Int) -> Text {
+  "That would cost {points(cost)}, but only {returned} would come back, and your household has {left} left{with_set_aside(set_aside)}."
+}
+
 const weekdays: [Str; 7] = [
   "Monday", "Tuesday", "Wednesday", "Thursday", "Friday", "Saturday", "Sunday",
 ]

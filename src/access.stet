@@ -111,6 +111,25 @@ pub fn guest_to_change(db: State, user: User, id: Str, now: Moment) -> NamedPass
   guest
 }
 
+// Returns a guest whom the user may move. A move books, so this asks more of a manager than
+// canceling does.
+pub fn guest_to_move(db: State, user: User, id: Str, now: Moment) -> NamedPass {
+  guest = guest_to_change(db, user, id, now)
+  if not may_move(db, user, guest.pass.household_id) {
+    fail calls.forbidden("A move spends a household's points, so only its members can make one.")
+  }
+
+  if guest.pass.date < season(db).today(now) {
+    fail calls.invalid("{guest.name} was booked for a day that has passed.")
+  }
+
+  guest
+}
+
+pub fn may_move(db: State, user: User, household_id: Str) -> Bool {
+  db.memberships.get(user.id) == household_id
+}
+
 // A household's list asks this too, so the page offers only what the server would allow.
 pub fn why_not_change(user: User, pass: Pass, today: Date) -> Str? {
   match pass.status {

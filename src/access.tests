@@ -10,6 +10,7 @@ import ./gate { ticking }
 import ./guests { canceling, renaming }
 import ./households { find_id, resident }
 import ./main { play }
+import ./moving { moving_to }
 import ./people { Standing, invited, newcomer }
 import ./seasons { change_terms, march_terms, open_pool }
 import ./waiting { full_saturday, joining }
@@ -65,11 +66,12 @@ test "a household's ids stop working for someone who moves, is demoted or is dis
       leaver.post_call(Server.guests.of_household(rivera)),
       leaver.post_call(canceling(ann, "Cal")),
       leaver.post_call(renaming(ann, "Cal", "Dee")),
+      leaver.post_call(moving_to(ann, "Cal", 2)),
       leaver.post_call(ticking(ann, "Cal")),
     ]
 
     expect replies.map(reply => "{reply.status()}").join(" ")
-      == if how == "is disabled" { "401 401 401 401 401" } else { "404 404 404 404 403" }
+      == if how == "is disabled" { "401 401 401 401 401 401" } else { "404 404 404 404 404 403" }
   })
 }
 
@@ -142,6 +144,7 @@ test "other households and the attendant can't tell who waits, with whom or for 
       _ = bo.post_call(joining("Theo", 5))
       _ = bo.post_call(renaming(bo, "A", "Maya"))
       _ = bo.post_call(canceling(bo, "G H"))
+      _ = bo.post_call(moving_to(bo, "E F", 9))
     },
   )
 }
@@ -209,6 +212,7 @@ fn set_up_users(name: Str) -> Customer {
   }
 
   _ = user.send(canceling(user, "{name}cousin"))
+  _ = user.send(moving_to(user, "{name}friend", 10))
   user.send(Server.waiting.leave(user.send(joining("{name}aunt", 5, day: full_day))))
   _ = user.send(joining("{name}uncle", 5, day: full_day))
   Customer {

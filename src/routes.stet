@@ -10,6 +10,7 @@ import ./closures
 import ./gate
 import ./guests
 import ./households
+import ./moving
 import ./people
 import ./reset
 import ./seasons
@@ -32,6 +33,7 @@ pub fn add(edit router: backend.Router) {
   gate.add_routes(edit router)
   guests.add_routes(edit router)
   households.add_routes(edit router)
+  moving.add_routes(edit router)
   people.add_routes(edit router)
   reset.add_routes(edit router)
   seasons.add_routes(edit router)

@@ -44,7 +44,7 @@ fn endings(member: TestClient) -> List<Text> {
 
 fn rivera_id() -> Text { find_id("Rivera") else panic("Ann lives there") }
 
-fn allowing(manager: TestClient, allowance: state.Points) -> ExportCall<Details> {
+pub fn allowing(manager: TestClient, allowance: state.Points) -> ExportCall<Details> {
   saved = manager.send(Server.households.one(rivera_id())).details
   Server.households.change(rivera_id(), Edit.of(saved, Details { ..saved, allowance }))
 }
