@@ -10,6 +10,7 @@ import ./booking { party, points_left, refusal }
 import ./gate
 import ./households { find_id, resident }
 import ./main { play }
+import ./moving { moving_to }
 import ./people { invited }
 import ./seasons { change_terms, march, march_terms, open_pool }
 
@@ -164,6 +165,15 @@ test "a guest who was saved with a blank name can be ticked off, renamed or canc
     manager.send(gate.ticking(bo, "\u{2800}", false))
     expect bo.send(renaming(bo, "\u{2800}", new_name)) == new_name
     expect bo.send(canceling(bo, new_name)) == 1 and points_left(bo) == 29
+  })
+}
+
+test "such a guest can be moved too, and keeps that name" {
+  play_on_older_data(() => {
+    bo = signed_in("bo")
+    expect bo.send(moving_to(bo, "\u{2800}", 2)).charged == 1
+    expect bo.send(Server.guests.ours()).guests.map(it => "{it.name} {it.date.day} {it.visit.name}")
+      == ["\u{2800} 1 canceled", "\u{2800} 2 expected"]
   })
 }
 

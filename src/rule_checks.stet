@@ -110,12 +110,31 @@ inline fn household_names_are_readable(before: State, after: State) -> Bool {
   after.households.all_new_values(before.households, it => it.name, name => is_readable(name))
 }
 
+// A guest who is moved takes their name along, so it isn't new.
 fn guest_names_are_readable(before: State, after: State) -> Bool {
-  after.guest_names.all_new_values(
-    before.guest_names,
-    stored => stored.read(private_rows.read_as(stored.owner))?.name,
-    found => found is some(name) and is_readable(name),
-  )
+  var unreadable = List<Private<Guest>>(), has_bad_rename = false
+  _ = after.guest_names.all_changes(before.guest_names, (_, old_name, new_name) => {
+    stored = new_name else return true
+    name = stored.read(private_rows.read_as(stored.owner))?.name
+    if name is some(text) and is_readable(text) { return true }
+    if old_name is none { unreadable.push(stored) } else { has_bad_rename = true }
+    true
+  })
+
+  if has_bad_rename { return false }
+  if unreadable.is_empty() { return true }
+
+  _ = after.passes.all_changes(before.passes, (id, _, new_pass) => {
+    if new_pass?.status is some(:canceled(_))
+        and before.guest_names.get(id) is some(stored)
+        and unreadable.find(stored) is some(i) {
+      _ = unreadable.swap_remove(i)
+    }
+
+    true
+  })
+
+  unreadable.is_empty()
 }
 
 fn household_names_differ(before: State, after: State) -> Bool {

@@ -228,6 +228,26 @@ test "a new name can be read, and a saved one needn't be" {
     == ""
 }
 
+test "a name that can't be read is only booked in the change that cancels its guest" {
+  blank = Private("chen", Guest { name: "\u{2800}" })
+  var older = sample_state()
+  for id in ["5/1", "8/1"] { older.guest_names.put(id, blank) }
+  older.guest_names.put("6/1", Private("rivera", Guest { name: "\u{2800}" }))
+  (canceled, copies) = (each("5/1", "4/1", "6/1"), each(1, 2))
+  expect broken_rule("bo", :manager, older, db => {
+    force_cancel(edit db, canceled)
+    for place in 1..=copies {
+      force_pass(edit db, "chen", 7, 1)
+      db.guest_names.put("7/{place}", blank)
+    }
+  }) == if canceled == "5/1" and copies == 1 { "" } else { "a guest's new name can be read" }
+
+  expect broken_rule("bo", :manager, older, db => {
+    force_cancel(edit db, "5/1")
+    db.guest_names.put("4/1", blank)
+  }) == "a guest's new name can be read"
+}
+
 test "every guest has a name" {
   expect broken_rule("bo", db => {
     force_pass(edit db, "chen", 7, 1)
