@@ -10,6 +10,7 @@ import ./booking { party, refusal }
 import ./guests { Chosen, Visit, renaming }
 import ./households { Details, find_id, resident }
 import ./main { play }
+import ./moving { Moved }
 import ./people { invited }
 import ./seasons { change_terms, march, march_terms, open_pool }
 import ./state { Name }
@@ -22,6 +23,7 @@ const first_names: List<Name> = ["Al", "Bea", "Cal", "Dee", "Eve", "Flo"]
 // There are few of each, so that steps often meet.
 type Host = Int where 0 <= it <= 1
 type DayOfMarch = Int where 1 <= it <= 2
+type NewDay = Int where 1 <= it <= 3  // Only a move takes guests to the third.
 type NameIndex = Int where 0 <= it <= 5
 type PartySize = Int where 1 <= it <= 4
 type Ceiling = Int where 1 <= it <= 14
@@ -37,6 +39,7 @@ table Gatekeeper | shown_as: Str {
 type Step =
   | book(Host, DayOfMarch, NameIndex, PartySize, is_price_stale: Bool)
   | cancel(Host, u8, u8?)
+  | move(Host?, u8, u8?, NewDay, is_price_stale: Bool)
   | rename(Host, u8, NameIndex)
   | tick(u8, has_arrived: Bool)
   | stray_tap(u8, Gatekeeper)
@@ -185,6 +188,32 @@ fn Pool.cancel(edit self, host: Int, picked: [Int]) {
   for i in picked { @rows[i].visit = :canceled }
 }
 
+// With no host, the manager tries it, and is in no household.
+fn Pool.move(edit self, host: Int?, picked: [Int], day: Int, is_price_stale: Bool) {
+  Row { host: owner, day: old_day, .. } = copy @rows[picked[0]]
+  names = picked.sorted().map(i => @rows[i].name)
+  (returned, cost) = (picked.sum(i => @rows[i].points), @cost(day, picked.size) else 1_000)
+  is_allowed = Set.of(picked).size == picked.size
+    and picked.all(i => host == @rows[i].host and @rows[i].day == old_day)
+    and picked.all(i => @rows[i].visit is :expected)
+    and day != old_day
+    and day >= @today
+    and not @closed.has(day)
+    and not @is_repeat(owner, day, names)
+    and cost <= @left(owner) + returned
+    and not is_price_stale
+
+  client = if host is some(member) { @hosts[member] } else { @manager }
+  chosen = picked.map(i => Chosen { id: @rows[i].id, name: @rows[i].name })
+  shown = if is_price_stale { cost - 1 } else { cost }
+  moved = attempt(client, Server.moving.move(Seen.of(chosen), march(day), shown))
+  expect moved == if is_allowed { some(Moved { returned, charged: cost }) } else { none }
+  if not is_allowed { return }
+
+  for i in picked { @rows[i].visit = :canceled }
+  @add_rows(owner, day, names)
+}
+
 fn Pool.rename(edit self, host: Host, i: Int, name: Name) {
   row = copy @rows[i]
   is_repeat = @on(row.day).any(it => it.host == host and it.name == name and it.id != row.id)
@@ -238,6 +267,9 @@ fn Pool.take_step(edit self, step: Step) {
       @book(host, day, names_from(first, size), is_price_stale)
     :cancel(host, one, none) => @cancel(host, [one % count])
     :cancel(host, one, some(other)) => @cancel(host, [one % count, other % count])
+    :move(host, one, none, day, is_price_stale) => @move(host, [one % count], day, is_price_stale)
+    :move(host, one, some(other), day, is_price_stale) =>
+      @move(host, [one % count, other % count], day, is_price_stale)
     :rename(host, pick, name) => @rename(host, pick % count, first_names[name])
     :tick(pick, has_arrived) => @tick(pick % count, has_arrived, :manager)
     :stray_tap(pick, by) => {
@@ -299,7 +331,7 @@ fn Pool.expect_same_lists(self) {
   }
 
   season = @manager.send(Server.calendar.season()) else panic("the season has started")
-  for day in 1..=2 {
+  for day in 1..=3 {
     expect season.days[day - 1].booked == @on(day).size
     expect (season.days[day - 1].closed_for is not none) == @closed.has(day)
     line = @line.filter(it => it.day == day).map(it => @describe(it))
@@ -371,14 +403,30 @@ type Neighbor = Int where 0 <= it <= 3
 
 type BusyStep =
   | free(u8, PartySize)
+  | shift(u8, PartySize, NewDay)
   | wait(Neighbor, DayOfMarch, NameIndex, PartySize, Ceiling)
   | other(Step)
 
 type BusySteps = List<BusyStep> where it.size <= 20
 
+fn Pool.expected(self) -> List<Int> {
+  List.filled_by(@rows.size, i => i).filter(i => @rows[i].visit is :expected)
+}
+
+// Moves several of one household's guests from one day, and lists the latest first.
+fn Pool.shift(edit self, pick: u8, count: PartySize, new_day: NewDay) {
+  expected = @expected()
+  if expected.is_empty() { return }
+  rest = expected[pick % expected.size..]
+  Row { host, day, .. } = copy @rows[rest[0]]
+  own = rest.filter(i => @rows[i].host == host and @rows[i].day == day)
+  @move(host, own[..min(count, own.size)].reversed(), new_day, false)
+  @let_in()
+}
+
 // Cancels several of one household's guests together, who may be on different days.
 fn Pool.free(edit self, pick: u8, count: PartySize) {
-  expected = List.filled_by(@rows.size, i => i).filter(i => @rows[i].visit is :expected)
+  expected = @expected()
   if expected.is_empty() { return }
   rest = expected[pick % expected.size..]
   host = @rows[rest[0]].host
@@ -401,6 +449,7 @@ fn compare_when_busy(first: List<(PartySize, Ceiling)>, steps: List<BusyStep>) {
     for step in steps {
       match step {
         :free(pick, count) => pool.free(pick, count)
+        :shift(pick, count, day) => pool.shift(pick, count, day)
         :wait(host, day, name, size, ceiling) =>
           pool.join(host, day, names_from(name, size), ceiling)
         :other(plain) => pool.take_step(plain)
@@ -426,6 +475,17 @@ test "it agrees on parties that are passed over, get in together, or run out of 
       :free(0, 2), :free(0, 4), :other(:reprice(10, 3)), :wait(2, 1, 3, 3, 9), :other(:nap),
       :free(0, 4), :other(:reprice(7, 6)), :free(0, 4), :other(:leave(none, 0)), :other(:close(2)),
       :other(:sleep),
+    ],
+  )
+}
+
+test "it agrees on moves that let parties in, are refused, or come back" {
+  compare_when_busy(
+    [(3, 12), (1, 5), (1, 2), (2, 4), (4, 14), (1, 5)],
+    [
+      :shift(0, 2, 2), :shift(0, 4, 3), :shift(0, 4, 3), :free(0, 4), :shift(9, 3, 3),
+      :other(:reprice(10, 3)), :shift(4, 2, 1), :other(:close(2)), :shift(0, 1, 2), :other(:sleep),
+      :other(:reopen(2)), :shift(0, 4, 2),
     ],
   )
 }
