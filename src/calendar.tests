@@ -234,7 +234,7 @@ fn is_inside(inner: BoundingBox, outer: BoundingBox) -> Bool {
 }
 
 // Each text is whole, stays inside its day, and is clear of the water and the other texts.
-fn expect_legible_days(tab: BrowserTab, width: Int) {
+pub fn expect_legible_days(tab: BrowserTab, width: Int) {
   tab.resize(width, 900)
   texts = css(".days :is(.date, .own, strong, small):not(:empty)")
   expect not tab.overflows_horizontally(texts) and not tab.overflows_horizontally(css("html"))

@@ -35,6 +35,7 @@ pub data Statement {
   points_left: Int,
   set_aside: Int,
   today: Date?,
+  may_move: Bool,
   guests: List<Guest>,
   waiting: List<WaitingParty>,
   ended_waits: List<EndedWait>,
@@ -57,6 +58,7 @@ fn statement(db: State, user: User, key: HouseholdKey, now: Moment) -> Statement
     points_left: db.points_left(key.id, household.allowance, now),
     set_aside: db.set_aside_by(key.id, now),
     today,
+    may_move: access.may_move(db, user, key.id),
     guests: if today is some(date) {
       access.guests_of(db, key).map(named => describe(db, user, named, date))
     } else {

@@ -1,11 +1,13 @@
 // In these scenes, a day's places cost 1, 1, 1, 2, 2, 2, 5 and 5.
 import calls { ExportCall }
 import tasks
-import server/scenarios { TestClient, wait }
+import test_tabs { BrowserTab, css }
+import server/scenarios { TestClient, becomes_true, wait }
 import ../share/pricing { Pricing }
 import ../share/terms { Terms }
 import ./account { joined }
 import ./booking { party, points_left, refusal }
+import ./calendar { expect_legible_days }
 import ./closures
 import ./gate { ticking }
 import ./guests { canceling, find_guest, renaming }
@@ -270,5 +272,241 @@ test "a guest who is moved counts toward the limit on bookings" {
     expect refusal(ann, moving_to(ann, "Guest0", 9))
       .starts_with("Your household has canceled too many guests")
     expect booked(ann).size == 100
+  })
+}
+
+// ## Through the page
+
+const move_saturday = "Move guests from Saturday, March 6"
+
+// Opens the sheet for March 6 and picks March 9, which has to show 3 points.
+fn pick_tuesday(member: TestClient) -> BrowserTab {
+  tab = member.open_tab("/guests")
+  tab.click(move_saturday)
+  tab.click("Tuesday, March 9: 3 points")
+  tab
+}
+
+// The points that come back, the new cost and the points that will be left.
+fn figures(tab: BrowserTab) -> Text { tab.texts(css("dialog dd")).join(" ") }
+
+fn is_told(tab: BrowserTab, text: Str) -> Bool {
+  becomes_true(10s, () => tab.has_text(css("dialog"), text))
+}
+
+test "the sheet shows what a move does to the points, and then the list shows both days"
+    with test_tabs {
+  play(() => {
+    (_, ann, _) = busy_saturday()
+    tab = pick_tuesday(ann)
+    expect ["Maya", "Theo", "Noor"].all(name => tab.is_checked(name))
+    expect tab.texts(css("dialog dt")) == ["Points back", "New cost", "Left after"]
+    expect figures(tab) == "12 3 27"
+    tab.click("Move 3 guests for 3 points")
+    expect tab.is_visible("Moved 3 guests to Tuesday, March 9 for 3 points, with 12 returned.")
+    expect tab.count(css("dialog")) == 0
+    expect tab.texts(css(".stats dd")) == ["27", "0", "3", "0", "30"]
+    expect tab.texts(css("h3")) == ["Tuesday, March 9"]
+    expect tab.texts(css(".card li > div"))[0] == "Maya 1 point · Booked by ann"
+    expect tab.texts(css("tbody td"))[..5]
+      == ["Maya", "Mar 6, 2027", "Canceled", "Canceled by ann", "2 returned"]
+  })
+}
+
+test "the calendar prices the guests who are chosen, on each day that can take them"
+    with test_tabs {
+  play(() => {
+    (manager, ann, bo) = busy_saturday()
+    wait(24h)
+    manager.send(Server.closures.close(march(7), Seen.of(0), "Rain"))
+    _ = bo.send(party(3, "A B"))
+    _ = bo.send(party(4, "A B C D E F"))
+    tab = pick_tuesday(ann)
+    expect tab.texts(css(".tile strong"))[..7]
+      == ["3", "5", "Only 2 left", "3", "From", "Closed", "3"]
+    expect tab.is_disabled("Saturday, March 6: their day")
+    for (day, reason) in [
+      ("Sunday, March 7: Closed", "Sunday, March 7 is closed to guests: Rain"),
+      ("Thursday, March 4: Only 2 left", "There isn't room for 3 guests on Thursday, March 4."),
+    ] {
+      tab.click(day)
+      expect tab.is_visible(reason) and tab.count(css(".confirm")) == 0
+    }
+
+    for name in ["Maya", "Theo", "Noor"] { tab.click(name) }
+    expect tab.is_visible("Choose at least one guest to move.") and tab.count(css(".confirm")) == 0
+    tab.click("Maya")
+    expect tab.texts(css(".tile strong"))[..4] == ["1", "1", "5", "1"] and figures(tab) == "2 5 15"
+    tab.click("Move 1 guest for 5 points")
+    expect places(ann) == ["Theo 6 5", "Noor 6 5", "Maya 4 5"]
+
+    tab.click(move_saturday)
+    expect tab.is_checked("Theo") and tab.is_checked("Noor") and tab.count(css("dialog dd")) == 0
+  })
+}
+
+test "the sheet counts the points that come back, and says when they aren't enough" with test_tabs {
+  play(() => {
+    (manager, ann, bo) = busy_saturday()
+    _ = manager.send(allowing(manager, 12))
+    _ = bo.send(party(13, "A B C D E"))
+    _ = bo.send(party(14, "A B C D E F"))
+    tab = pick_tuesday(ann)
+    tab.click("Noor")
+    expect tab.texts(css(".tile .detail"))[12..14] == ["", "Too few points"]
+    tab.click("Sunday, March 14: 10 points")
+    expect tab.is_disabled("Move 2 guests for 10 points") and tab.is_visible("Short by")
+    expect figures(tab) == "7 10 3" and is_told(tab, "only 7 would come back")
+
+    tab.click("Noor")
+    tab.click("Saturday, March 13: 12 points")
+    expect figures(tab) == "12 12 0"
+    tab.click("Move 3 guests for 12 points")
+    expect places(ann) == ["Maya 13 2", "Theo 13 5", "Noor 13 5"]
+  })
+}
+
+test "a price that rises in the sheet or on the way asks again, and one that falls is charged"
+    with test_tabs {
+  (is_on_the_way, does_fall) = (each(false, true), each(false, true))
+  play(() => {
+    (_, ann, bo) = busy_saturday()
+    tab = pick_tuesday(ann)
+    if is_on_the_way {
+      tab.set_network(:late_request(2s))
+      tab.click("Move 3 guests for 3 points")
+    }
+
+    _ = bo.send(party(9, "Y Z"))
+    expect is_told(tab, "The price has gone up from 3 to 5 points.")
+    if is_on_the_way { expect is_told(tab, "Nobody was moved") }
+    wait(1s)
+    tab.press_in("Maya", "enter")
+    expect places(ann) == unmoved and tab.is_disabled("Move 3 guests for 5 points")
+
+    tab.click("Accept new price")
+    expect figures(tab) == "12 5 25"
+    tab.set_network(:late_request(2s))
+    tab.click("Move 3 guests for 5 points")
+    if does_fall { _ = bo.send(canceling(bo, "Y Z")) }
+    charged = if does_fall { 3 } else { 5 }
+    expect becomes_true(10s, () => tab.has_text(css("body"), "March 9 for {charged} points"))
+    expect points_left(ann) == 30 - charged
+  })
+}
+
+test "a price that fell, or rose while the day was full, asks again from the lowest that was shown"
+    with test_tabs {
+  play(() => {
+    (_, ann, bo) = busy_saturday()
+    _ = bo.send(party(10, "A B"))
+    tab = pick_tuesday(ann)
+    tab.click("Wednesday, March 10: 5 points")
+    _ = bo.send(canceling(bo, "A B"))
+    expect is_told(tab, "Move 3 guests for 3 points")
+    _ = bo.send(party(10, "A B C D E F"))
+    expect is_told(tab, "There isn't room for 3 guests")
+    _ = bo.send(canceling(bo, "E F"))
+    expect is_told(tab, "from 3 to 9 points") and tab.is_disabled("Move 3 guests for 9 points")
+  })
+}
+
+test "a guest who changes under the sheet stops the move until the list is updated" with test_tabs {
+  (what, after) = each(
+    ("has been canceled.", "7 2 28"),
+    ("has been renamed Sam.", "12 3 27"),
+    ("has arrived.", "7 2 23"),
+  )
+
+  play(() => {
+    ((manager, ann, _), al) = (busy_saturday(), resident("al", "Rivera"))
+    wait(5 * 24h)
+    tab = pick_tuesday(ann)
+    match what {
+      "has arrived." => manager.send(ticking(al, "Noor"))
+      "has been canceled." => { _ = al.send(canceling(al, "Noor")) }
+      else => { _ = al.send(renaming(al, "Noor", "Sam")) }
+    }
+
+    expect is_told(tab, "Noor {what}")
+    wait(1s)
+    tab.press_in("Maya", "enter")
+    expect places(ann)[..2] == unmoved[..2] and tab.count(css(".confirm")) == 0
+
+    tab.click("Update the list")
+    expect tab.texts(css("dialog .name")).join(" ")
+      == if what.contains("Sam") { "Maya Theo Sam" } else { "Maya Theo" }
+    expect figures(tab) == after
+    tab.click(css(".confirm"))
+    expect places(ann).count(it => it.ends_with(" 9 1")) == if what.contains("Sam") { 3 } else { 2 }
+  })
+}
+
+test "a sheet whose guests have all been moved says so, and takes in no new guest" with test_tabs {
+  play(() => {
+    ((_, ann, _), al) = (busy_saturday(), resident("al", "Rivera"))
+    tab = pick_tuesday(ann)
+    _ = al.send(moving_to(al, all_three, 10))
+    _ = al.send(party(6, "Zoe"))
+    expect is_told(tab, "Maya has been canceled.")
+    wait(1s)
+    tab.click("Update the list")
+    expect tab.count(css("dialog")) == 0 and points_left(ann) == 25
+  })
+}
+
+test "guests are moved once, whatever the network does" with test_tabs {
+  play(() => {
+    (_, ann, _) = busy_saturday()
+    tab = pick_tuesday(ann)
+    tab.set_network(
+      each(:lost_request(1), :lost_reply(1), :lost_reply(3), :late_reply(5s), :repeat(5s))
+    )
+    tab.click("Move 3 guests for 3 points")
+    for _ in 0..90 {
+      expect tab.count(css("dialog .alert")) == 0
+      wait(500ms)
+    }
+
+    expect points_left(ann) == 27 and tab.count(css("dialog")) == 0
+  })
+}
+
+test "a card offers a move to its household's members, of the guests who haven't arrived"
+    with test_tabs {
+  play(() => {
+    (manager, ann, _) = busy_saturday()
+    rivera = find_id("Rivera") else panic("Ann lives there")
+    (mo, _) = invited("mo", :manager, household_id: rivera)
+    wait(5 * 24h)
+    manager.send(ticking(ann, "Maya"))
+    office = manager.open_tab("/households/{rivera}")
+    expect office.is_visible("Cancel 2 guests") and not office.is_visible(move_saturday)
+
+    tab = mo.open_tab("/households/{rivera}")
+    tab.click(move_saturday)
+    expect tab.texts(css("dialog .name")) == ["Theo", "Noor"]
+    tab.click("Tuesday, March 9: 2 points")
+    tab.click("Move 2 guests for 2 points")
+    expect points_left(ann) == 26 and tab.texts(css("h3")) == ["Today", "Tuesday, March 9"]
+    expect not tab.is_visible(move_saturday)
+  })
+}
+
+test "the sheet is legible on a phone, with its points and its button in sight" with test_tabs {
+  set_time_limit(2m)
+  play(() => {
+    (manager, ann, bo) = busy_saturday()
+    manager.send(Server.closures.close(march(7), Seen.of(0), "Swim meet"))
+    _ = bo.send(party(13, "A B C D E F"))
+    _ = ann.send(renaming(ann, "Noor", "W".repeat(100)))
+    tab = pick_tuesday(ann)
+    for width in [320, 390, 769, 1280] {
+      expect_legible_days(tab, width)
+      tab.resize(width, 568)
+      expect not tab.overflows_horizontally(css("dialog, .choices, .verdict, dialog dd"))
+      button = tab.bounding_box(css(".confirm"))
+      expect button.y + button.height <= 568.0 and tab.bounding_box(css(".choices")).height >= 284.0
+    }
   })
 }

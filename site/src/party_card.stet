@@ -1,4 +1,4 @@
-// A household's guests on one day, who can be renamed or canceled.
+// A household's guests on one day, who can be renamed, moved or canceled.
 import calls
 import editing { Draft }
 import icons { Icon }
@@ -9,7 +9,13 @@ import widgets/toasts
 import ../../share/wording
 import ../../src/guests { Chosen, Guest, Visit }
 
-pub view PartyCard(date: Date, is_today: Bool, party: List<Guest>) {
+pub view PartyCard(
+  date: Date,
+  is_today: Bool,
+  party: List<Guest>,
+  may_move: Bool,
+  on.move: List<Guest>,
+) {
   live cancelable = party.filter(guest => guest.may_change)
 
   <article class="card">
@@ -20,7 +26,18 @@ pub view PartyCard(date: Date, is_today: Bool, party: List<Guest>) {
         </h3>
         <p>"{wording.guests(party.size)} for {wording.points(party.sum(guest => guest.points))}"</p>
       </hgroup>
-      if @cancelable.size > 1 { <CancelButton party={@cancelable}/> }
+      <span class="row actions">
+        if may_move and not @cancelable.is_empty() {
+          <button
+            class="ghost small"
+            aria-label="Move guests from {wording.day(date)}"
+            on.click={on.move(@cancelable)}
+          >
+            "Move"
+          </button>
+        }
+        if @cancelable.size > 1 { <CancelButton party={@cancelable}/> }
+      </span>
     </header>
     <ul class="list">
       for guest in party { <GuestRow guest={guest}/> }

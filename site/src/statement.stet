@@ -1,8 +1,10 @@
 // Where a household's points have gone. The household and the manager both see this.
 import icons { Icon }
 import locale
+import time { Date }
 import extra/data_table { DataTable }
 import ../../src/guests { Guest, Statement }
+import ./move_sheet { MoveSheet }
 import ./party_card { CancelButton, MarkedName, PartyCard, VisitBadge }
 import ./waiting_parties { WaitingParties }
 
@@ -17,6 +19,12 @@ pub view StatementView(statement: Statement) {
   live booked_ahead = @upcoming.filter(guest => guest.visit is :expected).sum(guest => guest.points)
   live spent = statement.allowance - statement.points_left - statement.set_aside
 
+  // The sheet outlasts the day's card, so it can say why its guests have gone.
+  var moving: (Date, List<Guest>)? = none
+
+  if @moving is some((date, party)) {
+    <MoveSheet old_date={date} shown={party} ours={statement} on.close={@moving = none}/>
+  }
   <dl class="stats">
     <div><dt>"Points left"</dt><dd>"{statement.points_left}"</dd></div>
     <div><dt>"Set aside"</dt><dd>"{statement.set_aside}"</dd></div>
@@ -35,6 +43,8 @@ pub view StatementView(statement: Statement) {
           date={date}
           is_today={date == statement.today}
           party={@upcoming.filter(guest => guest.date == date)}
+          may_move={statement.may_move}
+          on.move={@moving = (date, value)}
         />
       }
     </div>
