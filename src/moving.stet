@@ -1,12 +1,38 @@
 // A household moves some of one day's guests to another day.
 import calls { CallError, Seen }
 import time { Date }
-import server/backend { Tx, User }
+import server/backend { Now, Tx, User }
 import ../share/wording
 import ./access
 import ./booking
-import ./guests { Chosen }
+import ./guests { Chosen, Statement }
+import ./spelling { name_key }
 import ./state { Refusal, State }
+
+// The other days on which a guest's household has their name, booked or waiting.
+pub data Repeats { id: Text, dates: List<Date> }
+
+// For the guests who are expected on this day. The page asks, so that it needn't load the tables
+// that compare names.
+export query repeats(user: User, db: State, now: Now, date: Date) -> List<Repeats> {
+  repeats_in(guests.ours(user, db, now), date)
+}
+
+fn repeats_in(ours: Statement, date: Date) -> List<Repeats> {
+  var days_of = Map<Text, List<Date>>()
+  for guest in ours.guests {
+    if guest.date == date or guest.visit is not :expected | :arrived { continue }
+    days_of.get_or_insert(name_key(guest.name), []).push(guest.date)
+  }
+
+  for party in ours.waiting {
+    for name in party.names { days_of.get_or_insert(name_key(name), []).push(party.date) }
+  }
+
+  ours.guests
+    .filter(guest => guest.date == date and guest.visit is :expected)
+    .map(guest => Repeats { id: guest.id, dates: days_of.get(name_key(guest.name)) else [] })
+}
 
 pub data Moved { returned: Int, charged: Int }
 

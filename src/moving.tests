@@ -345,6 +345,29 @@ test "the calendar prices the guests who are chosen, on each day that can take t
   })
 }
 
+test "a day on which the household has a chosen name, booked or waiting, gets no price"
+    with test_tabs {
+  play(() => {
+    ((_, ann, bo), al) = (busy_saturday(), resident("al", "Rivera"))
+    _ = bo.send(party(3, "Maya"))
+    _ = al.send(joining("THEO B C D E F G H", 8, day: 3))
+    _ = bo.send(party(4, "Noor"))
+    _ = al.send(party(5, "Noor"))
+    _ = al.send(canceling(al, "Noor"))
+    tab = pick_tuesday(ann)
+    _ = al.send(party(9, "maya"))
+    expect is_told(tab, "Your household already has Maya booked or waiting for Tuesday, March 9.")
+    expect tab.count(css(".confirm")) == 0
+    expect tab.texts(css(".tile strong"))[2..9]
+      == ["Same name", "4", "3", "From", "3", "3", "Same name"]
+
+    for name in ["Maya", "Theo"] { tab.click(name) }
+    expect tab.is_visible("Wednesday, March 3: 1 point")
+    tab.click("Move 1 guest for 1 point")
+    expect places(ann).last() == "Noor 9 1"
+  })
+}
+
 test "the sheet counts the points that come back, and says when they aren't enough" with test_tabs {
   play(() => {
     (manager, ann, bo) = busy_saturday()
@@ -499,6 +522,7 @@ test "the sheet is legible on a phone, with its points and its button in sight" 
     (manager, ann, bo) = busy_saturday()
     manager.send(Server.closures.close(march(7), Seen.of(0), "Swim meet"))
     _ = bo.send(party(13, "A B C D E F"))
+    _ = ann.send(party(17, "Maya"))
     _ = ann.send(renaming(ann, "Noor", "W".repeat(100)))
     tab = pick_tuesday(ann)
     for width in [320, 390, 769, 1280] {

@@ -6,7 +6,7 @@ h3 { font-size: 1rem }
 form { display: flex; flex-direction: column; flex-wrap: nowrap; gap: 0; height: 100% }
 form > div { padding: 0.75rem clamp(0.75rem, 3vw, 1.5rem) }
 .choices { --gap: 0.5rem; flex: 1; align-content: start; overflow-y: auto; border-block: 1px solid var(--border) }
-.verdict { --gap: 0.5rem }
+.verdict { --gap: 0.5rem; overflow-wrap: anywhere }
 .moving :global(.form-error) { margin: 0 0.75rem 0.75rem }
 
 @media (max-height: 30rem) {
@@ -26,6 +26,6 @@ input { width: 1.3rem; height: 1.3rem; margin: 0; flex: none }
 .stats > div { padding: 0.4rem 0.5rem }
 dt { font-size: 0.85rem }
 dd { font-size: 1.4rem }
-.ask { display: flex; align-items: center; justify-content: space-between; gap: 0.75rem; overflow-wrap: anywhere }
+.ask { display: flex; align-items: center; justify-content: space-between; gap: 0.75rem }
 .ask button { flex: none; background: var(--background); box-shadow: 0 0 0 1px var(--border) }
 .confirm { width: 100%; min-height: 2.75rem; font-size: 1.05rem }

@@ -8,7 +8,7 @@ import ../../share/pricing { GuestCount }
 import ../../share/wording
 import ../../src/calendar { Calendar, Day }
 import ../../src/guests { Chosen, Guest, Statement }
-import ../../src/moving
+import ../../src/moving { Repeats }
 import ./month_grid { MonthGrid, Tile, month_to_show }
 import ./offers { Offer, Quote }
 
@@ -16,7 +16,8 @@ import ./offers { Offer, Quote }
 // unasked, so nobody is moved whom the person hasn't seen.
 pub view MoveSheet(old_date: Date, shown: List<Guest>, ours: Statement, on.close) {
   live reply = Server.calendar.season()
-  live current = @reply else none
+  live repeats = Server.moving.repeats(old_date)
+  live current = if @repeats is none { none } else { @reply else none }
   var party = shown
   var staying = Set<Text>()
   var month: YearMonth = old_date.year_month()
@@ -27,6 +28,7 @@ pub view MoveSheet(old_date: Date, shown: List<Guest>, ours: Statement, on.close
   live going = @party.filter(guest => not @staying.has(guest.id))
   live count = GuestCount.of(@going.size)
   live new_day = @current?.days.first_where(it => it.date == @accepted?.date)
+  live repeated = names_repeated(@going, @repeats else [])
   live returned = @going.sum(guest => guest.points)
   live latest = Map.of(ours.guests.filter(it => it.date == old_date), it => (it.id, it))
   live change = @going.filter_map(guest => change_to(guest, @latest.get(guest.id))).first()
@@ -40,6 +42,8 @@ pub view MoveSheet(old_date: Date, shown: List<Guest>, ours: Statement, on.close
     (some(season), some(day), some(quote), some(size), none) =
       (@current, @new_day, @accepted, @count, @change) else return
     :costs(cost) = offers.for_party(season, day, size) else return
+    if @repeated.has(day.date) { return }
+
     chosen = @going.map(guest => Chosen { id: guest.id, name: guest.name })
 
     // allow(unchecked-edit): these are the names in the sheet, which only its reader changes.
@@ -103,6 +107,7 @@ pub view MoveSheet(old_date: Date, shown: List<Guest>, ours: Statement, on.close
                 <DayTile
                   date={day.date}
                   offer={offers.for_party(season, day, size)}
+                  is_repeat={@repeated.has(day.date)}
                   size={size}
                   budget={ours.points_left + @returned}
                   is_picked={@accepted?.date == day.date}
@@ -126,6 +131,7 @@ pub view MoveSheet(old_date: Date, shown: List<Guest>, ours: Statement, on.close
               day={day}
               ours={ours}
               size={size}
+              repeated={@repeated.get(day.date)}
               returned={@returned}
               accepted={quote}
               on.accept={@accepted = value}
@@ -139,6 +145,17 @@ pub view MoveSheet(old_date: Date, shown: List<Guest>, ours: Statement, on.close
       </div>
     </form>
   </dialog.Sheet>
+}
+
+// By day: the first of these guests whose name the household already has there.
+fn names_repeated(going: [Guest], repeats: [Repeats]) -> Map<Date, Text> {
+  days_of = Map.of(repeats, it => (it.id, it.dates))
+  var names = Map<Date, Text>()
+  for guest in reverse going {
+    for date in days_of.get(guest.id) else [] { names[date] = guest.name }
+  }
+
+  names
 }
 
 // What has become of a guest since they were shown, if that stops them from being moved.
@@ -155,8 +172,9 @@ fn change_to(shown: Guest, latest: Guest?) -> Text? {
 }
 
 // A day that can't take them can still be picked, since a phone has no room for the reason.
-view DayTile(date: Date, offer: Offer, size: GuestCount, budget: Int, is_picked: Bool, on.pick) {
+view DayTile(date: Date, offer: Offer, is_repeat: Bool, size: GuestCount, budget: Int, is_picked: Bool, on.pick) {
   (figure, unit, detail) = match offer {
+    :costs(_) if is_repeat => ("Same name", "", "")
     :costs(cost) => (
       "{cost}",
       if cost == 1 { "point" } else { "points" },
@@ -173,7 +191,7 @@ view DayTile(date: Date, offer: Offer, size: GuestCount, budget: Int, is_picked:
     figure={figure}
     unit={unit}
     detail={detail}
-    class.dearer={offer is :costs(cost) and cost > size}
+    class.dearer={not is_repeat and offer is :costs(cost) and cost > size}
     aria-label="{wording.day(date)}: {"{figure} {unit}".trim()}"
     aria-pressed={is_picked}
     on.click={on.pick()}
@@ -186,6 +204,7 @@ view Verdict(
   day: Day,
   ours: Statement,
   size: GuestCount,
+  repeated: Text?,
   returned: Int,
   accepted: Quote,
   on.accept: Quote,
@@ -202,6 +221,9 @@ view Verdict(
   }
 
   match @offer {
+    :costs(_) if repeated is some(guest) => <p class="alert warning" role="alert">
+      "Your household already has {guest} booked or waiting for {@name}."
+    </p>
     :costs(cost) => {
       left = ours.points_left + returned - cost
       <h3>"To {@name}"</h3>
