@@ -1,8 +1,8 @@
 #!/usr/bin/env node
 // Runs the largest input through the built server: a year's season, 2,000 households, and a party of
 // 1,000 guests with the longest names. The party is booked and canceled ten times, and then its day
-// is closed. It comes today, and each guest's tick is taken back. Last, every household waits for one
-// day, and one cancellation lets in 1,000 parties, and then the largest party.
+// is closed. It's moved ten times. It comes today, and each guest's tick is taken back. Last, every
+// household waits for one day, and one cancellation lets in 1,000 parties, and then the largest party.
 import assert from "node:assert/strict";
 import { spawn } from "node:child_process";
 import { setTimeout as sleep } from "node:timers/promises";
@@ -72,6 +72,20 @@ async function fillAndEmptyDay(date) {
   assert.equal((await call("calendar/season")).days.length, 366);
 }
 
+async function moveDayByDay(first) {
+  await call("booking/book", { date: daysFromNow(first), names, points_shown: cost });
+  for (let day = first; day < first + 10; day++) {
+    const [from, date] = [daysFromNow(day), daysFromNow(day + 1)];
+    assert.equal((await call("moving/repeats", { date: from })).length, 1000);
+    const { entries } = await call("gate/roster", { asked: from });
+    const seen = entries.map(({ id, name }) => ({ id, name })).reverse();
+    assert.deepEqual(await call("moving/move", { seen, date, points_shown: cost }), { returned: cost, charged: cost });
+    assert.deepEqual((await call("gate/roster", { asked: date })).entries.map((entry) => entry.name), names);
+  }
+
+  await cancelEveryone(daysFromNow(first + 10));
+}
+
 async function takeEveryTickBack(date) {
   await call("booking/book", { date, names, points_shown: cost });
   for (const { id, name } of (await call("gate/roster", { asked: date })).entries) {
@@ -124,6 +138,7 @@ try {
   await waitForServer();
   await openPool();
   await fillAndEmptyDay(daysFromNow(7));
+  await moveDayByDay(20);
   await takeEveryTickBack(daysFromNow(0));
   await waitForFullDay(daysFromNow(8));
 } finally {
