@@ -60,7 +60,7 @@ spec fn is_good_party(
   db.memberships.row(user_id) is some(payer)
     and db.season is some(season)
     and are_good_names(db, payer, season.number, now, date, names)
-    and db.can_take(season, payer, now, date, names.size, points_shown)
+    and db.can_take(season, payer, now, date, names.size, points_shown, 0)
 }
 
 pub spec fn are_good_names(
@@ -78,7 +78,7 @@ pub spec fn are_good_names(
 }
 
 // No name comes twice in the party, or is already on the household's list for that day.
-spec fn are_new(db: State, household_id: Text, season: Int, date: Date, names: [Name]) -> Bool {
+pub spec fn are_new(db: State, household_id: Text, season: Int, date: Date, names: [Name]) -> Bool {
   names.all_distinct(name => name_key(name)) and every id: Text {
     if db.passes.row(id) is some(pass)
         and pass.household_id == household_id
@@ -92,7 +92,7 @@ spec fn are_new(db: State, household_id: Text, season: Int, date: Date, names: [
 }
 
 // No name is in the household's party that waits for that day.
-spec fn arent_waiting(
+pub spec fn arent_waiting(
   db: State,
   household_id: Text,
   now: Moment,

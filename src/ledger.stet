@@ -86,11 +86,24 @@ pub fn State.book(edit self, edit tx: Tx, date: Date, names: [Name], points_show
   claim succeeds
     == ((old @memberships).get(old tx.user_id) is some(payer)
       and (old @season) is some(current)
-      and (old self).can_take(current, payer, old tx.now, date, names.size, points_shown))
+      and (old self).can_take(current, payer, old tx.now, date, names.size, points_shown, 0))
+
+  // A move's rules are proved from these.
+  claim if succeeds { @adds_up(old self) }
+  claim if succeeds { @has_issued_fairly(old self, old tx.user_id, old tx.now) }
+  claim if succeeds { @has_settled_fairly(old self, old tx.now) }
+  claim if succeeds { @is_within_limits(old self) }
+  claim if succeeds {
+    every id: Text {
+      if (old @passes).row(id) is none and @passes.row(id) is some(pass) {
+        pass.date == date and pass.wait_id is none
+      }
+    }
+  }
 
   household_id = @memberships.get(tx.user_id) else fail Refusal.no_household
   season = copy (@season else fail Refusal.out_of_season)
-  cost = @check_party(season, household_id, tx.now, date, names.size, points_shown)
+  cost = @check_party(season, household_id, tx.now, date, names.size, points_shown, 0)
   @end_overdue_waits(household_id, tx.now)
 
   booked = @headcount(date)
@@ -168,7 +181,7 @@ fn State.bookings_left(self, account: Account, allowance: Points, now: Moment) -
 }
 
 // The day is open, the party fits it and the household's list, and it costs no more than was shown
-// or is left.
+// or is left, counting any points that are `coming_back`.
 pub spec fn State.can_take(
   self,
   season: Season,
@@ -177,6 +190,7 @@ pub spec fn State.can_take(
   date: Date,
   size: Size,
   points_shown: Int,
+  coming_back: Int,
 ) -> Bool {
   @households.get(household_id) is some(payer)
     and season.terms.opens <= date <= season.terms.closes
@@ -185,13 +199,16 @@ pub spec fn State.can_take(
     and @headcount(date) + size <= season.terms.pricing.daily_limit
     and guest_by_guest(season.terms.pricing, @headcount(date), size) <= min(
       points_shown,
-      payer.allowance - @spent_by(household_id, season.number) - @set_aside_by(household_id, now),
+      payer.allowance
+        - @spent_by(household_id, season.number)
+        - @set_aside_by(household_id, now)
+        + coming_back,
     )
     and size <= @bookings_left((household_id, season.number), payer.allowance, now)
 }
 
 // Returns what the party costs.
-fn State.check_party(
+pub fn State.check_party(
   self,
   season: Season,
   household_id: Str,
@@ -199,8 +216,9 @@ fn State.check_party(
   date: Date,
   size: Size,
   points_shown: Int,
+  coming_back: Int,
 ) -> Int {
-  claim succeeds == @can_take(season, household_id, now, date, size, points_shown)
+  claim succeeds == @can_take(season, household_id, now, date, size, points_shown, coming_back)
 
   household = @households.get(household_id) else fail Refusal.no_household
   @check_day_is_open(season, now, date)
@@ -213,7 +231,7 @@ fn State.check_party(
 
   set_aside = @set_aside_by(household_id, now)
   points_left = household.allowance - @spent_by(household_id, season.number) - set_aside
-  if cost > points_left { fail Refusal.too_few_points(cost, points_left, set_aside) }
+  if cost > points_left + coming_back { fail Refusal.too_few_points(cost, points_left, set_aside) }
   if size > @bookings_left((household_id, season.number), household.allowance, now) {
     fail Refusal.too_many_canceled
   }
@@ -247,6 +265,18 @@ fn State.book_wait(edit self, edit tx: Tx, season: Season, wait_id: Text, wait: 
     invariant every id: Text {
       if (old @passes).row(id) is none and @passes.row(id) is some(pass) {
         pass.wait_id == wait_id and pass.date == date and pass.place > booked
+      }
+    }
+
+    invariant every id: Text {
+      if (old @passes).row(id) is none {
+        if @passes.row(id) is some(pass) {
+          pass.status is :expected
+            and pass.household_id == household_id
+            and @guest_names.row(id)?.owner == household_id
+        } else {
+          @guest_names.row(id) == (old @guest_names).row(id)
+        }
       }
     }
 

@@ -9,6 +9,7 @@ import ./account
 import ./calendar
 import ./gate
 import ./guests
+import ./moving
 import ./roles { Role }
 import ./state { Guest, Household, Name, Points, State }
 
@@ -108,6 +109,21 @@ pub fn of_household_keeps_secrets(
   proof_only(identical(before, after))
 }
 
+pub fn repeats_keep_secrets(
+  edit db: State,
+  user: User,
+  now: Now,
+  secret: Hidden,
+  date: Date,
+) -> ProofOnly<Bool> fails nothing {
+  claim result
+
+  before = outcome(() => moving.repeats(user, db, now, date))
+  change_unseen(edit db, user, now, secret)
+  after = outcome(() => moving.repeats(user, db, now, date))
+  proof_only(identical(before, after))
+}
+
 // Anyone but a manager gets the same replies, whichever ticks have been taken back.
 pub fn queries_hide_ticks_taken_back(
   edit db: State,
@@ -152,6 +168,24 @@ pub fn statements_hide_ticks_taken_back(
   ours_after = outcome(() => guests.ours(user, db, now))
   of_household_after = outcome(() => guests.of_household(user, db, now, id))
   proof_only(identical(ours, ours_after) and identical(of_household, of_household_after))
+}
+
+// And for the one that the move sheet calls.
+pub fn repeats_hide_ticks_taken_back(
+  edit db: State,
+  user: User,
+  now: Now,
+  take others: store.Table<(Text, Text), Moment>,
+  date: Date,
+) -> ProofOnly<Bool> fails nothing {
+  claim result
+
+  if user.role >= Role.manager.rank() { return proof_only(true) }
+
+  before = outcome(() => moving.repeats(user, db, now, date))
+  db.ticks_taken_back = others
+  after = outcome(() => moving.repeats(user, db, now, date))
+  proof_only(identical(before, after))
 }
 
 // These three give the same replies, whoever is on the waiting lists.
@@ -211,5 +245,24 @@ pub fn of_household_hides_waiting_names(
   before = outcome(() => guests.of_household(user, db, now, id))
   db.waiting_names.put(wait_id, party)
   after = outcome(() => guests.of_household(user, db, now, id))
+  proof_only(identical(before, after))
+}
+
+pub fn repeats_hide_waiting_names(
+  edit db: State,
+  user: User,
+  now: Now,
+  wait_id: Text,
+  take party: List<Private<Guest>>,
+  date: Date,
+) -> ProofOnly<Bool> fails nothing {
+  claim result
+
+  wait = db.waits.get(wait_id) else return proof_only(true)
+  if is_insider(db, user, wait.household_id) { return proof_only(true) }
+
+  before = outcome(() => moving.repeats(user, db, now, date))
+  db.waiting_names.put(wait_id, party)
+  after = outcome(() => moving.repeats(user, db, now, date))
   proof_only(identical(before, after))
 }

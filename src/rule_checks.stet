@@ -317,3 +317,38 @@ inline fn cuts_are_safe(before: State, after: State) -> Bool {
     household.allowance >= min(old_household?.allowance else 0, in_use)
   })
 }
+
+// ## Totals
+
+inline fn points_add_up(before: State, after: State) -> Bool {
+  after.passes.totals_match(
+    before.passes,
+    key: pass => (pass.household_id, pass.season),
+    amount: pass => if pass.status.counts() { pass.points } else { 0 },
+    totals: after.spent,
+    totals_before: before.spent,
+    total: total => total,
+  )
+}
+
+inline fn guests_add_up(before: State, after: State) -> Bool {
+  after.passes.totals_match(
+    before.passes,
+    key: pass => pass.date.day_number(),
+    amount: pass => if pass.status.counts() { 1 } else { 0 },
+    totals: after.headcounts,
+    totals_before: before.headcounts,
+    total: total => total,
+  )
+}
+
+inline fn ceilings_add_up(before: State, after: State) -> Bool {
+  after.waits.totals_match(
+    before.waits,
+    key: wait => wait.household_id,
+    amount: wait => if wait.status is :waiting { wait.ceiling } else { 0 },
+    totals: after.ceilings,
+    totals_before: before.ceilings,
+    total: total => total,
+  )
+}

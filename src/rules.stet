@@ -161,38 +161,18 @@ pub State is saved_state.Stored {
 
   // A release also tests these on the rows that it starts with.
   fn invariants(before: State, after: State, edit checks: saved_state.Checks) {
-    points_add_up = after.passes.totals_match(
-      before.passes,
-      key: pass => (pass.household_id, pass.season),
-      amount: pass => if pass.status.counts() { pass.points } else { 0 },
-      totals: after.spent,
-      totals_before: before.spent,
-      total: total => total,
-    )
-    kept_points = checks.keeps_rule("a household has spent what its guests cost", points_add_up)
+    kept_points =
+      checks.keeps_rule("a household has spent what its guests cost", points_add_up(before, after))
     proved require kept_points
 
-    guests_add_up = after.passes.totals_match(
-      before.passes,
-      key: pass => pass.date.day_number(),
-      amount: pass => if pass.status.counts() { 1 } else { 0 },
-      totals: after.headcounts,
-      totals_before: before.headcounts,
-      total: total => total,
-    )
-    kept_headcounts = checks.keeps_rule("a day's headcount is its number of guests", guests_add_up)
+    kept_headcounts =
+      checks.keeps_rule("a day's headcount is its number of guests", guests_add_up(before, after))
     proved require kept_headcounts
 
-    ceilings_add_up = after.waits.totals_match(
-      before.waits,
-      key: wait => wait.household_id,
-      amount: wait => if wait.status is :waiting { wait.ceiling } else { 0 },
-      totals: after.ceilings,
-      totals_before: before.ceilings,
-      total: total => total,
+    kept_aside = checks.keeps_rule(
+      "a household has set aside its parties' ceilings",
+      ceilings_add_up(before, after),
     )
-    kept_aside =
-      checks.keeps_rule("a household has set aside its parties' ceilings", ceilings_add_up)
     proved require kept_aside
 
     kept_named = checks.keeps_rule("every guest has a name", guests_have_names(before, after))

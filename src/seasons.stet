@@ -38,6 +38,7 @@ export mutation change(_manager: Staff, edit db: State, edit tx: Tx, edited: Edi
   db.season = changed
   db.admit_waiting(edit tx, days)
   db.follow_season(changed, days, tx.now)
+  proof state.totals_are_kept(old db, db)
 
   // These come last so as to cover the guests who have just got in. A refusal saves nothing.
   check_nobody_is_left_out(db, season, terms)

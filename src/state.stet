@@ -1,5 +1,6 @@
 // What the server saves. ledger.stet and waits.stet move the points, rules.stet has the rules that
 // every change has to follow, and access.stet says who may see what.
+part booking_claims
 part ledger
 part rule_checks
 part rules

@@ -162,6 +162,17 @@ pub fn State.admit_waiting(edit self, edit tx: Tx, days: [Date]) {
     }
   }
 
+  // The rules of a move, and of a change to the season, are proved from these.
+  claim @adds_up(old self)
+  claim @has_issued_fairly(old self, old tx.user_id, old tx.now)
+  claim @has_settled_fairly(old self, old tx.now)
+  claim @is_within_limits(old self)
+  claim @has_only_added_waiting_guests(old self)
+  claim every it: Date { @headcount(it) >= (old self).headcount(it) }
+  claim every it: Date {
+    if not days.has(it) { @headcount(it) == (old self).headcount(it) }
+  }
+
   season = copy (@season else return)
   ids = @ids_on(days)
   for done, id in ids {
@@ -175,6 +186,13 @@ pub fn State.admit_waiting(edit self, edit tx: Tx, days: [Date]) {
     invariant @has_only_spent_ceilings(old self, season.number)
     invariant @has_only_booked_waits(old self, old tx.now)
     invariant @has_priced_new_guests(old self, season)
+    invariant @has_settled_fairly(old self, old tx.now)
+    invariant @has_issued_fairly(old self, old tx.user_id, old tx.now)
+    invariant @is_within_limits(old self)
+    invariant @adds_up(old self)
+    invariant every it: Date {
+      if not days.has(it) { @headcount(it) == (old self).headcount(it) }
+    }
 
     wait = @waits.get(id) else panic("that id is from the table")
     if not wait.is_waiting(tx.now) { continue }
@@ -201,6 +219,8 @@ fn State.ids_on(self, days: [Date]) -> List<Text> {
       result.has(id)
     }
   }
+
+  claim every id in result { @waits.row(id) is some(wait) and days.has(wait.date) }
 
   days.flat_map(date => @waits.all_with_key(it => it.date, date).keys())
 }
@@ -240,7 +260,11 @@ pub fn State.end_list(edit self, date: Date, now: Moment, ending: Ending) {
 // Brings these days' lists into line with a season's new dates and time zone. A wait that has
 // passed its old noon stays ended.
 pub fn State.follow_season(edit self, season: Season, days: [Date], now: Moment) {
+  claim @adds_up(old self)
+
   for id in @ids_on(days) {
+    invariant @adds_up(old self)
+    invariant every it: Text { @waits.has(it) == (old @waits).has(it) }
     invariant every it: Text { @ceilings_of(it) <= (old self).ceilings_of(it) }
 
     wait = @waits.get(id) else panic("that id is from the table")

@@ -172,7 +172,15 @@ fn change_to(shown: Guest, latest: Guest?) -> Text? {
 }
 
 // A day that can't take them can still be picked, since a phone has no room for the reason.
-view DayTile(date: Date, offer: Offer, is_repeat: Bool, size: GuestCount, budget: Int, is_picked: Bool, on.pick) {
+view DayTile(
+  date: Date,
+  offer: Offer,
+  is_repeat: Bool,
+  size: GuestCount,
+  budget: Int,
+  is_picked: Bool,
+  on.pick,
+) {
   (figure, unit, detail) = match offer {
     :costs(_) if is_repeat => ("Same name", "", "")
     :costs(cost) => (
