@@ -203,10 +203,17 @@ fn Pool.move(edit self, host: Int?, picked: [Int], day: Int, is_price_stale: Boo
     and cost <= @left(owner) + returned
     and not is_price_stale
 
-  client = if host is some(member) { @hosts[member] } else { @manager }
   chosen = picked.map(i => Chosen { id: @rows[i].id, name: @rows[i].name })
   shown = if is_price_stale { cost - 1 } else { cost }
-  moved = attempt(client, Server.moving.move(Seen.of(chosen), march(day), shown))
+  call = Server.moving.move(Seen.of(chosen), march(day), shown)
+  member = host else {
+    could_cancel = @rows[picked[0]].visit is :expected | :no_show
+    expect @manager.send(call) fails e
+      and e.kind == if could_cancel { :forbidden } else { :invalid }
+    return
+  }
+
+  moved = attempt(@hosts[member], call)
   expect moved == if is_allowed { some(Moved { returned, charged: cost }) } else { none }
   if not is_allowed { return }
 
@@ -485,7 +492,8 @@ test "it agrees on moves that let parties in, are refused, or come back" {
     [
       :shift(0, 2, 2), :shift(0, 4, 3), :shift(0, 4, 3), :free(0, 4), :shift(9, 3, 3),
       :other(:reprice(10, 3)), :shift(4, 2, 1), :other(:close(2)), :shift(0, 1, 2), :other(:sleep),
-      :other(:reopen(2)), :shift(0, 4, 2),
+      :other(:reopen(2)), :other(:move(none, 0, none, 2, false)),
+      :other(:move(none, 17, none, 2, false)), :shift(0, 4, 2),
     ],
   )
 }
