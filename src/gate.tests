@@ -86,6 +86,37 @@ test "a tick is stopped once if the name has just changed under it" with test_ta
   })
 }
 
+test "the first tick is saved once a new name has been on the list for ten seconds" with test_tabs {
+  delay = each(10s, 10m)
+  play(() => {
+    (_, ann, (gus, _)) = (open_pool(), resident("ann", "Rivera"), invited("gus", :attendant))
+    _ = ann.send(party(1, "Maya Theo"))
+    tab = gus.open_tab("/gate")
+    _ = ann.send(renaming(ann, "Theo", "Sam"))
+    expect becomes_true(5s, () => tab.is_visible("Sam"))
+    wait(delay)
+    tab.click("Sam")
+    expect tab.is_checked("Sam") and tab.texts(css(".tally")) == ["1 of 2 in"]
+    expect refusal(ann, canceling(ann, "Sam")) == "Sam has already arrived."
+    expect points_left(ann) == 28
+  })
+}
+
+test "a tick that arrives just after its guest is renamed is refused" with test_tabs {
+  play(() => {
+    (_, ann, (gus, _)) = (open_pool(), resident("ann", "Rivera"), invited("gus", :attendant))
+    _ = ann.send(party(1, "Maya Theo"))
+    tab = gus.open_tab("/gate")
+    wait(each(1s, 10m))
+    tab.set_network(:late_request(2s))
+    tab.click("Theo")
+    _ = ann.send(renaming(ann, "Theo", "Sam"))
+    expect becomes_true(10s, () => tab.has_text(css("body"), "place has been given to Sam."))
+    expect becomes_true(10s, () => tab.is_visible("Sam") and not tab.is_checked("Sam"))
+    expect ann.send(Server.guests.ours()).guests.all(guest => guest.visit is :expected)
+  })
+}
+
 test "a tick shows at once, and goes back if it can't be saved" with test_tabs {
   play(() => {
     tab = host_and_attendant().1.open_tab("/gate")
