@@ -1,7 +1,7 @@
 import calls { ExportCall }
 import tasks
-import test_tabs { css }
-import server/scenarios { TestClient, becomes_true, kill, start, wait }
+import test_tabs { BrowserTab, css }
+import server/scenarios { TestClient, becomes_true, kill, now, start, wait }
 import ../share/terms { Terms }
 import ./account { joined }
 import ./booking { party, points_left, refusal }
@@ -11,6 +11,7 @@ import ./households { find_id, resident }
 import ./main { play }
 import ./people { id_of, invited }
 import ./seasons { change_terms, march, march_terms, open_pool }
+import ./state { Name }
 
 with scenarios
 
@@ -178,6 +179,64 @@ test "only staff work the gate, and an attendant sees only today" {
     for outsider in [copy ann, joined("mal")] {
       expect outsider.send(Server.gate.roster(none)) fails e and e.kind is :forbidden
       expect outsider.send(ticking(ann, "Al")) fails e and e.kind is :forbidden
+    }
+  })
+}
+
+// ## A list that's open all day
+
+type Seat = Int where 0 <= it <= 1
+type Pause = moment | ten_seconds | ten_minutes
+type GateStep = rename(Seat) | tap(Seat) | tap_elsewhere(Seat) | book_another | pause(Pause)
+type GateSteps = List<GateStep> where it.size <= 12
+
+// `since` is when the list first showed this name, in milliseconds.
+data Shown { name: Name, since: Int, has_arrived: Bool = false }
+
+// Only a tap on a name that has just appeared may be stopped, and then the attendant is told.
+fn tap(tab: BrowserTab, host: TestClient, edit guest: Shown) {
+  is_settled = now() - guest.since >= 10_000
+  tab.click(guest.name)
+  saved = host.send(Server.guests.ours()).guests.first_where(it => it.name == guest.name)
+  has_arrived = saved?.visit == :arrived
+  expect tab.is_checked(guest.name) == has_arrived
+  if has_arrived == guest.has_arrived {
+    expect not is_settled and tab.has_text(css("body"), "has changed since")
+  }
+
+  guest.has_arrived = has_arrived
+}
+
+test "a tap on a name that has been shown for ten seconds is saved, whatever came before" (
+  steps: GateSteps,
+) with test_tabs {
+  set_time_limit(5m)
+  play(() => {
+    (manager, ann) = (open_pool(), resident("ann", "Rivera"))
+    _ = ann.send(party(1, "Maya Theo"))
+    tab = invited("gus", :attendant).0.open_tab("/gate")
+    var shown = [Shown { name: "Maya", since: 0 }, Shown { name: "Theo", since: 0 }]
+    for i, step in steps + [:pause(:ten_seconds), :tap(0), :tap(1)] {
+      name: Name = "Guest{i}"
+      match step {
+        :rename(seat) => {
+          if shown[seat].has_arrived { continue }
+          _ = ann.send(renaming(ann, shown[seat].name, name))
+          expect becomes_true(5s, () => tab.is_visible(name))
+          shown[seat] = Shown { name, since: now() }
+        }
+        :tap(seat) => tap(tab, ann, edit shown[seat])
+        :tap_elsewhere(seat) => {
+          edit guest = shown[seat]
+          guest.has_arrived = not guest.has_arrived
+          manager.send(ticking(ann, guest.name, guest.has_arrived))
+          expect becomes_true(5s, () => tab.is_checked(guest.name) == guest.has_arrived)
+        }
+        :book_another => if i < 6 { _ = ann.send(party(1, name)) }
+        :pause(:moment) => wait(3s)
+        :pause(:ten_seconds) => wait(10s)
+        :pause(:ten_minutes) => wait(10m)
+      }
     }
   })
 }
