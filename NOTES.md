@@ -88,6 +88,7 @@
 - Closing a day cancels and refunds every guest who hasn't arrived. Their households see why in the app, until the day has passed or they book it again, and get no mail. Reopening the day doesn't book them again.
 - The manager's page for a day lists its ticks taken back, if there are any. It has a line for each guest and each person who did it, latest first, with when they last did and the guest's name and fate as they are now. A day that's no longer on the calendar keeps its page, at an address such as /days/2027-03-01.
 - A manager sees those guests marked on their household's list for the season. Unticking a guest who has no tick records nothing.
+- Once a guest's present name has been on the gate's list for ten seconds, the first tick is saved. A sooner one may be stopped once, with the reason. A tick on a name that's no longer the guest's is refused.
 - A tick can't be taken back on a closed day. A manager reopens the day, the tick is taken back, and closing the day again refunds the guest.
 - A guest whom an earlier release left on a closed day isn't refunded automatically. Their household can cancel them until the day ends, and a manager afterward.
 - Unused points don't carry over to the next season. The allowance does, including any points that a manager added.

@@ -65,8 +65,28 @@ pub view RosterView(roster: Roster) {
   </div>
 }
 
+// For this long after a name changes, a tick may have been meant for the old one. NOTES.md allows
+// up to ten seconds.
+const time_to_notice = 8s
+
 view EntryRow(entry: Entry, is_today: Bool, time_zone: Str) {
-  live decision = calls.deciding_on(entry.name)
+  live name = entry.name
+  live decision = calls.deciding_on(@name)
+  var shown_at = Clock.now()
+
+  task note_new_name {
+    restart on @name
+
+    @shown_at = Clock.now()
+  }
+
+  // A decision stops the first tick after any change, however long ago. The server checks the name
+  // either way.
+  fn tick(is_in: Bool) {
+    is_new = @shown_at <= Clock.now() < @shown_at + time_to_notice
+    seen = if is_new { @decision.seen } else { calls.Seen.of(@name) }
+    Server.gate.set_arrived(entry.id, seen, is_in)
+  }
 
   // A tick shows at once, so a queue needn't wait for the network. It goes back if it's refused.
   live has_arrived =
@@ -79,7 +99,7 @@ view EntryRow(entry: Entry, is_today: Bool, time_zone: Str) {
         aria-label={entry.name}
         checked={@has_arrived}
         disabled={not is_today}
-        on.change={Server.gate.set_arrived(entry.id, @decision.seen, checked)}
+        on.change={tick(checked)}
       />
       <span class="name" class.muted={@has_arrived}>{entry.name}</span>
       if entry.arrived_at is some(at) {
