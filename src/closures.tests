@@ -1,13 +1,14 @@
 import tasks
 import test_tabs { css }
-import server/scenarios { becomes_true, wait }
+import server/scenarios { TestClient, becomes_true, kill, start, wait }
+import ../share/terms { Terms }
 import ./booking { party, points_left, refusal }
 import ./gate { ticking }
 import ./guests { canceling }
 import ./households { resident }
 import ./main { play }
 import ./people { invited }
-import ./seasons { march, open_pool }
+import ./seasons { change_terms, march, march_terms, open_pool }
 
 with scenarios
 
@@ -120,5 +121,71 @@ test "if closing a day races a booking or a tick that's taken back, just one of 
     expect replies.count(reply => reply.status() == 200) == 1
     expected = ann.send(Server.guests.ours()).guests.count(guest => guest.visit is :expected)
     expect expected == if replies[0].status() == 200 { 0 } else { 1 }
+  })
+}
+
+// ## Notices that outlast their season
+
+// The notices about closed days, which "Book" and "Our guests" have to agree on.
+fn notices(member: TestClient) -> List<Text> {
+  shown = ["/book", "/guests"].map(address => {
+    tab = member.open_tab(address)
+    texts = tab.texts(css(".alert.warning"))
+    tab.close()
+    texts
+  })
+
+  expect shown[0] == shown[1]
+  shown[0]
+}
+
+fn notice(day: Str, reason: Str) -> Text {
+  "The manager canceled your guests on {day} ({reason}). You have their points back."
+}
+
+fn day_in_2027(month: Int, day: Int) -> Date {
+  Date.of(2027, month, day) else panic("there's no such day")
+}
+
+// On March 3, the manager turns away Ann's guests for March 6 and starts the next season. Returns
+// the manager, Ann and Al, who are Riveras, and Bo, who is a Chen.
+fn pump_breaks(next_opens: Date) -> (TestClient, TestClient, TestClient, TestClient) {
+  (manager, bo) = (open_pool(last_day: 31), resident("bo", "Chen"))
+  (ann, al) = (resident("ann", "Rivera"), resident("al", "Rivera"))
+  _ = ann.send(party(6, "Maya Theo"))
+  wait(48h)
+  manager.send(Server.closures.close(march(6), Seen.of(2), "Pump broke"))
+  change_terms(manager, march_terms(last_day: 2))
+  next = Terms { ..march_terms(), opens: next_opens, closes: day_in_2027(8, 31) }
+  manager.send(Server.seasons.start(next))
+  (manager, ann, al, bo)
+}
+
+test "a notice stays in the next season until its day has passed" with test_tabs {
+  play(() => {
+    (_, ann, al, bo) = pump_breaks(day_in_2027(5, 1))
+    told = [notice("Saturday, March 6", "Pump broke")]
+    expect notices(ann) == told and notices(al) == told and notices(bo).is_empty()
+    expect points_left(ann) == 30
+
+    kill()
+    start([])
+    expect notices(ann) == told
+    wait(3 * 24h + 20h + 55m)
+    expect notices(ann) == told and notices(al) == told and notices(bo).is_empty()
+    wait(5m)
+    expect notices(ann).is_empty() and notices(al).is_empty()
+  })
+}
+
+test "a notice from the last season goes when its day is booked in this one" with test_tabs {
+  play(() => {
+    (manager, ann, al, _) = pump_breaks(march(3))
+    told = [notice("Saturday, March 6", "Pump broke")]
+    expect notices(ann) == told
+    manager.send(Server.closures.reopen(march(6), Seen.of("Pump broke")))
+    expect notices(ann) == told
+    _ = al.send(party(6, "Noor"))
+    expect notices(ann).is_empty() and points_left(ann) == 29
   })
 }
