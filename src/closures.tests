@@ -2,9 +2,10 @@ import tasks
 import test_tabs { css }
 import server/scenarios { TestClient, becomes_true, kill, start, wait }
 import ../share/terms { Terms }
+import ../share/wording
 import ./booking { party, points_left, refusal }
 import ./gate { ticking }
-import ./guests { canceling }
+import ./guests { Chosen, canceling }
 import ./households { resident }
 import ./main { play }
 import ./people { invited }
@@ -126,17 +127,18 @@ test "if closing a day races a booking or a tick that's taken back, just one of 
 
 // ## Notices that outlast their season
 
-// The notices about closed days, which "Book" and "Our guests" have to agree on.
-fn notices(member: TestClient) -> List<Text> {
-  shown = ["/book", "/guests"].map(address => {
-    tab = member.open_tab(address)
-    texts = tab.texts(css(".alert.warning"))
-    tab.close()
-    texts
-  })
+fn notices_on(member: TestClient, address: Str) -> List<Text> {
+  tab = member.open_tab(address)
+  shown = tab.texts(css(".alert.warning"))
+  tab.close()
+  shown
+}
 
-  expect shown[0] == shown[1]
-  shown[0]
+// "Book" and "Our guests" have to agree.
+fn notices(member: TestClient) -> List<Text> {
+  shown = notices_on(member, "/guests")
+  expect notices_on(member, "/book") == shown
+  shown
 }
 
 fn notice(day: Str, reason: Str) -> Text {
@@ -187,5 +189,80 @@ test "a notice from the last season goes when its day is booked in this one" wit
     expect notices(ann) == told
     _ = al.send(party(6, "Noor"))
     expect notices(ann).is_empty() and points_left(ann) == 29
+  })
+}
+
+type Host = Int where 0 <= it <= 1
+type DayOfMarch = Int where 2 <= it <= 3
+
+type Step =
+  | book(Host, DayOfMarch)
+  | cancel_all(DayOfMarch)
+  | close(DayOfMarch)
+  | reopen(DayOfMarch)
+  | next_season(is_in_march: Bool)
+  | sleep
+
+type Steps = List<Step> where it.size <= 8
+
+fn guests_on(manager: TestClient, day: Int) -> List<gate.Entry> {
+  manager.send(Server.gate.roster(march(day)))?.entries else panic("a season has started")
+}
+
+fn cancel_all(manager: TestClient, day: Int) {
+  everyone = guests_on(manager, day).map(it => Chosen { id: it.id, name: it.name })
+  _ = manager.send(Server.guests.cancel(Seen.of(everyone)))
+}
+
+// What a household has to be told depends on closings, its bookings and the date, and nothing else.
+test "a household is told of a closing in any season, until its day passes or is booked again" (
+  steps: Steps,
+) with test_tabs {
+  set_time_limit(5m)
+  play(() => {
+    (manager, hosts) = (open_pool(), [0, 1].map(i => resident("host{i}", "House {i}")))
+    var today = 1, closed = Map<Int, Text>(), due = Map<(Int, Int), Text>()
+    opening: List<Step> = [:book(0, 2), :book(0, 3), :book(1, 3), :close(3)]
+    for i, step in opening + steps {
+      match step {
+        :book(host, day) => {
+          if hosts[host].post_call(party(day, "Guest{i}")).status() != 200 { continue }
+          _ = due.swap_remove((host, day))
+        }
+        :cancel_all(day) => cancel_all(manager, day)
+        :close(day) => {
+          if day < today or closed.has(day) { continue }
+          (expected, reason) = (guests_on(manager, day), "Storm {i}")
+          manager.send(Server.closures.close(march(day), Seen.of(expected.size), reason))
+          closed[day] = reason
+          for host in 0..2 {
+            if expected.any(it => it.household == "House {host}") { due[(host, day)] = reason }
+          }
+        }
+        :reopen(day) => {
+          reason = closed.swap_remove(day) else continue
+          manager.send(Server.closures.reopen(march(day), Seen.of(reason)))
+        }
+        :next_season(is_in_march) => {
+          for day in 2..=3 { cancel_all(manager, day) }
+          (past, last) = (day_in_2027(2, 1), day_in_2027(8, 31))
+          change_terms(manager, Terms { ..march_terms(), opens: past, closes: past })
+          opens = if is_in_march { march(1) } else { day_in_2027(5, 1) }
+          manager.send(Server.seasons.start(Terms { ..march_terms(), opens, closes: last }))
+        }
+        :sleep => {
+          wait(24h)
+          today += 1
+        }
+      }
+
+      if i < opening.size { continue }
+      for host, member in hosts {
+        expect notices_on(member, "/guests") == [2, 3].filter_map(day => {
+          if day < today { return none }
+          some(notice(wording.day(march(day)), try due.get((host, day))))
+        })
+      }
+    }
   })
 }
