@@ -84,6 +84,8 @@ view EntryRow(entry: Entry, is_today: Bool, time_zone: Str) {
   // either way.
   fn tick(is_in: Bool) {
     is_new = @shown_at <= Clock.now() < @shown_at + time_to_notice
+
+    // allow(unchecked-edit): the attendant has had time to read this name.
     seen = if is_new { @decision.seen } else { calls.Seen.of(@name) }
     Server.gate.set_arrived(entry.id, seen, is_in)
   }
