@@ -29,6 +29,7 @@
 - Nobody is booked past the daily limit.
 - Nobody is booked for a day that has passed, is closed or is outside the season.
 - Nobody is expected on a closed day: each of its guests has arrived or been refunded.
+- A household is told that a closing canceled its guests until that day has passed or it books the day again, whatever season it is.
 - A guest who has arrived can't be canceled, and a guest who was canceled can't be ticked off.
 - A guest who has arrived or was canceled keeps their name.
 - Only an attendant or a manager ticks off a guest, or takes a tick back, and only on the guest's own day. That includes their own household's guests.
@@ -85,7 +86,7 @@
 - No word on a day of the calendar is cut short, from 320 pixels up. The water stays below the text, and a week grows to fit a closed day's reason, which a phone shows only once the day is opened.
 - If a season spans two years, every month's tab has its year. Tabs that don't fit one row wrap onto more.
 - Lowering the daily limit cancels nobody. A day that's over the new limit is full.
-- Closing a day cancels and refunds every guest who hasn't arrived. Their households see why in the app, until the day has passed or they book it again, and get no mail. Reopening the day doesn't book them again.
+- Closing a day cancels and refunds every guest who hasn't arrived. Their households see why on "Book" and "Our guests", and get no mail. Reopening the day doesn't book them again.
 - The manager's page for a day lists its ticks taken back, if there are any. It has a line for each guest and each person who did it, latest first, with when they last did and the guest's name and fate as they are now. A day that's no longer on the calendar keeps its page, at an address such as /days/2027-03-01.
 - A manager sees those guests marked on their household's list for the season. Unticking a guest who has no tick records nothing.
 - Once a guest's present name has been on the gate's list for ten seconds, the first tick is saved. A sooner one may be stopped once, with the reason. A tick on a name that's no longer the guest's is refused.

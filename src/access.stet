@@ -90,6 +90,18 @@ spec fn is_hosted(db: State, pass: Pass, household_id: Text) -> Bool {
   pass.household_id == household_id and db.season?.number == pass.season
 }
 
+// The household's passes for `first` and later days, by id, whichever season they were booked in.
+pub fn passes_from(db: State, key: HouseholdKey, first: Date) -> List<(Text, Pass)> {
+  claim every it in result { db.passes.row(it.0) == it.1 and it.1.household_id == key.id }
+  claim every id: Text {
+    if db.passes.row(id) is some(pass) and pass.household_id == key.id and first <= pass.date {
+      any it in result { it.0 == id }
+    }
+  }
+
+  db.passes.all_by(it => it.account).under(key.id).to_list().filter(((_, it)) => first <= it.date)
+}
+
 // Returns a guest whom the user may rename or cancel.
 pub fn guest_to_change(db: State, user: User, id: Str, now: Moment) -> NamedPass {
   claim before private_rows.read_as(owner) {

@@ -7,6 +7,7 @@ import server/private_rows { Private }
 import ./access { HouseholdKey, NamedPass }
 import ./account
 import ./booking
+import ./closures { Closing }
 import ./roles { Role }
 import ./spelling { check_readable, is_readable }
 import ./state { database, Name, Pass, State }
@@ -22,7 +23,6 @@ pub data Guest {
   visit: Visit,
   note: Text,
   may_change: Bool,
-  is_booked_since_closing: Bool,
   shows_tick_taken_back: Bool,  // only ever to a manager
 }
 
@@ -39,6 +39,7 @@ pub data Statement {
   guests: List<Guest>,
   waiting: List<WaitingParty>,
   ended_waits: List<EndedWait>,
+  closings: List<Closing>,
 }
 
 export query ours(user: User, db: State, now: Now) -> Statement {
@@ -66,6 +67,7 @@ fn statement(db: State, user: User, key: HouseholdKey, now: Moment) -> Statement
     },
     waiting: waiting.parties_of(db, key, household.name, now),
     ended_waits: waiting.ended_waits_of(db, key, now),
+    closings: if today is some(date) { closures.closings_of(db, key, date) } else { [] },
   }
 }
 
@@ -87,7 +89,6 @@ fn describe(db: State, user: User, named: NamedPass, today: Date) -> Guest {
     visit: visit_of(pass, today),
     note,
     may_change,
-    is_booked_since_closing: is_booked_since_closing(db, named),
     shows_tick_taken_back: access.sees_untick(db, user, named),
   }
 }
@@ -99,14 +100,6 @@ fn visit_of(pass: Pass, today: Date) -> Visit {
     :canceled(_) => :canceled
     :turned_away(_) => :turned_away
   }
-}
-
-fn is_booked_since_closing(db: State, guest: NamedPass) -> Bool {
-  // Earlier releases saved no id, and then all that's known is that a closing leaves nobody
-  // expected.
-  closing_id = db.last_closings.get((guest.pass.household_id, guest.pass.date))
-    else return guest.pass.status is :expected
-  guest.id > closing_id
 }
 
 // There's one for each guest and each person who took their tick back. `at` is when they last did.

@@ -5,7 +5,7 @@ import widgets/dialog
 import ../../share/wording
 import ../../src/closures
 import ../../src/gate { Roster }
-import ../../src/guests { Guest, Statement }
+import ../../src/guests { Statement }
 import ./layout { Field }
 
 pub view CloseDayDialog(roster: Roster, waiting: Int, on.close) {
@@ -43,23 +43,10 @@ pub view ReopenButton(date: Date, reason: Text) {
   <button on.click={await Server.closures.reopen(date, @decision.seen)}>"Reopen"</button>
 }
 
-// A notice stays until its day has passed, or has reopened and been booked again.
-fn needs_notice(guest: Guest, statement: Statement) -> Bool {
-  today = statement.today else return false
-  guest.visit is :turned_away
-    and today <= guest.date
-    and not statement.guests.any(
-      other => other.date == guest.date and other.is_booked_since_closing
-    )
-}
-
 pub view ClosureNotices(statement: Statement) {
-  live affected = statement.guests.filter(guest => needs_notice(guest, statement))
-  live notes = Map.of(@affected, guest => (guest.date, guest.note))
-
-  for date in @notes.keys().sorted() key date {
+  for closing in statement.closings {
     <p class="alert warning">
-      "The manager canceled your guests on {wording.day(date)} ({@notes.get(date) else ""}). You have their points back."
+      "The manager canceled your guests on {wording.day(closing.date)} ({closing.reason}). You have their points back."
     </p>
   }
 }
