@@ -1,9 +1,13 @@
-import calls { Edit }
+import calls { Edit, Seen }
 import server/scenarios { Checkpoint, checkpoint, kill, now, set_peer, start, wait }
-import ./guests { canceling }
+import ./booking { party }
+import ./closures
+import ./guests { canceling, renaming }
 import ./households { find_id, resident }
 import ./main { play }
+import ./moving { moving_to }
 import ./people { Standing, id_of, newcomer }
+import ./seasons { march }
 import ./waiting { booked, full_saturday, joining, points }
 
 with scenarios
@@ -13,6 +17,15 @@ fn mails_to(name: Str, since: Checkpoint) -> List<Text> {
   since.outgoing_calls("MAIL {name}@example.com")
     .map(it => it.body)
     .filter(it => it.contains("waiting list"))
+}
+
+// What each of those mails says, before it tells how to cancel.
+pub fn news_to(name: Str, since: Checkpoint) -> List<Text> {
+  mails_to(name, since).map(it => it.cut_text("To cancel").0.trim().lines().join("|"))
+}
+
+pub fn news(day: Str, cost: Str, names: [Text]) -> Text {
+  "Your party got in from the waiting list for {day}, for {cost}:||{names.join("|")}"
 }
 
 test "when a party gets in, each member who can sign in gets one mail" {
@@ -103,5 +116,47 @@ test "a late mail isn't sent to someone who has moved or been disabled, or once 
     wait(30m)
     expect mails_to("ann", since).is_empty()
     expect mails_to("al", since).size == if what == "day passes" { 0 } else { 1 }
+  })
+}
+
+test "a late mail names just those who still have their places, as they're now called" {
+  what = each("nothing", "one is left", "closed", "moved", "moved back", "canceled", "booked again")
+  play(() => {
+    ((manager, ann, bo), _) = (full_saturday(), resident("al", "Rivera"))
+    _ = ann.send(joining("Maya Theo", 10))
+    since = checkpoint()
+    set_peer("smtp", :down)
+    _ = bo.send(canceling(bo, "G H"))
+    wait(1m)
+    expect booked(ann) == ["Maya 5", "Theo 5"]
+
+    match what {
+      "one is left" => {
+        _ = ann.send(canceling(ann, "Theo"))
+        _ = ann.send(renaming(ann, "Maya", "Sam"))
+      }
+      "closed" => manager.send(Server.closures.close(march(6), Seen.of(8), "Rain"))
+      "moved" | "moved back" => { _ = ann.send(moving_to(ann, "Maya Theo", 9)) }
+      "canceled" | "booked again" => { _ = ann.send(canceling(ann, "Maya Theo")) }
+      else => {}
+    }
+
+    if what == "moved back" { _ = ann.send(moving_to(ann, "Maya Theo", 6)) }
+    if what == "booked again" { _ = ann.send(party(6, "Maya Theo")) }
+
+    set_peer("smtp", :ok)
+    wait(30m)
+    expected: List<Text> = match what {
+      "nothing" => [news("Saturday, March 6", "10 points", ["Maya", "Theo"])]
+      "one is left" => [news("Saturday, March 6", "5 points", ["Sam"])]
+      else => []
+    }
+
+    expect news_to("ann", since) == expected and news_to("al", since) == expected
+
+    // A mail that has gone isn't corrected.
+    if what == "nothing" { _ = ann.send(canceling(ann, "Theo")) }
+    wait(30m)
+    expect news_to("ann", since) == expected
   })
 }
