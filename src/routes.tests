@@ -3,9 +3,10 @@
 // who is saved or listed wrongly. The last tests are of other rules that span several routes.
 import calls { Edit, ExportCall, Seen }
 import test_tabs { css }
-import server/scenarios { TestClient, wait }
+import server/scenarios { TestClient, checkpoint, set_peer, wait }
 import ../share/pricing { Pricing }
 import ../share/terms { Terms }
+import ../share/wording
 import ./booking { party, refusal }
 import ./guests { Chosen, Visit, renaming }
 import ./households { Details, find_id, resident }
@@ -15,6 +16,7 @@ import ./people { invited }
 import ./seasons { change_terms, march, march_terms, open_pool }
 import ./state { Name }
 import ./waiting
+import ./waiting_mail { news, news_to }
 
 with scenarios
 
@@ -73,6 +75,7 @@ type Pool {
   rows: List<Row> = [],
   notices: Set<(Int, Int)> = Set(),          // by host and day
   taken_back: List<(Int, Gatekeeper)> = [],  // by row, with the latest first
+  admitted: List<List<Int>> = [],            // the rows of each party that got in
 }
 
 fn Pool.left(self, host: Int) -> Int {
@@ -167,6 +170,7 @@ fn Pool.let_in(edit self) {
   loop {
     i = @line.find_where(it => (@cost(it.day, it.names.size) else 1_000) <= it.ceiling) else return
     waiter = @line.remove(i)
+    @admitted.push(List.filled_by(waiter.names.size, place => @rows.size + place))
     @add_rows(waiter.host, waiter.day, waiter.names)
   }
 }
@@ -442,26 +446,33 @@ fn Pool.free(edit self, pick: u8, count: PartySize) {
   @let_in()
 }
 
+fn busy_pool(first: List<(PartySize, Ceiling)>) -> Pool {
+  var pool = Pool(host_count: 4, allowance: 45)
+  for name in ["Gil", "Hal", "Ida", "Jo", "Kit", "Lou", "Max", "Ned"] {
+    for day in 1..=2 { pool.book(0, day, [name], false) }
+  }
+
+  for i, (size, ceiling) in first {
+    pool.join(i % 3 + 1, i / 3 + 1, names_from(0, size), ceiling)
+  }
+
+  pool
+}
+
+fn Pool.take_busy_step(edit self, step: BusyStep) {
+  match step {
+    :free(pick, count) => @free(pick, count)
+    :shift(pick, count, day) => @shift(pick, count, day)
+    :wait(host, day, name, size, ceiling) => @join(host, day, names_from(name, size), ceiling)
+    :other(plain) => @take_step(plain)
+  }
+}
+
 fn compare_when_busy(first: List<(PartySize, Ceiling)>, steps: List<BusyStep>) {
   play(() => {
-    var pool = Pool(host_count: 4, allowance: 45)
-    for name in ["Gil", "Hal", "Ida", "Jo", "Kit", "Lou", "Max", "Ned"] {
-      for day in 1..=2 { pool.book(0, day, [name], false) }
-    }
-
-    for i, (size, ceiling) in first {
-      pool.join(i % 3 + 1, i / 3 + 1, names_from(0, size), ceiling)
-    }
-
+    var pool = busy_pool(first)
     for step in steps {
-      match step {
-        :free(pick, count) => pool.free(pick, count)
-        :shift(pick, count, day) => pool.shift(pick, count, day)
-        :wait(host, day, name, size, ceiling) =>
-          pool.join(host, day, names_from(name, size), ceiling)
-        :other(plain) => pool.take_step(plain)
-      }
-
+      pool.take_busy_step(step)
       pool.expect_same_lists()
     }
   })
@@ -496,6 +507,71 @@ test "it agrees on moves that let parties in, are refused, or come back" {
       :other(:move(none, 17, none, 2, false)), :shift(0, 4, 2),
     ],
   )
+}
+
+// ## Mail that comes late
+
+// What the host would be told of each of their parties that got in, if its mail went now.
+fn Pool.mail_for(self, host: Int) -> List<Text> {
+  @admitted.filter_map(party => {
+    placed = party.map(i => @rows[i]).filter(row => row.has_place())
+    first = try placed.first()
+    if first.host != host or first.day < @today { return none }
+    cost = wording.points(placed.sum(row => row.points))
+    some(news(wording.day(march(first.day)), cost, placed.map(row => Text(row.name))))
+  })
+}
+
+// `one` picks a guest who got in from a list, and their own household does it.
+type LateStep =
+  | drop(one: u8)
+  | swap(one: u8, NameIndex)
+  | defer(one: u8, NewDay)
+  | arrive(one: u8)
+  | busy(BusyStep)
+
+type LateSteps = List<LateStep> where it.size <= 8
+
+fn Pool.take_late_step(edit self, step: LateStep) {
+  rows = @admitted.flat_map(party => party)
+  guests = rows.map(i => (@rows[i].host, i))
+  match step {
+    :drop(one) => {
+      (host, i) = guests[one % guests.size]
+      @cancel(host, [i])
+    }
+    :swap(one, name) => {
+      (host, i) = guests[one % guests.size]
+      @rename(host, i, first_names[name])
+    }
+    :defer(one, day) => {
+      (host, i) = guests[one % guests.size]
+      @move(host, [i], day, false)
+    }
+    :arrive(one) => @tick(rows[one % rows.size], true, :attendant)
+    :busy(other) => @take_busy_step(other)
+  }
+
+  @let_in()
+}
+
+test "a mail tells of the guests who have their places when it's sent, whatever came before" (
+  steps: LateSteps,
+) {
+  set_time_limit(5m)
+  play(() => {
+    var pool = busy_pool([(3, 12), (1, 5), (2, 10), (2, 7), (1, 5), (2, 10)])
+    since = checkpoint()
+    set_peer("smtp", :down)
+    for _ in 0..2 { pool.free(0, 4) }
+    for step in steps { pool.take_late_step(step) }
+
+    set_peer("smtp", :ok)
+    wait(30m)
+    for host in 0..4 {
+      expect news_to("host{host}", since).sorted() == pool.mail_for(host).sorted()
+    }
+  })
 }
 
 // ## The notices about closed days
