@@ -49,6 +49,7 @@
 - Parties get in as part of the change that cancels or moves guests, or changes the limit or the steps. Guests who are canceled together all leave first.
 - A waiting party is booked whole, at most once, and never for more than the ceiling that its own household gave.
 - A day's list ends at noon that day by the pool's clock, or when the day is closed or left out of the season. That books nobody, and an ended wait never resumes.
+- No mail is sent that names a guest who, when it's tried, no longer has the place that they got.
 - Mail that can't be sent never delays or undoes anything else.
 
 ### Seasons
@@ -77,7 +78,9 @@
 - If a day fills while its sheet is open, the sheet asks before it lets the party join the list. If places open, it asks before it books for more than the ceiling that it showed.
 - A waiting party that's passed over keeps its turn, even if the daily limit is lowered below its size. It can't be changed, except by leaving and joining at the back.
 - Taking a party off the list after it has been booked is refused, with the reason, and cancels nobody.
-- Guests who get in are ordinary guests, noted as booked from the waiting list. Each member who can sign in then gets one mail, with the day, the names, the cost and how to cancel. It's tried until that day has passed, and is dropped for someone who has since left the household or been disabled. If the relay takes a mail and doesn't confirm it, it's sent again with the same id.
+- Guests who get in are ordinary guests, noted as booked from the waiting list. Each member who can sign in then gets one mail, with the day, the names, the cost and how to cancel. It's tried until that day has passed, and is dropped for someone who has since left the household or been disabled.
+- Each try at that mail names those of the party who still have the place that they got, by their present names, and gives what just those cost. If none has, nothing is sent. A guest who has arrived still has their place, and one who was moved away and back has a new one.
+- A mail that has gone isn't corrected. If the relay takes one and doesn't confirm it, it's sent again with the same id, even if its text has changed.
 - A household sees why a wait ended until its day has passed, even if it joins again, and gets no mail. It sees nothing if one of its own members took the party off, even one who is a manager.
 - A new time zone moves noon for the parties that are still waiting.
 - A guest who never came still costs their points. A manager can cancel them afterward, until the next season starts.

@@ -160,7 +160,7 @@ fn with_name(db: State, reader: private_rows.Reader, id: Str, pass: Pass) -> Nam
 
 // ## Waiting lists
 
-// The names in one of the household's parties that is waiting, or was booked from the list.
+// The names in one of the household's parties that is waiting.
 pub fn names_in(db: State, key: HouseholdKey, wait_id: Str) -> List<Name> {
   unseal(key, db.waiting_names.get(wait_id) else panic("a wait has its names until it ends"))
 }
@@ -201,12 +201,29 @@ pub fn waits_of(db: State, key: HouseholdKey) -> List<(Text, Wait)> {
   db.waits.all_with_key(it => it.household, key.id).to_list()
 }
 
-// It's none if the person has left the party's household since their mail was queued.
-pub fn party_to_mail(db: State, account_id: Str, wait_id: Str) -> (Wait, List<Name>)? {
-  wait = try db.waits.get(wait_id)
-  if db.memberships.get(account_id) != wait.household_id { return none }
-  names = names_in(db, HouseholdKey { id: wait.household_id }, wait_id)
-  (wait, names)
+// The guests who got in from this wait and still have those places, in order. There are none if the
+// person has left the party's household since their mail was queued.
+pub fn guests_to_mail(db: State, account_id: Str, wait_id: Text) -> List<NamedPass> {
+  claim every guest in result {
+    is_saved(db, guest)
+      and guest.pass.wait_id == wait_id
+      and guest.pass.status is :expected | :arrived(_)
+      and db.memberships.get(account_id) == guest.pass.household_id
+  }
+
+  claim every id: Text {
+    if db.passes.row(id) is some(pass)
+        and pass.wait_id == wait_id
+        and pass.status is :expected | :arrived(_)
+        and db.memberships.get(account_id) is some(household_id)
+        and is_hosted(db, pass, household_id) {
+      any guest in result { guest.id == id }
+    }
+  }
+
+  id = db.memberships.get(account_id) else return []
+  guests_of(db, HouseholdKey { id })
+    .filter(guest => guest.pass.wait_id == wait_id and guest.pass.status.counts())
 }
 
 // Returns a wait that the user may end, whatever its status.

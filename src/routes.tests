@@ -225,7 +225,7 @@ fn Pool.move(edit self, host: Int?, picked: [Int], day: Int, is_price_stale: Boo
   @add_rows(owner, day, names)
 }
 
-fn Pool.rename(edit self, host: Host, i: Int, name: Name) {
+fn Pool.rename(edit self, host: Int, i: Int, name: Name) {
   row = copy @rows[i]
   is_repeat = @on(row.day).any(it => it.host == host and it.name == name and it.id != row.id)
     or @is_waiting(host, row.day, name)

@@ -3,14 +3,15 @@
 import error
 import json { Json }
 import smtp
+import time { Date }
 import server/backend { Tx }
 import server/jobs
 import server/mail
 import server/members { Members }
 import ../share/wording
-import ./access
+import ./access { NamedPass }
 import ./mail_settings { Mailer }
-import ./state { database, Name, State, Wait }
+import ./state { database, State }
 
 data Notice { wait_id: Text, account_id: Text }
 Notice is Json { is_saved = true }
@@ -47,30 +48,33 @@ pub fn send_all() {
   )
 }
 
-// If this fails, it's called again later, until the guests' day has passed.
+// If this fails, it's called again later, until the guests' day has passed. Each try tells of the
+// party as it is then.
 fn send(mailer: Mailer, site_url: Href, job: jobs.Job<Notice>) {
   Notice { wait_id, account_id } = job.value
   db = database.state()
   to = address_of(database.members(), account_id) else return
-  (wait, names) = access.party_to_mail(db, account_id, wait_id) else return
-  :booked(cost) = wait.status else panic("mail is only queued for a party that's booked")
-  if db.season is some(season) and wait.date < season.today(Clock.now()) { return }
+  party = access.guests_to_mail(db, account_id, wait_id)
+  date = party.first()?.pass.date else return
+  if db.season is some(season) and date < season.today(Clock.now()) { return }
 
   address = smtp.Address.parse_international(to) else fail jobs.give_up(error.other("bad address"))
   message = smtp.Mail {
     sender: smtp.Mailbox { name: "", address: mailer.sender },
     to: [smtp.Mailbox { name: "", address }],
-    subject: "Your guests are booked for {wording.day(wait.date)}",
-    text: text_of(wait, names, cost, site_url),
+    subject: "Your guests are booked for {wording.day(date)}",
+    text: text_of(date, party, site_url),
   }
 
+  // The id stays even if the text has changed, since a mail that has gone isn't corrected.
   jobs.require_sent(mail.try_send_smtp(mailer.relay, job.idempotency_key, message))
 }
 
-fn text_of(wait: Wait, names: [Name], cost: Int, site_url: Href) -> Text {
+fn text_of(date: Date, party: [NamedPass], site_url: Href) -> Text {
+  (names, cost) = (party.map(guest => guest.name), party.sum(guest => Int(guest.pass.points)))
   link: Href = "{site_url}/guests"
   """
-    Your party got in from the waiting list for {wording.day(wait.date)}, for {wording.points(cost)}:
+    Your party got in from the waiting list for {wording.day(date)}, for {wording.points(cost)}:
 
     {names.join("\n")}
 
