@@ -97,6 +97,40 @@ test "a guest isn't booked twice because a phone curls the apostrophe" {
   })
 }
 
+const same_names: List<(Name, Name)> = [
+  ("Mary Ann", "MaryAnn"),
+  ("J. R. Smith", "J.R. Smith"),
+  ("王 伟", "王伟"),
+  ("O'Neil", "O´Neil"),
+  ("O'Neil", "O`Neil"),
+  ("O'Neil", "O＇Neil"),
+  ("Işık", "IŞIK"),
+  ("İpek", "ipek"),
+]
+
+const different_names: List<(Name, Name)> = [
+  ("José", "Jose"),
+  ("Mary Ann", "Mary Anne"),
+  ("Mary-Ann", "Mary Ann"),
+  ("O'Neil", "ONeil"),
+  ("Ian", "Lan"),
+]
+
+test "spaces, an apostrophe's shape and an I's dot don't make another guest, but other marks do" {
+  (first, second) = each(same_names + different_names)
+  play(() => {
+    (_, ann, al) = (open_pool(), resident("ann", "Rivera"), resident("al", "Rivera"))
+    _ = ann.send(Server.booking.book(march(9), [copy first], 1))
+    again = Server.booking.book(march(9), [copy second], 1)
+    if same_names.has((first, second)) {
+      expect refusal(al, again) == "{second} would be on your list twice for Tuesday, March 9."
+      expect points_left(al) == 29
+    } else {
+      expect al.send(again) == 1 and points_left(al) == 28
+    }
+  })
+}
+
 test "a party with a name that can't be read is refused whole, and any script is welcome" {
   play(() => {
     _ = open_pool()

@@ -40,6 +40,15 @@ test "a manager pastes in several households, and a repeated name adds none"
   })
 }
 
+test "households are listed word by word, whatever their capitals" with scenarios {
+  play(() => {
+    manager = signed_in("admin")
+    manager.send(Server.households.add("Vance\nDean\nvan Dyke\nDe Luca", 30))
+    expect manager.send(Server.households.list()).map(it => it.details.name)
+      == ["De Luca", "Dean", "van Dyke", "Vance"]
+  })
+}
+
 test "a manager forgives a guest who didn't come, and changes an allowance"
     with scenarios, test_tabs {
   play(() => {

@@ -11,11 +11,11 @@ import ./booking { party, refusal }
 import ./guests { Chosen, Visit, renaming }
 import ./households { Details, find_id, resident }
 import ./main { play }
-import ./moving { Moved }
+import ./moving { Moved, moving_to }
 import ./people { invited }
 import ./seasons { change_terms, march, march_terms, open_pool }
 import ./state { Name }
-import ./waiting
+import ./waiting { joining }
 import ./waiting_mail { news, news_to }
 
 with scenarios
@@ -646,6 +646,24 @@ test "no route takes a name twice, however it's typed" (first: Spelling, second:
       Edit.of(Details { name: "Rivera", allowance: 30 }, Details { name: again, allowance: 30 })
     expect refusal(manager, Server.households.add(again, 30)).contains("both be called")
     expect refusal(manager, Server.households.change(id, edited)).contains("both be called")
+  })
+}
+
+test "a name that differs only in spacing is refused by every route that takes one" {
+  play(() => {
+    (manager, ann, bo) = (open_pool(), resident("ann", "Rivera"), resident("bo", "Chen"))
+    _ = ann.send(Server.booking.book(march(9), ["Mary Ann", "Theo"], 2))
+    _ = ann.send(party(10, "MaryAnn"))
+    twice = "MaryAnn would be on your list twice for Tuesday, March 9."
+    expect refusal(ann, renaming(ann, "Theo", "MaryAnn")) == twice
+    expect refusal(ann, moving_to(ann, "MaryAnn", 9)) == twice
+    expect ann.send(Server.moving.repeats(march(10))).map(it => it.dates) == [[march(9)]]
+    _ = bo.send(party(9, "A B C D E F"))
+    expect refusal(ann, joining("MaryAnn", 5, day: 9)) == twice
+
+    manager.send(Server.households.add("De Luca", 30))
+    expect refusal(manager, Server.households.add("DeLuca", 30))
+      == "Two households can't both be called DeLuca."
   })
 }
 
