@@ -613,18 +613,19 @@ test "a household is told of a closing until it books that day again" (host: Hos
 // ## Names that read the same
 
 // The ways in which a keyboard or a contact list may give one name.
-const gaps: [Str] = [" ", "  ", "\t", "\u{a0}", "\u{3000}", " \u{200b} "]
-const apostrophes: [Str] = ["'", "’", "‘", "ʼ"]
+const gaps: [Str] = ["", " ", "  ", "\t", "\u{a0}", "\u{3000}", " \u{200b} "]
+const apostrophes: [Str] = ["'", "’", "‘", "ʼ", "´", "`", "＇"]
 const edges: [Str] = ["", " ", "\u{200e}", "\u{202c} ", "\u{feff}"]
+const neils: [Str] = ["Neil", "NEIL", "NEİL", "Neıl", "Ne il"]
 const zoes: [Str] = ["Zoë", "ZOË", "Zoe\u{308}", "Zo\u{ad}ë"]
 
-data Spelling { start: u8, zoe: u8, gap: u8, apostrophe: u8, end: u8 }
+data Spelling { start: u8, zoe: u8, gap: u8, apostrophe: u8, neil: u8, end: u8 }
 
 fn pick(choices: [Str], number: u8) -> Text { choices[number % choices.size] }
 
 fn Spelling.name(self) -> Name {
   first = "{pick(edges, @start)}{pick(zoes, @zoe)}"
-  last = "O{pick(apostrophes, @apostrophe)}Neil{pick(edges, @end)}"
+  last = "O{pick(apostrophes, @apostrophe)}{pick(neils, @neil)}{pick(edges, @end)}"
   "{first}{pick(gaps, @gap)}{last}"
 }
 

@@ -1,4 +1,4 @@
-// The rules and the claims about new names all rest on is_readable.
+// The rules and the claims about new names all rest on is_readable and name_key.
 
 const letters_and_digits: [Str] = ["a", "É", "李", "ع", "क", "한", "𠮷", "7", "٣"]
 
@@ -37,4 +37,70 @@ test "a name has no control character, wherever it stands" (picks: List<u8>) {
       expect not is_readable(name)
     }
   }
+}
+
+// ## Names that count as the same
+
+// Each row has the ways to type one letter or sign, and no two rows count as the same.
+const signs: List<List<Text>> = [
+  ["'", "’", "‘", "ʼ", "´", "`", "＇"],
+  ["i", "I", "İ", "ı", "I\u{307}", "i\u{307}"],
+  ["í", "Í", "i\u{301}", "ı\u{301}", "İ\u{301}"],
+  ["ị", "Ị", "İ\u{323}", "I\u{323}\u{307}"],
+  ["ï", "Ï"],
+  ["l", "L"],
+  ["e", "E"],
+  ["é", "É", "e\u{301}", "E\u{200d}\u{301}"],
+  ["ė", "Ė", "e\u{307}"],
+  ["s", "S"],
+  ["ş", "Ş", "s\u{327}"],
+  ["σ", "ς", "Σ"],
+  ["王"],
+  ["1"],
+  ["-"],
+  ["."],
+  ["\""],
+]
+
+const blanks: [Str] = [
+  "",
+  " ",
+  "  ",
+  "\t",
+  "\u{a0}",
+  "\u{2009}",
+  "\u{202f}",
+  "\u{3000}",
+  "\u{ad}",
+  "\u{200b}",
+  "\u{feff}",
+]
+
+// One sign of a name, in one of its forms, and the blank after it.
+data Stroke { sign: u8, form: u8, blank: u8 }
+
+fn typed(strokes: [Stroke]) -> Text {
+  strokes
+    .map(stroke => {
+      forms = signs[stroke.sign % signs.size]
+      "{forms[stroke.form % forms.size]}{blanks[stroke.blank % blanks.size]}"
+    })
+    .join("")
+}
+
+test "a name is the same however its signs are typed and spaced" (strokes: List<Stroke>) {
+  plain = strokes.map(stroke => Stroke { ..stroke, form: 0, blank: 0 })
+  expect name_key(typed(strokes)) == name_key(typed(plain))
+}
+
+test "a name with another sign, or one more, is a different name" (
+  before: List<Stroke>,
+  one: Stroke,
+  other: Stroke,
+  after: List<Stroke>,
+) {
+  key = name_key(typed(before + [one] + after))
+  expect key != name_key(typed(before + after))
+  expect (key == name_key(typed(before + [other] + after)))
+    == (one.sign % signs.size == other.sign % signs.size)
 }
