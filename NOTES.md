@@ -66,7 +66,7 @@
 - A guest's or a household's new name needs one visible letter or decimal digit, of any script. It may hold no line break, including U+2028 and U+2029, and no other control character but a tab. Otherwise the whole request is refused, with the reason.
 - A name that's already saved needn't meet that rule until it's changed, and stops nothing else from being done for that guest or household. A guest who is moved keeps it.
 - A household can't have the same name twice on one day, so two parents can't both book Grandma. That includes its waiting guests.
-- Two names are the same if they differ only in capitals, spacing, invisible characters or the shape of an apostrophe. Accents count.
+- Two guests' or households' names are the same if they differ only in spaces, capitals or invisible characters. ' ’ ‘ ʼ ´ \` and ＇ are one apostrophe, and I, i, İ and ı are one letter. Other accents and punctuation count.
 - A household can rename a guest, or swap them for another, at the same price until they arrive or their day ends. The server also lets a manager rename one who never came, though the page has no button for it.
 - A household can cancel a guest who hasn't arrived, at no cost, until their day ends at the pool.
 - A move is refused for a day on which the household has one of those names, booked or waiting. The calendar gives no price for such a day. A party that doesn't fit isn't put on the waiting list.

@@ -55,7 +55,7 @@ pub fn household_of(db: State, key: HouseholdKey) -> Household {
 }
 
 pub fn all_households(db: State, _manager: Staff) -> List<(Text, Household)> {
-  db.households.all_by(it => it.name).to_list()
+  db.households.all_by(it => it.order).to_list()
 }
 
 pub fn household(db: State, _manager: Staff, id: Str) -> Household {

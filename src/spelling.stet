@@ -2,9 +2,26 @@
 import calls
 import unicode
 
-// Names have the same key if they differ only in case, spacing, invisible characters or the shape
-// of an apostrophe, all of which depend on the device that they were typed on.
+// Two names are the same if they have the same key. It leaves out case, spaces, invisible
+// characters, the shape of an apostrophe and the dot of an I, which depend on who types the name.
 pub fn name_key(name: Str) -> Text {
+  var key = "", is_on_i = false
+  for char in unicode.nfd(plain_form(name).replace(" ", "")).chars {
+    if unicode.mark_category(char) is none { is_on_i = char is 'i' | 'ı' }
+    match char {
+      '\u{307}' if is_on_i => {}  // İ is an I and this dot.
+      'ı' => key.push('i')
+      '´' | '`' | '＇' => key.push('\'')
+      else => key.push_char(char)
+    }
+  }
+
+  key
+}
+
+// A name as it reads: in lower case, with single spaces, no invisible characters and no curled
+// apostrophes. Lists are sorted by this.
+pub fn plain_form(name: Str) -> Text {
   var visible = ""
   for char in name.chars {
     if unicode.is_default_ignorable(char) { continue }

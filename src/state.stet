@@ -18,7 +18,7 @@ import server/store
 import ../share/pricing { GuestCount, Headcount, Price, Pricing, guest_by_guest }
 import ../share/terms { Terms }
 import ./roles { Role }
-import ./spelling { is_readable, name_key }
+import ./spelling { is_readable, name_key, plain_form }
 import ./waiting_mail
 
 // A form shows the message that follows each `where`.
@@ -52,12 +52,13 @@ pub fn Season.is_over(self, now: Moment) -> Bool { @terms.closes < @today(now) }
 
 pub data Household { name: Name, allowance: Points }
 
-pub data HouseholdIndexes { name: store.Index<Text> }
+pub data HouseholdIndexes { name: store.Index<Text>, order: store.Index<Text> }
 
 pub HouseholdIndexes is store.Indexes<Text, Household> {
   fn add_keys(edit self, _id: Text, household: Household) {
     // A rule keeps new names apart. Earlier releases could save two that have the same key.
     @name.add(name_key(household.name))
+    @order.add(plain_form(household.name))
   }
 }
 
