@@ -145,9 +145,10 @@ const older_log: [u8] = embed "../test/older_data/state.0"
 const older_spare_log: [u8] = embed "../test/older_data/state.1"
 const older_repeats: [u8] = embed "../test/older_data/state.repeats"
 
-fn play_on_older_data(scene: fn()) {
+// Each older data folder has its own log, and the same two other files.
+pub fn play_on_older_data(log: [u8] = older_log, scene: fn()) {
   files: [(Str, [u8])] = [
-    ("data/state.0", older_log),
+    ("data/state.0", log),
     ("data/state.1", older_spare_log),
     ("data/state.repeats", older_repeats),
   ]
