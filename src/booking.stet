@@ -73,13 +73,14 @@ pub spec fn are_good_names(
 ) -> Bool {
   names.size > 0
     and names.all(name => is_readable(name))
-    and are_new(db, household_id, season, date, names)
+    and names.all_distinct(name => name_key(name))
+    and arent_booked(db, household_id, season, date, names)
     and arent_waiting(db, household_id, now, date, names)
 }
 
-// No name comes twice in the party, or is already on the household's list for that day.
-pub spec fn are_new(db: State, household_id: Text, season: Int, date: Date, names: [Name]) -> Bool {
-  names.all_distinct(name => name_key(name)) and every id: Text {
+// No name is already on the household's list for that day.
+pub spec fn arent_booked(db: State, household_id: Text, season: Int, date: Date, names: [Name]) -> Bool {
+  every id: Text {
     if db.passes.row(id) is some(pass)
         and pass.household_id == household_id
         and pass.season == season

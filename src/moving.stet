@@ -265,7 +265,8 @@ spec fn may_go(db: State, user: User, now: Moment, chosen: Chosen) -> Bool {
     and name == chosen.name
 }
 
-// They're all from one other day, and none of their names would come twice on the new one.
+// They're different guests from one other day, and the household has none of their names on the new
+// one.
 spec fn may_all_go(db: State, user: User, now: Moment, party: [Chosen], date: Date) -> Bool {
   (some(payer), some(season)) = (db.memberships.row(user.id), db.season) else return false
   first = party.first() else return false
@@ -273,7 +274,8 @@ spec fn may_all_go(db: State, user: User, now: Moment, party: [Chosen], date: Da
   names = party.map(it => db.guest_name(it.id) else "?")
   old_date != date
     and every it in party { db.passes.row(it.id)?.date == old_date }
-    and booking.are_new(db, payer, season.number, date, names)
+    and party.all_distinct(it => it.id)
+    and booking.arent_booked(db, payer, season.number, date, names)
     and booking.arent_waiting(db, payer, now, date, names)
 }
 

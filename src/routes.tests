@@ -7,8 +7,9 @@ import server/scenarios { TestClient, checkpoint, set_peer, wait }
 import ../share/pricing { Pricing }
 import ../share/terms { Terms }
 import ../share/wording
+import ./account { signed_in }
 import ./booking { party, refusal }
-import ./guests { Chosen, Visit, renaming }
+import ./guests { Chosen, Visit, play_on_older_data, renaming }
 import ./households { Details, find_id, resident }
 import ./main { play }
 import ./moving { Moved, moving_to }
@@ -87,8 +88,15 @@ fn Pool.set_aside(self, host: Int) -> Int {
   @line.filter(it => it.host == host).sum(it => it.ceiling)
 }
 
-fn Pool.is_waiting(self, host: Int, day: Int, name: Name) -> Bool {
-  @line.any(it => it.host == host and it.day == day and it.names.has(name))
+// The household's names on this day, booked or waiting.
+fn Pool.names_on(self, host: Int, day: Int) -> List<Name> {
+  @on(day).filter(row => row.host == host).map(row => row.name)
+    + @line.filter(it => it.host == host and it.day == day).flat_map(it => it.names)
+}
+
+// The model's names are all in ASCII, and have single spaces.
+fn is_same(one: Str, other: Str) -> Bool {
+  one.replace(" ", "").equals_no_case_ascii(other.replace(" ", ""))
 }
 
 // It's none if the party doesn't fit.
@@ -121,8 +129,7 @@ fn Pool.book(edit self, host: Int, day: Int, names: List<Name>, is_price_stale: 
 }
 
 fn Pool.is_repeat(self, host: Int, day: Int, names: [Name]) -> Bool {
-  @on(day).any(row => row.host == host and names.has(row.name))
-    or names.any(name => @is_waiting(host, day, name))
+  @names_on(host, day).any(listed => names.any(name => is_same(name, listed)))
 }
 
 // Only the ids come from the server.
@@ -227,8 +234,13 @@ fn Pool.move(edit self, host: Int?, picked: [Int], day: Int, is_price_stale: Boo
 
 fn Pool.rename(edit self, host: Int, i: Int, name: Name) {
   row = copy @rows[i]
-  is_repeat = @on(row.day).any(it => it.host == host and it.name == name and it.id != row.id)
-    or @is_waiting(host, row.day, name)
+  is_repeat = if is_same(name, row.name) {
+    not name.equals_no_case_ascii(row.name)
+      and @names_on(host, row.day).any(listed => listed.equals_no_case_ascii(name))
+  } else {
+    @is_repeat(host, row.day, [name])
+  }
+
   is_allowed = row.host == host and row.visit is :expected and not is_repeat
   saved = attempt(@hosts[host], Server.guests.rename(row.id, Edit.of(row.name, name)))
   expect (saved is not none) == is_allowed
@@ -570,6 +582,69 @@ test "a mail tells of the guests who have their places when it's sent, whatever 
     wait(30m)
     for host in 0..4 {
       expect news_to("host{host}", since).sorted() == pool.mail_for(host).sorted()
+    }
+  })
+}
+
+// ## Names that an earlier release told apart
+
+// Two of four households have filled March 1, with "Al" and "A l", "Bea" and "B ea", and "Cal",
+// "C al", "Ca l" and "Dee". "Flo" and "F lo" wait for that day, and so does "D ee". On March 2 are
+// "B EA", and "Eve" and "E ve".
+const busy_twins: [u8] = embed "../test/older_data/busy_twins.0"
+
+fn saved_pool() -> Pool {
+  hosts = List.filled_by(4, i => signed_in("host{i}"))
+  var pool = Pool { manager: signed_in("admin"), attendant: signed_in("gus"), hosts, allowance: 45 }
+  for host, member in hosts {
+    ours = member.send(Server.guests.ours())
+    for it in ours.guests {
+      pool.rows.push(Row { id: it.id, host, day: it.date.day, name: it.name, points: it.points })
+    }
+
+    for it in ours.waiting {
+      pool.line.push(Waiter {
+        id: it.id,
+        host,
+        day: it.date.day,
+        names: it.names,
+        ceiling: it.ceiling,
+      })
+    }
+  }
+
+  pool.rows.sort_by(row => row.id)
+  expect pool.rows.size == 11 and pool.line.size == 2
+  pool
+}
+
+type Respelling = as_it_is | in_capitals | closed_up | spread_out
+type TwinStep = move_together(u8, PartySize, NewDay) | respell(u8, Respelling) | busy(BusyStep)
+type TwinSteps = List<TwinStep> where it.size <= 12
+
+fn Pool.respell(edit self, i: Int, how: Respelling) {
+  Row { host, name, .. } = copy @rows[i]
+  letters = name.replace(" ", "")
+  @rename(host, i, match how {
+    :as_it_is => name
+    :in_capitals => name.upper_ascii()
+    :closed_up => letters
+    :spread_out => "{letters[..1]} {letters[1..]}"
+  })
+}
+
+test "it agrees on saved guests and parties whose names now count as the same" (steps: TwinSteps) {
+  set_time_limit(5m)
+  play_on_older_data(log: busy_twins, () => {
+    var pool = saved_pool()
+    for step in steps {
+      match step {
+        :move_together(pick, count, day) => pool.shift(pick, count, day)
+        :respell(pick, how) => pool.respell(pick % pool.rows.size, how)
+        :busy(other) => pool.take_busy_step(other)
+      }
+
+      pool.expect_same_lists()
     }
   })
 }
