@@ -1,7 +1,7 @@
 # Notes
 
 ## Open questions
-- **Should a manager be able to move the guests of a household that they aren't in?** They can't, and are told why. The ticket lets anyone who can cancel guests move them, but a move books and pays, and the rule that only a household's own members spend its points has to hold. A manager can still cancel those guests, or put themselves in the household and then move them.
+None.
 
 ## Rules that must always hold
 
@@ -37,9 +37,13 @@
 
 ### Moves
 - A move cancels some of one day's guests and books the same names on another day, whole or not at all. After a refusal, every guest still has their place, at the price that was paid.
+- Only a household's own members move its guests. A manager who isn't one is told why, and may put themselves in it.
 - A move returns exactly what those guests cost, once, and never charges more than the screen showed.
 - The new day's places go to the guests in the order that they were booked, at its present prices. The points that come back count toward that, and those that are set aside don't.
 - Nobody is moved, even by a manager, once their day has passed, or they have arrived, or have been canceled or renamed since they were shown.
+
+### Names
+- No saved guest, waiting party or household is lost or stuck because names are compared differently than when it was saved.
 
 ### Waiting lists
 - A party only joins the list of an open day that it doesn't fit, and is no larger than the daily limit. A household has at most one party waiting for a day.
@@ -67,6 +71,8 @@
 - A name that's already saved needn't meet that rule until it's changed, and stops nothing else from being done for that guest or household. A guest who is moved keeps it.
 - A household can't have the same name twice on one day, so two parents can't both book Grandma. That includes its waiting guests.
 - Two guests' or households' names are the same if they differ only in spaces, capitals or invisible characters. ' ’ ‘ ʼ ´ \` and ＇ are one apostrophe, and I, i, İ and ı are one letter. Other accents and punctuation count.
+- Saved guests, waiting parties and households whose names have come to count as the same keep those names. Such guests can move together from their day, and such a party gets in whole. One of those names can be respelled, but not so that it newly has the other's very words, as "Mary Ann" would by becoming "maryann" beside "MaryAnn".
+- The gate's search and the booking sheet's suggestions match part of a name, and ignore accents. They don't decide whether two names are the same.
 - A household can rename a guest, or swap them for another, at the same price until they arrive or their day ends. The server also lets a manager rename one who never came, though the page has no button for it.
 - A household can cancel a guest who hasn't arrived, at no cost, until their day ends at the pool.
 - A move is refused for a day on which the household has one of those names, booked or waiting. The calendar gives no price for such a day. A party that doesn't fit isn't put on the waiting list.

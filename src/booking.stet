@@ -45,7 +45,11 @@ pub fn check_names(
 
   if names.is_empty() { fail calls.invalid("Name at least one guest.") }
   for i, name in names { check_readable(name, "Guest {i + 1}'s name") }
-  check_names_are_new(access.guests_of(db, household), date, names)
+  check_none_is_booked(access.guests_of(db, household), date, names)
+  if first_repeat(names.map(name => name_key(name))) is some(i) {
+    fail listed_twice(names[i], date)
+  }
+
   check_none_is_waiting(access.waiting_guests(db, household, date, now), date, names)
 }
 
@@ -79,7 +83,13 @@ pub spec fn are_good_names(
 }
 
 // No name is already on the household's list for that day.
-pub spec fn arent_booked(db: State, household_id: Text, season: Int, date: Date, names: [Name]) -> Bool {
+pub spec fn arent_booked(
+  db: State,
+  household_id: Text,
+  season: Int,
+  date: Date,
+  names: [Name],
+) -> Bool {
   every id: Text {
     if db.passes.row(id) is some(pass)
         and pass.household_id == household_id
@@ -109,34 +119,41 @@ spec fn is_absent(name: Name, names: [Name]) -> Bool {
   every other in names { name_key(other) != name_key(name) }
 }
 
-// Two people in a household may not know that the other has booked the same guest.
-pub fn check_names_are_new(others: [access.NamedPass], date: Date, names: [Name]) {
-  claim succeeds
-    == (names.all_distinct(name => name_key(name)) and every other in others {
-      if other.pass.date == date and other.pass.status.counts() { is_absent(other.name, names) }
-    })
+// The position of the first key that has come before.
+pub fn first_repeat(keys: [Text]) -> Int? {
+  claim (result is none) == keys.all_distinct(it => it)
+  claim if result is some(i) { 0 <= i < keys.size }
 
-  booked = others.filter(guest => guest.pass.date == date and guest.pass.status.counts())
-  var taken = Set.of(booked.map(guest => name_key(guest.name)))
-  spec listed = taken
-  prove every other in others {
-    if other.pass.date == date and other.pass.status.counts() { listed.has(name_key(other.name)) }
+  var earlier = Set<Text>()
+  for done, key in keys {
+    invariant every it: Text { earlier.has(it) == keys[..done].has(it) }
+    invariant keys[..done].all_distinct(it => it)
+
+    if earlier.has(key) { return done }
+    earlier.add(key)
   }
 
-  for done, name in names {
-    invariant every it: Text {
-      taken.has(it) == (listed.has(it) or any earlier in names[..done] { name_key(earlier) == it })
-    }
+  none
+}
 
-    invariant every earlier in names[..done] { not listed.has(name_key(earlier)) }
-    invariant names[..done].all_distinct(it => name_key(it))
+pub fn listed_twice(name: Str, date: Date) -> CallError {
+  calls.invalid("{name} would be on your list twice for {wording.day(date)}.")
+}
 
-    key = name_key(name)
-    if taken.has(key) {
-      fail calls.invalid("{name} would be on your list twice for {wording.day(date)}.")
-    }
+// Two people in a household may not know that the other has booked the same guest.
+pub fn check_none_is_booked(others: [access.NamedPass], date: Date, names: [Name]) {
+  claim succeeds == every other in others {
+    if other.pass.date == date and other.pass.status.counts() { is_absent(other.name, names) }
+  }
 
-    taken.add(key)
+  booked = others.filter(guest => guest.pass.date == date and guest.pass.status.counts())
+  taken = Set.of(booked.map(guest => name_key(guest.name)))
+  prove every other in others {
+    if other.pass.date == date and other.pass.status.counts() { taken.has(name_key(other.name)) }
+  }
+
+  if names.first_where(name => taken.has(name_key(name))) is some(name) {
+    fail listed_twice(name, date)
   }
 }
 

@@ -9,7 +9,7 @@ import ./account
 import ./booking
 import ./closures { Closing }
 import ./roles { Role }
-import ./spelling { check_readable, is_readable }
+import ./spelling { check_readable, is_readable, takes_name }
 import ./state { database, Name, Pass, State }
 import ./waiting { EndedWait, WaitingParty }
 
@@ -160,10 +160,14 @@ export mutation rename(
   name = edited.over(guest.name)
   if name != guest.name { check_readable(name, "A guest's name") }
   key = access.household_key(db, user, guest.pass.household_id)
-  others = access.guests_of(db, key).filter(other => other.id != id)
-  booking.check_names_are_new(others, guest.pass.date, [name])
-  in_line = access.waiting_guests(db, key, guest.pass.date, tx.now)
-  booking.check_none_is_waiting(in_line, guest.pass.date, [name])
+  date = guest.pass.date
+  booked = access.guests_of(db, key)
+    .filter(it => it.pass.date == date and it.pass.status.counts())
+    .filter(it => takes_name(guest.name, name, it.name))
+  booking.check_none_is_booked(booked, date, [name])
+  in_line =
+    access.waiting_guests(db, key, date, tx.now).filter(it => takes_name(guest.name, name, it))
+  booking.check_none_is_waiting(in_line, date, [name])
   db.guest_names.put(id, Private(key.id, state.Guest { name }))
   name
 }

@@ -6,7 +6,7 @@ import server/backend { Now, Staff, Tx }
 import ../share/wording
 import ./access
 import ./account
-import ./spelling { check_readable, name_key }
+import ./spelling { check_readable, name_key, takes_name }
 import ./state { Points, Household, Name, State }
 
 pub data Details { name: Name, allowance: Points }
@@ -107,9 +107,14 @@ export mutation remove(manager: Staff, edit db: State, edit tx: Tx, id: Text, se
 }
 
 fn check_name_is_free(db: State, id: Str, household: Household) {
-  key = name_key(household.name)
-  if db.households.get(id) is some(saved) and name_key(saved.name) == key { return }
-  if db.households.count_by(it => it.name, key) > 0 {
+  namesakes = db.households.all_with_key(it => it.name, name_key(household.name)).values()
+  is_taken = if db.households.get(id) is some(was) {
+    namesakes.any(other => takes_name(was.name, household.name, other.name))
+  } else {
+    not namesakes.is_empty()
+  }
+
+  if is_taken {
     fail calls.invalid("Two households can't both be called {household.name}.")
   }
 }

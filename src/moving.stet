@@ -214,10 +214,14 @@ fn check_guests(
     fail calls.invalid("They're already booked for {wording.day(date)}.")
   }
 
-  // The names aren't new, so they needn't be readable.
+  if booking.first_repeat(party.map(guest => guest.id)) is some(i) {
+    fail booking.listed_twice(party[i].name, date)
+  }
+
+  // The names aren't new, so they needn't be readable, or differ from one another.
   (key, names) = (access.own_household(db, user), party.map(guest => guest.name))
   prove names == seen.value.map(it => db.guest_name(it.id) else "?")
-  booking.check_names_are_new(access.guests_of(db, key), date, names)
+  booking.check_none_is_booked(access.guests_of(db, key), date, names)
   booking.check_none_is_waiting(access.waiting_guests(db, key, date, now), date, names)
   party
 }

@@ -31,6 +31,17 @@ pub fn plain_form(name: Str) -> Text {
   unicode.name_key(unicode.words(visible).join(" "))
 }
 
+// Whether whoever is called `was` would take `other`'s name by changing to `name`. Earlier releases
+// saved names that have the same key. Those can be kept or respelled, but not made to read alike.
+pub fn takes_name(was: Str, name: Str, other: Str) -> Bool {
+  key = name_key(name)
+  if key != name_key(other) { return false }
+  if key != name_key(was) { return true }
+
+  form = plain_form(name)
+  form != plain_form(was) and form == plain_form(other)
+}
+
 // This isn't part of the type Name, since earlier releases saved names that it would refuse.
 pub fn is_readable(name: Str) -> Bool { has_letter_or_digit(name) and not has_control(name) }
 
