@@ -1,8 +1,9 @@
 #!/usr/bin/env node
 // Runs the largest input through the built server: a year's season, 2,000 households, and a party of
-// 1,000 guests with the longest names. The party is booked and canceled ten times, and then its day
-// is closed. It's moved ten times. It comes today, and each guest's tick is taken back. Last, every
-// household waits for one day, and one cancellation lets in 1,000 parties, and then the largest party.
+// 1,000 guests with the longest names. The party is booked and canceled ten times, one guest is
+// renamed, and its day is closed. It's moved ten times. It comes today, and each guest's tick is taken
+// back. Last, every household waits for one day, and one cancellation lets in 1,000 parties, and then
+// the largest party.
 import assert from "node:assert/strict";
 import { spawn } from "node:child_process";
 import { setTimeout as sleep } from "node:timers/promises";
@@ -67,8 +68,14 @@ async function fillAndEmptyDay(date) {
   }
 
   await call("booking/book", { date, names, points_shown: cost });
+  const [{ id, name }] = (await call("gate/roster", { asked: date })).entries;
+  const now = "İ".repeat(100);
+  assert.equal(await call("guests/rename", { id, edited: { was: name, now } }), now);
+
   await call("closures/close", { date, seen_count: 1000, reason: "Storm" });
-  assert.equal((await call("guests/ours")).points_left, 100_000);
+  const { points_left, closings } = await call("guests/ours");
+  assert.equal(points_left, 100_000);
+  assert.deepEqual(closings, [{ date, reason: "Storm" }]);
   assert.equal((await call("calendar/season")).days.length, 366);
 }
 
