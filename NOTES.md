@@ -71,7 +71,7 @@ None.
 - A name that's already saved needn't meet that rule until it's changed, and stops nothing else from being done for that guest or household. A guest who is moved keeps it.
 - A household can't have the same name twice on one day, so two parents can't both book Grandma. That includes its waiting guests.
 - Two guests' or households' names are the same if they differ only in spaces, capitals or invisible characters. ' ’ ‘ ʼ ´ \` and ＇ are one apostrophe, and I, i, İ and ı are one letter. Other accents and punctuation count.
-- Saved guests, waiting parties and households whose names have come to count as the same keep those names. Such guests can move together from their day, and such a party gets in whole. One of those names can be respelled, but not so that it newly has the other's very words, as "Mary Ann" would by becoming "maryann" beside "MaryAnn".
+- Saved guests, waiting parties and households whose names have come to count as the same keep those names. Such guests can move together from their day, and such a party gets in whole. One of those names can be kept or respelled, but not made to read like the other. Beside "MaryAnn", "Mary Ann" can become "Mary ann", but not "maryann".
 - The gate's search and the booking sheet's suggestions match part of a name, and ignore accents. They don't decide whether two names are the same.
 - A household can rename a guest, or swap them for another, at the same price until they arrive or their day ends. The server also lets a manager rename one who never came, though the page has no button for it.
 - A household can cancel a guest who hasn't arrived, at no cost, until their day ends at the pool.
