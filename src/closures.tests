@@ -8,8 +8,10 @@ import ./gate { ticking }
 import ./guests { Chosen, canceling }
 import ./households { resident }
 import ./main { play }
+import ./moving { moving_to }
 import ./people { invited }
 import ./seasons { change_terms, march, march_terms, open_pool }
+import ./waiting { full_saturday, joining, points }
 
 with scenarios
 
@@ -189,6 +191,42 @@ test "a notice from the last season goes when its day is booked in this one" wit
     expect notices(ann) == told
     _ = al.send(party(6, "Noor"))
     expect notices(ann).is_empty() and points_left(ann) == 29
+  })
+}
+
+test "a notice goes when a guest is moved to its day, and stays gone if they cancel"
+    with test_tabs {
+  play(() => {
+    (manager, ann) = (open_pool(last_day: 31), resident("ann", "Rivera"))
+    _ = ann.send(party(6, "Maya"))
+    _ = ann.send(party(9, "Theo"))
+    manager.send(Server.closures.close(march(6), Seen.of(1), "Rain"))
+    manager.send(Server.closures.reopen(march(6), Seen.of("Rain")))
+    expect notices(ann) == [notice("Saturday, March 6", "Rain")]
+    _ = ann.send(moving_to(ann, "Theo", 6))
+    expect notices(ann).is_empty()
+    _ = ann.send(canceling(ann, "Theo"))
+    expect notices(ann).is_empty() and points_left(ann) == 30
+  })
+}
+
+test "a party that only waited is told so in the next season, until its day ends" with test_tabs {
+  play(() => {
+    (manager, ann, _) = full_saturday()
+    _ = ann.send(joining("Maya Theo", 10))
+    wait(48h)
+    manager.send(Server.closures.close(march(6), Seen.of(8), "Pump broke"))
+    change_terms(manager, march_terms(last_day: 2))
+    manager.send(Server.seasons.start(Terms { ..march_terms(31), opens: march(20) }))
+    told: List<Text> = [
+      "Your party of 2 didn't get in on Saturday, March 6, since the day was closed (Pump broke). Its points are no longer set aside.",
+    ]
+
+    expect notices(ann) == told
+    wait(3 * 24h + 20h)
+    expect notices(ann) == told
+    wait(1h)
+    expect notices(ann).is_empty() and points(ann) == (30, 0)
   })
 }
 

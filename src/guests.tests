@@ -137,6 +137,30 @@ test "an old screen can't cancel a guest who has been swapped for another" {
   })
 }
 
+test "a guest can take the name of one who was canceled, but not of one who has arrived" {
+  play(() => {
+    (manager, ann) = (open_pool(last_day: 31), resident("ann", "Rivera"))
+    _ = ann.send(party(1, "Maya Theo Noor"))
+    manager.send(gate.ticking(ann, "Maya"))
+    _ = ann.send(canceling(ann, "Noor"))
+    expect refusal(ann, renaming(ann, "Theo", "maya"))
+      == "maya would be on your list twice for Monday, March 1."
+    expect ann.send(renaming(ann, "Theo", "Noor")) == "Noor" and points_left(ann) == 28
+  })
+}
+
+test "a manager cancels two households' guests together, and each gets its own points back" {
+  play(() => {
+    (manager, ann, bo) =
+      (open_pool(last_day: 31), resident("ann", "Rivera"), resident("bo", "Chen"))
+    _ = bo.send(party(6, "A B C D E"))
+    _ = ann.send(party(6, "Maya Theo Noor"))
+    both = [find_guest(bo, "A"), find_guest(ann, "Noor")]
+    expect manager.send(Server.guests.cancel(Seen.of(both))) == 6
+    expect points_left(bo) == 24 and points_left(ann) == 23
+  })
+}
+
 // ## Names that an earlier release took
 
 // A scene saved these before names had to be readable. Bo is a Chen, and has a guest today who is

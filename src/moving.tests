@@ -3,7 +3,7 @@ import calls { ExportCall }
 import tasks
 import test_tabs { BrowserTab, css }
 import server/scenarios { TestClient, becomes_true, wait }
-import ../share/pricing { Pricing }
+import ../share/pricing { Pricing, Step }
 import ../share/terms { Terms }
 import ./account { joined, signed_in }
 import ./booking { party, points_left, refusal }
@@ -15,7 +15,7 @@ import ./households { find_id, resident }
 import ./main { play }
 import ./people { invited }
 import ./seasons { change_terms, march, march_terms, open_pool }
-import ./waiting { allowing, booked, joining, points }
+import ./waiting { allowing, booked, full_saturday, joining, points }
 
 with scenarios
 
@@ -290,6 +290,39 @@ test "the old places go to the waiting list, once everyone has left and only if 
   })
 }
 
+test "a guest who got in from the list is noted as canceled and booked by whoever moves them" {
+  play(() => {
+    ((_, ann, bo), al) = (full_saturday(), resident("al", "Rivera"))
+    _ = ann.send(joining("Maya Theo", 10))
+    _ = bo.send(canceling(bo, "G H"))
+    expect al.send(moving_to(al, "Theo", 9)) == Moved { returned: 5, charged: 1 }
+    expect points_left(ann) == 24
+    expect ann.send(Server.guests.ours()).guests.map(it => "{it.name} {it.date.day}: {it.note}")
+      == ["Maya 6: Booked from the waiting list", "Theo 6: Canceled by al", "Theo 9: Booked by al"]
+  })
+}
+
+test "the sheet is told of the days that have a guest's name: booked ones first, then waiting" {
+  play(() => {
+    (manager, ann, bo) = busy_saturday()
+    for day in [12, 1, 2, 9, 10] { _ = ann.send(party(day, "maya")) }
+    _ = ann.send(canceling(ann, "maya"))
+    _ = bo.send(party(11, "Maya Noor"))
+    _ = ann.send(joining("MAYA Theo C D E F G", 7, day: 11))
+    today = manager.send(Server.gate.roster(none))?.entries else panic("the season has started")
+    manager.send(Server.gate.set_arrived(today[0].id, Seen.of(today[0].name), true))
+    wait(48h)
+
+    // She came on March 1, didn't on March 2, and was canceled for March 10.
+    repeats = ann.send(Server.moving.repeats(march(6)))
+    expect repeats.map(it => it.id) == chosen(ann, all_three).map(it => it.id)
+    expect repeats.map(it => it.dates.map(date => Int(date.day))) == [[12, 1, 9, 11], [11], []]
+    for day in [1, 2, 10, 11] {
+      expect ann.send(Server.moving.repeats(march(day))).is_empty()
+    }
+  })
+}
+
 test "a move takes no waiting name, and no points that are set aside" {
   play(() => {
     (_, ann, bo) = busy_saturday()
@@ -467,6 +500,20 @@ test "a price that rises in the sheet or on the way asks again, and one that fal
     charged = if does_fall { 3 } else { 5 }
     expect becomes_true(10s, () => tab.has_text(css("body"), "March 9 for {charged} points"))
     expect points_left(ann) == 30 - charged
+  })
+}
+
+test "new steps that raise the price under the sheet have to be accepted" with test_tabs {
+  play(() => {
+    (manager, ann, _) = busy_saturday()
+    tab = pick_tuesday(ann)
+    steps: List<Step> = [Step { after: 1, points: 2 }, Step { after: 6, points: 5 }]
+    change_terms(manager, Terms { ..march_terms(31), pricing: Pricing { daily_limit: 8, steps } })
+    expect is_told(tab, "The price has gone up from 3 to 5 points.") and points_left(ann) == 18
+    wait(1s)
+    tab.click("Accept new price")
+    tab.click("Move 3 guests for 5 points")
+    expect points_left(ann) == 25
   })
 }
 

@@ -121,6 +121,21 @@ test "a household waits once for a day, and doesn't book a waiting name" {
   })
 }
 
+test "a refusal names a booked guest before a repeat, and a repeat before a waiting guest" {
+  play(() => {
+    (_, bo) = (open_pool(last_day: 31), resident("bo", "Chen"))
+    (ann, al) = (resident("ann", "Rivera"), resident("al", "Rivera"))
+    _ = ann.send(party(9, "Maya"))
+    expect refusal(al, party(9, "Theo theo maya"))
+      == "maya would be on your list twice for Tuesday, March 9."
+    _ = bo.send(party(6, "A B C D E F"))
+    _ = ann.send(joining("Kit Lou Max", 12))
+    expect refusal(al, party(6, "kit KIT"))
+      == "KIT would be on your list twice for Saturday, March 6."
+    expect points(ann) == (17, 12)
+  })
+}
+
 test "waiting guests count toward the limit on bookings" {
   set_time_limit(2m)
   play(() => {
