@@ -177,23 +177,19 @@ pub fn unseal(key: HouseholdKey, party: [Private<Guest>]) -> List<Name> {
   party.map(stored => stored.read(reader)?.name else panic("a name belongs to its household"))
 }
 
-// The household's guests who wait for this day.
-pub fn waiting_guests(db: State, key: HouseholdKey, date: Date, now: Moment) -> List<Name> {
-  claim every name: Name {
-    result.has(name) == db.has_waiting_guest(key.id, date, now, name)
+pub data WaitingGuest { name: Name, date: Date }
+
+// The household's guests who wait for this day, or with none, for any day.
+pub fn waiting_guests(db: State, key: HouseholdKey, now: Moment, only_day: Date?) -> List<WaitingGuest> {
+  claim every guest: WaitingGuest {
+    result.has(guest)
+      == ((only_day is none or only_day == guest.date)
+        and db.has_waiting_guest(key.id, guest.date, now, guest.name))
   }
 
-  ids = db.waits_for(key.id, date, now)
-  var names = List<Name>()
-  for done, id in ids {
-    invariant every name: Name {
-      names.has(name) == any earlier in ids[..done] { db.is_waiting_name(earlier, name) }
-    }
-
-    names.append(names_in(db, key, id))
-  }
-
-  names
+  db.waits_of(key.id, now)
+    .filter(((_, wait)) => only_day is none or only_day == wait.date)
+    .flat_map(((id, wait)) => names_in(db, key, id).map(name => WaitingGuest { name, date: wait.date }))
 }
 
 // All of the household's waits that are saved, by id, in order of joining.

@@ -4,7 +4,7 @@ import time { Date }
 import server/backend { Tx, User }
 import ../share/wording
 import ./access
-import ./spelling { check_readable, is_readable, name_key }
+import ./guest_list
 import ./state { Name, Refusal, State }
 
 pub type GuestName = Name
@@ -27,30 +27,8 @@ export mutation book(
   claim if succeeds { db.has_charged(old db, user.id, date, names.size, result) }
   claim if succeeds { db.has_kept_guests(old db) }
 
-  check_names(db, access.own_household(db, user), tx.now, date, names)
+  guest_list.check_party(db, access.own_household(db, user), tx.now, date, names)
   db.book(edit tx, date, names, points_shown) catch refusal { fail explain(refusal, date) }
-}
-
-// For a party that's being booked, or is joining a waiting list.
-pub fn check_names(
-  db: State,
-  household: access.HouseholdKey,
-  now: Moment,
-  date: Date,
-  names: [Name],
-) {
-  claim if db.season is some(season) {
-    succeeds == are_good_names(db, household.id, season.number, now, date, names)
-  }
-
-  if names.is_empty() { fail calls.invalid("Name at least one guest.") }
-  for i, name in names { check_readable(name, "Guest {i + 1}'s name") }
-  check_none_is_booked(access.guests_of(db, household), date, names)
-  if first_repeat(names.map(name => name_key(name))) is some(i) {
-    fail listed_twice(names[i], date)
-  }
-
-  check_none_is_waiting(access.waiting_guests(db, household, date, now), date, names)
 }
 
 spec fn is_good_party(
@@ -63,107 +41,8 @@ spec fn is_good_party(
 ) -> Bool {
   db.memberships.row(user_id) is some(payer)
     and db.season is some(season)
-    and are_good_names(db, payer, season.number, now, date, names)
+    and guest_list.are_good_names(db, payer, season.number, now, date, names)
     and db.can_take(season, payer, now, date, names.size, points_shown, 0)
-}
-
-pub spec fn are_good_names(
-  db: State,
-  household_id: Text,
-  season: Int,
-  now: Moment,
-  date: Date,
-  names: [Name],
-) -> Bool {
-  names.size > 0
-    and names.all(name => is_readable(name))
-    and names.all_distinct(name => name_key(name))
-    and arent_booked(db, household_id, season, date, names)
-    and arent_waiting(db, household_id, now, date, names)
-}
-
-// No name is already on the household's list for that day.
-pub spec fn arent_booked(
-  db: State,
-  household_id: Text,
-  season: Int,
-  date: Date,
-  names: [Name],
-) -> Bool {
-  every id: Text {
-    if db.passes.row(id) is some(pass)
-        and pass.household_id == household_id
-        and pass.season == season
-        and pass.date == date
-        and pass.status is :expected | :arrived(_)
-        and db.guest_name(id) is some(listed) {
-      is_absent(listed, names)
-    }
-  }
-}
-
-// No name is in the household's party that waits for that day.
-pub spec fn arent_waiting(
-  db: State,
-  household_id: Text,
-  now: Moment,
-  date: Date,
-  names: [Name],
-) -> Bool {
-  every name: Name {
-    if db.has_waiting_guest(household_id, date, now, name) { is_absent(name, names) }
-  }
-}
-
-spec fn is_absent(name: Name, names: [Name]) -> Bool {
-  every other in names { name_key(other) != name_key(name) }
-}
-
-// The position of the first key that has come before.
-pub fn first_repeat(keys: [Text]) -> Int? {
-  claim (result is none) == keys.all_distinct(it => it)
-  claim if result is some(i) { 0 <= i < keys.size }
-
-  var earlier = Set<Text>()
-  for done, key in keys {
-    invariant every it: Text { earlier.has(it) == keys[..done].has(it) }
-    invariant keys[..done].all_distinct(it => it)
-
-    if earlier.has(key) { return done }
-    earlier.add(key)
-  }
-
-  none
-}
-
-pub fn listed_twice(name: Str, date: Date) -> CallError {
-  calls.invalid("{name} would be on your list twice for {wording.day(date)}.")
-}
-
-// Two people in a household may not know that the other has booked the same guest.
-pub fn check_none_is_booked(others: [access.NamedPass], date: Date, names: [Name]) {
-  claim succeeds == every other in others {
-    if other.pass.date == date and other.pass.status.counts() { is_absent(other.name, names) }
-  }
-
-  booked = others.filter(guest => guest.pass.date == date and guest.pass.status.counts())
-  taken = Set.of(booked.map(guest => name_key(guest.name)))
-  prove every other in others {
-    if other.pass.date == date and other.pass.status.counts() { taken.has(name_key(other.name)) }
-  }
-
-  if names.first_where(name => taken.has(name_key(name))) is some(name) {
-    fail listed_twice(name, date)
-  }
-}
-
-pub fn check_none_is_waiting(waiting: [Name], date: Date, names: [Name]) {
-  claim succeeds == every name in waiting { is_absent(name, names) }
-
-  taken = Set.of(waiting.map(name => name_key(name)))
-  if names.first_where(name => taken.has(name_key(name))) is some(name) {
-    fail calls.invalid("{name} is already on your waiting list for {wording.day(date)}.")
-  }
 }
 
 pub fn explain(refusal: Refusal, date: Date) -> CallError {

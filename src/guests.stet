@@ -6,10 +6,10 @@ import server/backend { Now, Staff, Tx, User }
 import server/private_rows { Private }
 import ./access { HouseholdKey, NamedPass }
 import ./account
-import ./booking
 import ./closures { Closing }
+import ./guest_list
 import ./roles { Role }
-import ./spelling { check_readable, is_readable, takes_name }
+import ./spelling { is_readable }
 import ./state { database, Name, Pass, State }
 import ./waiting { EndedWait, WaitingParty }
 
@@ -158,16 +158,8 @@ export mutation rename(
 
   guest = access.guest_to_change(db, user, id, tx.now)
   name = edited.over(guest.name)
-  if name != guest.name { check_readable(name, "A guest's name") }
   key = access.household_key(db, user, guest.pass.household_id)
-  date = guest.pass.date
-  booked = access.guests_of(db, key)
-    .filter(it => it.pass.date == date and it.pass.status.counts())
-    .filter(it => takes_name(guest.name, name, it.name))
-  booking.check_none_is_booked(booked, date, [name])
-  in_line =
-    access.waiting_guests(db, key, date, tx.now).filter(it => takes_name(guest.name, name, it))
-  booking.check_none_is_waiting(in_line, date, [name])
+  guest_list.check_rename(db, key, tx.now, guest, name)
   db.guest_names.put(id, Private(key.id, state.Guest { name }))
   name
 }

@@ -6,7 +6,8 @@ import ../share/pricing { guest_by_guest }
 import ../share/wording
 import ./access { NamedPass }
 import ./booking
-import ./guests { Chosen, Statement }
+import ./guest_list { GuestList }
+import ./guests { Chosen }
 import ./spelling { name_key }
 import ./state { Pass, Refusal, State }
 
@@ -16,22 +17,16 @@ pub data Repeats { id: Text, dates: List<Date> }
 // For the guests who are expected on this day. The page asks, so that it needn't load the tables
 // that compare names.
 export query repeats(user: User, db: State, now: Now, date: Date) -> List<Repeats> {
-  repeats_in(guests.ours(user, db, now), date)
+  key = access.own_household(db, user)
+  today = db.season?.today(now) else return []
+  repeats_in(GuestList(db, key, now, none), date, today)
 }
 
-fn repeats_in(ours: Statement, date: Date) -> List<Repeats> {
-  var days_of = Map<Text, List<Date>>()
-  for guest in ours.guests {
-    if guest.date == date or guest.visit is not :expected | :arrived { continue }
-    days_of.get_or_insert(name_key(guest.name), []).push(guest.date)
-  }
-
-  for party in ours.waiting {
-    for name in party.names { days_of.get_or_insert(name_key(name), []).push(party.date) }
-  }
-
-  ours.guests
-    .filter(guest => guest.date == date and guest.visit is :expected)
+fn repeats_in(listed: GuestList, date: Date, today: Date) -> List<Repeats> {
+  if date < today { return [] }
+  days_of = listed.other_days(date, today)
+  listed.booked
+    .filter(guest => guest.pass.date == date and guest.pass.status is :expected)
     .map(guest => Repeats { id: guest.id, dates: days_of.get(name_key(guest.name)) else [] })
 }
 
@@ -214,15 +209,8 @@ fn check_guests(
     fail calls.invalid("They're already booked for {wording.day(date)}.")
   }
 
-  if booking.first_repeat(party.map(guest => guest.id)) is some(i) {
-    fail booking.listed_twice(party[i].name, date)
-  }
-
-  // The names aren't new, so they needn't be readable, or differ from one another.
-  (key, names) = (access.own_household(db, user), party.map(guest => guest.name))
-  prove names == seen.value.map(it => db.guest_name(it.id) else "?")
-  booking.check_none_is_booked(access.guests_of(db, key), date, names)
-  booking.check_none_is_waiting(access.waiting_guests(db, key, date, now), date, names)
+  prove party.map(it => it.name) == seen.value.map(it => db.guest_name(it.id) else "?")
+  guest_list.check_move(db, access.own_household(db, user), now, date, party)
   party
 }
 
@@ -279,8 +267,7 @@ spec fn may_all_go(db: State, user: User, now: Moment, party: [Chosen], date: Da
   old_date != date
     and every it in party { db.passes.row(it.id)?.date == old_date }
     and party.all_distinct(it => it.id)
-    and booking.arent_booked(db, payer, season.number, date, names)
-    and booking.arent_waiting(db, payer, now, date, names)
+    and guest_list.are_free(db, payer, season.number, now, date, names)
 }
 
 // Whether these guests are canceled, and no other earlier one has changed.

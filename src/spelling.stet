@@ -1,4 +1,9 @@
 // What a new name needs, and when two names count as the same, for guests and for households.
+//
+// Apostrophes are made plain in two places, on purpose. `plain_form` takes the curled ones, which
+// read as ' does. `name_key` also takes the marks that are typed in its place. Those look
+// different, so they still sort apart, and tell a saved pair of names apart in `takes_name`.
+// The households' indexes are saved by both functions, so a change to either needs `stet accept`.
 import calls
 import unicode
 

@@ -104,3 +104,9 @@ test "a name with another sign, or one more, is a different name" (
   expect (key == name_key(typed(before + [other] + after)))
     == (one.sign % signs.size == other.sign % signs.size)
 }
+
+test "a curled apostrophe reads as a plain one, and a mark that's typed in its place doesn't" {
+  for curled in ["’", "‘", "ʼ"] { expect takes_name("O´Neil", "O{curled}Neil", "O'Neil") }
+  for stand_in in ["`", "＇"] { expect not takes_name("O´Neil", "O{stand_in}Neil", "O'Neil") }
+  expect takes_name("O'Neil", "O´Neil", "O´Neil")
+}

@@ -4,6 +4,7 @@ import time { Date }
 import server/backend { Now, Staff, Tx, User }
 import ./access { HouseholdKey }
 import ./booking
+import ./guest_list
 import ./roles { Role }
 import ./state { Ending, Name, State, Wait }
 
@@ -88,7 +89,7 @@ export mutation join(
   claim succeeds
     == ((old db).memberships.row(user.id) is some(payer)
       and (old db).season is some(season)
-      and booking.are_good_names(old db, payer, season.number, old tx.now, date, names)
+      and guest_list.are_good_names(old db, payer, season.number, old tx.now, date, names)
       and (old db).can_wait(season, payer, old tx.now, date, names.size, ceiling))
 
   claim if succeeds {
@@ -102,7 +103,7 @@ export mutation join(
 
   claim identical(db.passes, (old db).passes) and identical(db.spent, (old db).spent)
 
-  booking.check_names(db, access.own_household(db, user), tx.now, date, names)
+  guest_list.check_party(db, access.own_household(db, user), tx.now, date, names)
   db.join_list(edit tx, date, names, ceiling) catch refusal { fail booking.explain(refusal, date) }
 }
 

@@ -8,7 +8,15 @@ pub fn State.waits_on(self, date: Date, now: Moment) -> List<(Text, Wait)> {
 
 // The household's parties that are waiting, by id.
 pub fn State.waits_of(self, household_id: Str, now: Moment) -> List<(Text, Wait)> {
-  claim every it in result { @waits.row(it.0)?.household_id == household_id }
+  claim every it in result {
+    @waits.row(it.0) == it.1 and it.1.household_id == household_id and it.1.is_waiting(now)
+  }
+
+  claim every id: Text {
+    if @waits.row(id) is some(wait) and wait.household_id == household_id and wait.is_waiting(now) {
+      result.has((id, wait))
+    }
+  }
 
   @holds_of(household_id).filter(((_, wait)) => now < wait.ends_at)
 }
