@@ -180,7 +180,12 @@ pub fn unseal(key: HouseholdKey, party: [Private<Guest>]) -> List<Name> {
 pub data WaitingGuest { name: Name, date: Date }
 
 // The household's guests who wait for this day, or with none, for any day.
-pub fn waiting_guests(db: State, key: HouseholdKey, now: Moment, only_day: Date?) -> List<WaitingGuest> {
+pub fn waiting_guests(
+  db: State,
+  key: HouseholdKey,
+  now: Moment,
+  only_day: Date?,
+) -> List<WaitingGuest> {
   claim every guest: WaitingGuest {
     result.has(guest)
       == ((only_day is none or only_day == guest.date)
@@ -189,7 +194,8 @@ pub fn waiting_guests(db: State, key: HouseholdKey, now: Moment, only_day: Date?
 
   db.waits_of(key.id, now)
     .filter(((_, wait)) => only_day is none or only_day == wait.date)
-    .flat_map(((id, wait)) => names_in(db, key, id).map(name => WaitingGuest { name, date: wait.date }))
+    .flat_map(((id, wait)) => names_in(db, key, id)
+      .map(name => WaitingGuest { name, date: wait.date }))
 }
 
 // All of the household's waits that are saved, by id, in order of joining.

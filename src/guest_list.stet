@@ -30,7 +30,10 @@ pub fn check_party(db: State, key: HouseholdKey, now: Moment, date: Date, names:
 
   listed = GuestList(db, key, now, date)
   listed.check_none_is_booked(date, names)
-  if first_repeat(names.map(name => name_key(name))) is some(i) { fail listed_twice(names[i], date) }
+  if first_repeat(names.map(name => name_key(name))) is some(i) {
+    fail listed_twice(names[i], date)
+  }
+
   listed.check_none_is_waiting(date, names)
 }
 
@@ -68,7 +71,10 @@ pub fn GuestList.other_days(self, date: Date, today: Date) -> Map<Text, List<Dat
     days_of.get_or_insert(name_key(guest.name), []).push(guest.pass.date)
   }
 
-  for guest in @waiting { days_of.get_or_insert(name_key(guest.name), []).push(guest.date) }
+  for guest in @waiting {
+    days_of.get_or_insert(name_key(guest.name), []).push(guest.date)
+  }
+
   days_of
 }
 

@@ -106,26 +106,8 @@ pub fn State.book(edit self, edit tx: Tx, date: Date, names: [Name], points_show
   cost = @check_party(season, household_id, tx.now, date, names.size, points_shown, 0)
   @end_overdue_waits(household_id, tx.now)
 
-  booked = @headcount(date)
-  spec account = (household_id, season.number)
-  for i, name in names {
-    // Keep these short. With one about each new pass, the totals in rules.stet aren't proved.
-    invariant @headcount(date) == booked + i
-    invariant @spent_by(household_id, season.number)
-      == (old self).spent_by(household_id, season.number)
-        + guest_by_guest(season.terms.pricing, booked, i)
-    invariant @headcounts.differs_only_at(old @headcounts, date.day_number())
-    invariant @spent.differs_only_at(old @spent, account)
-    invariant every id: Text {
-      if (old @passes).row(id) is some(earlier) { @passes.row(id) == earlier }
-    }
-
-    place = booked + i + 1
-    points = season.terms.pricing.price_of(place)
-    pass = Pass { household_id, season: season.number, date, place, points, booked_by: tx.user_id }
-    @issue(tx.new_id(), pass, Private(household_id, Guest { name }))
-  }
-
+  party = names.map(name => Private(household_id, Guest { name }))
+  @give_places(edit tx, season, household_id, date, party, copy tx.user_id, none)
   cost
 }
 
@@ -218,6 +200,7 @@ pub fn State.check_party(
   points_shown: Int,
   coming_back: Int,
 ) -> Int {
+  proved require @season == season
   claim succeeds == @can_take(season, household_id, now, date, size, points_shown, coming_back)
 
   household = @households.get(household_id) else fail Refusal.no_household
@@ -229,9 +212,11 @@ pub fn State.check_party(
   cost = season.terms.pricing.party_cost(@headcount(date), size)
   if cost > points_shown { fail Refusal.price_went_up(cost) }
 
-  set_aside = @set_aside_by(household_id, now)
-  points_left = household.allowance - @spent_by(household_id, season.number) - set_aside
-  if cost > points_left + coming_back { fail Refusal.too_few_points(cost, points_left, set_aside) }
+  points_left = @points_left(household_id, household.allowance, now)
+  if cost > points_left + coming_back {
+    fail Refusal.too_few_points(cost, points_left, @set_aside_by(household_id, now))
+  }
+
   if size > @bookings_left((household_id, season.number), household.allowance, now) {
     fail Refusal.too_many_canceled
   }
@@ -245,34 +230,43 @@ fn State.check_day_is_open(self, season: Season, now: Moment, date: Date) {
   if @closures.get(date) is some(reason) { fail Refusal.closed(reason) }
 }
 
-// Gives a party the day's next places, at their present prices.
 fn State.book_wait(edit self, edit tx: Tx, season: Season, wait_id: Text, wait: Wait) {
-  Wait { household_id, date, joined_by, .. } = wait
-  names = @waiting_names.get(wait_id) else panic("a wait has its names until it ends")
-  if names.size != wait.size { panic("a wait has a name for each guest") }
+  party = @waiting_names.get(wait_id) else panic("a wait has its names until it ends")
+  if party.size != wait.size { panic("a wait has a name for each guest") }
+  @give_places(edit tx, season, wait.household_id, wait.date, party, wait.joined_by, wait_id)
+}
 
+// Gives a party the day's next places, at their present prices.
+fn State.give_places(
+  edit self,
+  edit tx: Tx,
+  season: Season,
+  household_id: Text,
+  date: Date,
+  take party: List<Private<Guest>>,
+  booked_by: Text,
+  wait_id: Text?,
+) {
   booked = @headcount(date)
   spec account = (household_id, season.number)
-  for i, name in names {
+  for i, name in take party {
     invariant @headcount(date) == booked + i
     invariant @spent_by(household_id, season.number)
       == (old self).spent_by(household_id, season.number)
         + guest_by_guest(season.terms.pricing, booked, i)
     invariant @headcounts.differs_only_at(old @headcounts, date.day_number())
     invariant @spent.differs_only_at(old @spent, account)
-    invariant @has_only_added_waiting_guests(old self)
-    invariant @has_priced_new_guests(old self, season)
-    invariant every id: Text {
-      if (old @passes).row(id) is none and @passes.row(id) is some(pass) {
-        pass.wait_id == wait_id and pass.date == date and pass.place > booked
-      }
-    }
-
+    invariant @adds_up(old self)
+    invariant @has_kept_guests(old self)
     invariant every id: Text {
       if (old @passes).row(id) is none {
         if @passes.row(id) is some(pass) {
-          pass.status is :expected
-            and pass.household_id == household_id
+          booked < pass.place <= booked + i
+            and pass.points == season.terms.pricing.price_of(pass.place)
+            and pass.account() == account
+            and pass.date == date
+            and pass.wait_id == wait_id
+            and pass.status is :expected
             and @guest_names.row(id)?.owner == household_id
         } else {
           @guest_names.row(id) == (old @guest_names).row(id)
@@ -280,20 +274,11 @@ fn State.book_wait(edit self, edit tx: Tx, season: Season, wait_id: Text, wait: 
       }
     }
 
-    if name.owner != household_id { panic("a name belongs to its wait's household") }
+    if name.owner != household_id { panic("a name belongs to its party's household") }
 
     place = booked + i + 1
     points = season.terms.pricing.price_of(place)
-    pass = Pass {
-      household_id,
-      season: season.number,
-      date,
-      place,
-      points,
-      booked_by: joined_by,
-      wait_id,
-    }
-
+    pass = Pass { household_id, season: season.number, date, place, points, booked_by, wait_id }
     @issue(tx.new_id(), pass, name)
   }
 }
