@@ -192,14 +192,14 @@ pub fn waiting_guests(
         and db.has_waiting_guest(key.id, guest.date, now, guest.name))
   }
 
-  db.waits_of(key.id, now)
+  db.waiting_of(key.id, now)
     .filter(((_, wait)) => only_day is none or only_day == wait.date)
     .flat_map(((id, wait)) => names_in(db, key, id)
       .map(name => WaitingGuest { name, date: wait.date }))
 }
 
-// All of the household's waits that are saved, by id, in order of joining.
-pub fn waits_of(db: State, key: HouseholdKey) -> List<(Text, Wait)> {
+// The household's waits by id, in order of joining, including those that were booked or have ended.
+pub fn all_waits_of(db: State, key: HouseholdKey) -> List<(Text, Wait)> {
   db.waits.all_with_key(it => it.household, key.id).to_list()
 }
 

@@ -21,7 +21,7 @@ export query season(user: User, db: State, now: Now) -> Calendar? {
     days: dates.map(date => Day {
       date,
       booked: db.headcount(date),
-      waiting: db.waits_on(date, now).size,
+      waiting: db.waiting_on(date, now).size,
       closed_for: db.closures.get(date),
     }),
   }

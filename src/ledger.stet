@@ -158,7 +158,7 @@ pub type Refusal =
 // on its list, and so do those who wait. The limit lets it book and cancel its whole allowance more
 // than ten times.
 fn State.bookings_left(self, account: Account, allowance: Points, now: Moment) -> Int {
-  waiting = @waits_of(account.0, now).sum(((_, wait)) => Int(wait.size))
+  waiting = @waiting_of(account.0, now).sum(((_, wait)) => Int(wait.size))
   1_000 + 10 * allowance - @passes.count_by(it => it.account, account) - waiting
 }
 

@@ -83,7 +83,7 @@ fn days_touched(before: State, after: State) -> Set<Date> {
 
 fn nobody_waits_in_vain(before: State, after: State, now: Moment) -> Bool {
   for date in days_touched(before, after) {
-    line = after.waits_on(date, now)
+    line = after.waiting_on(date, now)
     if line.is_empty() { continue }
     if not is_open(after, date, now) { return false }
 
@@ -129,7 +129,7 @@ fn parties_get_in_whole(before: State, after: State) -> Bool {
 fn parties_take_turns(before: State, after: State, now: Moment) -> Bool {
   parties = parties_admitted(before, after)
   for date in Set.of(parties.keys().filter_map(id => after.waits.get(id)?.date)) {
-    line = before.waits_on(date, now)
+    line = before.waiting_on(date, now)
     var taken = after.headcount(date) - line.sum(((id, _)) => parties.get(id)?.size else 0)
     for (id, wait) in line {
       if parties.get(id) is some(party) {

@@ -23,7 +23,7 @@ pub data EndedWait { key id: Text, date: Date, size: Int, why: Text }
 
 // In order of joining.
 export query on_day(manager: Staff, db: State, now: Now, date: Date) -> List<WaitingParty> {
-  line = db.waits_on(date, now)
+  line = db.waiting_on(date, now)
   List.filled_by(line.size, i => {
     (id, wait) = line[i]
     key = access.key_for_manager(manager, wait.household_id)
@@ -32,8 +32,8 @@ export query on_day(manager: Staff, db: State, now: Now, date: Date) -> List<Wai
 }
 
 pub fn parties_of(db: State, key: HouseholdKey, household: Str, now: Moment) -> List<WaitingParty> {
-  db.waits_of(key.id, now).map(((id, wait)) => {
-    line = db.waits_on(wait.date, now)
+  db.waiting_of(key.id, now).map(((id, wait)) => {
+    line = db.waiting_on(wait.date, now)
     describe(db, key, household, id, wait, line.count(((other, _)) => other <= id), line.size)
   })
 }
@@ -61,7 +61,7 @@ fn describe(
 // The household is told of each until its day has passed.
 pub fn ended_waits_of(db: State, key: HouseholdKey, now: Moment) -> List<EndedWait> {
   today = db.season?.today(now) else return []
-  access.waits_of(db, key).filter_map(((id, wait)) => {
+  access.all_waits_of(db, key).filter_map(((id, wait)) => {
     if wait.date < today { return none }
     some(EndedWait { id, date: wait.date, size: wait.size, why: explain(try wait.ending(now)) })
   })

@@ -1,13 +1,16 @@
 // The only code that can change a waiting list, or what a household has set aside.
+//
+// A party is *waiting* until its noon. From then until its ending is saved it's *overdue*, and its
+// status is still :waiting. Each function that finds parties says by its name which it includes.
 part of state
 
 // The parties that wait for this day, by id, in order of joining.
-pub fn State.waits_on(self, date: Date, now: Moment) -> List<(Text, Wait)> {
+pub fn State.waiting_on(self, date: Date, now: Moment) -> List<(Text, Wait)> {
   @waits.all_with_key(it => it.date, date).to_list().filter(((_, wait)) => wait.is_waiting(now))
 }
 
 // The household's parties that are waiting, by id.
-pub fn State.waits_of(self, household_id: Str, now: Moment) -> List<(Text, Wait)> {
+pub fn State.waiting_of(self, household_id: Str, now: Moment) -> List<(Text, Wait)> {
   claim every it in result {
     @waits.row(it.0) == it.1 and it.1.household_id == household_id and it.1.is_waiting(now)
   }
@@ -18,39 +21,34 @@ pub fn State.waits_of(self, household_id: Str, now: Moment) -> List<(Text, Wait)
     }
   }
 
-  @holds_of(household_id).filter(((_, wait)) => now < wait.ends_at)
+  @waiting_or_overdue_of(household_id).filter(((_, wait)) => now < wait.ends_at)
 }
 
-// The ids of the household's parties that wait for this day, of which there's one at most.
-pub fn State.waits_for(self, household_id: Text, date: Date, now: Moment) -> List<Text> {
+fn State.overdue_of(self, household_id: Str, now: Moment) -> List<(Text, Wait)> {
+  @waiting_or_overdue_of(household_id).filter(((_, wait)) => wait.ends_at <= now)
+}
+
+fn State.waiting_or_overdue_of(self, household_id: Str) -> List<(Text, Wait)> {
+  @waits.all_with_key(it => it.holder, household_id).to_list()
+}
+
+// Day by day, and in order of joining.
+fn State.waiting_or_overdue_ids(self, days: [Date]) -> List<Text> {
   claim every id: Text {
-    result.has(id)
-      == (@waits.row(id) is some(wait)
-        and wait.household_id == household_id
-        and wait.date == date
-        and wait.is_waiting(now))
+    if @waits.row(id) is some(wait) and wait.status is :waiting and days.has(wait.date) {
+      result.has(id)
+    }
   }
 
-  @waits
-    .all_with_key(it => it.holder, household_id)
-    .keys()
-    .filter(id => @waits.get(id) is some(wait) and wait.date == date and wait.is_waiting(now))
-}
+  claim every id in result { @waits.row(id) is some(wait) and days.has(wait.date) }
 
-// Those whose noon has come, though that hasn't been saved yet.
-fn State.overdue_waits(self, household_id: Str, now: Moment) -> List<(Text, Wait)> {
-  @holds_of(household_id).filter(((_, wait)) => wait.ends_at <= now)
-}
-
-fn State.holds_of(self, household_id: Str) -> List<(Text, Wait)> {
-  @waits.all_with_key(it => it.holder, household_id).to_list()
+  days.flat_map(date => @waits.all_with_key(it => it.date, date).keys())
 }
 
 fn State.ceilings_of(self, household_id: Str) -> Points { @ceilings.get(household_id) else 0 }
 
 pub fn State.set_aside_by(self, household_id: Str, now: Moment) -> Int {
-  @ceilings_of(household_id)
-    - @overdue_waits(household_id, now).sum(((_, wait)) => Int(wait.ceiling))
+  @ceilings_of(household_id) - @overdue_of(household_id, now).sum(((_, wait)) => Int(wait.ceiling))
 }
 
 // Why a wait ended with no booking, if it has.
@@ -104,7 +102,11 @@ pub spec fn State.can_wait(
     and now < season.noon(date)
     and not @closures.has(date)
     and size <= season.terms.pricing.daily_limit < @headcount(date) + size
-    and @waits_for(household_id, date, now).is_empty()
+    and (every id: Text {
+      if @waits.row(id) is some(wait) and wait.household_id == household_id and wait.date == date {
+        not wait.is_waiting(now)
+      }
+    })
     and size <= ceiling
     and ceiling
       <= payer.allowance - @spent_by(household_id, season.number) - @set_aside_by(household_id, now)
@@ -127,7 +129,9 @@ fn State.check_wait(
   if @headcount(date) + size <= limit { fail Refusal.fits_now }
   if size > limit { fail Refusal.over_daily_limit(limit) }
   if season.noon(date) <= now { fail Refusal.list_has_ended }
-  if not @waits_for(household_id, date, now).is_empty() { fail Refusal.already_waiting }
+  if @waiting_of(household_id, now).any(((_, wait)) => wait.date == date) {
+    fail Refusal.already_waiting
+  }
 
   if ceiling < size { fail Refusal.ceiling_too_low(size) }
 
@@ -157,7 +161,7 @@ fn Wait.cost_after(self, booked: Headcount, pricing: Pricing) -> Int? {
 // Books each party on these days that can be, in order. Call it once a change has freed places or
 // changed their prices. One round is enough, since a booking never makes room or lowers a price.
 pub fn State.admit_waiting(edit self, edit tx: Tx, days: [Date]) {
-  spec line = (old self).ids_on(days)
+  spec line = (old self).waiting_or_overdue_ids(days)
   claim every id: Text {
     if @season is some(current) and @waits.row(id) is some(wait) and days.has(wait.date) {
       @is_beyond_reach(id, current, old tx.now)
@@ -182,7 +186,7 @@ pub fn State.admit_waiting(edit self, edit tx: Tx, days: [Date]) {
   }
 
   season = copy (@season else return)
-  ids = @ids_on(days)
+  ids = @waiting_or_overdue_ids(days)
   for done, id in ids {
     invariant every i in 0..done { @is_beyond_reach(ids[i], season, old tx.now) }
     invariant @has_admitted_only(old self, ids[..done])
@@ -220,19 +224,6 @@ pub fn State.admit_waiting(edit self, edit tx: Tx, days: [Date]) {
   }
 }
 
-// Each day's waits in order of joining, including any that are overdue.
-fn State.ids_on(self, days: [Date]) -> List<Text> {
-  claim every id: Text {
-    if @waits.row(id) is some(wait) and wait.status is :waiting and days.has(wait.date) {
-      result.has(id)
-    }
-  }
-
-  claim every id in result { @waits.row(id) is some(wait) and days.has(wait.date) }
-
-  days.flat_map(date => @waits.all_with_key(it => it.date, date).keys())
-}
-
 // The same change may have left the day out of the season, or moved its noon into the past.
 fn State.is_list_open(self, season: Season, now: Moment, date: Date) -> Bool {
   claim result
@@ -262,7 +253,7 @@ pub fn State.end_wait(edit self, id: Str, ending: Ending) {
 }
 
 pub fn State.end_list(edit self, date: Date, now: Moment, ending: Ending) {
-  for (id, _) in @waits_on(date, now) { @end_wait(id, ending) }
+  for (id, _) in @waiting_on(date, now) { @end_wait(id, ending) }
 }
 
 // Brings these days' lists into line with a season's new dates and time zone. A wait that has
@@ -270,7 +261,7 @@ pub fn State.end_list(edit self, date: Date, now: Moment, ending: Ending) {
 pub fn State.follow_season(edit self, season: Season, days: [Date], now: Moment) {
   claim @adds_up(old self)
 
-  for id in @ids_on(days) {
+  for id in @waiting_or_overdue_ids(days) {
     invariant @adds_up(old self)
     invariant every it: Text { @waits.has(it) == (old @waits).has(it) }
     invariant every it: Text { @ceilings_of(it) <= (old self).ceilings_of(it) }
