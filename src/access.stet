@@ -192,10 +192,23 @@ pub fn waiting_guests(
         and db.has_waiting_guest(key.id, guest.date, now, guest.name))
   }
 
-  db.waiting_of(key.id, now)
-    .filter(((_, wait)) => only_day is none or only_day == wait.date)
-    .flat_map(((id, wait)) => names_in(db, key, id)
-      .map(name => WaitingGuest { name, date: wait.date }))
+  parties = db.waiting_of(key.id, now).filter(((_, it)) => only_day is none or only_day == it.date)
+  prove every guest: WaitingGuest {
+    parties.any(((id, wait)) => wait.date == guest.date and db.is_waiting_name(id, guest.name))
+      == ((only_day is none or only_day == guest.date)
+        and db.has_waiting_guest(key.id, guest.date, now, guest.name))
+  }
+
+  // The proofs in privacy.stet can't follow this as one `flat_map`.
+  parties.map(((id, wait)) => guests_in(db, key, id, wait.date)).flatten()
+}
+
+fn guests_in(db: State, key: HouseholdKey, wait_id: Text, date: Date) -> List<WaitingGuest> {
+  claim every guest: WaitingGuest {
+    result.has(guest) == (guest.date == date and db.is_waiting_name(wait_id, guest.name))
+  }
+
+  names_in(db, key, wait_id).map(name => WaitingGuest { name, date })
 }
 
 // The household's waits by id, in order of joining, including those that were booked or have ended.
