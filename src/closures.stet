@@ -23,6 +23,7 @@ export mutation close(
 
   claim if succeeds {
     db.has_changed_just(old db, (old db).expected_on(date), :turned_away(reason))
+      and db.has_added_nobody(old db)
       and db.closures.row(date) == reason
       and db.closures.differs_only_at((old db).closures, date)
   }
@@ -34,6 +35,7 @@ export mutation close(
   seen_count.check_unchanged(expected.size)
   for done, id in expected {
     invariant db.has_changed_just(old db, expected[..done], :turned_away(reason))
+    invariant db.has_added_nobody(old db)
 
     _ = db.refund(id, :turned_away(reason))
     pass = db.passes.get(id) else panic("a pass is never removed")

@@ -59,6 +59,7 @@ export mutation set_arrived(
   claim if succeeds {
     (old db).passes.row(id) is some(pass)
       and db.has_changed_just(old db, [id], after_tick(pass.status, has_arrived, old tx.now))
+      and db.has_added_nobody(old db)
       and identical(db.spent, (old db).spent)
   }
 

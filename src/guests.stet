@@ -176,13 +176,15 @@ export mutation cancel(user: User, edit db: State, edit tx: Tx, seen: Seen<List<
       and every it in seen.value { may_cancel(old db, user, it, old tx.now) })
 
   claim if succeeds {
-    has_canceled_just(db, old db, ids, user.id)
+    db.has_changed_just(old db, ids, :canceled(user.id))
+      and db.has_added_only_from_lists(old db)
       and result == ids.sum(id => (old db).passes.row(id)?.points else 0)
   }
 
   var current = List<Chosen>(), refund = 0, days = List<Date>()
   for done, chosen in seen.value {
     invariant db.has_changed_just(old db, ids[..done], :canceled(user.id))
+    invariant db.has_added_nobody(old db)
     invariant ids[..done].all_distinct(id => id)
     invariant every it: state.Account { db.spent_by(it.0, it.1) <= (old db).spent_by(it.0, it.1) }
     invariant current.size == done
@@ -201,18 +203,6 @@ export mutation cancel(user: User, edit db: State, edit tx: Tx, seen: Seen<List<
   seen.check_unchanged(current)
   db.admit_waiting(edit tx, days)
   refund
-}
-
-// Whether no other guest has changed, and each new one is from a waiting list.
-spec fn has_canceled_just(db: State, earlier: State, ids: [Text], by: Text) -> Bool {
-  every id: Text {
-    if earlier.passes.row(id) is some(was) {
-      db.passes.row(id) == if ids.has(id) { Pass { ..was, status: :canceled(by) } } else { was }
-        and db.guest_names.row(id) == earlier.guest_names.row(id)
-    } else {
-      if db.passes.row(id) is some(pass) { pass.wait_id is not none }
-    }
-  }
 }
 
 spec fn may_cancel(db: State, user: User, chosen: Chosen, now: Moment) -> Bool {

@@ -90,9 +90,7 @@ pub fn State.book(edit self, edit tx: Tx, date: Date, names: [Name], points_show
 
   // A move's rules are proved from these.
   claim if succeeds { @adds_up(old self) }
-  claim if succeeds { @has_issued_fairly(old self, old tx.user_id, old tx.now) }
-  claim if succeeds { @has_settled_fairly(old self, old tx.now) }
-  claim if succeeds { @is_within_limits(old self) }
+  claim if succeeds { @has_booked_fairly(old self, old tx.user_id, old tx.now) }
   claim if succeeds {
     every id: Text {
       if (old @passes).row(id) is none and @passes.row(id) is some(pass) {
@@ -109,33 +107,6 @@ pub fn State.book(edit self, edit tx: Tx, date: Date, names: [Name], points_show
   party = names.map(name => Private(household_id, Guest { name }))
   @give_places(edit tx, season, household_id, date, party, copy tx.user_id, none)
   cost
-}
-
-// Whether the user's household has paid `cost` for this many guests, and no other total has moved.
-pub spec fn State.has_charged(
-  self,
-  earlier: State,
-  user_id: Text,
-  date: Date,
-  size: Size,
-  cost: Int,
-) -> Bool {
-  earlier.memberships.row(user_id) is some(payer)
-    and earlier.season is some(season)
-    and @headcount(date) == earlier.headcount(date) + size
-    and cost == guest_by_guest(season.terms.pricing, earlier.headcount(date), size)
-    and @spent_by(payer, season.number) == earlier.spent_by(payer, season.number) + cost
-    and @headcounts.differs_only_at(earlier.headcounts, date.day_number())
-    and @spent.differs_only_at(earlier.spent, (payer, season.number))
-}
-
-// Whether no earlier guest has changed.
-pub spec fn State.has_kept_guests(self, earlier: State) -> Bool {
-  every id: Text {
-    if earlier.passes.row(id) is some(was) {
-      @passes.row(id) == was and @guest_names.row(id) == earlier.guest_names.row(id)
-    }
-  }
 }
 
 pub type Refusal =
@@ -320,15 +291,4 @@ pub fn State.refund(edit self, id: Str, status: Status) -> Price {
   @headcounts.put(pass.date.day_number(), @headcount(pass.date) - 1)
   @spent.put(pass.account(), @spent_by(pass.household_id, pass.season) - pass.points)
   pass.points
-}
-
-// Whether these guests have been given this status, and nothing else about any guest has changed.
-pub spec fn State.has_changed_just(self, earlier: State, ids: [Text], status: Status) -> Bool {
-  identical(@guest_names, earlier.guest_names) and every id: Text {
-    if ids.has(id) {
-      earlier.passes.row(id) is some(was) and @passes.row(id) == Pass { ..was, status }
-    } else {
-      @passes.row(id) == earlier.passes.row(id)
-    }
-  }
 }

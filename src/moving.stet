@@ -49,7 +49,7 @@ export mutation move(
     result.charged <= points_shown and result.returned == cost_of(old db, ids)
   }
 
-  claim if succeeds { has_canceled_just(db, old db, ids, user.id) }
+  claim if succeeds { db.has_changed_just(old db, ids, :canceled(user.id)) }
   claim if succeeds {
     (old db).season is some(season)
       and result.charged == guest_by_guest(season.terms.pricing, (old db).headcount(date), ids.size)
@@ -107,7 +107,7 @@ fn rebook(edit db: State, edit tx: Tx, party: [NamedPass], date: Date, points_sh
     result.charged <= points_shown and result.returned == cost_of(old db, ids)
   }
 
-  claim if succeeds { has_canceled_just(db, old db, ids, old tx.user_id) }
+  claim if succeeds { db.has_changed_just(old db, ids, :canceled(old tx.user_id)) }
   claim if succeeds {
     (old db).season is some(season)
       and result.charged
@@ -143,13 +143,14 @@ fn refund_all(edit db: State, party: [NamedPass], by: Text) -> Int {
   spec ids = party.map(it => it.id)
   spec first = party[0].pass
   proved require is_one_party(db, party)
-  claim db.has_changed_just(old db, ids, :canceled(by)) and result == cost_of(old db, ids)
-  claim has_returned(db, old db, first, result)
+  claim db.has_changed_just(old db, ids, :canceled(by)) and db.has_added_nobody(old db)
+  claim result == cost_of(old db, ids) and has_returned(db, old db, first, result)
   claim db.adds_up(old db)
 
   var returned = 0
   for done, guest in party {
     invariant db.has_changed_just(old db, ids[..done], :canceled(by))
+    invariant db.has_added_nobody(old db)
     invariant returned == cost_of(old db, ids[..done])
     invariant has_returned(db, old db, first, returned)
     invariant db.adds_up(old db)
@@ -268,14 +269,4 @@ spec fn may_all_go(db: State, user: User, now: Moment, party: [Chosen], date: Da
     and every it in party { db.passes.row(it.id)?.date == old_date }
     and party.all_distinct(it => it.id)
     and guest_list.are_free(db, payer, season.number, now, date, names)
-}
-
-// Whether these guests are canceled, and no other earlier one has changed.
-spec fn has_canceled_just(db: State, earlier: State, ids: [Text], by: Text) -> Bool {
-  every id: Text {
-    if earlier.passes.row(id) is some(was) {
-      db.passes.row(id) == if ids.has(id) { Pass { ..was, status: :canceled(by) } } else { was }
-        and db.guest_names.row(id) == earlier.guest_names.row(id)
-    }
-  }
 }

@@ -1,11 +1,10 @@
 // What the server saves. ledger.stet and waits.stet move the points, rules.stet has the rules that
 // every change has to follow, and access.stet says who may see what.
-part booking_claims
+part claim_words
 part ledger
 part rule_checks
 part rules
 part wait_checks
-part wait_claims
 part waits
 
 import time { Date }

@@ -174,37 +174,37 @@ pub fn State.admit_waiting(edit self, edit tx: Tx, days: [Date]) {
     }
   }
 
-  // The rules of a move, and of a change to the season, are proved from these.
-  claim @adds_up(old self)
-  claim @has_issued_fairly(old self, old tx.user_id, old tx.now)
-  claim @has_settled_fairly(old self, old tx.now)
-  claim @is_within_limits(old self)
-  claim @has_only_added_waiting_guests(old self)
+  claim @has_kept_guests(old self) and @has_added_only_from_lists(old self)
   claim every it: Date { @headcount(it) >= (old self).headcount(it) }
   claim every it: Date {
     if not days.has(it) { @headcount(it) == (old self).headcount(it) }
   }
 
+  // The rules of the changes that call this are proved from these.
+  claim @adds_up(old self)
+  claim @has_booked_fairly(old self, old tx.user_id, old tx.now)
+
   season = copy (@season else return)
   ids = @waiting_or_overdue_ids(days)
   for done, id in ids {
+    // For the claim that nobody is left who could be booked.
     invariant every i in 0..done { @is_beyond_reach(ids[i], season, old tx.now) }
+
+    // For the claim that nobody is overtaken. The first says that no later party is in yet.
     invariant @has_admitted_only(old self, ids[..done])
     invariant every i in 0..done {
       @is_not_overtaken(old self, ids[i], ids[..i], season, old tx.now)
     }
 
-    invariant @has_only_added_waiting_guests(old self)
-    invariant @has_only_spent_ceilings(old self, season.number)
-    invariant @has_only_booked_waits(old self, old tx.now)
-    invariant @has_priced_new_guests(old self, season)
-    invariant @has_settled_fairly(old self, old tx.now)
-    invariant @has_issued_fairly(old self, old tx.user_id, old tx.now)
-    invariant @is_within_limits(old self)
-    invariant @adds_up(old self)
+    // For the claims about guests and headcounts.
+    invariant @has_kept_guests(old self)
     invariant every it: Date {
       if not days.has(it) { @headcount(it) == (old self).headcount(it) }
     }
+
+    // For the rules.
+    invariant @adds_up(old self)
+    invariant @has_booked_fairly(old self, old tx.user_id, old tx.now)
 
     wait = @waits.get(id) else panic("that id is from the table")
     if not wait.is_waiting(tx.now) { continue }
@@ -259,12 +259,13 @@ pub fn State.end_list(edit self, date: Date, now: Moment, ending: Ending) {
 // Brings these days' lists into line with a season's new dates and time zone. A wait that has
 // passed its old noon stays ended.
 pub fn State.follow_season(edit self, season: Season, days: [Date], now: Moment) {
+  // The rules of a change to the season are proved from these.
   claim @adds_up(old self)
+  claim @has_only_followed_season(old self, now)
 
   for id in @waiting_or_overdue_ids(days) {
     invariant @adds_up(old self)
-    invariant every it: Text { @waits.has(it) == (old @waits).has(it) }
-    invariant every it: Text { @ceilings_of(it) <= (old self).ceilings_of(it) }
+    invariant @has_only_followed_season(old self, now)
 
     wait = @waits.get(id) else panic("that id is from the table")
     if not wait.is_waiting(now) { continue }
@@ -274,6 +275,18 @@ pub fn State.follow_season(edit self, season: Season, days: [Date], now: Moment)
     } else {
       @end_wait(id, :out_of_season)
     }
+  }
+}
+
+// Whether each wait that has changed was waiting, and has only had its noon moved or been ended.
+spec fn State.has_only_followed_season(self, earlier: State, now: Moment) -> Bool {
+  (every it: Text { @ceilings_of(it) <= earlier.ceilings_of(it) }) and every id: Text {
+    @waits.row(id) == earlier.waits.row(id)
+      or (earlier.waits.row(id) is some(was)
+        and @waits.row(id) is some(wait)
+        and was.is_waiting(now)
+        and wait == Wait { ..was, ends_at: wait.ends_at, status: wait.status }
+        and wait.status is not :booked(_))
   }
 }
 
