@@ -161,63 +161,6 @@ test "a manager cancels two households' guests together, and each gets its own p
   })
 }
 
-// ## Names that an earlier release took
-
-// A scene saved these before names had to be readable. Bo is a Chen, and has a guest today who is
-// named U+2800 and cost 1 point. One other household is named U+3164, and one has a line break.
-const older_log: [u8] = embed "../test/older_data/state.0"
-const older_spare_log: [u8] = embed "../test/older_data/state.1"
-const older_repeats: [u8] = embed "../test/older_data/state.repeats"
-
-// Each older data folder has its own log, and the same two other files.
-pub fn play_on_older_data(log: [u8] = older_log, scene: fn()) {
-  files: [(Str, [u8])] = [
-    ("data/state.0", log),
-    ("data/state.1", older_spare_log),
-    ("data/state.repeats", older_repeats),
-  ]
-
-  play(files: files, scene)
-}
-
-test "a guest who was saved with a blank name can be ticked off, renamed or canceled" {
-  new_name: Name = each("\u{2800}", "Noor")
-  play_on_older_data(() => {
-    (manager, bo) = (signed_in("admin"), signed_in("bo"))
-    expect bo.send(party(1, "Zoe")) == 1
-    manager.send(gate.ticking(bo, "\u{2800}"))
-    expect bo.send(Server.guests.ours()).guests[0].visit is :arrived
-    manager.send(gate.ticking(bo, "\u{2800}", false))
-    expect bo.send(renaming(bo, "\u{2800}", new_name)) == new_name
-    expect bo.send(canceling(bo, new_name)) == 1 and points_left(bo) == 29
-  })
-}
-
-test "such a guest can be moved too, and keeps that name" {
-  play_on_older_data(() => {
-    bo = signed_in("bo")
-    expect bo.send(moving_to(bo, "\u{2800}", 2)).charged == 1
-    expect bo.send(Server.guests.ours()).guests.map(it => "{it.name} {it.date.day} {it.visit.name}")
-      == ["\u{2800} 1 canceled", "\u{2800} 2 expected"]
-  })
-}
-
-test "a household that was saved with such a name keeps it when its allowance changes"
-    with test_tabs {
-  play_on_older_data(() => {
-    manager = signed_in("admin")
-    for name in ["\u{3164}", "Rivera\nElm St"] {
-      id = find_id(name) else panic("the older data has this household")
-      tab = manager.open_tab("/households/{id}")
-      tab.click("Edit household")
-      tab.type("Points for the season", "45")
-      tab.click("Save")
-      saved = manager.send(Server.households.one(id)).details
-      expect saved.name == name and saved.allowance == 45
-    }
-  })
-}
-
 // ## Through the page
 
 test "a household sees where its points went, and cancels a guest and then a party" with test_tabs {

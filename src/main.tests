@@ -1,9 +1,12 @@
 // Scenes run the real main on a simulated network, disk and clock.
 import server/scenarios
-import ./account { joined }  // so that stet eval has it
+import ./account { joined, signed_in }  // so that stet eval has them
 
-// Starts the server and runs a scene.
-pub fn play(files: [(Str, [u8])] = [], scene: fn()) {
+// Starts the server and runs a scene. `stet eval` runs its lines in this, which it only finds if
+// the scene is the one parameter.
+pub fn play(scene: fn()) { play_with_files([], scene) }
+
+pub fn play_with_files(files: [(Str, [u8])], scene: fn()) {
   settings: [Str] = [
     "ADMIN_EMAIL=admin@example.com",
     "ADMIN_PASSWORD=a-password",

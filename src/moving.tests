@@ -10,7 +10,7 @@ import ./booking { party, points_left, refusal }
 import ./calendar { expect_legible_days }
 import ./closures
 import ./gate { ticking }
-import ./guests { canceling, find_guest, play_on_older_data, renaming }
+import ./guests { canceling, find_guest, renaming }
 import ./households { find_id, resident }
 import ./main { play }
 import ./people { invited }
@@ -39,7 +39,7 @@ const all_three = "Maya Theo Noor"
 const unmoved: List<Text> = ["Maya 6 2", "Theo 6 5", "Noor 6 5"]
 
 // The household's guests who have a place, each with their day and what they cost.
-fn places(member: TestClient) -> List<Text> {
+pub fn places(member: TestClient) -> List<Text> {
   member.send(Server.guests.ours()).guests
     .filter(it => it.visit is not :canceled)
     .map(it => "{it.name} {it.date.day} {it.points}")
@@ -218,58 +218,6 @@ test "nobody outside a household moves its guests, since that would spend its po
     }
 
     expect places(ann) == unmoved
-  })
-}
-
-// ## Names that an earlier release told apart
-
-// The first release saved Bo's "O'Neil" and "O’Neil" for March 13. A later one saved the Riveras'
-// "Mary Ann" and "MaryAnn" for March 6, and "MARYANN" for March 10. Each cost 1 point.
-const booked_twins: [u8] = embed "../test/older_data/booked_twins.0"
-
-fn moving_pair(host: TestClient, day: Int) -> ExportCall<Moved> {
-  pair = ["Mary Ann", "MaryAnn"].map(name => find_guest(host, name))
-  Server.moving.move(Seen.of(pair), march(day), 100)
-}
-
-test "guests who were saved on one day move together, though their names now count as the same" {
-  play_on_older_data(log: booked_twins, () => {
-    (ann, al, bo) = (signed_in("ann"), signed_in("al"), signed_in("bo"))
-    expect places(ann) == ["Mary Ann 6 1", "MaryAnn 6 1", "MARYANN 10 1"]
-    expect refusal(ann, moving_pair(ann, 10))
-      == "Mary Ann would be on your list twice for Wednesday, March 10."
-    expect ann.send(moving_pair(ann, 9)) == Moved { returned: 2, charged: 2 }
-    expect points_left(ann) == 27
-    expect refusal(al, Server.booking.book(march(9), ["mary ann"], 1)).contains("twice")
-    expect ann.send(canceling(ann, "MaryAnn")) == 1
-    expect places(ann) == ["MARYANN 10 1", "Mary Ann 9 1"]
-
-    expect bo.send(moving_to(bo, "O'Neil O’Neil", 14)) == Moved { returned: 2, charged: 2 }
-    expect places(bo) == ["O'Neil 14 1", "O’Neil 14 1"]
-  })
-}
-
-test "the sheet moves such a pair, but not to a day that has their name" with test_tabs {
-  play_on_older_data(log: booked_twins, () => {
-    ann = signed_in("ann")
-    tab = ann.open_tab("/guests")
-    tab.click(move_saturday)
-    expect tab.is_visible("Wednesday, March 10: Same name")
-    tab.click("Tuesday, March 9: 2 points")
-    tab.click("Move 2 guests for 2 points")
-    expect places(ann) == ["MARYANN 10 1", "Mary Ann 9 1", "MaryAnn 9 1"]
-  })
-}
-
-test "one of such a pair can keep their name or have it mended, but not take the other's" {
-  play_on_older_data(log: booked_twins, () => {
-    (ann, bo) = (signed_in("ann"), signed_in("bo"))
-    expect ann.send(renaming(ann, "Mary Ann", "Mary Ann")) == "Mary Ann"
-    expect ann.send(renaming(ann, "MaryAnn", "Maryann")) == "Maryann"
-    expect refusal(ann, renaming(ann, "Mary Ann", "maryann")).contains("twice")
-    expect ann.send(renaming(ann, "Maryann", "Noor")) == "Noor"
-    expect refusal(ann, renaming(ann, "Noor", "Maryann")).contains("twice")
-    expect bo.send(renaming(bo, "O’Neil", "O’Neil")) == "O’Neil"
   })
 }
 

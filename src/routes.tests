@@ -9,10 +9,11 @@ import ../share/terms { Terms }
 import ../share/wording
 import ./account { signed_in }
 import ./booking { party, refusal }
-import ./guests { Chosen, Visit, play_on_older_data, renaming }
+import ./guests { Chosen, Visit, renaming }
 import ./households { Details, find_id, resident }
 import ./main { play }
 import ./moving { Moved, moving_to }
+import ./older_data { busy_twins, play_on_older_data }
 import ./people { invited }
 import ./seasons { change_terms, march, march_terms, open_pool }
 import ./state { Name }
@@ -588,11 +589,6 @@ test "a mail tells of the guests who have their places when it's sent, whatever 
 
 // ## Names that an earlier release told apart
 
-// Two of four households have filled March 1, with "Al" and "A l", "Bea" and "B ea", and "Cal",
-// "C al", "Ca l" and "Dee". "Flo" and "F lo" wait for that day, and so does "D ee". On March 2 are
-// "B EA", and "Eve" and "E ve".
-const busy_twins: [u8] = embed "../test/older_data/busy_twins.0"
-
 fn saved_pool() -> Pool {
   hosts = List.filled_by(4, i => signed_in("host{i}"))
   var pool = Pool { manager: signed_in("admin"), attendant: signed_in("gus"), hosts, allowance: 45 }
@@ -635,7 +631,7 @@ fn Pool.respell(edit self, i: Int, how: Respelling) {
 
 test "it agrees on saved guests and parties whose names now count as the same" (steps: TwinSteps) {
   set_time_limit(5m)
-  play_on_older_data(log: busy_twins, () => {
+  play_on_older_data(busy_twins, () => {
     var pool = saved_pool()
     for step in steps {
       match step {

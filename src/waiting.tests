@@ -7,7 +7,7 @@ import ../share/pricing { Pricing, Step }
 import ../share/terms { Terms }
 import ./account { joined, signed_in }
 import ./booking { named, party, refusal }
-import ./guests { canceling, play_on_older_data, renaming }
+import ./guests { canceling, renaming }
 import ./households { Details, find_id, resident }
 import ./main { play }
 import ./people { Standing, id_of, invited, newcomer }
@@ -634,43 +634,5 @@ test "no list is offered from noon, or to a party that could never fit" with tes
     expect not tab.is_visible("Join the waiting list")
     tab.click("Close")
     expect tab.is_disabled("Saturday, March 6: Full")
-  })
-}
-
-// ## Names that an earlier release told apart
-
-// The Riveras' "Mary Ann" and "MaryAnn" wait for March 6, with a ceiling of 10. There are also
-// households named "De Luca" and "DeLuca".
-const waiting_twins: [u8] = embed "../test/older_data/waiting_twins.0"
-
-test "a saved party gets in, though two of its names now count as the same" {
-  play_on_older_data(log: waiting_twins, () => {
-    (ann, bo) = (signed_in("ann"), signed_in("bo"))
-    expect points(ann) == (20, 10)
-    _ = bo.send(canceling(bo, "G H"))
-    expect booked(ann) == ["Mary Ann 5", "MaryAnn 5"] and points(ann) == (20, 0)
-  })
-}
-
-fn changing(manager: TestClient, name: Str, details: Details) -> ExportCall<Details> {
-  id = find_id(name) else panic("there's no such household")
-  Server.households.change(id, Edit.of(manager.send(Server.households.one(id)).details, details))
-}
-
-test "two such households can be changed as before, but neither takes the other's name" {
-  play_on_older_data(log: waiting_twins, () => {
-    manager = signed_in("admin")
-    for (name, new_name) in [("De Luca", "De Luca"), ("DeLuca", "DeLuca"), ("DeLuca", "Deluca")] {
-      details = Details { name: new_name, allowance: 45 }
-      expect manager.send(changing(manager, name, details)) == details
-    }
-
-    for name in ["De Luca", "Chen"] {
-      expect refusal(manager, changing(manager, name, Details { name: "Deluca", allowance: 45 }))
-        == "Two households can't both be called Deluca."
-    }
-
-    expect manager.send(Server.households.list()).map(it => it.details.name)
-      == ["Chen", "De Luca", "Deluca", "Rivera"]
   })
 }
