@@ -5,15 +5,11 @@ import server/two_worlds
 import ../share/pricing { Pricing }
 import ../share/terms { Terms }
 import ./account { joined, signed_in }
-import ./booking { party }
-import ./gate { ticking }
-import ./guests { canceling, renaming }
-import ./households { find_id, resident }
+import ./guests
+import ./helpers { canceling, change_terms, find_id, full_saturday, joining, march_terms, moving_to, open_pool, party, renaming, resident, ticking }
 import ./main { play }
-import ./moving { moving_to }
 import ./people { Standing, invited, newcomer }
-import ./seasons { change_terms, march_terms, open_pool }
-import ./waiting { full_saturday, joining }
+import ./waiting
 
 // This fails if a user can see or change what's another's, or use what's only for staff. It finds
 // each export by itself.

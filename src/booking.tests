@@ -6,30 +6,15 @@ import server/scenarios { TestClient, anonymous, becomes_true, wait }
 import ../share/pricing { Pricing, Step }
 import ../share/terms { Terms }
 import ./account { joined }
-import ./households { resident }
+import ./closures
+import ./guests
+import ./helpers { canceling, change_terms, march, march_terms, open_pool, party, refusal, resident }
 import ./main { play }
 import ./people { invited }
-import ./seasons { change_terms, march, march_terms, open_pool }
-import ./guests { canceling }
-import ./closures
 
 with scenarios
 
-// A party whose guests are named by the words of `names`.
-pub fn party(day: Int, names: Str, shown: Int = 100) -> ExportCall<Int> {
-  Server.booking.book(march(day), named(names), shown)
-}
-
-pub fn named(names: Str) -> List<Name> {
-  names.words().list().map(word => Name.of(word) else panic("that isn't a name"))
-}
-
 pub fn points_left(member: TestClient) -> Int { member.send(Server.guests.ours()).points_left }
-
-pub fn refusal<T: Owned>(client: TestClient, call: ExportCall<T>) -> Text {
-  _ = client.send(call) catch error { return error.message }
-  "It wasn't refused."
-}
 
 // ## Calling the server directly, as anyone could
 

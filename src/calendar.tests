@@ -5,14 +5,13 @@ import server/scenarios { becomes_true, wait }
 import ../share/pricing { Step }
 import ../share/terms { Terms }
 import ./account { joined, signed_in }
-import ./booking { party }
 import ./closures
 import ./guests
-import ./households { resident }
+import ./helpers {
+  canceling, change_terms, full_saturday, joining, march, march_terms, open_pool, party, resident,
+}
 import ./main { play }
 import ./people { invited }
-import ./seasons { change_terms, march, march_terms, open_pool }
-import ./waiting { full_saturday, joining }
 
 with scenarios
 
@@ -207,7 +206,7 @@ test "the calendar offers a full day's list, counts its parties and marks your o
     expect manager.open_tab("/days")
       .has_text("Saturday, March 6: 8 guests, 2 parties waiting", "2 waiting")
 
-    _ = bo.send(guests.canceling(bo, "G H"))
+    _ = bo.send(canceling(bo, "G H"))
     expect becomes_true(
       5s,
       () => other.is_visible("Saturday, March 6: 10 points, 2 parties waiting"),

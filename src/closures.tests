@@ -3,15 +3,14 @@ import test_tabs { css }
 import server/scenarios { TestClient, becomes_true, kill, start, wait }
 import ../share/terms { Terms }
 import ../share/wording
-import ./booking { party, points_left, refusal }
-import ./gate { ticking }
-import ./guests { Chosen, canceling }
-import ./households { resident }
+import ./booking { points_left }
+import ./gate
+import ./guests { Chosen }
+import ./helpers { canceling, change_terms, full_saturday, joining, march, march_terms, moving_to, open_pool, party, refusal, resident, ticking }
 import ./main { play }
-import ./moving { moving_to }
 import ./people { invited }
-import ./seasons { change_terms, march, march_terms, open_pool }
-import ./waiting { full_saturday, joining, points }
+import ./seasons
+import ./waiting { points }
 
 with scenarios
 

@@ -4,20 +4,17 @@ import test_tabs { BrowserTab, css }
 import server/scenarios { TestClient, becomes_true, kill, now, start, wait }
 import ../share/terms { Terms }
 import ./account { joined }
-import ./booking { party, points_left, refusal }
+import ./booking { points_left }
 import ./closures
-import ./guests { canceling, find_guest, renaming }
-import ./households { find_id, resident }
+import ./guests
+import ./helpers { canceling, change_terms, find_id, march, march_terms, open_pool, party, refusal, renaming, resident, ticking }
+import ./households
 import ./main { play }
 import ./people { id_of, invited }
-import ./seasons { change_terms, march, march_terms, open_pool }
+import ./seasons
 import ./state { Name }
 
 with scenarios
-
-pub fn ticking(host: TestClient, name: Text, has_arrived: Bool = true) -> ExportCall<()> {
-  Server.gate.set_arrived(find_guest(host, name).id, Seen.of(name), has_arrived)
-}
 
 // Returns Ann, who has booked Al and Bea for today and Cal for tomorrow, and the attendant.
 fn host_and_attendant() -> (TestClient, TestClient) {

@@ -6,29 +6,16 @@ import server/scenarios { TestClient, kill, start, wait }
 import ../share/pricing { Pricing }
 import ../share/terms { Terms }
 import ./account { joined, signed_in }
-import ./booking { party, points_left, refusal }
+import ./booking { points_left }
 import ./gate
-import ./households { find_id, resident }
+import ./helpers {
+  canceling, change_terms, find_guest, march, march_terms, open_pool, party, refusal, renaming,
+  resident, ticking,
+}
 import ./main { play }
-import ./moving { moving_to }
 import ./people { invited }
-import ./seasons { change_terms, march, march_terms, open_pool }
 
 with scenarios
-
-// The latest of the household's guests who has this name.
-pub fn find_guest(host: TestClient, name: Str) -> Chosen {
-  guest = host.send(Server.guests.ours()).guests.last_where(it => it.name == name)
-  Chosen { id: guest?.id else panic("there's no such guest"), name }
-}
-
-pub fn canceling(host: TestClient, names: Str) -> ExportCall<Int> {
-  Server.guests.cancel(Seen.of(names.words().list().map(name => find_guest(host, name))))
-}
-
-pub fn renaming(host: TestClient, name: Name, new_name: Name) -> ExportCall<Name> {
-  Server.guests.rename(find_guest(host, name).id, Edit.of(name, new_name))
-}
 
 test "canceling returns what those guests cost, after new steps and a restart" {
   play(() => {
@@ -141,7 +128,7 @@ test "a guest can take the name of one who was canceled, but not of one who has 
   play(() => {
     (manager, ann) = (open_pool(last_day: 31), resident("ann", "Rivera"))
     _ = ann.send(party(1, "Maya Theo Noor"))
-    manager.send(gate.ticking(ann, "Maya"))
+    manager.send(ticking(ann, "Maya"))
     _ = ann.send(canceling(ann, "Noor"))
     expect refusal(ann, renaming(ann, "Theo", "maya"))
       == "maya would be on your list twice for Monday, March 1."

@@ -1,26 +1,11 @@
 import test_tabs { css }
 import server/scenarios
 import ./account { signed_in }
-import ./booking { party, points_left, refusal }
+import ./booking { points_left }
+import ./guests
+import ./helpers { canceling, find_id, open_pool, party, refusal, resident }
 import ./main { play }
 import ./people { Standing, id_of, invited, newcomer }
-import ./seasons { open_pool }
-import ./guests { canceling }
-
-// Returns someone who lives in this household, which is added if it's new.
-pub fn resident(name: Str, household: Str, allowance: Points = 30) -> scenarios.TestClient {
-  if find_id(household) is none {
-    signed_in("admin").send(Server.households.add(household, allowance))
-  }
-
-  invited(name, household_id: find_id(household)).0
-}
-
-pub fn find_id(household: Str) -> Text? {
-  signed_in("admin")
-    .send(Server.households.list())
-    .first_where(it => it.details.name == household)?.id
-}
 
 test "a manager pastes in several households, and a repeated name adds none"
     with scenarios, test_tabs {

@@ -6,26 +6,17 @@ import server/scenarios { TestClient, becomes_true, wait }
 import ../share/pricing { Pricing, Step }
 import ../share/terms { Terms }
 import ./account { joined, signed_in }
-import ./booking { party, points_left, refusal }
+import ./booking { points_left }
 import ./calendar { expect_legible_days }
 import ./closures
-import ./gate { ticking }
-import ./guests { canceling, find_guest, renaming }
-import ./households { find_id, resident }
+import ./gate
+import ./guests
+import ./helpers { canceling, change_terms, chosen, find_id, full_saturday, joining, march, march_terms, moving_to, open_pool, party, refusal, renaming, resident, ticking }
 import ./main { play }
 import ./people { invited }
-import ./seasons { change_terms, march, march_terms, open_pool }
-import ./waiting { allowing, booked, full_saturday, joining, points }
+import ./waiting { allowing, booked, points }
 
 with scenarios
-
-pub fn moving_to(host: TestClient, names: Str, day: Int, shown: Int = 100) -> ExportCall<Moved> {
-  Server.moving.move(Seen.of(chosen(host, names)), march(day), shown)
-}
-
-fn chosen(host: TestClient, names: Str) -> List<Chosen> {
-  names.words().list().map(name => find_guest(host, name))
-}
 
 // Returns the manager, Ann, who is a Rivera and has 18 points left, and Bo, who is a Chen.
 fn busy_saturday() -> (TestClient, TestClient, TestClient) {

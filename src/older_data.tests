@@ -3,13 +3,13 @@ import calls { Edit, ExportCall, Seen }
 import test_tabs
 import server/scenarios { TestClient }
 import ./account { signed_in }
-import ./booking { party, points_left, refusal }
+import ./booking { points_left }
 import ./gate
-import ./guests { canceling, find_guest, renaming }
-import ./households { Details, find_id }
+import ./guests
+import ./helpers { canceling, find_guest, find_id, march, moving_to, party, refusal, renaming, ticking }
+import ./households { Details }
 import ./main { play_with_files }
-import ./moving { Moved, moving_to, places }
-import ./seasons { march }
+import ./moving { Moved, places }
 import ./state { Name }
 import ./waiting { booked, points }
 
@@ -53,9 +53,9 @@ test "a guest who was saved with a blank name can be ticked off, renamed or canc
   play_on_older_data(blank_names, () => {
     (manager, bo) = (signed_in("admin"), signed_in("bo"))
     expect bo.send(party(1, "Zoe")) == 1
-    manager.send(gate.ticking(bo, "\u{2800}"))
+    manager.send(ticking(bo, "\u{2800}"))
     expect bo.send(Server.guests.ours()).guests[0].visit is :arrived
-    manager.send(gate.ticking(bo, "\u{2800}", false))
+    manager.send(ticking(bo, "\u{2800}", false))
     expect bo.send(renaming(bo, "\u{2800}", new_name)) == new_name
     expect bo.send(canceling(bo, new_name)) == 1 and points_left(bo) == 29
   })

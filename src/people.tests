@@ -2,12 +2,12 @@ import tasks
 import test_tabs { css, open_tab }
 import server/scenarios { TestClient, anonymous, checkpoint }
 import ./account { join_by_form, mailed_code, signed_in }
-import ./booking { refusal }
+import ./helpers { find_id, refusal }
+import ./households
 import ./main { play }
 import ./people
 import ./reset
 import ./roles { Role }
-import ./households { find_id }
 
 // Returns someone whom the manager has invited, and their account's id.
 pub fn invited(name: Str, role: Role = :member, household_id: Text? = none) -> (TestClient, Text) {

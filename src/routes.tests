@@ -8,16 +8,16 @@ import ../share/pricing { Pricing }
 import ../share/terms { Terms }
 import ../share/wording
 import ./account { signed_in }
-import ./booking { party, refusal }
-import ./guests { Chosen, Visit, renaming }
-import ./households { Details, find_id, resident }
+import ./booking
+import ./guests { Chosen, Visit }
+import ./helpers { change_terms, find_id, joining, march, march_terms, moving_to, open_pool, party, refusal, renaming, resident }
+import ./households { Details }
 import ./main { play }
-import ./moving { Moved, moving_to }
+import ./moving { Moved }
 import ./older_data { busy_twins, play_on_older_data }
 import ./people { invited }
-import ./seasons { change_terms, march, march_terms, open_pool }
 import ./state { Name }
-import ./waiting { joining }
+import ./waiting
 import ./waiting_mail { news, news_to }
 
 with scenarios

@@ -3,39 +3,14 @@ import time { Date }
 import server/scenarios { TestClient, wait }
 import ../share/pricing { small_pool }
 import ./account { signed_in }
-import ./booking { party, points_left, refusal }
-import ./guests { canceling }
-import ./households { resident }
+import ./booking { points_left }
+import ./guests
+import ./helpers {
+  canceling, change_terms, march, march_terms, open_pool, party, refusal, resident, saved_terms,
+}
 import ./main { play }
 
 with scenarios
-
-// A scene starts on Monday, March 1, 2027, just after 09:00 UTC, which is 03:00 at the pool.
-pub fn march(day: Int) -> Date { Date.of(2027, 3, day) else panic("March has no such day") }
-
-pub fn march_terms(last_day: Int = 14) -> Terms {
-  Terms {
-    opens: march(1),
-    closes: march(last_day),
-    time_zone: "America/Chicago",
-    pricing: small_pool(),
-  }
-}
-
-// Starts a season, and returns the manager.
-pub fn open_pool(last_day: Int = 14) -> TestClient {
-  manager = signed_in("admin")
-  manager.send(Server.seasons.start(march_terms(last_day)))
-  manager
-}
-
-pub fn change_terms(manager: TestClient, terms: Terms) {
-  _ = manager.send(Server.seasons.change(Edit.of(saved_terms(manager), terms)))
-}
-
-fn saved_terms(manager: TestClient) -> Terms {
-  manager.send(Server.seasons.current())?.terms else panic("there's no season")
-}
 
 test "a manager starts a season with steps of their own" with test_tabs {
   play(() => {

@@ -1,6 +1,6 @@
 // These tests break each rule on purpose. The mutations never do, so nothing else would notice if
 // one were weakened.
-import ./seasons { march, march_terms }
+import ./helpers { march, march_terms }
 
 // It's March 5. Ann is a Rivera and Bo is a Chen. The Riveras have seven guests on March 6, who
 // have cost 14 of their 15 points. The Chens had one yesterday, and have two today, of whom the

@@ -6,27 +6,16 @@ import server/scenarios { TestClient, becomes_true, kill, move_clock, start, sto
 import ../share/pricing { Pricing, Step }
 import ../share/terms { Terms }
 import ./account { joined, signed_in }
-import ./booking { named, party, refusal }
-import ./guests { canceling, renaming }
-import ./households { Details, find_id, resident }
-import ./main { play }
-import ./people { Standing, id_of, invited, newcomer }
-import ./seasons { change_terms, march, march_terms, open_pool }
 import ./closures
 import ./gate
+import ./guests
+import ./helpers { canceling, change_terms, find_id, full_saturday, joining, march, march_terms, open_pool, party, refusal, renaming, resident }
+import ./households { Details }
+import ./main { play }
+import ./people { Standing, id_of, invited, newcomer }
+import ./seasons
 
 with scenarios
-
-// Returns the manager, Ann, who is a Rivera, and Bo, who is a Chen and has 11 points left.
-pub fn full_saturday() -> (TestClient, TestClient, TestClient) {
-  (manager, ann, bo) = (open_pool(last_day: 31), resident("ann", "Rivera"), resident("bo", "Chen"))
-  _ = bo.send(party(6, "A B C D E F G H"))
-  (manager, ann, bo)
-}
-
-pub fn joining(names: Str, ceiling: Int, day: Int = 6) -> ExportCall<Text> {
-  Server.waiting.join(march(day), named(names), ceiling)
-}
 
 // What the member's household has left, and what it has set aside.
 pub fn points(member: TestClient) -> (Int, Int) {

@@ -1,14 +1,10 @@
 import calls { Edit, Seen }
 import server/scenarios { Checkpoint, checkpoint, kill, now, set_peer, start, wait }
-import ./booking { party }
 import ./closures
-import ./guests { canceling, renaming }
-import ./households { find_id, resident }
+import ./helpers { canceling, find_id, full_saturday, joining, march, moving_to, party, renaming, resident }
 import ./main { play }
-import ./moving { moving_to }
 import ./people { Standing, id_of, newcomer }
-import ./seasons { march }
-import ./waiting { booked, full_saturday, joining, points }
+import ./waiting { booked, points }
 
 with scenarios
 
