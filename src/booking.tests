@@ -8,13 +8,13 @@ import ../share/terms { Terms }
 import ./account { joined }
 import ./closures
 import ./guests
-import ./helpers { canceling, change_terms, march, march_terms, open_pool, party, refusal, resident }
+import ./helpers {
+  canceling, change_terms, march, march_terms, open_pool, party, points, refusal, resident,
+}
 import ./main { play }
 import ./people { invited }
 
 with scenarios
-
-pub fn points_left(member: TestClient) -> Int { member.send(Server.guests.ours()).points_left }
 
 // ## Calling the server directly, as anyone could
 
@@ -109,9 +109,9 @@ test "spaces, an apostrophe's shape and an I's dot don't make another guest, but
     again = Server.booking.book(march(9), [copy second], 1)
     if same_names.has((first, second)) {
       expect refusal(al, again) == "{second} would be on your list twice for Tuesday, March 9."
-      expect points_left(al) == 29
+      expect points(al) == (29, 0)
     } else {
-      expect al.send(again) == 1 and points_left(al) == 28
+      expect al.send(again) == 1 and points(al) == (28, 0)
     }
   })
 }
@@ -130,7 +130,7 @@ test "a party with a name that can't be read is refused whole, and any script is
         == "Guest 2's name can't hold a line break or another control character."
     }
 
-    expect points_left(bo) == 30
+    expect points(bo) == (30, 0)
     expect bo.send(party(1, "李 D’Arcy علی\u{200c}رضا")) == 3
   })
 }
@@ -235,12 +235,12 @@ test "a price that rises while the sheet is open has to be accepted" with test_t
     expect becomes_true(5s, () => tab.has_text(css("dialog"), "from 2 to 4 points"))
     expect tab.is_disabled("Book 2 guests for 4 points")
     tab.press_in("Guest 2", "enter")
-    expect points_left(ann) == 30
+    expect points(ann) == (30, 0)
 
     wait(1s)
     tab.click("Accept new price")
     tab.click("Book 2 guests for 4 points")
-    expect points_left(ann) == 26
+    expect points(ann) == (26, 0)
   })
 }
 
@@ -262,12 +262,12 @@ fn expect_to_be_asked(ann: TestClient, tab: BrowserTab, shown: Int, cost: Int) {
   expect becomes_true(5s, () => tab.is_visible("Book 2 guests for {cost} points"))
   wait(1s)
   tab.press_in("Guest 2", "enter")
-  expect points_left(ann) == 30
+  expect points(ann) == (30, 0)
   expect tab.has_text(css("dialog"), "from {shown} to {cost} points")
 
   tab.click("Accept new price")
   tab.click("Book 2 guests for {cost} points")
-  expect points_left(ann) == 30 - cost
+  expect points(ann) == (30 - cost, 0)
 }
 
 // The first guest costs 1 point, and the others 9.
@@ -338,12 +338,12 @@ test "a booking that's overtaken on its way asks again" with test_tabs {
       5s,
       () => tab.is_visible("Nothing was booked, since this party now costs 3 points."),
     )
-    expect points_left(ann) == 30 and tab.value("Guest 2") == "Theo"
+    expect points(ann) == (30, 0) and tab.value("Guest 2") == "Theo"
 
     wait(1s)
     tab.click("Accept new price")
     tab.click("Book 2 guests for 3 points")
-    expect points_left(ann) == 27
+    expect points(ann) == (27, 0)
   })
 }
 
@@ -371,7 +371,7 @@ test "a party is booked once, whatever the network does" with test_tabs {
     tab.set_network(each(:lost_request(1), :lost_reply(1), :repeat(5s)))
     tab.click("Book 2 guests for 2 points")
     wait(45s)
-    expect points_left(ann) == 28 and tab.count(css("dialog")) == 0
+    expect points(ann) == (28, 0) and tab.count(css("dialog")) == 0
   })
 }
 

@@ -3,14 +3,16 @@ import test_tabs { css }
 import server/scenarios { TestClient, becomes_true, kill, start, wait }
 import ../share/terms { Terms }
 import ../share/wording
-import ./booking { points_left }
+import ./booking
 import ./gate
 import ./guests { Chosen }
-import ./helpers { canceling, change_terms, full_saturday, joining, march, march_terms, moving_to, open_pool, party, refusal, resident, ticking }
+import ./helpers {
+  canceling, change_terms, everyone_on, full_saturday, guests_on, joining, march, march_terms,
+  moving_to, open_pool, party, points, refusal, resident, ticking,
+}
 import ./main { play }
 import ./people { invited }
 import ./seasons
-import ./waiting { points }
 
 with scenarios
 
@@ -30,7 +32,7 @@ test "closing a day refunds those who haven't arrived, and tells their household
     office.click("Close the day")
     expect office.is_visible("Closed to guests: Thunderstorm")
       and office.texts(css(".name")) == ["Al"]
-    expect points_left(ann) == 29 and points_left(bo) == 29
+    expect points(ann) == (29, 0) and points(bo) == (29, 0)
     expect refusal(bo, party(1, "Dee")) == "Monday, March 1 is closed to guests: Thunderstorm"
 
     tab = bo.open_tab("/book")
@@ -39,7 +41,7 @@ test "closing a day refunds those who haven't arrived, and tells their household
     expect tab.has_text(css(".alert"), "canceled your guests on Monday, March 1 (Thunderstorm).")
 
     office.click("Reopen")
-    expect bo.send(party(1, "Dee")) == 1 and points_left(bo) == 28
+    expect bo.send(party(1, "Dee")) == 1 and points(bo) == (28, 0)
     expect becomes_true(5s, () => tab.count(css(".alert")) == 0)
 
     // Ann hasn't booked again, so her notice stays until the day is over.
@@ -83,7 +85,7 @@ test "a day isn't closed if it has passed, or has guests that the manager hasn't
     expect ann.send(closing) fails e and e.kind is :forbidden
     wait(24h)
     expect refusal(manager, closing) == "That day has already passed."
-    expect points_left(ann) == 29
+    expect points(ann) == (29, 0)
   })
 }
 
@@ -101,7 +103,7 @@ test "a tick isn't taken back on a closed day, until that's reopened" with test_
     manager.send(Server.closures.reopen(march(1), Seen.of("Rain")))
     tab.click("Al")
     manager.send(Server.closures.close(march(1), Seen.of(1), "Rain"))
-    expect points_left(ann) == 30
+    expect points(ann) == (30, 0)
   })
 }
 
@@ -169,7 +171,7 @@ test "a notice stays in the next season until its day has passed" with test_tabs
     (_, ann, al, bo) = pump_breaks(day_in_2027(5, 1))
     told = [notice("Saturday, March 6", "Pump broke")]
     expect notices(ann) == told and notices(al) == told and notices(bo).is_empty()
-    expect points_left(ann) == 30
+    expect points(ann) == (30, 0)
 
     kill()
     start([])
@@ -189,7 +191,7 @@ test "a notice from the last season goes when its day is booked in this one" wit
     manager.send(Server.closures.reopen(march(6), Seen.of("Pump broke")))
     expect notices(ann) == told
     _ = al.send(party(6, "Noor"))
-    expect notices(ann).is_empty() and points_left(ann) == 29
+    expect notices(ann).is_empty() and points(ann) == (29, 0)
   })
 }
 
@@ -205,7 +207,7 @@ test "a notice goes when a guest is moved to its day, and stays gone if they can
     _ = ann.send(moving_to(ann, "Theo", 6))
     expect notices(ann).is_empty()
     _ = ann.send(canceling(ann, "Theo"))
-    expect notices(ann).is_empty() and points_left(ann) == 30
+    expect notices(ann).is_empty() and points(ann) == (30, 0)
   })
 }
 
@@ -242,15 +244,6 @@ type Step =
 
 type Steps = List<Step> where it.size <= 8
 
-fn guests_on(manager: TestClient, day: Int) -> List<gate.Entry> {
-  manager.send(Server.gate.roster(march(day)))?.entries else panic("a season has started")
-}
-
-fn cancel_all(manager: TestClient, day: Int) {
-  everyone = guests_on(manager, day).map(it => Chosen { id: it.id, name: it.name })
-  _ = manager.send(Server.guests.cancel(Seen.of(everyone)))
-}
-
 // What a household has to be told depends on closings, its bookings and the date, and nothing else.
 test "a household is told of a closing in any season, until its day passes or is booked again" (
   steps: Steps,
@@ -266,7 +259,9 @@ test "a household is told of a closing in any season, until its day passes or is
           if hosts[host].post_call(party(day, "Guest{i}")).status() != 200 { continue }
           _ = due.swap_remove((host, day))
         }
-        :cancel_all(day) => cancel_all(manager, day)
+        :cancel_all(day) => {
+          _ = manager.send(Server.guests.cancel(everyone_on(manager, day)))
+        }
         :close(day) => {
           if day < today or closed.has(day) { continue }
           (expected, reason) = (guests_on(manager, day), "Storm {i}")
@@ -281,7 +276,10 @@ test "a household is told of a closing in any season, until its day passes or is
           manager.send(Server.closures.reopen(march(day), Seen.of(reason)))
         }
         :next_season(is_in_march) => {
-          for day in 2..=3 { cancel_all(manager, day) }
+          for day in 2..=3 {
+            _ = manager.send(Server.guests.cancel(everyone_on(manager, day)))
+          }
+
           (past, last) = (day_in_2027(2, 1), day_in_2027(8, 31))
           change_terms(manager, Terms { ..march_terms(), opens: past, closes: past })
           opens = if is_in_march { march(1) } else { day_in_2027(5, 1) }

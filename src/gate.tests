@@ -4,10 +4,13 @@ import test_tabs { BrowserTab, css }
 import server/scenarios { TestClient, becomes_true, kill, now, start, wait }
 import ../share/terms { Terms }
 import ./account { joined }
-import ./booking { points_left }
+import ./booking
 import ./closures
 import ./guests
-import ./helpers { canceling, change_terms, find_id, march, march_terms, open_pool, party, refusal, renaming, resident, ticking }
+import ./helpers {
+  canceling, change_terms, find_id, march, march_terms, open_pool, party, points, refusal, renaming,
+  resident, ticking,
+}
 import ./households
 import ./main { play }
 import ./people { id_of, invited }
@@ -96,7 +99,7 @@ test "the first tick is saved once a new name has been on the list for ten secon
     tab.click("Sam")
     expect tab.is_checked("Sam") and tab.texts(css(".tally")) == ["1 of 2 in"]
     expect refusal(ann, canceling(ann, "Sam")) == "Sam has already arrived."
-    expect points_left(ann) == 28
+    expect points(ann) == (28, 0)
   })
 }
 
@@ -148,7 +151,7 @@ test "a guest who has arrived can't be canceled or renamed, and keeps their firs
     expect gus.send(Server.gate.roster(none)) == first
     expect refusal(ann, canceling(ann, "Bea Al")) == "Al has already arrived."
     expect refusal(ann, renaming(ann, "Al", "Dee")) == "Al has already arrived."
-    expect points_left(ann) == 27
+    expect points(ann) == (27, 0)
   })
 }
 
@@ -165,7 +168,7 @@ test "if a tick and a cancellation race, just one of them is saved" {
     })
 
     expect replies.count(reply => reply.status() == 200) == 1
-    expect points_left(ann) == if replies[0].status() == 200 { 27 } else { 28 }
+    expect points(ann) == (if replies[0].status() == 200 { 27 } else { 28 }, 0)
   })
 }
 
@@ -280,7 +283,7 @@ test "the manager sees that an attendant unticked and canceled her own guest" wi
     ann.send(ticking(ann, "Maya"))
     wait(6h)
     ann.send(ticking(ann, "Maya", false))
-    expect ann.send(canceling(ann, "Maya")) == 1 and points_left(ann) == 29
+    expect ann.send(canceling(ann, "Maya")) == 1 and points(ann) == (29, 0)
     gate = ann.open_tab("/gate")
     expect gate.texts(css(".name")) == ["Theo"]
     gate.close()

@@ -6,11 +6,11 @@ import server/scenarios { TestClient, kill, start, wait }
 import ../share/pricing { Pricing }
 import ../share/terms { Terms }
 import ./account { joined, signed_in }
-import ./booking { points_left }
+import ./booking
 import ./gate
 import ./helpers {
-  canceling, change_terms, find_guest, march, march_terms, open_pool, party, refusal, renaming,
-  resident, ticking,
+  canceling, change_terms, everyone_on, find_guest, march_terms, open_pool, party, points, refusal,
+  renaming, resident, ticking,
 }
 import ./main { play }
 import ./people { invited }
@@ -26,7 +26,7 @@ test "canceling returns what those guests cost, after new steps and a restart" {
     start([])
     expect ann.send(canceling(ann, "A")) == 1
     expect ann.send(canceling(ann, "D G")) == 7
-    expect points_left(ann) == 24
+    expect points(ann) == (24, 0)
     expect refusal(ann, party(6, "H")) == "Saturday, March 6 is full."
   })
 }
@@ -39,7 +39,7 @@ test "a canceled place lowers the next guest's price, and nobody else's" {
     expect bo.send(party(6, "D")) == 2
     _ = ann.send(canceling(ann, "A B"))
     expect ann.send(party(6, "A", shown: 2)) == 1
-    expect points_left(bo) == 28
+    expect points(bo) == (28, 0)
   })
 }
 
@@ -49,7 +49,7 @@ test "a guest who is listed twice isn't refunded twice" {
     ann = resident("ann", "Rivera")
     _ = ann.send(party(6, "Al Bea"))
     expect refusal(ann, canceling(ann, "Bea Al Al")) == "Al has already been canceled."
-    expect points_left(ann) == 28
+    expect points(ann) == (28, 0)
   })
 }
 
@@ -65,9 +65,7 @@ test "a household can change its mind many times, but not without end" {
     everyone = party(6, List.filled_by(100, i => "Guest{i}").join(" "))
     for _ in 0..20 {
       _ = ann.send(everyone)
-      roster = manager.send(Server.gate.roster(march(6))) else panic("the season has started")
-      chosen = roster.entries.map(it => Chosen { id: it.id, name: it.name })
-      expect ann.send(Server.guests.cancel(Seen.of(chosen))) == 100
+      expect ann.send(Server.guests.cancel(everyone_on(manager, 6))) == 100
     }
 
     expect refusal(ann, party(6, "Al")).starts_with("Your household has canceled too many guests")
@@ -82,7 +80,7 @@ test "three people cancel one guest at once, and the points come back once" {
     call = canceling(people[1], "Al")
     replies = simulate(only: [], () => tasks.map_index(people.size, i => people[i].post_call(call)))
     expect replies.count(reply => reply.status() == 200) == 1
-    expect points_left(people[2]) == 28
+    expect points(people[2]) == (28, 0)
   })
 }
 
@@ -96,7 +94,7 @@ test "once the day has passed, only a manager can cancel" {
     expect refusal(ann, canceling(ann, "Bea")) == "Bea was booked for a day that has passed."
     expect refusal(ann, renaming(ann, "Bea", "Cal")) == "Bea was booked for a day that has passed."
     expect manager.send(canceling(ann, "Bea")) == 1
-    expect points_left(ann) == 30
+    expect points(ann) == (30, 0)
   })
 }
 
@@ -120,7 +118,7 @@ test "an old screen can't cancel a guest who has been swapped for another" {
     stale = canceling(ann, "Al")
     _ = ann.send(renaming(ann, "Al", "Grandma"))
     expect ann.send(stale) fails e and e.code == "changed_elsewhere"
-    expect points_left(ann) == 29
+    expect points(ann) == (29, 0)
   })
 }
 
@@ -132,7 +130,7 @@ test "a guest can take the name of one who was canceled, but not of one who has 
     _ = ann.send(canceling(ann, "Noor"))
     expect refusal(ann, renaming(ann, "Theo", "maya"))
       == "maya would be on your list twice for Monday, March 1."
-    expect ann.send(renaming(ann, "Theo", "Noor")) == "Noor" and points_left(ann) == 28
+    expect ann.send(renaming(ann, "Theo", "Noor")) == "Noor" and points(ann) == (28, 0)
   })
 }
 
@@ -144,7 +142,7 @@ test "a manager cancels two households' guests together, and each gets its own p
     _ = ann.send(party(6, "Maya Theo Noor"))
     both = [find_guest(bo, "A"), find_guest(ann, "Noor")]
     expect manager.send(Server.guests.cancel(Seen.of(both))) == 6
-    expect points_left(bo) == 24 and points_left(ann) == 23
+    expect points(bo) == (24, 0) and points(ann) == (23, 0)
   })
 }
 

@@ -9,7 +9,7 @@ import ./account { signed_in }
 import ./booking
 import ./gate
 import ./guests { Chosen }
-import ./households
+import ./households { Details }
 import ./moving { Moved }
 import ./people { invited }
 import ./seasons
@@ -88,11 +88,38 @@ pub fn ticking(host: TestClient, name: Text, has_arrived: Bool = true) -> Export
   Server.gate.set_arrived(find_guest(host, name).id, Seen.of(name), has_arrived)
 }
 
+// The household keeps its name unless it's given a new one.
+pub fn changing(manager: TestClient, household: Str, allowance: Points, new_name: Name? = none) -> ExportCall<Details> {
+  id = find_id(household) else panic("there's no such household")
+  saved = manager.send(Server.households.one(id)).details
+  Server.households.change(id, Edit.of(saved, Details { name: new_name else saved.name, allowance }))
+}
+
 // ## Reading back
 
 pub fn refusal<T: Owned>(client: TestClient, call: ExportCall<T>) -> Text {
   _ = client.send(call) catch error { return error.message }
   "It wasn't refused."
+}
+
+// What the member's household has left, and what it has set aside.
+pub fn points(member: TestClient) -> (Int, Int) {
+  ours = member.send(Server.guests.ours())
+  (ours.points_left, ours.set_aside)
+}
+
+// The household's guests who weren't canceled, each with their day and what they cost, as in
+// "Maya 6 2". One who is no longer expected also has what became of them, as in "Maya 6 2 arrived".
+pub fn bookings(member: TestClient) -> List<Text> {
+  member.send(Server.guests.ours()).guests.filter(it => it.visit is not :canceled).map(it => {
+    fate: Text = if it.visit is :expected { "" } else { " {it.visit.name}" }
+    "{it.name} {it.date.day} {it.points}{fate}"
+  })
+}
+
+// The gate's list for a day.
+pub fn guests_on(staff: TestClient, day: Int) -> List<gate.Entry> {
+  staff.send(Server.gate.roster(march(day)))?.entries else panic("there's no season")
 }
 
 pub fn saved_terms(manager: TestClient) -> Terms {
@@ -113,4 +140,9 @@ pub fn find_guest(host: TestClient, name: Str) -> Chosen {
 
 pub fn chosen(host: TestClient, names: Str) -> List<Chosen> {
   names.words().list().map(name => find_guest(host, name))
+}
+
+// Chooses everyone on the gate's list, to cancel or move them.
+pub fn everyone_on(staff: TestClient, day: Int) -> Seen<List<Chosen>> {
+  Seen.of(guests_on(staff, day).map(it => Chosen { id: it.id, name: it.name }))
 }

@@ -1,9 +1,9 @@
 import test_tabs { css }
 import server/scenarios
 import ./account { signed_in }
-import ./booking { points_left }
+import ./booking
 import ./guests
-import ./helpers { canceling, find_id, open_pool, party, refusal, resident }
+import ./helpers { canceling, find_id, open_pool, party, points, refusal, resident }
 import ./main { play }
 import ./people { Standing, id_of, invited, newcomer }
 
@@ -55,7 +55,7 @@ test "a manager forgives a guest who didn't come, and changes an allowance"
     expect tab.is_visible("They've already spent 3 points, so their allowance can't be less.")
     tab.type("Points for the season", "3")
     tab.click("Save")
-    expect points_left(ann) == 0
+    expect points(ann) == (0, 0)
   })
 }
 
@@ -85,6 +85,6 @@ test "guests stay with a household when the person who booked them leaves" with 
     expect ann.send(Server.guests.of_household(id)) fails e and e.kind is :not_found
     expect ann.send(late_cancel) fails e and e.kind is :not_found
     expect refusal(manager, removing).starts_with("A household can't be removed")
-    expect points_left(resident("raul", "Rivera")) == 29
+    expect points(resident("raul", "Rivera")) == (29, 0)
   })
 }

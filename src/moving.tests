@@ -6,15 +6,18 @@ import server/scenarios { TestClient, becomes_true, wait }
 import ../share/pricing { Pricing, Step }
 import ../share/terms { Terms }
 import ./account { joined, signed_in }
-import ./booking { points_left }
+import ./booking
 import ./calendar { expect_legible_days }
 import ./closures
 import ./gate
 import ./guests
-import ./helpers { canceling, change_terms, chosen, find_id, full_saturday, joining, march, march_terms, moving_to, open_pool, party, refusal, renaming, resident, ticking }
+import ./helpers {
+  bookings, canceling, change_terms, changing, chosen, everyone_on, find_id, full_saturday,
+  guests_on, joining, march, march_terms, moving_to, open_pool, party, points, refusal, renaming,
+  resident, ticking,
+}
 import ./main { play }
 import ./people { invited }
-import ./waiting { allowing, booked, points }
 
 with scenarios
 
@@ -29,26 +32,15 @@ fn busy_saturday() -> (TestClient, TestClient, TestClient) {
 const all_three = "Maya Theo Noor"
 const unmoved: List<Text> = ["Maya 6 2", "Theo 6 5", "Noor 6 5"]
 
-// The household's guests who have a place, each with their day and what they cost.
-pub fn places(member: TestClient) -> List<Text> {
-  member.send(Server.guests.ours()).guests
-    .filter(it => it.visit is not :canceled)
-    .map(it => "{it.name} {it.date.day} {it.points}")
-}
-
-fn names_on(staff: TestClient, day: Int) -> Text {
-  roster = staff.send(Server.gate.roster(march(day))) else panic("the season has started")
-  roster.entries.map(it => it.name).join(" ")
-}
-
 // ## Calling the server directly, as anyone could
 
 test "a move returns what the guests cost, and pays the new day's prices" {
   play(() => {
     (manager, ann, _) = busy_saturday()
     expect ann.send(moving_to(ann, all_three, 9, shown: 3)) == Moved { returned: 12, charged: 3 }
-    expect points_left(ann) == 27
-    expect names_on(manager, 6) == "A B C D E" and names_on(manager, 9) == all_three
+    expect points(ann) == (27, 0)
+    expect [6, 9].map(day => guests_on(manager, day).map(it => it.name).join(" "))
+      == ["A B C D E", all_three]
     expect ann.send(canceling(ann, "Theo")) == 1
   })
 }
@@ -58,22 +50,22 @@ test "those who stay behind cost what they did" {
     ((_, ann, bo), al) = (busy_saturday(), resident("al", "Rivera"))
     _ = bo.send(party(13, "A B C D E F"))
     expect al.send(moving_to(al, "Maya", 13)) == Moved { returned: 2, charged: 5 }
-    expect points_left(ann) == 15 and places(ann) == ["Theo 6 5", "Noor 6 5", "Maya 13 5"]
+    expect points(ann) == (15, 0) and bookings(ann) == ["Theo 6 5", "Noor 6 5", "Maya 13 5"]
   })
 }
 
 test "the points that come back count toward the new cost" {
   play(() => {
     (manager, ann, bo) = busy_saturday()
-    _ = manager.send(allowing(manager, 12))
+    _ = manager.send(changing(manager, "Rivera", 12))
     _ = bo.send(party(13, "A B C D E F"))
     expect refusal(ann, moving_to(ann, "Maya Theo", 13))
       == "That would cost 10 points, but only 7 would come back, and your household has 0 left."
-    expect places(ann) == unmoved
+    expect bookings(ann) == unmoved
 
     _ = bo.send(canceling(bo, "F"))
     expect ann.send(moving_to(ann, all_three, 13)) == Moved { returned: 12, charged: 12 }
-    expect points_left(ann) == 0 and places(ann) == ["Maya 13 2", "Theo 13 5", "Noor 13 5"]
+    expect points(ann) == (0, 0) and bookings(ann) == ["Maya 13 2", "Theo 13 5", "Noor 13 5"]
   })
 }
 
@@ -84,7 +76,7 @@ test "guests are priced in the order that they were booked, whatever their place
     expect ann.send(party(6, "Abe")) == 2
     _ = bo.send(party(13, "A B C D E"))
     _ = ann.send(moving_to(ann, "Abe Noor Theo", 13))
-    expect places(ann) == ["Maya 6 2", "Theo 13 2", "Noor 13 5", "Abe 13 5"]
+    expect bookings(ann) == ["Maya 6 2", "Theo 13 2", "Noor 13 5", "Abe 13 5"]
   })
 }
 
@@ -95,11 +87,11 @@ test "a move is refused if its price has risen, and costs less if that has falle
     _ = bo.send(party(9, "Y Z"))
     expect refusal(ann, moving_to(ann, all_three, 9, shown: each(3, 4)))
       == "Nobody was moved, since the new cost is now 5 points."
-    expect places(ann) == unmoved
+    expect bookings(ann) == unmoved
 
     if has_fallen { _ = bo.send(canceling(bo, "Y Z")) }
     _ = ann.send(moving_to(ann, all_three, 9, shown: 5))
-    expect points_left(ann) == if has_fallen { 27 } else { 25 }
+    expect points(ann) == (if has_fallen { 27 } else { 25 }, 0)
   })
 }
 
@@ -126,7 +118,7 @@ test "a move is refused, with the reason, and everyone keeps their place" {
       (moving_to(ann, "Theo maya", 10), "Move one day's guests at a time."),
     ] {
       expect refusal(ann, call) == reason
-      expect places(ann) == unmoved + ["maya 9 1"] and points_left(ann) == 17
+      expect bookings(ann) == unmoved + ["maya 9 1"] and points(ann) == (17, 0)
     }
   })
 }
@@ -138,11 +130,11 @@ test "nobody is moved if one of them has been canceled or renamed since they wer
     if each(true, false) {
       _ = al.send(canceling(al, "Theo"))
       expect refusal(ann, stale) == "Theo has already been canceled."
-      expect places(ann) == ["Maya 6 2", "Noor 6 5"]
+      expect bookings(ann) == ["Maya 6 2", "Noor 6 5"]
     } else {
       _ = al.send(renaming(al, "Noor", "Sam"))
       expect refusal(ann, stale).starts_with("Nobody was moved, since one of those guests has been")
-      expect places(ann) == ["Maya 6 2", "Theo 6 5", "Sam 6 5"]
+      expect bookings(ann) == ["Maya 6 2", "Theo 6 5", "Sam 6 5"]
     }
   })
 }
@@ -152,9 +144,9 @@ test "of two moves of the same guests at once, exactly one goes through" {
     members = [busy_saturday().1, resident("al", "Rivera")]
     moves = [9, 10].map(day => moving_to(members[0], all_three, day))
     replies = simulate(only: [], () => tasks.map_index(2, i => members[i].post_call(moves[i])))
-    expect replies.count(reply => reply.status() == 200) == 1 and points_left(members[0]) == 27
+    expect replies.count(reply => reply.status() == 200) == 1 and points(members[0]) == (27, 0)
     day = if replies[0].status() == 200 { 9 } else { 10 }
-    expect places(members[0]) == ["Maya {day} 1", "Theo {day} 1", "Noor {day} 1"]
+    expect bookings(members[0]) == ["Maya {day} 1", "Theo {day} 1", "Noor {day} 1"]
   })
 }
 
@@ -164,9 +156,9 @@ test "a move is made whole and once, even if the server crashes or its disk fail
     (same_call, call) = (ann.with_header("idempotency-key", "move"), moving_to(ann, all_three, 9))
     moved: List<Text> = ["Maya 9 1", "Theo 9 1", "Noor 9 1"]
     _ = simulate(() => same_call.post_call(call))
-    expect [unmoved, moved].has(places(ann))
+    expect [unmoved, moved].has(bookings(ann))
     expect same_call.send(call) == Moved { returned: 12, charged: 3 }
-    expect places(ann) == moved and points_left(ann) == 27
+    expect bookings(ann) == moved and points(ann) == (27, 0)
   })
 }
 
@@ -177,7 +169,8 @@ test "a guest who has arrived stays, and the others can still go" {
     gus.send(ticking(ann, "Maya"))
     expect refusal(ann, moving_to(ann, all_three, 9)) == "Maya has already arrived."
     _ = ann.send(moving_to(ann, "Theo Noor", 9))
-    expect points_left(ann) == 26 and names_on(gus, 6) == "A B C D E Maya"
+    expect points(ann) == (26, 0)
+      and guests_on(gus, 6).map(it => it.name).join(" ") == "A B C D E Maya"
   })
 }
 
@@ -208,7 +201,7 @@ test "nobody outside a household moves its guests, since that would spend its po
         == "A move spends a household's points, so only its members can make one."
     }
 
-    expect places(ann) == unmoved
+    expect bookings(ann) == unmoved
   })
 }
 
@@ -220,12 +213,12 @@ test "the old places go to the waiting list, once everyone has left and only if 
     _ = cy.send(joining("Kit Lou Max", 12))
     _ = dee.send(joining("Ned", 5))
     expect refusal(ann, moving_to(ann, all_three, 9, shown: 2)).starts_with("Nobody was moved")
-    expect booked(cy).is_empty() and booked(dee).is_empty()
+    expect bookings(cy).is_empty() and bookings(dee).is_empty()
 
     _ = ann.send(moving_to(ann, all_three, 9))
-    expect booked(cy) == ["Kit 2", "Lou 5", "Max 5"] and points(dee) == (25, 5)
+    expect bookings(cy) == ["Kit 6 2", "Lou 6 5", "Max 6 5"] and points(dee) == (25, 5)
     _ = cy.send(moving_to(cy, "Lou", 9))
-    expect places(cy) == ["Kit 6 2", "Max 6 5", "Lou 9 2"] and booked(dee) == ["Ned 5"]
+    expect bookings(cy) == ["Kit 6 2", "Max 6 5", "Lou 9 2"] and bookings(dee) == ["Ned 6 5"]
   })
 }
 
@@ -235,7 +228,7 @@ test "a guest who got in from the list is noted as canceled and booked by whoeve
     _ = ann.send(joining("Maya Theo", 10))
     _ = bo.send(canceling(bo, "G H"))
     expect al.send(moving_to(al, "Theo", 9)) == Moved { returned: 5, charged: 1 }
-    expect points_left(ann) == 24
+    expect points(ann) == (24, 0)
     expect ann.send(Server.guests.ours()).guests.map(it => "{it.name} {it.date.day}: {it.note}")
       == ["Maya 6: Booked from the waiting list", "Theo 6: Canceled by al", "Theo 9: Booked by al"]
   })
@@ -248,8 +241,8 @@ test "the sheet is told of the days that have a guest's name: booked ones first,
     _ = ann.send(canceling(ann, "maya"))
     _ = bo.send(party(11, "Maya Noor"))
     _ = ann.send(joining("MAYA Theo C D E F G", 7, day: 11))
-    today = manager.send(Server.gate.roster(none))?.entries else panic("the season has started")
-    manager.send(Server.gate.set_arrived(today[0].id, Seen.of(today[0].name), true))
+    first = copy guests_on(manager, 1)[0]
+    manager.send(Server.gate.set_arrived(first.id, Seen.of(first.name), true))
     wait(48h)
 
     // She came on March 1, didn't on March 2, and was canceled for March 10.
@@ -275,7 +268,7 @@ test "a move takes no waiting name, and no points that are set aside" {
 
     // The household's own party takes the place, and its ceiling had 3 points to spare.
     expect ann.send(moving_to(ann, "Noor", 13)) == Moved { returned: 5, charged: 5 }
-    expect places(ann) == ["Maya 6 2", "Theo 6 5", "Noor 13 5", "Yan 6 5"]
+    expect bookings(ann) == ["Maya 6 2", "Theo 6 5", "Noor 13 5", "Yan 6 5"]
     expect points(ann) == (3, 10)
   })
 }
@@ -288,14 +281,13 @@ test "a guest who is moved counts toward the limit on bookings" {
     change_terms(manager, Terms { ..march_terms(), pricing })
     _ = ann.send(party(6, List.filled_by(100, i => "Guest{i}").join(" ")))
     for round in 1..20 {
-      roster = manager.send(Server.gate.roster(march(7 - round % 2))) else panic("it has started")
-      everyone = roster.entries.map(it => Chosen { id: it.id, name: it.name })
-      _ = ann.send(Server.moving.move(Seen.of(everyone), march(6 + round % 2), 100))
+      everyone = everyone_on(manager, 7 - round % 2)
+      _ = ann.send(Server.moving.move(everyone, march(6 + round % 2), 100))
     }
 
     expect refusal(ann, moving_to(ann, "Guest0", 9))
       .starts_with("Your household has canceled too many guests")
-    expect booked(ann).size == 100
+    expect bookings(ann) == List.filled_by(100, i => "Guest{i} 7 1")
   })
 }
 
@@ -362,7 +354,7 @@ test "the calendar prices the guests who are chosen, on each day that can take t
     tab.click("Maya")
     expect tab.texts(css(".tile strong"))[..4] == ["1", "1", "5", "1"] and figures(tab) == "2 5 15"
     tab.click("Move 1 guest for 5 points")
-    expect places(ann) == ["Theo 6 5", "Noor 6 5", "Maya 4 5"]
+    expect bookings(ann) == ["Theo 6 5", "Noor 6 5", "Maya 4 5"]
 
     tab.click(move_saturday)
     expect tab.is_checked("Theo") and tab.is_checked("Noor") and tab.count(css("dialog dd")) == 0
@@ -388,14 +380,14 @@ test "a day on which the household has a chosen name, booked or waiting, gets no
     for name in ["Maya", "Theo"] { tab.click(name) }
     expect tab.is_visible("Wednesday, March 3: 1 point")
     tab.click("Move 1 guest for 1 point")
-    expect places(ann).last() == "Noor 9 1"
+    expect bookings(ann).last() == "Noor 9 1"
   })
 }
 
 test "the sheet counts the points that come back, and says when they aren't enough" with test_tabs {
   play(() => {
     (manager, ann, bo) = busy_saturday()
-    _ = manager.send(allowing(manager, 12))
+    _ = manager.send(changing(manager, "Rivera", 12))
     _ = bo.send(party(13, "A B C D E"))
     _ = bo.send(party(14, "A B C D E F"))
     tab = pick_tuesday(ann)
@@ -409,7 +401,7 @@ test "the sheet counts the points that come back, and says when they aren't enou
     tab.click("Saturday, March 13: 12 points")
     expect figures(tab) == "12 12 0"
     tab.click("Move 3 guests for 12 points")
-    expect places(ann) == ["Maya 13 2", "Theo 13 5", "Noor 13 5"]
+    expect bookings(ann) == ["Maya 13 2", "Theo 13 5", "Noor 13 5"]
   })
 }
 
@@ -429,7 +421,7 @@ test "a price that rises in the sheet or on the way asks again, and one that fal
     if is_on_the_way { expect is_told(tab, "Nobody was moved") }
     wait(1s)
     tab.press_in("Maya", "enter")
-    expect places(ann) == unmoved and tab.is_disabled("Move 3 guests for 5 points")
+    expect bookings(ann) == unmoved and tab.is_disabled("Move 3 guests for 5 points")
 
     tab.click("Accept new price")
     expect figures(tab) == "12 5 25"
@@ -438,7 +430,7 @@ test "a price that rises in the sheet or on the way asks again, and one that fal
     if does_fall { _ = bo.send(canceling(bo, "Y Z")) }
     charged = if does_fall { 3 } else { 5 }
     expect becomes_true(10s, () => tab.has_text(css("body"), "March 9 for {charged} points"))
-    expect points_left(ann) == 30 - charged
+    expect points(ann) == (30 - charged, 0)
   })
 }
 
@@ -448,11 +440,11 @@ test "new steps that raise the price under the sheet have to be accepted" with t
     tab = pick_tuesday(ann)
     steps: List<Step> = [Step { after: 1, points: 2 }, Step { after: 6, points: 5 }]
     change_terms(manager, Terms { ..march_terms(31), pricing: Pricing { daily_limit: 8, steps } })
-    expect is_told(tab, "The price has gone up from 3 to 5 points.") and points_left(ann) == 18
+    expect is_told(tab, "The price has gone up from 3 to 5 points.") and points(ann) == (18, 0)
     wait(1s)
     tab.click("Accept new price")
     tab.click("Move 3 guests for 5 points")
-    expect points_left(ann) == 25
+    expect points(ann) == (25, 0)
   })
 }
 
@@ -492,14 +484,15 @@ test "a guest who changes under the sheet stops the move until the list is updat
     expect is_told(tab, "Noor {what}")
     wait(1s)
     tab.press_in("Maya", "enter")
-    expect places(ann)[..2] == unmoved[..2] and tab.count(css(".confirm")) == 0
+    expect bookings(ann)[..2] == unmoved[..2] and tab.count(css(".confirm")) == 0
 
     tab.click("Update the list")
     expect tab.texts(css("dialog .name")).join(" ")
       == if what.contains("Sam") { "Maya Theo Sam" } else { "Maya Theo" }
     expect figures(tab) == after
     tab.click(css(".confirm"))
-    expect places(ann).count(it => it.ends_with(" 9 1")) == if what.contains("Sam") { 3 } else { 2 }
+    expect bookings(ann).count(it => it.ends_with(" 9 1"))
+      == if what.contains("Sam") { 3 } else { 2 }
   })
 }
 
@@ -512,7 +505,7 @@ test "a sheet whose guests have all been moved says so, and takes in no new gues
     expect is_told(tab, "Maya has been canceled.")
     wait(1s)
     tab.click("Update the list")
-    expect tab.count(css("dialog")) == 0 and points_left(ann) == 25
+    expect tab.count(css("dialog")) == 0 and points(ann) == (25, 0)
   })
 }
 
@@ -529,7 +522,7 @@ test "guests are moved once, whatever the network does" with test_tabs {
       wait(500ms)
     }
 
-    expect points_left(ann) == 27 and tab.count(css("dialog")) == 0
+    expect points(ann) == (27, 0) and tab.count(css("dialog")) == 0
   })
 }
 
@@ -549,7 +542,7 @@ test "a card offers a move to its household's members, of the guests who haven't
     expect tab.texts(css("dialog .name")) == ["Theo", "Noor"]
     tab.click("Tuesday, March 9: 2 points")
     tab.click("Move 2 guests for 2 points")
-    expect points_left(ann) == 26 and tab.texts(css("h3")) == ["Today", "Tuesday, March 9"]
+    expect points(ann) == (26, 0) and tab.texts(css("h3")) == ["Today", "Tuesday, March 9"]
     expect not tab.is_visible(move_saturday)
   })
 }

@@ -3,15 +3,17 @@ import calls { Edit, ExportCall, Seen }
 import test_tabs
 import server/scenarios { TestClient }
 import ./account { signed_in }
-import ./booking { points_left }
+import ./booking
 import ./gate
 import ./guests
-import ./helpers { canceling, find_guest, find_id, march, moving_to, party, refusal, renaming, ticking }
+import ./helpers {
+  bookings, canceling, changing, find_guest, find_id, march, moving_to, party, points, refusal,
+  renaming, ticking,
+}
 import ./households { Details }
 import ./main { play_with_files }
-import ./moving { Moved, places }
+import ./moving { Moved }
 import ./state { Name }
-import ./waiting { booked, points }
 
 with scenarios
 
@@ -57,7 +59,7 @@ test "a guest who was saved with a blank name can be ticked off, renamed or canc
     expect bo.send(Server.guests.ours()).guests[0].visit is :arrived
     manager.send(ticking(bo, "\u{2800}", false))
     expect bo.send(renaming(bo, "\u{2800}", new_name)) == new_name
-    expect bo.send(canceling(bo, new_name)) == 1 and points_left(bo) == 29
+    expect bo.send(canceling(bo, new_name)) == 1 and points(bo) == (29, 0)
   })
 }
 
@@ -96,17 +98,17 @@ fn moving_pair(host: TestClient, day: Int) -> ExportCall<Moved> {
 test "guests who were saved on one day move together, though their names now count as the same" {
   play_on_older_data(booked_twins, () => {
     (ann, al, bo) = (signed_in("ann"), signed_in("al"), signed_in("bo"))
-    expect places(ann) == ["Mary Ann 6 1", "MaryAnn 6 1", "MARYANN 10 1"]
+    expect bookings(ann) == ["Mary Ann 6 1", "MaryAnn 6 1", "MARYANN 10 1"]
     expect refusal(ann, moving_pair(ann, 10))
       == "Mary Ann would be on your list twice for Wednesday, March 10."
     expect ann.send(moving_pair(ann, 9)) == Moved { returned: 2, charged: 2 }
-    expect points_left(ann) == 27
+    expect points(ann) == (27, 0)
     expect refusal(al, Server.booking.book(march(9), ["mary ann"], 1)).contains("twice")
     expect ann.send(canceling(ann, "MaryAnn")) == 1
-    expect places(ann) == ["MARYANN 10 1", "Mary Ann 9 1"]
+    expect bookings(ann) == ["MARYANN 10 1", "Mary Ann 9 1"]
 
     expect bo.send(moving_to(bo, "O'Neil O’Neil", 14)) == Moved { returned: 2, charged: 2 }
-    expect places(bo) == ["O'Neil 14 1", "O’Neil 14 1"]
+    expect bookings(bo) == ["O'Neil 14 1", "O’Neil 14 1"]
   })
 }
 
@@ -118,7 +120,7 @@ test "the sheet moves such a pair, but not to a day that has their name" with te
     expect tab.is_visible("Wednesday, March 10: Same name")
     tab.click("Tuesday, March 9: 2 points")
     tab.click("Move 2 guests for 2 points")
-    expect places(ann) == ["MARYANN 10 1", "Mary Ann 9 1", "MaryAnn 9 1"]
+    expect bookings(ann) == ["MARYANN 10 1", "Mary Ann 9 1", "MaryAnn 9 1"]
   })
 }
 
@@ -139,13 +141,8 @@ test "a saved party gets in, though two of its names now count as the same" {
     (ann, bo) = (signed_in("ann"), signed_in("bo"))
     expect points(ann) == (20, 10)
     _ = bo.send(canceling(bo, "G H"))
-    expect booked(ann) == ["Mary Ann 5", "MaryAnn 5"] and points(ann) == (20, 0)
+    expect bookings(ann) == ["Mary Ann 6 5", "MaryAnn 6 5"] and points(ann) == (20, 0)
   })
-}
-
-fn changing(manager: TestClient, name: Str, details: Details) -> ExportCall<Details> {
-  id = find_id(name) else panic("there's no such household")
-  Server.households.change(id, Edit.of(manager.send(Server.households.one(id)).details, details))
 }
 
 test "two such households can be changed as before, but neither takes the other's name" {
@@ -153,11 +150,11 @@ test "two such households can be changed as before, but neither takes the other'
     manager = signed_in("admin")
     for (name, new_name) in [("De Luca", "De Luca"), ("DeLuca", "DeLuca"), ("DeLuca", "Deluca")] {
       details = Details { name: new_name, allowance: 45 }
-      expect manager.send(changing(manager, name, details)) == details
+      expect manager.send(changing(manager, name, 45, new_name: details.name)) == details
     }
 
     for name in ["De Luca", "Chen"] {
-      expect refusal(manager, changing(manager, name, Details { name: "Deluca", allowance: 45 }))
+      expect refusal(manager, changing(manager, name, 45, new_name: "Deluca"))
         == "Two households can't both be called Deluca."
     }
 

@@ -3,10 +3,11 @@ import time { Date }
 import server/scenarios { TestClient, wait }
 import ../share/pricing { small_pool }
 import ./account { signed_in }
-import ./booking { points_left }
+import ./booking
 import ./guests
 import ./helpers {
-  canceling, change_terms, march, march_terms, open_pool, party, refusal, resident, saved_terms,
+  canceling, change_terms, march, march_terms, open_pool, party, points, refusal, resident,
+  saved_terms,
 }
 import ./main { play }
 
@@ -125,8 +126,8 @@ test "the next season keeps the steps, and gives each household its whole allowa
     tab.click("Start the season")
     expect saved_terms(manager) == Terms { ..march_terms(), opens: march(5) }
 
-    expect points_left(ann) == 30 and ann.send(Server.guests.ours()).guests.is_empty()
+    expect points(ann) == (30, 0) and ann.send(Server.guests.ours()).guests.is_empty()
     expect manager.send(late_refund) fails e and e.kind is :not_found
-    expect ann.send(party(5, "Al")) == 1 and points_left(ann) == 29
+    expect ann.send(party(5, "Al")) == 1 and points(ann) == (29, 0)
   })
 }

@@ -9,19 +9,16 @@ import ./account { joined, signed_in }
 import ./closures
 import ./gate
 import ./guests
-import ./helpers { canceling, change_terms, find_id, full_saturday, joining, march, march_terms, open_pool, party, refusal, renaming, resident }
+import ./helpers {
+  bookings, canceling, change_terms, changing, everyone_on, find_id, full_saturday, guests_on,
+  joining, march, march_terms, open_pool, party, points, refusal, renaming, resident,
+}
 import ./households { Details }
 import ./main { play }
 import ./people { Standing, id_of, invited, newcomer }
 import ./seasons
 
 with scenarios
-
-// What the member's household has left, and what it has set aside.
-pub fn points(member: TestClient) -> (Int, Int) {
-  ours = member.send(Server.guests.ours())
-  (ours.points_left, ours.set_aside)
-}
 
 fn turns(member: TestClient) -> List<Text> {
   member.send(Server.guests.ours()).waiting.map(it => "{it.turn} of {it.out_of}")
@@ -33,11 +30,6 @@ fn endings(member: TestClient) -> List<Text> {
 
 fn rivera_id() -> Text { find_id("Rivera") else panic("Ann lives there") }
 
-pub fn allowing(manager: TestClient, allowance: state.Points) -> ExportCall<Details> {
-  saved = manager.send(Server.households.one(rivera_id())).details
-  Server.households.change(rivera_id(), Edit.of(saved, Details { ..saved, allowance }))
-}
-
 // ## Joining and leaving
 
 test "a ceiling is set aside, so nothing else spends it and no cut takes it" {
@@ -48,9 +40,9 @@ test "a ceiling is set aside, so nothing else spends it and no cut takes it" {
     expect al.send(party(9, "A B C D E F")) == 9
     expect refusal(al, party(10, "A B C"))
       == "This party costs 3 points, and your household has 2 left, with 19 set aside."
-    expect refusal(manager, allowing(manager, 27))
+    expect refusal(manager, changing(manager, "Rivera", 27))
       == "They've already spent 9 points, with 19 set aside, so their allowance can't be less."
-    _ = manager.send(allowing(manager, 28))
+    _ = manager.send(changing(manager, "Rivera", 28))
     al.send(Server.waiting.leave(id))
     expect points(ann) == (19, 0) and endings(ann).is_empty()
     expect stored_rows("waits").is_empty() and stored_rows("waiting_names").is_empty()
@@ -137,9 +129,7 @@ test "waiting guests count toward the limit on bookings" {
     crowd = List.filled_by(99, i => "Guest{i}")
     for _ in 0..20 {
       _ = ann.send(party(7, crowd.join(" ")))
-      roster = manager.send(Server.gate.roster(march(7))) else panic("the season has started")
-      chosen = roster.entries.map(it => guests.Chosen { id: it.id, name: it.name })
-      _ = ann.send(Server.guests.cancel(Seen.of(chosen)))
+      _ = ann.send(Server.guests.cancel(everyone_on(manager, 7)))
     }
 
     // Ann has booked 1,980 of her 2,000.
@@ -153,8 +143,8 @@ test "waiting guests count toward the limit on bookings" {
 
     // A cut lowers the limit, but these guests have been counted.
     _ = ann.send(joining("Maya", 1))
-    _ = manager.send(allowing(manager, 2))
-    expect bo.send(canceling(bo, "Guest0")) == 1 and booked(ann) == ["Al 1", "Maya 1"]
+    _ = manager.send(changing(manager, "Rivera", 2))
+    expect bo.send(canceling(bo, "Guest0")) == 1 and bookings(ann) == ["Al 7 1", "Maya 6 1"]
   })
 }
 
@@ -171,7 +161,7 @@ test "parties keep their order through a restart, and one that joins again goes 
         .map(it => "{it.turn} {it.household} {it.names.join(" ")} {it.ceiling}")
       == ["1 Rivera Maya Theo 10", "2 Okafor Noor 5"]
     expect ann.send(listing) fails e and e.kind is :forbidden
-    expect manager.send(Server.gate.roster(march(6)))?.entries.size == 8
+    expect guests_on(manager, 6).size == 8
 
     ann.send(Server.waiting.leave(id))
     _ = ann.send(joining("Maya", 5))
@@ -226,13 +216,6 @@ test "a household can't be removed while it waits" {
 
 // ## Getting in
 
-// The guests who have a place, each with what they cost.
-pub fn booked(member: TestClient) -> List<Text> {
-  member.send(Server.guests.ours()).guests
-    .filter(it => it.visit is :expected)
-    .map(it => "{it.name} {it.points}")
-}
-
 test "a party is passed over until it fits, and guests who are canceled together all leave first" {
   play(() => {
     (_, ann, bo) = full_saturday()
@@ -241,14 +224,14 @@ test "a party is passed over until it fits, and guests who are canceled together
     _ = cy.send(joining("Kit", 5))
     _ = dee.send(joining("Lou", 5))
     _ = bo.send(canceling(bo, "H"))
-    expect booked(cy) == ["Kit 5"] and turns(ann) == ["1 of 2"] and turns(dee) == ["2 of 2"]
+    expect bookings(cy) == ["Kit 6 5"] and turns(ann) == ["1 of 2"] and turns(dee) == ["2 of 2"]
 
     expect bo.send(canceling(bo, "E F G")) == 9
-    expect booked(ann) == ["Maya 2", "Theo 5", "Noor 5"] and turns(dee) == ["1 of 1"]
+    expect bookings(ann) == ["Maya 6 2", "Theo 6 5", "Noor 6 5"] and turns(dee) == ["1 of 1"]
     expect points(bo) == (25, 0) and points(ann) == (18, 0)
     expect refusal(ann, stale)
       .starts_with("That party has just been booked, so nothing was canceled.")
-    expect booked(ann).size == 3 and endings(ann).is_empty()
+    expect bookings(ann) == ["Maya 6 2", "Theo 6 5", "Noor 6 5"] and endings(ann).is_empty()
   })
 }
 
@@ -259,8 +242,8 @@ test "places that cost more than a party's ceiling are open to anyone" {
     _ = bo.send(canceling(bo, "G H"))
     expect turns(ann) == ["1 of 1"] and cy.send(party(6, "Kit")) == 5
     _ = bo.send(canceling(bo, "A B C D E F"))
-    expect booked(ann) == ["Maya 1", "Theo 1"] and points(ann) == (28, 0)
-    expect booked(cy) == ["Kit 5"]
+    expect bookings(ann) == ["Maya 6 1", "Theo 6 1"] and points(ann) == (28, 0)
+    expect bookings(cy) == ["Kit 6 5"]
   })
 }
 
@@ -275,9 +258,9 @@ test "a new limit and new steps are judged together" {
     _ = ann.send(joining("Maya Theo", 10))
     _ = cy.send(joining("Kit", 5))
     change_terms(manager, ten_places(last_step: 6))
-    expect booked(ann).is_empty() and booked(cy).is_empty()
+    expect bookings(ann).is_empty() and bookings(cy).is_empty()
     change_terms(manager, ten_places(last_step: 5))
-    expect booked(ann) == ["Maya 5", "Theo 5"] and turns(cy) == ["1 of 1"]
+    expect bookings(ann) == ["Maya 6 5", "Theo 6 5"] and turns(cy) == ["1 of 1"]
   })
 }
 
@@ -295,7 +278,7 @@ test "one change serves each day that it touches, even for the household that ca
       change_terms(manager, ten_places(last_step: 5))
     }
 
-    expect booked(ann) == ["Maya 5", "Theo 5"] and booked(bo).last() == "Zoe 5"
+    expect bookings(ann) == ["Maya 7 5", "Theo 7 5"] and bookings(bo).last() == "Zoe 6 5"
   })
 }
 
@@ -307,7 +290,7 @@ test "a party gets in until noon, and not from then on" {
     (call, time) = (canceling(bo, "H"), until_saturday_noon - if is_noon { 0m } else { 1m })
     if has_job_run { wait(time) } else { move_clock(time) }
     _ = bo.send(call)
-    expect booked(ann).size == if is_noon { 0 } else { 1 }
+    expect bookings(ann).join("") == if is_noon { "" } else { "Maya 6 5" }
     expect points(ann) == if is_noon { (30, 0) } else { (25, 0) }
   })
 }
@@ -325,7 +308,7 @@ test "if a cancellation races a party's leaving and a booking, the place goes to
     has_left = replies[0].status() == 200
     expect replies[1].status() == 200 and (has_left or replies[2].status() == 400)
     expect points(ann) == if has_left { (30, 0) } else { (25, 0) }
-    expect booked(ann).is_empty() == has_left
+    expect bookings(ann).join("") == if has_left { "" } else { "Maya 6 5" }
   })
 }
 
@@ -336,7 +319,7 @@ test "a party gets in once, even if the server crashes or its disk fails" {
     (same_call, freeing) = (bo.with_header("idempotency-key", "freeing"), canceling(bo, "G H"))
     _ = simulate(() => same_call.post_call(freeing))
     expect same_call.send(freeing) == 10
-    expect booked(ann) == ["Maya 5"] and points(ann) == (25, 0)
+    expect bookings(ann) == ["Maya 6 5"] and points(ann) == (25, 0)
   })
 }
 
@@ -370,7 +353,7 @@ test "a ceiling can be spent from noon, even if the job hasn't run yet" {
     (manager, ann, bo) = full_saturday()
     _ = bo.send(party(7, "A"))
     _ = ann.send(joining("Maya", 30))
-    (cutting, use) = (allowing(manager, 0), each("book", "join", "cut"))
+    (cutting, use) = (changing(manager, "Rivera", 0), each("book", "join", "cut"))
     move_clock(until_saturday_noon)
     expect points(ann) == (30, 0)
     match use {

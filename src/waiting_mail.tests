@@ -1,10 +1,12 @@
 import calls { Edit, Seen }
 import server/scenarios { Checkpoint, checkpoint, kill, now, set_peer, start, wait }
 import ./closures
-import ./helpers { canceling, find_id, full_saturday, joining, march, moving_to, party, renaming, resident }
+import ./helpers {
+  bookings, canceling, find_id, full_saturday, joining, march, moving_to, party, points, renaming,
+  resident,
+}
 import ./main { play }
 import ./people { Standing, id_of, newcomer }
-import ./waiting { booked, points }
 
 with scenarios
 
@@ -38,7 +40,9 @@ test "when a party gets in, each member who can sign in gets one mail" {
     wait(1m)
     expect points(ann) == (20, 10) and mails_to("ann", since).is_empty()
     _ = bo.send(canceling(bo, "B"))
-    expect booked(ann) == ["Maya 5", "Theo 5"] and points(ann) == (20, 0) and points(bo) == (13, 0)
+    expect bookings(ann) == ["Maya 6 5", "Theo 6 5"]
+      and points(ann) == (20, 0)
+      and points(bo) == (13, 0)
 
     wait(1h)
     for name in ["ann", "al"] {
@@ -63,7 +67,7 @@ test "with the relay down, a party is booked at once, and its mail comes later" 
     set_peer("smtp", :down)
     started = now()
     expect bo.post_call(freeing).body == "10" and now() - started < 1_000
-    expect booked(ann) == ["Maya 5", "Theo 5"]
+    expect bookings(ann) == ["Maya 6 5", "Theo 6 5"]
 
     kill()
     start([])
@@ -82,7 +86,7 @@ test "a relay that never confirms delays nothing, and each try has the same id" 
     (since, freeing) = (checkpoint(), canceling(bo, "H"))
     set_peer("smtp", :stall)
     started = now()
-    expect bo.send(freeing) == 5 and now() - started < 1_000 and booked(ann) == ["Maya 5"]
+    expect bo.send(freeing) == 5 and now() - started < 1_000 and bookings(ann) == ["Maya 6 5"]
     wait(30m)  // A try waits ten minutes for the relay to confirm.
     ids = since.outgoing_calls("MAIL ann@example.com").map(it => it.header("message-id"))
     expect ids.size > 1 and ids.all(id => id == ids[0] and not id.is_empty())
@@ -124,7 +128,7 @@ test "a late mail names just those who still have their places, as they're now c
     set_peer("smtp", :down)
     _ = bo.send(canceling(bo, "G H"))
     wait(1m)
-    expect booked(ann) == ["Maya 5", "Theo 5"]
+    expect bookings(ann) == ["Maya 6 5", "Theo 6 5"]
 
     match what {
       "one is left" => {
