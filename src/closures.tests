@@ -6,10 +6,7 @@ import ../share/wording
 import ./booking
 import ./gate
 import ./guests { Chosen }
-import ./helpers {
-  canceling, change_terms, everyone_on, full_saturday, guests_on, joining, march, march_terms,
-  moving_to, open_pool, party, points, refusal, resident, ticking,
-}
+import ./helpers { canceling, change_terms, everyone_on, full_saturday, guests_on, joining, march, march_terms, moving_to, open_pool, party, points, refusal, resident, ticking }
 import ./main { play }
 import ./people { invited }
 import ./seasons

@@ -7,10 +7,7 @@ import ./account { joined }
 import ./booking
 import ./closures
 import ./guests
-import ./helpers {
-  canceling, change_terms, find_id, march, march_terms, open_pool, party, points, refusal, renaming,
-  resident, ticking,
-}
+import ./helpers { canceling, change_terms, find_id, march, march_terms, open_pool, party, points, refusal, renaming, resident, ticking }
 import ./households
 import ./main { play }
 import ./people { id_of, invited }

@@ -8,10 +8,7 @@ import ../share/terms { Terms }
 import ./account { joined, signed_in }
 import ./booking
 import ./gate
-import ./helpers {
-  canceling, change_terms, everyone_on, find_guest, march_terms, open_pool, party, points, refusal,
-  renaming, resident, ticking,
-}
+import ./helpers { canceling, change_terms, everyone_on, find_guest, march_terms, open_pool, party, points, refusal, renaming, resident, ticking }
 import ./main { play }
 import ./people { invited }
 

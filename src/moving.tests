@@ -11,11 +11,7 @@ import ./calendar { expect_legible_days }
 import ./closures
 import ./gate
 import ./guests
-import ./helpers {
-  bookings, canceling, change_terms, changing, chosen, everyone_on, find_id, full_saturday,
-  guests_on, joining, march, march_terms, moving_to, open_pool, party, points, refusal, renaming,
-  resident, ticking,
-}
+import ./helpers { bookings, canceling, change_terms, changing, chosen, everyone_on, find_id, full_saturday, guests_on, joining, march, march_terms, moving_to, open_pool, party, points, refusal, renaming, resident, ticking }
 import ./main { play }
 import ./people { invited }
 

@@ -6,10 +6,7 @@ import ./account { signed_in }
 import ./booking
 import ./gate
 import ./guests
-import ./helpers {
-  bookings, canceling, changing, find_guest, find_id, march, moving_to, party, points, refusal,
-  renaming, ticking,
-}
+import ./helpers { bookings, canceling, changing, find_guest, find_id, march, moving_to, party, points, refusal, renaming, ticking }
 import ./households { Details }
 import ./main { play_with_files }
 import ./moving { Moved }

@@ -5,10 +5,7 @@ import ../share/pricing { small_pool }
 import ./account { signed_in }
 import ./booking
 import ./guests
-import ./helpers {
-  canceling, change_terms, march, march_terms, open_pool, party, points, refusal, resident,
-  saved_terms,
-}
+import ./helpers { canceling, change_terms, march, march_terms, open_pool, party, points, refusal, resident, saved_terms }
 import ./main { play }
 
 with scenarios

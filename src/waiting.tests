@@ -9,10 +9,7 @@ import ./account { joined, signed_in }
 import ./closures
 import ./gate
 import ./guests
-import ./helpers {
-  bookings, canceling, change_terms, changing, everyone_on, find_id, full_saturday, guests_on,
-  joining, march, march_terms, open_pool, party, points, refusal, renaming, resident,
-}
+import ./helpers { bookings, canceling, change_terms, changing, everyone_on, find_id, full_saturday, guests_on, joining, march, march_terms, open_pool, party, points, refusal, renaming, resident }
 import ./households { Details }
 import ./main { play }
 import ./people { Standing, id_of, invited, newcomer }

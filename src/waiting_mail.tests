@@ -1,10 +1,7 @@
 import calls { Edit, Seen }
 import server/scenarios { Checkpoint, checkpoint, kill, now, set_peer, start, wait }
 import ./closures
-import ./helpers {
-  bookings, canceling, find_id, full_saturday, joining, march, moving_to, party, points, renaming,
-  resident,
-}
+import ./helpers { bookings, canceling, find_id, full_saturday, joining, march, moving_to, party, points, renaming, resident }
 import ./main { play }
 import ./people { Standing, id_of, newcomer }
 
