@@ -6,7 +6,10 @@ import ../share/pricing { Pricing }
 import ../share/terms { Terms }
 import ./account { joined, signed_in }
 import ./guests
-import ./helpers { canceling, change_terms, find_id, full_saturday, joining, march_terms, moving_to, open_pool, party, renaming, resident, ticking }
+import ./helpers {
+  canceling, change_terms, find_id, full_saturday, joining, march_terms, moving_to, open_pool,
+  party, renaming, resident, ticking,
+}
 import ./main { play }
 import ./people { Standing, invited, newcomer }
 import ./waiting

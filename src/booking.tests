@@ -8,7 +8,9 @@ import ../share/terms { Terms }
 import ./account { joined }
 import ./closures
 import ./guests
-import ./helpers { canceling, change_terms, march, march_terms, open_pool, party, points, refusal, resident }
+import ./helpers {
+  canceling, change_terms, march, march_terms, open_pool, party, points, refusal, resident,
+}
 import ./main { play }
 import ./people { invited }
 

@@ -6,8 +6,9 @@ import ../share/pricing { Step }
 import ../share/terms { Terms }
 import ./account { joined, signed_in }
 import ./closures
-import ./guests
-import ./helpers { canceling, change_terms, full_saturday, joining, march, march_terms, open_pool, party, resident }
+import ./helpers {
+  canceling, change_terms, full_saturday, joining, march, march_terms, open_pool, party, resident,
+}
 import ./main { play }
 import ./people { invited }
 

@@ -1,13 +1,14 @@
-import calls { ExportCall }
 import tasks
 import test_tabs { BrowserTab, css }
 import server/scenarios { TestClient, becomes_true, kill, now, start, wait }
 import ../share/terms { Terms }
 import ./account { joined }
-import ./booking
 import ./closures
 import ./guests
-import ./helpers { canceling, change_terms, find_id, march, march_terms, open_pool, party, points, refusal, renaming, resident, ticking }
+import ./helpers {
+  canceling, change_terms, find_id, march, march_terms, open_pool, party, points, refusal, renaming,
+  resident, ticking,
+}
 import ./households
 import ./main { play }
 import ./people { id_of, invited }

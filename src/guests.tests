@@ -1,14 +1,14 @@
 // In these scenes, a day's places cost 1, 1, 1, 2, 2, 2, 5 and 5.
-import calls { ExportCall }
 import tasks
 import test_tabs { css }
-import server/scenarios { TestClient, kill, start, wait }
+import server/scenarios { kill, start, wait }
 import ../share/pricing { Pricing }
 import ../share/terms { Terms }
-import ./account { joined, signed_in }
-import ./booking
-import ./gate
-import ./helpers { canceling, change_terms, everyone_on, find_guest, march_terms, open_pool, party, points, refusal, renaming, resident, ticking }
+import ./account { joined }
+import ./helpers {
+  canceling, change_terms, everyone_on, find_guest, march_terms, open_pool, party, points, refusal,
+  renaming, resident, ticking,
+}
 import ./main { play }
 import ./people { invited }
 

@@ -1,5 +1,5 @@
-// What the scenes share. They get their accounts from account.tests and people.tests, and older data
-// from older_data.tests. In their pool, a day's places cost 1, 1, 1, 2, 2, 2, 5 and 5.
+// What the scenes share. They get their accounts from account.tests and people.tests, and older
+// data from older_data.tests. In their pool, a day's places cost 1, 1, 1, 2, 2, 2, 5 and 5.
 import calls { Edit, ExportCall, Seen }
 import time { Date }
 import server/scenarios { TestClient }
@@ -89,10 +89,18 @@ pub fn ticking(host: TestClient, name: Text, has_arrived: Bool = true) -> Export
 }
 
 // The household keeps its name unless it's given a new one.
-pub fn changing(manager: TestClient, household: Str, allowance: Points, new_name: Name? = none) -> ExportCall<Details> {
+pub fn changing(
+  manager: TestClient,
+  household: Str,
+  allowance: Points,
+  new_name: Name? = none,
+) -> ExportCall<Details> {
   id = find_id(household) else panic("there's no such household")
   saved = manager.send(Server.households.one(id)).details
-  Server.households.change(id, Edit.of(saved, Details { name: new_name else saved.name, allowance }))
+  Server.households.change(id, Edit.of(saved, Details {
+    name: new_name else saved.name,
+    allowance,
+  }))
 }
 
 // ## Reading back

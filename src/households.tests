@@ -1,11 +1,10 @@
 import test_tabs { css }
 import server/scenarios
 import ./account { signed_in }
-import ./booking
 import ./guests
 import ./helpers { canceling, find_id, open_pool, party, points, refusal, resident }
 import ./main { play }
-import ./people { Standing, id_of, invited, newcomer }
+import ./people { Standing, id_of, newcomer }
 
 test "a manager pastes in several households, and a repeated name adds none"
     with scenarios, test_tabs {

@@ -1,17 +1,19 @@
 // In these scenes, a day's places cost 1, 1, 1, 2, 2, 2, 5 and 5.
-import calls { ExportCall }
 import tasks
 import test_tabs { BrowserTab, css }
 import server/scenarios { TestClient, becomes_true, wait }
 import ../share/pricing { Pricing, Step }
 import ../share/terms { Terms }
-import ./account { joined, signed_in }
-import ./booking
+import ./account { joined }
 import ./calendar { expect_legible_days }
 import ./closures
 import ./gate
 import ./guests
-import ./helpers { bookings, canceling, change_terms, changing, chosen, everyone_on, find_id, full_saturday, guests_on, joining, march, march_terms, moving_to, open_pool, party, points, refusal, renaming, resident, ticking }
+import ./helpers {
+  bookings, canceling, change_terms, changing, chosen, everyone_on, find_id, full_saturday,
+  guests_on, joining, march, march_terms, moving_to, open_pool, party, points, refusal, renaming,
+  resident, ticking,
+}
 import ./main { play }
 import ./people { invited }
 

@@ -4,13 +4,17 @@ import test_tabs
 import server/scenarios { TestClient }
 import ./account { signed_in }
 import ./booking
-import ./gate
 import ./guests
-import ./helpers { bookings, canceling, changing, find_guest, find_id, march, moving_to, party, points, refusal, renaming, ticking }
+import ./helpers {
+  bookings, canceling, changing, find_guest, find_id, march, moving_to, party, points, refusal,
+  renaming, ticking,
+}
 import ./households { Details }
 import ./main { play_with_files }
 import ./moving { Moved }
+import ./plain_model { Pool, Row, Waiter }
 import ./state { Name }
+import ./steps { Draw, compare }
 
 with scenarios
 
@@ -29,13 +33,13 @@ const waiting_twins: [u8] = embed "../test/older_data/waiting_twins.0"
 // Two of four households have filled March 1, with "Al" and "A l", "Bea" and "B ea", and "Cal",
 // "C al", "Ca l" and "Dee". "Flo" and "F lo" wait for that day, and so does "D ee". On March 2 are
 // "B EA", and "Eve" and "E ve".
-pub const busy_twins: [u8] = embed "../test/older_data/busy_twins.0"
+const busy_twins: [u8] = embed "../test/older_data/busy_twins.0"
 
 // Each data folder has one of those logs, and these two files.
 const spare_log: [u8] = embed "../test/older_data/state.1"
 const repeats: [u8] = embed "../test/older_data/state.repeats"
 
-pub fn play_on_older_data(log: [u8], scene: fn()) {
+fn play_on_older_data(log: [u8], scene: fn()) {
   files: [(Str, [u8])] = [
     ("data/state.0", log),
     ("data/state.1", spare_log),
@@ -158,4 +162,38 @@ test "two such households can be changed as before, but neither takes the other'
     expect manager.send(Server.households.list()).map(it => it.details.name)
       == ["Chen", "De Luca", "Deluca", "Rivera"]
   })
+}
+
+// The plain model, with the guests and parties that are in busy_twins.
+fn saved_pool() -> Pool {
+  hosts = List.filled_by(4, i => signed_in("host{i}"))
+  var pool = Pool { manager: signed_in("admin"), attendant: signed_in("gus"), hosts, allowance: 45 }
+  for host, member in hosts {
+    ours = member.send(Server.guests.ours())
+    for it in ours.guests {
+      pool.rows.push(Row { id: it.id, host, day: it.date.day, name: it.name, points: it.points })
+    }
+
+    for it in ours.waiting {
+      pool.line.push(Waiter {
+        id: it.id,
+        host,
+        day: it.date.day,
+        names: it.names,
+        ceiling: it.ceiling,
+      })
+    }
+  }
+
+  pool.rows.sort_by(row => row.id)
+  expect pool.rows.size == 11 and pool.line.size == 2
+  pool
+}
+
+type Draws = List<Draw> where it.size <= 12
+
+test "it agrees on saved guests and parties whose names now count as the same" (draws: Draws) {
+  set_time_limit(5m)
+  steps = draws.map(draw => draw.step_on_names())
+  play_on_older_data(busy_twins, () => compare(saved_pool(), steps))
 }

@@ -1,13 +1,13 @@
-// A plain list of guests and waiting parties, which is written from NOTES.md and shares no code with
-// the server. Each action is sent to the server too, and has to get the answer that's worked out
-// here. Unlike a proof, this notices a call that panics, and a guest who is saved or listed wrongly.
+// A plain list of guests and waiting parties, which is written from NOTES.md and shares no code
+// with the server. Each action is sent to the server too, and has to get the answer that's worked
+// out here. Unlike a proof, this notices a call that panics, and a guest who is saved or listed
+// wrongly.
 import calls { Edit, ExportCall, Seen }
 import test_tabs { css }
 import server/scenarios { TestClient, wait }
 import ../share/pricing { GuestCount, Price, Pricing }
 import ../share/terms { Terms }
 import ../share/wording
-import ./account { signed_in }
 import ./booking
 import ./calendar
 import ./closures
@@ -21,11 +21,18 @@ import ./waiting
 import ./waiting_mail { news }
 
 pub table Gatekeeper | shown_as: Str {
-  manager        | "Pool manager admin@example.com"
-  attendant      | "gus gus@example.com"
+  manager            | "Pool manager admin@example.com"
+  attendant          | "gus gus@example.com"
 }
 
-pub data Row { id: Text = "", host: Int, day: Int, name: Name, points: Int, visit: Visit = :expected }
+pub data Row {
+  id: Text = "",
+  host: Int,
+  day: Int,
+  name: Name,
+  points: Int,
+  visit: Visit = :expected,
+}
 
 fn Row.has_place(self) -> Bool { @visit is :expected | :arrived | :no_show }
 
@@ -55,32 +62,6 @@ pub fn Pool.new(host_count: Int = 2, allowance: Points = 12) -> Pool {
     hosts: List.filled_by(host_count, i => resident("host{i}", "House {i}", allowance)),
     allowance,
   }
-}
-
-// The pool that the server has started with, whose data is busy_twins in older_data.tests.
-pub fn saved_pool() -> Pool {
-  hosts = List.filled_by(4, i => signed_in("host{i}"))
-  var pool = Pool { manager: signed_in("admin"), attendant: signed_in("gus"), hosts, allowance: 45 }
-  for host, member in hosts {
-    ours = member.send(Server.guests.ours())
-    for it in ours.guests {
-      pool.rows.push(Row { id: it.id, host, day: it.date.day, name: it.name, points: it.points })
-    }
-
-    for it in ours.waiting {
-      pool.line.push(Waiter {
-        id: it.id,
-        host,
-        day: it.date.day,
-        names: it.names,
-        ceiling: it.ceiling,
-      })
-    }
-  }
-
-  pool.rows.sort_by(row => row.id)
-  expect pool.rows.size == 11 and pool.line.size == 2
-  pool
 }
 
 // ## What it knows

@@ -1,11 +1,9 @@
-// Plays steps that span every route on the server and on the plain model, and compares them.
-import test_tabs
-import server/scenarios { checkpoint, set_peer, wait }
+// Plays steps that span every route on the server and on the plain model, and compares them. The
+// tests of mail, notices and older data each have a run on that model too.
+import server/scenarios
 import ./main { play }
-import ./older_data { busy_twins, play_on_older_data }
-import ./plain_model { Pool, saved_pool }
-import ./steps { Ceiling, Draw, Host, PartySize, Step, busy_pool, compare, opening, take_step }
-import ./waiting_mail { news_to }
+import ./plain_model { Pool }
+import ./steps { Ceiling, Draw, PartySize, Step, busy_pool, compare, opening }
 
 with scenarios
 
@@ -84,63 +82,4 @@ test "it agrees on moves that let parties in, are refused, or come back" {
   ]
 
   play(() => compare(busy_pool(six_parties), steps))
-}
-
-// ## Mail that comes late
-
-type LateDraws = List<Draw> where it.size <= 8
-
-test "a mail tells of the guests who have their places when it's sent, whatever came before" (
-  draws: LateDraws,
-) {
-  set_time_limit(5m)
-  steps = draws.map(draw => draw.step_on_admitted())
-  play(() => {
-    var pool = busy_pool([(3, 12), (1, 5), (2, 10), (2, 7), (1, 5), (2, 10)])
-    since = checkpoint()
-    set_peer("smtp", :down)
-    for _ in 0..2 { take_step(edit pool, :cancel(:their_host, :expected(0, 4))) }
-    for step in steps { take_step(edit pool, step) }
-
-    set_peer("smtp", :ok)
-    wait(30m)
-    for host in 0..4 {
-      expect news_to("host{host}", since).sorted() == pool.mail_for(host).sorted()
-    }
-  })
-}
-
-// ## Names that an earlier release told apart
-
-type TwinDraws = List<Draw> where it.size <= 12
-
-test "it agrees on saved guests and parties whose names now count as the same" (draws: TwinDraws) {
-  set_time_limit(5m)
-  steps = draws.map(draw => draw.step_on_names())
-  play_on_older_data(busy_twins, () => compare(saved_pool(), steps))
-}
-
-// ## The notices about closed days
-
-// Today closes and reopens. One household's first guest was in by then, and the other's last.
-const storm: List<Step> = [:tick(:manager, :one(3), true), :close(1), :reopen(1)]
-
-type FewDraws = List<Draw> where it.size <= 8
-
-test "a household is told of a closing until it books that day again" (host: Host, draws: FewDraws)
-    with test_tabs {
-  set_time_limit(5m)
-  steps = draws.map(draw => draw.any_step())
-  play(() => {
-    var pool = Pool()
-    for step in opening + storm { take_step(edit pool, step) }
-    pool.book(host, 1, ["Eve"], false)
-    for step in steps {
-      before = (copy pool.rows, copy pool.closed, pool.today)
-      take_step(edit pool, step)
-
-      // Opening the pages is slow, and many steps are refused.
-      if (pool.rows, pool.closed, pool.today) != before { pool.expect_same_notices() }
-    }
-  })
 }

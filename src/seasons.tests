@@ -1,11 +1,11 @@
 import test_tabs { css }
-import time { Date }
-import server/scenarios { TestClient, wait }
-import ../share/pricing { small_pool }
+import server/scenarios { wait }
 import ./account { signed_in }
-import ./booking
 import ./guests
-import ./helpers { canceling, change_terms, march, march_terms, open_pool, party, points, refusal, resident, saved_terms }
+import ./helpers {
+  canceling, change_terms, march, march_terms, open_pool, party, points, refusal, resident,
+  saved_terms,
+}
 import ./main { play }
 
 with scenarios

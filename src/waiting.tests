@@ -1,15 +1,17 @@
 // In these scenes, a day's places cost 1, 1, 1, 2, 2, 2, 5 and 5, and Bo has filled March 6.
-import calls { Edit, ExportCall, Seen }
+import calls { Edit, Seen }
 import tasks
 import test_tabs { BrowserTab, css }
 import server/scenarios { TestClient, becomes_true, kill, move_clock, start, stored_rows, wait }
 import ../share/pricing { Pricing, Step }
 import ../share/terms { Terms }
-import ./account { joined, signed_in }
+import ./account { joined }
 import ./closures
-import ./gate
 import ./guests
-import ./helpers { bookings, canceling, change_terms, changing, everyone_on, find_id, full_saturday, guests_on, joining, march, march_terms, open_pool, party, points, refusal, renaming, resident }
+import ./helpers {
+  bookings, canceling, change_terms, changing, everyone_on, find_id, full_saturday, guests_on,
+  joining, march, march_terms, open_pool, party, points, refusal, renaming, resident,
+}
 import ./households { Details }
 import ./main { play }
 import ./people { Standing, id_of, invited, newcomer }

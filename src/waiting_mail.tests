@@ -1,9 +1,13 @@
 import calls { Edit, Seen }
 import server/scenarios { Checkpoint, checkpoint, kill, now, set_peer, start, wait }
 import ./closures
-import ./helpers { bookings, canceling, find_id, full_saturday, joining, march, moving_to, party, points, renaming, resident }
+import ./helpers {
+  bookings, canceling, find_id, full_saturday, joining, march, moving_to, party, points, renaming,
+  resident,
+}
 import ./main { play }
 import ./people { Standing, id_of, newcomer }
+import ./steps { Draw, busy_pool, take_step }
 
 with scenarios
 
@@ -15,7 +19,7 @@ fn mails_to(name: Str, since: Checkpoint) -> List<Text> {
 }
 
 // What each of those mails says, before it tells how to cancel.
-pub fn news_to(name: Str, since: Checkpoint) -> List<Text> {
+fn news_to(name: Str, since: Checkpoint) -> List<Text> {
   mails_to(name, since).map(it => it.cut_text("To cancel").0.trim().lines().join("|"))
 }
 
@@ -155,5 +159,27 @@ test "a late mail names just those who still have their places, as they're now c
     if what == "nothing" { _ = ann.send(canceling(ann, "Theo")) }
     wait(30m)
     expect news_to("ann", since) == expected
+  })
+}
+
+type Draws = List<Draw> where it.size <= 8
+
+test "a mail tells of the guests who have their places when it's sent, whatever came before" (
+  draws: Draws,
+) {
+  set_time_limit(5m)
+  steps = draws.map(draw => draw.step_on_admitted())
+  play(() => {
+    var pool = busy_pool([(3, 12), (1, 5), (2, 10), (2, 7), (1, 5), (2, 10)])
+    since = checkpoint()
+    set_peer("smtp", :down)
+    for _ in 0..2 { take_step(edit pool, :cancel(:their_host, :expected(0, 4))) }
+    for step in steps { take_step(edit pool, step) }
+
+    set_peer("smtp", :ok)
+    wait(30m)
+    for host in 0..4 {
+      expect news_to("host{host}", since).sorted() == pool.mail_for(host).sorted()
+    }
   })
 }
