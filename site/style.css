@@ -67,6 +67,10 @@ fieldset[name=code] { display: contents }
 .short-form { max-width: 26rem }
 form.full-width { max-width: none }
 
+/* An alert with a button beside its words. */
+.tip { display: flex; align-items: center; justify-content: space-between; gap: 0.75rem }
+.tip button { flex: none; background: var(--background); box-shadow: 0 0 0 1px var(--border) }
+
 /* Cards of guests, each with a band of water for its heading. */
 .card-wall { display: grid; grid-template-columns: repeat(auto-fill, minmax(min(21rem, 100%), 1fr)); align-items: start; gap: 1rem }
 .card-wall > .card { padding: 0; overflow: hidden; overflow-wrap: anywhere }

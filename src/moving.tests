@@ -462,6 +462,26 @@ test "a price that fell, or rose while the day was full, asks again from the low
   })
 }
 
+test "a price that falls while a name is repeated counts as shown, and a rise isn't asked about then"
+    with test_tabs {
+  play(() => {
+    (_, ann, bo) = busy_saturday()
+    _ = bo.send(party(10, "A B"))
+    tab = pick_tuesday(ann)
+    tab.click("Wednesday, March 10: 5 points")
+    _ = ann.send(party(10, "maya"))
+    expect is_told(tab, "Your household already has Maya")
+    wait(5s)
+    expect not tab.is_visible("Accept new price")
+
+    _ = bo.send(canceling(bo, "A B"))
+    wait(5s)
+    _ = bo.send(party(10, "A B"))
+    _ = ann.send(canceling(ann, "maya"))
+    expect is_told(tab, "The price has gone up from 4 to 5 points.")
+  })
+}
+
 test "a guest who changes under the sheet stops the move until the list is updated" with test_tabs {
   (what, after) = each(
     ("has been canceled.", "7 2 28"),

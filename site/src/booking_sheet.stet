@@ -11,6 +11,7 @@ import ../../src/booking { GuestName }
 import ../../src/calendar { Calendar, Day }
 import ../../src/guests { Statement }
 import ../../src/waiting
+import ./asking { PriceCheck, Question }
 import ./guest_fields { GuestFields }
 import ./lanes { Lanes }
 import ./offers { Quote }
@@ -101,9 +102,7 @@ pub view BookingSheet(
   </dialog.Sheet>
 }
 
-// The cost follows other people's bookings, and could rise just before a press. So the form asks
-// before it goes above the price that was accepted, or above the ceiling if it takes WaitForm's
-// place.
+// If this takes WaitForm's place, the ceiling that was shown there is the accepted cost.
 view PartyForm(
   season: Calendar,
   day: Day,
@@ -114,21 +113,19 @@ view PartyForm(
   on.accept: Quote,
   on.booked,
 ) {
-  live latest = Quote(season, day)
   live accepted_cost = if accepted.has_room(party) {
     accepted.cost(party)
   } else {
     ceiling_shown(accepted, party).trim().to_int() else 0
   }
 
-  live has_risen = cost > @accepted_cost
-  live aside = wording.with_set_aside(ours.set_aside)
-
-  task accept_harmless_changes {
-    restart on @latest, @has_risen
-
-    if not @has_risen { on.accept(@latest) }
+  live question = if accepted.has_room(party) {
+    "The price has gone up while you were looking, from {@accepted_cost} to {wording.points(cost)}."
+  } else {
+    "Places have opened while you were looking, but they cost {wording.points(cost)}, which is above your ceiling."
   }
+
+  live aside = wording.with_set_aside(ours.set_aside)
 
   action book() {
     skip if running
@@ -152,23 +149,19 @@ view PartyForm(
       prices={season.pricing.party_prices(day.booked, party)}
       known={ours.guests}
     />
-    if @has_risen {
-      <div class="alert warning tip" role="alert">
-        <p>
-          if accepted.has_room(party) {
-            "The price has gone up while you were looking, from {@accepted_cost} to {wording.points(cost)}."
-          } else {
-            "Places have opened while you were looking, but they cost {wording.points(cost)}, which is above your ceiling."
-          }
-        </p>
-        <button type="button" class="small" on.click={on.accept(@latest)}>
-          "Accept new price"
+    <PriceCheck
+      latest={Quote(season, day)}
+      cost={cost}
+      accepted_cost={@accepted_cost}
+      question={@question}
+      on.accept={on.accept(value)}
+    >
+      view confirm(has_risen) {
+        <button class="primary total" disabled={has_risen or cost > ours.points_left}>
+          "Book {wording.guests(party)} for {wording.points(cost)}"
         </button>
-      </div>
-    }
-    <button class="primary total" disabled={@has_risen or cost > ours.points_left}>
-      "Book {wording.guests(party)} for {wording.points(cost)}"
-    </button>
+      }
+    </PriceCheck>
     <p class="muted outcome">
       if cost > ours.points_left {
         <span class="danger">
@@ -243,12 +236,7 @@ view WaitForm(
       </small>
     </label>
     if @has_filled {
-      <div class="alert warning tip" role="alert">
-        <p>"The day has filled while you were looking."</p>
-        <button type="button" class="small" on.click={on.accept(Quote(season, day))}>
-          "Wait for places"
-        </button>
-      </div>
+      <Question text="The day has filled while you were looking." answer="Wait for places" on.answer={on.accept(Quote(season, day))}/>
     }
     <button class="primary total" disabled={@has_filled or @is_too_high}>
       "Join the waiting list"

@@ -26,6 +26,4 @@ input { width: 1.3rem; height: 1.3rem; margin: 0; flex: none }
 .stats > div { padding: 0.4rem 0.5rem }
 dt { font-size: 0.85rem }
 dd { font-size: 1.4rem }
-.ask { display: flex; align-items: center; justify-content: space-between; gap: 0.75rem }
-.ask button { flex: none; background: var(--background); box-shadow: 0 0 0 1px var(--border) }
 .confirm { width: 100%; min-height: 2.75rem; font-size: 1.05rem }

@@ -9,6 +9,7 @@ import ../../share/wording
 import ../../src/calendar { Calendar, Day }
 import ../../src/guests { Chosen, Guest, Statement }
 import ../../src/moving { Repeats }
+import ./asking { PriceCheck, Question }
 import ./month_grid { MonthGrid, Tile, month_to_show }
 import ./offers { Offer, Quote }
 
@@ -120,10 +121,7 @@ pub view MoveSheet(old_date: Date, shown: List<Guest>, ours: Statement, on.close
       </div>
       <div class="stack verdict" aria-live="polite">
         if @change is some(what) {
-          <div class="alert warning ask" role="alert">
-            <p>{what}</p>
-            <button type="button" class="small" on.click={update_list()}>"Update the list"</button>
-          </div>
+          <Question text={what} answer="Update the list" on.answer={update_list()}/>
         } else if @count is some(size) {
           if @current is some(season) and @new_day is some(day) and @accepted is some(quote) {
             <Verdict
@@ -206,7 +204,6 @@ view DayTile(
   />
 }
 
-// As in the booking sheet, a price that rises has to be accepted, and one that falls needn't be.
 view Verdict(
   season: Calendar,
   day: Day,
@@ -217,48 +214,50 @@ view Verdict(
   accepted: Quote,
   on.accept: Quote,
 ) {
-  live latest = Quote(season, day)
-  live offer = offers.for_party(season, day, size)
-  live has_risen = @latest.cost(size) > accepted.cost(size)
   live name = wording.day(day.date)
 
-  task accept_harmless_changes {
-    restart on @latest, @offer, @has_risen
-
-    if @offer is :costs(_) and not @has_risen { on.accept(@latest) }
-  }
-
-  match @offer {
-    :costs(_) if repeated is some(guest) => <p class="alert warning" role="alert">
-      "Your household already has {guest} booked or waiting for {@name}."
-    </p>
+  match offers.for_party(season, day, size) {
     :costs(cost) => {
-      left = ours.points_left + returned - cost
-      <h3>"To {@name}"</h3>
-      <dl class="stats">
-        <div><dt>"Points back"</dt><dd>"{returned}"</dd></div>
-        <div><dt>"New cost"</dt><dd>"{cost}"</dd></div>
-        if left >= 0 {
-          <div><dt>"Left after"</dt><dd>"{left}"</dd></div>
-        } else {
-          <div><dt>"Short by"</dt><dd>"{-left}"</dd></div>
-        }
-      </dl>
-      if left < 0 {
+      (left, accepted_cost) = (ours.points_left + returned - cost, accepted.cost(size))
+      if repeated is some(guest) {
         <p class="alert warning" role="alert">
-          {wording.too_few_to_move(cost, returned, ours.points_left, ours.set_aside)}
+          "Your household already has {guest} booked or waiting for {@name}."
         </p>
-      } else if @has_risen {
-        <div class="alert warning ask" role="alert">
-          <p>"The price has gone up from {accepted.cost(size)} to {wording.points(cost)}."</p>
-          <button type="button" class="small" on.click={on.accept(@latest)}>
-            "Accept new price"
-          </button>
-        </div>
+      } else {
+        <h3>"To {@name}"</h3>
+        <dl class="stats">
+          <div><dt>"Points back"</dt><dd>"{returned}"</dd></div>
+          <div><dt>"New cost"</dt><dd>"{cost}"</dd></div>
+          if left >= 0 {
+            <div><dt>"Left after"</dt><dd>"{left}"</dd></div>
+          } else {
+            <div><dt>"Short by"</dt><dd>"{-left}"</dd></div>
+          }
+        </dl>
+        if left < 0 {
+          <p class="alert warning" role="alert">
+            {wording.too_few_to_move(cost, returned, ours.points_left, ours.set_aside)}
+          </p>
+        }
       }
-      <button class="primary confirm" disabled={@has_risen or left < 0}>
-        "Move {wording.guests(size)} for {wording.points(cost)}"
-      </button>
+
+      // This stays while a name is repeated, so that a fall in the price is still accepted.
+      <PriceCheck
+        latest={Quote(season, day)}
+        cost={cost}
+        accepted_cost={accepted_cost}
+        question="The price has gone up from {accepted_cost} to {wording.points(cost)}."
+        is_blocked={repeated is not none or left < 0}
+        on.accept={on.accept(value)}
+      >
+        view confirm(has_risen) {
+          if repeated is none {
+            <button class="primary confirm" disabled={has_risen or left < 0}>
+              "Move {wording.guests(size)} for {wording.points(cost)}"
+            </button>
+          }
+        }
+      </PriceCheck>
     }
     :no_room(_) => <p class="alert warning" role="alert">
       "There isn't room for {wording.guests(size)} on {@name}."
