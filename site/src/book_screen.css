@@ -12,7 +12,6 @@
 
 .best { --gap: 0.5rem }
 .deal { justify-content: space-between; width: 100%; font-size: 0.85rem }
-.dearer { --figure: var(--dear) }
 
 .own {
   order: 1;

@@ -9,7 +9,8 @@ import ./booking_sheet { BookingSheet }
 import ./closing { ClosureNotices }
 import ./lanes { Staircase }
 import ./layout { NoSeason, Shell }
-import ./month_grid { MonthGrid, Tile, WaitingCount, month_to_show, waiting_label }
+import ./month_grid { MonthGrid, WaitingCount, month_to_show, waiting_label }
+import ./offer_tile { Caption, OfferTile }
 import ./offers { Quote }
 import ./party_size { PartySize }
 import ./waiting_parties { WaitNotices }
@@ -47,7 +48,7 @@ view BookScreen(edit party: GuestCount = 2, edit month: YearMonth? = none) at "/
       <div class="calendar">
         <MonthGrid season={season} month={shown_month} on.month={@month = value}>
           view tile(day) {
-            <OfferTile
+            <DayToBook
               season={season}
               day={day}
               party={@party}
@@ -86,7 +87,7 @@ view BookScreen(edit party: GuestCount = 2, edit month: YearMonth? = none) at "/
   }
 }
 
-view OfferTile(season: Calendar, day: Day, party: GuestCount, ours: Statement, on.pick) {
+view DayToBook(season: Calendar, day: Day, party: GuestCount, ours: Statement, on.pick) {
   live name = wording.day(day.date)
   live detail = if day.booked == 0 {
     "Wide open"
@@ -100,26 +101,23 @@ view OfferTile(season: Calendar, day: Day, party: GuestCount, ours: Statement, o
 
   live own_turn = ours.waiting.first_where(it => it.date == day.date)?.turn
   live waiting = waiting_label(day.waiting, @own_turn)
+  live offer = offers.for_party(season, day, party)
+  live caption = Caption(@offer, party, ours.points_left, detail: @detail)
 
-  match offers.for_party(season, day, party) {
-    :costs(cost) => <Tile
-      figure="{cost}"
-      unit={if cost == 1 { "point" } else { "points" }}
-      detail={if cost > ours.points_left { "Too few points" } else { @detail }}
-      class.dearer={cost > party}
-      on.click={on.pick()}
+  match @offer {
+    :costs(cost) => <OfferTile
+      caption={@caption}
       aria-label="{@name}: {wording.points(cost)}{@waiting}"
+      on.click={on.pick()}
     >
       <OwnGuests count={@own_count}/>
       <WaitingCount count={day.waiting} own_turn={@own_turn}/>
-    </Tile>
+    </OfferTile>
     :no_room(left) => {
-      room = if left == 0 { "Full" } else { "Only {left} left" }
       has_list = offers.why_not_wait(season, day, party) is none
-      <Tile
-        figure={room}
-        detail={@detail}
-        aria-label="{@name}: {room}{@waiting}"
+      <OfferTile
+        caption={@caption}
+        aria-label="{@name}: {@caption.figure}{@waiting}"
         disabled={left == 0 and not has_list}
         on.click={on.pick()}
       >
@@ -128,14 +126,9 @@ view OfferTile(season: Calendar, day: Day, party: GuestCount, ours: Statement, o
         if has_list and @own_turn is none {
           <small class="join">"Join "<span class="wide-only">"waiting "</span>"list"</small>
         }
-      </Tile>
+      </OfferTile>
     }
-    :closed(reason) => <Tile
-      figure="Closed"
-      detail={reason}
-      aria-label="{@name}: closed"
-      on.click={on.pick()}
-    />
+    :closed(_) => <OfferTile caption={@caption} aria-label="{@name}: closed" on.click={on.pick()}/>
     :past => <OwnGuests count={@own_count}/>
   }
 }

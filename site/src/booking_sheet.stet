@@ -236,7 +236,11 @@ view WaitForm(
       </small>
     </label>
     if @has_filled {
-      <Question text="The day has filled while you were looking." answer="Wait for places" on.answer={on.accept(Quote(season, day))}/>
+      <Question
+        text="The day has filled while you were looking."
+        answer="Wait for places"
+        on.answer={on.accept(Quote(season, day))}
+      />
     }
     <button class="primary total" disabled={@has_filled or @is_too_high}>
       "Join the waiting list"

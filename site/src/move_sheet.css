@@ -19,9 +19,6 @@ label { display: flex; align-items: center; gap: 0.75rem; min-height: 2.75rem }
 input { width: 1.3rem; height: 1.3rem; margin: 0; flex: none }
 .name { flex: 1; overflow-wrap: anywhere }
 
-.dearer { --figure: var(--dear) }
-[aria-pressed=true] { border-radius: inherit; box-shadow: inset 0 0 0 3px var(--primary) }
-
 .stats { grid-template-columns: repeat(3, 1fr); gap: 0.5rem; margin: 0 }
 .stats > div { padding: 0.4rem 0.5rem }
 dt { font-size: 0.85rem }

@@ -11,6 +11,7 @@ import ../../src/guests { Chosen, Guest, Statement }
 import ../../src/moving { Repeats }
 import ./asking { PriceCheck, Question }
 import ./month_grid { MonthGrid, Tile, month_to_show }
+import ./offer_tile { Caption, OfferTile }
 import ./offers { Offer, Quote }
 
 // `shown` is the day's guests as their card had them. The sheet doesn't follow changes to them
@@ -105,7 +106,7 @@ pub view MoveSheet(old_date: Date, shown: List<Guest>, ours: Statement, on.close
                   disabled
                 />
               } else {
-                <DayTile
+                <DayToMoveTo
                   date={day.date}
                   offer={offers.for_party(season, day, size)}
                   is_repeat={@repeated.has(day.date)}
@@ -170,7 +171,7 @@ fn change_to(shown: Guest, latest: Guest?) -> Text? {
 }
 
 // A day that can't take them can still be picked, since a phone has no room for the reason.
-view DayTile(
+view DayToMoveTo(
   date: Date,
   offer: Offer,
   is_repeat: Bool,
@@ -179,26 +180,16 @@ view DayTile(
   is_picked: Bool,
   on.pick,
 ) {
-  (figure, unit, detail) = match offer {
-    :costs(_) if is_repeat => ("Same name", "", "")
-    :costs(cost) => (
-      "{cost}",
-      if cost == 1 { "point" } else { "points" },
-      if cost > budget { "Too few points" } else { "" },
-    )
-    :no_room(0) => ("Full", "", "")
-    :no_room(left) => ("Only {left} left", "", "")
-    :closed(reason) => ("Closed", "", reason)
+  caption = match offer {
     :past => return
+    :costs(_) if is_repeat => Caption { figure: "Same name" }
+    else => Caption(offer, size, budget)
   }
 
-  <Tile
+  <OfferTile
     type="button"
-    figure={figure}
-    unit={unit}
-    detail={detail}
-    class.dearer={not is_repeat and offer is :costs(cost) and cost > size}
-    aria-label="{wording.day(date)}: {"{figure} {unit}".trim()}"
+    caption={caption}
+    aria-label="{wording.day(date)}: {"{caption.figure} {caption.unit}".trim()}"
     aria-pressed={is_picked}
     on.click={on.pick()}
   />
