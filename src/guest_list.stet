@@ -61,8 +61,8 @@ pub fn check_rename(db: State, key: HouseholdKey, now: Moment, guest: NamedPass,
   if waiting.any(it => takes_name(guest.name, name, it.name)) { fail already_waiting(name, date) }
 }
 
-// By each name's key: the days that have it, apart from the guests booked for `date` and those who
-// didn't come.
+// By each name's key: the days on which it's booked, and then those for which it waits. This leaves
+// out the guests who are booked for `date`, and those who didn't come.
 pub fn GuestList.other_days(self, date: Date, today: Date) -> Map<Text, List<Date>> {
   var days_of = Map<Text, List<Date>>()
   for guest in @booked {
